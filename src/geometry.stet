@@ -1,0 +1,38 @@
+// Places and sizes, in cells. x runs from left to right, y from front to back, and z upward.
+
+pub const max_length = 2000
+
+// Large enough for the longest box and both of its walls.
+pub type Length = Int where 0 <= it <= 3 * max_length
+
+pub data Point { x: Length, y: Length, z: Length }
+pub data Extent { width: Length, depth: Length, height: Length }
+
+pub fn Extent.volume(self) -> Size { @width * @depth * @height }
+
+// Lists the cells a row at a time, and a layer at a time from the bottom.
+pub fn Extent.index_of(self, point: Point) -> Size {
+  point.x + @width * (point.y + @depth * point.z)
+}
+
+pub data Block { corner: Point, size: Extent }
+
+pub fn Block.right(self) -> Int { @corner.x + @size.width }
+pub fn Block.back(self) -> Int { @corner.y + @size.depth }
+pub fn Block.top(self) -> Int { @corner.z + @size.height }
+
+pub fn Block.has(self, point: Point) -> Bool {
+  @corner.x <= point.x < @right()
+    and @corner.y <= point.y < @back()
+    and @corner.z <= point.z < @top()
+}
+
+pub fn Block.each_point(self, visit: fn(Point)) {
+  for z in @corner.z..@top() {
+    for y in @corner.y..@back() {
+      for x in @corner.x..@right() { visit(Point { x, y, z }) }
+    }
+  }
+}
+
+pub fn Extent.block(self) -> Block { Block { corner: Point { x: 0, y: 0, z: 0 }, size: self } }

@@ -1,0 +1,30 @@
+// How the cells are joined, as flat lists that a step can run straight through.
+import ./heat { Conductance, Latent, Slope }
+
+pub const max_cells = 16_000_000
+pub type Stride = Int where 1 <= it <= max_cells
+
+// Each list has an item for each cell, and a margin of `layer` unused items at each end, so that
+// every cell has six neighbors to read. A face at the edge of the box has no conductance.
+pub data Mesh {
+  row: Stride,    // from a cell to the one behind it
+  layer: Stride,  // from a cell to the one above it
+  right: List<Conductance>,
+  back: List<Conductance>,
+  upward: List<Conductance>,    // to the cell above, if that's the colder one
+  downward: List<Conductance>,  // from the cell above, if that's the warmer one
+  latent: List<Latent>,
+  slope: List<Slope>,
+}
+  where row <= layer
+    and 2 * layer <= right.size <= 4 * max_cells
+    and back.size == right.size
+    and upward.size == right.size
+    and downward.size == right.size
+    and latent.size == right.size
+    and slope.size == right.size
+
+pub fn Mesh.size(self) -> Size { @right.size }
+
+// The cells are at `@layer..@end()`.
+pub fn Mesh.end(self) -> Size { @right.size - @layer }
