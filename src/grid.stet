@@ -2,8 +2,8 @@
 import ./geometry { Extent, Point }
 import ./heat { CellSize, Conductance, Latent, Slope, Substance, Temperature }
 import ./heat { downward_conductance, side_conductance, surface_conductance, upward_conductance }
-import ./mesh { Mesh, Stride }
-import ./plain
+import ./mesh { Mesh, Stride, lanes }
+import ./vector
 
 // A cell as it starts.
 pub data Cell { substance: Substance, temperature: Temperature }
@@ -44,7 +44,7 @@ pub fn Grid.new(extent: Extent, wall: Size, cell_size: CellSize, cells: [Cell]) 
 fn join_cells(extent: Extent, cells: [Cell]) -> Mesh {
   row = Stride(extent.width)
   layer = Stride(extent.width * extent.depth)
-  size = cells.size + 2 * layer
+  size = cells.size.round_up(lanes) + 2 * layer
   var right = List.filled(size, Conductance(0)), back = List.filled(size, Conductance(0))
   var upward = List.filled(size, Conductance(0)), downward = List.filled(size, Conductance(0))
   var latent = List.filled(size, Latent(0)), slope = List.filled(size, Slope(0))
@@ -67,6 +67,7 @@ fn join_cells(extent: Extent, cells: [Cell]) -> Mesh {
     }
   })
 
+  // allow(slow-guard): a mesh is tested once, and then used for thousands of steps
   Mesh { row, layer, right, back, upward, downward, latent, slope }
 }
 
@@ -114,7 +115,7 @@ pub fn Grid.index_of(self, point: Point) -> Size { @mesh.layer + @extent.index_o
 
 pub fn Grid.step(edit self, outside: Temperature, is_open: Bool) {
   exposure = if is_open { @open_exposure[..] } else { @shut_exposure[..] }
-  @gained += plain.step(
+  @gained += vector.step(
     @mesh,
     exposure,
     outside,

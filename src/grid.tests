@@ -1,4 +1,5 @@
 import ./heat { Material, air, carton, ice_pack, joules }
+import ./plain
 
 const liter = 1_000_000
 
@@ -66,6 +67,26 @@ test "no heat is made or lost, and no cell gets colder or warmer than anything h
     grid.extent.block().each_point(point => {
       expect low <= grid.temperatures[grid.index_of(point)] <= high
     })
+  }
+}
+
+test "the vector step does just what the plain one does" (
+  width: Side,
+  depth: Side,
+  height: Side,
+  cell_size: CellSize,
+  samples: Samples,
+  weather: Weather,
+) {
+  var grid = jumble(width, depth, height, cell_size, samples)
+  for (outside, is_open) in weather {
+    var heat = copy grid.heat, after = copy grid.next_temperatures
+    exposure = if is_open { grid.open_exposure[..] } else { grid.shut_exposure[..] }
+    gained = grid.gained
+      + plain.step(grid.mesh, exposure, outside, grid.temperatures, edit heat, edit after)
+
+    grid.step(outside, is_open)
+    expect (grid.heat, grid.temperatures, grid.gained) == (heat, after, gained)
   }
 }
 

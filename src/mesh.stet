@@ -2,10 +2,12 @@
 import ./heat { Conductance, Latent, Slope }
 
 pub const max_cells = 16_000_000
+pub const lanes = 16  // the cells in a vector
 pub type Stride = Int where 1 <= it <= max_cells
 
 // Each list has an item for each cell, and a margin of `layer` unused items at each end, so that
-// every cell has six neighbors to read. A face at the edge of the box has no conductance.
+// every cell has six neighbors to read. A face at the edge of the box has no conductance, and nor
+// have the spare cells that fill up the last vector.
 pub data Mesh {
   row: Stride,    // from a cell to the one behind it
   layer: Stride,  // from a cell to the one above it
@@ -23,6 +25,18 @@ pub data Mesh {
     and downward.size == right.size
     and latent.size == right.size
     and slope.size == right.size
+    and (right.size - 2 * layer) % lanes == 0
+    and avoids_margins(right, 1, layer)
+    and avoids_margins(back, row, layer)
+    and avoids_margins(upward, layer, layer)
+    and avoids_margins(downward, layer, layer)
+
+// Whether no face that conducts has a margin on either side of it.
+fn avoids_margins(faces: [Conductance], stride: Stride, margin: Stride) -> Bool {
+  every at in 0..faces.size {
+    faces[at] == 0 or margin <= at < faces.size - margin - stride
+  }
+}
 
 pub fn Mesh.size(self) -> Size { @right.size }
 
