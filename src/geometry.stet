@@ -36,3 +36,30 @@ pub fn Block.each_point(self, visit: fn(Point)) {
 }
 
 pub fn Extent.block(self) -> Block { Block { corner: Point { x: 0, y: 0, z: 0 }, size: self } }
+
+pub fn Block.fits_in(self, room: Extent) -> Bool {
+  @right() <= room.width and @back() <= room.depth and @top() <= room.height
+}
+
+// Whether the two overlap as seen from above.
+fn Block.shares_column(self, other: Block) -> Bool {
+  max(@corner.x, other.corner.x) < min(@right(), other.right())
+    and max(@corner.y, other.corner.y) < min(@back(), other.back())
+}
+
+pub fn Block.overlaps(self, other: Block) -> Bool {
+  claim every point: Point {
+    if @has(point) and other.has(point) { result }
+  }
+
+  @shares_column(other) and max(@corner.z, other.corner.z) < min(@top(), other.top())
+}
+
+pub fn Block.rests_on(self, other: Block) -> Bool {
+  @corner.z == other.top() and @shares_column(other)
+}
+
+// Whether turning one gives the other.
+pub fn Extent.is_turned(self, other: Extent) -> Bool {
+  [@width, @depth, @height].sorted() == [other.width, other.depth, other.height].sorted()
+}

@@ -1,0 +1,98 @@
+// A cool box, the things that go in it, and the layouts that they can be packed in.
+import ./geometry { Block, Extent, Length, Point }
+import ./grid { Cell, Grid }
+import ./heat { CellSize, Material, Substance, Temperature, air }
+
+// `temperature` is that of the walls and the air in the box when it's packed.
+pub data CoolBox {
+  inside: Extent,
+  wall: Length,
+  cell_size: CellSize,
+  material: Material,
+  temperature: Temperature,
+}
+
+// A medicine is harmed below `freezes` or above `warm`.
+pub data Limits { freezes: Temperature, warm: Temperature }
+
+pub type Kind = ice | spacer | carton(Limits)
+
+pub data Item {
+  name: Text,
+  kind: Kind,
+  size: Extent,
+  substance: Substance,
+  temperature: Temperature,
+}
+
+// An item in a layout. Its block is measured from the inside's front left bottom corner.
+pub data Piece { item: Item, block: Block }
+
+pub type Layout { pub name: Text, pub readonly room: Extent, pub readonly pieces: List<Piece> = [] }
+  // Every piece is inside the box, and no two share any space.
+  claim every piece in @pieces { piece.block.fits_in(@room) }
+  claim every later in 0..@pieces.size {
+    every earlier in 0..later { not @pieces[earlier].block.overlaps(@pieces[later].block) }
+  }
+
+pub type Misfit = sticks_out | overlaps(Text)
+
+pub fn Layout.new(name: Str, room: Extent) -> Layout { Layout { name, room } }
+
+pub fn Layout.add(edit self, piece: Piece) {
+  claim succeeds
+    == (piece.block.fits_in(@room)
+      and every other in old @pieces { not other.block.overlaps(piece.block) })
+  claim @pieces == if succeeds { old @pieces + [piece] } else { old @pieces }
+
+  if not piece.block.fits_in(@room) { fail Misfit.sticks_out }
+  if @pieces.first_where(other => other.block.overlaps(piece.block)) is some(other) {
+    fail Misfit.overlaps(other.item.name)
+  }
+
+  @pieces.push(piece)
+}
+
+// Finds a piece with nothing under it. In a real box it would drop, perhaps onto the ice.
+pub fn Layout.find_floating(self) -> Size? {
+  @pieces.find_where(piece => {
+    piece.block.corner.z > 0 and not @pieces.any(other => piece.block.rests_on(other.block))
+  })
+}
+
+// Has a name for each carton, in an order that doesn't depend on the layout.
+pub fn Layout.cartons(self) -> List<Text> {
+  @pieces.filter(piece => piece.item.kind is :carton(_)).map(piece => piece.item.name).sorted()
+}
+
+pub fn CoolBox.outside(self) -> Extent {
+  Extent {
+    width: @inside.width + 2 * @wall,
+    depth: @inside.depth + 2 * @wall,
+    height: @inside.height + 2 * @wall,
+  }
+}
+
+// Turns a point that's measured from the inside's corner into a point of the grid.
+pub fn CoolBox.grid_point(self, point: Point) -> Point {
+  Point { x: point.x + @wall, y: point.y + @wall, z: point.z + @wall }
+}
+
+pub fn CoolBox.pack(self, layout: Layout) -> Grid {
+  require layout.room == @inside
+
+  extent = @outside()
+  wall = Cell { substance: @material.substance(), temperature: @temperature }
+  var cells = List.filled(extent.volume(), wall)
+  @fill(edit cells, @inside.block(), Cell { substance: air, temperature: @temperature })
+  for Piece { item, block } in layout.pieces {
+    @fill(edit cells, block, Cell { substance: item.substance, temperature: item.temperature })
+  }
+
+  Grid(extent, @wall, @cell_size, cells)
+}
+
+fn CoolBox.fill(self, edit cells: [Cell], block: Block, cell: Cell) {
+  extent = @outside()
+  block.each_point(point => { cells[extent.index_of(@grid_point(point))] = cell })
+}
