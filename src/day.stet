@@ -7,7 +7,7 @@ pub type Time = Int where 0 <= it < 100 * 60
 pub data Reading { time: Time, temperature: Temperature }
 
 // The lid is open from `from` up to `until`.
-pub data Opening { from: Time, until: Time }
+pub data Opening { from: Time, until: Size }
 
 pub data Minute { air: Temperature, is_open: Bool }
 
