@@ -63,3 +63,27 @@ pub fn Block.rests_on(self, other: Block) -> Bool {
 pub fn Extent.is_turned(self, other: Extent) -> Bool {
   [@width, @depth, @height].sorted() == [other.width, other.depth, other.height].sorted()
 }
+
+// Names the faces that a cell of the block lies on, which is none for a cell deep inside it.
+pub fn Block.faces_at(self, point: Point) -> List<Text> {
+  var faces = List<Text>()
+  if point.z == @top() - 1 {
+    faces.push("top")
+  } else if point.z == @corner.z {
+    faces.push("bottom")
+  }
+
+  if point.y == @corner.y {
+    faces.push("front")
+  } else if point.y == @back() - 1 {
+    faces.push("back")
+  }
+
+  if point.x == @corner.x {
+    faces.push("left")
+  } else if point.x == @right() - 1 {
+    faces.push("right")
+  }
+
+  faces
+}

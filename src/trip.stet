@@ -1,0 +1,73 @@
+// Takes one layout through the day.
+import ./day { Day }
+import ./heat { Temperature, step_milliseconds }
+import ./packing { CoolBox, Layout }
+import ./watch { Record, Spot, Watch }
+
+// The minute of the day in which a harm first happened, and the spot that it was worst at.
+pub data Harm { minute: Size, spot: Spot }
+
+pub data Outcome {
+  layout: Size,  // its position in the plan
+  frozen: Harm?,
+  too_warm: Harm?,
+  safe_minutes: Size,
+  coldest: Temperature,  // of any medicine, at any time
+  warmest: Temperature,
+  margin: Int,      // the nearest that any medicine came to a limit, or below 0 if one went past
+  ice_packed: Int,  // as the heat that would melt it
+  ice_left: Int,
+  gained: Int,
+}
+
+// It runs to the end of the day whatever happens, since a medicine that gets too warm may still
+// be frozen later.
+pub fn simulate(box: CoolBox, day: Day, layouts: [Layout], position: Size) -> Outcome {
+  claim if result.frozen is some(harm) { result.safe_minutes <= harm.minute }
+  claim if result.too_warm is some(harm) { result.safe_minutes <= harm.minute }
+
+  var grid = box.pack(layouts[position])
+  var watch = Watch(box, layouts[position], grid)
+  starting_heat = grid.total_heat()
+  ice_packed = grid.unmelted()
+  var frozen: Harm? = none, too_warm: Harm? = none, milliseconds = 0
+  for minute, weather in day.minutes {
+    // A step belongs to the minute that it starts in.
+    while milliseconds < (minute + 1) * 60_000 {
+      grid.step(weather.air, weather.is_open)
+      watch.observe(grid)
+      milliseconds += step_milliseconds(box.cell_size)
+    }
+
+    if frozen is none {
+      frozen = find_harm(watch, minute, record => record.cold_margin())
+    }
+
+    if too_warm is none {
+      too_warm = find_harm(watch, minute, record => record.warm_margin())
+    }
+  }
+
+  if grid.total_heat() != starting_heat + grid.gained {
+    panic("the box didn't gain exactly what crossed its outside")
+  }
+
+  whole_day = day.minutes.size
+  Outcome {
+    layout: position,
+    frozen,
+    too_warm,
+    safe_minutes: min(frozen?.minute else whole_day, too_warm?.minute else whole_day),
+    coldest: watch.least(record => record.lowest).lowest,
+    warmest: watch.least(record => -record.highest).highest,
+    margin: watch.least(record => record.margin()).margin(),
+    ice_packed,
+    ice_left: grid.unmelted(),
+    gained: grid.gained,
+  }
+}
+
+fn find_harm(watch: Watch, minute: Size, margin: fn(Record) -> Int) -> Harm? {
+  worst = watch.least(margin)
+  if margin(worst) < 0 { Harm { minute, spot: worst.spot } } else { none }
+}

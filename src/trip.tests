@@ -1,0 +1,117 @@
+import ./day { Minute }
+import ./plan { Plan }
+
+fn outcome_of(described: Plan) -> Outcome {
+  simulate(described.box, described.day, described.layouts, 0)
+}
+
+// A carton on a slab of ice, with a pad between them if `pad` is above 0.
+fn stack(ice: Int, pad: Int, air: Int, end: Str) -> Plan {
+  plan.read("""
+    box 60x60x100 wall 20 polystyrene at 5 cell 20
+    ice pack 60x60x20 70 g at {ice}
+    spacer pad 60x60x{max(pad, 20)} polystyrene at 5
+    carton measles 60x40x40 50 g at 5 freezes 0 warm 8
+    air 00:00 {air}
+    air {end} {air}
+    layout stack
+    put pack at 0,0,0
+    {if pad > 0 { "put pad at 0,0,20" } else { "" }}
+    put measles at 0,0,{20 + pad}
+    """)
+}
+
+test "ice from the freezer freezes a carton that it touches, but not one behind a pad" {
+  touching = outcome_of(stack(-20, 0, 5, "01:00"))
+  expect touching.frozen is some(harm)
+    and harm.spot.point.z == 1
+    and harm.minute == touching.safe_minutes
+  expect touching.too_warm is none and touching.coldest < 0 and touching.margin == touching.coldest
+
+  padded = outcome_of(stack(-20, 40, 5, "01:00"))
+  expect padded.frozen is none and padded.safe_minutes == 60 and padded.margin > 0
+}
+
+test "melting ice freezes nothing, even in air at 0 °C" {
+  outcome = outcome_of(stack(0, 0, 0, "12:00"))
+  expect outcome.frozen is none and outcome.safe_minutes == 720 and outcome.coldest == 0
+}
+
+test "on a hot day the ice melts, and the side away from it gets too warm" {
+  outcome = outcome_of(stack(0, 0, 40, "08:00"))  // About 1 W reaches 23 kJ of ice.
+  expect outcome.too_warm is some(harm) and harm.spot.point.z == 2
+  expect outcome.frozen is none and outcome.ice_packed > 0 and outcome.ice_left == 0
+}
+
+test "a frost that comes after a carton has got too warm still counts as freezing" {
+  var described = stack(30, 0, 40, "00:01")
+  described.day.minutes =
+    List.filled_by(300, at => Minute { air: if at < 30 { 4000 } else { -3000 }, is_open: false })
+
+  outcome = outcome_of(described)
+  expect (outcome.too_warm, outcome.frozen) is (some(warm), some(frozen))
+    and outcome.safe_minutes == warm.minute
+    and warm.minute < frozen.minute
+}
+
+type Degrees = Int where -40 <= it <= 60
+type Grams = Int where 11 <= it <= 100
+type Slack = Int where 0 <= it <= 6
+
+// Two cartons with limits of their own. One is thick enough to have an inside.
+fn two_cartons(
+  cell: Int,
+  ice: Degrees,
+  grams: Grams,
+  slack: Slack,
+  from: Degrees,
+  to: Degrees,
+) -> Plan {
+  plan.read("""
+    box {4 * cell}x{3 * cell}x{4 * cell} wall {cell} polystyrene at 5 cell {cell}
+    ice pack {3 * cell}x{3 * cell}x{cell} 30 g at {ice}
+    carton thick {3 * cell}x{3 * cell}x{3 * cell} {grams} g at 5 freezes {5 - slack} warm 8
+    carton thin {cell}x{2 * cell}x{cell} 2 g at 4 freezes 0 warm {4 + slack}
+    air 00:00 {from}
+    air 00:12 {to}
+    open 00:05 for 2 min
+    layout both
+    put thin at {3 * cell},0,0
+    put pack at 0,0,0
+    put thick at 0,0,{cell}
+    """)
+}
+
+test "agrees with looking at every cell of every carton after every step" (
+  is_fine: Bool,
+  ice: Degrees,
+  grams: Grams,
+  slack: Slack,
+  from: Degrees,
+  to: Degrees,
+) {
+  cell = if is_fine { 15 } else { 20 }  // A step for 15 mm cells doesn't divide a minute.
+  described = two_cartons(cell, ice, grams, slack, from, to)
+  var grid = described.box.pack(described.layouts[0])
+  var frozen = List<Int>(), too_warm = List<Int>(), seen: List<Int> = [400, 500]
+  for milliseconds in 0..12 * 60_000 by 30 * cell * cell {
+    minute = milliseconds / 60_000
+    grid.step(described.day.minutes[minute].air, minute == 5 or minute == 6)
+    for piece in described.layouts[0].pieces {
+      :carton(limits) = piece.item.kind else continue
+      piece.block.each_point(point => {
+        temperature = grid.temperatures[grid.index_of(described.box.grid_point(point))]
+        seen.push(temperature)
+        if temperature < limits.freezes { frozen.push(minute) }
+        if temperature > limits.warm { too_warm.push(minute) }
+      })
+    }
+  }
+
+  outcome = outcome_of(described)
+  expect outcome.frozen?.minute == frozen.first() and outcome.too_warm?.minute == too_warm.first()
+  expect outcome.safe_minutes == ((frozen + too_warm).min() else 12)
+  expect (outcome.margin < 0) == (outcome.safe_minutes < 12)
+  expect Int(outcome.coldest) == seen.min() and Int(outcome.warmest) == seen.max()
+  expect outcome.gained == grid.gained
+}
