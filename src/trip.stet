@@ -20,6 +20,8 @@ pub data Outcome {
   gained: Int,
 }
 
+pub fn Outcome.is_safe(self) -> Bool { @frozen is none and @too_warm is none }
+
 // It runs to the end of the day whatever happens, since a medicine that gets too warm may still
 // be frozen later.
 pub fn simulate(box: CoolBox, day: Day, layouts: [Layout], position: Size) -> Outcome {
