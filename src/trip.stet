@@ -29,7 +29,7 @@ pub fn simulate(box: CoolBox, day: Day, layouts: [Layout], position: Size) -> Ou
   claim if result.too_warm is some(harm) { result.safe_minutes <= harm.minute }
 
   var grid = box.pack(layouts[position])
-  var watch = Watch(box, layouts[position], grid)
+  var watch = Watch(box, layouts[position], day, grid)
   starting_heat = grid.total_heat()
   ice_packed = grid.unmelted()
   var frozen: Harm? = none, too_warm: Harm? = none, milliseconds = 0

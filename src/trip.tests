@@ -37,6 +37,13 @@ test "melting ice freezes nothing, even in air at 0 °C" {
   expect outcome.frozen is none and outcome.safe_minutes == 720 and outcome.coldest == 0
 }
 
+test "nearness to freezing only counts if something is cold enough to freeze the carton" {
+  expect outcome_of(stack(0, 0, 5, "01:00")).margin == 300
+
+  outcome = outcome_of(stack(-1, 0, 5, "01:00"))
+  expect outcome.margin == outcome.coldest and outcome.margin < 300
+}
+
 test "on a hot day the ice melts, and the side away from it gets too warm" {
   outcome = outcome_of(stack(0, 0, 40, "08:00"))  // About 1 W reaches 23 kJ of ice.
   expect outcome.too_warm is some(harm) and harm.spot.point.z == 2

@@ -1,11 +1,18 @@
 // Keeps the lowest and highest temperature that each part of each carton has reached.
+import ./day { Day }
 import ./geometry { Point }
 import ./grid { Grid }
 import ./heat { Temperature }
 import ./packing { CoolBox, Layout, Limits }
 
-// A cell of a carton. `piece` is the carton's position in its layout.
-pub data Spot { piece: Size, point: Point, index: Size, limits: Limits }
+// A cell of a carton.
+pub data Spot {
+  piece: Size,  // the carton's position in its layout
+  point: Point,
+  index: Size,  // in the grid
+  limits: Limits,
+  can_freeze: Bool,  // whether anything on the trip is colder than the carton's freezing point
+}
 
 // What a spot has been through.
 pub data Record { spot: Spot, lowest: Temperature, highest: Temperature }
@@ -13,7 +20,11 @@ pub data Record { spot: Spot, lowest: Temperature, highest: Temperature }
 // These are below 0 once the medicine is harmed.
 pub fn Record.cold_margin(self) -> Int { Int(@lowest) - @spot.limits.freezes }
 pub fn Record.warm_margin(self) -> Int { Int(@spot.limits.warm) - @highest }
-pub fn Record.margin(self) -> Int { min(@cold_margin(), @warm_margin()) }
+
+// A carton that lies on melting ice gets very near to 0 °C, but that alone is no danger.
+pub fn Record.margin(self) -> Int {
+  if @spot.can_freeze { min(@cold_margin(), @warm_margin()) } else { @warm_margin() }
+}
 
 // The extremes are kept for the whole run of the grid from the first spot to the last, since
 // vectors get through that faster than a loop could pick out the spots.
@@ -26,13 +37,15 @@ pub type Watch {
 
 // Only a carton's surface is watched. All of it starts at one temperature and heat gets in through
 // the surface, so the inside never gets colder or warmer than the surface has been.
-pub fn Watch.new(box: CoolBox, layout: Layout, grid: Grid) -> Watch {
+pub fn Watch.new(box: CoolBox, layout: Layout, day: Day, grid: Grid) -> Watch {
+  coldest = coldest_source(box, layout, day)
   var spots = List<Spot>()
   for at, piece in layout.pieces {
     :carton(limits) = piece.item.kind else continue
     piece.block.each_point(point => {
       if not piece.block.faces_at(point).is_empty() {
-        spots.push(Spot { piece: at, point, index: grid.index_of(box.grid_point(point)), limits })
+        index = grid.index_of(box.grid_point(point))
+        spots.push(Spot { piece: at, point, index, limits, can_freeze: coldest < limits.freezes })
       }
     })
   }
@@ -41,6 +54,13 @@ pub fn Watch.new(box: CoolBox, layout: Layout, grid: Grid) -> Watch {
   (some(first), some(last)) = (indexes.min(), indexes.max()) else panic("a layout has a carton")
   run = grid.temperatures[first..last + 1]
   Watch { spots, first, lowest: run, highest: run }
+}
+
+fn coldest_source(box: CoolBox, layout: Layout, day: Day) -> Temperature {
+  var coldest = box.temperature
+  for piece in layout.pieces { coldest = min(coldest, piece.item.temperature) }
+  for minute in day.minutes { coldest = min(coldest, minute.air) }
+  coldest
 }
 
 pub fn Watch.observe(edit self, grid: Grid) {
