@@ -1,7 +1,7 @@
 import ./geometry { Point }
 import ./packing { Limits }
 import ./trip { Harm }
-import ./watch { Spot }
+import ./watch { Record, Spot }
 
 data Result { freezes: Bool = false, safe_minutes: Size, margin: Int = 0, ice_left: Int = 0 }
 
@@ -22,6 +22,8 @@ fn order(results: [Result]) -> List<Int> {
       ice_packed: 100,
       ice_left,
       gained: 0,
+      thermometer: Record { spot, lowest: 0, highest: 0 },
+      readings: [],
     })
   }
 

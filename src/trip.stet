@@ -1,5 +1,5 @@
 // Takes one layout through the day.
-import ./day { Day }
+import ./day { Day, Reading }
 import ./heat { Temperature, step_milliseconds }
 import ./packing { CoolBox, Layout }
 import ./watch { Record, Spot, Watch }
@@ -18,6 +18,8 @@ pub data Outcome {
   ice_packed: Int,  // as the heat that would melt it
   ice_left: Int,
   gained: Int,
+  thermometer: Record,
+  readings: List<Reading>,  // what it should show, on each hour and at the end
 }
 
 pub fn Outcome.is_safe(self) -> Bool { @frozen is none and @too_warm is none }
@@ -48,12 +50,18 @@ pub fn simulate(box: CoolBox, day: Day, layouts: [Layout], position: Size) -> Ou
     if too_warm is none {
       too_warm = find_harm(watch, minute, record => record.warm_margin())
     }
+
+    time = day.start + minute + 1
+    if time % 60 == 0 or time == day.end() { watch.log(time, grid) }
   }
 
   if grid.total_heat() != starting_heat + grid.gained {
     panic("the box didn't gain exactly what crossed its outside")
   }
 
+  // Of the spots that came equally near to a limit, the least cooled would be the first to warm.
+  nearest = watch.least(record => (record.margin(), -record.lowest))
+  deciding = frozen?.spot else too_warm?.spot else nearest.spot
   whole_day = day.minutes.size
   Outcome {
     layout: position,
@@ -62,10 +70,12 @@ pub fn simulate(box: CoolBox, day: Day, layouts: [Layout], position: Size) -> Ou
     safe_minutes: min(frozen?.minute else whole_day, too_warm?.minute else whole_day),
     coldest: watch.least(record => record.lowest).lowest,
     warmest: watch.least(record => -record.highest).highest,
-    margin: watch.least(record => record.margin()).margin(),
+    margin: nearest.margin(),
     ice_packed,
     ice_left: grid.unmelted(),
     gained: grid.gained,
+    thermometer: watch.record(deciding),
+    readings: watch.readings(deciding),
   }
 }
 

@@ -61,6 +61,12 @@ test "a frost that comes after a carton has got too warm still counts as freezin
     and warm.minute < frozen.minute
 }
 
+test "the thermometer's readings are for each hour of the clock, and the end" {
+  var described = stack(0, 0, 20, "02:00")
+  described.day.start = 390
+  expect outcome_of(described).readings.map(reading => Int(reading.time)) == [420, 480, 510]
+}
+
 type Degrees = Int where -40 <= it <= 60
 type Grams = Int where 11 <= it <= 100
 type Slack = Int where 0 <= it <= 6
@@ -121,4 +127,15 @@ test "agrees with looking at every cell of every carton after every step" (
   expect (outcome.margin < 0) == (outcome.safe_minutes < 12)
   expect Int(outcome.coldest) == seen.min() and Int(outcome.warmest) == seen.max()
   expect outcome.gained == grid.gained
+
+  // A thermometer where it's shown would see the harm that decides the verdict.
+  Record { spot, lowest, highest } = outcome.thermometer
+  carton = described.layouts[0].pieces[spot.piece]
+  expect carton.block.has(spot.point) and carton.item.kind == :carton(spot.limits)
+  expect (lowest < spot.limits.freezes) == not frozen.is_empty()
+  expect not frozen.is_empty() or (highest > spot.limits.warm) == not too_warm.is_empty()
+  expect not outcome.is_safe() or outcome.thermometer.margin() == outcome.margin
+
+  temperature = grid.temperatures[grid.index_of(described.box.grid_point(spot.point))]
+  expect outcome.readings == [Reading { time: 12, temperature }]
 }

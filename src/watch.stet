@@ -1,5 +1,5 @@
 // Keeps the lowest and highest temperature that each part of each carton has reached.
-import ./day { Day }
+import ./day { Day, Reading, Time }
 import ./geometry { Point }
 import ./grid { Grid }
 import ./heat { Temperature }
@@ -33,6 +33,7 @@ pub type Watch {
   first: Size,
   lowest: List<Temperature>,
   highest: List<Temperature>,
+  logbook: List<(Time, List<Temperature>)> = [],  // with a temperature for each of `spots`
 }
 
 // Only a carton's surface is watched. All of it starts at one temperature and heat gets in through
@@ -67,6 +68,16 @@ pub fn Watch.observe(edit self, grid: Grid) {
   widen(edit @lowest, edit @highest, grid.temperatures[@first..@first + @lowest.size])
 }
 
+// Every spot is logged, because which one gets the thermometer isn't known until the day is over.
+pub fn Watch.log(edit self, time: Time, grid: Grid) {
+  @logbook.push((time, @spots.map(spot => grid.temperatures[spot.index])))
+}
+
+pub fn Watch.readings(self, spot: Spot) -> List<Reading> {
+  at = @spots.find(spot) else panic("the spot is one of this watch's")
+  @logbook.map(((time, temperatures)) => Reading { time, temperature: temperatures[at] })
+}
+
 simd fn widen(edit lowest: [Temperature], edit highest: [Temperature], now: [Temperature]) {
   require lowest.size == now.size, highest.size == now.size
   claim every at in 0..now.size {
@@ -85,6 +96,6 @@ pub fn Watch.least<K: Ordered>(self, score: fn(Record) -> K) -> Record {
   @record(spot)
 }
 
-fn Watch.record(self, spot: Spot) -> Record {
+pub fn Watch.record(self, spot: Spot) -> Record {
   Record { spot, lowest: @lowest[spot.index - @first], highest: @highest[spot.index - @first] }
 }
