@@ -1,4 +1,4 @@
-// coolbox [PLAN]
+// coolbox [--all] [PLAN]
 //
 // Exits with 0 if a layout is safe throughout, 1 if none is, 2 if the plan or the command line is
 // wrong, and 3 if the report couldn't be written.
@@ -13,6 +13,7 @@ import ./trip
 
 // Ranks the ways of packing a cool box by how long its medicines stay neither warm nor frozen.
 data Options {
+  all: Bool,        // show where the thermometer goes in every layout, and not only in the best
   file: cli.File?,  // the box, its contents, the day and the layouts; standard input if left out
 }
 
@@ -43,7 +44,8 @@ fn main() -> u8 {
   )
 
   ranked = ranking.rank(outcomes)
-  io.with_stdout(print => print(report.summary(given, ranked))) catch e {
+  text = report.text(given, ranked, if options.all { ranked.size } else { 1 })
+  io.with_stdout(print => print(text)) catch e {
     return complain(3, "the report is incomplete: {e}")
   }
 

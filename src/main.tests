@@ -35,6 +35,22 @@ test "ranks the layouts, and exits with 0 if one is safe" with scenarios {
   })
 }
 
+test "--all shows a thermometer for every layout, best first" with scenarios {
+  with_tool(() => {
+    report = run_command("good --all").stdout
+    expect report.starts_with(good_report)
+    expect report.lines().filter(line => line.starts_with("To check") or line.starts_with("No med"))
+      == [
+        `To check "sandwich":`,
+        "No medicine comes nearer to being too warm than there.",
+        `To check "no ice":`,
+        "No medicine gets too warm sooner than there.",
+        `To check "hard":`,
+        "No medicine freezes sooner than there.",
+      ]
+  })
+}
+
 test "warns, and exits with 1, if no layout is safe" with scenarios {
   with_tool(() => {
     result = run_command("bad")

@@ -1,12 +1,21 @@
 // Writes the results for the clinic's staff.
+import arrays
 import unicode
-import ./day { Day, time_text }
-import ./heat { Temperature }
+import ./day { Day, Reading, time_text }
+import ./drawing
+import ./heat { Temperature, joules }
 import ./plan { Plan }
 import ./trip { Harm, Outcome }
+import ./watch { Record }
 
-// `ranked` has the best layout first.
-pub fn summary(plan: Plan, ranked: [Outcome]) -> Text {
+// `ranked` has the best layout first. The first `guides` of them get a guide to their thermometer.
+pub fn text(plan: Plan, ranked: [Outcome], guides: Size) -> Text {
+  var report = summary(plan, ranked)
+  for outcome in ranked[..guides] { report.add("\n{thermometer_guide(plan, outcome)}") }
+  report
+}
+
+fn summary(plan: Plan, ranked: [Outcome]) -> Text {
   var rows: List<List<Text>> = [
     ["", "Layout", "Safe for", "Coldest", "Warmest", "Ice left", "Verdict"],
   ]
@@ -50,9 +59,51 @@ fn harm_text(plan: Plan, outcome: Outcome, harm: Harm, what: Str) -> Text {
   "{carton} {what} at {time_text(plan.day.start + harm.minute)}"
 }
 
+// Says where to put a thermometer in one layout, and what it should show.
+fn thermometer_guide(plan: Plan, outcome: Outcome) -> Text {
+  layout = plan.layouts[outcome.layout]
+  Record { spot, lowest, highest } = outcome.thermometer
+  carton = layout.pieces[spot.piece]
+  faces = carton.block.faces_at(spot.point)
+  part = ["face", "edge", "corner"][faces.size - 1]
+  cell_size = plan.box.cell_size
+  [x, y, z] =
+    arrays.map([spot.point.x, spot.point.y, spot.point.z], at => (2 * at + 1) * cell_size / 2)
+  readings = outcome.readings.map(reading => reading_row(reading))
+  kilojoules = joules(outcome.gained, cell_size) / 1000.0
+  """
+    To check "{layout.name}":
+    Put a thermometer just inside {carton.item.name}, at its {faces.join(" ")} {part}.
+    That's {x} mm from the left wall, {y} mm from the front and {z} mm above the floor.
+    {reason(outcome)}
+
+    From above, with the back at the top:
+    {drawing.from_above(plan.box, layout, spot.point)}
+    From the front:
+    {drawing.from_front(plan.box, layout, spot.point)}  {drawing.legend}
+      Each square is {drawing.scale(plan.box) * cell_size} mm.
+
+    It should stay between {degrees(lowest, :down)} and {degrees(highest, :up)}, and read:
+    {unicode.format_table(readings, [:left, :left, :right])}
+    The box {if kilojoules < 0.0 { "loses" } else { "gains" }} {kilojoules.abs().to_fixed(1)} kJ in all.
+
+    """
+}
+
+fn reading_row(reading: Reading) -> List<Text> {
+  ["", time_text(reading.time), degrees(reading.temperature, :nearest)]
+}
+
+fn reason(outcome: Outcome) -> Text {
+  if outcome.frozen is not none { return "No medicine freezes sooner than there." }
+  if outcome.too_warm is not none { return "No medicine gets too warm sooner than there." }
+  is_warm = outcome.thermometer.margin() == outcome.thermometer.warm_margin()
+  "No medicine comes nearer to {if is_warm { "being too warm" } else { "freezing" }} than there."
+}
+
 fn duration_text(minutes: Size) -> Text { "{minutes / 60} h {(minutes % 60).zero_pad(2)}" }
 
-type Rounding = down | up
+type Rounding = down | up | nearest
 
 // Extremes are rounded outward, so that one that's past a limit never prints as the limit itself.
 fn degrees(temperature: Temperature, rounding: Rounding) -> Text {
@@ -60,6 +111,7 @@ fn degrees(temperature: Temperature, rounding: Rounding) -> Text {
   tenths = match rounding {
     :down => hundredths.floor_div(10)
     :up => hundredths.ceil_div(10)
+    :nearest => (hundredths + 5).floor_div(10)
   }
 
   "{Tenths.units(tenths)} °C"

@@ -6,3 +6,66 @@ From 06:00 to 18:00, with the lid open for 13 min.
 3  sweating ice at the sides       0 h 50    0.4 °C  14.1 °C       57%  measles too warm at 06:50
 4  sweating ice underneath         0 h 38    0.6 °C  18.8 °C       65%  measles too warm at 06:38
 5  hard ice at the sides           0 h 01  -12.7 °C  14.0 °C       67%  measles FREEZES at 06:01; insulin too warm at 10:01
+
+To check "sweating ice on four sides":
+Put a thermometer just inside measles, at its front face.
+That's 115 mm from the left wall, 5 mm from the front and 65 mm above the floor.
+No medicine comes nearer to being too warm than there.
+
+From above, with the back at the top:
+  +------------------------------------------------+
+  |......######mmmmmmmmmmmmmmmmmmmmmmmm######......|
+  |......######mmmmmmmmmmmmmmmmmmmmmmmm######......|
+  |......######mmmmmmmmmmmmmmmmmmmmmmmm######......|
+  |......######mmmmmmmmmmmmmmmmmmmmmmmm######......|
+  |......######mmmmmmmmmmmmmmmmmmmmmmmm######......|
+  |......######mmmmmmmmmmmmmmmmmmmmmmmm######......|
+  |......######mmmmmmmmmmmmmmmmmmmmmmmm######......|
+  |......######mmmmmmmmmmmmmmmmmmmmmmmm######......|
+  |......######MMMMMMMMMMMMMMMMMMMMMMMM######......|
+  |......######MMMMMMMMMMMMMMMMMMMMMMMM######......|
+  |......######MMMMMMMMMMMMMMMMMMMMMMMM######......|
+  |......######MMMMMMMMMMMMMMMMMMMMMMMM######......|
+  |......######MMMMMMMMMMMMMMMMMMMMMMMM######......|
+  |......######MMMMMMMMMMMMMMMMMMMMMMMM######......|
+  |......######MMMMMMMMMMMMMMMMMMMMMMMM######......|
+  |......######MMMMMMMMMM()MMMMMMMMMMMM######......|
+  +------------------------------------------------+
+
+From the front:
+  +------------------------------------------------+
+  |................................................|
+  |................................................|
+  |................................................|
+  |............########################............|
+  |......####################################......|
+  |......####################################......|
+  |......######////////////////////////######......|
+  |......######MMMMMMMMMMMMMMMMMMMMMMMM######......|
+  |......######MMMMMMMMMMMMMMMMMMMMMMMM######......|
+  |......######MMMMMMMMMM()MMMMMMMMMMMM######......|
+  |......######MMMMMMMMMMMMMMMMMMMMMMMM######......|
+  |......######MMMMMMMMMMMMMMMMMMMMMMMM######......|
+  |......######MMMMMMMMMMMMMMMMMMMMMMMM######......|
+  |......####################################......|
+  |......####################################......|
+  |......####################################......|
+  +------------------------------------------------+
+  () thermometer  MM its carton  mm other cartons  ## ice  // spacer  .. air
+  Each square is 10 mm.
+
+It should stay between 2.9 °C and 5.3 °C, and read:
+  07:00  4.1 °C
+  08:00  3.2 °C
+  09:00  3.0 °C
+  10:00  3.1 °C
+  11:00  3.3 °C
+  12:00  3.5 °C
+  13:00  3.6 °C
+  14:00  3.8 °C
+  15:00  3.9 °C
+  16:00  3.8 °C
+  17:00  3.6 °C
+  18:00  3.5 °C
+
+The box gains 169.1 kJ in all.

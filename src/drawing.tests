@@ -1,0 +1,46 @@
+import ./plan { Plan }
+
+fn packed(cell: Int) -> Plan {
+  plan.read("""
+    box 50x30x40 wall 10 polystyrene at 5 cell {cell}
+    ice pack 10x30x40 10 g at 0
+    spacer pad 40x30x10 cardboard at 5
+    carton measles 20x20x20 5 g at 5 freezes 0 warm 8
+    carton polio 10x10x20 1 g at 5 freezes 0 warm 8
+    air 00:00 20
+    air 00:01 20
+    layout only
+    put pack at 0,0,0
+    put pad at 10,0,0
+    put measles at 20,0,10
+    put polio at 40,0,10
+    """)
+}
+
+test "both views pass through the mark, the right way up" {
+  Plan { box, layouts, .. } = packed(10)
+  mark = Point { x: 3, y: 0, z: 2 }
+  expect from_above(box, layouts[0], mark).lines() == [
+    "  +----------+",
+    "  |##........|",
+    "  |##..MMMM..|",
+    "  |##..MM()mm|",
+    "  +----------+",
+  ]
+  expect from_front(box, layouts[0], mark).lines() == [
+    "  +----------+",
+    "  |##........|",
+    "  |##..MM()mm|",
+    "  |##..MMMMmm|",
+    "  |##////////|",
+    "  +----------+",
+  ]
+}
+
+test "a drawing of small cells still fits a terminal, and still shows the mark" {
+  Plan { box, layouts, .. } = packed(1)
+  mark = Point { x: each(20, 39), y: each(0, 19), z: each(10, 29) }
+  for view in [from_above(box, layouts[0], mark), from_front(box, layouts[0], mark)] {
+    expect view.count("()") == 1 and view.lines().all(line => line.size <= 80)
+  }
+}
