@@ -83,7 +83,7 @@ fn thermometer_guide(plan: Plan, outcome: Outcome) -> Text {
     {drawing.from_front(plan.box, layout, spot.point)}  {drawing.legend}
       Each square is {drawing.scale(plan.box) * cell_size} mm.
 
-    It should stay between {degrees(lowest, :down)} and {degrees(highest, :up)}, and read:
+    Its lowest should be {degrees(lowest, :down)} and its highest {degrees(highest, :up)}. It should read:
     {unicode.format_table(readings, [:left, :left, :right])}
     The box {if kilojoules < 0.0 { "loses" } else { "gains" }} {kilojoules.abs().to_fixed(1)} kJ in all.
 

@@ -54,7 +54,7 @@ From the front:
   () thermometer  MM its carton  mm other cartons  ## ice  // spacer  .. air
   Each square is 10 mm.
 
-It should stay between 2.9 °C and 5.3 °C, and read:
+Its lowest should be 2.9 °C and its highest 5.3 °C. It should read:
   07:00  4.1 °C
   08:00  3.2 °C
   09:00  3.0 °C

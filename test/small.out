@@ -26,7 +26,7 @@ From the front:
   () thermometer  MM its carton  mm other cartons  ## ice  // spacer  .. air
   Each square is 20 mm.
 
-It should stay between 2.6 °C and 5.0 °C, and read:
+Its lowest should be 2.6 °C and its highest 5.0 °C. It should read:
   07:00  2.8 °C
   07:30  2.9 °C
 
