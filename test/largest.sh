@@ -1,0 +1,60 @@
+#!/bin/sh
+# Runs the built program, $PROGRAM, at the limits of a plan. It runs in an empty folder.
+set -eu
+
+# Runs the plan on standard input, and checks the exit code and some of the report.
+check() {
+  code=0
+  "$PROGRAM" > out || code=$?
+  if [ "$code" != "$1" ] || ! grep -qF -- "$2" out; then
+    echo "expected exit code $1 and '$2', but got $code and:"
+    cat out
+    exit 1
+  fi
+}
+
+# The most cells: 250 x 250 x 256.
+check 0 'safe throughout' <<PLAN
+box 1920x1920x1968 wall 40 polystyrene at 5 cell 8
+ice pack 1920x1920x1920 7077888 g at 0
+carton vaccine 1920x1920x48 100000 g at 5 freezes 0 warm 8
+air 00:00 60
+air 00:01 60
+layout huge
+put pack at 0,0,0
+put vaccine at 0,0,1920
+PLAN
+
+# The longest day, with the widest swings in temperature, and the fullest pack at its warmest.
+check 1 'vaccine FREEZES at' <<PLAN
+box 100x100x100 wall 10 cardboard at -40 cell 10
+ice hot 100x100x40 400 g at 60
+ice cold 100x100x40 100 g at -40
+carton vaccine 100x100x10 5 g at 5 freezes 0 warm 8
+air 00:00 60
+air 24:00 60
+air 24:01 -40
+air 60:00 -40
+air 60:01 60
+air 99:59 60
+open 00:00 for 1 min every 2 min until 99:59
+layout extremes
+put hot at 0,0,0
+put cold at 0,0,40
+put vaccine at 0,0,80
+PLAN
+grep -qF '03:59 on day 5   60.0 °C' out
+
+# Many layouts of many pieces. They're all alike, so they have to stay in the plan's order.
+awk 'BEGIN {
+  print "box 100x100x100 wall 10 polyurethane at 5 cell 10"
+  print "carton vial 10x10x10 1 g at 5 freezes 0 warm 8\nair 00:00 6\nair 00:10 6"
+  for (layout = 1; layout <= 200; layout++) {
+    print "layout " layout
+    for (at = 0; at < 1000; at++) {
+      print "put vial at " at % 10 * 10 "," int(at / 10) % 10 * 10 "," int(at / 100) * 10
+    }
+  }
+}' > many
+check 0 'To check "1"' < many
+[ "$(awk '/safe throughout/ && $1 == $2' out | wc -l)" -eq 200 ]
