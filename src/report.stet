@@ -1,9 +1,9 @@
 // Writes the results for the clinic's staff.
-import arrays
 import unicode
 import ./day { Day, Reading, time_text }
 import ./drawing
-import ./heat { Temperature, joules }
+import ./geometry { Point }
+import ./heat { CellSize, Temperature, joules }
 import ./plan { Plan }
 import ./trip { Harm, Outcome }
 import ./watch { Record }
@@ -67,8 +67,7 @@ fn thermometer_guide(plan: Plan, outcome: Outcome) -> Text {
   faces = carton.block.faces_at(spot.point)
   part = ["face", "edge", "corner"][faces.size - 1]
   cell_size = plan.box.cell_size
-  [x, y, z] =
-    arrays.map([spot.point.x, spot.point.y, spot.point.z], at => (2 * at + 1) * cell_size / 2)
+  (x, y, z) = middle_mm(spot.point, cell_size)
   readings = outcome.readings.map(reading => reading_row(reading))
   kilojoules = joules(outcome.gained, cell_size) / 1000.0
   """
@@ -88,6 +87,10 @@ fn thermometer_guide(plan: Plan, outcome: Outcome) -> Text {
     The box {if kilojoules < 0.0 { "loses" } else { "gains" }} {kilojoules.abs().to_fixed(1)} kJ in all.
 
     """
+}
+
+fn middle_mm(cell: Point, size: CellSize) -> (Int, Int, Int) {
+  (cell.x * size + size / 2, cell.y * size + size / 2, cell.z * size + size / 2)
 }
 
 fn reading_row(reading: Reading) -> List<Text> {
