@@ -38,6 +38,10 @@ pub fn Block.each_point(self, visit: fn(Point)) {
 pub fn Extent.block(self) -> Block { Block { corner: Point { x: 0, y: 0, z: 0 }, size: self } }
 
 pub fn Block.fits_in(self, room: Extent) -> Bool {
+  claim every point: Point {
+    if result and @has(point) { room.block().has(point) }
+  }
+
   @right() <= room.width and @back() <= room.depth and @top() <= room.height
 }
 
