@@ -8,6 +8,8 @@
 - **Many vaccines are labeled 2 to 8 °C, but the spec speaks only of warm and frozen.** So time
   between the freezing point and 2 °C counts as safe. To be stricter, give a carton a higher
   freezing point.
+- **How deep in its carton does a medicine sit?** The spec doesn't say. It's judged in the middle of
+  the carton's outermost cells, so large cells are more hopeful than small ones.
 
 ## Rules that must always hold
 1. A layout that freezes any medicine never outranks one that freezes none.
@@ -18,3 +20,21 @@
 5. Melting ice stays at its melting point until it is gone.
 6. Only layouts that can really be packed, and that carry the same medicines, are compared.
 7. The thermometer goes on a carton, at the spot that decides the verdict.
+
+## Other rules
+- Layouts that are safe for equally long go by the wider margin to a limit, then by more ice left,
+  then by their order in the plan. Nearness to freezing only counts if something on the trip is
+  colder than that carton's freezing point.
+- The whole day is always simulated, so freezing counts even after a medicine has got too warm.
+- Safe time is rounded down to the minute. The coldest and warmest temperatures are rounded outward.
+- The thermometer goes where a medicine first freezes. If none does, it goes where one first gets
+  too warm, or else where one has the least margin.
+- The air changes evenly between `air` lines.
+- While the lid is open, every surface that can be seen from above is also open to the day's air.
+  A repeated opening happens at its `until` time too, if it falls due then.
+- An ice pack above 0 °C is a pack of water. A medicine gives off no extra heat as it freezes.
+- A plan is refused if a carton starts outside its limits, a carton weighs under 50 or over 2,500 g
+  a liter, or a pack's water overfills it or fills less than a quarter.
+- So that the numbers fit, a length is at most 2,000 mm, a box has at most 16 million cells (about
+  700 MB for each layout that's running), and the last time is 99:59. A temperature has at most one
+  decimal, after a point.
