@@ -21,6 +21,7 @@ pub fn step(
 
   var gained = 0
   for at in mesh.layer..mesh.end() {
+    // The flows between cells cancel, so only the outside changes the total.
     invariant heat.sum() == (old heat).sum() + gained
     invariant gained == crossing(mesh, exposure, outside, before, at)
 
