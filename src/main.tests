@@ -51,6 +51,15 @@ test "--all shows a thermometer for every layout, best first" with scenarios {
   })
 }
 
+test "on a frosty morning, the thermometer watches for freezing" with scenarios {
+  frosty = setup.replace("06:00 25", "06:00 -1").replace("07:30 30", "07:30 0")
+  with_tool(() => {
+    result = run_command("", input: frosty + bare)
+    expect result.exit_code == 0
+    expect result.stdout.contains("nearer to freezing") and result.stdout.contains("The box loses")
+  })
+}
+
 test "warns, and exits with 1, if no layout is safe" with scenarios {
   with_tool(() => {
     result = run_command("bad")

@@ -208,6 +208,7 @@ fn Draft.day(self) -> Day {
     fail missing("the plan needs air lines for the start and the end")
   }
 
+  // allow(slow-guard): add_reading keeps them in order, and this is only called once
   trip = Day(@readings, @openings.map(((opening, _)) => opening))
   for (opening, line) in @openings {
     if not (trip.start <= opening.from <= trip.end()) {

@@ -45,6 +45,7 @@ fn complaint(text: Str) -> Text {
 fn after_sample(lines: Str) -> Text { complaint("{sample}\n{lines}") }
 
 test after_sample {
+  "layout"                                        => "13: expected a line such as: layout NAME"
   "open 07:00 for 90 min"                         => "accepted"
   "ice pack 10x10x10 1 g at 0"                    => "13: something else is already called pack"
   "ice big 10x10x10 2 g at 0"                     => "13: the water has to fit in the pack, and fill at least a quarter of it"

@@ -7,3 +7,7 @@ here=$(dirname "$0")
 diff "$here/limpopo.out" out
 
 "$PROGRAM" --help | grep -q usage
+
+code=0
+"$PROGRAM" --no-such-option 2> err || code=$?
+[ "$code" = 2 ]
