@@ -1,12 +1,10 @@
 // A box as a three-dimensional grid of cells, which pass heat to their neighbors.
-import ./geometry { Extent, Point }
-import ./heat { CellSize, Conductance, Latent, Slope, Substance, Temperature }
+import ./contents { Cell, Contents }
+import ./geometry { Block, Extent, Point }
+import ./heat { CellSize, Conductance, Latent, Slope, Temperature }
 import ./heat { downward_conductance, side_conductance, surface_conductance, upward_conductance }
 import ./mesh { Mesh, Stride, lanes }
 import ./vector
-
-// A cell as it starts.
-pub data Cell { substance: Substance, temperature: Temperature }
 
 pub type Grid {
   extent: Extent,
@@ -19,9 +17,13 @@ pub type Grid {
   pub readonly gained: Int = 0,  // all the heat that has crossed the outside
 }
 
-// `cells` is in the order of `extent.index_of`. The outer `wall` cells on each side are the box.
-pub fn Grid.new(extent: Extent, wall: Size, cell_size: CellSize, cells: [Cell]) -> Grid {
-  require cells.size == extent.volume()
+pub fn Grid.new(contents: Contents) -> Grid {
+  Contents { extent, inside, cell_size, .. } = contents
+  sheets = List.filled_by(extent.depth, y => contents.sheet(y))
+  var cells = List<Cell>()
+  extent.block().each_point(point => {
+    cells.push(contents.cells[sheets[point.y][point.x + extent.width * point.z]])
+  })
 
   mesh = join_cells(extent, cells)
   var heat = List.filled(mesh.size(), i32(0))
@@ -33,7 +35,7 @@ pub fn Grid.new(extent: Extent, wall: Size, cell_size: CellSize, cells: [Cell]) 
 
   shut_exposure = expose_outside(mesh, extent, cell_size, cells)
   var open_exposure = copy shut_exposure
-  for at in seen_from_above(extent, wall, cells) {
+  for at in seen_from_above(extent, inside, cells) {
     open_exposure[mesh.layer + at] += surface_conductance(cells[at].substance, cell_size)
   }
 
@@ -94,11 +96,11 @@ fn expose_outside(
 }
 
 // Returns the highest solid cell under each part of the lid, which may be the floor's.
-fn seen_from_above(extent: Extent, wall: Size, cells: [Cell]) -> List<Size> {
+fn seen_from_above(extent: Extent, inside: Block, cells: [Cell]) -> List<Size> {
   var seen = List<Size>()
-  for y in wall..extent.depth - wall {
-    for x in wall..extent.width - wall {
-      for z in reverse 0..extent.height - wall {
+  for y in inside.corner.y..inside.back() {
+    for x in inside.corner.x..inside.right() {
+      for z in reverse 0..inside.top() {
         at = extent.index_of(Point { x, y, z })
         if not cells[at].substance.is_air {
           seen.push(at)

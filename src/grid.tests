@@ -1,4 +1,4 @@
-import ./heat { Material, air, carton, ice_pack, joules }
+import ./heat { Material, Substance, air, carton, ice_pack, joules }
 import ./plain
 
 const liter = 1_000_000
@@ -6,9 +6,21 @@ const liter = 1_000_000
 fn water() -> Substance { ice_pack(1000, liter) else panic("a liter holds a kilogram") }
 
 fn grid_of(extent: Extent, wall: Size, cell_size: CellSize, cell_at: fn(Point) -> Cell) -> Grid {
-  var cells = List<Cell>()
-  extent.block().each_point(point => cells.push(cell_at(point)))
-  Grid(extent, wall, cell_size, cells)
+  corner = Point { x: wall, y: wall, z: wall }
+  size = Extent {
+    width: max(extent.width - 2 * wall, 0),
+    depth: max(extent.depth - 2 * wall, 0),
+    height: max(extent.height - 2 * wall, 0),
+  }
+
+  first = cell_at(extent.block().corner)
+  var contents = Contents(extent, Block { corner, size }, cell_size, first)
+  extent.block().each_point(point => {
+    one = Extent { width: 1, depth: 1, height: 1 }
+    contents.fill(Block { corner: point, size: one }, cell_at(point))
+  })
+
+  Grid(contents)
 }
 
 fn Grid.at(self, x: Int, y: Int, z: Int) -> Temperature {

@@ -1,6 +1,6 @@
 // A cool box, the things that go in it, and the layouts that they can be packed in.
+import ./contents { Cell, Contents, Limits }
 import ./geometry { Block, Extent, Length, Point }
-import ./grid { Cell, Grid }
 import ./heat { CellSize, Material, Substance, Temperature, air }
 
 // `temperature` is that of the walls and the air in the box when it's packed.
@@ -11,9 +11,6 @@ pub data CoolBox {
   material: Material,
   temperature: Temperature,
 }
-
-// A medicine is harmed below `freezes` or above `warm`.
-pub data Limits { freezes: Temperature, warm: Temperature }
 
 pub type Kind = ice | spacer | carton(Limits)
 
@@ -78,21 +75,22 @@ pub fn CoolBox.grid_point(self, point: Point) -> Point {
   Point { x: point.x + @wall, y: point.y + @wall, z: point.z + @wall }
 }
 
-pub fn CoolBox.pack(self, layout: Layout) -> Grid {
+pub fn CoolBox.pack(self, layout: Layout) -> Contents {
   require layout.room == @inside
 
-  extent = @outside()
+  inside = @grid_block(@inside.block())
   wall = Cell { substance: @material.substance(), temperature: @temperature }
-  var cells = List.filled(extent.volume(), wall)
-  @fill(edit cells, @inside.block(), Cell { substance: air, temperature: @temperature })
-  for Piece { item, block } in layout.pieces {
-    @fill(edit cells, block, Cell { substance: item.substance, temperature: item.temperature })
-  }
-
-  Grid(extent, @wall, @cell_size, cells)
+  var contents = Contents(@outside(), inside, @cell_size, wall)
+  contents.fill(inside, Cell { substance: air, temperature: @temperature })
+  for piece in layout.pieces { contents.fill(@grid_block(piece.block), piece.item.cell()) }
+  contents
 }
 
-fn CoolBox.fill(self, edit cells: [Cell], block: Block, cell: Cell) {
-  extent = @outside()
-  block.each_point(point => { cells[extent.index_of(@grid_point(point))] = cell })
+fn CoolBox.grid_block(self, block: Block) -> Block {
+  Block { ..block, corner: @grid_point(block.corner) }
+}
+
+fn Item.cell(self) -> Cell {
+  limits: Limits? = if @kind is :carton(limits) { limits } else { none }
+  Cell { substance: @substance, temperature: @temperature, limits }
 }

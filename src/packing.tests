@@ -1,3 +1,5 @@
+import ./grid { Grid }
+
 const room = Extent { width: 4, depth: 3, height: 5 }
 
 // A slab that's 2 cells wide, 2 deep and 1 high.
@@ -41,7 +43,7 @@ test "cartons are listed by name, once for each" {
 
 test "a piece's cells are where it was put, inside the walls" {
   box = CoolBox { inside: room, wall: 2, cell_size: 10, material: :polystyrene, temperature: 2000 }
-  grid = box.pack(layout_of([slab("a", 2, 1, 0)]))
+  grid = Grid(box.pack(layout_of([slab("a", 2, 1, 0)])))
   box.outside().block().each_point(point => {
     is_piece = 4 <= point.x <= 5 and 3 <= point.y <= 4 and point.z == 2
     expect grid.temperatures[grid.index_of(point)] == if is_piece { 500 } else { 2000 }

@@ -1,5 +1,5 @@
+import ./contents { Limits }
 import ./geometry { Point }
-import ./packing { Limits }
 import ./trip { Harm }
 import ./watch { Record, Spot }
 

@@ -1,5 +1,6 @@
 // Takes one layout through the day.
 import ./day { Day, Reading }
+import ./grid { Grid }
 import ./heat { Temperature, step_milliseconds }
 import ./packing { CoolBox, Layout }
 import ./watch { Record, Spot, Watch }
@@ -30,7 +31,7 @@ pub fn simulate(box: CoolBox, day: Day, layouts: [Layout], position: Size) -> Ou
   claim if result.frozen is some(harm) { result.safe_minutes <= harm.minute }
   claim if result.too_warm is some(harm) { result.safe_minutes <= harm.minute }
 
-  var grid = box.pack(layouts[position])
+  var grid = Grid(box.pack(layouts[position]))
   var watch = Watch(box, layouts[position], day, grid)
   starting_heat = grid.total_heat()
   ice_packed = grid.unmelted()

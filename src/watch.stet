@@ -1,9 +1,10 @@
 // Keeps the lowest and highest temperature that each part of each carton has reached.
+import ./contents { Limits }
 import ./day { Day, Reading, Time }
 import ./geometry { Point }
 import ./grid { Grid }
 import ./heat { Temperature }
-import ./packing { CoolBox, Layout, Limits }
+import ./packing { CoolBox, Layout }
 
 // A cell of a carton.
 pub data Spot {
