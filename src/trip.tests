@@ -1,4 +1,10 @@
+import sim
+import ./contents { Limits }
 import ./day { Minute }
+import ./geometry { Block, Extent, Point }
+import ./heat { Material, carton, ice_pack }
+import ./model
+import ./packing { Item, Kind, Piece }
 import ./plan { Plan }
 
 fn outcome_of(described: Plan) -> Outcome {
@@ -138,4 +144,92 @@ test "agrees with looking at every cell of every carton after every step" (
 
   temperature = grid.temperatures[grid.index_of(described.box.grid_point(spot.point))]
   expect outcome.readings == [Reading { time: 12, temperature }]
+}
+
+fn any_temperature() -> Temperature {
+  sim.one_of([Temperature(-4000), -1800, 0, 0, 500, 500, 2500, 6000])
+}
+
+fn any_item(kind: Kind, size: Extent) -> Item {
+  liter = 1_000_000
+  substance = match kind {
+    :ice => ice_pack(sim.one_of([u32(250), 877, 1000]), liter)
+    :spacer => sim.one_of(Material.all).substance()
+    :carton(_) => carton(sim.one_of([u32(50), 440, 2500]), liter)
+  }
+
+  Item {
+    name: "item",
+    kind,
+    size,
+    substance: substance else panic("each of these weights is allowed"),
+    temperature: if kind is :carton(_) { 500 } else { any_temperature() },
+  }
+}
+
+fn any_carton() -> Kind {
+  freezes = sim.one_of([Temperature(0), 490])
+  :carton(Limits { freezes, warm: sim.one_of([Temperature(510), 800]) })
+}
+
+fn any_block(room: Extent) -> Block {
+  corner = Point { x: Sim.below(room.width), y: Sim.below(room.depth), z: Sim.below(room.height) }
+  size = Extent {
+    width: 1 + Sim.below(room.width - corner.x),
+    depth: 1 + Sim.below(room.depth - corner.y),
+    height: 1 + Sim.below(room.height - corner.z),
+  }
+
+  Block { corner, size }
+}
+
+// Its pieces may have mirror images, from left to right, from front to back, or both.
+fn any_layout(room: Extent) -> Layout {
+  is_left_like_right = Sim.below(2) == 0
+  is_front_like_back = Sim.below(2) == 0
+  part = Extent {
+    ..room,
+    width: if is_left_like_right { room.width.ceil_div(2) } else { room.width },
+    depth: if is_front_like_back { room.depth.ceil_div(2) } else { room.depth },
+  }
+
+  var layout = Layout("any", room)
+  for kind in [any_carton(), :ice, :spacer, any_carton(), :ice] {
+    block = any_block(part)
+    item = any_item(kind, block.size)
+    for x in [block.corner.x, if is_left_like_right { room.width - block.right() } else { -1 }] {
+      for y in [block.corner.y, if is_front_like_back { room.depth - block.back() } else { -1 }] {
+        if x < 0 or y < 0 { continue }
+        piece = Piece { item, block: Block { ..block, corner: Point { ..block.corner, x, y } } }
+        layout.add(piece) catch :overlaps(_) {}
+      }
+    }
+  }
+
+  layout
+}
+
+// With no parameter, it would run only once.
+test "any trip has the outcome that the plain model gives it" (is_long_box: Bool) {
+  inside = Extent {
+    width: 1 + Sim.below(6) + 27 * Int(is_long_box),
+    depth: 1 + Sim.below(6),
+    height: 1 + Sim.below(6),
+  }
+
+  box = CoolBox {
+    inside,
+    wall: 1 + Sim.below(2),
+    cell_size: sim.one_of([15, 20]),
+    material: sim.one_of(Material.all),
+    temperature: any_temperature(),
+  }
+
+  minutes = List.filled_by(1 + Sim.below(6), _ => {
+    Minute { air: any_temperature(), is_open: Sim.below(3) == 0 }
+  })
+
+  day = Day { start: 57, minutes }
+  layouts = [any_layout(inside)]
+  expect simulate(box, day, layouts, 0) == model.simulate(box, day, layouts, 0)
 }
