@@ -2,6 +2,8 @@
 import ./geometry { Block, Extent }
 import ./heat { CellSize, Substance, Temperature }
 
+pub const max_cells = 16_000_000
+
 // A medicine is harmed below `freezes` or above `warm`.
 pub data Limits { freezes: Temperature, warm: Temperature }
 

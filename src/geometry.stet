@@ -68,6 +68,13 @@ pub fn Extent.is_turned(self, other: Extent) -> Bool {
   [@width, @depth, @height].sorted() == [other.width, other.depth, other.height].sorted()
 }
 
+// Whether a cell of the block lies on one of its faces.
+pub fn Block.is_on_surface(self, point: Point) -> Bool {
+  not (@corner.x < point.x < @right() - 1
+    and @corner.y < point.y < @back() - 1
+    and @corner.z < point.z < @top() - 1)
+}
+
 // Names the faces that a cell of the block lies on, which is none for a cell deep inside it.
 pub fn Block.faces_at(self, point: Point) -> List<Text> {
   var faces = List<Text>()

@@ -1,11 +1,20 @@
-import ./heat { Material, Substance, air, carton, ice_pack, joules }
-import ./plain
+import sim
+import ./contents { Cell, Limits }
+import ./geometry { Block, Extent }
+import ./heat { CellSize, Material, Substance, air, carton, coldest, ice_pack, joules, warmest }
+import ./model { Model }
 
 const liter = 1_000_000
 
 fn water() -> Substance { ice_pack(1000, liter) else panic("a liter holds a kilogram") }
 
-fn grid_of(extent: Extent, wall: Size, cell_size: CellSize, cell_at: fn(Point) -> Cell) -> Grid {
+// Every cell is given limits, so that it has a gauge.
+fn contents_of(
+  extent: Extent,
+  wall: Size,
+  cell_size: CellSize,
+  cell_at: fn(Point) -> Cell,
+) -> Contents {
   corner = Point { x: wall, y: wall, z: wall }
   size = Extent {
     width: max(extent.width - 2 * wall, 0),
@@ -13,18 +22,31 @@ fn grid_of(extent: Extent, wall: Size, cell_size: CellSize, cell_at: fn(Point) -
     height: max(extent.height - 2 * wall, 0),
   }
 
+  limits = Limits { freezes: coldest, warm: warmest }
   first = cell_at(extent.block().corner)
   var contents = Contents(extent, Block { corner, size }, cell_size, first)
   extent.block().each_point(point => {
     one = Extent { width: 1, depth: 1, height: 1 }
-    contents.fill(Block { corner: point, size: one }, cell_at(point))
+    contents.fill(Block { corner: point, size: one }, Cell { ..cell_at(point), limits })
   })
 
-  Grid(contents)
+  contents
 }
 
-fn Grid.at(self, x: Int, y: Int, z: Int) -> Temperature {
-  @temperatures[@index_of(Point { x, y, z })]
+fn grid_of(extent: Extent, wall: Size, cell_size: CellSize, cell_at: fn(Point) -> Cell) -> Grid {
+  Grid(contents_of(extent, wall, cell_size, cell_at))
+}
+
+fn Grid.temperature_at(edit self, point: Point) -> Temperature {
+  @observe()
+  @history(@gauge(point)).latest
+}
+
+fn Grid.at(edit self, x: Int, y: Int, z: Int) -> Temperature { @temperature_at(Point { x, y, z }) }
+
+fn Grid.heat_at(self, point: Point) -> i32 {
+  (column, lane) = lane_of(point.x)
+  @band.heat[(point.y * @band.columns + column) * @band.rows + point.z].at(lane)
 }
 
 type Kind = foam | card | still_air | light_ice | heavy_ice | light_carton | heavy_carton
@@ -48,9 +70,15 @@ fn Kind.substance(self) -> Substance {
 }
 
 // A foam box, one cell thick, in which any cell may differ from its neighbors.
-fn jumble(width: Side, depth: Side, height: Side, cell_size: CellSize, samples: Samples) -> Grid {
+fn jumble(
+  width: Side,
+  depth: Side,
+  height: Side,
+  cell_size: CellSize,
+  samples: Samples,
+) -> Contents {
   extent = Extent { width: width + 2, depth: depth + 2, height: height + 2 }
-  grid_of(extent, 1, cell_size, point => {
+  contents_of(extent, 1, cell_size, point => {
     sample = samples[extent.index_of(point) % samples.size]
     is_inside = 1 <= point.x <= width and 1 <= point.y <= depth and 1 <= point.z <= height
     kind = if is_inside { sample.kind } else { Kind.foam }
@@ -66,19 +94,20 @@ test "no heat is made or lost, and no cell gets colder or warmer than anything h
   samples: Samples,
   weather: Weather,
 ) {
-  var grid = jumble(width, depth, height, cell_size, samples)
-  start = grid.total_heat()
+  contents = jumble(width, depth, height, cell_size, samples)
+  var grid = Grid(contents)
+  start = grid.totals().held
   var seen = samples.map(sample => sample.temperature)
   for (outside, is_open) in weather {
     grid.step(outside, is_open)
-    expect grid.total_heat() == start + grid.gained
+    expect grid.totals().held == start + grid.totals().gained
 
     seen.push(outside)
     low = seen.min() else panic("there's a sample")
     high = seen.max() else panic("there's a sample")
-    grid.extent.block().each_point(point => {
-      expect low <= grid.temperatures[grid.index_of(point)] <= high
-    })
+    grid.observe()
+    contents.extent.block()
+      .each_point(point => { expect low <= grid.history(grid.gauge(point)).latest <= high })
   }
 }
 
@@ -90,23 +119,77 @@ test "the vector step does just what the plain one does" (
   samples: Samples,
   weather: Weather,
 ) {
-  var grid = jumble(width, depth, height, cell_size, samples)
-  for (outside, is_open) in weather {
-    var heat = copy grid.heat, after = copy grid.next_temperatures
-    exposure = if is_open { grid.open_exposure[..] } else { grid.shut_exposure[..] }
-    gained = grid.gained
-      + plain.step(grid.mesh, exposure, outside, grid.temperatures, edit heat, edit after)
+  expect_same_as_model(jumble(width, depth, height, cell_size, samples), weather)
+}
 
+fn expect_same_as_model(contents: Contents, weather: [(Temperature, Bool)]) {
+  var grid = Grid(contents), model = Model(contents)
+  for (outside, is_open) in weather {
     grid.step(outside, is_open)
-    expect (grid.heat, grid.temperatures, grid.gained) == (heat, after, gained)
+    model.step(outside, is_open)
+    grid.observe()
+    expect grid.totals()
+      == Totals { held: model.total_heat(), unmelted: model.unmelted(), gained: model.gained }
+    contents.extent.block().each_point(point => {
+      expect grid.heat_at(point) == model.heat_at(point)
+      if contents.cells[contents.sheet(point.y)[point.x + contents.extent.width * point.z]].limits
+          is not none {
+        expect grid.history(grid.gauge(point)).latest == model.temperature_at(point)
+      }
+    })
   }
+}
+
+fn any_temperature() -> Temperature { Temperature(coldest + Sim.below(warmest - coldest + 1)) }
+
+fn any_block(room: Block) -> Block {
+  Extent { width, depth, height } = room.size
+  (x, y, z) = (Sim.below(width), Sim.below(depth), Sim.below(height))
+  Block {
+    corner: Point { x: room.corner.x + x, y: room.corner.y + y, z: room.corner.z + z },
+    size: Extent {
+      width: 1 + Sim.below(width - x),
+      depth: 1 + Sim.below(depth - y),
+      height: 1 + Sim.below(height - z),
+    },
+  }
+}
+
+// A foam box that's filled with a few blocks. Its rows may end anywhere near the end of a vector.
+fn any_contents(cell_size: CellSize) -> Contents {
+  size = Extent {
+    width: sim.one_of([1, 2, 27, 28, 29, 30, 31, 60, 61]),
+    depth: 1 + Sim.below(5),
+    height: 1 + Sim.below(10),
+  }
+
+  extent = Extent { width: size.width + 2, depth: size.depth + 2, height: size.height + 2 }
+  inside = Block { corner: Point { x: 1, y: 1, z: 1 }, size }
+  wall = Cell { substance: Kind.foam.substance(), temperature: any_temperature() }
+  var contents = Contents(extent, inside, cell_size, wall)
+  for count in 0..Sim.below(5) {
+    cell = Cell {
+      substance: sim.one_of(Kind.all).substance(),
+      temperature: any_temperature(),
+      limits: if Sim.below(2) == 0 { Limits { freezes: 0, warm: 800 } } else { none },
+    }
+
+    contents.fill(if count == 0 { inside } else { any_block(inside) }, cell)
+  }
+
+  contents
+}
+
+test "it does so for large blocks too" (cell_size: CellSize) {
+  weather = List.filled_by(4, _ => (any_temperature(), Sim.below(2) == 0))
+  expect_same_as_model(any_contents(cell_size), weather)
 }
 
 test "a gram of ice in warm air stays at 0 °C until it's gone, for as long as a textbook says" {
   one = Extent { width: 1, depth: 1, height: 1 }
   var grid = grid_of(one, 1, 10, _ => Cell { substance: water(), temperature: 0 })
   var steps = 0
-  while grid.unmelted() > 0 {
+  while grid.totals().unmelted > 0 {
     expect grid.at(0, 0, 0) == 0
     grid.step(2000, false)
     steps += 1
@@ -114,7 +197,7 @@ test "a gram of ice in warm air stays at 0 °C until it's gone, for as long as a
 
   // 6 cm² pass 9.66 W/(m² K), counting 5 mm of the pack. At 20 degrees, 334 J takes 2,882 s.
   expect 2850 <= steps * 3 <= 2910
-  expect joules(grid.gained, 10).round() == 334.0
+  expect joules(grid.totals().gained, 10).round() == 334.0
 
   grid.step(2000, false)
   expect grid.at(0, 0, 0) > 0
@@ -137,8 +220,8 @@ test "an open lid lets heat in through each surface that can be seen from above"
   var shut = cube_with_ice(3), open = cube_with_ice(3)
   shut.step(2000, false)
   open.step(2000, true)
-  expect shut.gained == 6 * 25 * 33 * 2000
-  expect open.gained == shut.gained + (97 + 8 * 33) * 2000
+  expect shut.totals().gained == 6 * 25 * 33 * 2000
+  expect open.totals().gained == shut.totals().gained + (97 + 8 * 33) * 2000
 }
 
 test "heat rises through air more readily than it sinks" {
@@ -159,6 +242,17 @@ test "heat spreads alike to the left, the right, the front and the back" {
   })
 
   for _ in 0..10 { grid.step(0, false) }
-  expect [grid.at(4, 2, 0), grid.at(2, 0, 1), grid.at(2, 4, 1)].all(it => it == grid.at(0, 2, 0))
+  left = grid.at(0, 2, 0)
+  expect [grid.at(4, 2, 0), grid.at(2, 0, 1), grid.at(2, 4, 1)].all(it => it == left)
   expect grid.at(0, 2, 0) > grid.at(0, 1, 0)
+}
+
+test "heat that crosses the sides is still counted after thousands of steps" {
+  var grid = grid_of(Extent { width: 1, depth: 1, height: 1 }, 1, 20, _ => {
+    Cell { substance: water(), temperature: coldest }
+  })
+
+  start = grid.totals().held
+  for _ in 0..2500 { grid.step(warmest, false) }
+  expect grid.totals().held == start + grid.totals().gained
 }

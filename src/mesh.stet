@@ -1,13 +1,11 @@
-// How the cells are joined, as flat lists that a step can run straight through.
+// How the cells are joined, as flat lists that the plain step can run straight through.
+import ./contents { max_cells }
 import ./heat { Conductance, Latent, Slope }
 
-pub const max_cells = 16_000_000
-pub const lanes = 16  // the cells in a vector
 pub type Stride = Int where 1 <= it <= max_cells
 
 // Each list has an item for each cell, and a margin of `layer` unused items at each end, so that
-// every cell has six neighbors to read. A face at the edge of the box has no conductance, and nor
-// have the spare cells that fill up the last vector.
+// every cell has six neighbors to read. A face at the edge of the box has no conductance.
 pub data Mesh {
   row: Stride,    // from a cell to the one behind it
   layer: Stride,  // from a cell to the one above it
@@ -25,7 +23,6 @@ pub data Mesh {
     and downward.size == right.size
     and latent.size == right.size
     and slope.size == right.size
-    and (right.size - 2 * layer) % lanes == 0
     and avoids_margins(right, 1, layer)
     and avoids_margins(back, row, layer)
     and avoids_margins(upward, layer, layer)

@@ -5,7 +5,7 @@ import ./day { Day, Reading }
 import ./geometry { Block, Extent, Point }
 import ./heat { CellSize, Conductance, Latent, Slope, Temperature, step_milliseconds }
 import ./heat { downward_conductance, side_conductance, surface_conductance, upward_conductance }
-import ./mesh { Mesh, Stride, lanes }
+import ./mesh { Mesh, Stride }
 import ./packing { CoolBox, Layout, Piece }
 import ./plain
 import ./trip { Harm, Outcome }
@@ -49,7 +49,7 @@ pub fn Model.new(contents: Contents) -> Model {
 fn join_cells(extent: Extent, cells: [Cell]) -> Mesh {
   row = Stride(extent.width)
   layer = Stride(extent.width * extent.depth)
-  size = cells.size.round_up(lanes) + 2 * layer
+  size = cells.size + 2 * layer
   var right = List.filled(size, Conductance(0)), back = List.filled(size, Conductance(0))
   var upward = List.filled(size, Conductance(0)), downward = List.filled(size, Conductance(0))
   var latent = List.filled(size, Latent(0)), slope = List.filled(size, Slope(0))
@@ -139,7 +139,7 @@ pub fn Model.unmelted(self) -> Int {
 // Does what `trip.simulate` does, by looking at every spot after every step.
 pub fn simulate(box: CoolBox, day: Day, layouts: [Layout], position: Size) -> Outcome {
   var model = Model(box.pack(layouts[position]))
-  var records = first_records(box, day, layouts[position], model)
+  var records = first_records(box, day, layouts[position])
   var readings = records.map(_ => List<Reading>())
   ice_packed = model.unmelted()
   var frozen: Harm? = none, too_warm: Harm? = none, milliseconds = 0
@@ -193,7 +193,7 @@ pub fn simulate(box: CoolBox, day: Day, layouts: [Layout], position: Size) -> Ou
 }
 
 // Has a record for each cell on the surface of each carton.
-fn first_records(box: CoolBox, day: Day, layout: Layout, model: Model) -> List<Record> {
+fn first_records(box: CoolBox, day: Day, layout: Layout) -> List<Record> {
   sources = layout.pieces.map(piece => piece.item.temperature)
     + day.minutes.map(minute => minute.air)
     + [box.temperature]
@@ -203,8 +203,7 @@ fn first_records(box: CoolBox, day: Day, layout: Layout, model: Model) -> List<R
     can_freeze = sources.any(source => source < limits.freezes)
     block.each_point(point => {
       if not block.faces_at(point).is_empty() {
-        index = model.index_of(box.grid_point(point))
-        spot = Spot { piece: at, point, index, limits, can_freeze }
+        spot = Spot { piece: at, point, limits, can_freeze }
         records.push(Record { spot, lowest: item.temperature, highest: item.temperature })
       }
     })

@@ -1,10 +1,9 @@
 // Reads a plan, which describes a box, what goes in it, the day, and the layouts to compare.
-import ./contents { Limits }
+import ./contents { Limits, max_cells }
 import ./day { Day, Opening, Reading, Time, time_text }
 import ./fields { Problem, problem }
 import ./geometry { Block, Extent }
 import ./heat
-import ./mesh { max_cells }
 import ./packing { CoolBox, Item, Kind, Layout, Misfit, Piece }
 
 pub data Plan { box: CoolBox, day: Day, layouts: List<Layout> }

@@ -8,7 +8,7 @@ data Result { freezes: Bool = false, safe_minutes: Size, margin: Int = 0, ice_le
 // Returns the results' positions, best first.
 fn order(results: [Result]) -> List<Int> {
   limits = Limits { freezes: 0, warm: 800 }
-  spot = Spot { piece: 0, point: Point { x: 0, y: 0, z: 0 }, index: 0, limits, can_freeze: true }
+  spot = Spot { piece: 0, point: Point { x: 0, y: 0, z: 0 }, limits, can_freeze: true }
   var outcomes = List<Outcome>()
   for layout, Result { freezes, safe_minutes, margin, ice_left } in results {
     outcomes.push(Outcome {

@@ -33,35 +33,35 @@ pub fn simulate(box: CoolBox, day: Day, layouts: [Layout], position: Size) -> Ou
 
   var grid = Grid(box.pack(layouts[position]))
   var watch = Watch(box, layouts[position], day, grid)
-  starting_heat = grid.total_heat()
-  ice_packed = grid.unmelted()
+  packed = grid.totals()
   var frozen: Harm? = none, too_warm: Harm? = none, milliseconds = 0
   for minute, weather in day.minutes {
     // A step belongs to the minute that it starts in.
     while milliseconds < (minute + 1) * 60_000 {
       grid.step(weather.air, weather.is_open)
-      watch.observe(grid)
       milliseconds += step_milliseconds(box.cell_size)
     }
 
-    if frozen is none {
-      frozen = find_harm(watch, minute, record => record.cold_margin())
+    grid.observe()
+    if frozen is none and grid.is_frozen() {
+      frozen = find_harm(watch, grid, minute, record => record.cold_margin())
     }
 
-    if too_warm is none {
-      too_warm = find_harm(watch, minute, record => record.warm_margin())
+    if too_warm is none and grid.is_too_warm() {
+      too_warm = find_harm(watch, grid, minute, record => record.warm_margin())
     }
 
     time = day.start + minute + 1
     if time % 60 == 0 or time == day.end() { watch.log(time, grid) }
   }
 
-  if grid.total_heat() != starting_heat + grid.gained {
+  arrived = grid.totals()
+  if arrived.held != packed.held + arrived.gained {
     panic("the box didn't gain exactly what crossed its outside")
   }
 
   // Of the spots that came equally near to a limit, the least cooled would be the first to warm.
-  nearest = watch.least(record => (record.margin(), -record.lowest))
+  nearest = watch.least(grid, record => (record.margin(), -record.lowest))
   deciding = frozen?.spot else too_warm?.spot else nearest.spot
   whole_day = day.minutes.size
   Outcome {
@@ -69,18 +69,18 @@ pub fn simulate(box: CoolBox, day: Day, layouts: [Layout], position: Size) -> Ou
     frozen,
     too_warm,
     safe_minutes: min(frozen?.minute else whole_day, too_warm?.minute else whole_day),
-    coldest: watch.least(record => record.lowest).lowest,
-    warmest: watch.least(record => -record.highest).highest,
+    coldest: watch.least(grid, record => record.lowest).lowest,
+    warmest: watch.least(grid, record => -record.highest).highest,
     margin: nearest.margin(),
-    ice_packed,
-    ice_left: grid.unmelted(),
-    gained: grid.gained,
-    thermometer: watch.record(deciding),
-    readings: watch.readings(deciding),
+    ice_packed: packed.unmelted,
+    ice_left: arrived.unmelted,
+    gained: arrived.gained,
+    thermometer: watch.record(grid, deciding),
+    readings: watch.readings(grid, deciding),
   }
 }
 
-fn find_harm(watch: Watch, minute: Size, margin: fn(Record) -> Int) -> Harm? {
-  worst = watch.least(margin)
+fn find_harm(watch: Watch, grid: Grid, minute: Size, margin: fn(Record) -> Int) -> Harm? {
+  worst = watch.least(grid, margin)
   if margin(worst) < 0 { Harm { minute, spot: worst.spot } } else { none }
 }

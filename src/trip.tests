@@ -111,7 +111,7 @@ test "agrees with looking at every cell of every carton after every step" (
 ) {
   cell = if is_fine { 15 } else { 20 }  // A step for 15 mm cells doesn't divide a minute.
   described = two_cartons(cell, ice, grams, slack, from, to)
-  var grid = Grid(described.box.pack(described.layouts[0]))
+  var grid = model.Model(described.box.pack(described.layouts[0]))
   var frozen = List<Int>(), too_warm = List<Int>(), seen: List<Int> = [400, 500]
   for milliseconds in 0..12 * 60_000 by 30 * cell * cell {
     minute = milliseconds / 60_000
@@ -119,7 +119,7 @@ test "agrees with looking at every cell of every carton after every step" (
     for piece in described.layouts[0].pieces {
       :carton(limits) = piece.item.kind else continue
       piece.block.each_point(point => {
-        temperature = grid.temperatures[grid.index_of(described.box.grid_point(point))]
+        temperature = grid.temperature_at(described.box.grid_point(point))
         seen.push(temperature)
         if temperature < limits.freezes { frozen.push(minute) }
         if temperature > limits.warm { too_warm.push(minute) }
@@ -142,7 +142,7 @@ test "agrees with looking at every cell of every carton after every step" (
   expect not frozen.is_empty() or (highest > spot.limits.warm) == not too_warm.is_empty()
   expect not outcome.is_safe() or outcome.thermometer.margin() == outcome.margin
 
-  temperature = grid.temperatures[grid.index_of(described.box.grid_point(spot.point))]
+  temperature = grid.temperature_at(described.box.grid_point(spot.point))
   expect outcome.readings == [Reading { time: 12, temperature }]
 }
 

@@ -1,8 +1,8 @@
-// Keeps the lowest and highest temperature that each part of each carton has reached.
+// Finds the part of a carton that has fared worst, and what a thermometer there would have shown.
 import ./contents { Limits }
 import ./day { Day, Reading, Time }
 import ./geometry { Point }
-import ./grid { Grid }
+import ./grid { Gauge, Grid }
 import ./heat { Temperature }
 import ./packing { CoolBox, Layout }
 
@@ -10,7 +10,6 @@ import ./packing { CoolBox, Layout }
 pub data Spot {
   piece: Size,  // the carton's position in its layout
   point: Point,
-  index: Size,  // in the grid
   limits: Limits,
   can_freeze: Bool,  // whether anything on the trip is colder than the carton's freezing point
 }
@@ -27,35 +26,22 @@ pub fn Record.margin(self) -> Int {
   if @spot.can_freeze { min(@cold_margin(), @warm_margin()) } else { @warm_margin() }
 }
 
-// The extremes are kept for the whole run of the grid from the first spot to the last, since
-// vectors get through that faster than a loop could pick out the spots.
 pub type Watch {
-  spots: List<Spot>,
-  first: Size,
-  lowest: List<Temperature>,
-  highest: List<Temperature>,
-  logbook: List<(Time, List<Temperature>)> = [],  // with a temperature for each of `spots`
+  box: CoolBox,
+  layout: read Layout,
+  coldest_source: Temperature,
+  gauges: List<Gauge> = [],                       // for all the spots
+  logbook: List<(Time, List<Temperature>)> = [],  // with a temperature for each of `gauges`
 }
 
-// Only a carton's surface is watched. All of it starts at one temperature and heat gets in through
-// the surface, so the inside never gets colder or warmer than the surface has been.
 pub fn Watch.new(box: CoolBox, layout: Layout, day: Day, grid: Grid) -> Watch {
-  coldest = coldest_source(box, layout, day)
-  var spots = List<Spot>()
-  for at, piece in layout.pieces {
-    :carton(limits) = piece.item.kind else continue
-    piece.block.each_point(point => {
-      if not piece.block.faces_at(point).is_empty() {
-        index = grid.index_of(box.grid_point(point))
-        spots.push(Spot { piece: at, point, index, limits, can_freeze: coldest < limits.freezes })
-      }
-    })
-  }
+  from layout
 
-  indexes = spots.map(spot => spot.index)
-  (some(first), some(last)) = (indexes.min(), indexes.max()) else panic("a layout has a carton")
-  run = grid.temperatures[first..last + 1]
-  Watch { spots, first, lowest: run, highest: run }
+  var watch = Watch { box, layout, coldest_source: coldest_source(box, layout, day) }
+  var gauges = List<Gauge>()
+  watch.each_spot(spot => gauges.push(watch.gauge(grid, spot)))
+  watch.gauges = gauges
+  watch
 }
 
 fn coldest_source(box: CoolBox, layout: Layout, day: Day) -> Temperature {
@@ -65,38 +51,42 @@ fn coldest_source(box: CoolBox, layout: Layout, day: Day) -> Temperature {
   coldest
 }
 
-pub fn Watch.observe(edit self, grid: Grid) {
-  widen(edit @lowest, edit @highest, grid.temperatures[@first..@first + @lowest.size])
+// Only a carton's surface has spots. All of it starts at one temperature and heat gets in through
+// the surface, so the inside never gets colder or warmer than the surface has been.
+fn Watch.each_spot(self, visit: fn(Spot)) {
+  for at, piece in @layout.pieces {
+    :carton(limits) = piece.item.kind else continue
+    can_freeze = @coldest_source < limits.freezes
+    piece.block.each_point(point => {
+      if piece.block.is_on_surface(point) { visit(Spot { piece: at, point, limits, can_freeze }) }
+    })
+  }
 }
+
+fn Watch.gauge(self, grid: Grid, spot: Spot) -> Gauge { grid.gauge(@box.grid_point(spot.point)) }
 
 // Every spot is logged, because which one gets the thermometer isn't known until the day is over.
 pub fn Watch.log(edit self, time: Time, grid: Grid) {
-  @logbook.push((time, @spots.map(spot => grid.temperatures[spot.index])))
+  @logbook.push((time, @gauges.map(gauge => grid.history(gauge).latest)))
 }
 
-pub fn Watch.readings(self, spot: Spot) -> List<Reading> {
-  at = @spots.find(spot) else panic("the spot is one of this watch's")
+pub fn Watch.readings(self, grid: Grid, spot: Spot) -> List<Reading> {
+  at = @gauges.find(@gauge(grid, spot)) else panic("the spot is one of this watch's")
   @logbook.map(((time, temperatures)) => Reading { time, temperature: temperatures[at] })
 }
 
-simd fn widen(edit lowest: [Temperature], edit highest: [Temperature], now: [Temperature]) {
-  require lowest.size == now.size, highest.size == now.size
-  claim every at in 0..now.size {
-    lowest[at] == min((old lowest)[at], now[at]) and highest[at] == max((old highest)[at], now[at])
-  }
-
-  for at, temperature in now {
-    lowest[at] = min(lowest[at], temperature)
-    highest[at] = max(highest[at], temperature)
-  }
-}
-
 // Returns the record with the least score, or the first of them if there's a tie.
-pub fn Watch.least<K: Ordered>(self, score: fn(Record) -> K) -> Record {
-  spot = @spots.min_by(spot => score(@record(spot))) else panic("a carton has a surface")
-  @record(spot)
+pub fn Watch.least<K: Ordered>(self, grid: Grid, score: fn(Record) -> K) -> Record {
+  var least: Record? = none
+  @each_spot(spot => {
+    record = @record(grid, spot)
+    if least is none or (least is some(best) and score(record) < score(best)) { least = record }
+  })
+
+  least else panic("a layout has a carton")
 }
 
-pub fn Watch.record(self, spot: Spot) -> Record {
-  Record { spot, lowest: @lowest[spot.index - @first], highest: @highest[spot.index - @first] }
+pub fn Watch.record(self, grid: Grid, spot: Spot) -> Record {
+  history = grid.history(@gauge(grid, spot))
+  Record { spot, lowest: history.lowest, highest: history.highest }
 }

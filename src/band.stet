@@ -1,0 +1,253 @@
+// Steps a band of the grid, which is all the cells between two heights.
+//
+// Only heat is stored, at 4 bytes a cell. A step sweeps from the front sheet to the back one, and
+// works out each sheet's temperatures just before it needs them. So those take two sheets' worth of
+// memory, which stays in the fastest cache.
+import ./heat { Temperature, coldest, warmest }
+import ./lanes { Narrow, Neighborhood, Wide, lanes, minus, narrow, pairs, wide }
+import ./patterns { Patterns, Tables }
+import ./route { Mark, Route, routes_of }
+
+// What the cells of a vector have been through.
+pub data Extremes { lowest: Narrow, highest: Narrow }
+
+pub type Band {
+  pub readonly bottom: Size,
+  pub readonly rows: Size,
+  pub readonly columns: Size,
+  routes: List<Route>,
+  pub readonly heat: List<Wide>,  // a sheet at a time, in the order of its route's slots
+
+  // Two sheets of temperatures, a row at a time, with a spare row below and another above.
+  here: List<i16>,
+  other: List<i16>,
+
+  // These have an item for each vector that has part of a carton, in the order of `heat`.
+  pub readonly extremes: List<Extremes>,
+  pub readonly latest: List<Narrow>,
+
+  pub readonly is_frozen: Bool = false,
+  pub readonly is_too_warm: Bool = false,
+  counted: Int = 0,  // the heat that has come in, apart from what the outside's lanes still show
+  uncounted_steps: Size = 0,
+}
+
+// An outside lane gives or takes under 2 million units a step, so it can't overflow in this many.
+const steps_between_counts = 1000
+
+pub fn Band.new(patterns: Patterns, bottom: Size, rows: Size) -> Band {
+  routes = routes_of(patterns, bottom, rows)
+  var heat = List<Wide>()
+  heat.reserve(routes.sum(route => route.sheets * route.slots.size))
+  for route in routes {
+    for _ in 0..route.sheets {
+      for slot in route.slots { heat.push(patterns.tables.starts[slot.start]) }
+    }
+  }
+
+  sheet = List.filled((rows + 2) * patterns.columns * lanes, i16(0))
+  watched = routes.sum(route => route.sheets * route.watched.size)
+  unseen = Extremes { lowest: [warmest; lanes], highest: [coldest; lanes] }
+  Band {
+    bottom,
+    rows,
+    columns: patterns.columns,
+    routes,
+    heat,
+    here: sheet,
+    other: sheet,
+    extremes: List.filled(watched, unseen),
+    latest: List.filled(watched, [i16(0); lanes]),
+  }
+}
+
+// Moves heat across every face once. `extremes` takes in the temperatures from before the step.
+pub simd fn Band.step(edit self, tables: Tables, outside: Temperature, is_open: Bool) {
+  pitch = @columns * lanes
+  slots = @columns * @rows
+  for index, slot in @routes[0].slots {
+    temperatures = tables.matters[slot.matter].temperatures(@heat[index], outside)
+    at = (index % @rows + 1) * pitch + index / @rows * lanes
+    store(edit @here, at, temperatures)
+    store(edit @other, at, temperatures)
+  }
+
+  var seen = Extremes { lowest: [outside; lanes], highest: [outside; lanes] }
+  var gained = [0; 16], first: Size = 0, watched: Size = 0
+  for route in @routes {
+    for _ in 0..route.sheets {
+      // The last sheet is its own neighbor.
+      ahead = if first + slots < @heat.size { slots } else { 0 }
+      for column in 0..@columns {
+        left = column * lanes
+        store(edit @here, left, load(@here, left + pitch))
+        store(edit @here, left + (@rows + 1) * pitch, load(@here, left + @rows * pitch))
+        var at = left + pitch
+        for index in column * @rows..(column + 1) * @rows {
+          slot = route.slots[index]
+          back =
+            tables.matters[slot.back_matter].temperatures(@heat[first + index + ahead], outside)
+          near = Neighborhood {
+            here: load(@here, at),
+            left: load(@here, at - 1),
+            right: load(@here, at + 1),
+            front: load(@other, at),
+            back,
+            below: load(@here, at - pitch),
+            above: load(@here, at + pitch),
+          }
+
+          @heat[first + index] = tables.faces[slot.faces].conduct(@heat[first + index], near)
+          store(edit @other, at, back)
+          seen.widen(near.here)
+          at += pitch
+        }
+      }
+
+      for mark in if is_open { route.exposed_open[..] } else { route.exposed_shut[..] } {
+        inflow = inflow(tables.exposures[mark.item], load(@here, mark.at), outside)
+        held = @heat[first + mark.slot]
+        @heat[first + mark.slot] = wide(k => held.at(k) +% inflow.at(k))
+        for k in 0..16 { gained[k] = gained[k] +% (inflow.low[k] +% inflow.high[k]) }
+      }
+
+      for mark in route.watched {
+        @extremes[watched].widen(load(@here, mark.at))
+        watched += 1
+      }
+
+      swap(edit @here, edit @other)
+      first += slots
+    }
+  }
+
+  var strayed: i16 = 0
+  for k in 0..lanes {
+    strayed |= i16(Int(seen.lowest[k] < coldest) | Int(seen.highest[k] > warmest))
+  }
+
+  if strayed != 0 { panic("a cell overshot its neighbors' temperatures") }
+
+  @counted += gained.sum()
+  @uncounted_steps += 1
+  if @uncounted_steps == steps_between_counts { @count_outside_lanes(tables) }
+}
+
+inline fn inflow(exposure: Narrow, here: Narrow, outside: Temperature) -> Wide {
+  difference = minus([outside; lanes], here)
+  wide(_ => 0).plus_products(pairs(exposure, [0; lanes]), pairs(difference, difference))
+}
+
+inline fn load(sheet: [i16], at: Int) -> Narrow {
+  require 0 <= at <= sheet.size - lanes
+
+  narrow(k => sheet[at + k])
+}
+
+inline fn store(edit sheet: [i16], at: Int, temperatures: Narrow) {
+  require 0 <= at <= sheet.size - lanes
+
+  for k in 0..lanes { sheet[at + k] = temperatures[k] }
+}
+
+inline fn Extremes.widen(edit self, now: Narrow) {
+  claim every k in 0..lanes {
+    @lowest[k] == min((old @lowest)[k], now[k]) and @highest[k] == max((old @highest)[k], now[k])
+  }
+
+  for k in 0..lanes { @lowest[k] = min(@lowest[k], now[k]) }
+  for k in 0..lanes { @highest[k] = max(@highest[k], now[k]) }
+}
+
+// Brings `latest`, `extremes`, `is_frozen` and `is_too_warm` up to date with the last step.
+pub simd fn Band.observe(edit self, tables: Tables) {
+  var frozen = [i16(0); lanes], too_warm = [i16(0); lanes], first: Size = 0, watched: Size = 0
+  for route in @routes {
+    for _ in 0..route.sheets {
+      for mark in route.watched {
+        matter = tables.matters[route.slots[mark.slot].matter]
+        now = matter.temperatures(@heat[first + mark.slot], 0)
+        @latest[watched] = now
+        edit seen = @extremes[watched]
+        seen.widen(now)
+        bounds = tables.bounds[mark.item]
+        for k in 0..lanes {
+          frozen[k] |= if seen.lowest[k] < bounds.freezes[k] { -1 } else { 0 }
+        }
+
+        for k in 0..lanes {
+          too_warm[k] |= if seen.highest[k] > bounds.warm[k] { -1 } else { 0 }
+        }
+
+        watched += 1
+      }
+
+      first += route.slots.size
+    }
+  }
+
+  @is_frozen = frozen != [0; lanes]
+  @is_too_warm = too_warm != [0; lanes]
+}
+
+// Returns a vector's position in `extremes` and `latest`, if it has part of a carton.
+pub fn Band.find_watched(self, y: Size, column: Size, z: Size) -> Size? {
+  slot = column * @rows + z - @bottom
+  var sheet = 0, watched = 0
+  for route in @routes {
+    if y < sheet + route.sheets {
+      at = route.watched.partition_point(mark => mark.slot < slot)
+      if (try route.watched.get(at)).slot != slot { return none }
+      return watched + (y - sheet) * route.watched.size + at
+    }
+
+    sheet += route.sheets
+    watched += route.sheets * route.watched.size
+  }
+
+  none
+}
+
+// Heat in whole units, summed over cells.
+pub data Totals {
+  held: Int = 0,
+  unmelted: Int = 0,  // what it would take to melt the ice that's left
+  gained: Int = 0,    // all that has crossed the outside
+}
+
+pub simd fn Band.totals(self, tables: Tables) -> Totals {
+  var totals = Totals { gained: @counted }, index = 0
+  for route in @routes {
+    for _ in 0..route.sheets {
+      for slot in route.slots {
+        matter = tables.matters[slot.matter]
+        for k in 0..lanes {
+          heat = @heat[index].at(k)
+          latent = matter.latent.at(k)
+          if matter.is_outside[k] == 0 { totals.held += heat } else { totals.gained -= heat }
+          totals.unmelted += latent - max(min(heat, latent), 0)
+        }
+
+        index += 1
+      }
+    }
+  }
+
+  totals
+}
+
+simd fn Band.count_outside_lanes(edit self, tables: Tables) {
+  @counted = @totals(tables).gained
+  @uncounted_steps = 0
+  var index = 0
+  for route in @routes {
+    for _ in 0..route.sheets {
+      for slot in route.slots {
+        slope = tables.matters[slot.matter].slope
+        held = @heat[index]
+        @heat[index] = wide(k => if slope.at(k) == 0 { 0 } else { held.at(k) })
+        index += 1
+      }
+    }
+  }
+}
