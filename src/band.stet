@@ -4,19 +4,18 @@
 // works out each sheet's temperatures just before it needs them. So those take two sheets' worth of
 // memory, which stays in the fastest cache.
 import ./heat { Temperature, coldest, warmest }
-import ./lanes { Narrow, Neighborhood, Wide, lanes, minus, narrow, pairs, wide }
+import ./lanes { Extremes, Narrow, Wide, lanes, load, minus, pairs, store, wide }
 import ./patterns { Patterns, Tables }
-import ./route { Mark, Route, routes_of }
-
-// What the cells of a vector have been through.
-pub data Extremes { lowest: Narrow, highest: Narrow }
+import ./route { Offset, Route, routes_of }
+import ./sweep { sweep }
 
 pub type Band {
   pub readonly bottom: Size,
   pub readonly rows: Size,
   pub readonly columns: Size,
   routes: List<Route>,
-  pub readonly heat: List<Wide>,  // a sheet at a time, in the order of its route's slots
+  // a sheet at a time, in the order of its route's slots, and a spare one
+  pub readonly heat: List<Wide>,
 
   // Two sheets of temperatures, a row at a time, with a spare row below and another above.
   here: List<i16>,
@@ -38,13 +37,15 @@ const steps_between_counts = 1000
 pub fn Band.new(patterns: Patterns, bottom: Size, rows: Size) -> Band {
   routes = routes_of(patterns, bottom, rows)
   var heat = List<Wide>()
-  heat.reserve(routes.sum(route => route.sheets * route.slots.size))
+  size = (routes.sum(route => route.sheets) + 1) * rows * patterns.columns
+  heat.reserve(size)
   for route in routes {
     for _ in 0..route.sheets {
       for slot in route.slots { heat.push(patterns.tables.starts[slot.start]) }
     }
   }
 
+  heat.grow_to(size, wide(_ => 0))
   sheet = List.filled((rows + 2) * patterns.columns * lanes, i16(0))
   watched = routes.sum(route => route.sheets * route.watched.size)
   unseen = Extremes { lowest: [warmest; lanes], highest: [coldest; lanes] }
@@ -63,46 +64,42 @@ pub fn Band.new(patterns: Patterns, bottom: Size, rows: Size) -> Band {
 
 // Moves heat across every face once. `extremes` takes in the temperatures from before the step.
 pub simd fn Band.step(edit self, tables: Tables, outside: Temperature, is_open: Bool) {
-  pitch = @columns * lanes
+  pitch = Offset(@columns * lanes)
   slots = @columns * @rows
-  for index, slot in @routes[0].slots {
-    temperatures = tables.matters[slot.matter].temperatures(@heat[index], outside)
-    at = (index % @rows + 1) * pitch + index / @rows * lanes
-    store(edit @here, at, temperatures)
-    store(edit @other, at, temperatures)
+  var seen = Extremes { lowest: [outside; lanes], highest: [outside; lanes] }
+  for column in 0..@columns {
+    for row in 0..@rows {
+      slot = column * @rows + row
+      temperatures =
+        tables.matters[@routes[0].slots[slot].matter].temperatures(@heat[slot], outside)
+      store(edit @here, (row + 1) * pitch + column * lanes, temperatures)
+      store(edit @other, (row + 1) * pitch + column * lanes, temperatures)
+      seen.widen(temperatures)
+    }
   }
 
-  var seen = Extremes { lowest: [outside; lanes], highest: [outside; lanes] }
   var gained = [0; 16], first: Size = 0, watched: Size = 0
   for route in @routes {
     for _ in 0..route.sheets {
-      // The last sheet is its own neighbor.
-      ahead = if first + slots < @heat.size { slots } else { 0 }
-      for column in 0..@columns {
-        left = column * lanes
+      for left in 0..pitch by lanes {
         store(edit @here, left, load(@here, left + pitch))
         store(edit @here, left + (@rows + 1) * pitch, load(@here, left + @rows * pitch))
-        var at = left + pitch
-        for index in column * @rows..(column + 1) * @rows {
-          slot = route.slots[index]
-          back =
-            tables.matters[slot.back_matter].temperatures(@heat[first + index + ahead], outside)
-          near = Neighborhood {
-            here: load(@here, at),
-            left: load(@here, at - 1),
-            right: load(@here, at + 1),
-            front: load(@other, at),
-            back,
-            below: load(@here, at - pitch),
-            above: load(@here, at + pitch),
-          }
-
-          @heat[first + index] = tables.faces[slot.faces].conduct(@heat[first + index], near)
-          store(edit @other, at, back)
-          seen.widen(near.here)
-          at += pitch
-        }
       }
+
+      // The last sheet is its own neighbor.
+      next = first + slots
+      if next + slots == @heat.size { @heat.copy_items(first, next, slots) }
+      sweep(
+        route.runs,
+        tables,
+        outside,
+        pitch,
+        edit @heat[first..next],
+        @heat[next..next + slots],
+        @here,
+        edit @other,
+        edit seen,
+      )
 
       for mark in if is_open { route.exposed_open[..] } else { route.exposed_shut[..] } {
         inflow = inflow(tables.exposures[mark.item], load(@here, mark.at), outside)
@@ -136,27 +133,6 @@ pub simd fn Band.step(edit self, tables: Tables, outside: Temperature, is_open: 
 inline fn inflow(exposure: Narrow, here: Narrow, outside: Temperature) -> Wide {
   difference = minus([outside; lanes], here)
   wide(_ => 0).plus_products(pairs(exposure, [0; lanes]), pairs(difference, difference))
-}
-
-inline fn load(sheet: [i16], at: Int) -> Narrow {
-  require 0 <= at <= sheet.size - lanes
-
-  narrow(k => sheet[at + k])
-}
-
-inline fn store(edit sheet: [i16], at: Int, temperatures: Narrow) {
-  require 0 <= at <= sheet.size - lanes
-
-  for k in 0..lanes { sheet[at + k] = temperatures[k] }
-}
-
-inline fn Extremes.widen(edit self, now: Narrow) {
-  claim every k in 0..lanes {
-    @lowest[k] == min((old @lowest)[k], now[k]) and @highest[k] == max((old @highest)[k], now[k])
-  }
-
-  for k in 0..lanes { @lowest[k] = min(@lowest[k], now[k]) }
-  for k in 0..lanes { @highest[k] = max(@highest[k], now[k]) }
 }
 
 // Brings `latest`, `extremes`, `is_frozen` and `is_too_warm` up to date with the last step.

@@ -81,6 +81,8 @@ pub data Faces {
   // rises through the top is lost, so the top's are negative.
   vertical: Pairs,  // the conductance downward
   rising: Pairs,    // how much greater it is upward
+
+  around: Pairs,  // the front's, and minus the sum of all six, for `conduct_evenly`
 }
 
 // Returns the cells' heat after a step. Each cell adds up its own six faces, so that no lane
@@ -95,6 +97,15 @@ pub inline fn Faces.conduct(self, heat: Wide, near: Neighborhood) -> Wide {
     .plus_products(@rising, rise)
 }
 
+// Does what `conduct` does in half the time, if each cell has one conductance to the front, to the
+// back, up and down. That's so inside a block of anything but air.
+pub inline fn Faces.conduct_evenly(self, heat: Wide, near: Neighborhood) -> Wide {
+  four = narrow(k => near.front[k] +% near.below[k] +% near.above[k] +% near.back[k])
+  heat
+    .plus_products(@across, pairs(near.left, near.right))
+    .plus_products(@around, pairs(four, near.here))
+}
+
 // What sets the temperatures of a vector's cells. A lane that stands for the air outside has a
 // slope of 0, and all of its bits set in `is_outside`.
 pub data Matter { slope: Wide, latent: Wide, is_outside: Narrow }
@@ -103,7 +114,12 @@ pub data Matter { slope: Wide, latent: Wide, is_outside: Narrow }
 pub inline fn Matter.temperatures(self, heat: Wide, outside: i16) -> Narrow {
   low = half(k => sensible_heat(heat.low[k], @latent.low[k]))
   high = half(k => sensible_heat(heat.high[k], @latent.high[k]))
-  found = Wide { low: scale(low, @slope.low), high: scale(high, @slope.high) }
+  @dry_temperatures(Wide { low, high }, outside)
+}
+
+// Does the same more quickly, if none of the cells is part of an ice pack.
+pub inline fn Matter.dry_temperatures(self, heat: Wide, outside: i16) -> Narrow {
+  found = Wide { low: scale(heat.low, @slope.low), high: scale(heat.high, @slope.high) }
   packed = narrow(k => i16(found.at(k).clamp(-32768, 32767)))
   narrow(k => packed[k] | (@is_outside[k] & outside))
 }
@@ -123,4 +139,28 @@ inline fn scale(heat: Half, slope: Half) -> Half {
   even_halves = half(k => i32.wrap(even[k / 2] >> (32 * (k % 2))))
   odd_halves = half(k => i32.wrap(odd[k / 2] >> (32 * (k % 2))))
   half(k => if k % 2 == 0 { even_halves[k + 1] } else { odd_halves[k] })
+}
+
+pub inline fn load(sheet: [i16], at: Int) -> Narrow {
+  require 0 <= at <= sheet.size - lanes
+
+  narrow(k => sheet[at + k])
+}
+
+pub inline fn store(edit sheet: [i16], at: Int, temperatures: Narrow) {
+  require 0 <= at <= sheet.size - lanes
+
+  for k in 0..lanes { sheet[at + k] = temperatures[k] }
+}
+
+// What the cells of a vector have been through.
+pub data Extremes { lowest: Narrow, highest: Narrow }
+
+pub inline fn Extremes.widen(edit self, now: Narrow) {
+  claim every k in 0..lanes {
+    @lowest[k] == min((old @lowest)[k], now[k]) and @highest[k] == max((old @highest)[k], now[k])
+  }
+
+  for k in 0..lanes { @lowest[k] = min(@lowest[k], now[k]) }
+  for k in 0..lanes { @highest[k] = max(@highest[k], now[k]) }
 }

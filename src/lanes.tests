@@ -10,20 +10,9 @@ data Side { temperature: Temperature, conductance: Conductance, upward: Conducta
 data Sample { heat: i16, temperature: Temperature, sides: [Side; 6] }
 type Samples = List<Sample> where it.size > 0
 
-test "each cell gains what crosses its six faces" (samples: Samples) {
-  cells = List.filled_by(lanes, k => samples[k % samples.size])
+fn neighborhood(cells: [Sample]) -> Neighborhood {
   sides = List.filled_by(6, side => narrow(k => cells[k].sides[side].temperature))
-  conductances = List.filled_by(6, side => narrow(k => cells[k].sides[side].conductance))
-  extra =
-    List.filled_by(6, side => narrow(k => cells[k].sides[side].upward - conductances[side][k]))
-  faces = Faces {
-    across: pairs(conductances[0], conductances[1]),
-    along: pairs(conductances[2], conductances[3]),
-    vertical: pairs(conductances[4], narrow(k => -conductances[5][k])),
-    rising: pairs(extra[4], narrow(k => -extra[5][k])),
-  }
-
-  near = Neighborhood {
+  Neighborhood {
     here: narrow(k => cells[k].temperature),
     left: sides[0],
     right: sides[1],
@@ -32,8 +21,22 @@ test "each cell gains what crosses its six faces" (samples: Samples) {
     below: sides[4],
     above: sides[5],
   }
+}
 
-  after = faces.conduct(wide(k => cells[k].heat), near)
+test "each cell gains what crosses its six faces" (samples: Samples) {
+  cells = List.filled_by(lanes, k => samples[k % samples.size])
+  conductances = List.filled_by(6, side => narrow(k => cells[k].sides[side].conductance))
+  extra =
+    List.filled_by(6, side => narrow(k => cells[k].sides[side].upward - conductances[side][k]))
+  faces = Faces {
+    across: pairs(conductances[0], conductances[1]),
+    along: pairs(conductances[2], conductances[3]),
+    vertical: pairs(conductances[4], narrow(k => -conductances[5][k])),
+    rising: pairs(extra[4], narrow(k => -extra[5][k])),
+    around: pairs([0; lanes], [0; lanes]),
+  }
+
+  after = faces.conduct(wide(k => cells[k].heat), neighborhood(cells))
   for k, cell in cells {
     var heat = Int(cell.heat)
     for at, side in cell.sides {
@@ -44,6 +47,22 @@ test "each cell gains what crosses its six faces" (samples: Samples) {
 
     expect after.at(k) == heat
   }
+}
+
+test "with even faces, the quick way gives the same heat" (samples: Samples) {
+  cells = List.filled_by(lanes, k => samples[k % samples.size])
+  [left, right, even] = List.filled_by(3, side => narrow(k => cells[k].sides[side].conductance))
+    else panic("there are three")
+  faces = Faces {
+    across: pairs(left, right),
+    along: pairs(even, even),
+    vertical: pairs(even, narrow(k => -even[k])),
+    rising: pairs([0; lanes], [0; lanes]),
+    around: pairs(even, narrow(k => -(left[k] + right[k] + 4 * even[k]))),
+  }
+
+  heat = wide(k => cells[k].heat)
+  expect faces.conduct_evenly(heat, neighborhood(cells)) == faces.conduct(heat, neighborhood(cells))
 }
 
 fn matter_of(substance: Substance) -> Matter {
@@ -73,6 +92,8 @@ test "the vectors give each heat the temperature that the plain function does" {
       heat = wide(k => i32(middle + (k - 16) * substance.capacity / 16))
       expect matter.temperatures(heat, 1234)
         == narrow(k => i16(temperature_of(heat.at(k), substance.latent, substance.slope())))
+      expect substance.latent > 0
+        or matter.dry_temperatures(heat, 1234) == matter.temperatures(heat, 1234)
     }
   }
 }

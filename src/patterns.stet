@@ -10,7 +10,7 @@
 import ./contents { Cell, CellId, Contents }
 import ./heat { Conductance, Substance }
 import ./heat { downward_conductance, side_conductance, surface_conductance, upward_conductance }
-import ./lanes { Faces, Lane, Matter, Narrow, Wide, lanes, narrow, pairs, wide }
+import ./lanes { Faces, Lane, Matter, Narrow, Wide, lanes, minus, narrow, pairs, wide }
 
 // The limits of a vector's cells. A cell that isn't in a carton can't pass its own.
 pub data Bounds { freezes: Narrow, warm: Narrow }
@@ -18,7 +18,9 @@ pub data Bounds { freezes: Narrow, warm: Narrow }
 // A vector's constants, as positions in the lists of a Tables.
 pub data Pattern {
   faces: u32,
+  is_even: Bool,
   matter: u32,
+  has_ice: Bool,
   start: u32,
   shut_exposure: u32?,
   open_exposure: u32?,
@@ -137,23 +139,25 @@ fn Vector.left_face(self, x: Int) -> Conductance {
   side_conductance(left, right)
 }
 
-fn Vector.faces(self) -> Faces {
+// Also returns whether `conduct_evenly` can be used.
+fn Vector.faces(self) -> (Faces, Bool) {
+  left = narrow(lane => @left_face(@x(lane)))
+  right = narrow(lane => @left_face(@x(lane) + 1))
+  front = @toward(@sheet.front, @z, side_conductance)
+  back = @toward(@sheet.back, @z, side_conductance)
   floor = @toward(@sheet.here, @z - 1, downward_conductance)
   floor_rising = @toward(@sheet.here, @z - 1, upward_conductance)
   ceiling = @toward(@sheet.here, @z + 1, downward_conductance)
   ceiling_rising = @toward(@sheet.here, @z + 1, upward_conductance)
-  Faces {
-    across: pairs(narrow(lane => @left_face(@x(lane))), narrow(lane => @left_face(@x(lane) + 1))),
-    along: pairs(
-      @toward(@sheet.front, @z, side_conductance),
-      @toward(@sheet.back, @z, side_conductance),
-    ),
+  faces = Faces {
+    across: pairs(left, right),
+    along: pairs(front, back),
     vertical: pairs(floor, narrow(k => -ceiling[k])),
-    rising: pairs(
-      narrow(k => floor_rising[k] - floor[k]),
-      narrow(k => ceiling[k] - ceiling_rising[k]),
-    ),
+    rising: pairs(minus(floor_rising, floor), minus(ceiling, ceiling_rising)),
+    around: pairs(front, narrow(k => -(left[k] + right[k] + 4 * front[k]))),
   }
+
+  (faces, [back, floor, floor_rising, ceiling, ceiling_rising].all(other => other == front))
 }
 
 fn Vector.matter(self) -> Matter {
@@ -204,9 +208,13 @@ fn position<T: Key + Plain>(edit items: Map<T, u32>, item: T) -> u32 {
 }
 
 fn Catalog.add(edit self, vector: Vector) -> Pattern {
+  (faces, is_even) = vector.faces()
+  matter = vector.matter()
   Pattern {
-    faces: position(edit @faces, vector.faces()),
-    matter: position(edit @matters, vector.matter()),
+    faces: position(edit @faces, faces),
+    is_even,
+    matter: position(edit @matters, matter),
+    has_ice: matter.latent != wide(_ => 0),
     start: position(edit @starts, vector.start()),
     shut_exposure: vector.exposure(false).map(exposure => position(edit @exposures, exposure)),
     open_exposure: vector.exposure(true).map(exposure => position(edit @exposures, exposure)),

@@ -3,7 +3,18 @@ import ./lanes { lanes }
 import ./patterns { Pattern, Patterns }
 
 // A vector's constants, as positions in the Tables.
-pub data Slot { faces: u32, matter: u32, back_matter: u32, start: u32 }
+pub data Slot { matter: u32, start: u32 }
+
+// A position in a sheet of temperatures.
+pub type Offset = Int where 0 <= it <= 1 << 30
+
+// Whether a vector's faces are even, and whether the one behind it has ice.
+pub type Kind = even | even_ice | uneven | uneven_ice
+
+// The slots from `first` up to `end`, which are in one column and have the same constants. `at` is
+// where the first is in a sheet of temperatures.
+pub data Run { first: u32, end: u32, at: u32, faces: u32, back_matter: u32, kind: Kind }
+  where first < end
 
 // A vector that needs something more. `at` is where it is in a sheet of temperatures, and `item` is
 // its exposure or its bounds.
@@ -13,6 +24,7 @@ pub data Mark { slot: u32, at: u32, item: u32 }
 pub data Route {
   sheets: Size,
   slots: List<Slot>,
+  runs: List<Run>,
   exposed_shut: List<Mark>,
   exposed_open: List<Mark>,
   watched: List<Mark>,
@@ -31,10 +43,8 @@ pub fn routes_of(patterns: Patterns, bottom: Size, rows: Size) -> List<Route> {
     here = in_band[at]
     Route {
       sheets: patterns.stretches[at].sheets,
-      slots: List.filled_by(here.size, index => {
-        Pattern { faces, matter, start, .. } = here[index]
-        Slot { faces, matter, back_matter: behind[index].matter, start }
-      }),
+      slots: here.map(pattern => Slot { matter: pattern.matter, start: pattern.start }),
+      runs: runs(here, behind, rows),
       exposed_shut: marks(here, rows, pattern => pattern.shut_exposure),
       exposed_open: marks(here, rows, pattern => pattern.open_exposure),
       watched: marks(here, rows, pattern => pattern.bounds),
@@ -42,14 +52,49 @@ pub fn routes_of(patterns: Patterns, bottom: Size, rows: Size) -> List<Route> {
   })
 }
 
-fn marks(sheet: [Pattern], rows: Size, item_of: fn(Pattern) -> u32?) -> List<Mark> {
-  columns = sheet.size / rows
-  var found = List<Mark>()
+fn runs(sheet: [Pattern], behind: [Pattern], rows: Size) -> List<Run> {
+  var found = List<Run>()
   for slot, pattern in sheet {
-    item = item_of(pattern) else continue
-    at = ((slot % rows + 1) * columns + slot / rows) * lanes
-    found.push(Mark { slot: u32(slot), at: u32(at), item })
+    back = behind[slot]
+    if slot % rows > 0
+        and pattern.faces == sheet[slot - 1].faces
+        and back.matter == behind[slot - 1].matter {
+      found[found.size - 1].end += 1
+      continue
+    }
+
+    found.push(Run {
+      first: u32(slot),
+      end: u32(slot + 1),
+      at: offset(slot, rows, sheet.size),
+      faces: pattern.faces,
+      back_matter: back.matter,
+      kind: kind(pattern.is_even, back.has_ice),
+    })
   }
 
   found
+}
+
+table kind(is_even: Bool, has_ice: Bool) -> Kind {
+  true  | false => :even
+  true  | true  => :even_ice
+  false | false => :uneven
+  false | true  => :uneven_ice
+}
+
+fn marks(sheet: [Pattern], rows: Size, item_of: fn(Pattern) -> u32?) -> List<Mark> {
+  var found = List<Mark>()
+  for slot, pattern in sheet {
+    item = item_of(pattern) else continue
+    found.push(Mark { slot: u32(slot), at: offset(slot, rows, sheet.size), item })
+  }
+
+  found
+}
+
+// A sheet of temperatures goes a row at a time, after a spare one.
+fn offset(slot: Size, rows: Size, slots: Size) -> u32 {
+  columns = slots / rows
+  u32(((slot % rows + 1) * columns + slot / rows) * lanes)
 }

@@ -1,0 +1,119 @@
+// The innermost loops, which take one sheet of a band through a step.
+import ./heat { Temperature }
+import ./lanes { Extremes, Narrow, Neighborhood, Wide, lanes, load, store }
+import ./patterns { Tables }
+import ./route { Offset, Run }
+
+// Passes heat across the faces of a sheet's cells, whose temperatures are `here`, with `pitch` from
+// one row to the next. `behind` is the heat of the next sheet. `other` starts with the temperatures
+// of the sheet in front, and ends with those of the one behind, which `seen` also takes in.
+pub simd fn sweep(
+  runs: [Run],
+  tables: Tables,
+  outside: Temperature,
+  pitch: Offset,
+  edit heat: [Wide],
+  behind: [Wide],
+  here: [i16],
+  edit other: [i16],
+  edit seen: Extremes,
+) {
+  require behind.size == heat.size, other.size == here.size, pitch >= lanes
+
+  var extremes = copy seen
+  for run in runs {
+    faces = tables.faces[run.faces]
+    matter = tables.matters[run.back_matter]
+    match run.kind {
+      :even => climb(
+        run,
+        pitch,
+        edit heat,
+        behind,
+        here,
+        edit other,
+        edit extremes,
+        held => matter.dry_temperatures(held, outside),
+        (held, near) => faces.conduct_evenly(held, near),
+      )
+      :even_ice => climb(
+        run,
+        pitch,
+        edit heat,
+        behind,
+        here,
+        edit other,
+        edit extremes,
+        held => matter.temperatures(held, outside),
+        (held, near) => faces.conduct_evenly(held, near),
+      )
+      :uneven => climb(
+        run,
+        pitch,
+        edit heat,
+        behind,
+        here,
+        edit other,
+        edit extremes,
+        held => matter.dry_temperatures(held, outside),
+        (held, near) => faces.conduct(held, near),
+      )
+      :uneven_ice => climb(
+        run,
+        pitch,
+        edit heat,
+        behind,
+        here,
+        edit other,
+        edit extremes,
+        held => matter.temperatures(held, outside),
+        (held, near) => faces.conduct(held, near),
+      )
+    }
+  }
+
+  seen = extremes
+}
+
+inline fn climb(
+  run: Run,
+  pitch: Offset,
+  edit heat: [Wide],
+  behind: [Wide],
+  here: [i16],
+  edit other: [i16],
+  edit seen: Extremes,
+  temperatures: fn(Wide) -> Narrow,
+  conduct: fn(Wide, Neighborhood) -> Wide,
+) {
+  require behind.size == heat.size, other.size == here.size, pitch >= lanes
+  require run.end <= heat.size, pitch <= run.at <= here.size - lanes - pitch
+
+  var at: Int = run.at
+  var below = load(here, at - pitch)
+  var middle = load(here, at)
+  var slot: Int = run.first
+  last = here.size - lanes - pitch
+  loop {
+    back = temperatures(behind[slot])
+    above = load(here, at + pitch)
+    near = Neighborhood {
+      here: middle,
+      left: load(here, at - 1),
+      right: load(here, at + 1),
+      front: load(other, at),
+      back,
+      below,
+      above,
+    }
+
+    heat[slot] = conduct(heat[slot], near)
+    store(edit other, at, back)
+    seen.widen(back)
+    slot += 1
+    if slot >= run.end { break }
+    at += pitch
+    if at > last { panic("a run stays in its sheet") }
+    (below, middle) = (middle, above)
+  }
+}
