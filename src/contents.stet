@@ -19,6 +19,10 @@ pub type Contents {
   pub readonly cell_size: CellSize,
   pub readonly cells: List<Cell>,  // no two are equal
   blocks: List<(Block, CellId)> = [],
+
+  // A side that has been cut off faces its own mirror image, and not the air outside.
+  pub readonly has_mirror_on_right: Bool = false,
+  pub readonly has_mirror_behind: Bool = false,
 }
 
 // All of it is `wall` until it's filled with something else.
@@ -31,6 +35,30 @@ pub fn Contents.fill(edit self, block: Block, cell: Cell) {
   id = @cells.find(cell) else @cells.size
   if id == @cells.size { @cells.push(cell) }
   @blocks.push((block, CellId(id)))
+}
+
+// Keeps the part at the front left.
+pub fn Contents.cut_to(self, extent: Extent) -> Contents {
+  Contents {
+    ..self,
+    extent,
+    inside: @inside.cut_to(extent),
+    blocks: @blocks.map(((block, id)) => (block.cut_to(extent), id)),
+    has_mirror_on_right: extent.width < @extent.width,
+    has_mirror_behind: extent.depth < @extent.depth,
+  }
+}
+
+// Exchanges x and y.
+pub fn Contents.turned(self) -> Contents {
+  Contents {
+    ..self,
+    extent: @extent.block().turned().size,
+    inside: @inside.turned(),
+    blocks: @blocks.map(((block, id)) => (block.turned(), id)),
+    has_mirror_on_right: @has_mirror_behind,
+    has_mirror_behind: @has_mirror_on_right,
+  }
 }
 
 // Lists the cells that are `y` from the front, a row at a time from the bottom.

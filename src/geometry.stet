@@ -45,6 +45,23 @@ pub fn Block.fits_in(self, room: Extent) -> Bool {
   @right() <= room.width and @back() <= room.depth and @top() <= room.height
 }
 
+// The part of the block, perhaps an empty one, that isn't to the right of the room or behind it.
+pub fn Block.cut_to(self, room: Extent) -> Block {
+  x = min(@corner.x, room.width)
+  y = min(@corner.y, room.depth)
+  width = min(@right(), room.width) - x
+  depth = min(@back(), room.depth) - y
+  Block { corner: Point { ..@corner, x, y }, size: Extent { ..@size, width, depth } }
+}
+
+// Exchanges x and y.
+pub fn Block.turned(self) -> Block {
+  Block {
+    corner: Point { ..@corner, x: @corner.y, y: @corner.x },
+    size: Extent { ..@size, width: @size.depth, depth: @size.width },
+  }
+}
+
 // Whether the two overlap as seen from above.
 fn Block.shares_column(self, other: Block) -> Bool {
   max(@corner.x, other.corner.x) < min(@right(), other.right())

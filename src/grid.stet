@@ -1,22 +1,24 @@
 // A box as a three-dimensional grid of cells, which pass heat to their neighbors.
 import ./band { Band, Totals }
 import ./contents { Contents }
+import ./fold { Fold }
 import ./geometry { Point }
 import ./heat { Temperature }
 import ./patterns { Patterns, Tables, lane_of }
 
-pub type Grid { tables: Tables, band: Band }
+pub type Grid { fold: Fold, tables: Tables, band: Band }
 
-// Finds what's known about a cell of a carton.
+// Finds what's known about a cell of a carton. Cells that mirror each other have the same one.
 pub data Gauge { vector: u32, lane: u8 }
 
 // What a cell has been through, as of the last `observe`.
 pub data History { lowest: Temperature, highest: Temperature, latest: Temperature }
 
 pub fn Grid.new(contents: Contents) -> Grid {
-  patterns = Patterns(contents)
+  fold = Fold(contents)
+  patterns = Patterns(fold.apply(contents))
   band = Band(patterns, 0, patterns.height)
-  var grid = Grid { tables: patterns.tables, band }
+  var grid = Grid { fold, tables: patterns.tables, band }
   grid.observe()
   grid
 }
@@ -33,8 +35,9 @@ pub fn Grid.is_frozen(self) -> Bool { @band.is_frozen }
 pub fn Grid.is_too_warm(self) -> Bool { @band.is_too_warm }
 
 pub fn Grid.gauge(self, point: Point) -> Gauge {
-  (column, lane) = lane_of(point.x)
-  vector = @band.find_watched(point.y, column, point.z) else panic("the cell is in a carton")
+  Point { x, y, z } = @fold.point(point)
+  (column, lane) = lane_of(x)
+  vector = @band.find_watched(y, column, z) else panic("the cell is in a carton")
   Gauge { vector: u32(vector), lane: u8(lane) }
 }
 
@@ -47,4 +50,8 @@ pub fn Grid.history(self, gauge: Gauge) -> History {
   }
 }
 
-pub fn Grid.totals(self) -> Totals { @band.totals(@tables) }
+pub fn Grid.totals(self) -> Totals {
+  Totals { held, unmelted, gained } = @band.totals(@tables)
+  copies = @fold.copies()
+  Totals { held: copies * held, unmelted: copies * unmelted, gained: copies * gained }
+}

@@ -45,8 +45,9 @@ fn Grid.temperature_at(edit self, point: Point) -> Temperature {
 fn Grid.at(edit self, x: Int, y: Int, z: Int) -> Temperature { @temperature_at(Point { x, y, z }) }
 
 fn Grid.heat_at(self, point: Point) -> i32 {
-  (column, lane) = lane_of(point.x)
-  @band.heat[(point.y * @band.columns + column) * @band.rows + point.z].at(lane)
+  Point { x, y, z } = @fold.point(point)
+  (column, lane) = lane_of(x)
+  @band.heat[(y * @band.columns + column) * @band.rows + z].at(lane)
 }
 
 type Kind = foam | card | still_air | light_ice | heavy_ice | light_carton | heavy_carton
@@ -155,10 +156,11 @@ fn any_block(room: Block) -> Block {
   }
 }
 
-// A foam box that's filled with a few blocks. Its rows may end anywhere near the end of a vector.
+// A foam box that's filled with a few blocks, which may have mirror images. Its rows may end
+// anywhere near the end of a vector.
 fn any_contents(cell_size: CellSize) -> Contents {
   size = Extent {
-    width: sim.one_of([1, 2, 27, 28, 29, 30, 31, 60, 61]),
+    width: sim.one_of([1, 2, 27, 28, 29, 30, 31, 58, 60, 61, 62]),
     depth: 1 + Sim.below(5),
     height: 1 + Sim.below(10),
   }
@@ -167,6 +169,7 @@ fn any_contents(cell_size: CellSize) -> Contents {
   inside = Block { corner: Point { x: 1, y: 1, z: 1 }, size }
   wall = Cell { substance: Kind.foam.substance(), temperature: any_temperature() }
   var contents = Contents(extent, inside, cell_size, wall)
+  (is_left_like_right, is_front_like_back) = (Sim.below(2) == 0, Sim.below(2) == 0)
   for count in 0..Sim.below(5) {
     cell = Cell {
       substance: sim.one_of(Kind.all).substance(),
@@ -174,7 +177,14 @@ fn any_contents(cell_size: CellSize) -> Contents {
       limits: if Sim.below(2) == 0 { Limits { freezes: 0, warm: 800 } } else { none },
     }
 
-    contents.fill(if count == 0 { inside } else { any_block(inside) }, cell)
+    block = if count == 0 { inside } else { any_block(inside) }
+    right = if is_left_like_right { extent.width - block.right() } else { block.corner.x }
+    back = if is_front_like_back { extent.depth - block.back() } else { block.corner.y }
+    for x in [block.corner.x, right] {
+      for y in [block.corner.y, back] {
+        contents.fill(Block { ..block, corner: Point { ..block.corner, x, y } }, cell)
+      }
+    }
   }
 
   contents

@@ -40,11 +40,13 @@ pub data Stretch { sheets: Size, patterns: List<Pattern> }
 
 pub data Patterns { columns: Size, height: Size, tables: Tables, stretches: List<Stretch> }
 
+pub fn columns_for(width: Size) -> Size { (width + 2).ceil_div(lanes) }
+
 // Returns the column and the lane of a cell that's `x` from the left.
 pub fn lane_of(x: Size) -> (Size, Lane) { ((x + 1) / lanes, (x + 1) % lanes) }
 
 pub fn Patterns.new(contents: Contents) -> Patterns {
-  columns = (contents.extent.width + 2).ceil_div(lanes)
+  columns = columns_for(contents.extent.width)
   height = contents.extent.height
   var catalog = Catalog {}, stretches = List<Stretch>(), previous: Sheet? = none
   for y in 0..contents.extent.depth {
@@ -96,7 +98,7 @@ fn Sheet.new(contents: Contents, y: Size) -> Sheet {
     front: contents.sheet(max(y - 1, 0)),
     back: contents.sheet(min(y + 1, last)),
     here,
-    outer_faces: Int(y == 0) + Int(y == last),
+    outer_faces: Int(y == 0) + Int(y == last and not contents.has_mirror_behind),
     under_lid,
   }
 }
@@ -132,7 +134,7 @@ fn Vector.toward(
 
 // The conductance of the face on the left of the lane at `x`.
 fn Vector.left_face(self, x: Int) -> Conductance {
-  if x < 0 or x > @width() { return 0 }
+  if x < 0 or x > @width() or (x == @width() and @contents.has_mirror_on_right) { return 0 }
   left = @cell(@sheet.here, max(x - 1, 0), @z).substance
   right = @cell(@sheet.here, min(x, @width() - 1), @z).substance
   if x == 0 or x == @width() { return surface_conductance(left, @contents.cell_size) }

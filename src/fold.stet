@@ -1,0 +1,65 @@
+// Finds the least part of a box that has to be simulated, and the quickest way to hold it.
+//
+// A step treats left and right, and front and back, exactly alike. So if one half of a box is the
+// mirror image of the other, it stays so to the last unit, and no heat crosses between them.
+import ./contents { Contents }
+import ./geometry { Block, Extent, Point }
+import ./patterns { columns_for }
+
+pub type Fold {
+  whole: Extent,
+  kept: Extent,     // at the front left
+  is_turned: Bool,  // whether width and depth then change places, so that vectors are fuller
+}
+
+// A mirror has to lie between two cells, so a length that's odd isn't halved.
+pub fn Fold.new(contents: Contents) -> Fold {
+  whole = contents.extent
+  width = if whole.width % 2 == 0 and is_left_like_right(contents) {
+    whole.width / 2
+  } else {
+    whole.width
+  }
+
+  depth = if whole.depth % 2 == 0 and is_front_like_back(contents) {
+    whole.depth / 2
+  } else {
+    whole.depth
+  }
+
+  is_turned = columns_for(depth) * width < columns_for(width) * depth
+  Fold { whole, kept: Extent { ..whole, width, depth }, is_turned }
+}
+
+fn is_left_like_right(contents: Contents) -> Bool {
+  Extent { width, depth, .. } = contents.extent
+  for y in 0..depth {
+    if contents.sheet(y).chunks(width).any(row => row != row.reversed()) { return false }
+  }
+
+  contents.inside.corner.x == width - contents.inside.right()
+}
+
+fn is_front_like_back(contents: Contents) -> Bool {
+  depth = contents.extent.depth
+  for y in 0..depth / 2 {
+    if contents.sheet(y) != contents.sheet(depth - 1 - y) { return false }
+  }
+
+  contents.inside.corner.y == depth - contents.inside.back()
+}
+
+pub fn Fold.apply(self, contents: Contents) -> Contents {
+  kept = contents.cut_to(@kept)
+  if @is_turned { kept.turned() } else { kept }
+}
+
+// Returns the cell that stands for one of the whole box's.
+pub fn Fold.point(self, point: Point) -> Point {
+  x = if point.x < @kept.width { point.x } else { @whole.width - 1 - point.x }
+  y = if point.y < @kept.depth { point.y } else { @whole.depth - 1 - point.y }
+  if @is_turned { Point { ..point, x: y, y: x } } else { Point { ..point, x, y } }
+}
+
+// How many of the whole box's cells each stands for.
+pub fn Fold.copies(self) -> Int { @whole.volume() / @kept.volume() }
