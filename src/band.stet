@@ -9,6 +9,10 @@ import ./patterns { Patterns, Tables }
 import ./route { Offset, Route, routes_of }
 import ./sweep { sweep }
 
+// The temperatures of the rows just below and above a band, a sheet at a time. A list is empty if
+// that's outside the box.
+pub data Edges { below: List<Narrow>, above: List<Narrow> }
+
 pub type Band {
   pub readonly bottom: Size,
   pub readonly rows: Size,
@@ -62,8 +66,39 @@ pub fn Band.new(patterns: Patterns, bottom: Size, rows: Size) -> Band {
   }
 }
 
-// Moves heat across every face once. `extremes` takes in the temperatures from before the step.
-pub simd fn Band.step(edit self, tables: Tables, outside: Temperature, is_open: Bool) {
+// Returns the temperatures of a row, a sheet at a time.
+pub fn Band.row(self, tables: Tables, row: Size) -> List<Narrow> {
+  var found = List<Narrow>(), first = 0
+  for route in @routes {
+    for _ in 0..route.sheets {
+      for slot in row..route.slots.size by @rows {
+        found.push(@temperatures(tables, route, first, slot))
+      }
+
+      first += route.slots.size
+    }
+  }
+
+  found
+}
+
+// The temperatures in one slot of the sheet whose heat starts at `first`.
+inline fn Band.temperatures(self, tables: Tables, route: Route, first: Size, slot: Size) -> Narrow {
+  tables.matters[route.slots[slot].matter].temperatures(@heat[first + slot], 0)
+}
+
+// Moves heat across every face once. It replaces `edges` with the temperatures of its own lowest
+// and highest rows after the step. `extremes` takes in the temperatures from before it.
+pub simd fn Band.step(
+  edit self,
+  tables: Tables,
+  outside: Temperature,
+  is_open: Bool,
+  edit edges: Edges,
+) {
+  edit below = edges.below[..]
+  edit above = edges.above[..]
+  var here = replace(edit @here, []), other = replace(edit @other, [])
   pitch = Offset(@columns * lanes)
   slots = @columns * @rows
   var seen = Extremes { lowest: [outside; lanes], highest: [outside; lanes] }
@@ -72,18 +107,30 @@ pub simd fn Band.step(edit self, tables: Tables, outside: Temperature, is_open: 
       slot = column * @rows + row
       temperatures =
         tables.matters[@routes[0].slots[slot].matter].temperatures(@heat[slot], outside)
-      store(edit @here, (row + 1) * pitch + column * lanes, temperatures)
-      store(edit @other, (row + 1) * pitch + column * lanes, temperatures)
+      store(edit here, (row + 1) * pitch + column * lanes, temperatures)
+      store(edit other, (row + 1) * pitch + column * lanes, temperatures)
       seen.widen(temperatures)
     }
   }
 
-  var gained = [0; 16], first: Size = 0, watched: Size = 0
+  var gained = [0; 16], first: Size = 0, edge: Size = 0, watched: Size = 0
   for route in @routes {
     for _ in 0..route.sheets {
-      for left in 0..pitch by lanes {
-        store(edit @here, left, load(@here, left + pitch))
-        store(edit @here, left + (@rows + 1) * pitch, load(@here, left + @rows * pitch))
+      for column in 0..@columns {
+        at = column * lanes
+        top = at + @rows * pitch
+        store(
+          edit here,
+          at,
+          if below.is_empty() { load(here, at + pitch) } else { below[edge + column] },
+        )
+        store(
+          edit here,
+          top + pitch,
+          if above.is_empty() { load(here, top) } else { above[edge + column] },
+        )
+        below.prefetch(edge + column + 4 * @columns)
+        above.prefetch(edge + column + 4 * @columns)
       }
 
       // The last sheet is its own neighbor.
@@ -96,28 +143,40 @@ pub simd fn Band.step(edit self, tables: Tables, outside: Temperature, is_open: 
         pitch,
         edit @heat[first..next],
         @heat[next..next + slots],
-        @here,
-        edit @other,
+        here,
+        edit other,
         edit seen,
       )
 
       for mark in if is_open { route.exposed_open[..] } else { route.exposed_shut[..] } {
-        inflow = inflow(tables.exposures[mark.item], load(@here, mark.at), outside)
+        inflow = inflow(tables.exposures[mark.item], load(here, mark.at), outside)
         held = @heat[first + mark.slot]
         @heat[first + mark.slot] = wide(k => held.at(k) +% inflow.at(k))
         for k in 0..16 { gained[k] = gained[k] +% (inflow.low[k] +% inflow.high[k]) }
       }
 
       for mark in route.watched {
-        @extremes[watched].widen(load(@here, mark.at))
+        @extremes[watched].widen(load(here, mark.at))
         watched += 1
       }
 
-      swap(edit @here, edit @other)
+      for column in 0..@columns {
+        if not below.is_empty() {
+          below[edge + column] = @temperatures(tables, route, first, column * @rows)
+        }
+
+        if not above.is_empty() {
+          above[edge + column] = @temperatures(tables, route, first, (column + 1) * @rows - 1)
+        }
+      }
+
+      swap(edit here, edit other)
+      edge += @columns
       first += slots
     }
   }
 
+  (@here, @other) = (here, other)
   var strayed: i16 = 0
   for k in 0..lanes {
     strayed |= i16(Int(seen.lowest[k] < coldest) | Int(seen.highest[k] > warmest))
@@ -141,8 +200,7 @@ pub simd fn Band.observe(edit self, tables: Tables) {
   for route in @routes {
     for _ in 0..route.sheets {
       for mark in route.watched {
-        matter = tables.matters[route.slots[mark.slot].matter]
-        now = matter.temperatures(@heat[first + mark.slot], 0)
+        now = @temperatures(tables, route, first, mark.slot)
         @latest[watched] = now
         edit seen = @extremes[watched]
         seen.widen(now)

@@ -63,3 +63,9 @@ pub fn Fold.point(self, point: Point) -> Point {
 
 // How many of the whole box's cells each stands for.
 pub fn Fold.copies(self) -> Int { @whole.volume() / @kept.volume() }
+
+// How many vectors a step has to go through.
+pub fn Fold.vectors(self) -> Size {
+  Extent { width, depth, height } = @kept
+  min(columns_for(width) * depth, columns_for(depth) * width) * height
+}

@@ -1,57 +1,88 @@
 // A box as a three-dimensional grid of cells, which pass heat to their neighbors.
-import ./band { Band, Totals }
+import parallel
+import ./band { Band, Edges, Totals }
 import ./contents { Contents }
 import ./fold { Fold }
 import ./geometry { Point }
 import ./heat { Temperature }
+import ./lanes { Narrow }
 import ./patterns { Patterns, Tables, lane_of }
+import ./split { band_bounds }
 
-pub type Grid { fold: Fold, tables: Tables, band: Band }
+pub type Grid {
+  fold: Fold,
+  tables: Tables,
+  bands: List<Band>,  // from the bottom
+  edges: List<Edges>,
+}
 
 // Finds what's known about a cell of a carton. Cells that mirror each other have the same one.
-pub data Gauge { vector: u32, lane: u8 }
+pub data Gauge { vector: u32, band: u16, lane: u8 }
 
 // What a cell has been through, as of the last `observe`.
 pub data History { lowest: Temperature, highest: Temperature, latest: Temperature }
 
-pub fn Grid.new(contents: Contents) -> Grid {
+// The number of bands only affects speed.
+pub fn Grid.new(contents: Contents, bands: Size = 1) -> Grid {
   fold = Fold(contents)
   patterns = Patterns(fold.apply(contents))
-  band = Band(patterns, 0, patterns.height)
-  var grid = Grid { fold, tables: patterns.tables, band }
+  bounds = band_bounds(patterns, bands.clamp(1, patterns.height))
+  parts =
+    parallel.filled_by(bounds.size - 1, k => Band(patterns, bounds[k], bounds[k + 1] - bounds[k]))
+  edges = List.filled_by(parts.size, k => Edges {
+    below: if k > 0 { parts[k - 1].row(patterns.tables, parts[k - 1].rows - 1) } else { [] },
+    above: if k + 1 < parts.size { parts[k + 1].row(patterns.tables, 0) } else { [] },
+  })
+
+  var grid = Grid { fold, tables: patterns.tables, bands: parts, edges }
   grid.observe()
   grid
 }
 
 pub fn Grid.step(edit self, outside: Temperature, is_open: Bool) {
-  @band.step(@tables, outside, is_open)
+  tables = @tables
+  edit bands = @bands[..]
+  edit edges = @edges[..]
+  parallel.each_index(bands.size, k => bands[k].step(tables, outside, is_open, edit edges[k]))
+  for k in 1..edges.size { swap(edit edges[k - 1].above, edit edges[k].below) }
 }
 
 // Each step records the cartons' temperatures from before it. This adds those after the last one.
-pub fn Grid.observe(edit self) { @band.observe(@tables) }
+pub fn Grid.observe(edit self) {
+  tables = @tables
+  @bands.parallel_each((_, edit band) => band.observe(tables))
+}
 
 // Whether any cell of a carton has ever been past its limit, as of the last `observe`.
-pub fn Grid.is_frozen(self) -> Bool { @band.is_frozen }
-pub fn Grid.is_too_warm(self) -> Bool { @band.is_too_warm }
+pub fn Grid.is_frozen(self) -> Bool { @bands.any(band => band.is_frozen) }
+pub fn Grid.is_too_warm(self) -> Bool { @bands.any(band => band.is_too_warm) }
 
 pub fn Grid.gauge(self, point: Point) -> Gauge {
   Point { x, y, z } = @fold.point(point)
   (column, lane) = lane_of(x)
-  vector = @band.find_watched(y, column, z) else panic("the cell is in a carton")
-  Gauge { vector: u32(vector), lane: u8(lane) }
+  band = @band_at(z)
+  vector = @bands[band].find_watched(y, column, z) else panic("the cell is in a carton")
+  Gauge { vector: u32(vector), band: u16(band), lane: u8(lane) }
 }
 
+fn Grid.band_at(self, z: Size) -> Size { @bands.partition_point(band => band.bottom <= z) - 1 }
+
 pub fn Grid.history(self, gauge: Gauge) -> History {
-  extremes = @band.extremes[gauge.vector]
+  band = @bands[gauge.band]
+  extremes = band.extremes[gauge.vector]
   History {
     lowest: Temperature(extremes.lowest[gauge.lane]),
     highest: Temperature(extremes.highest[gauge.lane]),
-    latest: Temperature(@band.latest[gauge.vector][gauge.lane]),
+    latest: Temperature(band.latest[gauge.vector][gauge.lane]),
   }
 }
 
 pub fn Grid.totals(self) -> Totals {
-  Totals { held, unmelted, gained } = @band.totals(@tables)
+  parts = parallel.map(@bands, band => band.totals(@tables))
   copies = @fold.copies()
-  Totals { held: copies * held, unmelted: copies * unmelted, gained: copies * gained }
+  Totals {
+    held: copies * parts.sum(part => part.held),
+    unmelted: copies * parts.sum(part => part.unmelted),
+    gained: copies * parts.sum(part => part.gained),
+  }
 }

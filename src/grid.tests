@@ -47,7 +47,8 @@ fn Grid.at(edit self, x: Int, y: Int, z: Int) -> Temperature { @temperature_at(P
 fn Grid.heat_at(self, point: Point) -> i32 {
   Point { x, y, z } = @fold.point(point)
   (column, lane) = lane_of(x)
-  @band.heat[(y * @band.columns + column) * @band.rows + z].at(lane)
+  band = @bands[@band_at(z)]
+  band.heat[(y * band.columns + column) * band.rows + z - band.bottom].at(lane)
 }
 
 type Kind = foam | card | still_air | light_ice | heavy_ice | light_carton | heavy_carton
@@ -124,7 +125,7 @@ test "the vector step does just what the plain one does" (
 }
 
 fn expect_same_as_model(contents: Contents, weather: [(Temperature, Bool)]) {
-  var grid = Grid(contents), model = Model(contents)
+  var grid = Grid(contents, bands: 1 + Sim.below(4)), model = Model(contents)
   for (outside, is_open) in weather {
     grid.step(outside, is_open)
     model.step(outside, is_open)

@@ -3,13 +3,13 @@
 // Exits with 0 if a layout is safe throughout, 1 if none is, 2 if the plan or the command line is
 // wrong, and 3 if the report couldn't be written.
 import cli
+import cores
 import io
-import parallel
 import system
 import ./plan { Mistake, Plan }
 import ./ranking
 import ./report
-import ./trip
+import ./schedule
 
 // Ranks the ways of packing a cool box by how long its medicines stay neither warm nor frozen.
 data Options {
@@ -38,12 +38,7 @@ fn main() -> u8 {
     }
   }
 
-  outcomes = parallel.filled_by(
-    given.layouts.size,
-    position => trip.simulate(given.box, given.day, given.layouts, position),
-  )
-
-  ranked = ranking.rank(outcomes)
+  ranked = ranking.rank(schedule.simulate_all(given, cores.count()))
   text = report.text(given, ranked, if options.all { ranked.size } else { 1 })
   io.with_stdout(print => print(text)) catch e {
     return complain(3, "the report is incomplete: {e}")

@@ -27,11 +27,17 @@ pub fn Outcome.is_safe(self) -> Bool { @frozen is none and @too_warm is none }
 
 // It runs to the end of the day whatever happens, since a medicine that gets too warm may still
 // be frozen later.
-pub fn simulate(box: CoolBox, day: Day, layouts: [Layout], position: Size) -> Outcome {
+pub fn simulate(
+  box: CoolBox,
+  day: Day,
+  layouts: [Layout],
+  position: Size,
+  bands: Size = 1,
+) -> Outcome {
   claim if result.frozen is some(harm) { result.safe_minutes <= harm.minute }
   claim if result.too_warm is some(harm) { result.safe_minutes <= harm.minute }
 
-  var grid = Grid(box.pack(layouts[position]))
+  var grid = Grid(box.pack(layouts[position]), bands)
   var watch = Watch(box, layouts[position], day, grid)
   packed = grid.totals()
   var frozen: Harm? = none, too_warm: Harm? = none, milliseconds = 0

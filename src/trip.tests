@@ -231,5 +231,6 @@ test "any trip has the outcome that the plain model gives it" (is_long_box: Bool
 
   day = Day { start: 57, minutes }
   layouts = [any_layout(inside)]
-  expect simulate(box, day, layouts, 0) == model.simulate(box, day, layouts, 0)
+  expect simulate(box, day, layouts, 0, bands: 1 + Sim.below(4))
+    == model.simulate(box, day, layouts, 0)
 }

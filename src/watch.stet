@@ -40,7 +40,7 @@ pub fn Watch.new(box: CoolBox, layout: Layout, day: Day, grid: Grid) -> Watch {
   var watch = Watch { box, layout, coldest_source: coldest_source(box, layout, day) }
   var gauges = List<Gauge>()
   watch.each_spot(spot => gauges.push(watch.gauge(grid, spot)))
-  gauges.sort_by_int(gauge => Int(gauge.vector) * 256 + gauge.lane)
+  gauges.sort_by_int(gauge => (Int(gauge.band) << 40) + (Int(gauge.vector) << 8) + gauge.lane)
   gauges.dedup()
   watch.gauges = copy gauges[..]
   watch

@@ -1,0 +1,40 @@
+// Splits a grid into bands that take about equally long to step.
+import ./patterns { Patterns }
+
+// Returns the height at which each of `count` bands starts, and then the top of the last.
+pub fn band_bounds(patterns: Patterns, count: Size) -> List<Size> {
+  require 1 <= count <= patterns.height
+
+  costs = List.filled_by(patterns.height, z => row_cost(patterns, z))
+  var bounds: List<Size> = [0], z: Size = 0, left = costs.sum()
+  for later in reverse 0..count {
+    share = left / (later + 1)
+    var taken = 0
+    while z < patterns.height - later and (taken == 0 or taken + costs[z] / 2 <= share) {
+      taken += costs[z]
+      z += 1
+    }
+
+    left -= taken
+    bounds.push(z)
+  }
+
+  bounds
+}
+
+// Roughly the processor cycles that a step spends at one height. It only affects speed.
+fn row_cost(patterns: Patterns, z: Size) -> Int {
+  var cost = 0
+  for stretch in patterns.stretches {
+    for column in stretch.patterns.chunks(patterns.height) {
+      pattern = column[z]
+      starts_run = z == 0 or column[z - 1].faces != pattern.faces
+      cost += stretch.sheets * (
+        9 + 4 * Int(not pattern.is_even) + 3 * Int(pattern.has_ice)
+          + 4 * Int(pattern.bounds is not none) + 10 * Int(starts_run)
+      )
+    }
+  }
+
+  cost
+}
