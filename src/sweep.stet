@@ -19,15 +19,19 @@ pub simd fn sweep(
   edit seen: Extremes,
 ) {
   require behind.size == heat.size, other.size == here.size, pitch >= lanes
+  require here.size <= 1 << 30
 
-  var extremes = copy seen
+  var extremes = Extremes { lowest: [outside; lanes], highest: [outside; lanes] }
+  last = here.size - lanes - pitch
   for run in runs {
     faces = tables.faces[run.faces]
     matter = tables.matters[run.back_matter]
+    if run.end > heat.size or run.at < pitch or run.at > last { panic("a run stays in its sheet") }
     match run.kind {
       :even => climb(
         run,
         pitch,
+        last,
         edit heat,
         behind,
         here,
@@ -39,6 +43,7 @@ pub simd fn sweep(
       :even_ice => climb(
         run,
         pitch,
+        last,
         edit heat,
         behind,
         here,
@@ -50,6 +55,7 @@ pub simd fn sweep(
       :uneven => climb(
         run,
         pitch,
+        last,
         edit heat,
         behind,
         here,
@@ -61,6 +67,7 @@ pub simd fn sweep(
       :uneven_ice => climb(
         run,
         pitch,
+        last,
         edit heat,
         behind,
         here,
@@ -72,12 +79,14 @@ pub simd fn sweep(
     }
   }
 
-  seen = extremes
+  seen.widen(extremes.lowest)
+  seen.widen(extremes.highest)
 }
 
 inline fn climb(
   run: Run,
   pitch: Offset,
+  last: Int,
   edit heat: [Wide],
   behind: [Wide],
   here: [i16],
@@ -86,14 +95,10 @@ inline fn climb(
   temperatures: fn(Wide) -> Narrow,
   conduct: fn(Wide, Neighborhood) -> Wide,
 ) {
-  require behind.size == heat.size, other.size == here.size, pitch >= lanes
-  require run.end <= heat.size, pitch <= run.at <= here.size - lanes - pitch
-
   var at: Int = run.at
   var below = load(here, at - pitch)
   var middle = load(here, at)
   var slot: Int = run.first
-  last = here.size - lanes - pitch
   loop {
     back = temperatures(behind[slot])
     above = load(here, at + pitch)
