@@ -148,6 +148,17 @@ pub simd fn Band.step(
         edit seen,
       )
 
+      for mark in route.seams {
+        at: Int = mark.at
+        edit held = @heat[first + mark.slot]
+        held = tables.seams[mark.item].conduct(
+          held,
+          load(here, at - pitch),
+          load(here, at),
+          load(here, at + pitch),
+        )
+      }
+
       for mark in if is_open { route.exposed_open[..] } else { route.exposed_shut[..] } {
         inflow = inflow(tables.exposures[mark.item], load(here, mark.at), outside)
         held = @heat[first + mark.slot]

@@ -72,29 +72,39 @@ pub data Neighborhood {
   above: Narrow,
 }
 
-// The conductances of the six faces of a vector's cells.
+// The conductances of the bottom and top faces of a vector's cells. They multiply how much warmer
+// it is under a face than over it. Heat that rises through the top is lost, so its are negative.
+pub data Vertical {
+  downward: Pairs,
+  rising: Pairs,  // how much greater they are upward
+}
+
+pub inline fn Vertical.conduct(
+  self,
+  heat: Wide,
+  below: Narrow,
+  here: Narrow,
+  above: Narrow,
+) -> Wide {
+  lift = pairs(minus(below, here), minus(here, above))
+  rise = Pairs { low: narrow(k => max(lift.low[k], 0)), high: narrow(k => max(lift.high[k], 0)) }
+  heat.plus_products(@downward, lift).plus_products(@rising, rise)
+}
+
+// The conductances of all six faces.
 pub data Faces {
   across: Pairs,  // left and right
-  along: Pairs,   // front and back
-
-  // These multiply how much warmer it is under the bottom and the top face than over it. Heat that
-  // rises through the top is lost, so the top's are negative.
-  vertical: Pairs,  // the conductance downward
-  rising: Pairs,    // how much greater it is upward
-
   around: Pairs,  // the front's, and minus the sum of all six, for `conduct_evenly`
+  along: Pairs,   // front and back
+  vertical: Vertical,
 }
 
 // Returns the cells' heat after a step. Each cell adds up its own six faces, so that no lane
 // writes to a neighbor.
 pub inline fn Faces.conduct(self, heat: Wide, near: Neighborhood) -> Wide {
-  lift = pairs(minus(near.below, near.here), minus(near.here, near.above))
-  rise = Pairs { low: narrow(k => max(lift.low[k], 0)), high: narrow(k => max(lift.high[k], 0)) }
-  heat
+  @vertical.conduct(heat, near.below, near.here, near.above)
     .plus_products(@across, pairs(minus(near.left, near.here), minus(near.right, near.here)))
     .plus_products(@along, pairs(minus(near.front, near.here), minus(near.back, near.here)))
-    .plus_products(@vertical, lift)
-    .plus_products(@rising, rise)
 }
 
 // Does what `conduct` does in half the time, if each cell has one conductance to the front, to the

@@ -31,8 +31,10 @@ test "each cell gains what crosses its six faces" (samples: Samples) {
   faces = Faces {
     across: pairs(conductances[0], conductances[1]),
     along: pairs(conductances[2], conductances[3]),
-    vertical: pairs(conductances[4], narrow(k => -conductances[5][k])),
-    rising: pairs(extra[4], narrow(k => -extra[5][k])),
+    vertical: Vertical {
+      downward: pairs(conductances[4], narrow(k => -conductances[5][k])),
+      rising: pairs(extra[4], narrow(k => -extra[5][k])),
+    },
     around: pairs([0; lanes], [0; lanes]),
   }
 
@@ -56,8 +58,10 @@ test "with even faces, the quick way gives the same heat" (samples: Samples) {
   faces = Faces {
     across: pairs(left, right),
     along: pairs(even, even),
-    vertical: pairs(even, narrow(k => -even[k])),
-    rising: pairs([0; lanes], [0; lanes]),
+    vertical: Vertical {
+      downward: pairs(even, narrow(k => -even[k])),
+      rising: pairs([0; lanes], [0; lanes]),
+    },
     around: pairs(even, narrow(k => -(left[k] + right[k] + 4 * even[k]))),
   }
 

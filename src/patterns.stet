@@ -10,7 +10,7 @@
 import ./contents { Cell, CellId, Contents }
 import ./heat { Conductance, Substance }
 import ./heat { downward_conductance, side_conductance, surface_conductance, upward_conductance }
-import ./lanes { Faces, Lane, Matter, Narrow, Wide, lanes, minus, narrow, pairs, wide }
+import ./lanes { Faces, Lane, Matter, Narrow, Vertical, Wide, lanes, minus, narrow, pairs, wide }
 
 // The limits of a vector's cells. A cell that isn't in a carton can't pass its own.
 pub data Bounds { freezes: Narrow, warm: Narrow }
@@ -19,6 +19,7 @@ pub data Bounds { freezes: Narrow, warm: Narrow }
 pub data Pattern {
   faces: u32,
   is_even: Bool,
+  seam: u32?,
   matter: u32,
   has_ice: Bool,
   start: u32,
@@ -29,6 +30,7 @@ pub data Pattern {
 
 pub data Tables {
   faces: List<Faces>,
+  seams: List<Vertical>,
   matters: List<Matter>,
   starts: List<Wide>,       // the heat when packed
   exposures: List<Narrow>,  // conductances to the air outside, other than to the left and right
@@ -141,25 +143,53 @@ fn Vector.left_face(self, x: Int) -> Conductance {
   side_conductance(left, right)
 }
 
-// Also returns whether `conduct_evenly` can be used.
+// These are the faces that the cells would have if those above and below were like themselves, so
+// all the rows of a block have the same. Also returns whether `conduct_evenly` can be used.
 fn Vector.faces(self) -> (Faces, Bool) {
   left = narrow(lane => @left_face(@x(lane)))
   right = narrow(lane => @left_face(@x(lane) + 1))
   front = @toward(@sheet.front, @z, side_conductance)
   back = @toward(@sheet.back, @z, side_conductance)
-  floor = @toward(@sheet.here, @z - 1, downward_conductance)
-  floor_rising = @toward(@sheet.here, @z - 1, upward_conductance)
-  ceiling = @toward(@sheet.here, @z + 1, downward_conductance)
-  ceiling_rising = @toward(@sheet.here, @z + 1, upward_conductance)
+  own = @level(@z)
   faces = Faces {
     across: pairs(left, right),
-    along: pairs(front, back),
-    vertical: pairs(floor, narrow(k => -ceiling[k])),
-    rising: pairs(minus(floor_rising, floor), minus(ceiling, ceiling_rising)),
     around: pairs(front, narrow(k => -(left[k] + right[k] + 4 * front[k]))),
+    along: pairs(front, back),
+    vertical: vertical(own, own),
   }
 
-  (faces, [back, floor, floor_rising, ceiling, ceiling_rising].all(other => other == front))
+  (faces, front == back and front == own.downward and front == own.upward)
+}
+
+// What `faces` leaves out, if the cells above or below aren't alike.
+fn Vector.seam(self) -> Vertical? {
+  (floor, own, ceiling) = (@level(@z - 1), @level(@z), @level(@z + 1))
+  if floor == own and ceiling == own {
+    none
+  } else {
+    vertical(floor.minus(own), ceiling.minus(own))
+  }
+}
+
+// The conductances between a vector's cells and those at some height.
+data Level { downward: Narrow, upward: Narrow }
+
+fn Vector.level(self, z: Int) -> Level {
+  Level {
+    downward: @toward(@sheet.here, z, downward_conductance),
+    upward: @toward(@sheet.here, z, upward_conductance),
+  }
+}
+
+fn Level.minus(self, other: Level) -> Level {
+  Level { downward: minus(@downward, other.downward), upward: minus(@upward, other.upward) }
+}
+
+fn vertical(floor: Level, ceiling: Level) -> Vertical {
+  Vertical {
+    downward: pairs(floor.downward, narrow(k => -ceiling.downward[k])),
+    rising: pairs(minus(floor.upward, floor.downward), minus(ceiling.downward, ceiling.upward)),
+  }
 }
 
 fn Vector.matter(self) -> Matter {
@@ -198,6 +228,7 @@ fn Vector.bounds(self) -> Bounds? {
 // The Tables so far, with each item's position.
 type Catalog {
   faces: Map<Faces, u32> = Map(),
+  seams: Map<Vertical, u32> = Map(),
   matters: Map<Matter, u32> = Map(),
   starts: Map<Wide, u32> = Map(),
   exposures: Map<Narrow, u32> = Map(),
@@ -215,6 +246,7 @@ fn Catalog.add(edit self, vector: Vector) -> Pattern {
   Pattern {
     faces: position(edit @faces, faces),
     is_even,
+    seam: vector.seam().map(seam => position(edit @seams, seam)),
     matter: position(edit @matters, matter),
     has_ice: matter.latent != wide(_ => 0),
     start: position(edit @starts, vector.start()),
@@ -227,6 +259,7 @@ fn Catalog.add(edit self, vector: Vector) -> Pattern {
 fn Catalog.tables(self) -> Tables {
   Tables {
     faces: @faces.keys(),
+    seams: @seams.keys(),
     matters: @matters.keys(),
     starts: @starts.keys(),
     exposures: @exposures.keys(),

@@ -34,13 +34,14 @@ test "a larger box needs no more constants" {
   expect large.tables.matters.size == 5
 }
 
-test "the lid uncovers the top of the carton and the floor beside it, and only cartons have limits" {
+test "the lid uncovers the carton and the floor, the carton has limits, and blocks meet in seams" {
   found = box_with_carton(8)
   patterns = found.stretches[4].patterns
   for z, pattern in patterns {
     expect (pattern.shut_exposure is not none) == (z == 0 or z == 13)
     expect (pattern.open_exposure != pattern.shut_exposure) == (z == 2 or z == 6)
     expect (pattern.bounds is not none) == (3 <= z < 7)
+    expect (pattern.seam is not none) == (z is 2 | 3 | 6 | 7 | 10 | 11)
   }
 
   top = patterns[6].open_exposure else panic("that was expected above")

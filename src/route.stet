@@ -17,7 +17,7 @@ pub data Run { first: u32, end: u32, at: u32, faces: u32, back_matter: u32, kind
   where first < end
 
 // A vector that needs something more. `at` is where it is in a sheet of temperatures, and `item` is
-// its exposure or its bounds.
+// its seam, its exposure or its bounds.
 pub data Mark { slot: u32, at: u32, item: u32 }
 
 // The work for a number of sheets in a row. Its slots go a column at a time from the bottom.
@@ -25,6 +25,7 @@ pub data Route {
   sheets: Size,
   slots: List<Slot>,
   runs: List<Run>,
+  seams: List<Mark>,
   exposed_shut: List<Mark>,
   exposed_open: List<Mark>,
   watched: List<Mark>,
@@ -45,6 +46,7 @@ pub fn routes_of(patterns: Patterns, bottom: Size, rows: Size) -> List<Route> {
       sheets: patterns.stretches[at].sheets,
       slots: here.map(pattern => Slot { matter: pattern.matter, start: pattern.start }),
       runs: runs(here, behind, rows),
+      seams: marks(here, rows, pattern => pattern.seam),
       exposed_shut: marks(here, rows, pattern => pattern.shut_exposure),
       exposed_open: marks(here, rows, pattern => pattern.open_exposure),
       watched: marks(here, rows, pattern => pattern.bounds),
