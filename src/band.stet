@@ -33,10 +33,16 @@ pub type Band {
   pub readonly is_too_warm: Bool = false,
   counted: Int = 0,  // the heat that has come in, apart from what the outside's lanes still show
   uncounted_steps: Size = 0,
+
+  // Keeps what one core writes here out of the cache lines that the next band's core reads.
+  spacing: [u8; 128] = [0; 128],
 }
 
 // An outside lane gives or takes under 2 million units a step, so it can't overflow in this many.
 const steps_between_counts = 1000
+
+// Edges come from another core's cache, which takes about as long as sweeping this many sheets.
+const sheets_ahead = 4
 
 pub fn Band.new(patterns: Patterns, bottom: Size, rows: Size) -> Band {
   routes = routes_of(patterns, bottom, rows)
@@ -98,6 +104,11 @@ pub simd fn Band.step(
 ) {
   edit below = edges.below[..]
   edit above = edges.above[..]
+  for at in 0..sheets_ahead * @columns {
+    below.prefetch(at)
+    above.prefetch(at)
+  }
+
   var here = replace(edit @here, []), other = replace(edit @other, [])
   pitch = Offset(@columns * lanes)
   slots = @columns * @rows
@@ -129,8 +140,8 @@ pub simd fn Band.step(
           top + pitch,
           if above.is_empty() { load(here, top) } else { above[edge + column] },
         )
-        below.prefetch(edge + column + 4 * @columns)
-        above.prefetch(edge + column + 4 * @columns)
+        below.prefetch(edge + column + sheets_ahead * @columns)
+        above.prefetch(edge + column + sheets_ahead * @columns)
       }
 
       // The last sheet is its own neighbor.
