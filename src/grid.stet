@@ -6,6 +6,7 @@ import ./fold { Fold }
 import ./geometry { Point }
 import ./heat { Temperature }
 import ./lanes { Narrow }
+import ./lanes { lanes }
 import ./patterns { Patterns, Tables, lane_of }
 import ./split { band_bounds }
 
@@ -14,10 +15,11 @@ pub type Grid {
   tables: Tables,
   bands: List<Band>,  // from the bottom
   edges: List<Edges>,
+  most_watched: Size,  // the most vectors with part of a carton that any band has
 }
 
 // Finds what's known about a cell of a carton. Cells that mirror each other have the same one.
-pub data Gauge { vector: u32, band: u16, lane: u8 }
+pub type Gauge = Size
 
 // What a cell has been through, as of the last `observe`.
 pub data History { lowest: Temperature, highest: Temperature, latest: Temperature }
@@ -34,7 +36,8 @@ pub fn Grid.new(contents: Contents, bands: Size = 1) -> Grid {
     above: if k + 1 < parts.size { parts[k + 1].row(patterns.tables, 0) } else { [] },
   })
 
-  var grid = Grid { fold, tables: patterns.tables, bands: parts, edges }
+  most_watched = parts.map(band => band.extremes.size).max() else panic("there's a band")
+  var grid = Grid { fold, tables: patterns.tables, bands: parts, edges, most_watched }
   grid.observe()
   grid
 }
@@ -62,18 +65,18 @@ pub fn Grid.gauge(self, point: Point) -> Gauge {
   (column, lane) = lane_of(x)
   band = @band_at(z)
   vector = @bands[band].find_watched(y, column, z) else panic("the cell is in a carton")
-  Gauge { vector: u32(vector), band: u16(band), lane: u8(lane) }
+  (band * @most_watched + vector) * lanes + lane
 }
 
 fn Grid.band_at(self, z: Size) -> Size { @bands.partition_point(band => band.bottom <= z) - 1 }
 
 pub fn Grid.history(self, gauge: Gauge) -> History {
-  band = @bands[gauge.band]
-  extremes = band.extremes[gauge.vector]
+  band = @bands[gauge / lanes / @most_watched]
+  (vector, lane) = (gauge / lanes % @most_watched, gauge % lanes)
   History {
-    lowest: Temperature(extremes.lowest[gauge.lane]),
-    highest: Temperature(extremes.highest[gauge.lane]),
-    latest: Temperature(band.latest[gauge.vector][gauge.lane]),
+    lowest: Temperature(band.extremes[vector].lowest[lane]),
+    highest: Temperature(band.extremes[vector].highest[lane]),
+    latest: Temperature(band.latest[vector][lane]),
   }
 }
 

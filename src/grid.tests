@@ -258,12 +258,15 @@ test "heat spreads alike to the left, the right, the front and the back" {
   expect grid.at(0, 2, 0) > grid.at(0, 1, 0)
 }
 
-test "heat that crosses the sides is still counted after thousands of steps" {
-  var grid = grid_of(Extent { width: 1, depth: 1, height: 1 }, 1, 20, _ => {
+test "heat that crosses the sides is still counted when it's too much for 32 bits" {
+  var grid = grid_of(Extent { width: 12, depth: 10, height: 10 }, 1, 20, _ => {
     Cell { substance: water(), temperature: coldest }
   })
 
   start = grid.totals().held
-  for _ in 0..2500 { grid.step(warmest, false) }
+  for _ in 0..6000 { grid.step(warmest, false) }
   expect grid.totals().held == start + grid.totals().gained
+
+  // That's the average over the 680 faces of cells that are on the outside.
+  expect grid.totals().gained / 680 > i32.max_value()
 }

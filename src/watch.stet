@@ -1,9 +1,11 @@
 // Finds the part of a carton that has fared worst, and what a thermometer there would have shown.
+import bitset { BitSet }
 import ./contents { Limits }
 import ./day { Day, Reading, Time }
 import ./geometry { Point }
 import ./grid { Gauge, Grid }
 import ./heat { Temperature }
+import ./logbook { Logbook }
 import ./packing { CoolBox, Layout }
 
 // A cell of a carton.
@@ -30,19 +32,16 @@ pub type Watch {
   box: CoolBox,
   layout: read Layout,
   coldest_source: Temperature,
-  gauges: List<Gauge> = [],                       // for all the spots
-  logbook: List<(Time, List<Temperature>)> = [],  // with a temperature for each of `gauges`
+  logbook: Logbook = Logbook(BitSet()),
 }
 
 pub fn Watch.new(box: CoolBox, layout: Layout, day: Day, grid: Grid) -> Watch {
   from layout
 
   var watch = Watch { box, layout, coldest_source: coldest_source(box, layout, day) }
-  var gauges = List<Gauge>()
-  watch.each_spot(spot => gauges.push(watch.gauge(grid, spot)))
-  gauges.sort_by_int(gauge => (Int(gauge.band) << 40) + (Int(gauge.vector) << 8) + gauge.lane)
-  gauges.dedup()
-  watch.gauges = copy gauges[..]
+  var gauges = BitSet()
+  watch.each_spot(spot => { gauges.add(watch.gauge(grid, spot)) })
+  watch.logbook = Logbook(gauges)
   watch
 }
 
@@ -69,12 +68,11 @@ fn Watch.gauge(self, grid: Grid, spot: Spot) -> Gauge { grid.gauge(@box.grid_poi
 
 // Every spot is logged, because which one gets the thermometer isn't known until the day is over.
 pub fn Watch.log(edit self, time: Time, grid: Grid) {
-  @logbook.push((time, @gauges.map(gauge => grid.history(gauge).latest)))
+  @logbook.add(time, gauge => grid.history(gauge).latest)
 }
 
 pub fn Watch.readings(self, grid: Grid, spot: Spot) -> List<Reading> {
-  at = @gauges.find(@gauge(grid, spot)) else panic("the spot is one of this watch's")
-  @logbook.map(((time, temperatures)) => Reading { time, temperature: temperatures[at] })
+  @logbook.readings(@gauge(grid, spot))
 }
 
 // Returns the record with the least score, or the first of them if there's a tie.
