@@ -4,14 +4,19 @@
 // works out each sheet's temperatures just before it needs them. So those take two sheets' worth of
 // memory, which stays in the fastest cache.
 import ./heat { Temperature, coldest, warmest }
-import ./lanes { Extremes, Narrow, Wide, lanes, load, minus, pairs, store, wide }
+import ./lanes { Extremes, Narrow, Wide, lanes, load, store, wide }
 import ./patterns { Patterns, Tables }
 import ./route { Offset, Route, routes_of }
-import ./sweep { sweep }
+import ./sweep { cross_seams, expose, sweep }
 
 // The temperatures of the rows just below and above a band, a sheet at a time. A list is empty if
 // that's outside the box.
 pub data Edges { below: List<Narrow>, above: List<Narrow> }
+
+inline fn Edges.prefetch(self, at: Int) {
+  @below.prefetch(at)
+  @above.prefetch(at)
+}
 
 pub type Band {
   pub readonly bottom: Size,
@@ -102,47 +107,17 @@ pub simd fn Band.step(
   is_open: Bool,
   edit edges: Edges,
 ) {
-  edit below = edges.below[..]
-  edit above = edges.above[..]
-  for at in 0..sheets_ahead * @columns {
-    below.prefetch(at)
-    above.prefetch(at)
-  }
+  for at in 0..sheets_ahead * @columns { edges.prefetch(at) }
 
-  var here = replace(edit @here, []), other = replace(edit @other, [])
   pitch = Offset(@columns * lanes)
   slots = @columns * @rows
-  var seen = Extremes { lowest: [outside; lanes], highest: [outside; lanes] }
-  for column in 0..@columns {
-    for row in 0..@rows {
-      slot = column * @rows + row
-      temperatures =
-        tables.matters[@routes[0].slots[slot].matter].temperatures(@heat[slot], outside)
-      store(edit here, (row + 1) * pitch + column * lanes, temperatures)
-      store(edit other, (row + 1) * pitch + column * lanes, temperatures)
-      seen.widen(temperatures)
-    }
-  }
-
+  var here = replace(edit @here, []), other = replace(edit @other, [])
+  var seen = @start_sweep(tables, outside, edit here, edit other)
   var gained = [0; 16], first: Size = 0, edge: Size = 0, watched: Size = 0
   for route in @routes {
+    exposed = if is_open { route.exposed_open[..] } else { route.exposed_shut[..] }
     for _ in 0..route.sheets {
-      for column in 0..@columns {
-        at = column * lanes
-        top = at + @rows * pitch
-        store(
-          edit here,
-          at,
-          if below.is_empty() { load(here, at + pitch) } else { below[edge + column] },
-        )
-        store(
-          edit here,
-          top + pitch,
-          if above.is_empty() { load(here, top) } else { above[edge + column] },
-        )
-        below.prefetch(edge + column + sheets_ahead * @columns)
-        above.prefetch(edge + column + sheets_ahead * @columns)
-      }
+      @take_edges(edges, edge, edit here)
 
       // The last sheet is its own neighbor.
       next = first + slots
@@ -158,62 +133,88 @@ pub simd fn Band.step(
         edit other,
         edit seen,
       )
-
-      for mark in route.seams {
-        at: Int = mark.at
-        edit held = @heat[first + mark.slot]
-        held = tables.seams[mark.item].conduct(
-          held,
-          load(here, at - pitch),
-          load(here, at),
-          load(here, at + pitch),
-        )
-      }
-
-      for mark in if is_open { route.exposed_open[..] } else { route.exposed_shut[..] } {
-        inflow = inflow(tables.exposures[mark.item], load(here, mark.at), outside)
-        held = @heat[first + mark.slot]
-        @heat[first + mark.slot] = wide(k => held.at(k) +% inflow.at(k))
-        for k in 0..16 { gained[k] = gained[k] +% (inflow.low[k] +% inflow.high[k]) }
-      }
-
+      cross_seams(route.seams, tables.seams, edit @heat[first..next], here)
+      expose(exposed, tables.exposures, outside, edit @heat[first..next], here, edit gained)
       for mark in route.watched {
         @extremes[watched].widen(load(here, mark.at))
         watched += 1
       }
 
-      for column in 0..@columns {
-        if not below.is_empty() {
-          below[edge + column] = @temperatures(tables, route, first, column * @rows)
-        }
-
-        if not above.is_empty() {
-          above[edge + column] = @temperatures(tables, route, first, (column + 1) * @rows - 1)
-        }
-      }
-
+      @give_edges(tables, route, first, edit edges, edge)
       swap(edit here, edit other)
       edge += @columns
-      first += slots
+      first = next
     }
   }
 
   (@here, @other) = (here, other)
-  var strayed: i16 = 0
-  for k in 0..lanes {
-    strayed |= i16(Int(seen.lowest[k] < coldest) | Int(seen.highest[k] > warmest))
-  }
-
-  if strayed != 0 { panic("a cell overshot its neighbors' temperatures") }
+  if not seen.is_within(coldest, warmest) { panic("a cell overshot its neighbors' temperatures") }
 
   @counted += gained.sum()
   @uncounted_steps += 1
   if @uncounted_steps == steps_between_counts { @count_outside_lanes(tables) }
 }
 
-inline fn inflow(exposure: Narrow, here: Narrow, outside: Temperature) -> Wide {
-  difference = minus([outside; lanes], here)
-  wide(_ => 0).plus_products(pairs(exposure, [0; lanes]), pairs(difference, difference))
+// Puts the front sheet's temperatures in both lists, since it's its own neighbor. Returns their
+// extremes.
+inline fn Band.start_sweep(
+  self,
+  tables: Tables,
+  outside: Temperature,
+  edit here: [i16],
+  edit other: [i16],
+) -> Extremes {
+  var seen = Extremes { lowest: [outside; lanes], highest: [outside; lanes] }
+  for column in 0..@columns {
+    for row in 0..@rows {
+      slot = column * @rows + row
+      matter = tables.matters[@routes[0].slots[slot].matter]
+      temperatures = matter.temperatures(@heat[slot], outside)
+      at = ((row + 1) * @columns + column) * lanes
+      store(edit here, at, temperatures)
+      store(edit other, at, temperatures)
+      seen.widen(temperatures)
+    }
+  }
+
+  seen
+}
+
+// Fills in a sheet's two spare rows from the edges at `edge`. A row at the top or the bottom of the
+// box is its own neighbor.
+inline fn Band.take_edges(self, edges: Edges, edge: Size, edit here: [i16]) {
+  pitch = @columns * lanes
+  for column in 0..@columns {
+    bottom = column * lanes + pitch
+    top = column * lanes + @rows * pitch
+    below = if edges.below.is_empty() { load(here, bottom) } else { edges.below[edge + column] }
+    above = if edges.above.is_empty() { load(here, top) } else { edges.above[edge + column] }
+    store(edit here, bottom - pitch, below)
+    store(edit here, top + pitch, above)
+    edges.prefetch(edge + column + sheets_ahead * @columns)
+  }
+}
+
+// It writes over what `take_edges` has just read, because this core now has those cache lines.
+// Writing to a second list made a step take half as long again.
+inline fn Band.give_edges(
+  self,
+  tables: Tables,
+  route: Route,
+  first: Size,
+  edit edges: Edges,
+  edge: Size,
+) {
+  for column in 0..@columns {
+    bottom = column * @rows
+    if not edges.below.is_empty() {
+      edges.below[edge + column] = @temperatures(tables, route, first, bottom)
+    }
+
+    if not edges.above.is_empty() {
+      edges.above[edge + column] = @temperatures(tables, route, first, bottom + @rows - 1)
+    }
+  }
 }
 
 // Brings `latest`, `extremes`, `is_frozen` and `is_too_warm` up to date with the last step.

@@ -72,38 +72,27 @@ pub data Neighborhood {
   above: Narrow,
 }
 
-// The conductances of the bottom and top faces of a vector's cells. They multiply how much warmer
-// it is under a face than over it. Heat that rises through the top is lost, so its are negative.
-pub data Vertical {
-  downward: Pairs,
-  rising: Pairs,  // how much greater they are upward
-}
-
-pub inline fn Vertical.conduct(
-  self,
-  heat: Wide,
-  below: Narrow,
-  here: Narrow,
-  above: Narrow,
-) -> Wide {
-  lift = pairs(minus(below, here), minus(here, above))
-  rise = Pairs { low: narrow(k => max(lift.low[k], 0)), high: narrow(k => max(lift.high[k], 0)) }
-  heat.plus_products(@downward, lift).plus_products(@rising, rise)
-}
-
-// The conductances of all six faces.
+// The conductances of the six faces of a vector's cells.
 pub data Faces {
   across: Pairs,  // left and right
   around: Pairs,  // the front's, and minus the sum of all six, for `conduct_evenly`
   along: Pairs,   // front and back
-  vertical: Vertical,
+
+  // These multiply how much warmer it is under the bottom and the top face than over it. Heat that
+  // rises through the top is lost, so the top's are negative.
+  vertical: Pairs,  // the conductance downward
+  rising: Pairs,    // how much greater it is upward
 }
 
 // Returns the cells' heat after a step. Each cell adds up its own six faces, so that no lane
 // writes to a neighbor.
 pub inline fn Faces.conduct(self, heat: Wide, near: Neighborhood) -> Wide {
-  @vertical.conduct(heat, near.below, near.here, near.above)
+  lift = pairs(minus(near.below, near.here), minus(near.here, near.above))
+  rise = Pairs { low: narrow(k => max(lift.low[k], 0)), high: narrow(k => max(lift.high[k], 0)) }
+  heat
     .plus_products(@across, pairs(minus(near.left, near.here), minus(near.right, near.here)))
+    .plus_products(@vertical, lift)
+    .plus_products(@rising, rise)
     .plus_products(@along, pairs(minus(near.front, near.here), minus(near.back, near.here)))
 }
 
@@ -114,6 +103,19 @@ pub inline fn Faces.conduct_evenly(self, heat: Wide, near: Neighborhood) -> Wide
   heat
     .plus_products(@across, pairs(near.left, near.right))
     .plus_products(@around, pairs(four, near.here))
+}
+
+// One more face of each cell. It has the conductance outward, and how much greater it is inward.
+pub data Face { conductances: Pairs }
+
+pub fn Face.new(outward: Narrow, inward: Narrow) -> Face {
+  Face { conductances: pairs(outward, minus(inward, outward)) }
+}
+
+// Adds what flows through the face, to cells at `here` from those at `there`.
+pub inline fn Face.conduct(self, heat: Wide, here: Narrow, there: Narrow) -> Wide {
+  difference = minus(there, here)
+  heat.plus_products(@conductances, pairs(difference, narrow(k => max(difference[k], 0))))
 }
 
 // What sets the temperatures of a vector's cells. A lane that stands for the air outside has a
@@ -173,4 +175,13 @@ pub inline fn Extremes.widen(edit self, now: Narrow) {
 
   for k in 0..lanes { @lowest[k] = min(@lowest[k], now[k]) }
   for k in 0..lanes { @highest[k] = max(@highest[k], now[k]) }
+}
+
+pub inline fn Extremes.is_within(self, low: i16, high: i16) -> Bool {
+  var strayed: i16 = 0
+  for k in 0..lanes {
+    strayed |= if @lowest[k] < low or @highest[k] > high { 1 } else { 0 }
+  }
+
+  strayed == 0
 }

@@ -31,10 +31,8 @@ test "each cell gains what crosses its six faces" (samples: Samples) {
   faces = Faces {
     across: pairs(conductances[0], conductances[1]),
     along: pairs(conductances[2], conductances[3]),
-    vertical: Vertical {
-      downward: pairs(conductances[4], narrow(k => -conductances[5][k])),
-      rising: pairs(extra[4], narrow(k => -extra[5][k])),
-    },
+    vertical: pairs(conductances[4], narrow(k => -conductances[5][k])),
+    rising: pairs(extra[4], narrow(k => -extra[5][k])),
     around: pairs([0; lanes], [0; lanes]),
   }
 
@@ -58,15 +56,29 @@ test "with even faces, the quick way gives the same heat" (samples: Samples) {
   faces = Faces {
     across: pairs(left, right),
     along: pairs(even, even),
-    vertical: Vertical {
-      downward: pairs(even, narrow(k => -even[k])),
-      rising: pairs([0; lanes], [0; lanes]),
-    },
+    vertical: pairs(even, narrow(k => -even[k])),
+    rising: pairs([0; lanes], [0; lanes]),
     around: pairs(even, narrow(k => -(left[k] + right[k] + 4 * even[k]))),
   }
 
   heat = wide(k => cells[k].heat)
   expect faces.conduct_evenly(heat, neighborhood(cells)) == faces.conduct(heat, neighborhood(cells))
+}
+
+test "a single face can pass heat more readily one way" {
+  face = Face(outward: [50; lanes], inward: [250; lanes])
+  after = face.conduct(wide(_ => 7), [1000; lanes], narrow(k => if k < 9 { 900 } else { 1100 }))
+  expect after == wide(k => if k < 9 { 7 - 5000 } else { 7 + 25_000 })
+}
+
+test "one lane that's out of range is noticed" {
+  lane = each(0..lanes)
+  var seen = Extremes { lowest: [coldest; lanes], highest: [warmest; lanes] }
+  expect seen.is_within(coldest, warmest)
+
+  stray = each(i16(coldest - 1), i16(warmest + 1))
+  seen.widen(narrow(k => if k == lane { stray } else { 0 }))
+  expect not seen.is_within(coldest, warmest)
 }
 
 fn matter_of(substance: Substance) -> Matter {

@@ -10,7 +10,7 @@
 import ./contents { Cell, CellId, Contents }
 import ./heat { Conductance, Substance }
 import ./heat { downward_conductance, side_conductance, surface_conductance, upward_conductance }
-import ./lanes { Faces, Lane, Matter, Narrow, Vertical, Wide, lanes, minus, narrow, pairs, wide }
+import ./lanes { Face, Faces, Lane, Matter, Narrow, Wide, lanes, minus, narrow, pairs, wide }
 
 // The limits of a vector's cells. A cell that isn't in a carton can't pass its own.
 pub data Bounds { freezes: Narrow, warm: Narrow }
@@ -19,7 +19,8 @@ pub data Bounds { freezes: Narrow, warm: Narrow }
 pub data Pattern {
   faces: u32,
   is_even: Bool,
-  seam: u32?,
+  seam_below: u32?,
+  seam_above: u32?,
   matter: u32,
   has_ice: Bool,
   start: u32,
@@ -30,10 +31,10 @@ pub data Pattern {
 
 pub data Tables {
   faces: List<Faces>,
-  seams: List<Vertical>,
+  seams: List<Face>,
   matters: List<Matter>,
-  starts: List<Wide>,       // the heat when packed
-  exposures: List<Narrow>,  // conductances to the air outside, other than to the left and right
+  starts: List<Wide>,     // the heat when packed
+  exposures: List<Face>,  // conductances to the air outside, other than to the left and right
   bounds: List<Bounds>,
 }
 
@@ -150,46 +151,31 @@ fn Vector.faces(self) -> (Faces, Bool) {
   right = narrow(lane => @left_face(@x(lane) + 1))
   front = @toward(@sheet.front, @z, side_conductance)
   back = @toward(@sheet.back, @z, side_conductance)
-  own = @level(@z)
+  downward = @toward(@sheet.here, @z, downward_conductance)
+  upward = @toward(@sheet.here, @z, upward_conductance)
   faces = Faces {
     across: pairs(left, right),
     around: pairs(front, narrow(k => -(left[k] + right[k] + 4 * front[k]))),
     along: pairs(front, back),
-    vertical: vertical(own, own),
+    vertical: pairs(downward, narrow(k => -downward[k])),
+    rising: pairs(minus(upward, downward), minus(downward, upward)),
   }
 
-  (faces, front == back and front == own.downward and front == own.upward)
+  (faces, front == back and front == downward and front == upward)
 }
 
-// What `faces` leaves out, if the cells above or below aren't alike.
-fn Vector.seam(self) -> Vertical? {
-  (floor, own, ceiling) = (@level(@z - 1), @level(@z), @level(@z + 1))
-  if floor == own and ceiling == own {
-    none
-  } else {
-    vertical(floor.minus(own), ceiling.minus(own))
-  }
-}
-
-// The conductances between a vector's cells and those at some height.
-data Level { downward: Narrow, upward: Narrow }
-
-fn Vector.level(self, z: Int) -> Level {
-  Level {
-    downward: @toward(@sheet.here, z, downward_conductance),
-    upward: @toward(@sheet.here, z, upward_conductance),
-  }
-}
-
-fn Level.minus(self, other: Level) -> Level {
-  Level { downward: minus(@downward, other.downward), upward: minus(@upward, other.upward) }
-}
-
-fn vertical(floor: Level, ceiling: Level) -> Vertical {
-  Vertical {
-    downward: pairs(floor.downward, narrow(k => -ceiling.downward[k])),
-    rising: pairs(minus(floor.upward, floor.downward), minus(ceiling.downward, ceiling.upward)),
-  }
+// What `faces` leaves out of the face toward the row at `z`, if the cells there aren't alike.
+fn Vector.seam(self, z: Int) -> Face? {
+  down = minus(
+    @toward(@sheet.here, z, downward_conductance),
+    @toward(@sheet.here, @z, downward_conductance),
+  )
+  up = minus(
+    @toward(@sheet.here, z, upward_conductance),
+    @toward(@sheet.here, @z, upward_conductance),
+  )
+  if down == [0; lanes] and up == [0; lanes] { return none }
+  if z < @z { Face(outward: down, inward: up) } else { Face(outward: up, inward: down) }
 }
 
 fn Vector.matter(self) -> Matter {
@@ -204,7 +190,7 @@ fn Vector.start(self) -> Wide {
   wide(lane => @each(lane, i32(0), (cell, _) => cell.substance.heat_at(cell.temperature)))
 }
 
-fn Vector.exposure(self, is_open: Bool) -> Narrow? {
+fn Vector.exposure(self, is_open: Bool) -> Face? {
   shut_faces = @sheet.outer_faces + Int(@z == 0) + Int(@z == @top())
   exposure = narrow(lane => @each(lane, i16(0), (cell, x) => {
     faces = shut_faces + Int(is_open and @sheet.under_lid[x] == @z)
@@ -215,7 +201,7 @@ fn Vector.exposure(self, is_open: Bool) -> Narrow? {
     }
   }))
 
-  if exposure.any(conductance => conductance > 0) { exposure } else { none }
+  if exposure.any(conductance => conductance > 0) { Face(exposure, exposure) } else { none }
 }
 
 fn Vector.bounds(self) -> Bounds? {
@@ -228,10 +214,10 @@ fn Vector.bounds(self) -> Bounds? {
 // The Tables so far, with each item's position.
 type Catalog {
   faces: Map<Faces, u32> = Map(),
-  seams: Map<Vertical, u32> = Map(),
+  seams: Map<Face, u32> = Map(),
   matters: Map<Matter, u32> = Map(),
   starts: Map<Wide, u32> = Map(),
-  exposures: Map<Narrow, u32> = Map(),
+  exposures: Map<Face, u32> = Map(),
   bounds: Map<Bounds, u32> = Map(),
 }
 
@@ -246,7 +232,8 @@ fn Catalog.add(edit self, vector: Vector) -> Pattern {
   Pattern {
     faces: position(edit @faces, faces),
     is_even,
-    seam: vector.seam().map(seam => position(edit @seams, seam)),
+    seam_below: vector.seam(vector.z - 1).map(seam => position(edit @seams, seam)),
+    seam_above: vector.seam(vector.z + 1).map(seam => position(edit @seams, seam)),
     matter: position(edit @matters, matter),
     has_ice: matter.latent != wide(_ => 0),
     start: position(edit @starts, vector.start()),

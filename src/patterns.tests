@@ -41,9 +41,11 @@ test "the lid uncovers the carton and the floor, the carton has limits, and bloc
     expect (pattern.shut_exposure is not none) == (z == 0 or z == 13)
     expect (pattern.open_exposure != pattern.shut_exposure) == (z == 2 or z == 6)
     expect (pattern.bounds is not none) == (3 <= z < 7)
-    expect (pattern.seam is not none) == (z is 2 | 3 | 6 | 7 | 10 | 11)
+    expect (pattern.seam_below is not none) == (z is 3 | 7 | 11)
+    expect (pattern.seam_above is not none) == (z is 2 | 6 | 10)
   }
 
   top = patterns[6].open_exposure else panic("that was expected above")
-  expect found.tables.exposures[top] == narrow(lane => if 4 <= lane < 8 { 33 } else { 0 })
+  exposure = narrow(lane => if 4 <= lane < 8 { 33 } else { 0 })
+  expect found.tables.exposures[top] == Face(exposure, exposure)
 }

@@ -20,12 +20,15 @@ pub data Run { first: u32, end: u32, at: u32, faces: u32, back_matter: u32, kind
 // its seam, its exposure or its bounds.
 pub data Mark { slot: u32, at: u32, item: u32 }
 
+// A vector whose block meets another. `there` is where the other's temperatures are.
+pub data Seam { mark: Mark, there: u32 }
+
 // The work for a number of sheets in a row. Its slots go a column at a time from the bottom.
 pub data Route {
   sheets: Size,
   slots: List<Slot>,
   runs: List<Run>,
-  seams: List<Mark>,
+  seams: List<Seam>,
   exposed_shut: List<Mark>,
   exposed_open: List<Mark>,
   watched: List<Mark>,
@@ -38,6 +41,7 @@ pub fn routes_of(patterns: Patterns, bottom: Size, rows: Size) -> List<Route> {
       .flat_map(column => column[bottom..bottom + rows])
   })
 
+  pitch = u32(patterns.columns * lanes)
   List.filled_by(in_band.size, at => {
     // A longer stretch has the same cells as the sheet behind it, so this serves all of its sheets.
     behind = in_band[min(at + 1, in_band.size - 1)]
@@ -46,7 +50,10 @@ pub fn routes_of(patterns: Patterns, bottom: Size, rows: Size) -> List<Route> {
       sheets: patterns.stretches[at].sheets,
       slots: here.map(pattern => Slot { matter: pattern.matter, start: pattern.start }),
       runs: runs(here, behind, rows),
-      seams: marks(here, rows, pattern => pattern.seam),
+      seams: marks(here, rows, pattern => pattern.seam_below)
+          .map(mark => Seam { mark, there: mark.at - pitch })
+        + marks(here, rows, pattern => pattern.seam_above)
+          .map(mark => Seam { mark, there: mark.at + pitch }),
       exposed_shut: marks(here, rows, pattern => pattern.shut_exposure),
       exposed_open: marks(here, rows, pattern => pattern.open_exposure),
       watched: marks(here, rows, pattern => pattern.bounds),

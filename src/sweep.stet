@@ -1,8 +1,8 @@
 // The innermost loops, which take one sheet of a band through a step.
 import ./heat { Temperature }
-import ./lanes { Extremes, Narrow, Neighborhood, Wide, lanes, load, store }
+import ./lanes { Extremes, Face, Narrow, Neighborhood, Wide, lanes, load, store, wide }
 import ./patterns { Tables }
-import ./route { Offset, Run }
+import ./route { Mark, Offset, Run, Seam }
 
 // Passes heat across the faces of a sheet's cells, whose temperatures are `here`, with `pitch` from
 // one row to the next. `behind` is the heat of the next sheet. `other` starts with the temperatures
@@ -120,5 +120,33 @@ inline fn climb(
     at += pitch
     if at > last { panic("a run stays in its sheet") }
     (below, middle) = (middle, above)
+  }
+}
+
+// Adds what `sweep` leaves out where one block lies on another.
+pub inline fn cross_seams(seams: [Seam], faces: [Face], edit heat: [Wide], here: [i16]) {
+  for Seam { mark, there } in seams {
+    edit held = heat[mark.slot]
+    held = faces[mark.item].conduct(held, load(here, mark.at), load(here, there))
+  }
+}
+
+// Adds what comes from the air outside, other than at the left and right, and counts it in
+// `gained`.
+pub inline fn expose(
+  exposed: [Mark],
+  faces: [Face],
+  outside: Temperature,
+  edit heat: [Wide],
+  here: [i16],
+  edit gained: [Int; 16],
+) {
+  for mark in exposed {
+    inflow = faces[mark.item].conduct(wide(_ => 0), load(here, mark.at), [outside; lanes])
+    edit held = heat[mark.slot]
+    held = wide(k => held.at(k) +% inflow.at(k))
+
+    // It stays under 2^47.
+    for k in 0..16 { gained[k] = gained[k] +% (inflow.low[k] +% inflow.high[k]) }
   }
 }
