@@ -18,6 +18,18 @@ test "a cell starts at the temperature that it was given" {
   }
 }
 
+// The grid stores only heat, so this has to hold for every weight, and not just for those above.
+test "a pack or a carton of any weight starts at the temperature that it was given" {
+  for substance in List.filled_by(751, extra => ice(u32(250 + extra)))
+      + List.filled_by(2451, extra => medicine(u32(50 + extra))) {
+    for hundredths in [coldest, -1, 0, 1, warmest] {
+      heat = substance.heat_at(Temperature(hundredths))
+      expect temperature_of(heat, substance.latent, substance.slope()) == hundredths
+      expect heat >= -1_000_000_000 and (substance.latent == 0 or heat >= -substance.latent)
+    }
+  }
+}
+
 test "a gram of water takes the handbook's joules to warm and to melt" {
   water = ice(1000)  // A 10 mm cell of it is one gram.
   between = joules(water.heat_at(-1000) - water.heat_at(-2000), 10)

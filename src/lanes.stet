@@ -139,8 +139,18 @@ pub inline fn Matter.dry_temperatures(self, heat: Wide, outside: i16) -> Narrow 
 // The heat that shows as temperature. Ice has half the heat capacity of water, so below 0 °C its
 // heat counts twice.
 inline fn sensible_heat(heat: i32, latent: i32) -> i32 {
+  // Melting ice stays at its melting point until it is gone.
+  claim if 0 <= heat <= latent { result == 0 }
+
   frost = min(heat, 0)
   max(heat -% latent, frost +% frost)
+}
+
+// Scaled by its slope, that's the plain function's temperature. The coldest cell holds about -560
+// million units, and the coldest ice is only a quarter of its latent heat below 0.
+pub proof fn sensible_heat_is_exact(heat: i32, latent: Latent, slope: Slope) {
+  require heat >= -1_000_000_000, latent == 0 or heat >= -latent
+  claim (Int(sensible_heat(heat, latent)) * slope) >> 32 == temperature_of(heat, latent, slope)
 }
 
 // Multiplies, and keeps the upper 32 bits. The processor multiplies every other lane at a time.
