@@ -20,6 +20,7 @@
 5. Melting ice stays at its melting point until it is gone.
 6. Only layouts that can really be packed, and that carry the same medicines, are compared.
 7. The thermometer goes on a carton, at the spot that decides the verdict.
+8. A plan's report is the same on any processor, and on any number of cores.
 
 ## Other rules
 - Layouts that are safe for equally long go by the wider margin to a limit, then by more ice left,
@@ -35,6 +36,6 @@
 - An ice pack above 0 °C is a pack of water. A medicine gives off no extra heat as it freezes.
 - A plan is refused if a carton starts outside its limits, a carton weighs under 50 or over 2,500 g
   a liter, or a pack's water overfills it or fills less than a quarter.
-- So that the numbers fit, a length is at most 2,000 mm, a box has at most 16 million cells (about
-  700 MB for each layout that's running), and the last time is 99:59. A temperature has at most one
-  decimal, after a point.
+- So that the numbers fit, a length is at most 2,000 mm, a box has at most 16 million cells (up to
+  about 170 MB for each layout that's running), and the last time is 99:59. A temperature has at
+  most one decimal, after a point.

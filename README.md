@@ -60,26 +60,42 @@ leaves out sunshine, leaks around the lid, and cartons that are taken out during
 
 A medicine's temperature is taken half a cell inside its carton. Smaller cells look nearer to the
 surface and usually give shorter times: with 5 mm cells, the second layout above lasts 6 h 47. So
-run a close case again with smaller cells. Halving them takes 32 times the work or more. The example
-takes 0.2 s on four cores with AVX-512, and 7 s with 5 mm cells.
+run a close case again with smaller cells. Halving them takes 32 times the work or more.
+
+## How long it takes
+These are for examples/outreach.plan, a large box over 36 hours, on four cores with AVX-512. With
+AVX2 it takes about three times as long.
+
+| Run                                        | Time  | Memory |
+|--------------------------------------------|-------|--------|
+| All eight layouts, in 10 mm cells          | 0.7 s | 6 MB   |
+| One with two mirrors, in 5 mm cells        | 1.5 s | 4 MB   |
+| One with no mirror, in 5 mm cells          | 7 s   | 8 MB   |
+
+If a layout's left half is the mirror image of its right, or its front of its back, only one half is
+simulated, with exactly the same answers. That needs an even number of cells from side to side.
+`STET_CORES=2` limits the cores that it uses. slow/outreach.sh times and checks this plan.
 
 ## What's proved and what's tested
 **Proved**
 - The ranking keeps every layout, and never puts one that was found to freeze a medicine above one
   that wasn't. Apart from that, one that's safe for longer comes first.
-- A cell's temperature works out as exactly 0 °C for any heat from where its ice starts to melt to
-  where it's gone, and more heat never gives a lower temperature.
+- The formula for a cell's temperature gives exactly 0 °C for any heat from where its ice starts to
+  melt to where it's gone, and more heat never gives a lower temperature. That the vectors apply it
+  rightly to each cell is only tested.
 - In the plain version of a step (src/plain.stet), the box gains exactly what crosses its outside.
+  The program itself runs a faster one.
 - No two pieces of a layout overlap, and none sticks out of the box.
 
 **Checked on every run**
-- The box has gained exactly what crossed its outside, and no cell has left the range of
-  temperatures.
+- The box has gained exactly what crossed its outside, and no step has started with a cell outside
+  the range of temperatures.
 
 **Only tested**
-- The SIMD step that the program runs (src/vector.stet) gives exactly the plain step's answers.
+- The SIMD step that the program runs (src/band.stet) gives every cell exactly the heat that the
+  plain step does, also when the box is halved at a mirror or split among cores.
 - Finding when a medicine is harmed and where the thermometer goes, against a model that looks at
-  every cell of every carton after every step.
+  every cell of every carton after every step. The plain model of a whole trip is src/model.tests.
 - No cell gets colder or warmer than everything that it started with or met.
 - The physical units, against handbook figures for melting ice and for an insulated box.
 - Reading plans, breaking ties, and the report.

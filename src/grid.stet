@@ -5,8 +5,7 @@ import ./contents { Contents }
 import ./fold { Fold }
 import ./geometry { Point }
 import ./heat { Temperature }
-import ./lanes { Narrow }
-import ./lanes { lanes }
+import ./lanes { Narrow, lanes }
 import ./patterns { Patterns, Tables, lane_of }
 import ./split { band_bounds }
 

@@ -15,7 +15,8 @@ import ./lanes { Face, Faces, Lane, Matter, Narrow, Wide, lanes, minus, narrow, 
 // The limits of a vector's cells. A cell that isn't in a carton can't pass its own.
 pub data Bounds { freezes: Narrow, warm: Narrow }
 
-// A vector's constants, as positions in the lists of a Tables.
+// A vector's constants, as positions in the lists of a Tables. It has a *seam* where its block lies
+// on another, or under one.
 pub data Pattern {
   faces: u32,
   is_even: Bool,

@@ -1,4 +1,4 @@
-// One step of the simulation, written the obvious way.
+// One step of the simulation, written the obvious way. The tests compare src/band.stet with it.
 import ./heat { Conductance, Temperature, temperature_of }
 import ./mesh { Mesh }
 

@@ -16,8 +16,8 @@ const meeting = 800
 // A thinner band would spend too much of its time on its edges.
 const least_rows = 8
 
-// The runtime keeps each part of a loop on one core, with its cache, only if the parts are brief.
-// Bands that were twice this size moved between cores at every step, and took 1.7 times as long.
+// By experiment, each part of a parallel loop stays on one core, with its cache, only if it takes
+// under about 25 microseconds. With bands of twice this size, a step took 1.7 times as long.
 const most_vectors = 3500
 
 // Returns the outcomes in the plan's order. The number of cores only affects speed.

@@ -21,6 +21,7 @@ pub simd fn sweep(
   require behind.size == heat.size, other.size == here.size, pitch >= lanes
   require here.size <= 1 << 30
 
+  // Widening `seen` itself, or a copy of it, would store it to memory for every vector.
   var extremes = Extremes { lowest: [outside; lanes], highest: [outside; lanes] }
   last = here.size - lanes - pitch
   for run in runs {
@@ -83,6 +84,7 @@ pub simd fn sweep(
   seen.widen(extremes.highest)
 }
 
+// Goes up one run. It's inlined for each kind, so that the run's constants stay in registers.
 inline fn climb(
   run: Run,
   pitch: Offset,
