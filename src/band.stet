@@ -247,6 +247,19 @@ pub simd fn Band.observe(edit self, tables: Tables) {
   @is_too_warm = too_warm != [0; lanes]
 }
 
+// Whether every cell is in the range of temperatures. A step only tests those that it starts with.
+pub simd fn Band.is_in_range(self, tables: Tables) -> Bool {
+  var seen = Extremes { lowest: [0; lanes], highest: [0; lanes] }, first: Size = 0
+  for route in @routes {
+    for _ in 0..route.sheets {
+      for slot in 0..route.slots.size { seen.widen(@temperatures(tables, route, first, slot)) }
+      first += route.slots.size
+    }
+  }
+
+  seen.is_within(coldest, warmest)
+}
+
 // Returns a vector's position in `extremes` and `latest`, if it has part of a carton.
 pub fn Band.find_watched(self, y: Size, column: Size, z: Size) -> Size? {
   slot = column * @rows + z - @bottom

@@ -59,6 +59,8 @@ pub fn Grid.observe(edit self) {
 pub fn Grid.is_frozen(self) -> Bool { @bands.any(band => band.is_frozen) }
 pub fn Grid.is_too_warm(self) -> Bool { @bands.any(band => band.is_too_warm) }
 
+pub fn Grid.is_in_range(self) -> Bool { @bands.all(band => band.is_in_range(@tables)) }
+
 pub fn Grid.gauge(self, point: Point) -> Gauge {
   Point { x, y, z } = @fold.point(point)
   (column, lane) = lane_of(x)

@@ -37,6 +37,10 @@ pub fn simulate(
   claim if result.frozen is some(harm) { result.safe_minutes <= harm.minute }
   claim if result.too_warm is some(harm) { result.safe_minutes <= harm.minute }
 
+  // The range of temperatures is checked after the last step too.
+  claim last Grid.is_in_range returned true
+  claim before Grid.step { Grid.is_in_range never called }
+
   var grid = Grid(box.pack(layouts[position]), bands)
   var watch = Watch(box, layouts[position], day, grid)
   packed = grid.totals()
@@ -61,6 +65,7 @@ pub fn simulate(
     if time % 60 == 0 or time == day.end() { watch.log(time, grid) }
   }
 
+  if not grid.is_in_range() { panic("a cell overshot its neighbors' temperatures") }
   arrived = grid.totals()
   if arrived.held != packed.held + arrived.gained {
     panic("the box didn't gain exactly what crossed its outside")
