@@ -18,7 +18,8 @@ fn packed(cell: Int) -> Plan {
 }
 
 test "both views pass through the mark, the right way up" {
-  Plan { box, layouts, .. } = packed(10)
+  described = packed(10)
+  Plan { box, layouts, .. } = described
   mark = Point { x: 3, y: 0, z: 2 }
   expect from_above(box, layouts[0], mark).lines() == [
     "  +----------+",
@@ -38,7 +39,8 @@ test "both views pass through the mark, the right way up" {
 }
 
 test "a drawing of small cells still fits a terminal, and still shows the mark" {
-  Plan { box, layouts, .. } = packed(1)
+  described = packed(1)
+  Plan { box, layouts, .. } = described
   mark = Point { x: each(20, 39), y: each(0, 19), z: each(10, 29) }
   for view in [from_above(box, layouts[0], mark), from_front(box, layouts[0], mark)] {
     expect view.count("()") == 1 and view.lines().all(line => line.size <= 80)

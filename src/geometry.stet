@@ -76,7 +76,24 @@ pub fn Block.overlaps(self, other: Block) -> Bool {
   @shares_column(other) and max(@corner.z, other.corner.z) < min(@top(), other.top())
 }
 
+pub spec fn Block.covers(self, x: Int, y: Int) -> Bool {
+  @corner.x <= x < @right() and @corner.y <= y < @back()
+}
+
+// Whether some part of its bottom is on the other's top.
+pub spec fn Block.lies_on(self, other: Block) -> Bool {
+  @corner.z == other.top() and any x in @corner.x..@right() {
+    any y in @corner.y..@back() { other.covers(x, y) }
+  }
+}
+
 pub fn Block.rests_on(self, other: Block) -> Bool {
+  claim result == @lies_on(other)
+
+  prove if @shares_column(other) {
+    other.covers(max(@corner.x, other.corner.x), max(@corner.y, other.corner.y))
+  }
+
   @corner.z == other.top() and @shares_column(other)
 }
 

@@ -50,8 +50,22 @@ pub fn Layout.add(edit self, piece: Piece) {
   @pieces.push(piece)
 }
 
+// Whether every piece is on the floor, or has a cell that lies right on top of another piece's.
+pub spec fn Layout.is_supported(self) -> Bool {
+  every piece in @pieces {
+    piece.block.corner.z == 0 or any other in @pieces { piece.block.lies_on(other.block) }
+  }
+}
+
+// How many cartons of this name it carries.
+pub spec fn Layout.carried(self, name: Text) -> Int {
+  @pieces.count(piece => piece.item.kind is :carton(_) and piece.item.name == name)
+}
+
 // Finds a piece with nothing under it. In a real box it would drop, perhaps onto the ice.
 pub fn Layout.find_floating(self) -> Size? {
+  claim (result is none) == @is_supported()
+
   @pieces.find_where(piece => {
     piece.block.corner.z > 0 and not @pieces.any(other => piece.block.rests_on(other.block))
   })
@@ -59,6 +73,9 @@ pub fn Layout.find_floating(self) -> Size? {
 
 // Has a name for each carton, in an order that doesn't depend on the layout.
 pub fn Layout.cartons(self) -> List<Text> {
+  claim every name: Text { result.count_of(name) == @carried(name) }
+  claim result.is_empty() == every piece in @pieces { piece.item.kind is not :carton(_) }
+
   @pieces.filter(piece => piece.item.kind is :carton(_)).map(piece => piece.item.name).sorted()
 }
 

@@ -6,7 +6,31 @@ import ./geometry { Block, Extent }
 import ./heat
 import ./packing { CoolBox, Item, Kind, Layout, Misfit, Piece }
 
-pub data Plan { box: CoolBox, day: Day, layouts: List<Layout> }
+pub type Plan { pub readonly box: CoolBox, pub day: Day, pub readonly layouts: List<Layout> }
+  // Every layout is for this box, and each of its pieces rests on something.
+  claim every layout in @layouts { layout.room == @box.inside and layout.is_supported() }
+
+  // Every layout has a carton, and has as many of each name as any other layout.
+  claim every layout in @layouts {
+    any piece in layout.pieces { piece.item.kind is :carton(_) }
+  }
+  claim every layout in @layouts {
+    every name: Text { layout.carried(name) == @layouts[0].carried(name) }
+  }
+
+  // A name means the same thing in every layout, and a piece has its item's size.
+  claim every one in @layouts {
+    every other in @layouts { agree_on_items(one, other) }
+  }
+  claim every layout in @layouts {
+    every piece in layout.pieces { piece.block.size.is_turned(piece.item.size) }
+  }
+
+spec fn agree_on_items(one: Layout, other: Layout) -> Bool {
+  every a in one.pieces {
+    every b in other.pieces { a.item.name != b.item.name or a.item == b.item }
+  }
+}
 
 // `line` is none if the mistake is that something is missing.
 pub data Mistake { line: Size?, message: Text }
@@ -34,6 +58,13 @@ type Draft {
   openings: List<(Opening, Size)> = [],
   layouts: List<DraftLayout> = [],
 }
+  claim every name, item in @items { item.name == name }
+  claim every draft in @layouts { @box is some(box) and draft.layout.room == box.inside }
+  claim every draft in @layouts {
+    every piece in draft.layout.pieces {
+      @items.get(piece.item.name) == piece.item and piece.block.size.is_turned(piece.item.size)
+    }
+  }
 
 pub fn read(text: Str) -> Plan {
   var draft = Draft {}
@@ -223,6 +254,15 @@ fn Draft.day(self) -> Day {
 }
 
 fn Draft.checked_layouts(self) -> List<Layout> {
+  claim if succeeds { result == @layouts.map(draft => draft.layout) }
+  claim if succeeds {
+    every layout in result {
+      layout.is_supported()
+        and not layout.cartons().is_empty()
+        and layout.cartons() == result[0].cartons()
+    }
+  }
+
   first = @layouts.first() else fail missing("the plan has no layouts")
   for DraftLayout { layout, line, piece_lines } in @layouts {
     if layout.find_floating() is some(at) {
