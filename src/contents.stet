@@ -1,5 +1,5 @@
 // What a grid starts with, as blocks of cells. That takes far less memory than a list of cells.
-import ./geometry { Block, Extent }
+import ./geometry { Block, Extent, Point }
 import ./heat { CellSize, Substance, Temperature }
 
 pub const max_cells = 16_000_000
@@ -24,14 +24,44 @@ pub type Contents {
   pub readonly has_mirror_on_right: Bool = false,
   pub readonly has_mirror_behind: Bool = false,
 }
+  claim @cells.size > 0 and @inside.fits_in(@extent)
+  claim every entry in @blocks { entry.0.fits_in(@extent) and entry.1 < @cells.size }
+
+pub spec fn Contents.has(self, x: Int, y: Int, z: Int) -> Bool {
+  0 <= x < @extent.width and 0 <= y < @extent.depth and 0 <= z < @extent.height
+}
+
+// The id of the last block that holds the cell, or else the wall's.
+spec fn id_in(blocks: [(Block, CellId)], x: Int, y: Int, z: Int) -> Int {
+  claim result == 0 or any entry in blocks { entry.1 == result }
+
+  (block, id) = blocks.last() else return 0
+  if block.holds(x, y, z) { id } else { id_in(blocks[..blocks.size - 1], x, y, z) }
+}
+
+pub spec fn Contents.id_at(self, x: Int, y: Int, z: Int) -> Int {
+  claim 0 <= result < @cells.size
+
+  id_in(@blocks, x, y, z)
+}
+
+pub spec fn Contents.cell_at(self, x: Int, y: Int, z: Int) -> Cell { @cells[@id_at(x, y, z)] }
 
 // All of it is `wall` until it's filled with something else.
 pub fn Contents.new(extent: Extent, inside: Block, cell_size: CellSize, wall: Cell) -> Contents {
+  require inside.fits_in(extent)
+
   Contents { extent, inside, cell_size, cells: [wall] }
 }
 
 // Replaces whatever was in the block.
 pub fn Contents.fill(edit self, block: Block, cell: Cell) {
+  require block.fits_in(@extent)
+  claim every point: Point {
+    @cell_at(point.x, point.y, point.z)
+      == if block.has(point) { cell } else { (old self).cell_at(point.x, point.y, point.z) }
+  }
+
   id = @cells.find(cell) else @cells.size
   if id == @cells.size { @cells.push(cell) }
   @blocks.push((block, CellId(id)))
@@ -39,6 +69,8 @@ pub fn Contents.fill(edit self, block: Block, cell: Cell) {
 
 // Keeps the part at the front left.
 pub fn Contents.cut_to(self, extent: Extent) -> Contents {
+  require extent.height == @extent.height
+
   Contents {
     ..self,
     extent,
@@ -61,13 +93,36 @@ pub fn Contents.turned(self) -> Contents {
   }
 }
 
+pub spec fn Contents.is_sheet(self, ids: [CellId], y: Int) -> Bool {
+  lists(ids, @extent.width, @extent.height, @blocks, y)
+}
+
+spec fn lists(ids: [CellId], width: Int, height: Int, blocks: [(Block, CellId)], y: Int) -> Bool {
+  ids.size == width * height and every z in 0..height {
+    every x in 0..width { ids[x + width * z] == id_in(blocks, x, y, z) }
+  }
+}
+
 // Lists the cells that are `y` from the front, a row at a time from the bottom.
 pub fn Contents.sheet(self, y: Size) -> List<CellId> {
+  claim @is_sheet(result, y)
+
   Extent { width, height, .. } = @extent
   var sheet = List.filled(width * height, CellId(0))
-  for (block, id) in @blocks {
+  for at, (block, id) in @blocks {
     if block.corner.y <= y < block.back() {
       for z in block.corner.z..block.top() {
+        invariant every row in 0..height {
+          every x in 0..width {
+            sheet[x + width * row]
+              == if row < z and block.holds(x, y, row) {
+                id
+              } else {
+                id_in(@blocks[..at], x, y, row)
+              }
+          }
+        }
+
         sheet[z * width + block.corner.x..z * width + block.right()].fill(id)
       }
     }

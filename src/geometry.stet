@@ -80,6 +80,10 @@ pub spec fn Block.covers(self, x: Int, y: Int) -> Bool {
   @corner.x <= x < @right() and @corner.y <= y < @back()
 }
 
+pub spec fn Block.holds(self, x: Int, y: Int, z: Int) -> Bool {
+  @covers(x, y) and @corner.z <= z < @top()
+}
+
 // Whether some part of its bottom is on the other's top.
 pub spec fn Block.lies_on(self, other: Block) -> Bool {
   @corner.z == other.top() and any x in @corner.x..@right() {

@@ -30,8 +30,22 @@ pub fn joules(units: Int, cell_size: CellSize) -> F64 {
   F64(units) * F64(cell_size * cell_size * cell_size) * 3e-10
 }
 
+// What `temperature_of` works out, for any amount of heat.
+pub spec fn exact_temperature(heat: Int, latent: Int, slope: Int) -> Int {
+  opaque
+
+  (sensible(heat, latent) * slope).floor_div(1 << 32)
+}
+
+// The heat that shows as temperature. Ice has half the heat capacity of water.
+pub spec fn sensible(heat: Int, latent: Int) -> Int {
+  if heat >= 0 { max(heat - latent, 0) } else if latent > 0 { 2 * heat } else { heat }
+}
+
 // Heat is counted from 0 °C, with any ice still solid. The result is rounded down.
 pub inline fn temperature_of(heat: i32, latent: Latent, slope: Slope) -> i32 {
+  claim result == exact_temperature(heat, latent, slope)
+
   // Melting ice stays at its melting point until it is gone.
   claim if 0 <= heat <= latent { result == 0 }
 
@@ -39,11 +53,11 @@ pub inline fn temperature_of(heat: i32, latent: Latent, slope: Slope) -> i32 {
   claim if heat < 0 and slope > 0 { result < 0 }
   claim if heat >= 0 { result >= 0 }
 
-  sensible: i32 = if heat >= 0 { max(heat - latent, 0) } else { heat }
+  shown: i32 = if heat >= 0 { max(heat - latent, 0) } else { heat }
 
   // Ice has half the heat capacity of water.
   rate: i32 = if heat < 0 and latent > 0 { 2 * slope } else { slope }
-  i32((Int(sensible) * Int(rate)) >> 32)
+  i32((Int(shown) * Int(rate)) >> 32)
 }
 
 // Adding heat never cools a cell.
@@ -59,15 +73,86 @@ pub data Substance {
   latent: Latent = 0,
   is_air: Bool = false,
 }
+  // If a cell could pass on more heat than it takes to match its neighbors, it would overshoot.
+  where most_conductance(conductivity, is_air) * slope_of(capacity) * (1 + Int(latent > 0))
+      <= 1 << 32
+    // Melting takes more heat than warming the coldest ice does.
+    and (latent == 0 or 2 * latent >= -coldest * capacity)
 
-pub fn Substance.slope(self) -> Slope { Slope((1 << 32).ceil_div(@capacity)) }
+// No face conducts better than this, whatever is on the other side, unless it has air on both.
+pub fn best_face(conductivity: Conductance) -> Int { min(2 * Int(conductivity), 2000) }
+
+// The most that all of a cell's faces can conduct. Any cell but air may be open to the lid too.
+pub fn most_conductance(conductivity: Conductance, is_air: Bool) -> Int {
+  face = best_face(conductivity)
+  if is_air { 4 * face + 2 * max(face, 250) } else { 7 * face }
+}
+
+fn slope_of(capacity: Capacity) -> Slope {
+  claim (result - 1) * capacity < 1 << 32 <= result * capacity
+  claim result >= 30_000
+
+  Slope((1 << 32).ceil_div(capacity))
+}
+
+pub fn Substance.slope(self) -> Slope { slope_of(@capacity) }
+
+pub spec fn Substance.temperature_at(self, heat: Int) -> Int {
+  exact_temperature(heat, @latent, @slope())
+}
 
 // An ice pack at exactly 0 °C is still solid. Anything else starts halfway through its hundredth
 // of a degree, so that it's as far from the one below as from the one above.
 pub fn Substance.heat_at(self, temperature: Temperature) -> i32 {
-  sensible = Int(temperature) * @capacity + @capacity / 2
-  if @latent == 0 or temperature > 0 { return i32(@latent + sensible) }
-  if temperature == 0 { 0 } else { i32(sensible / 2) }
+  claim @temperature_at(result) == temperature
+  claim never panics
+
+  shown = Int(temperature) * @capacity + @capacity / 2
+  proof {
+    rounds_back(temperature, @capacity, @slope(), shown)
+    rounds_back(temperature, @capacity, @slope(), shown / 2 * 2)
+  }
+
+  if @latent == 0 or temperature > 0 { return i32(@latent + shown) }
+  if temperature == 0 { 0 } else { i32(shown / 2) }
+}
+
+proof fn rounds_back(temperature: Temperature, capacity: Capacity, slope: Slope, shown: Int) {
+  require (slope - 1) * capacity < 1 << 32 <= slope * capacity
+  require -1 <= shown - (temperature * capacity + capacity / 2) <= 1
+  claim (shown * slope).floor_div(1 << 32) == temperature
+
+  excess = slope * capacity - (1 << 32)
+  prove -600_000_000 <= temperature * excess <= 900_000_000
+}
+
+// A cell whose temperature is in range holds an amount of heat that leaves room in 32 bits.
+pub proof fn heat_is_bounded(substance: Substance, heat: Int) {
+  require coldest <= substance.temperature_at(heat) <= warmest
+  claim -560_000_000 <= heat <= 1_961_000_000
+  claim substance.latent == 0 or heat >= -substance.latent
+}
+
+// A cell can't be taken past `low` or `high` by faces that lead to nothing colder or warmer.
+pub proof fn cannot_overshoot(substance: Substance, heat: Int, gain: Int, low: Int, high: Int) {
+  spec now = substance.temperature_at(heat)
+  spec most = most_conductance(substance.conductivity, substance.is_air)
+
+  require low <= now <= high, most * (low - now) <= gain <= most * (high - now)
+
+  claim low <= substance.temperature_at(heat + gain) <= high
+
+  (slope, twice) = (substance.slope(), 1 + Int(substance.latent > 0))
+  before = sensible(heat, substance.latent)
+  after = sensible(heat + gain, substance.latent)
+
+  scaled_within(after - before, twice * most, slope, high - now)
+  scaled_within(before - after, twice * most, slope, now - low)
+}
+
+proof fn scaled_within(change: Int, most: Int, slope: Int, room: Int) {
+  require slope >= 0, room >= 0, most * slope <= 1 << 32, change <= most * room
+  claim change * slope <= room * (1 << 32)
 }
 
 // A Capacity is a heat capacity in J/(m³ K), divided by this.
@@ -119,12 +204,20 @@ pub fn carton(grams: u32, cubic_mm: Size) -> Substance? {
 
 // Heat that goes from the middle of one cell to the middle of the next crosses half of each.
 fn in_series(a: Conductance, b: Conductance) -> Conductance {
+  claim result <= best_face(a) and result <= best_face(b)
+  claim never panics
+
   sum = Int(a) + b
   if sum == 0 { 0 } else { Conductance((2 * Int(a) * b + sum / 2) / sum) }
 }
 
 pub fn side_conductance(a: Substance, b: Substance) -> Conductance {
   in_series(a.conductivity, b.conductivity)
+}
+
+// A face conducts alike from either side.
+pub proof fn sides_are_alike(a: Substance, b: Substance) {
+  claim side_conductance(a, b) == side_conductance(b, a)
 }
 
 // Warm air rises, so air carries heat up more readily than down.

@@ -1,0 +1,150 @@
+// What the simulation means: each cell's heat after any number of steps, in exact arithmetic.
+//
+// None of this is compiled. The plain step and the vector step are both proved to follow it.
+part overshoot
+
+import ./contents { Contents }
+import ./day { Minute }
+import ./heat { Substance }
+import ./heat { downward_conductance, side_conductance, surface_conductance, upward_conductance }
+
+// A packed box, and the weather of each step that it has been through.
+pub spec data World { contents: Contents, steps: List<Minute> = [] }
+
+pub spec fn World.after(self, weather: Minute) -> World {
+  World { ..self, steps: @steps + [weather] }
+}
+
+pub spec fn World.earlier(self) -> World {
+  World { ..self, steps: @steps[..max(@steps.size - 1, 0)] }
+}
+
+pub spec fn World.heat(self, x: Int, y: Int, z: Int) -> Int {
+  opaque
+
+  decreases (@steps.size, 0)
+
+  cell = @contents.cell_at(x, y, z)
+  weather = @steps.last() else return cell.substance.heat_at(cell.temperature)
+  @earlier().heat(x, y, z) + @earlier().gain(weather, x, y, z)
+}
+
+pub spec fn World.temperature(self, x: Int, y: Int, z: Int) -> Int {
+  opaque
+
+  decreases (@steps.size, 1)
+
+  substance(@contents, x, y, z).temperature_at(@heat(x, y, z))
+}
+
+// What the next step gives a cell: all that crosses its six faces, and what comes from outside.
+pub spec fn World.gain(self, weather: Minute, x: Int, y: Int, z: Int) -> Int {
+  opaque
+
+  decreases (@steps.size, 3)
+
+  @rightward(x - 1, y, z)
+    - @rightward(x, y, z)
+    + @backward(x, y - 1, z)
+    - @backward(x, y, z)
+    + @upward(x, y, z - 1)
+    - @upward(x, y, z)
+    + @inflow(weather, x, y, z)
+}
+
+// The heat that goes from a cell to the one on its right. None does unless both are in the box.
+pub spec fn World.rightward(self, x: Int, y: Int, z: Int) -> Int {
+  opaque
+
+  decreases (@steps.size, 2)
+
+  if not (@contents.has(x, y, z) and @contents.has(x + 1, y, z)) { return 0 }
+  side_conductance(substance(@contents, x, y, z), substance(@contents, x + 1, y, z))
+    * (@temperature(x, y, z) - @temperature(x + 1, y, z))
+}
+
+pub spec fn World.backward(self, x: Int, y: Int, z: Int) -> Int {
+  opaque
+
+  decreases (@steps.size, 2)
+
+  if not (@contents.has(x, y, z) and @contents.has(x, y + 1, z)) { return 0 }
+  side_conductance(substance(@contents, x, y, z), substance(@contents, x, y + 1, z))
+    * (@temperature(x, y, z) - @temperature(x, y + 1, z))
+}
+
+pub spec fn World.upward(self, x: Int, y: Int, z: Int) -> Int {
+  opaque
+
+  decreases (@steps.size, 2)
+
+  if not (@contents.has(x, y, z) and @contents.has(x, y, z + 1)) { return 0 }
+  (lower, upper) = (substance(@contents, x, y, z), substance(@contents, x, y, z + 1))
+  lift = @temperature(x, y, z) - @temperature(x, y, z + 1)
+  if lift > 0 {
+    upward_conductance(lower, upper) * lift
+  } else {
+    downward_conductance(lower, upper) * lift
+  }
+}
+
+// The heat that comes to a cell from the day's air.
+pub spec fn World.inflow(self, weather: Minute, x: Int, y: Int, z: Int) -> Int {
+  opaque
+
+  decreases (@steps.size, 2)
+
+  open_faces(@contents, weather.is_open, x, y, z)
+    * (surface(@contents, x, y, z) * (weather.air - @temperature(x, y, z)))
+}
+
+pub spec fn substance(contents: Contents, x: Int, y: Int, z: Int) -> Substance {
+  contents.cell_at(x, y, z).substance
+}
+
+pub spec fn surface(contents: Contents, x: Int, y: Int, z: Int) -> Int {
+  surface_conductance(substance(contents, x, y, z), contents.cell_size)
+}
+
+// How many of a cell's faces meet the day's air.
+pub spec fn open_faces(contents: Contents, is_open: Bool, x: Int, y: Int, z: Int) -> Int {
+  extent = contents.extent
+  Int(x == 0)
+    + Int(x == extent.width - 1 and not contents.has_mirror_on_right)
+    + Int(y == 0)
+    + Int(y == extent.depth - 1 and not contents.has_mirror_behind)
+    + Int(z == 0)
+    + Int(z == extent.height - 1)
+    + Int(is_open and is_under_lid(contents, x, y, z))
+}
+
+// Whether it's a solid cell with nothing but air between it and the lid.
+pub spec fn is_under_lid(contents: Contents, x: Int, y: Int, z: Int) -> Bool {
+  opaque
+
+  contents.inside.covers(x, y)
+    and 0 <= z < contents.inside.top()
+    and not substance(contents, x, y, z).is_air
+    and every above in z + 1..contents.inside.top() { substance(contents, x, y, above).is_air }
+}
+
+pub proof fn one_step(world: World, weather: Minute, x: Int, y: Int, z: Int) {
+  claim world.after(weather).heat(x, y, z) == world.heat(x, y, z) + world.gain(weather, x, y, z)
+
+  prove world.after(weather).earlier() == world
+}
+
+pub proof fn starts_as_packed(world: World, x: Int, y: Int, z: Int) {
+  spec cell = world.contents.cell_at(x, y, z)
+
+  require world.steps.size == 0
+
+  claim world.heat(x, y, z) == cell.substance.heat_at(cell.temperature)
+  claim world.temperature(x, y, z) == cell.temperature
+}
+
+// Melting ice stays at its melting point until it is gone.
+pub proof fn melting_ice_stays_at_zero(world: World, x: Int, y: Int, z: Int) {
+  require 0 <= world.heat(x, y, z) <= substance(world.contents, x, y, z).latent
+  claim world.temperature(x, y, z) == 0
+}
