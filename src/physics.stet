@@ -1,7 +1,7 @@
 // What the simulation means: each cell's heat after any number of steps, in exact arithmetic.
 //
 // None of this is compiled. The plain step and the vector step are both proved to follow it.
-part overshoot
+part conservation, overshoot
 
 import ./contents { Contents }
 import ./day { Minute }

@@ -1,0 +1,87 @@
+// Proves that the box gains exactly what crosses its outside.
+part of physics
+
+import ./geometry { Extent }
+
+spec fn sum_to(end: Int, amount: fn(Int) -> Int) -> Int { range_list(0, end).sum(amount) }
+
+pub spec fn World.total_heat(self) -> Int {
+  Extent { width, depth, height } = @contents.extent
+  sum_to(height, z => sum_to(depth, y => sum_to(width, x => @heat(x, y, z))))
+}
+
+// What the day's air gives the box in the next step.
+pub spec fn World.crossing(self, weather: Minute) -> Int {
+  Extent { width, depth, height } = @contents.extent
+  sum_to(height, z => sum_to(depth, y => sum_to(width, x => @inflow(weather, x, y, z))))
+}
+
+// The box gains exactly what crosses its outside.
+pub proof fn heat_is_conserved(world: World, weather: Minute) {
+  claim world.after(weather).total_heat() == world.total_heat() + world.crossing(weather)
+
+  Extent { width, depth, height } = world.contents.extent
+  layers_balance(world, weather, height)
+  prove every y in 0..depth { sum_to(width, x => world.upward(x, y, height - 1)) == 0 }
+  prove world.rising(height - 1) == 0
+}
+
+// What rises out of a layer.
+spec fn World.rising(self, z: Int) -> Int {
+  extent = @contents.extent
+  sum_to(extent.depth, y => sum_to(extent.width, x => @upward(x, y, z)))
+}
+
+// In each of these, what passes between two of the cells that are counted cancels out.
+proof fn cells_balance(world: World, weather: Minute, end: Int, y: Int, z: Int) {
+  require end >= 0
+  claim sum_to(end, x => world.after(weather).heat(x, y, z))
+    == sum_to(end, x => world.heat(x, y, z))
+      + sum_to(end, x => world.inflow(weather, x, y, z))
+      - world.rightward(end - 1, y, z)
+      + sum_to(end, x => world.backward(x, y - 1, z))
+      - sum_to(end, x => world.backward(x, y, z))
+      + sum_to(end, x => world.upward(x, y, z - 1))
+      - sum_to(end, x => world.upward(x, y, z))
+
+  if end > 0 {
+    cells_balance(world, weather, end - 1, y, z)
+    one_step(world, weather, end - 1, y, z)
+  }
+}
+
+proof fn rows_balance(world: World, weather: Minute, end: Int, z: Int) {
+  spec width = world.contents.extent.width
+
+  require end >= 0
+
+  claim sum_to(end, y => sum_to(width, x => world.after(weather).heat(x, y, z)))
+    == sum_to(end, y => sum_to(width, x => world.heat(x, y, z)))
+      + sum_to(end, y => sum_to(width, x => world.inflow(weather, x, y, z)))
+      - sum_to(width, x => world.backward(x, end - 1, z))
+      + sum_to(end, y => sum_to(width, x => world.upward(x, y, z - 1)))
+      - sum_to(end, y => sum_to(width, x => world.upward(x, y, z)))
+
+  if end > 0 {
+    rows_balance(world, weather, end - 1, z)
+    cells_balance(world, weather, width, end - 1, z)
+  }
+}
+
+proof fn layers_balance(world: World, weather: Minute, end: Int) {
+  spec width = world.contents.extent.width
+  spec depth = world.contents.extent.depth
+
+  require end >= 0
+
+  claim sum_to(end, z => sum_to(depth, y => sum_to(width, x => world.after(weather).heat(x, y, z))))
+    == sum_to(end, z => sum_to(depth, y => sum_to(width, x => world.heat(x, y, z))))
+      + sum_to(end, z => sum_to(depth, y => sum_to(width, x => world.inflow(weather, x, y, z))))
+      - world.rising(end - 1)
+
+  if end > 0 {
+    layers_balance(world, weather, end - 1)
+    rows_balance(world, weather, depth, end - 1)
+    prove sum_to(width, x => world.backward(x, depth - 1, end - 1)) == 0
+  }
+}
