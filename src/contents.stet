@@ -31,6 +31,8 @@ pub spec fn Contents.has(self, x: Int, y: Int, z: Int) -> Bool {
   0 <= x < @extent.width and 0 <= y < @extent.depth and 0 <= z < @extent.height
 }
 
+pub spec fn Contents.is_whole(self) -> Bool { not @has_mirror_on_right and not @has_mirror_behind }
+
 // The id of the last block that holds the cell, or else the wall's.
 spec fn id_in(blocks: [(Block, CellId)], x: Int, y: Int, z: Int) -> Int {
   claim result == 0 or any entry in blocks { entry.1 == result }
@@ -70,12 +72,24 @@ pub fn Contents.fill(edit self, block: Block, cell: Cell) {
 // Keeps the part at the front left.
 pub fn Contents.cut_to(self, extent: Extent) -> Contents {
   require extent.height == @extent.height
+  claim every z in 0..extent.height {
+    every y in 0..extent.depth {
+      every x in 0..extent.width { result.cell_at(x, y, z) == @cell_at(x, y, z) }
+    }
+  }
+
+  blocks = @blocks.map(((block, id)) => (block.cut_to(extent), id))
+  prove every z in 0..extent.height {
+    every y in 0..extent.depth {
+      every x in 0..extent.width { id_in(blocks, x, y, z) == id_in(@blocks, x, y, z) }
+    }
+  }
 
   Contents {
     ..self,
     extent,
     inside: @inside.cut_to(extent),
-    blocks: @blocks.map(((block, id)) => (block.cut_to(extent), id)),
+    blocks,
     has_mirror_on_right: extent.width < @extent.width,
     has_mirror_behind: extent.depth < @extent.depth,
   }
@@ -83,6 +97,12 @@ pub fn Contents.cut_to(self, extent: Extent) -> Contents {
 
 // Exchanges x and y.
 pub fn Contents.turned(self) -> Contents {
+  claim every z in 0..@extent.height {
+    every y in 0..@extent.depth {
+      every x in 0..@extent.width { result.cell_at(y, x, z) == @cell_at(x, y, z) }
+    }
+  }
+
   Contents {
     ..self,
     extent: @extent.block().turned().size,

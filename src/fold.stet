@@ -2,6 +2,8 @@
 //
 // A step treats left and right, and front and back, exactly alike. So if one half of a box is the
 // mirror image of the other, it stays so to the last unit, and no heat crosses between them.
+part mirror
+
 import ./contents { Contents }
 import ./geometry { Block, Extent, Point }
 import ./patterns { columns_for }
@@ -12,8 +14,42 @@ pub type Fold {
   is_turned: Bool,  // whether width and depth then change places, so that vectors are fuller
 }
 
+spec fn mirrors_sideways(contents: Contents) -> Bool {
+  Extent { width, depth, height } = contents.extent
+  contents.inside.corner.x == width - contents.inside.right() and every y in 0..depth {
+    every z in 0..height {
+      every x in 0..width {
+        contents.id_at(x, y, z) == contents.id_at(width - 1 - x, y, z)
+      }
+    }
+  }
+}
+
+spec fn mirrors_lengthways(contents: Contents) -> Bool {
+  Extent { width, depth, height } = contents.extent
+  contents.inside.corner.y == depth - contents.inside.back() and every y in 0..depth / 2 {
+    every z in 0..height {
+      every x in 0..width {
+        contents.id_at(x, y, z) == contents.id_at(x, depth - 1 - y, z)
+      }
+    }
+  }
+}
+
+// Whether it only halves a box that mirrors itself.
+pub spec fn Fold.suits(self, contents: Contents) -> Bool {
+  @whole == contents.extent
+    and @kept.height == @whole.height
+    and (@kept.width == @whole.width
+      or (2 * @kept.width == @whole.width and mirrors_sideways(contents)))
+    and (@kept.depth == @whole.depth
+      or (2 * @kept.depth == @whole.depth and mirrors_lengthways(contents)))
+}
+
 // A mirror has to lie between two cells, so a length that's odd isn't halved.
 pub fn Fold.new(contents: Contents) -> Fold {
+  claim result.suits(contents)
+
   whole = contents.extent
   width = if whole.width % 2 == 0 and is_left_like_right(contents) {
     whole.width / 2
@@ -32,15 +68,24 @@ pub fn Fold.new(contents: Contents) -> Fold {
 }
 
 fn is_left_like_right(contents: Contents) -> Bool {
-  Extent { width, depth, .. } = contents.extent
+  claim if result { mirrors_sideways(contents) }
+
+  Extent { width, depth, height } = contents.extent
   for y in 0..depth {
-    if contents.sheet(y).chunks(width).any(row => row != row.reversed()) { return false }
+    sheet = contents.sheet(y)
+    for z in 0..height {
+      for x in 0..width {
+        if sheet[x + width * z] != sheet[width - 1 - x + width * z] { return false }
+      }
+    }
   }
 
   contents.inside.corner.x == width - contents.inside.right()
 }
 
 fn is_front_like_back(contents: Contents) -> Bool {
+  claim if result { mirrors_lengthways(contents) }
+
   depth = contents.extent.depth
   for y in 0..depth / 2 {
     if contents.sheet(y) != contents.sheet(depth - 1 - y) { return false }
@@ -50,12 +95,17 @@ fn is_front_like_back(contents: Contents) -> Bool {
 }
 
 pub fn Fold.apply(self, contents: Contents) -> Contents {
+  claim if @suits(contents) and contents.is_whole() { @maps(contents, result) }
+
   kept = contents.cut_to(@kept)
   if @is_turned { kept.turned() } else { kept }
 }
 
 // Returns the cell that stands for one of the whole box's.
 pub fn Fold.point(self, point: Point) -> Point {
+  claim result.x == @x(point.x, point.y) and result.y == @y(point.x, point.y)
+  claim result.z == point.z
+
   x = if point.x < @kept.width { point.x } else { @whole.width - 1 - point.x }
   y = if point.y < @kept.depth { point.y } else { @whole.depth - 1 - point.y }
   if @is_turned { Point { ..point, x: y, y: x } } else { Point { ..point, x, y } }
