@@ -20,6 +20,8 @@ type Half = [i32; 16]
 pub data Pairs { low: Narrow, high: Narrow }
 
 pub inline fn narrow(item: fn(Lane) -> i16) -> Narrow {
+  claim every k in 0..lanes { result[k] == item(k) }
+
   var items = [i16(0); lanes]
   for k in 0..lanes { items[k] = item(k) }
   items
@@ -145,6 +147,37 @@ pub spec fn Faces.is_sound(self, k: Lane) -> Bool {
 }
 
 pub spec fn Sides.is_even(self) -> Bool { @front == @back == @downward == @upward }
+
+pub fn Faces.new(
+  left: Narrow,
+  right: Narrow,
+  front: Narrow,
+  back: Narrow,
+  downward: Narrow,
+  upward: Narrow,
+) -> Faces {
+  claim every k in 0..lanes {
+    if downward[k] >= 0 and upward[k] >= 0 {
+      result.is_sound(k)
+        and result.sides(k) == Sides {
+          left: left[k],
+          right: right[k],
+          front: front[k],
+          back: back[k],
+          downward: downward[k],
+          upward: upward[k],
+        }
+    }
+  }
+
+  Faces {
+    across: pairs(left, right),
+    around: pairs(front, narrow(k => -(left[k] + right[k] + 4 * front[k]))),
+    along: pairs(front, back),
+    vertical: pairs(downward, narrow(k => -downward[k])),
+    rising: pairs(minus(upward, downward), minus(downward, upward)),
+  }
+}
 
 // What comes through a face from a cell that's `warmer` by so much.
 pub spec fn through(outward: Int, inward: Int, warmer: Int) -> Int {

@@ -129,7 +129,6 @@ proof fn flows_along_agree(fold: Fold, whole: World, folded: World, x: Int, y: I
 
   claim whole.backward(x, y, z) == if y < fold.kept.depth { flow } else { -flow } by {
     sides_are_alike(substance(whole.contents, x, y, z), substance(whole.contents, x, y + 1, z))
-    unfold folded.backward(a, face, z)
   }
 }
 

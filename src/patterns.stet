@@ -7,10 +7,12 @@
 //
 // A box is made of a few large blocks, so most vectors have the same constants as many others. Each
 // set is kept just once, and so stays in the processor's cache.
-import ./contents { Cell, CellId, Contents }
+part place
+
+import ./contents { Cell, CellId, Contents, Limits }
 import ./heat { Conductance, Substance }
 import ./heat { downward_conductance, side_conductance, surface_conductance, upward_conductance }
-import ./lanes { Face, Faces, Lane, Matter, Narrow, Wide, lanes, minus, narrow, pairs, wide }
+import ./lanes { Face, Faces, Lane, Matter, Narrow, Wide, lanes, minus, narrow, wide }
 
 // The limits of a vector's cells. A cell that isn't in a carton can't pass its own.
 pub data Bounds { freezes: Narrow, warm: Narrow }
@@ -40,9 +42,34 @@ pub data Tables {
 }
 
 // Sheets in a row that have the same patterns. Those are listed a column at a time from the bottom.
-pub data Stretch { sheets: Size, patterns: List<Pattern> }
+pub data Stretch { front: Size, sheets: Size, patterns: List<Pattern> }
 
-pub data Patterns { columns: Size, height: Size, tables: Tables, stretches: List<Stretch> }
+pub fn Stretch.end(self) -> Int { @front + @sheets }
+
+pub type Patterns {
+  pub readonly columns: Size,
+  pub readonly height: Size,
+  pub readonly tables: Tables,
+  pub readonly stretches: List<Stretch>,
+  pub readonly contents: ProofOnly<Contents>,
+}
+  claim @columns == columns_for(@contents.extent.width) and @height == @contents.extent.height
+  claim reach(@stretches, @contents.extent.depth)
+
+  // Every vector has the constants that its cells call for.
+  claim every stretch in @stretches {
+    stretch.patterns.size == @columns * @height
+      and every y in stretch.front..stretch.end() { stretch.serves(@tables, @contents, y) }
+  }
+
+// Whether the stretches follow one another from the front to `end`.
+pub spec fn reach(stretches: [Stretch], end: Int) -> Bool {
+  (stretches.last()?.end() else 0) == end and every at, stretch in stretches {
+    stretch.sheets > 0
+      and stretch.end() <= end
+      and stretch.front == if at == 0 { 0 } else { stretches[at - 1].end() }
+  }
+}
 
 pub fn columns_for(width: Size) -> Size { (width + 2).ceil_div(lanes) }
 
@@ -50,28 +77,43 @@ pub fn columns_for(width: Size) -> Size { (width + 2).ceil_div(lanes) }
 pub fn lane_of(x: Size) -> (Size, Lane) { ((x + 1) / lanes, (x + 1) % lanes) }
 
 pub fn Patterns.new(contents: Contents) -> Patterns {
+  require contents.extent.height > 0
+  claim result.contents == contents
+
   columns = columns_for(contents.extent.width)
   height = contents.extent.height
   var catalog = Catalog {}, stretches = List<Stretch>(), previous: Sheet? = none
   for y in 0..contents.extent.depth {
+    invariant reach(stretches, y)
+    invariant every stretch in stretches {
+      stretch.patterns.size == columns * height and every served in stretch.front..stretch.end() {
+        stretch.serves(catalog.tables(), contents, served)
+      }
+    }
+
+    invariant if previous is some(same) {
+      stretches.last() is some(stretch)
+        and same.is_at(contents, y - 1)
+        and every other in 0..contents.extent.depth {
+          not same.is_at(contents, other)
+            or are_patterns(stretch.patterns, catalog.tables(), contents, other)
+        }
+    }
+
     sheet = Sheet(contents, y)
     if previous is some(same) and same == sheet {
+      prove same.is_at(contents, y)
+      prove are_alike(contents, y, min(y + 1, contents.extent.depth - 1))
       stretches[stretches.size - 1].sheets += 1
       continue
     }
 
-    var patterns = List<Pattern>()
-    for column in 0..columns {
-      for z in 0..height {
-        patterns.push(catalog.add(Vector { contents, sheet, column, z }))
-      }
-    }
-
-    stretches.push(Stretch { sheets: 1, patterns })
+    patterns = catalog.add_sheet(contents, sheet, columns)
+    stretches.push(Stretch { front: y, sheets: 1, patterns })
     previous = sheet
   }
 
-  Patterns { columns, height, tables: catalog.tables(), stretches }
+  Patterns { columns, height, tables: catalog.tables(), stretches, contents: proof_only(contents) }
 }
 
 // All that a sheet's patterns depend on. At the front and back of the box, a sheet is its own
@@ -85,19 +127,11 @@ data Sheet {
 }
 
 fn Sheet.new(contents: Contents, y: Size) -> Sheet {
-  width = contents.extent.width
-  last = contents.extent.depth - 1
-  inside = contents.inside
-  here = contents.sheet(y)
-  var under_lid = List<Size?>.filled(width, none)
-  if inside.corner.y <= y < inside.back() {
-    for x in inside.corner.x..inside.right() {
-      for z in 0..inside.top() {
-        if not contents.cells[here[x + width * z]].substance.is_air { under_lid[x] = z }
-      }
-    }
-  }
+  claim result.is_at(contents, y)
 
+  last = contents.extent.depth - 1
+  here = contents.sheet(y)
+  under_lid = List.filled_by(contents.extent.width, x => find_under_lid(contents, here, x, y))
   Sheet {
     front: contents.sheet(max(y - 1, 0)),
     back: contents.sheet(min(y + 1, last)),
@@ -105,6 +139,35 @@ fn Sheet.new(contents: Contents, y: Size) -> Sheet {
     outer_faces: Int(y == 0) + Int(y == last and not contents.has_mirror_behind),
     under_lid,
   }
+}
+
+fn find_under_lid(contents: Contents, sheet: [CellId], x: Size, y: Size) -> Size? {
+  claim if contents.is_sheet(sheet, y) {
+    every z in 0..contents.extent.height { (result == z) == is_under_lid(contents, x, y, z) }
+  }
+
+  inside = contents.inside
+  if not (inside.corner.x <= x < inside.right() and inside.corner.y <= y < inside.back()) {
+    return none
+  }
+
+  for z in reverse 0..inside.top() {
+    invariant if contents.is_sheet(sheet, y) {
+      every above in z..inside.top() { substance(contents, x, y, above).is_air }
+    }
+
+    cell = contents.cells[sheet[x + contents.extent.width * z]]
+    prove if contents.is_sheet(sheet, y) { cell == contents.cell_at(x, y, z) }
+    if not cell.substance.is_air {
+      prove if contents.is_sheet(sheet, y) {
+        every below in 0..z { not is_under_lid(contents, x, y, below) }
+      }
+
+      return z
+    }
+  }
+
+  none
 }
 
 type Vector { contents: read Contents, sheet: read Sheet, column: Size, z: Size }
@@ -131,6 +194,13 @@ fn Vector.toward(
   z: Int,
   conductance: fn(Substance, Substance) -> Conductance,
 ) -> Narrow {
+  claim @wherever(place => every y in 0..@contents.extent.depth {
+    not @contents.is_sheet(ids, y) or every k in 0..lanes {
+      there = substance(@contents, place.x(k), y, max(min(z, @top()), 0))
+      result[k] == if place.is_cell(k) { conductance(place.cell(k).substance, there) } else { 0 }
+    }
+  })
+
   narrow(lane => @each(lane, i16(0), (cell, x) => {
     conductance(cell.substance, @cell(ids, x, z.clamp(0, @top())).substance)
   }))
@@ -138,6 +208,8 @@ fn Vector.toward(
 
 // The conductance of the face on the left of the lane at `x`.
 fn Vector.left_face(self, x: Int) -> Conductance {
+  claim @wherever(place => result == place.left_face(x - place.x(0)))
+
   if x < 0 or x > @width() or (x == @width() and @contents.has_mirror_on_right) { return 0 }
   left = @cell(@sheet.here, max(x - 1, 0), @z).substance
   right = @cell(@sheet.here, min(x, @width() - 1), @z).substance
@@ -148,25 +220,29 @@ fn Vector.left_face(self, x: Int) -> Conductance {
 // These are the faces that the cells would have if those above and below were like themselves, so
 // all the rows of a block have the same. Also returns whether `conduct_evenly` can be used.
 fn Vector.faces(self) -> (Faces, Bool) {
+  claim @wherever(place => place.has_faces(result.0, result.1))
+
   left = narrow(lane => @left_face(@x(lane)))
   right = narrow(lane => @left_face(@x(lane) + 1))
   front = @toward(@sheet.front, @z, side_conductance)
   back = @toward(@sheet.back, @z, side_conductance)
   downward = @toward(@sheet.here, @z, downward_conductance)
   upward = @toward(@sheet.here, @z, upward_conductance)
-  faces = Faces {
-    across: pairs(left, right),
-    around: pairs(front, narrow(k => -(left[k] + right[k] + 4 * front[k]))),
-    along: pairs(front, back),
-    vertical: pairs(downward, narrow(k => -downward[k])),
-    rising: pairs(minus(upward, downward), minus(downward, upward)),
-  }
+  prove @wherever(place => every k in 0..lanes { left[k] == place.left_face(k) })
+  prove @wherever(place => every k in 0..lanes { right[k] == place.left_face(k + 1) })
+  prove @wherever(place => every k in 0..lanes { front[k] == place.sides(k).front })
+  prove @wherever(place => every k in 0..lanes { back[k] == place.sides(k).back })
+  prove @wherever(place => every k in 0..lanes { downward[k] == place.sides(k).downward })
+  prove @wherever(place => every k in 0..lanes { upward[k] == place.sides(k).upward })
 
+  faces = Faces(left, right, front, back, downward, upward)
   (faces, front == back and front == downward and front == upward)
 }
 
 // What `faces` leaves out of the face toward the row at `z`, if the cells there aren't alike.
 fn Vector.seam(self, z: Int) -> Face? {
+  claim @wherever(place => place.has_seam(result, z))
+
   down = minus(
     @toward(@sheet.here, z, downward_conductance),
     @toward(@sheet.here, @z, downward_conductance),
@@ -175,11 +251,16 @@ fn Vector.seam(self, z: Int) -> Face? {
     @toward(@sheet.here, z, upward_conductance),
     @toward(@sheet.here, @z, upward_conductance),
   )
+  prove @wherever(place => every k in 0..lanes { down[k] == place.seam(k, z).0 })
+  prove @wherever(place => every k in 0..lanes { up[k] == place.seam(k, z).1 })
+
   if down == [0; lanes] and up == [0; lanes] { return none }
   if z < @z { Face(outward: down, inward: up) } else { Face(outward: up, inward: down) }
 }
 
 fn Vector.matter(self) -> Matter {
+  claim @wherever(place => place.has_matter(result, true))
+
   Matter {
     slope: wide(lane => @each(lane, i32(0), (cell, _) => cell.substance.slope())),
     latent: wide(lane => @each(lane, i32(0), (cell, _) => cell.substance.latent)),
@@ -188,10 +269,14 @@ fn Vector.matter(self) -> Matter {
 }
 
 fn Vector.start(self) -> Wide {
+  claim @wherever(place => place.has_start(result))
+
   wide(lane => @each(lane, i32(0), (cell, _) => cell.substance.heat_at(cell.temperature)))
 }
 
 fn Vector.exposure(self, is_open: Bool) -> Face? {
+  claim @wherever(place => place.has_exposure(result, is_open))
+
   shut_faces = @sheet.outer_faces + Int(@z == 0) + Int(@z == @top())
   exposure = narrow(lane => @each(lane, i16(0), (cell, x) => {
     faces = shut_faces + Int(is_open and @sheet.under_lid[x] == @z)
@@ -206,51 +291,91 @@ fn Vector.exposure(self, is_open: Bool) -> Face? {
 }
 
 fn Vector.bounds(self) -> Bounds? {
+  claim @wherever(place => place.has_bounds(result))
+
   (least, most) = (i16.min_value(), i16.max_value())
   freezes = narrow(lane => @each(lane, least, (cell, _) => cell.limits?.freezes else least))
   warm = narrow(lane => @each(lane, most, (cell, _) => cell.limits?.warm else most))
   if warm.any(limit => limit < most) { Bounds { freezes, warm } } else { none }
 }
 
-// The Tables so far, with each item's position.
-type Catalog {
-  faces: Map<Faces, u32> = Map(),
-  seams: Map<Face, u32> = Map(),
-  matters: Map<Matter, u32> = Map(),
-  starts: Map<Wide, u32> = Map(),
-  exposures: Map<Face, u32> = Map(),
-  bounds: Map<Bounds, u32> = Map(),
+// A list that has each item just once.
+type Pool<T: Key + Plain> { items: List<T> = [], positions: Map<T, u32> = Map() }
+  claim every item, at in @positions { @items.get(at) == item }
+
+fn Pool.position(edit self, item: T) -> u32 {
+  claim @items.get(result) == item and (old @items).is_prefix_of(@items)
+
+  if @positions.get(item) is some(known) { return known }
+  next = u32(@items.size)
+  @items.push(item)
+  @positions[item] = next
+  next
 }
 
-fn position<T: Key + Plain>(edit items: Map<T, u32>, item: T) -> u32 {
-  next = u32(items.size)
-  items.get_or_insert(item, next)
+fn Pool.position_if_any(edit self, item: T?) -> u32? {
+  claim item_at(@items, result) == item and is_listed(result, @items.size)
+  claim (old @items).is_prefix_of(@items)
+
+  @position(try item)
+}
+
+// The Tables so far.
+type Catalog {
+  faces: Pool<Faces> = Pool {},
+  seams: Pool<Face> = Pool {},
+  matters: Pool<Matter> = Pool {},
+  starts: Pool<Wide> = Pool {},
+  exposures: Pool<Face> = Pool {},
+  bounds: Pool<Bounds> = Pool {},
+}
+
+fn Catalog.add_sheet(edit self, contents: Contents, sheet: Sheet, columns: Size) -> List<Pattern> {
+  require contents.extent.height > 0
+  claim result.size == columns * contents.extent.height
+  claim (old self).tables().grows_to(@tables())
+  claim every y in 0..contents.extent.depth {
+    not sheet.is_at(contents, y) or are_patterns(result, @tables(), contents, y)
+  }
+
+  height = contents.extent.height
+  var patterns = List<Pattern>()
+  for at in 0..columns * height {
+    invariant patterns.size == at and (old self).tables().grows_to(@tables())
+
+    patterns.push(@add(Vector { contents, sheet, column: at / height, z: at % height }))
+  }
+
+  patterns
 }
 
 fn Catalog.add(edit self, vector: Vector) -> Pattern {
+  claim (old self).tables().grows_to(@tables())
+  claim vector.wherever(place => place.has_pattern(@tables(), result))
+
   (faces, is_even) = vector.faces()
   matter = vector.matter()
   Pattern {
-    faces: position(edit @faces, faces),
+    faces: @faces.position(faces),
     is_even,
-    seam_below: vector.seam(vector.z - 1).map(seam => position(edit @seams, seam)),
-    seam_above: vector.seam(vector.z + 1).map(seam => position(edit @seams, seam)),
-    matter: position(edit @matters, matter),
+    seam_below: @seams.position_if_any(vector.seam(vector.z - 1)),
+    seam_above: @seams.position_if_any(vector.seam(vector.z + 1)),
+    matter: @matters.position(matter),
     has_ice: matter.latent != wide(_ => 0),
-    start: position(edit @starts, vector.start()),
-    shut_exposure: vector.exposure(false).map(exposure => position(edit @exposures, exposure)),
-    open_exposure: vector.exposure(true).map(exposure => position(edit @exposures, exposure)),
-    bounds: vector.bounds().map(bounds => position(edit @bounds, bounds)),
+    start: @starts.position(vector.start()),
+    shut_exposure: @exposures.position_if_any(vector.exposure(false)),
+    open_exposure: @exposures.position_if_any(vector.exposure(true)),
+    bounds: @bounds.position_if_any(vector.bounds()),
   }
 }
 
 fn Catalog.tables(self) -> Tables {
   Tables {
-    faces: @faces.keys(),
-    seams: @seams.keys(),
-    matters: @matters.keys(),
-    starts: @starts.keys(),
-    exposures: @exposures.keys(),
-    bounds: @bounds.keys(),
+    faces: @faces.items,
+    seams: @seams.items,
+    matters: @matters.items,
+    starts: @starts.items,
+    exposures: @exposures.items,
+    bounds: @bounds.items,
   }
 }
