@@ -7,6 +7,7 @@ import ./heat { Temperature, coldest, warmest }
 import ./lanes { Extremes, Narrow, Wide, lanes, load, store, wide }
 import ./patterns { Patterns, Tables }
 import ./route { Offset, Route, routes_of }
+import ./shape { Shape }
 import ./sweep { cross_seams, expose, sweep }
 
 // The temperatures of the rows just below and above a band, a sheet at a time. A list is empty if
@@ -50,19 +51,19 @@ const steps_between_counts = 1000
 const sheets_ahead = 4
 
 pub fn Band.new(patterns: Patterns, bottom: Size, rows: Size) -> Band {
-  routes = routes_of(patterns, bottom, rows)
+  routes = routes_of(patterns, Shape { bottom, rows, columns: patterns.columns })
   var heat = List<Wide>()
-  size = (routes.sum(route => route.sheets) + 1) * rows * patterns.columns
+  size = (routes.sum(route => (route.end - route.front)) + 1) * rows * patterns.columns
   heat.reserve(size)
   for route in routes {
-    for _ in 0..route.sheets {
+    for _ in route.front..route.end {
       for slot in route.slots { heat.push(patterns.tables.starts[slot.start]) }
     }
   }
 
   heat.grow_to(size, wide(_ => 0))
   sheet = List.filled((rows + 2) * patterns.columns * lanes, i16(0))
-  watched = routes.sum(route => route.sheets * route.watched.size)
+  watched = routes.sum(route => (route.end - route.front) * route.watched.size)
   unseen = Extremes { lowest: [warmest; lanes], highest: [coldest; lanes] }
   Band {
     bottom,
@@ -81,7 +82,7 @@ pub fn Band.new(patterns: Patterns, bottom: Size, rows: Size) -> Band {
 pub fn Band.row(self, tables: Tables, row: Size) -> List<Narrow> {
   var found = List<Narrow>(), first = 0
   for route in @routes {
-    for _ in 0..route.sheets {
+    for _ in route.front..route.end {
       for slot in row..route.slots.size by @rows {
         found.push(@temperatures(tables, route, first, slot))
       }
@@ -116,7 +117,7 @@ pub simd fn Band.step(
   var gained = [0; 16], first: Size = 0, edge: Size = 0, watched: Size = 0
   for route in @routes {
     exposed = if is_open { route.exposed_open[..] } else { route.exposed_shut[..] }
-    for _ in 0..route.sheets {
+    for _ in route.front..route.end {
       @take_edges(edges, edge, edit here)
 
       // The last sheet is its own neighbor.
@@ -133,7 +134,8 @@ pub simd fn Band.step(
         edit other,
         edit seen,
       )
-      cross_seams(route.seams, tables.seams, edit @heat[first..next], here)
+      cross_seams(route.seams_below, tables.seams, -pitch, edit @heat[first..next], here)
+      cross_seams(route.seams_above, tables.seams, pitch, edit @heat[first..next], here)
       expose(exposed, tables.exposures, outside, edit @heat[first..next], here, edit gained)
       for mark in route.watched {
         @extremes[watched].widen(load(here, mark.at))
@@ -221,7 +223,7 @@ inline fn Band.give_edges(
 pub simd fn Band.observe(edit self, tables: Tables) {
   var frozen = [i16(0); lanes], too_warm = [i16(0); lanes], first: Size = 0, watched: Size = 0
   for route in @routes {
-    for _ in 0..route.sheets {
+    for _ in route.front..route.end {
       for mark in route.watched {
         now = @temperatures(tables, route, first, mark.slot)
         @latest[watched] = now
@@ -251,7 +253,7 @@ pub simd fn Band.observe(edit self, tables: Tables) {
 pub simd fn Band.is_in_range(self, tables: Tables) -> Bool {
   var seen = Extremes { lowest: [0; lanes], highest: [0; lanes] }, first: Size = 0
   for route in @routes {
-    for _ in 0..route.sheets {
+    for _ in route.front..route.end {
       for slot in 0..route.slots.size { seen.widen(@temperatures(tables, route, first, slot)) }
       first += route.slots.size
     }
@@ -265,14 +267,14 @@ pub fn Band.find_watched(self, y: Size, column: Size, z: Size) -> Size? {
   slot = column * @rows + z - @bottom
   var sheet = 0, watched = 0
   for route in @routes {
-    if y < sheet + route.sheets {
+    if y < sheet + (route.end - route.front) {
       at = route.watched.partition_point(mark => mark.slot < slot)
       if (try route.watched.get(at)).slot != slot { return none }
       return watched + (y - sheet) * route.watched.size + at
     }
 
-    sheet += route.sheets
-    watched += route.sheets * route.watched.size
+    sheet += (route.end - route.front)
+    watched += (route.end - route.front) * route.watched.size
   }
 
   none
@@ -288,7 +290,7 @@ pub data Totals {
 pub simd fn Band.totals(self, tables: Tables) -> Totals {
   var totals = Totals { gained: @counted }, index = 0
   for route in @routes {
-    for _ in 0..route.sheets {
+    for _ in route.front..route.end {
       for slot in route.slots {
         matter = tables.matters[slot.matter]
         for k in 0..lanes {
@@ -311,7 +313,7 @@ simd fn Band.count_outside_lanes(edit self, tables: Tables) {
   @uncounted_steps = 0
   var index = 0
   for route in @routes {
-    for _ in 0..route.sheets {
+    for _ in route.front..route.end {
       for slot in route.slots {
         slope = tables.matters[slot.matter].slope
         held = @heat[index]

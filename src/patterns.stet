@@ -116,6 +116,17 @@ pub fn Patterns.new(contents: Contents) -> Patterns {
   Patterns { columns, height, tables: catalog.tables(), stretches, contents: proof_only(contents) }
 }
 
+// The pattern of one vector in each of a stretch's sheets.
+pub fn Patterns.at(self, stretch: Size, column: Size, z: Size) -> Pattern {
+  require stretch < @stretches.size, column < @columns, z < @height
+  claim every y in @stretches[stretch].front..@stretches[stretch].end() {
+    Place { contents: @contents, column, y, z }.has_pattern(@tables, result)
+  }
+
+  at = column * @height + z
+  @stretches[stretch].patterns[at]
+}
+
 // All that a sheet's patterns depend on. At the front and back of the box, a sheet is its own
 // neighbor, which passes no heat.
 data Sheet {

@@ -2,7 +2,7 @@
 import ./heat { Temperature }
 import ./lanes { Extremes, Face, Narrow, Neighborhood, Wide, lanes, load, store, wide }
 import ./patterns { Tables }
-import ./route { Mark, Offset, Run, Seam }
+import ./route { Mark, Offset, Run }
 
 // Passes heat across the faces of a sheet's cells, whose temperatures are `here`, with `pitch` from
 // one row to the next. `behind` is the heat of the next sheet. `other` starts with the temperatures
@@ -125,11 +125,17 @@ inline fn climb(
   }
 }
 
-// Adds what `sweep` leaves out where one block lies on another.
-pub inline fn cross_seams(seams: [Seam], faces: [Face], edit heat: [Wide], here: [i16]) {
-  for Seam { mark, there } in seams {
+// Adds what `sweep` leaves out where one block meets another, whose temperatures are `shift` away.
+pub inline fn cross_seams(
+  seams: [Mark],
+  faces: [Face],
+  shift: Int,
+  edit heat: [Wide],
+  here: [i16],
+) {
+  for mark in seams {
     edit held = heat[mark.slot]
-    held = faces[mark.item].conduct(held, load(here, mark.at), load(here, there))
+    held = faces[mark.item].conduct(held, load(here, mark.at), load(here, mark.at + shift))
   }
 }
 
