@@ -3,12 +3,14 @@
 // Only heat is stored, at 4 bytes a cell. A step sweeps from the front sheet to the back one, and
 // works out each sheet's temperatures just before it needs them. So those take two sheets' worth of
 // memory, which stays in the fastest cache.
+import ./day { Minute }
 import ./heat { Temperature, coldest, warmest }
 import ./lanes { Extremes, Narrow, Wide, lanes, load, store, wide }
 import ./patterns { Patterns, Tables }
+import ./physics { World }
 import ./route { Offset, Route, routes_of }
 import ./shape { Shape }
-import ./sweep { cross_seams, expose, sweep }
+import ./sheet { Scene, step_sheet, steps_between_counts }
 
 // The temperatures of the rows just below and above a band, a sheet at a time. A list is empty if
 // that's outside the box.
@@ -40,12 +42,11 @@ pub type Band {
   counted: Int = 0,  // the heat that has come in, apart from what the outside's lanes still show
   uncounted_steps: Size = 0,
 
+  pub readonly world: ProofOnly<World>,  // what it has been through
+
   // Keeps what one core writes here out of the cache lines that the next band's core reads.
   spacing: [u8; 128] = [0; 128],
 }
-
-// An outside lane gives or takes under 2 million units a step, so it can't overflow in this many.
-const steps_between_counts = 1000
 
 // Edges come from another core's cache, which takes about as long as sweeping this many sheets.
 const sheets_ahead = 4
@@ -75,6 +76,7 @@ pub fn Band.new(patterns: Patterns, bottom: Size, rows: Size) -> Band {
     other: sheet,
     extremes: List.filled(watched, unseen),
     latest: List.filled(watched, [i16(0); lanes]),
+    world: proof_only(World { contents: patterns.contents }),
   }
 }
 
@@ -116,27 +118,25 @@ pub simd fn Band.step(
   var seen = @start_sweep(tables, outside, edit here, edit other)
   var gained = [0; 16], first: Size = 0, edge: Size = 0, watched: Size = 0
   for route in @routes {
-    exposed = if is_open { route.exposed_open[..] } else { route.exposed_shut[..] }
-    for _ in route.front..route.end {
+    for y in route.front..route.end {
       @take_edges(edges, edge, edit here)
 
       // The last sheet is its own neighbor.
       next = first + slots
       if next + slots == @heat.size { @heat.copy_items(first, next, slots) }
-      sweep(
-        route.runs,
+      step_sheet(
+        proof_only(Scene { world: @world, shape: route.shape, y, steps: @uncounted_steps }),
+        route,
         tables,
-        outside,
+        Minute { air: outside, is_open },
         pitch,
         edit @heat[first..next],
         @heat[next..next + slots],
         here,
         edit other,
         edit seen,
+        edit gained,
       )
-      cross_seams(route.seams_below, tables.seams, -pitch, edit @heat[first..next], here)
-      cross_seams(route.seams_above, tables.seams, pitch, edit @heat[first..next], here)
-      expose(exposed, tables.exposures, outside, edit @heat[first..next], here, edit gained)
       for mark in route.watched {
         @extremes[watched].widen(load(here, mark.at))
         watched += 1
@@ -152,6 +152,7 @@ pub simd fn Band.step(
   (@here, @other) = (here, other)
   if not seen.is_within(coldest, warmest) { panic("a cell overshot its neighbors' temperatures") }
 
+  @world = proof_only(@world.after(Minute { air: outside, is_open }))
   @counted += gained.sum()
   @uncounted_steps += 1
   if @uncounted_steps == steps_between_counts { @count_outside_lanes(tables) }

@@ -33,7 +33,9 @@ pub spec fn Shape.at(self, slot: Int) -> Int {
 }
 
 pub spec fn Shape.fits(self, contents: Contents) -> Bool {
-  @columns == columns_for(contents.extent.width) and @top() <= contents.extent.height
+  contents.extent.width > 0
+    and @columns == columns_for(contents.extent.width)
+    and @top() <= contents.extent.height
 }
 
 pub spec fn Shape.place(self, contents: Contents, y: Int, slot: Int) -> Place {
