@@ -3,14 +3,19 @@
 // Only heat is stored, at 4 bytes a cell. A step sweeps from the front sheet to the back one, and
 // works out each sheet's temperatures just before it needs them. So those take two sheets' worth of
 // memory, which stays in the fastest cache.
+part progress
+
+import ./contents { Contents }
 import ./day { Minute }
+import ./geometry { Point }
 import ./heat { Temperature, coldest, warmest }
 import ./lanes { Extremes, Narrow, Wide, lanes, load, store, wide }
-import ./patterns { Patterns, Tables }
+import ./patterns { Patterns, Place, Tables, lane_of }
 import ./physics { World }
-import ./route { Offset, Route, routes_of }
-import ./shape { Shape }
-import ./sheet { Scene, step_sheet, steps_between_counts }
+import ./route { Offset, Route, are_routes, routes_of }
+import ./shape { Shape, slot_of }
+import ./sheet { Scene, holds, shows, shows_cells, starts_are_exact, step_sheet }
+import ./sheet { steps_between_counts, temperatures_are_exact }
 
 // The temperatures of the rows just below and above a band, a sheet at a time. A list is empty if
 // that's outside the box.
@@ -22,9 +27,7 @@ inline fn Edges.prefetch(self, at: Int) {
 }
 
 pub type Band {
-  pub readonly bottom: Size,
-  pub readonly rows: Size,
-  pub readonly columns: Size,
+  pub readonly shape: Shape,
   routes: List<Route>,
   // a sheet at a time, in the order of its route's slots, and a spare one
   pub readonly heat: List<Wide>,
@@ -51,27 +54,18 @@ pub type Band {
 // Edges come from another core's cache, which takes about as long as sweeping this many sheets.
 const sheets_ahead = 4
 
-pub fn Band.new(patterns: Patterns, bottom: Size, rows: Size) -> Band {
-  routes = routes_of(patterns, Shape { bottom, rows, columns: patterns.columns })
-  var heat = List<Wide>()
-  size = (routes.sum(route => (route.end - route.front)) + 1) * rows * patterns.columns
-  heat.reserve(size)
-  for route in routes {
-    for _ in route.front..route.end {
-      for slot in route.slots { heat.push(patterns.tables.starts[slot.start]) }
-    }
-  }
+pub fn Band.new(patterns: Patterns, shape: Shape) -> Band {
+  claim result.shape == shape and result.world == World { contents: patterns.contents }
+  claim if shape.fits(patterns.contents) { result.follows(patterns.tables) }
 
-  heat.grow_to(size, wide(_ => 0))
-  sheet = List.filled((rows + 2) * patterns.columns * lanes, i16(0))
+  routes = routes_of(patterns, shape)
+  sheet = List.filled(shape.sheet_size(), i16(0))
   watched = routes.sum(route => (route.end - route.front) * route.watched.size)
   unseen = Extremes { lowest: [warmest; lanes], highest: [coldest; lanes] }
   Band {
-    bottom,
-    rows,
-    columns: patterns.columns,
+    shape,
+    heat: packed_heat(proof_only(patterns.contents), shape, routes, patterns.tables),
     routes,
-    heat,
     here: sheet,
     other: sheet,
     extremes: List.filled(watched, unseen),
@@ -80,55 +74,179 @@ pub fn Band.new(patterns: Patterns, bottom: Size, rows: Size) -> Band {
   }
 }
 
+fn packed_heat(
+  contents: ProofOnly<Contents>,
+  shape: Shape,
+  routes: [Route],
+  tables: Tables,
+) -> List<Wide> {
+  spec start = Scene { world: World { contents }, shape, y: 0, steps: 0 }
+  spec is_routed = shape.fits(contents) and are_routes(routes, shape, tables, contents)
+  claim if is_routed { start.fills(result) }
+
+  size = ((routes.last()?.end else 0) + 1) * shape.slots()
+  var heat = List<Wide>()
+  heat.reserve(size)
+  for index, route in routes {
+    spec done = reached(routes, index)
+
+    invariant if is_routed {
+      heat.size == done * shape.slots() and start.are_in(heat, 0, done)
+    }
+
+    for y in route.front..route.end {
+      invariant if is_routed { heat.size == y * shape.slots() and start.are_in(heat, 0, y) }
+
+      spec earlier = heat
+      heat.append(route.slots.map(slot => tables.starts[slot.start]))
+      prove every slot in 0..shape.slots() {
+        if is_routed {
+          holds(start.at(y).place(slot), start.world, 0, heat[y * shape.slots() + slot])
+        }
+      } by {
+        starts_are_exact(start.at(y).place(slot), tables, route.patterns[slot])
+      }
+    }
+  }
+
+  heat.grow_to(size, wide(_ => 0))
+  heat
+}
+
+pub fn Band.heat_at(self, tables: ProofOnly<Tables>, point: Point) -> i32 {
+  claim if @follows(tables) and @has(point) { result == @world.heat(point.x, point.y, point.z) }
+
+  (column, lane) = lane_of(point.x)
+  row = point.z - @shape.bottom
+  slot = column * @shape.rows + row
+  held = @heat[point.y * @shape.slots() + slot]
+  proof if @follows(tables) and @has(point) {
+    slot_of(@shape, column, row)
+    prove holds(@scene(point.y).place(slot), @world, @uncounted_steps, held)
+  }
+
+  held.at(lane)
+}
+
 // Returns the temperatures of a row, a sheet at a time.
 pub fn Band.row(self, tables: Tables, row: Size) -> List<Narrow> {
-  var found = List<Narrow>(), first = 0
-  for route in @routes {
-    for _ in route.front..route.end {
-      for slot in row..route.slots.size by @rows {
-        found.push(@temperatures(tables, route, first, slot))
-      }
+  require row < @shape.rows
+  proved require @follows(tables)
+  claim is_row(result, @world, @shape.columns, @shape.bottom + row)
 
-      first += route.slots.size
+  var found = List<Narrow>()
+  for index, route in @routes {
+    spec done = reached(@routes, index)
+
+    invariant found.size == done * @shape.columns
+    invariant every y in 0..done { @scene(y).has_row(found, @shape.bottom + row) }
+
+    for y in route.front..route.end {
+      invariant found.size == y * @shape.columns
+      invariant every earlier in 0..y { @scene(earlier).has_row(found, @shape.bottom + row) }
+
+      sheet = @heat[y * @shape.slots()..(y + 1) * @shape.slots()]
+      scene: ProofOnly<Scene> = proof_only(@scene(y))
+      proof sheet_of(scene, @heat)
+      found.append(List.filled_by(@shape.columns, column => {
+        temperatures_at(scene, tables, route, sheet, column, row)
+      }))
     }
+  }
+
+  proof row_sheet_by_sheet(found, @scene(0), @shape.bottom + row)
+  found
+}
+
+// The temperatures of one of a sheet's vectors.
+inline fn temperatures_at(
+  scene: ProofOnly<Scene>,
+  tables: Tables,
+  route: Route,
+  sheet: [Wide],
+  column: Size,
+  row: Size,
+  outside: Temperature = 0,
+) -> Narrow {
+  claim if scene.is_served(route, tables)
+      and scene.has_heat(sheet)
+      and column < scene.shape.columns
+      and row < scene.shape.rows {
+    shows(scene.vector(column, scene.shape.bottom + row), scene.world, outside, result)
+  }
+
+  slot = column * route.shape.rows + row
+  matter = tables.matters[route.slots[slot].matter]
+  found = matter.temperatures(sheet[slot], outside)
+  proof if scene.is_served(route, tables)
+      and scene.has_heat(sheet)
+      and column < scene.shape.columns
+      and row < scene.shape.rows {
+    prove scene.place(slot).has_pattern(tables, route.patterns[slot])
+    temperatures_are_exact(
+      scene.place(slot),
+      scene.world,
+      scene.steps,
+      matter,
+      sheet[slot],
+      outside,
+      found,
+    )
   }
 
   found
 }
 
-// The temperatures in one slot of the sheet whose heat starts at `first`.
-inline fn Band.temperatures(self, tables: Tables, route: Route, first: Size, slot: Size) -> Narrow {
-  tables.matters[route.slots[slot].matter].temperatures(@heat[first + slot], 0)
-}
-
 // Moves heat across every face once. It replaces `edges` with the temperatures of its own lowest
 // and highest rows after the step. `extremes` takes in the temperatures from before it.
-pub simd fn Band.step(
-  edit self,
-  tables: Tables,
-  outside: Temperature,
-  is_open: Bool,
-  edit edges: Edges,
-) {
-  for at in 0..sheets_ahead * @columns { edges.prefetch(at) }
+pub simd fn Band.step(edit self, tables: Tables, weather: Minute, edit edges: Edges) {
+  proved require @follows(tables), edges.border(@world, @shape, 1)
+  claim @world == (old @world).after(weather) and @shape == old @shape
+  claim @follows(tables) and edges.border(@world, @shape, 0)
 
-  pitch = Offset(@columns * lanes)
-  slots = @columns * @rows
+  shape = @shape
+  for at in 0..sheets_ahead * shape.columns { edges.prefetch(at) }
+
+  spec start = @scene(0)
+  proof borders_sheet_by_sheet(edges, start, 1)
+  (pitch, slots) = (Offset(shape.pitch()), shape.slots())
   var here = replace(edit @here, []), other = replace(edit @other, [])
-  var seen = @start_sweep(tables, outside, edit here, edit other)
+  var seen = start_sweep(
+    proof_only(start),
+    tables,
+    @routes[0],
+    @heat[..slots],
+    weather.air,
+    edit here,
+    edit other,
+  )
   var gained = [0; 16], first: Size = 0, edge: Size = 0, watched: Size = 0
-  for route in @routes {
+  for index, route in @routes {
+    spec done = reached(@routes, index)
+
+    invariant first == done * slots and edge == done * shape.columns
+    invariant is_reached(start.at(done), weather, @heat, edges, here, other)
+
     for y in route.front..route.end {
-      @take_edges(edges, edge, edit here)
+      invariant first == y * slots and edge == y * shape.columns
+      invariant is_reached(start.at(y), weather, @heat, edges, here, other)
+
+      spec scene = start.at(y)
+      take_edges(proof_only(scene), proof_only(weather.air), shape, edges, edge, edit here)
 
       // The last sheet is its own neighbor.
       next = first + slots
+      spec unstepped = @heat
       if next + slots == @heat.size { @heat.copy_items(first, next, slots) }
+      proof sheet_of(scene, unstepped)
+      proof sheet_of(scene.behind(), unstepped)
+      prove @heat[next..next + slots]
+        == unstepped[scene.behind().y * slots..(scene.behind().y + 1) * slots]
       step_sheet(
-        proof_only(Scene { world: @world, shape: route.shape, y, steps: @uncounted_steps }),
+        proof_only(scene),
         route,
         tables,
-        Minute { air: outside, is_open },
+        weather,
         pitch,
         edit @heat[first..next],
         @heat[next..next + slots],
@@ -142,17 +260,27 @@ pub simd fn Band.step(
         watched += 1
       }
 
-      @give_edges(tables, route, first, edit edges, edge)
+      spec taken = edges
+      give_edges(
+        proof_only(scene.after(weather)),
+        tables,
+        route,
+        @heat[first..next],
+        edit edges,
+        edge,
+      )
+      proof sheet_is_done(scene, weather, unstepped, @heat, taken, edges)
       swap(edit here, edit other)
-      edge += @columns
+      edge += shape.columns
       first = next
     }
   }
 
+  proof borders_sheet_by_sheet(edges, start.after(weather), 0)
   (@here, @other) = (here, other)
   if not seen.is_within(coldest, warmest) { panic("a cell overshot its neighbors' temperatures") }
 
-  @world = proof_only(@world.after(Minute { air: outside, is_open }))
+  @world = proof_only(@world.after(weather))
   @counted += gained.sum()
   @uncounted_steps += 1
   if @uncounted_steps == steps_between_counts { @count_outside_lanes(tables) }
@@ -160,20 +288,32 @@ pub simd fn Band.step(
 
 // Puts the front sheet's temperatures in both lists, since it's its own neighbor. Returns their
 // extremes.
-inline fn Band.start_sweep(
-  self,
+inline fn start_sweep(
+  scene: ProofOnly<Scene>,
   tables: Tables,
+  route: Route,
+  sheet: [Wide],
   outside: Temperature,
   edit here: [i16],
   edit other: [i16],
 ) -> Extremes {
+  spec shape = scene.shape
+  proved require scene.is_served(route, tables), scene.has_heat(sheet)
+  proved require here.size == shape.sheet_size(), other.size == here.size
+  claim scene.has_temperatures(here, outside) and scene.has_temperatures(other, outside)
+
+  Shape { rows, columns, .. } = route.shape
   var seen = Extremes { lowest: [outside; lanes], highest: [outside; lanes] }
-  for column in 0..@columns {
-    for row in 0..@rows {
-      slot = column * @rows + row
-      matter = tables.matters[@routes[0].slots[slot].matter]
-      temperatures = matter.temperatures(@heat[slot], outside)
-      at = ((row + 1) * @columns + column) * lanes
+  for column in 0..columns {
+    invariant scene.shows_up_to(here, outside, column * rows)
+
+    for row in 0..rows {
+      invariant scene.shows_up_to(here, outside, column * rows + row)
+      invariant scene.shows_up_to(other, outside, column * rows + row)
+
+      proof slot_of(shape, column, row)
+      temperatures = temperatures_at(scene, tables, route, sheet, column, row, outside)
+      at = ((row + 1) * columns + column) * lanes
       store(edit here, at, temperatures)
       store(edit other, at, temperatures)
       seen.widen(temperatures)
@@ -185,43 +325,85 @@ inline fn Band.start_sweep(
 
 // Fills in a sheet's two spare rows from the edges at `edge`. A row at the top or the bottom of the
 // box is its own neighbor.
-inline fn Band.take_edges(self, edges: Edges, edge: Size, edit here: [i16]) {
-  pitch = @columns * lanes
-  for column in 0..@columns {
+inline fn take_edges(
+  scene: ProofOnly<Scene>,
+  air: ProofOnly<Temperature>,
+  shape: Shape,
+  edges: Edges,
+  edge: Size,
+  edit here: [i16],
+) {
+  proved require scene.is_real(), scene.shape == shape, edge == scene.y * shape.columns
+  proved require has_edges(scene, edges, 1), scene.has_temperatures(here, air)
+  claim scene.has_temperatures(here, air)
+  claim every column in 0..shape.columns { scene.has_rims(here, air, column) }
+
+  pitch = shape.pitch()
+  for column in 0..shape.columns {
+    invariant scene.has_temperatures(here, air)
+    invariant every done in 0..column { scene.has_rims(here, air, done) }
+
+    proof {
+      slot_of(shape, column, 0)
+      slot_of(shape, column, shape.rows - 1)
+    }
+
     bottom = column * lanes + pitch
-    top = column * lanes + @rows * pitch
+    top = column * lanes + shape.rows * pitch
     below = if edges.below.is_empty() { load(here, bottom) } else { edges.below[edge + column] }
     above = if edges.above.is_empty() { load(here, top) } else { edges.above[edge + column] }
+    prove shows_cells(
+      scene.vector(column, min(shape.top(), scene.world.contents.extent.height - 1)),
+      scene.world,
+      air,
+      above,
+    )
     store(edit here, bottom - pitch, below)
     store(edit here, top + pitch, above)
-    edges.prefetch(edge + column + sheets_ahead * @columns)
+    edges.prefetch(edge + column + sheets_ahead * shape.columns)
   }
 }
 
 // It writes over what `take_edges` has just read, because this core now has those cache lines.
 // Writing to a second list made a step take half as long again.
-inline fn Band.give_edges(
-  self,
+inline fn give_edges(
+  scene: ProofOnly<Scene>,
   tables: Tables,
   route: Route,
-  first: Size,
+  sheet: [Wide],
   edit edges: Edges,
   edge: Size,
 ) {
-  for column in 0..@columns {
-    bottom = column * @rows
+  spec shape = scene.shape
+  proved require scene.is_served(route, tables), scene.has_heat(sheet)
+  proved require edge == scene.y * shape.columns, edges.suit(scene.world.contents, shape)
+  claim has_edges(scene, edges, 0) and edges.differ_only(old edges, edge, edge + shape.columns)
+
+  Shape { rows, columns, .. } = route.shape
+  for column in 0..columns {
+    invariant edges.below.is_empty() or scene.starts_row(edges.below, shape.bottom, column)
+    invariant edges.above.is_empty() or scene.starts_row(edges.above, shape.top() - 1, column)
+
     if not edges.below.is_empty() {
-      edges.below[edge + column] = @temperatures(tables, route, first, bottom)
+      edges.below[edge + column] = temperatures_at(scene, tables, route, sheet, column, 0)
     }
 
     if not edges.above.is_empty() {
-      edges.above[edge + column] = @temperatures(tables, route, first, bottom + @rows - 1)
+      edges.above[edge + column] = temperatures_at(scene, tables, route, sheet, column, rows - 1)
     }
   }
 }
 
+// The temperatures in one slot of the sheet whose heat starts at `first`.
+inline fn Band.temperatures(self, tables: Tables, route: Route, first: Size, slot: Size) -> Narrow {
+  tables.matters[route.slots[slot].matter].temperatures(@heat[first + slot], 0)
+}
+
 // Brings `latest`, `extremes`, `is_frozen` and `is_too_warm` up to date with the last step.
 pub simd fn Band.observe(edit self, tables: Tables) {
+  claim @world == old @world and @shape == old @shape
+  claim if (old self).follows(tables) { @follows(tables) }
+
   var frozen = [i16(0); lanes], too_warm = [i16(0); lanes], first: Size = 0, watched: Size = 0
   for route in @routes {
     for _ in route.front..route.end {
@@ -265,7 +447,7 @@ pub simd fn Band.is_in_range(self, tables: Tables) -> Bool {
 
 // Returns a vector's position in `extremes` and `latest`, if it has part of a carton.
 pub fn Band.find_watched(self, y: Size, column: Size, z: Size) -> Size? {
-  slot = column * @rows + z - @bottom
+  slot = column * @shape.rows + z - @shape.bottom
   var sheet = 0, watched = 0
   for route in @routes {
     if y < sheet + (route.end - route.front) {
@@ -310,17 +492,47 @@ pub simd fn Band.totals(self, tables: Tables) -> Totals {
 }
 
 simd fn Band.count_outside_lanes(edit self, tables: Tables) {
+  proved require @is_laid_out(tables), @scene(0).fills(@heat)
+  claim @follows(tables) and @world == old @world and @shape == old @shape
+
+  spec (full, emptied) = (@scene(0), Scene { ..@scene(0), steps: 0 })
   @counted = @totals(tables).gained
   @uncounted_steps = 0
-  var index = 0
-  for route in @routes {
-    for _ in route.front..route.end {
-      for slot in route.slots {
-        slope = tables.matters[slot.matter].slope
-        held = @heat[index]
-        @heat[index] = wide(k => if slope.at(k) == 0 { 0 } else { held.at(k) })
-        index += 1
-      }
+  slots = @shape.slots()
+  for index, route in @routes {
+    spec done = reached(@routes, index)
+
+    invariant emptied.are_in(@heat, 0, done) and full.are_in(@heat, done, @depth())
+
+    for y in route.front..route.end {
+      invariant emptied.are_in(@heat, 0, y) and full.are_in(@heat, y, @depth())
+
+      proof sheet_of(full.at(y), @heat)
+      empty_outside_lanes(
+        proof_only(full.at(y)),
+        tables,
+        route,
+        edit @heat[y * slots..(y + 1) * slots],
+      )
     }
+  }
+}
+
+inline fn empty_outside_lanes(
+  scene: ProofOnly<Scene>,
+  tables: Tables,
+  route: Route,
+  edit sheet: [Wide],
+) {
+  proved require scene.is_served(route, tables), scene.has_heat(sheet)
+  claim Scene { ..scene, steps: 0 }.has_heat(sheet)
+
+  for at, slot in route.slots {
+    slope = tables.matters[slot.matter].slope
+    held = sheet[at]
+    prove holds(scene.place(at), scene.world, scene.steps, held)
+    sheet[at] = wide(k => if slope.at(k) == 0 { 0 } else { held.at(k) })
+    prove scene.place(at).has_pattern(tables, route.patterns[at])
+    prove scene.place(at).has_matter(tables.matters[slot.matter], true)
   }
 }

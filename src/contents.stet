@@ -31,7 +31,7 @@ pub spec fn Contents.has(self, x: Int, y: Int, z: Int) -> Bool {
   0 <= x < @extent.width and 0 <= y < @extent.depth and 0 <= z < @extent.height
 }
 
-pub spec fn Contents.is_whole(self) -> Bool { not @has_mirror_on_right and not @has_mirror_behind }
+pub fn Contents.is_whole(self) -> Bool { not @has_mirror_on_right and not @has_mirror_behind }
 
 // The id of the last block that holds the cell, or else the wall's.
 spec fn id_in(blocks: [(Block, CellId)], x: Int, y: Int, z: Int) -> Int {

@@ -4,7 +4,7 @@ part of sheet
 import ./heat { downward_conductance, heat_is_bounded, sides_are_alike, upward_conductance }
 import ./lanes { Lane, Matter, Neighborhood, is_temperature, through, wraps_to }
 import ./patterns { Pattern, conductances, item_at }
-import ./physics { is_in_range, one_step, substance, surface }
+import ./physics { is_in_range, one_step, starts_as_packed, substance, surface }
 import ./sweep { passes, swept }
 
 // An outside lane gives or takes at most this in a step, so it can't overflow between counts.
@@ -70,6 +70,13 @@ spec fn surrounds(place: Place, world: World, air: Temperature, near: Neighborho
     }
 }
 
+pub proof fn starts_are_exact(place: Place, tables: Tables, pattern: Pattern) {
+  spec world = World { contents: place.contents }
+  claim if place.has_pattern(tables, pattern) {
+    holds(place, world, 0, tables.starts[pattern.start])
+  }
+}
+
 // The vectors give each cell the physics' temperature, which is 0 °C while its ice is melting.
 pub proof fn temperatures_are_exact(
   place: Place,
@@ -86,9 +93,6 @@ pub proof fn temperatures_are_exact(
 
   prove every k in 0..lanes { found[k] == seen_at(place, world, air, k) } by {
     is_in_range(world, place.x(k), place.y, place.z)
-    prove lane_holds(place, world, steps, heat.at(k), k)
-    prove matter.shows(heat, air, found, k)
-    unfold world.temperature(place.x(k), place.y, place.z)
   }
 }
 
@@ -138,7 +142,6 @@ proof fn vector_is_exact(
 
   claim holds(place, world.after(weather), steps + 1, stages[4])
 
-  unfold place.has_pattern(tables, pattern)
   faces = tables.faces[pattern.faces]
   prove every k in 0..lanes {
     lane_holds(place, world.after(weather), steps + 1, stages[4].at(k), k)
@@ -146,15 +149,11 @@ proof fn vector_is_exact(
     neighbors_are_in_range(place, world, weather.air, near, k)
     prove faces.is_sound(k) and faces.sides(k) == place.sides(k)
     prove faces.gives(stages[0], near, stages[1], k)
-    prove wraps_to(stages[0].at(k) + place.sides(k).gain(near, k), stages[1].at(k))
-    prove conductances(lower, k) == place.seam(k, place.z - 1)
     prove wraps_to(stages[1].at(k) + from_below(place, near, k), stages[2].at(k))
-    prove conductances(upper, k) == (place.seam(k, place.z + 1).1, place.seam(k, place.z + 1).0)
     prove wraps_to(stages[2].at(k) + from_above(place, near, k), stages[3].at(k))
     prove conductances(exposure, k)
       == (place.exposure(k, weather.is_open), place.exposure(k, weather.is_open))
     prove wraps_to(stages[3].at(k) + from_air(place, weather, near, k), stages[4].at(k))
-    prove lane_holds(place, world, steps, stages[0].at(k), k)
     lane_is_exact(place, world, steps, weather, near, k, stages[0].at(k), stages[4].at(k))
   }
 }
@@ -222,7 +221,6 @@ proof fn lane_is_exact(
     cell_gains_its_share(place, world, weather, near, k)
     one_step(world, weather, x, y, z)
     is_in_range(next, x, y, z)
-    unfold next.temperature(x, y, z)
     heat_is_bounded(substance(world.contents, x, y, z), next.heat(x, y, z))
   } else {
     neighbors_are_in_range(place, world, weather.air, near, k)
@@ -266,7 +264,6 @@ proof fn cell_gains_its_share(
 
   bottom_face_is_exact(place, world, weather.air, near, k)
   top_face_is_exact(place, world, weather.air, near, k)
-  unfold world.gain(weather, x, y, z)
 }
 
 // A seam makes up the difference between a block's own faces and the one toward its neighbor.
@@ -292,10 +289,8 @@ proof fn bottom_face_is_exact(
     (substance(world.contents, x, y, z), substance(world.contents, x, y, max(z - 1, 0)))
   (down, up) = (downward_conductance(here, there), upward_conductance(here, there))
   sides_are_alike(here, there)
-  prove down == downward_conductance(there, here) and up == upward_conductance(there, here)
   prove through(down, up, near.below[k] - near.here[k]) == world.upward(x, y, z - 1)
   prove place.seam(k, z - 1) == (down - sides.downward, up - sides.upward)
-  faces_add_up(sides.downward, sides.upward, down, up, near.below[k] - near.here[k])
 }
 
 proof fn top_face_is_exact(
@@ -321,10 +316,4 @@ proof fn top_face_is_exact(
   (down, up) = (downward_conductance(here, there), upward_conductance(here, there))
   prove through(up, down, near.above[k] - near.here[k]) == -world.upward(x, y, z)
   prove place.seam(k, z + 1) == (down - sides.downward, up - sides.upward)
-  faces_add_up(sides.upward, sides.downward, up, down, near.above[k] - near.here[k])
-}
-
-proof fn faces_add_up(outward: Int, inward: Int, all_out: Int, all_in: Int, warmer: Int) {
-  claim through(outward, inward, warmer) + through(all_out - outward, all_in - inward, warmer)
-    == through(all_out, all_in, warmer)
 }

@@ -2,11 +2,14 @@
 import parallel
 import ./band { Band, Edges, Totals }
 import ./contents { Contents }
-import ./fold { Fold }
+import ./day { Minute }
+import ./fold { Fold, folding_is_exact }
 import ./geometry { Point }
 import ./heat { Temperature }
 import ./lanes { Narrow, lanes }
 import ./patterns { Patterns, Tables, lane_of }
+import ./physics { World }
+import ./shape { Shape }
 import ./split { band_bounds }
 
 pub type Grid {
@@ -15,6 +18,26 @@ pub type Grid {
   bands: List<Band>,  // from the bottom
   edges: List<Edges>,
   most_watched: Size,  // the most vectors with part of a carton that any band has
+
+  pub readonly world: ProofOnly<World>,  // the whole box, and the steps that it has been through
+  folded: ProofOnly<World>,              // the part that's simulated
+}
+  // Each band follows the physics of the folded box, and has its neighbors' latest temperatures.
+  claim @fold.maps(@world.contents, @folded.contents) and @folded.steps == @world.steps
+  claim are_stacked(@bands, @folded, @tables)
+  claim @edges.size == @bands.size
+  claim every k, band in @bands { @edges[k].border(@folded, band.shape, 1) }
+
+// Whether the bands lie one on another, from the bottom of the box to its top.
+spec fn are_stacked(bands: [Band], world: World, tables: Tables) -> Bool {
+  bands.last() is some(highest)
+    and highest.shape.top() == world.contents.extent.height
+    and every k, band in bands {
+      band.world == world
+        and band.follows(tables)
+        and band.shape.fits(world.contents)
+        and band.shape.bottom == if k == 0 { 0 } else { bands[k - 1].shape.top() }
+    }
 }
 
 // Finds what's known about a cell of a carton. Cells that mirror each other have the same one.
@@ -25,34 +48,103 @@ pub data History { lowest: Temperature, highest: Temperature, latest: Temperatur
 
 // The number of bands only affects speed.
 pub fn Grid.new(contents: Contents, bands: Size = 1) -> Grid {
+  require contents.is_whole(), contents.extent.volume() > 0
+  claim result.world == World { contents }
+
   fold = Fold(contents)
   patterns = Patterns(fold.apply(contents))
   bounds = band_bounds(patterns, bands.clamp(1, patterns.height))
-  parts =
-    parallel.filled_by(bounds.size - 1, k => Band(patterns, bounds[k], bounds[k + 1] - bounds[k]))
-  edges = List.filled_by(parts.size, k => Edges {
-    below: if k > 0 { parts[k - 1].row(patterns.tables, parts[k - 1].rows - 1) } else { [] },
-    above: if k + 1 < parts.size { parts[k + 1].row(patterns.tables, 0) } else { [] },
+  parts = parallel.filled_by(bounds.size - 1, k => {
+    Band(patterns, Shape {
+      bottom: bounds[k],
+      rows: bounds[k + 1] - bounds[k],
+      columns: patterns.columns,
+    })
   })
 
+  folded: ProofOnly<World> = proof_only(World { contents: patterns.contents })
+  prove are_stacked(parts, folded, patterns.tables)
+  edges = List.filled_by(parts.size, k => edges_of(folded, parts, k, patterns.tables))
   most_watched = parts.map(band => band.extremes.size).max() else panic("there's a band")
-  var grid = Grid { fold, tables: patterns.tables, bands: parts, edges, most_watched }
+  var grid = Grid {
+    fold,
+    tables: patterns.tables,
+    bands: parts,
+    edges,
+    most_watched,
+    world: proof_only(World { contents }),
+    folded,
+  }
+
   grid.observe()
   grid
 }
 
+fn edges_of(world: ProofOnly<World>, bands: [Band], k: Size, tables: Tables) -> Edges {
+  proved require are_stacked(bands, world, tables), k < bands.size
+  claim result.border(world, bands[k].shape, 1)
+
+  Edges {
+    below: if k > 0 { bands[k - 1].row(tables, bands[k - 1].shape.rows - 1) } else { [] },
+    above: if k + 1 < bands.size { bands[k + 1].row(tables, 0) } else { [] },
+  }
+}
+
 pub fn Grid.step(edit self, outside: Temperature, is_open: Bool) {
+  claim @world == (old @world).after(Minute { air: outside, is_open })
+
+  weather = Minute { air: outside, is_open }
+  spec (before, after) = (@bands, @folded.after(weather))
+  spec taken = @edges
   tables = @tables
   edit bands = @bands[..]
   edit edges = @edges[..]
-  parallel.each_index(bands.size, k => bands[k].step(tables, outside, is_open, edit edges[k]))
-  for k in 1..edges.size { swap(edit edges[k - 1].above, edit edges[k].below) }
+  parallel.each_index(bands.size, k => {
+    invariant every done in 0..k {
+      bands[done].world == after
+        and bands[done].shape == before[done].shape
+        and bands[done].follows(tables)
+        and edges[done].border(after, before[done].shape, 0)
+    }
+
+    invariant every left in k..bands.size {
+      bands[left] == before[left] and edges[left] == taken[left]
+    }
+
+    bands[k].step(tables, weather, edit edges[k])
+  })
+
+  spec given = edges
+  for k in 1..edges.size {
+    invariant every at in 0..edges.size {
+      edges[at].below == (if 0 < at < k { given[at - 1].above } else { given[at].below })
+        and edges[at].above == if at + 1 < k { given[at + 1].below } else { given[at].above }
+    }
+
+    swap(edit edges[k - 1].above, edit edges[k].below)
+  }
+
+  @world = proof_only(@world.after(weather))
+  @folded = proof_only(after)
 }
 
 // Each step records the cartons' temperatures from before it. This adds those after the last one.
 pub fn Grid.observe(edit self) {
+  claim @world == old @world
+
   tables = @tables
   @bands.parallel_each((_, edit band) => band.observe(tables))
+}
+
+pub fn Grid.heat_at(self, point: Point) -> i32 {
+  // Every cell has exactly the heat that the physics gives it, however the box is folded and split.
+  claim if @world.contents.has(point.x, point.y, point.z) {
+    result == @world.heat(point.x, point.y, point.z)
+  }
+
+  proof folding_is_exact(@fold, @world, @folded, point.x, point.y, point.z)
+  kept = @fold.point(point)
+  @bands[@band_at(kept.z)].heat_at(proof_only(@tables), kept)
 }
 
 // Whether any cell of a carton has ever been past its limit, as of the last `observe`.
@@ -69,7 +161,11 @@ pub fn Grid.gauge(self, point: Point) -> Gauge {
   (band * @most_watched + vector) * lanes + lane
 }
 
-fn Grid.band_at(self, z: Size) -> Size { @bands.partition_point(band => band.bottom <= z) - 1 }
+fn Grid.band_at(self, z: Size) -> Size {
+  claim result < @bands.size and @bands[result].shape.bottom <= z < @bands[result].shape.top()
+
+  @bands.find_where(band => z < band.shape.top()) else panic("the cell is in the box")
+}
 
 pub fn Grid.history(self, gauge: Gauge) -> History {
   band = @bands[gauge / lanes / @most_watched]

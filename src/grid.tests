@@ -44,13 +44,6 @@ fn Grid.temperature_at(edit self, point: Point) -> Temperature {
 
 fn Grid.at(edit self, x: Int, y: Int, z: Int) -> Temperature { @temperature_at(Point { x, y, z }) }
 
-fn Grid.heat_at(self, point: Point) -> i32 {
-  Point { x, y, z } = @fold.point(point)
-  (column, lane) = lane_of(x)
-  band = @bands[@band_at(z)]
-  band.heat[(y * band.columns + column) * band.rows + z - band.bottom].at(lane)
-}
-
 type Kind = foam | card | still_air | light_ice | heavy_ice | light_carton | heavy_carton
 type Side = Int where 1 <= it <= 5
 data Sample { kind: Kind, temperature: Temperature }

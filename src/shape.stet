@@ -34,6 +34,7 @@ pub spec fn Shape.at(self, slot: Int) -> Int {
 
 pub spec fn Shape.fits(self, contents: Contents) -> Bool {
   contents.extent.width > 0
+    and contents.extent.depth > 0
     and @columns == columns_for(contents.extent.width)
     and @top() <= contents.extent.height
 }

@@ -16,6 +16,12 @@ pub spec data Scene { world: World, shape: Shape, y: Int, steps: Int }
 
 pub spec fn Scene.place(self, slot: Int) -> Place { @shape.place(@world.contents, @y, slot) }
 
+pub spec fn Scene.vector(self, column: Int, z: Int) -> Place {
+  Place { contents: @world.contents, column, y: @y, z }
+}
+
+pub spec fn Scene.at(self, y: Int) -> Scene { Scene { ..self, y } }
+
 // At the front and back of the box, a sheet is its own neighbor.
 pub spec fn Scene.front(self) -> Scene { Scene { ..self, y: max(@y - 1, 0) } }
 
@@ -28,9 +34,11 @@ pub spec fn Scene.after(self, weather: Minute) -> Scene {
 }
 
 pub spec fn Scene.is_real(self) -> Bool {
-  @shape.fits(@world.contents)
-    and 0 <= @y < @world.contents.extent.depth
-    and 0 <= @steps < steps_between_counts
+  @shape.fits(@world.contents) and 0 <= @y < @world.contents.extent.depth
+}
+
+pub spec fn Scene.is_served(self, route: Route, tables: Tables) -> Bool {
+  @is_real() and route.shape == @shape and route.serves(tables, @world.contents, @y)
 }
 
 pub spec fn Scene.has_heat(self, heat: [Wide]) -> Bool {
@@ -38,10 +46,42 @@ pub spec fn Scene.has_heat(self, heat: [Wide]) -> Bool {
     and every slot in 0..heat.size { holds(@place(slot), @world, @steps, heat[slot]) }
 }
 
+// Whether a band's list of heat has this sheet's.
+pub spec fn Scene.is_in(self, heat: [Wide]) -> Bool {
+  first = @y * @shape.slots()
+  0 <= first <= heat.size - @shape.slots()
+    and every slot in 0..@shape.slots() { holds(@place(slot), @world, @steps, heat[first + slot]) }
+}
+
+pub spec fn Scene.are_in(self, heat: [Wide], from: Int, to: Int) -> Bool {
+  every y in from..to { @at(y).is_in(heat) }
+}
+
+// Whether the list has every sheet of the band, and room for a spare one.
+pub spec fn Scene.fills(self, heat: [Wide]) -> Bool {
+  depth = @world.contents.extent.depth
+  heat.size == (depth + 1) * @shape.slots() and @are_in(heat, 0, depth)
+}
+
 pub spec fn Scene.has_temperatures(self, sheet: [i16], air: Temperature) -> Bool {
-  sheet.size == @shape.sheet_size() and every slot in 0..@shape.slots() {
+  @shows_up_to(sheet, air, @shape.slots())
+}
+
+pub spec fn Scene.shows_up_to(self, sheet: [i16], air: Temperature, end: Int) -> Bool {
+  sheet.size == @shape.sheet_size() and end <= @shape.slots() and every slot in 0..end {
     shows(@place(slot), @world, air, load(sheet, @shape.at(slot)))
   }
+}
+
+// Whether a row of temperatures, which goes a sheet at a time, has this sheet's at the height `z`.
+pub spec fn Scene.has_row(self, row: [Narrow], z: Int) -> Bool {
+  @starts_row(row, z, @shape.columns)
+}
+
+pub spec fn Scene.starts_row(self, row: [Narrow], z: Int, columns: Int) -> Bool {
+  first = @y * @shape.columns
+  0 <= first <= row.size - columns
+    and every column in 0..columns { shows(@vector(column, z), @world, 0, row[first + column]) }
 }
 
 // Whether a column has its neighbors' temperatures in the two spare rows.
@@ -71,8 +111,8 @@ pub inline fn step_sheet(
   edit gained: [Int; 16],
 ) {
   spec shape = scene.shape
-  proved require scene.is_real(), route.shape == shape, pitch == shape.pitch()
-  proved require route.serves(tables, scene.world.contents, scene.y)
+  proved require scene.is_served(route, tables), pitch == shape.pitch()
+  proved require 0 <= scene.steps < steps_between_counts
   proved require scene.has_heat(heat), scene.behind().has_heat(behind)
   proved require scene.has_temperatures(here, weather.air)
   proved require every column in 0..shape.columns { scene.has_rims(here, weather.air, column) }
@@ -198,9 +238,7 @@ proof fn finds_neighbors(
   prove every k in 0..lanes {
     place.x(k) < 0 or near.left[k] == seen_at(place, scene.world, air, k - 1)
   } by {
-    if k > 0 {
-      prove near.left[k] == near.here[k - 1]
-    } else if column > 0 {
+    if k > 0 {} else if column > 0 {
       slot_of(shape, column - 1, row)
       beside = load(here, shape.at(slot - shape.rows))
       prove shows(scene.place(slot - shape.rows), scene.world, air, beside)

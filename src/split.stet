@@ -5,9 +5,16 @@ import ./patterns { Patterns }
 pub fn band_bounds(patterns: Patterns, count: Size) -> List<Size> {
   require 1 <= count <= patterns.height
 
+  // The bands cover every row, and none is empty.
+  claim result.size == count + 1 and result[0] == 0 and result[count] == patterns.height
+  claim every band in 0..count { result[band] < result[band + 1] <= patterns.height }
+
   costs = List.filled_by(patterns.height, z => row_cost(patterns, z))
   var bounds: List<Size> = [0], z: Size = 0, left = costs.sum()
-  for later in reverse 0..count {
+  for later in reverse 1..count {
+    invariant z <= patterns.height - later
+    invariant every band in 0..bounds.size - 1 { bounds[band] < bounds[band + 1] <= z }
+
     share = left / (later + 1)
     var taken = 0
     while z < patterns.height - later and (taken == 0 or taken + costs[z] / 2 <= share) {
@@ -19,6 +26,7 @@ pub fn band_bounds(patterns: Patterns, count: Size) -> List<Size> {
     bounds.push(z)
   }
 
+  bounds.push(patterns.height)
   bounds
 }
 
