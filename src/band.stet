@@ -9,13 +9,14 @@ import ./contents { Contents }
 import ./day { Minute }
 import ./geometry { Point }
 import ./heat { Temperature, coldest, warmest }
-import ./lanes { Extremes, Narrow, Wide, lanes, load, store, wide }
+import ./lanes { Extremes, Lane, Narrow, Wide, lanes, load, store, wide }
 import ./patterns { Patterns, Place, Tables, lane_of }
 import ./physics { World }
-import ./route { Offset, Route, are_routes, routes_of }
-import ./shape { Shape, slot_of }
+import ./route { Offset, Route, are_routes, reached, routes_of }
+import ./shape { Shape, index_of, slot_of }
 import ./sheet { Scene, holds, shows, shows_cells, starts_are_exact, step_sheet }
 import ./sheet { steps_between_counts, temperatures_are_exact }
+import ./vigil { Vigil, is_cool, is_unfrozen }
 
 // The temperatures of the rows just below and above a band, a sheet at a time. A list is empty if
 // that's outside the box.
@@ -36,12 +37,7 @@ pub type Band {
   here: List<i16>,
   other: List<i16>,
 
-  // These have an item for each vector that has part of a carton, in the order of `heat`.
-  pub readonly extremes: List<Extremes>,
-  pub readonly latest: List<Narrow>,
-
-  pub readonly is_frozen: Bool = false,
-  pub readonly is_too_warm: Bool = false,
+  pub readonly vigil: Vigil,
   counted: Int = 0,  // the heat that has come in, apart from what the outside's lanes still show
   uncounted_steps: Size = 0,
 
@@ -60,16 +56,13 @@ pub fn Band.new(patterns: Patterns, shape: Shape) -> Band {
 
   routes = routes_of(patterns, shape)
   sheet = List.filled(shape.sheet_size(), i16(0))
-  watched = routes.sum(route => (route.end - route.front) * route.watched.size)
-  unseen = Extremes { lowest: [warmest; lanes], highest: [coldest; lanes] }
   Band {
     shape,
     heat: packed_heat(proof_only(patterns.contents), shape, routes, patterns.tables),
+    vigil: Vigil(proof_only(patterns.contents), shape, routes, patterns.tables),
     routes,
     here: sheet,
     other: sheet,
-    extremes: List.filled(watched, unseen),
-    latest: List.filled(watched, [i16(0); lanes]),
     world: proof_only(World { contents: patterns.contents }),
   }
 }
@@ -154,7 +147,6 @@ pub fn Band.row(self, tables: Tables, row: Size) -> List<Narrow> {
     }
   }
 
-  proof row_sheet_by_sheet(found, @scene(0), @shape.bottom + row)
   found
 }
 
@@ -198,7 +190,7 @@ inline fn temperatures_at(
 }
 
 // Moves heat across every face once. It replaces `edges` with the temperatures of its own lowest
-// and highest rows after the step. `extremes` takes in the temperatures from before it.
+// and highest rows after the step. `vigil` takes in the temperatures from before it.
 pub simd fn Band.step(edit self, tables: Tables, weather: Minute, edit edges: Edges) {
   proved require @follows(tables), edges.border(@world, @shape, 1)
   claim @world == (old @world).after(weather) and @shape == old @shape
@@ -226,10 +218,12 @@ pub simd fn Band.step(edit self, tables: Tables, weather: Minute, edit edges: Ed
 
     invariant first == done * slots and edge == done * shape.columns
     invariant is_reached(start.at(done), weather, @heat, edges, here, other)
+    invariant @vigil.is_split(start.at(done), tables, weather, watched)
 
     for y in route.front..route.end {
       invariant first == y * slots and edge == y * shape.columns
       invariant is_reached(start.at(y), weather, @heat, edges, here, other)
+      invariant @vigil.is_split(start.at(y), tables, weather, watched)
 
       spec scene = start.at(y)
       take_edges(proof_only(scene), proof_only(weather.air), shape, edges, edge, edit here)
@@ -255,10 +249,14 @@ pub simd fn Band.step(edit self, tables: Tables, weather: Minute, edit edges: Ed
         edit seen,
         edit gained,
       )
-      for mark in route.watched {
-        @extremes[watched].widen(load(here, mark.at))
-        watched += 1
-      }
+      @vigil.take_in(
+        proof_only(scene),
+        proof_only(tables),
+        proof_only(weather),
+        here,
+        next,
+        edit watched,
+      )
 
       spec taken = edges
       give_edges(
@@ -277,6 +275,7 @@ pub simd fn Band.step(edit self, tables: Tables, weather: Minute, edit edges: Ed
   }
 
   proof borders_sheet_by_sheet(edges, start.after(weather), 0)
+  proof @vigil.starts_and_ends(start, tables, weather, watched)
   (@here, @other) = (here, other)
   if not seen.is_within(coldest, warmest) { panic("a cell overshot its neighbors' temperatures") }
 
@@ -305,8 +304,6 @@ inline fn start_sweep(
   Shape { rows, columns, .. } = route.shape
   var seen = Extremes { lowest: [outside; lanes], highest: [outside; lanes] }
   for column in 0..columns {
-    invariant scene.shows_up_to(here, outside, column * rows)
-
     for row in 0..rows {
       invariant scene.shows_up_to(here, outside, column * rows + row)
       invariant scene.shows_up_to(other, outside, column * rows + row)
@@ -352,12 +349,6 @@ inline fn take_edges(
     top = column * lanes + shape.rows * pitch
     below = if edges.below.is_empty() { load(here, bottom) } else { edges.below[edge + column] }
     above = if edges.above.is_empty() { load(here, top) } else { edges.above[edge + column] }
-    prove shows_cells(
-      scene.vector(column, min(shape.top(), scene.world.contents.extent.height - 1)),
-      scene.world,
-      air,
-      above,
-    )
     store(edit here, bottom - pitch, below)
     store(edit here, top + pitch, above)
     edges.prefetch(edge + column + sheets_ahead * shape.columns)
@@ -399,37 +390,13 @@ inline fn Band.temperatures(self, tables: Tables, route: Route, first: Size, slo
   tables.matters[route.slots[slot].matter].temperatures(@heat[first + slot], 0)
 }
 
-// Brings `latest`, `extremes`, `is_frozen` and `is_too_warm` up to date with the last step.
-pub simd fn Band.observe(edit self, tables: Tables) {
+// Brings `vigil` up to date with the last step.
+pub fn Band.observe(edit self, tables: Tables) {
+  proved require @follows(tables)
   claim @world == old @world and @shape == old @shape
-  claim if (old self).follows(tables) { @follows(tables) }
+  claim @follows(tables) and @is_observed()
 
-  var frozen = [i16(0); lanes], too_warm = [i16(0); lanes], first: Size = 0, watched: Size = 0
-  for route in @routes {
-    for _ in route.front..route.end {
-      for mark in route.watched {
-        now = @temperatures(tables, route, first, mark.slot)
-        @latest[watched] = now
-        edit seen = @extremes[watched]
-        seen.widen(now)
-        bounds = tables.bounds[mark.item]
-        for k in 0..lanes {
-          frozen[k] |= if seen.lowest[k] < bounds.freezes[k] { -1 } else { 0 }
-        }
-
-        for k in 0..lanes {
-          too_warm[k] |= if seen.highest[k] > bounds.warm[k] { -1 } else { 0 }
-        }
-
-        watched += 1
-      }
-
-      first += route.slots.size
-    }
-  }
-
-  @is_frozen = frozen != [0; lanes]
-  @is_too_warm = too_warm != [0; lanes]
+  @vigil.observe(proof_only(@scene(0)), tables, @heat)
 }
 
 // Whether every cell is in the range of temperatures. A step only tests those that it starts with.
@@ -445,22 +412,24 @@ pub simd fn Band.is_in_range(self, tables: Tables) -> Bool {
   seen.is_within(coldest, warmest)
 }
 
-// Returns a vector's position in `extremes` and `latest`, if it has part of a carton.
-pub fn Band.find_watched(self, y: Size, column: Size, z: Size) -> Size? {
-  slot = column * @shape.rows + z - @shape.bottom
-  var sheet = 0, watched = 0
-  for route in @routes {
-    if y < sheet + (route.end - route.front) {
-      at = route.watched.partition_point(mark => mark.slot < slot)
-      if (try route.watched.get(at)).slot != slot { return none }
-      return watched + (y - sheet) * route.watched.size + at
-    }
-
-    sheet += (route.end - route.front)
-    watched += (route.end - route.front) * route.watched.size
+// Returns the position in `vigil` of a carton's cell's vector, and its lane.
+pub fn Band.find_watched(self, point: Point) -> (Size, Lane) {
+  claim if @is_observed() and @shape.fits(@world.contents) and @has(point) {
+    @vigil.history(result.0, result.1).is_of(@world, point.x, point.y, point.z)
   }
 
-  none
+  (column, lane) = lane_of(point.x)
+  row = point.z - @shape.bottom
+  index = point.y * @shape.slots() + column * @shape.rows + row
+  at = @vigil.find(index) else panic("the cell is in a carton")
+  proof if @is_observed() and @shape.fits(@world.contents) and @has(point) {
+    slot_of(@shape, column, row)
+    index_of(@shape, point.y, column * @shape.rows + row)
+    place = @shape.place_of(@world.contents, index)
+    prove place.x(lane) == point.x and place.y == point.y and place.z == point.z
+  }
+
+  (at, lane)
 }
 
 // Heat in whole units, summed over cells.

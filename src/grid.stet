@@ -1,9 +1,9 @@
 // A box as a three-dimensional grid of cells, which pass heat to their neighbors.
 import parallel
-import ./band { Band, Edges, Totals }
+import ./band { Band, Edges, Totals, harm_is_flagged }
 import ./contents { Contents }
 import ./day { Minute }
-import ./fold { Fold, folding_is_exact }
+import ./fold { Fold, folding_is_exact, folding_keeps_extremes }
 import ./geometry { Point }
 import ./heat { Temperature }
 import ./lanes { Narrow, lanes }
@@ -11,6 +11,7 @@ import ./patterns { Patterns, Tables, lane_of }
 import ./physics { World }
 import ./shape { Shape }
 import ./split { band_bounds }
+import ./vigil { History }
 
 pub type Grid {
   fold: Fold,
@@ -43,13 +44,14 @@ spec fn are_stacked(bands: [Band], world: World, tables: Tables) -> Bool {
 // Finds what's known about a cell of a carton. Cells that mirror each other have the same one.
 pub type Gauge = Size
 
-// What a cell has been through, as of the last `observe`.
-pub data History { lowest: Temperature, highest: Temperature, latest: Temperature }
+pub spec fn Grid.is_observed(self) -> Bool {
+  every band in @bands { band.is_observed() }
+}
 
 // The number of bands only affects speed.
 pub fn Grid.new(contents: Contents, bands: Size = 1) -> Grid {
   require contents.is_whole(), contents.extent.volume() > 0
-  claim result.world == World { contents }
+  claim result.world == World { contents } and result.is_observed()
 
   fold = Fold(contents)
   patterns = Patterns(fold.apply(contents))
@@ -65,7 +67,7 @@ pub fn Grid.new(contents: Contents, bands: Size = 1) -> Grid {
   folded: ProofOnly<World> = proof_only(World { contents: patterns.contents })
   prove are_stacked(parts, folded, patterns.tables)
   edges = List.filled_by(parts.size, k => edges_of(folded, parts, k, patterns.tables))
-  most_watched = parts.map(band => band.extremes.size).max() else panic("there's a band")
+  most_watched = parts.map(band => band.vigil.size()).max() else panic("there's a band")
   var grid = Grid {
     fold,
     tables: patterns.tables,
@@ -130,10 +132,11 @@ pub fn Grid.step(edit self, outside: Temperature, is_open: Bool) {
 
 // Each step records the cartons' temperatures from before it. This adds those after the last one.
 pub fn Grid.observe(edit self) {
-  claim @world == old @world
+  claim @world == old @world and @is_observed()
 
   tables = @tables
-  @bands.parallel_each((_, edit band) => band.observe(tables))
+  edit bands = @bands[..]
+  parallel.each_index(bands.size, k => { bands[k].observe(tables) })
 }
 
 pub fn Grid.heat_at(self, point: Point) -> i32 {
@@ -148,16 +151,68 @@ pub fn Grid.heat_at(self, point: Point) -> i32 {
 }
 
 // Whether any cell of a carton has ever been past its limit, as of the last `observe`.
-pub fn Grid.is_frozen(self) -> Bool { @bands.any(band => band.is_frozen) }
-pub fn Grid.is_too_warm(self) -> Bool { @bands.any(band => band.is_too_warm) }
+pub fn Grid.is_frozen(self) -> Bool {
+  claim every point: Point {
+    if @is_observed() and @has(point) and @world.has_frozen(point.x, point.y, point.z) { result }
+  } by {
+    some_band_flags_harm(self, point)
+  }
+
+  @bands.any(band => band.vigil.is_frozen)
+}
+
+pub fn Grid.is_too_warm(self) -> Bool {
+  claim every point: Point {
+    if @is_observed() and @has(point) and @world.has_overheated(point.x, point.y, point.z) {
+      result
+    }
+  } by {
+    some_band_flags_harm(self, point)
+  }
+
+  @bands.any(band => band.vigil.is_too_warm)
+}
+
+pub spec fn Grid.has(self, point: Point) -> Bool { @world.contents.has(point.x, point.y, point.z) }
+
+proof fn some_band_flags_harm(grid: Grid, point: Point) {
+  spec (x, y, z) = (point.x, point.y, point.z)
+
+  require grid.is_observed(), grid.has(point)
+
+  claim if grid.world.has_frozen(x, y, z) {
+    any band in grid.bands { band.vigil.is_frozen }
+  }
+
+  claim if grid.world.has_overheated(x, y, z) {
+    any band in grid.bands { band.vigil.is_too_warm }
+  }
+
+  folding_keeps_extremes(grid.fold, grid.world, grid.folded, x, y, z)
+  at = grid.bands.find_where(band => z < band.shape.top()) else never
+  harm_is_flagged(grid.bands[at], grid.fold.x(x, y), grid.fold.y(x, y), z)
+}
 
 pub fn Grid.is_in_range(self) -> Bool { @bands.all(band => band.is_in_range(@tables)) }
 
+// What a cell of a carton has been through, as of the last `observe`.
+pub fn Grid.history(self, point: Point) -> History {
+  claim if @is_observed() and @has(point) { result.is_of(@world, point.x, point.y, point.z) }
+
+  proof if @has(point) {
+    folding_keeps_extremes(@fold, @world, @folded, point.x, point.y, point.z)
+  }
+
+  kept = @fold.point(point)
+  band = @bands[@band_at(kept.z)]
+  (vector, lane) = band.find_watched(kept)
+  band.vigil.history(vector, lane)
+}
+
 pub fn Grid.gauge(self, point: Point) -> Gauge {
-  Point { x, y, z } = @fold.point(point)
-  (column, lane) = lane_of(x)
-  band = @band_at(z)
-  vector = @bands[band].find_watched(y, column, z) else panic("the cell is in a carton")
+  kept = @fold.point(point)
+  band = @band_at(kept.z)
+  (vector, lane) = @bands[band].find_watched(kept)
   (band * @most_watched + vector) * lanes + lane
 }
 
@@ -167,14 +222,10 @@ fn Grid.band_at(self, z: Size) -> Size {
   @bands.find_where(band => z < band.shape.top()) else panic("the cell is in the box")
 }
 
-pub fn Grid.history(self, gauge: Gauge) -> History {
+// A gauge's temperature at the last `observe`.
+pub fn Grid.latest(self, gauge: Gauge) -> Temperature {
   band = @bands[gauge / lanes / @most_watched]
-  (vector, lane) = (gauge / lanes % @most_watched, gauge % lanes)
-  History {
-    lowest: Temperature(band.extremes[vector].lowest[lane]),
-    highest: Temperature(band.extremes[vector].highest[lane]),
-    latest: Temperature(band.latest[vector][lane]),
-  }
+  band.vigil.history(gauge / lanes % @most_watched, gauge % lanes).latest
 }
 
 pub fn Grid.totals(self) -> Totals {

@@ -39,7 +39,7 @@ fn grid_of(extent: Extent, wall: Size, cell_size: CellSize, cell_at: fn(Point) -
 
 fn Grid.temperature_at(edit self, point: Point) -> Temperature {
   @observe()
-  @history(@gauge(point)).latest
+  @latest(@gauge(point))
 }
 
 fn Grid.at(edit self, x: Int, y: Int, z: Int) -> Temperature { @temperature_at(Point { x, y, z }) }
@@ -102,7 +102,7 @@ test "no heat is made or lost, and no cell gets colder or warmer than anything h
     high = seen.max() else panic("there's a sample")
     grid.observe()
     contents.extent.block()
-      .each_point(point => { expect low <= grid.history(grid.gauge(point)).latest <= high })
+      .each_point(point => { expect low <= grid.latest(grid.gauge(point)) <= high })
   }
 }
 
@@ -129,7 +129,7 @@ fn expect_same_as_model(contents: Contents, weather: [(Temperature, Bool)]) {
       expect grid.heat_at(point) == model.heat_at(point)
       if contents.cells[contents.sheet(point.y)[point.x + contents.extent.width * point.z]].limits
           is not none {
-        expect grid.history(grid.gauge(point)).latest == model.temperature_at(point)
+        expect grid.latest(grid.gauge(point)) == model.temperature_at(point)
       }
     })
   }

@@ -92,6 +92,31 @@ pub proof fn folding_is_exact(fold: Fold, whole: World, folded: World, x: Int, y
   }
 }
 
+// So it has been through the same temperatures too.
+pub proof fn folding_keeps_extremes(
+  fold: Fold,
+  whole: World,
+  folded: World,
+  x: Int,
+  y: Int,
+  z: Int,
+) {
+  spec (a, b) = (fold.x(x, y), fold.y(x, y))
+
+  require fold.maps(whole.contents, folded.contents), folded.steps == whole.steps
+  require whole.contents.has(x, y, z)
+  decreases whole.steps.size
+
+  claim fold.agrees(whole, folded, x, y, z)
+  claim folded.lowest(a, b, z) == whole.lowest(x, y, z)
+  claim folded.highest(a, b, z) == whole.highest(x, y, z)
+
+  folding_is_exact(fold, whole, folded, x, y, z)
+  if whole.steps.size > 0 {
+    folding_keeps_extremes(fold, whole.earlier(), folded.earlier(), x, y, z)
+  }
+}
+
 // In the half that's left out, heat flows the opposite way. None crosses the mirror.
 proof fn flows_across_agree(fold: Fold, whole: World, folded: World, x: Int, y: Int, z: Int) {
   spec face = if x < fold.kept.width { x } else { fold.whole.width - 2 - x }

@@ -37,6 +37,33 @@ pub spec fn World.temperature(self, x: Int, y: Int, z: Int) -> Int {
   substance(@contents, x, y, z).temperature_at(@heat(x, y, z))
 }
 
+// The coldest that a cell has been, when it was packed or after any step.
+pub spec fn World.lowest(self, x: Int, y: Int, z: Int) -> Int {
+  opaque
+
+  decreases @steps.size
+
+  now = @temperature(x, y, z)
+  if @steps.size == 0 { now } else { min(now, @earlier().lowest(x, y, z)) }
+}
+
+pub spec fn World.highest(self, x: Int, y: Int, z: Int) -> Int {
+  opaque
+
+  decreases @steps.size
+
+  now = @temperature(x, y, z)
+  if @steps.size == 0 { now } else { max(now, @earlier().highest(x, y, z)) }
+}
+
+pub spec fn World.has_frozen(self, x: Int, y: Int, z: Int) -> Bool {
+  @contents.cell_at(x, y, z).limits is some(limits) and @lowest(x, y, z) < limits.freezes
+}
+
+pub spec fn World.has_overheated(self, x: Int, y: Int, z: Int) -> Bool {
+  @contents.cell_at(x, y, z).limits is some(limits) and @highest(x, y, z) > limits.warm
+}
+
 // What the next step gives a cell: all that crosses its six faces, and what comes from outside.
 pub spec fn World.gain(self, weather: Minute, x: Int, y: Int, z: Int) -> Int {
   opaque
@@ -132,6 +159,14 @@ pub proof fn one_step(world: World, weather: Minute, x: Int, y: Int, z: Int) {
   claim world.after(weather).heat(x, y, z) == world.heat(x, y, z) + world.gain(weather, x, y, z)
 
   prove world.after(weather).earlier() == world
+}
+
+pub proof fn extremes_widen(world: World, weather: Minute, x: Int, y: Int, z: Int) {
+  spec next = world.after(weather)
+  claim next.lowest(x, y, z) == min(world.lowest(x, y, z), next.temperature(x, y, z))
+  claim next.highest(x, y, z) == max(world.highest(x, y, z), next.temperature(x, y, z))
+
+  prove next.earlier() == world
 }
 
 pub proof fn starts_as_packed(world: World, x: Int, y: Int, z: Int) {

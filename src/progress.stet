@@ -14,6 +14,7 @@ pub spec fn Band.has(self, point: Point) -> Bool {
 spec fn Band.is_laid_out(self, tables: Tables) -> Bool {
   @shape.fits(@world.contents)
     and are_routes(@routes, @shape, tables, @world.contents)
+    and @vigil.keeps_up(@shape, tables, @world)
     and @here.size == @shape.sheet_size()
     and @other.size == @shape.sheet_size()
 }
@@ -25,9 +26,27 @@ pub spec fn Band.follows(self, tables: Tables) -> Bool {
   @is_laid_out(tables) and @uncounted_steps < steps_between_counts and @scene(0).fills(@heat)
 }
 
-// The sheets that the first `count` routes serve.
-spec fn reached(routes: [Route], count: Int) -> Int {
-  if 0 < count <= routes.size { routes[count - 1].end } else { 0 }
+pub spec fn Band.is_observed(self) -> Bool {
+  opaque
+
+  @vigil.is_up_to_date(@shape, @world)
+}
+
+// A flag is up if any of the band's cells has ever been past its limit.
+pub proof fn harm_is_flagged(band: Band, x: Int, y: Int, z: Int) {
+  spec shape = band.shape
+
+  require band.is_observed(), shape.fits(band.world.contents)
+  require band.world.contents.has(x, y, z), shape.bottom <= z < shape.top()
+
+  claim band.vigil.is_frozen or not band.world.has_frozen(x, y, z)
+  claim band.vigil.is_too_warm or not band.world.has_overheated(x, y, z)
+
+  (column, row) = ((x + 1) / lanes, z - shape.bottom)
+  place = shape.place_of(band.world.contents, y * shape.slots() + column * shape.rows + row)
+  prove place.x((x + 1) % lanes) == x and place.y == y and place.z == z
+  prove band.vigil.is_frozen or is_unfrozen(place, band.world)
+  prove band.vigil.is_too_warm or is_cool(place, band.world)
 }
 
 // Whether it has a row for each side of the band that has another band there.
@@ -75,12 +94,6 @@ proof fn borders_sheet_by_sheet(edges: Edges, scene: Scene, reach: Int) {
   claim edges.border(scene.world, scene.shape, reach)
     == (edges.suit(contents, scene.shape)
       and every y in 0..contents.extent.depth { has_edges(scene.at(y), edges, reach) })
-}
-
-proof fn row_sheet_by_sheet(row: [Narrow], scene: Scene, z: Int) {
-  spec (depth, columns) = (scene.world.contents.extent.depth, scene.shape.columns)
-  claim is_row(row, scene.world, columns, z)
-    == (row.size == depth * columns and every y in 0..depth { scene.at(y).has_row(row, z) })
 }
 
 spec fn Edges.differ_only(self, other: Edges, from: Int, to: Int) -> Bool {

@@ -4,7 +4,11 @@ import ./patterns { Pattern, Patterns, Place, Tables, are_alike }
 import ./shape { Shape, slot_above }
 
 // A vector's constants, as positions in the Tables.
-pub data Slot { matter: u32, start: u32 }
+pub data Slot { matter: u32, start: u32, bounds: u32? }
+
+fn slot_for(pattern: Pattern) -> Slot {
+  Slot { matter: pattern.matter, start: pattern.start, bounds: pattern.bounds }
+}
 
 // A position in a sheet of temperatures.
 pub type Offset = Int where 0 <= it <= 1 << 30
@@ -18,7 +22,7 @@ pub data Run { first: u32, end: u32, at: u32, faces: u32, back_matter: u32, kind
   where first < end
 
 // A vector that needs something more. `at` is where it is in a sheet of temperatures, and `item` is
-// its seam, its exposure or its bounds.
+// its seam or its exposure.
 pub data Mark { slot: u32, at: u32, item: u32 }
 
 // The work for the sheets from `front` up to `end`.
@@ -32,7 +36,6 @@ pub type Route {
   pub readonly seams_above: List<Mark>,
   pub readonly exposed_shut: List<Mark>,
   pub readonly exposed_open: List<Mark>,
-  pub readonly watched: List<Mark>,
 
   // Each slot's pattern, and that of the slot behind it.
   pub readonly patterns: ProofOnly<List<Pattern>>,
@@ -40,13 +43,12 @@ pub type Route {
 }
   // The lists leave out none of the work that the patterns call for, and have none of it twice.
   claim @patterns.size == @shape.slots() and @behind.size == @shape.slots()
-  claim @slots == @patterns.map(pattern => Slot { matter: pattern.matter, start: pattern.start })
+  claim @slots == @patterns.map(pattern => slot_for(pattern))
   claim are_runs(@runs, @shape, @patterns, @behind, @shape.slots())
   claim are_marks(@seams_below, @shape, @patterns.map(pattern => pattern.seam_below))
   claim are_marks(@seams_above, @shape, @patterns.map(pattern => pattern.seam_above))
   claim are_marks(@exposed_shut, @shape, @patterns.map(pattern => pattern.shut_exposure))
   claim are_marks(@exposed_open, @shape, @patterns.map(pattern => pattern.open_exposure))
-  claim are_marks(@watched, @shape, @patterns.map(pattern => pattern.bounds))
 
 // Whether the runs go through each slot before `end` in turn, with its own constants.
 pub spec fn are_runs(
@@ -112,6 +114,11 @@ pub spec fn are_routes(routes: [Route], shape: Shape, tables: Tables, contents: 
   }
 }
 
+// The sheets that the first `count` routes serve.
+pub spec fn reached(routes: [Route], count: Int) -> Int {
+  if 0 < count <= routes.size { routes[count - 1].end } else { 0 }
+}
+
 pub fn routes_of(patterns: Patterns, shape: Shape) -> List<Route> {
   claim if shape.fits(patterns.contents) {
     are_routes(result, shape, patterns.tables, patterns.contents)
@@ -156,13 +163,12 @@ fn route_of(patterns: Patterns, shape: Shape, at: Size) -> Route {
     shape,
     front: stretch.front,
     end: stretch.end(),
-    slots: here.map(pattern => Slot { matter: pattern.matter, start: pattern.start }),
+    slots: here.map(pattern => slot_for(pattern)),
     runs: runs(here, behind, shape),
     seams_below: marks(here.map(pattern => pattern.seam_below), shape),
     seams_above: marks(here.map(pattern => pattern.seam_above), shape),
     exposed_shut: marks(here.map(pattern => pattern.shut_exposure), shape),
     exposed_open: marks(here.map(pattern => pattern.open_exposure), shape),
-    watched: marks(here.map(pattern => pattern.bounds), shape),
     patterns: proof_only(here),
     behind: proof_only(behind),
   }

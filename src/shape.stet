@@ -43,6 +43,19 @@ pub spec fn Shape.place(self, contents: Contents, y: Int, slot: Int) -> Place {
   Place { contents, column: slot / @rows, y, z: @bottom + slot % @rows }
 }
 
+// The place of an item in a band's list of heat, which goes a sheet at a time.
+pub spec fn Shape.place_of(self, contents: Contents, index: Int) -> Place {
+  @place(contents, index / @slots(), index % @slots())
+}
+
+pub proof fn index_of(shape: Shape, y: Int, slot: Int) {
+  spec index = y * shape.slots() + slot
+
+  require y >= 0, 0 <= slot < shape.slots()
+
+  claim index / shape.slots() == y and index % shape.slots() == slot
+}
+
 pub proof fn slots_are_apart(shape: Shape, one: Int, other: Int) {
   about shape.at(one), shape.at(other)
 

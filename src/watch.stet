@@ -68,7 +68,7 @@ fn Watch.gauge(self, grid: Grid, spot: Spot) -> Gauge { grid.gauge(@box.grid_poi
 
 // Every spot is logged, because which one gets the thermometer isn't known until the day is over.
 pub fn Watch.log(edit self, time: Time, grid: Grid) {
-  @logbook.add(time, gauge => grid.history(gauge).latest)
+  @logbook.add(time, gauge => grid.latest(gauge))
 }
 
 pub fn Watch.readings(self, grid: Grid, spot: Spot) -> List<Reading> {
@@ -87,6 +87,6 @@ pub fn Watch.least<K: Ordered>(self, grid: Grid, score: fn(Record) -> K) -> Reco
 }
 
 pub fn Watch.record(self, grid: Grid, spot: Spot) -> Record {
-  history = grid.history(@gauge(grid, spot))
+  history = grid.history(@box.grid_point(spot.point))
   Record { spot, lowest: history.lowest, highest: history.highest }
 }

@@ -1,0 +1,396 @@
+// Keeps the lowest and highest temperatures that each of a band's cartons' cells has had.
+import ./contents { Contents }
+import ./day { Minute }
+import ./heat { Temperature, coldest, warmest }
+import ./lanes { Extremes, Lane, Narrow, Wide, lanes, load }
+import ./patterns { Place, Tables }
+import ./physics { World, extremes_widen, is_in_range }
+import ./route { Route, are_routes, reached }
+import ./shape { Shape, index_of }
+import ./sheet { Scene, holds, shows, temperatures_are_exact }
+
+// A vector that has part of a carton. `index` is where its heat is in the band's, and `at` is where
+// it is in a sheet of temperatures.
+data Watched { index: u32, at: u32, matter: u32, bounds: u32 }
+
+// The lists have an item for each such vector, in the order of the band's heat.
+pub type Vigil {
+  watched: List<Watched>,
+  extremes: List<Extremes>,
+  latest: List<Narrow>,
+  pub readonly is_frozen: Bool = false,
+  pub readonly is_too_warm: Bool = false,
+}
+
+// What a cell has been through.
+pub data History { lowest: Temperature, highest: Temperature, latest: Temperature }
+
+pub spec fn History.is_of(self, world: World, x: Int, y: Int, z: Int) -> Bool {
+  @lowest == world.lowest(x, y, z)
+    and @highest == world.highest(x, y, z)
+    and @latest == world.temperature(x, y, z)
+}
+
+spec fn Watched.fits(self, shape: Shape, tables: Tables, contents: Contents) -> Bool {
+  opaque
+
+  place = shape.place_of(contents, @index)
+  @at == shape.at(@index % shape.slots())
+    and tables.matters.get(@matter) is some(matter)
+    and place.has_matter(matter, true)
+    and @bounds < tables.bounds.size
+    and place.has_bounds(tables.bounds[@bounds])
+}
+
+spec fn has_no_carton(place: Place) -> Bool {
+  opaque
+
+  place.has_bounds(none)
+}
+
+// The index after the last of the first `count` vectors.
+spec fn past(watched: [Watched], count: Int) -> Int {
+  if 0 < count <= watched.size { watched[count - 1].index + 1 } else { 0 }
+}
+
+// Whether the list leaves out no vector before `end` that has part of a carton.
+spec fn are_watched(
+  watched: [Watched],
+  shape: Shape,
+  tables: Tables,
+  contents: Contents,
+  end: Int,
+) -> Bool {
+  (every at, vector in watched {
+    past(watched, at) <= vector.index < end
+      and vector.fits(shape, tables, contents)
+      and every index in past(watched, at)..vector.index {
+        has_no_carton(shape.place_of(contents, index))
+      }
+  })
+    and every index in past(watched, watched.size)..end {
+      has_no_carton(shape.place_of(contents, index))
+    }
+}
+
+// Whether the extremes lack nothing but, perhaps, the present temperatures.
+spec fn trails(place: Place, world: World, seen: Extremes) -> Bool {
+  opaque
+
+  every k in 0..lanes {
+    (x, y, z) = (place.x(k), place.y, place.z)
+    not place.is_cell(k)
+      or (min(Int(seen.lowest[k]), world.temperature(x, y, z)) == world.lowest(x, y, z)
+        and max(Int(seen.highest[k]), world.temperature(x, y, z)) == world.highest(x, y, z))
+  }
+}
+
+spec fn is_current(place: Place, world: World, seen: Extremes) -> Bool {
+  opaque
+
+  every k in 0..lanes {
+    (x, y, z) = (place.x(k), place.y, place.z)
+    not place.is_cell(k)
+      or (seen.lowest[k] == world.lowest(x, y, z) and seen.highest[k] == world.highest(x, y, z))
+  }
+}
+
+pub spec fn Vigil.covers(self, shape: Shape, tables: Tables, contents: Contents) -> Bool {
+  shape.fits(contents)
+    and are_watched(@watched, shape, tables, contents, contents.extent.depth * shape.slots())
+    and @extremes.size == @watched.size
+    and @latest.size == @watched.size
+}
+
+// Whether the first `count` vectors, which are those in front of the scene's sheet, are ready for
+// the step after this one, and the rest are ready for this one.
+pub spec fn Vigil.is_split(
+  self,
+  scene: Scene,
+  tables: Tables,
+  weather: Minute,
+  count: Int,
+) -> Bool {
+  opaque
+
+  (world, first) = (scene.world, scene.y * scene.shape.slots())
+  @covers(scene.shape, tables, world.contents)
+    and 0 <= count <= @watched.size
+    and past(@watched, count) <= first
+    and (count == @watched.size or first <= @watched[count].index)
+    and @trail(scene.shape, world.after(weather), 0, count)
+    and @trail(scene.shape, world, count, @watched.size)
+}
+
+spec fn Vigil.trail(self, shape: Shape, world: World, from: Int, to: Int) -> Bool {
+  0 <= from and to <= @watched.size and to <= @extremes.size and every at in from..to {
+    trails(shape.place_of(world.contents, @watched[at].index), world, @extremes[at])
+  }
+}
+
+// Whether it has missed no step.
+pub spec fn Vigil.keeps_up(self, shape: Shape, tables: Tables, world: World) -> Bool {
+  opaque
+
+  @covers(shape, tables, world.contents) and @trail(shape, world, 0, @watched.size)
+}
+
+pub proof fn Vigil.starts_and_ends(
+  self,
+  scene: Scene,
+  tables: Tables,
+  weather: Minute,
+  count: Int,
+) {
+  spec shape = scene.shape
+  spec world = scene.world
+  claim if @keeps_up(shape, tables, world) { @is_split(scene.at(0), tables, weather, 0) }
+  claim if @is_split(scene.at(world.contents.extent.depth), tables, weather, count) {
+    @keeps_up(shape, tables, world.after(weather))
+  }
+}
+
+pub spec fn is_unfrozen(place: Place, world: World) -> Bool {
+  opaque
+
+  every k in 0..lanes {
+    not place.is_cell(k) or not world.has_frozen(place.x(k), place.y, place.z)
+  }
+}
+
+pub spec fn is_cool(place: Place, world: World) -> Bool {
+  opaque
+
+  every k in 0..lanes {
+    not place.is_cell(k) or not world.has_overheated(place.x(k), place.y, place.z)
+  }
+}
+
+proof fn only_cartons_freeze(place: Place, world: World) {
+  about is_unfrozen(place, world)
+
+  require has_no_carton(place), place.contents == world.contents
+
+  claim is_unfrozen(place, world)
+}
+
+proof fn only_cartons_overheat(place: Place, world: World) {
+  about is_cool(place, world)
+
+  require has_no_carton(place), place.contents == world.contents
+
+  claim is_cool(place, world)
+}
+
+spec fn Vigil.has_seen(self, shape: Shape, world: World, count: Int) -> Bool {
+  count <= @watched.size
+    and count <= @extremes.size
+    and count <= @latest.size
+    and every at in 0..count {
+      place = shape.place_of(world.contents, @watched[at].index)
+      is_current(place, world, @extremes[at]) and shows(place, world, 0, @latest[at])
+    }
+}
+
+// Whether it has the present temperatures too, and has raised a flag for any harm.
+pub spec fn Vigil.is_up_to_date(self, shape: Shape, world: World) -> Bool {
+  @has_seen(shape, world, @watched.size)
+    and every index in 0..world.contents.extent.depth * shape.slots() {
+      place = shape.place_of(world.contents, index)
+      (@is_frozen or is_unfrozen(place, world)) and (@is_too_warm or is_cool(place, world))
+    }
+}
+
+pub fn Vigil.new(
+  contents: ProofOnly<Contents>,
+  shape: Shape,
+  routes: [Route],
+  tables: Tables,
+) -> Vigil {
+  spec is_routed = shape.fits(contents) and are_routes(routes, shape, tables, contents)
+  spec world = World { contents }
+  claim if is_routed { result.keeps_up(shape, tables, world) }
+
+  var watched = List<Watched>()
+  for index, route in routes {
+    invariant if is_routed {
+      are_watched(watched, shape, tables, contents, reached(routes, index) * shape.slots())
+    }
+
+    for y in route.front..route.end {
+      invariant if is_routed {
+        are_watched(watched, shape, tables, contents, y * shape.slots())
+      }
+
+      for at, slot in route.slots {
+        invariant if is_routed {
+          are_watched(watched, shape, tables, contents, y * shape.slots() + at)
+        }
+
+        proof if is_routed {
+          index_of(shape, y, at)
+          prove shape.place(contents, y, at).has_pattern(tables, route.patterns[at])
+          prove slot.bounds is not none or has_no_carton(shape.place(contents, y, at))
+        }
+
+        bounds = slot.bounds else continue
+        vector = Watched {
+          index: u32(y * shape.slots() + at),
+          at: shape.offset(at),
+          matter: slot.matter,
+          bounds,
+        }
+
+        prove if is_routed { vector.fits(shape, tables, contents) }
+        watched.push(vector)
+      }
+    }
+  }
+
+  unseen = Extremes { lowest: [warmest; lanes], highest: [coldest; lanes] }
+
+  Vigil {
+    extremes: List.filled(watched.size, unseen),
+    latest: List.filled(watched.size, [i16(0); lanes]),
+    watched,
+  }
+}
+
+pub fn Vigil.size(self) -> Size { @watched.size }
+
+// Takes in a sheet's temperatures from before its step. Its heat ends at `end`, and `count` is how
+// many vectors have been taken in so far.
+pub inline fn Vigil.take_in(
+  edit self,
+  scene: ProofOnly<Scene>,
+  tables: ProofOnly<Tables>,
+  weather: ProofOnly<Minute>,
+  here: [i16],
+  end: Size,
+  edit count: Size,
+) {
+  spec shape = scene.shape
+  spec world = scene.world
+  proved require @is_split(scene, tables, weather, count), end == (scene.y + 1) * shape.slots()
+  proved require scene.is_real(), scene.has_temperatures(here, weather.air)
+  claim @is_split(scene.at(scene.y + 1), tables, weather, count)
+
+  while count < @watched.size and @watched[count].index < end {
+    invariant @trail(shape, world.after(weather), 0, count)
+      and @trail(shape, world, count, @watched.size)
+
+    spec (vector, before) = (@watched[count], @extremes[count])
+    now = load(here, @watched[count].at)
+    @extremes[count].widen(now)
+    proof {
+      slot = vector.index - scene.y * shape.slots()
+      index_of(shape, scene.y, slot)
+      prove vector.fits(shape, tables, world.contents)
+      prove shows(scene.place(slot), world, weather.air, now)
+      widening_catches_up(scene.place(slot), world, weather.air, before, now, @extremes[count])
+      current_trails_next(scene.place(slot), world, weather, @extremes[count])
+    }
+
+    count += 1
+  }
+}
+
+proof fn widening_catches_up(
+  place: Place,
+  world: World,
+  air: Temperature,
+  before: Extremes,
+  now: Narrow,
+  seen: Extremes,
+) {
+  require trails(place, world, before), shows(place, world, air, now)
+  require every k in 0..lanes {
+    seen.lowest[k] == min(before.lowest[k], now[k])
+      and seen.highest[k] == max(before.highest[k], now[k])
+  }
+
+  claim is_current(place, world, seen) and trails(place, world, seen)
+}
+
+proof fn current_trails_next(place: Place, world: World, weather: Minute, seen: Extremes) {
+  spec next = world.after(weather)
+
+  require is_current(place, world, seen)
+
+  claim trails(place, next, seen)
+}
+
+// Takes in the present temperatures, and sets `is_frozen` and `is_too_warm`.
+pub simd fn Vigil.observe(edit self, scene: ProofOnly<Scene>, tables: Tables, heat: [Wide]) {
+  spec shape = scene.shape
+  spec world = scene.world
+  proved require @keeps_up(shape, tables, world), scene.fills(heat)
+  claim @keeps_up(shape, tables, world) and @is_up_to_date(shape, world)
+
+  var frozen = [i16(0); lanes], too_warm = [i16(0); lanes]
+  for at, vector in @watched {
+    invariant @extremes.size == @watched.size and @latest.size == @watched.size
+    invariant @trail(shape, world, 0, @watched.size) and @has_seen(shape, world, at)
+    invariant frozen != [0; lanes] or every index in 0..past(@watched, at) {
+      is_unfrozen(shape.place_of(world.contents, index), world)
+    }
+
+    invariant too_warm != [0; lanes] or every index in 0..past(@watched, at) {
+      is_cool(shape.place_of(world.contents, index), world)
+    }
+
+    spec (place, before) = (shape.place_of(world.contents, vector.index), @extremes[at])
+    matter = tables.matters[vector.matter]
+    now = matter.temperatures(heat[vector.index], 0)
+    @latest[at] = now
+    @extremes[at].widen(now)
+    seen = @extremes[at]
+    bounds = tables.bounds[vector.bounds]
+    proof {
+      (y, slot) = (vector.index / shape.slots(), vector.index % shape.slots())
+      prove vector.fits(shape, tables, world.contents)
+      prove scene.at(y).is_in(heat)
+      temperatures_are_exact(place, world, scene.steps, matter, heat[vector.index], 0, now)
+      widening_catches_up(place, world, 0, before, now, seen)
+      prove is_unfrozen(place, world) or any k in 0..lanes { seen.lowest[k] < bounds.freezes[k] }
+      prove is_cool(place, world) or any k in 0..lanes { seen.highest[k] > bounds.warm[k] }
+    }
+
+    flag(edit frozen, seen.lowest, bounds.freezes)
+    flag(edit too_warm, bounds.warm, seen.highest)
+  }
+
+  @is_frozen = frozen != [0; lanes]
+  @is_too_warm = too_warm != [0; lanes]
+}
+
+// Sets the lanes in which `value` is below `limit`.
+inline fn flag(edit flags: Narrow, value: Narrow, limit: Narrow) {
+  claim if flags == [0; lanes] {
+    old flags == [0; lanes] and every k in 0..lanes { value[k] >= limit[k] }
+  }
+
+  for k in 0..lanes {
+    flags[k] |= if value[k] < limit[k] { -1 } else { 0 }
+  }
+}
+
+// Returns the position of the vector whose heat is at `index`, if it has part of a carton.
+pub fn Vigil.find(self, index: Size) -> Size? {
+  claim if result is some(at) { @watches(at, index) }
+
+  at = @watched.partition_point(vector => vector.index < index)
+  if (try @watched.get(at)).index == index { at } else { none }
+}
+
+pub spec fn Vigil.watches(self, at: Int, index: Int) -> Bool {
+  0 <= at < @watched.size and @watched[at].index == index
+}
+
+pub fn Vigil.history(self, at: Size, lane: Lane) -> History {
+  History {
+    lowest: Temperature(@extremes[at].lowest[lane]),
+    highest: Temperature(@extremes[at].highest[lane]),
+    latest: Temperature(@latest[at][lane]),
+  }
+}
