@@ -1,5 +1,5 @@
 // What a grid starts with, as blocks of cells. That takes far less memory than a list of cells.
-import ./geometry { Block, Extent, Point }
+import ./geometry { Block, Extent }
 import ./heat { CellSize, Substance, Temperature }
 
 pub const max_cells = 16_000_000
@@ -59,9 +59,12 @@ pub fn Contents.new(extent: Extent, inside: Block, cell_size: CellSize, wall: Ce
 // Replaces whatever was in the block.
 pub fn Contents.fill(edit self, block: Block, cell: Cell) {
   require block.fits_in(@extent)
-  claim every point: Point {
-    @cell_at(point.x, point.y, point.z)
-      == if block.has(point) { cell } else { (old self).cell_at(point.x, point.y, point.z) }
+  claim every z in 0..@extent.height {
+    every y in 0..@extent.depth {
+      every x in 0..@extent.width {
+        @cell_at(x, y, z) == if block.holds(x, y, z) { cell } else { (old self).cell_at(x, y, z) }
+      }
+    }
   }
 
   id = @cells.find(cell) else @cells.size

@@ -94,20 +94,38 @@ pub fn CoolBox.grid_point(self, point: Point) -> Point {
 
 pub fn CoolBox.pack(self, layout: Layout) -> Contents {
   require layout.room == @inside
+  claim result.extent == @outside() and result.cell_size == @cell_size and result.is_whole()
+
+  // Each piece's cells are where it was put.
+  claim @has_pieces(result, layout.pieces)
 
   inside = @grid_block(@inside.block())
   wall = Cell { substance: @material.substance(), temperature: @temperature }
   var contents = Contents(@outside(), inside, @cell_size, wall)
   contents.fill(inside, Cell { substance: air, temperature: @temperature })
-  for piece in layout.pieces { contents.fill(@grid_block(piece.block), piece.item.cell()) }
+  for at, piece in layout.pieces {
+    invariant @has_pieces(contents, layout.pieces[..at])
+
+    contents.fill(@grid_block(piece.block), piece.item.cell())
+  }
+
   contents
+}
+
+pub spec fn CoolBox.has_pieces(self, contents: Contents, pieces: [Piece]) -> Bool {
+  every piece in pieces {
+    every point: Point {
+      not piece.block.has(point)
+        or contents.cell_at(point.x + @wall, point.y + @wall, point.z + @wall) == piece.item.cell()
+    }
+  }
 }
 
 fn CoolBox.grid_block(self, block: Block) -> Block {
   Block { ..block, corner: @grid_point(block.corner) }
 }
 
-fn Item.cell(self) -> Cell {
+pub fn Item.cell(self) -> Cell {
   limits: Limits? = if @kind is :carton(limits) { limits } else { none }
   Cell { substance: @substance, temperature: @temperature, limits }
 }

@@ -1,9 +1,11 @@
 // Takes one layout through the day.
+part verdict
+
 import ./day { Day, Reading }
 import ./grid { Grid }
 import ./heat { Temperature, step_milliseconds }
 import ./packing { CoolBox, Layout }
-import ./watch { Record, Spot, Watch }
+import ./watch { Record, Spot, Watch, coldest_source }
 
 // The minute of the day in which a harm first happened, and the spot that it was worst at.
 pub data Harm { minute: Size, spot: Spot }
@@ -34,6 +36,24 @@ pub fn simulate(
   position: Size,
   bands: Size = 1,
 ) -> Outcome {
+  spec layout = layouts[position]
+  spec trip = Trip {
+    box,
+    layout,
+    day,
+    contents: box.pack(layout),
+    coldest: coldest_source(box, layout, day),
+  }
+
+  require position < layouts.size, layouts[position].room == box.inside
+  claim result.layout == position
+
+  // No harm goes unnoticed, and none is made up.
+  claim trip.has_verdict(result)
+
+  // The thermometer goes on a carton, at the spot that decides the verdict.
+  claim trip.has_thermometer(result) and trip.has_extremes(result)
+
   claim if result.frozen is some(harm) { result.safe_minutes <= harm.minute }
   claim if result.too_warm is some(harm) { result.safe_minutes <= harm.minute }
 
@@ -46,13 +66,24 @@ pub fn simulate(
   packed = grid.totals()
   var frozen: Harm? = none, too_warm: Harm? = none, milliseconds = 0
   for minute, weather in day.minutes {
+    invariant trip.is_at(grid, minute) and watch.snapshot(grid) == trip.after(minute)
+    invariant milliseconds == trip.steps_in(minute) * step_milliseconds(box.cell_size)
+    invariant trip.first_freezes(frozen, minute) and trip.first_overheats(too_warm, minute)
+
     // A step belongs to the minute that it starts in.
+    spec var steps = trip.steps_in(minute)
     while milliseconds < (minute + 1) * 60_000 {
+      invariant milliseconds == steps * step_milliseconds(box.cell_size)
+        and grid.world == trip.after_steps(steps)
+      invariant trip.steps_in(minute) <= steps <= trip.steps_in(minute + 1)
+
       grid.step(weather.air, weather.is_open)
       milliseconds += step_milliseconds(box.cell_size)
+      spec steps += 1
     }
 
     grid.observe()
+    proof unflagged_is_unharmed(trip, grid, minute + 1)
     if frozen is none and grid.is_frozen() {
       frozen = find_harm(watch, grid, minute, record => record.cold_margin())
     }
@@ -91,7 +122,14 @@ pub fn simulate(
   }
 }
 
-fn find_harm(watch: Watch, grid: Grid, minute: Size, margin: fn(Record) -> Int) -> Harm? {
+// Only a carton's surface has spots, and what's inside it never fares worse than that.
+fn find_harm(watch: Watch, grid: Grid, minute: Size, margin: fn(Record) -> Int) -> Harm {
+  proved require watch.can_read(grid)
+  claim result.minute == minute and any record: Record {
+    watch.snapshot(grid).has_record(record) and record.spot == result.spot and margin(record) < 0
+  }
+
   worst = watch.least(grid, margin)
-  if margin(worst) < 0 { Harm { minute, spot: worst.spot } } else { none }
+  if margin(worst) >= 0 { panic("a carton was harmed inside before its surface was") }
+  Harm { minute, spot: worst.spot }
 }

@@ -1,0 +1,187 @@
+// Says what a trip's outcome has to be, by the physics. None of this is compiled.
+part of trip
+
+import ./contents { Contents }
+import ./day { Minute }
+import ./geometry { Point }
+import ./physics { World, extremes_widen }
+import ./watch { Snapshot }
+
+// A layout in its box, on a day. `coldest` is the coldest thing that it starts with or meets.
+pub spec data Trip { box: CoolBox, layout: Layout, day: Day, contents: Contents, coldest: Int }
+
+pub spec fn Trip.length(self) -> Int { @day.minutes.size }
+
+// A step belongs to the minute that it starts in.
+spec fn Trip.weather(self, step: Int) -> Minute {
+  minute = step * step_milliseconds(@box.cell_size) / 60_000
+  @day.minutes.get(minute) else Minute { air: 0, is_open: false }
+}
+
+spec fn Trip.after_steps(self, count: Int) -> World {
+  claim result.contents == @contents
+
+  if count <= 0 { return World { contents: @contents } }
+  @after_steps(count - 1).after(@weather(count - 1))
+}
+
+spec fn Trip.steps_in(self, minutes: Int) -> Int {
+  opaque
+
+  claim (result - 1) * step_milliseconds(@box.cell_size) < minutes * 60_000
+  claim minutes * 60_000 <= result * step_milliseconds(@box.cell_size)
+
+  (minutes * 60_000).ceil_div(step_milliseconds(@box.cell_size))
+}
+
+// The box after every step of so many minutes.
+pub spec fn Trip.after(self, minutes: Int) -> Snapshot {
+  world = @after_steps(@steps_in(minutes))
+  Snapshot { box: @box, layout: @layout, coldest: @coldest, world }
+}
+
+// Whether no cell of any carton has been below its freezing point, after any step of those minutes.
+pub spec fn Trip.stays_unfrozen(self, minutes: Int) -> Bool {
+  opaque
+
+  minutes == 0 or every piece in @layout.pieces {
+    every point: Point {
+      if piece.item.kind is :carton(limits) and piece.block.has(point) {
+        @after(minutes).lowest(point) >= limits.freezes
+      }
+    }
+  }
+}
+
+pub spec fn Trip.stays_cool(self, minutes: Int) -> Bool {
+  opaque
+
+  minutes == 0 or every piece in @layout.pieces {
+    every point: Point {
+      if piece.item.kind is :carton(limits) and piece.block.has(point) {
+        @after(minutes).highest(point) <= limits.warm
+      }
+    }
+  }
+}
+
+// Whether it names the first minute in which a carton froze, and a spot that did, or else none has.
+pub spec fn Trip.first_freezes(self, frozen: Harm?, minutes: Int) -> Bool {
+  Harm { minute, spot } = frozen else return @stays_unfrozen(minutes)
+  then = @after(minute + 1)
+  minute < minutes
+    and @stays_unfrozen(minute)
+    and then.has_spot(spot)
+    and then.lowest(spot.point) < spot.limits.freezes
+}
+
+pub spec fn Trip.first_overheats(self, too_warm: Harm?, minutes: Int) -> Bool {
+  Harm { minute, spot } = too_warm else return @stays_cool(minutes)
+  then = @after(minute + 1)
+  minute < minutes
+    and @stays_cool(minute)
+    and then.has_spot(spot)
+    and then.highest(spot.point) > spot.limits.warm
+}
+
+// Whether each harm is found in its first minute, and the safe time ends at the first of them.
+pub spec fn Trip.has_verdict(self, outcome: Outcome) -> Bool {
+  @first_freezes(outcome.frozen, @length())
+    and @first_overheats(outcome.too_warm, @length())
+    and outcome.safe_minutes
+      == min(outcome.frozen?.minute else @length(), outcome.too_warm?.minute else @length())
+}
+
+// Whether the thermometer is on a carton where one first froze, or else first got too warm, or
+// else has the least margin. Its lowest and highest are that spot's.
+pub spec fn Trip.has_thermometer(self, outcome: Outcome) -> Bool {
+  (end, thermometer) = (@after(@length()), outcome.thermometer)
+  end.has_record(thermometer) and match (outcome.frozen, outcome.too_warm) {
+    (some(harm), _) | (none, some(harm)) => thermometer.spot == harm.spot
+    (none, none) => every other: Record {
+      not end.has_record(other) or thermometer.margin() <= other.margin()
+    }
+  }
+}
+
+// Whether no spot on a carton has been colder or warmer than it says, or nearer to a limit.
+pub spec fn Trip.has_extremes(self, outcome: Outcome) -> Bool {
+  every other: Record {
+    not @after(@length()).has_record(other)
+      or (outcome.coldest <= other.lowest
+        and other.highest <= outcome.warmest
+        and outcome.margin <= other.margin())
+  }
+}
+
+// Whether the grid has been through just these minutes of the trip.
+spec fn Trip.is_at(self, grid: Grid, minutes: Int) -> Bool {
+  grid.world == @after(minutes).world
+    and grid.is_observed()
+    and @layout.room == @box.inside
+    and @contents.extent == @box.outside()
+    and @box.has_pieces(@contents, @layout.pieces)
+}
+
+proof fn unflagged_is_unharmed(trip: Trip, grid: Grid, minutes: Int) {
+  require trip.is_at(grid, minutes)
+  claim grid.is_frozen() or trip.stays_unfrozen(minutes)
+  claim grid.is_too_warm() or trip.stays_cool(minutes)
+
+  prove every piece in trip.layout.pieces {
+    every point: Point {
+      if piece.item.kind is :carton(limits) and piece.block.has(point) {
+        (grid.is_frozen() or trip.after(minutes).lowest(point) >= limits.freezes)
+          and (grid.is_too_warm() or trip.after(minutes).highest(point) <= limits.warm)
+      }
+    }
+  }
+}
+
+// What's been harmed stays harmed.
+proof fn extremes_only_widen(trip: Trip, early: Int, late: Int, x: Int, y: Int, z: Int) {
+  require early <= late
+  decreases late - early
+  claim trip.after_steps(late).lowest(x, y, z) <= trip.after_steps(early).lowest(x, y, z)
+  claim trip.after_steps(late).highest(x, y, z) >= trip.after_steps(early).highest(x, y, z)
+
+  if early < late {
+    extremes_only_widen(trip, early, late - 1, x, y, z)
+    extremes_widen(trip.after_steps(late - 1), trip.weather(late - 1), x, y, z)
+  }
+}
+
+// Whether no medicine is harmed in those minutes.
+pub spec fn Trip.stays_safe(self, minutes: Int) -> Bool {
+  @stays_unfrozen(minutes) and @stays_cool(minutes)
+}
+
+// A layout is called frozen just when it is, and is called safe for just as long as it is.
+pub proof fn verdicts_are_true(trip: Trip, outcome: Outcome, minutes: Int) {
+  require trip.has_verdict(outcome), 0 <= minutes <= trip.length()
+  claim (outcome.frozen is none) == trip.stays_unfrozen(trip.length())
+  claim (minutes <= outcome.safe_minutes) == trip.stays_safe(minutes)
+
+  harm_lasts(trip, minutes, outcome.frozen?.minute else trip.length())
+  harm_lasts(trip, minutes, outcome.too_warm?.minute else trip.length())
+  if outcome.frozen is some(harm) {
+    harm_lasts(trip, harm.minute + 1, trip.length())
+    harm_lasts(trip, harm.minute + 1, minutes)
+  }
+
+  if outcome.too_warm is some(harm) { harm_lasts(trip, harm.minute + 1, minutes) }
+}
+
+proof fn harm_lasts(trip: Trip, early: Int, late: Int) {
+  claim if 0 <= early <= late and trip.stays_unfrozen(late) { trip.stays_unfrozen(early) }
+  claim if 0 <= early <= late and trip.stays_cool(late) { trip.stays_cool(early) }
+
+  if early > late { return }
+  prove every point: Point {
+    trip.after(late).lowest(point) <= trip.after(early).lowest(point)
+      and trip.after(late).highest(point) >= trip.after(early).highest(point)
+  } by {
+    (x, y, z) = (point.x + trip.box.wall, point.y + trip.box.wall, point.z + trip.box.wall)
+    extremes_only_widen(trip, trip.steps_in(early), trip.steps_in(late), x, y, z)
+  }
+}
