@@ -9,7 +9,6 @@ import system
 import ./plan { Mistake, Plan }
 import ./ranking
 import ./report
-import ./schedule
 
 // Ranks the ways of packing a cool box by how long its medicines stay neither warm nor frozen.
 data Options {
@@ -29,6 +28,11 @@ fn complain(exit_code: u8, message: Str) -> u8 {
 }
 
 fn main() -> u8 {
+  // What's reported is the ranking of the plan that was read.
+  claim before report.text(reported, ranked, _) {
+    read_plan returned reported and ranking.compare(reported, _) returned ranked
+  }
+
   options = cli.read<Options>("coolbox") catch e { return cli.report(e) }
   given = read_plan(options.file) catch e {
     return match e {
@@ -38,7 +42,7 @@ fn main() -> u8 {
     }
   }
 
-  ranked = ranking.rank(schedule.simulate_all(given, cores.count()))
+  ranked = ranking.compare(given, cores.count())
   text = report.text(given, ranked, if options.all { ranked.size } else { 1 })
   io.with_stdout(print => print(text)) catch e {
     return complain(3, "the report is incomplete: {e}")

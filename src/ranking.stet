@@ -1,7 +1,60 @@
 // Puts the layouts in order, best first.
-import ./trip { Outcome }
+import ./plan { Plan }
+import ./schedule { is_true, simulate_all, trip_in }
+import ./trip { Outcome, verdicts_are_true }
 
-pub fn rank(take outcomes: List<Outcome>) -> List<Outcome> {
+// Whether a cell of one of the layout's cartons is below its freezing point after any step.
+spec fn freezes(plan: Plan, outcome: Outcome) -> Bool {
+  trip_in(plan, outcome) is some(its) and not its.stays_unfrozen(its.length())
+}
+
+spec fn is_safe_for(plan: Plan, outcome: Outcome, minutes: Int) -> Bool {
+  trip_in(plan, outcome) is some(its) and its.stays_safe(minutes)
+}
+
+// Simulates the layouts and ranks them. These claims are about the cells' temperatures, so they
+// hold whatever the outcomes say, and on any number of cores.
+pub fn compare(plan: Plan, cores: Size) -> List<Outcome> {
+  require cores >= 1
+  claim is_permutation(result.map(outcome => Int(outcome.layout)), range_list(0, plan.layouts.size))
+  claim every outcome in result { is_true(plan, outcome) }
+
+  // A layout that freezes any medicine never outranks one that freezes none.
+  claim every worse in 0..result.size {
+    every better in 0..worse {
+      not freezes(plan, result[better]) or freezes(plan, result[worse])
+    }
+  }
+
+  // Otherwise, the layout that keeps every medicine safe for longer comes first.
+  claim every worse in 0..result.size {
+    every better in 0..worse {
+      every minutes in 0..=plan.day.minutes.size {
+        if is_safe_for(plan, result[worse], minutes)
+            and not is_safe_for(plan, result[better], minutes) {
+          freezes(plan, result[worse]) and not freezes(plan, result[better])
+        }
+      }
+    }
+  }
+
+  ranked = rank(simulate_all(plan, cores))
+  prove every outcome in ranked { freezes(plan, outcome) == (outcome.frozen is not none) } by {
+    verdicts_are_true(trip_in(plan, outcome) else never, outcome, 0)
+  }
+
+  prove every outcome in ranked {
+    every minutes in 0..=plan.day.minutes.size {
+      is_safe_for(plan, outcome, minutes) == (minutes <= outcome.safe_minutes)
+    }
+  } by {
+    verdicts_are_true(trip_in(plan, outcome) else never, outcome, minutes)
+  }
+
+  ranked
+}
+
+fn rank(take outcomes: List<Outcome>) -> List<Outcome> {
   claim is_permutation(result, old outcomes)
 
   // A layout that freezes any medicine never outranks one that freezes none.

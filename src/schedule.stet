@@ -5,7 +5,7 @@
 import parallel
 import ./fold { Fold }
 import ./plan { Plan }
-import ./trip { Outcome }
+import ./trip { Outcome, Trip, trip_of }
 
 // The size of a layout's grid.
 data Job { position: Size, vectors: Size, rows: Size }
@@ -20,24 +20,49 @@ const least_rows = 8
 // under about 25 microseconds. With bands of twice this size, a step took 1.7 times as long.
 const most_vectors = 3500
 
+pub spec fn trip_in(plan: Plan, outcome: Outcome) -> Trip? {
+  trip_of(plan.box, plan.day, try plan.layouts.get(outcome.layout))
+}
+
+// Whether it's what the physics says of its layout.
+pub spec fn is_true(plan: Plan, outcome: Outcome) -> Bool {
+  opaque
+
+  trip_in(plan, outcome) is some(its)
+    and its.has_verdict(outcome)
+    and its.has_thermometer(outcome)
+    and its.has_extremes(outcome)
+}
+
 // Returns the outcomes in the plan's order. The number of cores only affects speed.
 pub fn simulate_all(plan: Plan, cores: Size) -> List<Outcome> {
   require cores >= 1
+  claim result.map(outcome => Int(outcome.layout)) == range_list(0, plan.layouts.size)
+  claim every outcome in result { is_true(plan, outcome) }
 
   var jobs = parallel.filled_by(plan.layouts.size, position => {
     fold = Fold(plan.box.pack(plan.layouts[position]))
     Job { position, vectors: fold.vectors(), rows: plan.box.outside().height }
   })
 
+  spec positions = range_list(0, plan.layouts.size)
+  prove jobs.map(job => Int(job.position)) == positions
   jobs.sort_by(job => -job.vectors)
+  prove is_permutation(jobs.map(job => Int(job.position)), positions)
   alone = count_alone(jobs, cores)
   var outcomes = jobs[..alone].map(job => simulate(plan, job, job.bands(cores)))
   outcomes.append(parallel.map(jobs[alone..], job => simulate(plan, job, 1)))
+  prove outcomes.map(outcome => Int(outcome.layout)) == jobs.map(job => Int(job.position))
+  prove every outcome in outcomes { is_true(plan, outcome) }
   outcomes.sort_by(outcome => outcome.layout)
+  prove is_permutation(outcomes.map(outcome => Int(outcome.layout)), positions)
+  proof permutation_sorted(outcomes.map(outcome => Int(outcome.layout)), positions, (a, b) => a < b)
   outcomes
 }
 
 fn simulate(plan: Plan, job: Job, bands: Size) -> Outcome {
+  claim result.layout == job.position and is_true(plan, result)
+
   trip.simulate(plan.box, plan.day, plan.layouts, job.position, bands)
 }
 

@@ -36,23 +36,16 @@ pub fn simulate(
   position: Size,
   bands: Size = 1,
 ) -> Outcome {
-  spec layout = layouts[position]
-  spec trip = Trip {
-    box,
-    layout,
-    day,
-    contents: box.pack(layout),
-    coldest: coldest_source(box, layout, day),
-  }
-
-  require position < layouts.size, layouts[position].room == box.inside
+  require position < layouts.size
   claim result.layout == position
 
   // No harm goes unnoticed, and none is made up.
-  claim trip.has_verdict(result)
+  claim trip_of(box, day, layouts[position]) is some(trip) and trip.has_verdict(result)
 
   // The thermometer goes on a carton, at the spot that decides the verdict.
-  claim trip.has_thermometer(result) and trip.has_extremes(result)
+  claim trip_of(box, day, layouts[position]) is some(trip)
+    and trip.has_thermometer(result)
+    and trip.has_extremes(result)
 
   claim if result.frozen is some(harm) { result.safe_minutes <= harm.minute }
   claim if result.too_warm is some(harm) { result.safe_minutes <= harm.minute }
@@ -61,8 +54,18 @@ pub fn simulate(
   claim last Grid.is_in_range returned true
   claim before Grid.step { Grid.is_in_range never called }
 
-  var grid = Grid(box.pack(layouts[position]), bands)
-  var watch = Watch(box, layouts[position], day, grid)
+  layout = layouts[position]
+  var grid = Grid(packed_box(box, layout) else panic("the layout is for this box"), bands)
+  var watch = Watch(box, layout, day, grid)
+  spec trip = Trip {
+    box,
+    layout,
+    day,
+    contents: grid.world.contents,
+    coldest: coldest_source(box, layout, day),
+  }
+
+  prove trip_of(box, day, layout) == trip
   packed = grid.totals()
   var frozen: Harm? = none, too_warm: Harm? = none, milliseconds = 0
   for minute, weather in day.minutes {

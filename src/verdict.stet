@@ -1,4 +1,4 @@
-// Says what a trip's outcome has to be, by the physics. None of this is compiled.
+// Says what a trip's outcome has to be, by the physics.
 part of trip
 
 import ./contents { Contents }
@@ -9,6 +9,17 @@ import ./watch { Snapshot }
 
 // A layout in its box, on a day. `coldest` is the coldest thing that it starts with or meets.
 pub spec data Trip { box: CoolBox, layout: Layout, day: Day, contents: Contents, coldest: Int }
+
+// It's none if the layout can't be packed in the box.
+pub spec fn trip_of(box: CoolBox, day: Day, layout: Layout) -> Trip? {
+  contents = try packed_box(box, layout)
+  Trip { box, layout, day, contents, coldest: coldest_source(box, layout, day) }
+}
+
+// To a proof, this is also none if `pack` would panic.
+fn packed_box(box: CoolBox, layout: Layout) -> Contents? {
+  if layout.room == box.inside { box.pack(layout) } else { none }
+}
 
 pub spec fn Trip.length(self) -> Int { @day.minutes.size }
 

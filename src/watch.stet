@@ -135,8 +135,6 @@ pub fn Watch.least<K: Ordered>(self, grid: Grid, score: fn(Record) -> K) -> Reco
 
   var least: Record? = none
   for at, piece in @layout.pieces {
-    invariant now.is_least(least, score, at, 0, 0, 0)
-
     :carton(limits) = piece.item.kind else continue
     (block, can_freeze) = (piece.block, @coldest_source < limits.freezes)
     for z in block.corner.z..block.top() {
