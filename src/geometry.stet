@@ -15,6 +15,19 @@ pub fn Extent.index_of(self, point: Point) -> Size {
   point.x + @width * (point.y + @depth * point.z)
 }
 
+pub fn Extent.point_at(self, index: Size) -> Point {
+  require index < @volume()
+  claim @block().has(result) and @index_of(result) == index
+
+  Point { x: index % @width, y: index / @width % @depth, z: index / @width / @depth }
+}
+
+pub proof fn points_read_back(extent: Extent, point: Point) {
+  require extent.block().has(point)
+  claim extent.index_of(point) < extent.volume()
+  claim extent.point_at(extent.index_of(point)) == point
+}
+
 pub data Block { corner: Point, size: Extent }
 
 pub fn Block.right(self) -> Int { @corner.x + @size.width }

@@ -2,7 +2,7 @@ import sim
 import ./contents { Cell, Limits }
 import ./geometry { Block, Extent }
 import ./heat { CellSize, Material, Substance, air, carton, coldest, ice_pack, joules, warmest }
-import ./model { Model }
+import ./flat { Model }
 
 const liter = 1_000_000
 

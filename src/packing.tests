@@ -1,4 +1,4 @@
-import ./model { Model }
+import ./flat { Model }
 
 const room = Extent { width: 4, depth: 3, height: 5 }
 

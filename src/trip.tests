@@ -1,6 +1,7 @@
 import sim
 import ./contents { Limits }
 import ./day { Minute }
+import ./flat { Model }
 import ./geometry { Block, Extent, Point }
 import ./heat { Material, carton, ice_pack }
 import ./model
@@ -111,7 +112,7 @@ test "agrees with looking at every cell of every carton after every step" (
 ) {
   cell = if is_fine { 15 } else { 20 }  // A step for 15 mm cells doesn't divide a minute.
   described = two_cartons(cell, ice, grams, slack, from, to)
-  var grid = model.Model(described.box.pack(described.layouts[0]))
+  var grid = Model(described.box.pack(described.layouts[0]))
   var frozen = List<Int>(), too_warm = List<Int>(), seen: List<Int> = [400, 500]
   for milliseconds in 0..12 * 60_000 by 30 * cell * cell {
     minute = milliseconds / 60_000

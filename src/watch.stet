@@ -138,8 +138,6 @@ pub fn Watch.least<K: Ordered>(self, grid: Grid, score: fn(Record) -> K) -> Reco
     :carton(limits) = piece.item.kind else continue
     (block, can_freeze) = (piece.block, @coldest_source < limits.freezes)
     for z in block.corner.z..block.top() {
-      invariant now.is_least(least, score, at, z, 0, 0)
-
       for y in block.corner.y..block.back() {
         for x in block.corner.x..block.right() {
           invariant now.is_least(least, score, at, z, y, x)
