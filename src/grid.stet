@@ -8,7 +8,7 @@ import ./geometry { Point }
 import ./heat { Temperature }
 import ./lanes { Narrow, lanes }
 import ./patterns { Patterns, Tables, lane_of }
-import ./physics { World }
+import ./physics { World, heat_is_conserved, melting_ice_stays_at_zero }
 import ./shape { Shape }
 import ./split { band_bounds }
 import ./vigil { History }
@@ -95,9 +95,14 @@ fn edges_of(world: ProofOnly<World>, bands: [Band], k: Size, tables: Tables) -> 
 pub fn Grid.step(edit self, outside: Temperature, is_open: Bool) {
   claim @world == (old @world).after(Minute { air: outside, is_open })
 
+  // The box gains exactly what crosses its outside. `heat_at` ties each cell to `world`.
+  claim @world.total_heat()
+      == (old @world).total_heat() + (old @world).crossing(Minute { air: outside, is_open }) by {
+    heat_is_conserved(old @world, Minute { air: outside, is_open })
+  }
+
   weather = Minute { air: outside, is_open }
   spec (before, after) = (@bands, @folded.after(weather))
-  spec taken = @edges
   tables = @tables
   edit bands = @bands[..]
   edit edges = @edges[..]
@@ -107,10 +112,6 @@ pub fn Grid.step(edit self, outside: Temperature, is_open: Bool) {
         and bands[done].shape == before[done].shape
         and bands[done].follows(tables)
         and edges[done].border(after, before[done].shape, 0)
-    }
-
-    invariant every left in k..bands.size {
-      bands[left] == before[left] and edges[left] == taken[left]
     }
 
     bands[k].step(tables, weather, edit edges[k])
@@ -198,6 +199,13 @@ pub fn Grid.is_in_range(self) -> Bool { @bands.all(band => band.is_in_range(@tab
 // What a cell of a carton has been through, as of the last `observe`.
 pub fn Grid.history(self, point: Point) -> History {
   claim if @is_observed() and @has(point) { result.is_of(@world, point.x, point.y, point.z) }
+
+  // Melting ice stays at its melting point until it is gone.
+  claim if @is_observed() and @has(point) and @world.is_melting(point.x, point.y, point.z) {
+    result.latest == 0
+  } by {
+    melting_ice_stays_at_zero(@world, point.x, point.y, point.z)
+  }
 
   proof if @has(point) {
     folding_keeps_extremes(@fold, @world, @folded, point.x, point.y, point.z)

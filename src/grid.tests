@@ -1,4 +1,5 @@
 import sim
+import ./agreement { plain_heat, vector_heat }
 import ./contents { Cell, Limits }
 import ./geometry { Block, Extent }
 import ./heat { CellSize, Material, Substance, air, carton, coldest, ice_pack, joules, warmest }
@@ -118,7 +119,11 @@ test "the vector step does just what the plain one does" (
 }
 
 fn expect_same_as_model(contents: Contents, weather: [(Temperature, Bool)]) {
-  var grid = Grid(contents, bands: 1 + Sim.below(4)), model = Model(contents)
+  bands = 1 + Sim.below(4)
+  steps = weather.map(((outside, is_open)) => Minute { air: outside, is_open })
+  expect vector_heat(contents, steps, bands) == plain_heat(contents, steps)
+
+  var grid = Grid(contents, bands), model = Model(contents)
   for (outside, is_open) in weather {
     grid.step(outside, is_open)
     model.step(outside, is_open)

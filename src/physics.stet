@@ -56,6 +56,11 @@ pub spec fn World.highest(self, x: Int, y: Int, z: Int) -> Int {
   if @steps.size == 0 { now } else { max(now, @earlier().highest(x, y, z)) }
 }
 
+// Whether its heat is anywhere from where its ice starts to melt to where it's gone.
+pub spec fn World.is_melting(self, x: Int, y: Int, z: Int) -> Bool {
+  0 <= @heat(x, y, z) <= substance(@contents, x, y, z).latent
+}
+
 pub spec fn World.has_frozen(self, x: Int, y: Int, z: Int) -> Bool {
   @contents.cell_at(x, y, z).limits is some(limits) and @lowest(x, y, z) < limits.freezes
 }
@@ -180,6 +185,6 @@ pub proof fn starts_as_packed(world: World, x: Int, y: Int, z: Int) {
 
 // Melting ice stays at its melting point until it is gone.
 pub proof fn melting_ice_stays_at_zero(world: World, x: Int, y: Int, z: Int) {
-  require 0 <= world.heat(x, y, z) <= substance(world.contents, x, y, z).latent
+  require world.is_melting(x, y, z)
   claim world.temperature(x, y, z) == 0
 }
