@@ -16,6 +16,7 @@ import ./route { Offset, Route, are_routes, reached, routes_of }
 import ./shape { Shape, index_of, slot_of }
 import ./sheet { Scene, holds, shows, shows_cells, starts_are_exact, step_sheet }
 import ./sheet { steps_between_counts, temperatures_are_exact }
+import ./sweep { is_count_of }
 import ./vigil { Vigil, is_cool, is_unfrozen }
 
 // The temperatures of the rows just below and above a band, a sheet at a time. A list is empty if
@@ -218,6 +219,7 @@ pub simd fn Band.step(edit self, tables: Tables, weather: Minute, edit edges: Ed
 
     invariant first == done * slots and edge == done * shape.columns
     invariant is_reached(start.at(done), weather, @heat, edges, here, other)
+    invariant is_count_of(gained, first)
     invariant @vigil.is_split(start.at(done), tables, weather, watched)
 
     for y in route.front..route.end {

@@ -158,6 +158,28 @@ proof fn vector_is_exact(
   }
 }
 
+proof fn exposure_is_gentle(
+  place: Place,
+  world: World,
+  weather: Minute,
+  tables: Tables,
+  pattern: Pattern,
+  now: Narrow,
+) {
+  spec item = if weather.is_open { pattern.open_exposure } else { pattern.shut_exposure }
+
+  require is_in(place, world),
+    place.has_pattern(tables, pattern),
+    shows(place, world, weather.air, now)
+
+  claim is_gentle(item_at(tables.exposures, item), now)
+
+  prove place.has_exposure(item_at(tables.exposures, item), weather.is_open)
+  prove every k in 0..lanes { is_temperature(now[k]) } by {
+    is_in_range(world, place.x(k), place.y, place.z)
+  }
+}
+
 spec fn from_below(place: Place, near: Neighborhood, k: Lane) -> Int {
   (down, up) = place.seam(k, place.z - 1)
   through(down, up, near.below[k] - near.here[k])

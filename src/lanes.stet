@@ -1,7 +1,8 @@
 // The arithmetic of a step, for a vector of 32 cells that lie side by side from left to right.
 //
 // A guard in one of these loops would make it ten times slower, so they use wrapping operators.
-// Each claim says when the answer is exact all the same, and src/step.stet shows that it always is.
+// Each claim says when the answer is exact all the same, and src/exact.stet shows that it always
+// is.
 import ./heat { Latent, Slope, Substance, coldest, exact_temperature, sensible, warmest }
 import ./heat { heat_is_bounded, temperature_of }
 

@@ -8,7 +8,7 @@ import ./patterns { Place, Tables }
 import ./physics { World }
 import ./route { Offset, Route }
 import ./shape { Shape, slot_of }
-import ./sweep { around, cross_seams, expose, read, sweep }
+import ./sweep { around, cross_seams, expose, is_count_of, is_gentle, read, sweep }
 
 // One sheet of a band, at one moment. The lanes that stand for the outside were last emptied
 // `steps` ago.
@@ -117,6 +117,8 @@ pub inline fn step_sheet(
   proved require scene.has_temperatures(here, weather.air)
   proved require every column in 0..shape.columns { scene.has_rims(here, weather.air, column) }
   proved require scene.front().has_temperatures(other, weather.air)
+  proved require is_count_of(gained, scene.y * shape.slots())
+  claim is_count_of(gained, (scene.y + 1) * shape.slots())
   claim scene.after(weather).has_heat(heat)
   claim scene.behind().has_temperatures(other, weather.air)
 
@@ -168,6 +170,19 @@ pub inline fn step_sheet(
     route.patterns.map(pattern => pattern.shut_exposure)
   }
 
+  prove every slot in 0..heat.size {
+    is_gentle(item_at(tables.exposures, items[slot]), load(here, shape.at(slot)))
+  } by {
+    exposure_is_gentle(
+      scene.place(slot),
+      scene.world,
+      weather,
+      tables,
+      route.patterns[slot],
+      load(here, shape.at(slot)),
+    )
+  }
+
   expose(
     proof_only(shape),
     proof_only(items),
@@ -177,6 +192,7 @@ pub inline fn step_sheet(
     edit heat,
     here,
     edit gained,
+    proof_only(scene.y * shape.slots()),
   )
 
   prove every slot in 0..heat.size {

@@ -1,5 +1,5 @@
 // The innermost loops, which take one sheet of a band through a step.
-import ./heat { Temperature }
+import ./heat { Temperature, coldest, warmest }
 import ./lanes { Extremes, Face, Narrow, Neighborhood, Wide, lanes, load, store, wide }
 import ./lanes { is_temperature, through, wraps_to }
 import ./patterns { Pattern, Tables, conductances, item_at }
@@ -277,17 +277,25 @@ pub inline fn expose(
   edit heat: [Wide],
   here: [i16],
   edit gained: [Int; 16],
+  earlier: ProofOnly<Int>,  // how many vectors the step has been through
 ) {
   proved require are_marks(exposed, shape, items)
   proved require items.size == shape.slots(),
     heat.size == items.size,
     here.size == shape.sheet_size()
+  proved require 0 <= earlier <= (1 << 38) - heat.size, is_count_of(gained, earlier)
+  proved require every slot in 0..heat.size {
+    is_gentle(item_at(faces, items[slot]), load(here, shape.at(slot)))
+  }
+
+  claim is_count_of(gained, earlier + heat.size)
   claim every slot in 0..heat.size {
     now = load(here, shape.at(slot))
     passes(item_at(faces, items[slot]), now, [outside; lanes], (old heat)[slot], heat[slot])
   }
 
   for index, mark in exposed {
+    invariant is_count_of(gained, earlier + past(exposed, index))
     invariant every slot in past(exposed, index)..heat.size { heat[slot] == (old heat)[slot] }
     invariant every slot in 0..past(exposed, index) {
       now = load(here, shape.at(slot))
@@ -297,8 +305,49 @@ pub inline fn expose(
     inflow = faces[mark.item].conduct(wide(_ => 0), load(here, mark.at), [outside; lanes])
     edit held = heat[mark.slot]
     held = wide(k => held.at(k) +% inflow.at(k))
+    prove every k in 0..lanes { Int(inflow.at(k)).abs() <= most_inflow } by {
+      (face, warmer) = (faces[mark.item], outside - load(here, mark.at)[k])
+      prove is_gentle(face, load(here, mark.at))
+      prove through(face.outward(k), face.inward(k), warmer).abs() <= most_inflow
+    }
 
-    // It stays under 2^47.
-    for k in 0..16 { gained[k] = gained[k] +% (inflow.low[k] +% inflow.high[k]) }
+    count(edit gained, inflow)
   }
+}
+
+// The most that a lane takes from the air in a step, through as many as five faces.
+pub const most_inflow = 5 * 200 * (warmest - coldest)
+
+// Whether no lane can take more than `most_inflow`.
+pub spec fn is_gentle(face: Face?, now: Narrow) -> Bool {
+  every k in 0..lanes {
+    (outward, inward) = conductances(face, k)
+    is_temperature(now[k]) and outward == inward and 0 <= outward <= 5 * 200
+  }
+}
+
+// Whether the counts are small enough to have come from this many vectors.
+pub spec fn is_count_of(gained: [Int; 16], vectors: Int) -> Bool {
+  every k in 0..16 {
+    -2 * most_inflow * vectors <= gained[k] <= 2 * most_inflow * vectors
+  }
+}
+
+inline fn count(edit gained: [Int; 16], inflow: Wide) {
+  proved require is_count_of(gained, 1 << 38)
+  proved require every k in 0..lanes { Int(inflow.at(k)).abs() <= most_inflow }
+
+  claim every k in 0..16 { (gained[k] - (old gained)[k]).abs() <= 2 * most_inflow }
+
+  // Nothing wraps.
+  claim every k in 0..16 {
+    gained[k] == (old gained)[k] + inflow.low[k] + inflow.high[k]
+  }
+
+  prove every k in 0..16 {
+    inflow.low[k] == inflow.at(k / 4 * 8 + k % 4)
+      and inflow.high[k] == inflow.at(k / 4 * 8 + k % 4 + 4)
+  }
+
+  for k in 0..16 { gained[k] = gained[k] +% (inflow.low[k] +% inflow.high[k]) }
 }
