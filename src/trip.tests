@@ -235,3 +235,51 @@ test "any trip has the outcome that the plain model gives it" (is_long_box: Bool
   expect simulate(box, day, layouts, 0, bands: 1 + Sim.below(4))
     == model.simulate(box, day, layouts, 0)
 }
+
+// The grid empties its outside lanes every 1,000 steps, and the logbook gets a page every hour.
+test "so does a trip of many hours, in which harm can come late" (is_fine: Bool) {
+  set_time_limit(120s)
+  inside = Extent { width: 1 + Sim.below(4), depth: 1 + Sim.below(4), height: 2 + Sim.below(3) }
+  box = CoolBox {
+    inside,
+    wall: 1,
+    cell_size: if is_fine { 19 } else { 20 },
+    material: sim.one_of(Material.all),
+    temperature: 500,
+  }
+
+  // The air stays mild for hours, and then changes twice.
+  spells = [
+    (Temperature(500), 150 + Sim.below(200)),
+    (any_temperature(), 60),
+    (any_temperature(), 200),
+  ]
+  minutes = spells.flat_map(((air, length)) => {
+    List.filled_by(length, at => Minute { air, is_open: at % 45 == 44 })
+  })
+
+  day = Day { start: Sim.below(1440), minutes }
+  layouts = [any_layout(inside)]
+  expect simulate(box, day, layouts, 0, bands: 1 + Sim.below(3))
+    == model.simulate(box, day, layouts, 0)
+}
+
+test "a frost in the last minute of the longest trip is found, at the thermometer" {
+  var described = plan.read("""
+    box 20x20x20 wall 20 polystyrene at 5 cell 20
+    carton vial 20x20x20 1 g at 5 freezes 4 warm 8
+    air 00:00 5
+    air 99:59 5
+    layout bare
+    put vial at 0,0,0
+    """)
+  described.day.minutes[5998] = Minute { air: -4000, is_open: true }
+
+  outcome = outcome_of(described)
+  expect outcome.frozen is some(harm)
+    and harm.minute == 5998
+    and harm.spot == outcome.thermometer.spot
+  expect outcome.safe_minutes == 5998 and outcome.too_warm is none
+  expect outcome.readings.size == 100 and outcome.readings[..99].all(it => it.temperature == 500)
+  expect outcome.readings[99] == Reading { time: 5999, temperature: outcome.coldest }
+}
