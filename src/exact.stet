@@ -236,6 +236,7 @@ proof fn lane_is_exact(
   require is_in(place, world), 0 <= steps < steps_between_counts
   require surrounds(place, world, weather.air, near), lane_holds(place, world, steps, before, k)
   require wraps_to(before + added(place, weather, near, k), after)
+  claim after == before + added(place, weather, near, k)
   claim lane_holds(place, world.after(weather), steps + 1, after, k)
 
   (x, y, z, next) = (place.x(k), place.y, place.z, world.after(weather))

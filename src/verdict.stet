@@ -115,14 +115,18 @@ pub spec fn Trip.has_thermometer(self, outcome: Outcome) -> Bool {
   }
 }
 
-// Whether no spot on a carton has been colder or warmer than it says, or nearer to a limit.
+// Whether it has the coldest and the warmest that any spot has been, and the least margin.
 pub spec fn Trip.has_extremes(self, outcome: Outcome) -> Bool {
-  every other: Record {
-    not @after(@length()).has_record(other)
-      or (outcome.coldest <= other.lowest
-        and other.highest <= outcome.warmest
-        and outcome.margin <= other.margin())
-  }
+  end = @after(@length())
+  (any record: Record { end.has_record(record) and record.lowest == outcome.coldest })
+    and (any record: Record { end.has_record(record) and record.highest == outcome.warmest })
+    and (any record: Record { end.has_record(record) and record.margin() == outcome.margin })
+    and every other: Record {
+      not end.has_record(other)
+        or (outcome.coldest <= other.lowest
+          and other.highest <= outcome.warmest
+          and outcome.margin <= other.margin())
+    }
 }
 
 // Whether the grid has been through just these minutes of the trip.
