@@ -14,7 +14,7 @@ import ./patterns { Patterns, Place, Tables, lane_of }
 import ./physics { World }
 import ./route { Offset, Route, are_routes, reached, routes_of }
 import ./shape { Shape, index_of, slot_of }
-import ./sheet { Scene, holds, shows, shows_cells, starts_are_exact, step_sheet }
+import ./sheet { Scene, holds, shows, starts_are_exact, step_sheet }
 import ./sheet { steps_between_counts, temperatures_are_exact }
 import ./sweep { is_count_of }
 import ./vigil { Vigil, is_cool, is_unfrozen }
@@ -31,8 +31,7 @@ inline fn Edges.prefetch(self, at: Int) {
 pub type Band {
   pub readonly shape: Shape,
   routes: List<Route>,
-  // a sheet at a time, in the order of its route's slots, and a spare one
-  pub readonly heat: List<Wide>,
+  heat: List<Wide>,  // a sheet at a time, in the order of its slots, and a spare one
 
   // Two sheets of temperatures, a row at a time, with a spare row below and another above.
   here: List<i16>,
@@ -91,7 +90,6 @@ fn packed_heat(
     for y in route.front..route.end {
       invariant if is_routed { heat.size == y * shape.slots() and start.are_in(heat, 0, y) }
 
-      spec earlier = heat
       heat.append(route.slots.map(slot => tables.starts[slot.start]))
       prove every slot in 0..shape.slots() {
         if is_routed {

@@ -4,7 +4,7 @@ part of sheet
 import ./heat { downward_conductance, heat_is_bounded, sides_are_alike, upward_conductance }
 import ./lanes { Lane, Matter, Neighborhood, is_temperature, through, wraps_to }
 import ./patterns { Pattern, conductances, item_at }
-import ./physics { is_in_range, one_step, starts_as_packed, substance, surface }
+import ./physics { is_in_range, one_step, substance, surface }
 import ./sweep { passes, swept }
 
 // An outside lane gives or takes at most this in a step, so it can't overflow between counts.

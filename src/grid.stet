@@ -6,8 +6,8 @@ import ./day { Minute }
 import ./fold { Fold, folding_is_exact, folding_keeps_extremes }
 import ./geometry { Point }
 import ./heat { Temperature }
-import ./lanes { Narrow, lanes }
-import ./patterns { Patterns, Tables, lane_of }
+import ./lanes { lanes }
+import ./patterns { Patterns, Tables }
 import ./physics { World, heat_is_conserved, melting_ice_stays_at_zero }
 import ./shape { Shape }
 import ./split { band_bounds }

@@ -167,6 +167,8 @@ pub table Material | conductivity: Conductance | heat_capacity: Int {
 }
 
 pub fn Material.substance(self) -> Substance {
+  claim never panics
+
   Substance { conductivity: @conductivity, capacity: @heat_capacity / joules_per_capacity }
 }
 
@@ -181,6 +183,8 @@ pub const air = Substance {
 
 // Returns none if the water wouldn't fit in the pack, or would fill less than a quarter of it.
 pub fn ice_pack(grams: u32, cubic_mm: Size) -> Substance? {
+  claim never panics
+
   micrograms = Int(grams) * 1_000_000
   if cubic_mm == 0 or cubic_mm > micrograms / 250 or cubic_mm < micrograms / 1000 { return none }
 
@@ -195,6 +199,8 @@ pub fn ice_pack(grams: u32, cubic_mm: Size) -> Substance? {
 
 // Returns none unless the carton weighs from 50 to 2,500 grams a liter.
 pub fn carton(grams: u32, cubic_mm: Size) -> Substance? {
+  claim never panics
+
   micrograms = Int(grams) * 1_000_000
   if cubic_mm == 0 or cubic_mm > micrograms / 50 or cubic_mm < micrograms / 2500 { return none }
 

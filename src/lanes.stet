@@ -80,7 +80,6 @@ pub inline fn minus(a: Narrow, b: Narrow) -> Narrow {
   narrow(k => a[k] -% b[k])
 }
 
-pub spec fn fits_32_bits(units: Int) -> Bool { -(1 << 31) <= units < 1 << 31 }
 pub spec fn is_temperature(hundredths: Int) -> Bool { coldest <= hundredths <= warmest }
 
 // Whether `found` is `exact`, or that with its upper bits lost.

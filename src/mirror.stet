@@ -3,7 +3,7 @@ part of fold
 
 import ./day { Minute }
 import ./heat { sides_are_alike }
-import ./physics { World, is_under_lid, open_faces, starts_as_packed, substance }
+import ./physics { World, is_under_lid, open_faces, substance }
 
 spec fn halved(at: Int, kept: Int, whole: Int) -> Int {
   if at < kept { at } else { whole - 1 - at }

@@ -4,10 +4,10 @@ import ./day { Minute }
 import ./heat { Temperature, coldest, warmest }
 import ./lanes { Extremes, Lane, Narrow, Wide, lanes, load }
 import ./patterns { Place, Tables }
-import ./physics { World, extremes_widen, is_in_range }
+import ./physics { World }
 import ./route { Route, are_routes, reached }
 import ./shape { Shape, index_of }
-import ./sheet { Scene, holds, shows, temperatures_are_exact }
+import ./sheet { Scene, shows, temperatures_are_exact }
 
 // A vector that has part of a carton. `index` is where its heat is in the band's, and `at` is where
 // it is in a sheet of temperatures.
@@ -347,7 +347,7 @@ pub simd fn Vigil.observe(edit self, scene: ProofOnly<Scene>, tables: Tables, he
     seen = @extremes[at]
     bounds = tables.bounds[vector.bounds]
     proof {
-      (y, slot) = (vector.index / shape.slots(), vector.index % shape.slots())
+      y = vector.index / shape.slots()
       prove vector.fits(shape, tables, world.contents)
       prove scene.at(y).is_in(heat)
       temperatures_are_exact(place, world, scene.steps, matter, heat[vector.index], 0, now)
