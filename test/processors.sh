@@ -4,7 +4,10 @@
 # and expects the same reports from each.
 set -eu
 here=$(cd "$(dirname "$0")" && pwd)
-export STET_CORES=1  # The other scripts are running too.
+
+# cores.sh is running too, and its bands are very slow if they have to wait for a core.
+export STET_CORES=1
+renice -n 19 -p $$ > /dev/null || true
 
 stet build "$here/../src/main.stet" --no-avx512 -o narrow
 stet build "$here/../src/main.stet" --dev -o scalar
