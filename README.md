@@ -74,28 +74,66 @@ AVX2 it takes about three times as long.
 
 If a layout's left half is the mirror image of its right, or its front of its back, only one half is
 simulated, with exactly the same answers. That needs an even number of cells from side to side.
-`STET_CORES=2` limits the cores that it uses. slow/outreach.sh times and checks this plan.
+`STET_CORES=2` limits the cores that it uses. On a machine that's busy with other work, use
+`STET_CORES=1`, since cores that share a layout wait for each other at every step.
+slow/outreach.sh times and checks this plan.
 
 ## What's proved and what's tested
+src/physics.stet says what the simulation means: each cell's heat and temperature after any number
+of steps, in exact arithmetic. Read it, and src/verdict.stet, to see what the proofs promise. They
+are about the simulated box, not a real one. They cover the runs that finish: that the program
+doesn't crash is only tested.
+
 **Proved**
-- The ranking keeps every layout, and never puts one that was found to freeze a medicine above one
-  that wasn't. Apart from that, one that's safe for longer comes first.
-- The formula for a cell's temperature gives exactly 0 °C for any heat from where its ice starts to
-  melt to where it's gone, and more heat never gives a lower temperature. That the vectors apply it
-  rightly to each cell is only tested.
-- In the plain version of a step (src/plain.stet), the box gains exactly what crosses its outside.
-  The program itself runs a faster one.
-- No two pieces of a layout overlap, and none sticks out of the box.
+- The SIMD step that the program runs gives every cell exactly that heat, also when the box is
+  halved at a mirror, turned, or split into bands. So does the plain step (src/plain.stet), and so
+  the two agree (src/agreement.stet). The vectors' wrapping arithmetic never changes an answer.
+- In each step, the cells together gain exactly what crosses the box's outside.
+- The vectors give each cell exactly 0 °C for any heat from where its ice starts to melt to where
+  it's gone. More heat never gives a lower temperature.
+- No cell gets colder or warmer than everything that the box started with or met.
+- If any cell of any carton freezes or gets too warm, even for one step, that's found in the very
+  minute, and the layout is called safe for just the minutes before it. That the spot which is
+  named was harmed too is checked as it runs.
+- The thermometer is on a carton's surface: at a spot that froze in the first minute that any did,
+  or else at one that got too warm in the first minute that any did, or else at one with the least
+  margin. Its lowest and highest are that spot's. A layout's coldest and warmest are those of its
+  cartons' surfaces.
+- The ranking has every layout once, and never puts one that freezes a medicine above one that
+  doesn't. Apart from that, one that's safe for longer comes first.
+- In any plan that's accepted, no two pieces of a layout overlap, none sticks out of the box, and
+  each rests on the floor or on another. Every layout has a carton, and carries the same cartons as
+  the others. Each piece's cells are where it was put.
+
+All of that holds on any number of cores. It's proved of the source, and not of the machine code.
 
 **Checked on every run**
-- The box has gained exactly what crossed its outside, and no step has started with a cell outside
-  the range of temperatures.
+- The heat that the report says the box gained is just what its cells gained.
+- No cell is outside the range of temperatures, before any step or after the last.
+- When a carton is harmed, so is a spot on its surface.
 
 **Only tested**
-- The SIMD step that the program runs (src/band.stet) gives every cell exactly the heat that the
-  plain step does, also when the box is halved at a mirror or split among cores.
-- Finding when a medicine is harmed and where the thermometer goes, against a model that looks at
-  every cell of every carton after every step. The plain model of a whole trip is src/model.tests.
-- No cell gets colder or warmer than everything that it started with or met.
-- The physical units, against handbook figures for melting ice and for an insulated box.
-- Reading plans, breaking ties, and the report.
+- What the proofs start from: reading a plan and accepting a good one, the day's air and openings
+  minute by minute, the walls and air that surround the pieces, and the materials and conductances
+  of src/heat.stet. The units are tested against handbook figures for melting ice and for an
+  insulated box.
+- Adding up the ice that's left and the heat gained, the hourly readings, and which of several
+  spots gets the thermometer. Whole outcomes are compared with a plain model (src/model.tests), on
+  trips of up to ten hours.
+- That the SIMD step doesn't crash where the plain one doesn't, which is the one `tested claim`.
+- Breaking ties between layouts, the report's words and drawings, and the exit code.
+- That the whole report is the same on 1, 3 and 4 cores (test/cores.sh), and in builds without
+  AVX-512 and without vectors (test/processors.sh). Nothing runs it on a processor that isn't of the
+  test machine's family.
+
+**Where the proofs are**
+
+| To see that                                  | Read, in src/                          |
+|----------------------------------------------|----------------------------------------|
+| The physics keeps heat, and never overshoots | conservation.stet, overshoot.stet      |
+| Halving and turning change nothing           | mirror.stet                            |
+| Each vector has the right constants          | place.stet, patterns.stet, route.stet  |
+| A vector's step is exact                     | lanes.stet, sweep.stet, exact.stet     |
+| So is a sheet's, a band's and the grid's     | sheet.stet, progress.stet, grid.stet   |
+| So is the plain step                         | flat.stet, meshing.stet                |
+| Harm is found, and decides the ranking       | vigil.stet, verdict.stet, ranking.stet |
