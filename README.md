@@ -117,9 +117,9 @@ All of that holds on any number of cores. It's proved of the source, and not of 
   minute by minute, the walls and air that surround the pieces, and the materials and conductances
   of src/heat.stet. The units are tested against handbook figures for melting ice and for an
   insulated box.
-- Adding up the ice that's left and the heat gained, the hourly readings, and which of several
-  spots gets the thermometer. Whole outcomes are compared with a plain model (src/model.tests), on
-  trips of up to ten hours.
+- Adding up the ice that's left and the heat gained, the hourly readings, how a margin is measured,
+  which cells are a carton's surface, and which of several spots gets the thermometer. Whole
+  outcomes are compared with a plain model (src/model.tests), on trips of up to ten hours.
 - That the SIMD step doesn't crash where the plain one doesn't, which is the one `tested claim`.
 - Breaking ties between layouts, the report's words and drawings, and the exit code.
 - That the whole report is the same on 1, 3 and 4 cores (test/cores.sh), and in builds without
