@@ -60,6 +60,17 @@ test "on a frosty morning, the thermometer watches for freezing" with scenarios 
   })
 }
 
+test "a thin carton on hard ice doesn't get its thermometer on top" with scenarios {
+  with_tool(() => {
+    report = run_command("", input: setup + frozen).stdout
+    expect report.lines().filter(line => line.starts_with("Put a") or line.starts_with("That's"))
+      == [
+        "Put a thermometer just inside measles, at its front right edge.",
+        "That's 30 mm from the left wall, 10 mm from the front and 30 mm above the floor.",
+      ]
+  })
+}
+
 test "warns, and exits with 1, if no layout is safe" with scenarios {
   with_tool(() => {
     result = run_command("bad")
