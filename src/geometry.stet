@@ -128,6 +128,13 @@ pub fn Block.is_on_surface(self, point: Point) -> Bool {
 
 // Names the faces that a cell of the block lies on, which is none for a cell deep inside it.
 pub fn Block.faces_at(self, point: Point) -> List<Text> {
+  require @has(point)
+
+  // It never sends a thermometer to one side when the cell is just as near to the other.
+  claim names_ends(result, "bottom", "top", point.z - @corner.z, @size.height)
+  claim names_ends(result, "front", "back", point.y - @corner.y, @size.depth)
+  claim names_ends(result, "left", "right", point.x - @corner.x, @size.width)
+
   var faces = List<Text>()
   if point.z == @top() - 1 {
     faces.push("top")
@@ -148,4 +155,10 @@ pub fn Block.faces_at(self, point: Point) -> List<Text> {
   }
 
   faces
+}
+
+// Whether an end of a row of cells is named just when the cell `at` is there, and not at the other.
+spec fn names_ends(names: [Text], first: Str, last: Str, at: Int, length: Int) -> Bool {
+  names.has(first) == (at == 0 and at != length - 1)
+    and names.has(last) == (at == length - 1 and at != 0)
 }
