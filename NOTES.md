@@ -29,7 +29,8 @@
 - The whole day is always simulated, so freezing counts even after a medicine has got too warm.
 - Safe time is rounded down to the minute. The coldest and warmest temperatures are rounded outward.
 - The thermometer goes where a medicine first freezes. If none does, it goes where one first gets
-  too warm, or else where one has the least margin.
+  too warm, or else where one has the least margin. Where a carton is one cell thick, it goes halfway
+  between the two faces, so neither is named.
 - The air changes evenly between `air` lines.
 - While the lid is open, every surface that can be seen from above is also open to the day's air.
   A repeated opening happens at its `until` time too, if it falls due then.

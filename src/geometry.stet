@@ -126,7 +126,8 @@ pub fn Block.is_on_surface(self, point: Point) -> Bool {
     and @corner.z < point.z < @top() - 1)
 }
 
-// Names the faces that a cell of the block lies on, which is none for a cell deep inside it.
+// Names the faces that a cell of the block lies on. Where the block is one cell thick, the cell is
+// halfway between two faces, so neither is named.
 pub fn Block.faces_at(self, point: Point) -> List<Text> {
   require @has(point)
 
@@ -136,24 +137,12 @@ pub fn Block.faces_at(self, point: Point) -> List<Text> {
   claim names_ends(result, "left", "right", point.x - @corner.x, @size.width)
 
   var faces = List<Text>()
-  if point.z == @top() - 1 {
-    faces.push("top")
-  } else if point.z == @corner.z {
-    faces.push("bottom")
-  }
-
-  if point.y == @corner.y {
-    faces.push("front")
-  } else if point.y == @back() - 1 {
-    faces.push("back")
-  }
-
-  if point.x == @corner.x {
-    faces.push("left")
-  } else if point.x == @right() - 1 {
-    faces.push("right")
-  }
-
+  if @size.height > 1 and point.z == @corner.z { faces.push("bottom") }
+  if @size.height > 1 and point.z == @top() - 1 { faces.push("top") }
+  if @size.depth > 1 and point.y == @corner.y { faces.push("front") }
+  if @size.depth > 1 and point.y == @back() - 1 { faces.push("back") }
+  if @size.width > 1 and point.x == @corner.x { faces.push("left") }
+  if @size.width > 1 and point.x == @right() - 1 { faces.push("right") }
   faces
 }
 

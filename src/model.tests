@@ -72,7 +72,9 @@ fn first_records(box: CoolBox, day: Day, layout: Layout) -> List<Record> {
     :carton(limits) = item.kind else continue
     can_freeze = sources.any(source => source < limits.freezes)
     block.each_point(point => {
-      if not block.faces_at(point).is_empty() {
+      if [block.corner.x, block.right() - 1].has(point.x)
+          or [block.corner.y, block.back() - 1].has(point.y)
+          or [block.corner.z, block.top() - 1].has(point.z) {
         spot = Spot { piece: at, point, limits, can_freeze }
         records.push(Record { spot, lowest: item.temperature, highest: item.temperature })
       }

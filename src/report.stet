@@ -64,15 +64,14 @@ fn thermometer_guide(plan: Plan, outcome: Outcome) -> Text {
   layout = plan.layouts[outcome.layout]
   Record { spot, lowest, highest } = outcome.thermometer
   carton = layout.pieces[spot.piece]
-  faces = carton.block.faces_at(spot.point)
-  part = ["face", "edge", "corner"][faces.size - 1]
+  place = place_text(carton.item.name, carton.block.faces_at(spot.point))
   cell_size = plan.box.cell_size
   (x, y, z) = middle_mm(spot.point, cell_size)
   readings = outcome.readings.map(reading => reading_row(reading))
   kilojoules = joules(outcome.gained, cell_size) / 1000.0
   """
     To check "{layout.name}":
-    Put a thermometer just inside {carton.item.name}, at its {faces.join(" ")} {part}.
+    Put a thermometer {place}.
     That's {x} mm from the left wall, {y} mm from the front and {z} mm above the floor.
     {reason(outcome)}
 
@@ -88,6 +87,14 @@ fn thermometer_guide(plan: Plan, outcome: Outcome) -> Text {
 
     """
 }
+
+fn place_text(carton: Str, faces: [Text]) -> Text {
+  if faces.is_empty() { return "inside {carton}, halfway through its thickness" }
+  part = ["face", "edge", "corner"][faces.size - 1]
+  "just inside {carton}, at its {faces.join(" ")} {part}"
+}
+
+expect place_text("polio", []) == "inside polio, halfway through its thickness"
 
 fn middle_mm(cell: Point, size: CellSize) -> (Int, Int, Int) {
   (cell.x * size + size / 2, cell.y * size + size / 2, cell.z * size + size / 2)

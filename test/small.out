@@ -6,7 +6,7 @@ From 06:00 to 07:30, with the lid open for 1 min.
 3  hard        0 h 05  -2.4 °C   8.4 °C       92%  measles FREEZES at 06:05; measles too warm at 07:21
 
 To check "sandwich":
-Put a thermometer just inside measles, at its top front left corner.
+Put a thermometer just inside measles, at its front left edge.
 That's 10 mm from the left wall, 10 mm from the front and 30 mm above the floor.
 No medicine comes nearer to being too warm than there.
 
