@@ -46,3 +46,20 @@ test "a drawing of small cells still fits a terminal, and still shows the mark" 
     expect view.count("()") == 1 and view.lines().all(line => line.size <= 80)
   }
 }
+
+test "a pad that's thinner than a square still shows between a carton and the ice" {
+  described = plan.read("""
+    box 20x400x70 wall 10 polystyrene at 5 cell 10
+    carton insulin 20x20x30 5 g at 5 freezes 0 warm 8
+    spacer pad 20x20x10 bubblewrap at 5
+    ice hard 20x20x30 10 g at -20
+    air 00:00 20
+    air 00:01 20
+    layout padded
+    put insulin at 0,0,0
+    put pad at 0,0,30
+    put hard at 0,0,40
+    """)
+  expect from_front(described.box, described.layouts[0], Point { x: 0, y: 0, z: 2 }).lines()
+    == ["  +--+", "  |##|", "  |##|", "  |//|", "  |()|", "  |MM|", "  +--+"]
+}
