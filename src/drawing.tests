@@ -1,3 +1,6 @@
+import sim
+import ./geometry { Block, Extent }
+import ./packing { Piece }
 import ./plan { Plan }
 
 fn packed(cell: Int) -> Plan {
@@ -62,4 +65,62 @@ test "a pad that's thinner than a square still shows between a carton and the ic
     """)
   expect from_front(described.box, described.layouts[0], Point { x: 0, y: 0, z: 2 }).lines()
     == ["  +--+", "  |##|", "  |##|", "  |//|", "  |()|", "  |MM|", "  +--+"]
+}
+
+fn any_block(room: Extent) -> Block {
+  corner = Point { x: Sim.below(room.width), y: Sim.below(room.depth), z: Sim.below(room.height) }
+  size = Extent {
+    width: any_length(room.width - corner.x),
+    depth: any_length(room.depth - corner.y),
+    height: any_length(room.height - corner.z),
+  }
+
+  Block { corner, size }
+}
+
+fn any_length(most: Length) -> Length { min(sim.one_of([1, 2, most, most]), most) }
+
+fn squares_of(view: Str) -> List<List<Text>> {
+  view.lines().filter_map(line => line.split('|').get(1)).map(row => {
+    List.filled_by(row.size / 2, at => copy row[2 * at..2 * at + 2])
+  })
+}
+
+// What lies next to what, whatever its size: a row or a column that repeats is only listed once.
+fn arrangement(take rows: List<List<Text>>) -> List<List<Text>> {
+  rows.dedup()
+  var columns = List.filled_by(rows[0].size, x => rows.map(row => copy row[x]))
+  columns.dedup()
+  columns
+}
+
+test "at any scale, a drawing is arranged just as the cells of its slice are" (is_large: Bool) {
+  most = if is_large { 150 } else { 50 }
+  inside = Extent {
+    width: 1 + Sim.below(most),
+    depth: 1 + Sim.below(most),
+    height: 1 + Sim.below(most),
+  }
+
+  sample = packed(10)
+  box = CoolBox { ..sample.box, inside }
+  var layout = Layout("any", inside)
+  for _ in 0..20 {
+    piece = Piece { ..sim.one_of(sample.layouts[0].pieces), block: any_block(inside) }
+    layout.add(piece) catch :overlaps(_) {}
+  }
+
+  mark = sim.one_of(layout.pieces).block.corner
+  level = List.filled_by(inside.depth, y => Point { ..mark, y })
+  upright = List.filled_by(inside.height, z => Point { ..mark, z })
+  for (view, rows) in [
+    (from_above(box, layout, mark), level),
+    (from_front(box, layout, mark), upright),
+  ] {
+    cells = rows.reversed().map(row => {
+      List.filled_by(inside.width, x => square(layout, mark, Point { ..row, x }))
+    })
+
+    expect arrangement(squares_of(view)) == arrangement(cells)
+  }
 }
