@@ -31,6 +31,8 @@
 - The thermometer goes where a medicine first freezes. If none does, it goes where one first gets
   too warm, or else where one has the least margin. Where a carton is one cell thick, it goes halfway
   between the two faces, so neither is named.
+- In a box of more than 36 cells along a side, a square of a drawing stands for several cells. A
+  thinner piece or gap still gets a square, so a crowded drawing can be wider than 80 columns.
 - The air changes evenly between `air` lines.
 - While the lid is open, every surface that can be seen from above is also open to the day's air.
   A repeated opening happens at its `until` time too, if it falls due then.

@@ -16,42 +16,43 @@ That's 35 mm from the left wall, 35 mm from the front and 35 mm above the floor.
 No medicine comes nearer to being too warm than there.
 
 From above, with the back at the top:
-  +--------------------------------------------+
-  |....####################################....|
-  |....####################################....|
-  |##mmmmmmmmmmmmmmmmmmmmmmmmmmmmmmmmmmmmmm####|
-  |##mmmmmmmmmmmmmmmmmmmmmmmmmmmmmmmmmmmmmm####|
-  |##mmmmmmmmmmmmmmmmmmmmmmmmmmmmmmmmmmmmmm####|
-  |##mmmmmmmmmmmmmmmmmmmmmmmmmmmmmmmmmmmmmm####|
-  |##mmmmmmmmmmmmmmmmmmmmmmmmmmmmmmmmmmmmmm####|
-  |##mmmmmmmmmmmmmmmmmmmmmmmmmmmmmmmmmmmmmm####|
-  |##MMMMMMMMMMMMMMMMMMMMmmmmmmmmmmmmmmmmmm####|
-  |##MMMMMMMMMMMMMMMMMMMMmmmmmmmmmmmmmmmmmm####|
-  |##MMMMMMMMMMMMMMMMMMMMmmmmmmmmmmmmmmmmmm####|
-  |##MMMMMMMMMMMMMMMMMMMMmmmmmmmmmmmmmmmmmm####|
-  |##MMMMMMMMMMMMMMMMMMMMmmmmmmmmmmmmmmmmmm####|
-  |##()MMMMMMMMMMMMMMMMMMmmmmmmmmmmmmmmmmmm####|
-  |....####################################....|
-  +--------------------------------------------+
+  +----------------------------------------------+
+  |....####################################......|
+  |....####################################......|
+  |##mmmmmmmmmmmmmmmmmmmmmmmmmmmmmmmmmmmmmmmm####|
+  |##mmmmmmmmmmmmmmmmmmmmmmmmmmmmmmmmmmmmmmmm####|
+  |##mmmmmmmmmmmmmmmmmmmmmmmmmmmmmmmmmmmmmmmm####|
+  |##mmmmmmmmmmmmmmmmmmmmmmmmmmmmmmmmmmmmmmmm####|
+  |##mmmmmmmmmmmmmmmmmmmmmmmmmmmmmmmmmmmmmmmm####|
+  |##mmmmmmmmmmmmmmmmmmmmmmmmmmmmmmmmmmmmmmmm####|
+  |##MMMMMMMMMMMMMMMMMMMMmmmmmmmmmmmmmmmmmmmm####|
+  |##MMMMMMMMMMMMMMMMMMMMmmmmmmmmmmmmmmmmmmmm####|
+  |##MMMMMMMMMMMMMMMMMMMMmmmmmmmmmmmmmmmmmmmm####|
+  |##MMMMMMMMMMMMMMMMMMMMmmmmmmmmmmmmmmmmmmmm####|
+  |##MMMMMMMMMMMMMMMMMMMMmmmmmmmmmmmmmmmmmmmm####|
+  |##()MMMMMMMMMMMMMMMMMMmmmmmmmmmmmmmmmmmmmm####|
+  |....####################################......|
+  +----------------------------------------------+
 
 From the front:
-  +--------------------------------------------+
-  |............................................|
-  |............................................|
-  |............................................|
-  |............................................|
-  |############################################|
-  |############################################|
-  |##mmmmmmmmmmmmmmmmmmmmmmmmmmmmmmmmmmmmmm####|
-  |##mmmmmmmmmmmmmmmmmmmmmmmmmmmmmmmmmmmmmm####|
-  |##mmmmmmmmmmmmmmmmmmmmmmmmmmmmmmmmmmmmmm####|
-  |##MMMMMMMMMMMMMMMMMMMMmmmmmmmmmmmmmmmmmm####|
-  |##MMMMMMMMMMMMMMMMMMMMmmmmmmmmmmmmmmmmmm####|
-  |##()MMMMMMMMMMMMMMMMMMmmmmmmmmmmmmmmmmmm####|
-  |############################################|
-  +--------------------------------------------+
+  +----------------------------------------------+
+  |..............................................|
+  |..............................................|
+  |..............................................|
+  |..............................................|
+  |##........................................####|
+  |##############################################|
+  |##############################################|
+  |##mmmmmmmmmmmmmmmmmmmmmmmmmmmmmmmmmmmmmmmm####|
+  |##mmmmmmmmmmmmmmmmmmmmmmmmmmmmmmmmmmmmmmmm####|
+  |##mmmmmmmmmmmmmmmmmmmmmmmmmmmmmmmmmmmmmmmm####|
+  |##MMMMMMMMMMMMMMMMMMMMmmmmmmmmmmmmmmmmmmmm####|
+  |##MMMMMMMMMMMMMMMMMMMMmmmmmmmmmmmmmmmmmmmm####|
+  |##()MMMMMMMMMMMMMMMMMMmmmmmmmmmmmmmmmmmmmm####|
+  |##############################################|
+  +----------------------------------------------+
   () thermometer  MM its carton  mm other cartons  ## ice  // spacer  .. air
-  Each square is 20 mm.
+  Each square is up to 20 mm.
 
 Its lowest should be 0.0 °C and its highest 5.0 °C. It should read:
   07:00           0.1 °C

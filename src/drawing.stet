@@ -1,40 +1,67 @@
 // Draws a slice through the packed box, in plain characters.
-import ./geometry { Length, Point }
+import ./geometry { Block, Length, Point }
 import ./packing { CoolBox, Layout }
 
-// At two characters each, this many fit in 80 columns.
+// At two characters each, this many fit in 80 columns, with room for two more for thin things.
 const max_across = 36
 
 pub const legend = "() thermometer  MM its carton  mm other cartons  ## ice  // spacer  .. air"
 
 // The level slice through `mark`, with the back of the box at the top.
 pub fn from_above(box: CoolBox, layout: Layout, mark: Point) -> Text {
-  slice(box, layout, mark, samples(box, box.inside.depth, mark.y).map(y => Point { ..mark, y }))
+  rows = samples(box, layout, mark, mark.y, block => [block.corner.y, block.back()])
+  slice(box, layout, mark, rows.map(y => Point { ..mark, y }))
 }
 
 // The upright slice through `mark`, with the lid at the top.
 pub fn from_front(box: CoolBox, layout: Layout, mark: Point) -> Text {
-  slice(box, layout, mark, samples(box, box.inside.height, mark.z).map(z => Point { ..mark, z }))
+  rows = samples(box, layout, mark, mark.z, block => [block.corner.z, block.top()])
+  slice(box, layout, mark, rows.map(z => Point { ..mark, z }))
 }
 
-// The cells that each square of a drawing stands for, along one side.
+// The most cells that a square of a drawing stands for, along one side.
 pub fn scale(box: CoolBox) -> Int {
   max(box.inside.width, max(box.inside.depth, box.inside.height)).ceil_div(max_across)
 }
 
-// Returns evenly spaced places along a side, one of which is `through`.
-fn samples(box: CoolBox, length: Length, through: Length) -> List<Length> {
+// Returns evenly spaced places along a side, one of which is `through`, and one more for each piece
+// or gap that those would miss. `ends` says where a block starts and ends along that side.
+fn samples(
+  box: CoolBox,
+  layout: Layout,
+  mark: Point,
+  through: Length,
+  ends: fn(Block) -> List<Int>,
+) -> List<Length> {
+  // The mark has edges too, or it could hide the rest of a thin carton.
+  var edges = ends(box.inside.block()) + [through, through + 1]
+  for piece in layout.pieces {
+    if is_in_either_slice(piece.block, mark) { edges.append(ends(piece.block)) }
+  }
+
+  edges.sort()
+  edges.dedup()
   var places = List<Length>()
-  for place in 0..length {
-    if (place - through) % scale(box) == 0 { places.push(place) }
+  for at in 1..edges.size {
+    earlier = places.size
+    for place in edges[at - 1]..edges[at] {
+      if (place - through) % scale(box) == 0 { places.push(place) }
+    }
+
+    if places.size == earlier { places.push(edges[at - 1]) }
   }
 
   places
 }
 
+// Both views take their columns from the same pieces, so that they line up.
+fn is_in_either_slice(block: Block, mark: Point) -> Bool {
+  block.corner.z <= mark.z < block.top() or block.corner.y <= mark.y < block.back()
+}
+
 // `rows` has a point in each row, from the bottom of the drawing up.
 fn slice(box: CoolBox, layout: Layout, mark: Point, rows: [Point]) -> Text {
-  columns = samples(box, box.inside.width, mark.x)
+  columns = samples(box, layout, mark, mark.x, block => [block.corner.x, block.right()])
   border = "  +{"--".repeat(columns.size)}+\n"
   var text = copy border
   for row in reverse rows {

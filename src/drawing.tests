@@ -1,5 +1,5 @@
 import sim
-import ./geometry { Block, Extent }
+import ./geometry { Extent }
 import ./packing { Piece }
 import ./plan { Plan }
 
@@ -64,7 +64,7 @@ test "a pad that's thinner than a square still shows between a carton and the ic
     put hard at 0,0,40
     """)
   expect from_front(described.box, described.layouts[0], Point { x: 0, y: 0, z: 2 }).lines()
-    == ["  +--+", "  |##|", "  |##|", "  |//|", "  |()|", "  |MM|", "  +--+"]
+    == ["  +----+", "  |####|", "  |####|", "  |////|", "  |()MM|", "  |MMMM|", "  +----+"]
 }
 
 fn any_block(room: Extent) -> Block {

@@ -67,6 +67,7 @@ fn thermometer_guide(plan: Plan, outcome: Outcome) -> Text {
   place = place_text(carton.item.name, carton.block.faces_at(spot.point))
   cell_size = plan.box.cell_size
   (x, y, z) = middle_mm(spot.point, cell_size)
+  scale = drawing.scale(plan.box)
   readings = outcome.readings.map(reading => reading_row(reading))
   kilojoules = joules(outcome.gained, cell_size) / 1000.0
   """
@@ -79,7 +80,7 @@ fn thermometer_guide(plan: Plan, outcome: Outcome) -> Text {
     {drawing.from_above(plan.box, layout, spot.point)}
     From the front:
     {drawing.from_front(plan.box, layout, spot.point)}  {drawing.legend}
-      Each square is {drawing.scale(plan.box) * cell_size} mm.
+      Each square is {if scale > 1 { "up to " } else { "" }}{scale * cell_size} mm.
 
     Its lowest should be {degrees(lowest, :down)} and its highest {degrees(highest, :up)}. It should read:
     {unicode.format_table(readings, [:left, :left, :right])}

@@ -54,7 +54,7 @@ From the front:
   |############################################################|
   +------------------------------------------------------------+
   () thermometer  MM its carton  mm other cartons  ## ice  // spacer  .. air
-  Each square is 15 mm.
+  Each square is up to 15 mm.
 
 Its lowest should be 0.0 °C and its highest 5.0 °C. It should read:
   09:10  0.0 °C
