@@ -55,6 +55,8 @@ pub fn Block.fits_in(self, room: Extent) -> Bool {
     if result and @has(point) { room.block().has(point) }
   }
 
+  claim if room.block().holds(@right() - 1, @back() - 1, @top() - 1) { result }
+
   @right() <= room.width and @back() <= room.depth and @top() <= room.height
 }
 
@@ -82,8 +84,16 @@ fn Block.shares_column(self, other: Block) -> Bool {
 }
 
 pub fn Block.overlaps(self, other: Block) -> Bool {
-  claim every point: Point {
-    if @has(point) and other.has(point) { result }
+  claim result == any point: Point { @has(point) and other.has(point) }
+
+  spec first = Point {
+    x: max(@corner.x, other.corner.x),
+    y: max(@corner.y, other.corner.y),
+    z: max(@corner.z, other.corner.z),
+  }
+
+  prove if @shares_column(other) and first.z < min(@top(), other.top()) {
+    @has(first) and other.has(first)
   }
 
   @shares_column(other) and max(@corner.z, other.corner.z) < min(@top(), other.top())
@@ -116,11 +126,21 @@ pub fn Block.rests_on(self, other: Block) -> Bool {
 
 // Whether turning one gives the other.
 pub fn Extent.is_turned(self, other: Extent) -> Bool {
+  claim is_permutation([@width, @depth, @height], [other.width, other.depth, other.height])
+    == result
+
   [@width, @depth, @height].sorted() == [other.width, other.depth, other.height].sorted()
 }
 
 // Whether a cell of the block lies on one of its faces.
 pub fn Block.is_on_surface(self, point: Point) -> Bool {
+  // Those are the cells that have a neighbor outside the block.
+  claim result == any step in [-1, 1] {
+    not @holds(point.x + step, point.y, point.z)
+      or not @holds(point.x, point.y + step, point.z)
+      or not @holds(point.x, point.y, point.z + step)
+  }
+
   not (@corner.x < point.x < @right() - 1
     and @corner.y < point.y < @back() - 1
     and @corner.z < point.z < @top() - 1)
