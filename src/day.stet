@@ -17,12 +17,28 @@ pub data Day { start: Time, minutes: List<Minute> }
 pub fn Day.new(readings: [Reading], openings: [Opening]) -> Day {
   require readings.size >= 2
   require every at in 1..readings.size { readings[at - 1].time < readings[at].time }
+  claim result.start == readings[0].time
+  claim result.start + result.minutes.size == readings[readings.size - 1].time
+
+  // The lid is open in just the minutes that an opening covers.
+  claim follows_lid(result.minutes, result.start, openings)
+
+  // The air is a reading's at its time, and then stays between that and the next.
+  claim follows_air(result.minutes, result.start, readings)
 
   var minutes = List<Minute>()
   for at in 1..readings.size {
+    invariant readings[0].time + minutes.size == readings[at - 1].time
+    invariant follows_lid(minutes, readings[0].time, openings)
+      and follows_air(minutes, readings[0].time, readings)
+
     from = readings[at - 1]
     to = readings[at]
     for time in from.time..to.time {
+      invariant readings[0].time + minutes.size == time
+      invariant follows_lid(minutes, readings[0].time, openings)
+        and follows_air(minutes, readings[0].time, readings)
+
       change = (Int(to.temperature) - from.temperature) * (time - from.time) / (to.time - from.time)
       is_open = openings.any(opening => opening.from <= time < opening.until)
       minutes.push(Minute { air: Temperature(from.temperature + change), is_open })
@@ -30,6 +46,26 @@ pub fn Day.new(readings: [Reading], openings: [Opening]) -> Day {
   }
 
   Day { start: readings[0].time, minutes }
+}
+
+spec fn follows_lid(minutes: [Minute], start: Int, openings: [Opening]) -> Bool {
+  every at, minute in minutes {
+    minute.is_open == any opening in openings { opening.from <= start + at < opening.until }
+  }
+}
+
+spec fn follows_air(minutes: [Minute], start: Int, readings: [Reading]) -> Bool {
+  every at, minute in minutes {
+    any next in 1..readings.size {
+      is_between(start + at, minute.air, readings[next - 1], readings[next])
+    }
+  }
+}
+
+spec fn is_between(time: Int, air: Int, from: Reading, to: Reading) -> Bool {
+  from.time <= time < to.time
+    and min(from.temperature, to.temperature) <= air <= max(from.temperature, to.temperature)
+    and (time > from.time or air == from.temperature)
 }
 
 pub fn Day.end(self) -> Time { @start + @minutes.size }
