@@ -99,12 +99,17 @@ pub fn CoolBox.pack(self, layout: Layout) -> Contents {
   // Each piece's cells are where it was put.
   claim @has_pieces(result, layout.pieces)
 
+  // The rest is air and walls, and the lid opens on all of the inside.
+  claim @surrounds(result, layout.pieces)
+  claim result.inside == Block { corner: Point { x: @wall, y: @wall, z: @wall }, size: @inside }
+
   inside = @grid_block(@inside.block())
   wall = Cell { substance: @material.substance(), temperature: @temperature }
   var contents = Contents(@outside(), inside, @cell_size, wall)
   contents.fill(inside, Cell { substance: air, temperature: @temperature })
   for at, piece in layout.pieces {
     invariant @has_pieces(contents, layout.pieces[..at])
+    invariant @surrounds(contents, layout.pieces[..at])
 
     contents.fill(@grid_block(piece.block), piece.item.cell())
   }
@@ -118,6 +123,18 @@ pub spec fn CoolBox.has_pieces(self, contents: Contents, pieces: [Piece]) -> Boo
       not piece.block.has(point)
         or contents.cell_at(point.x + @wall, point.y + @wall, point.z + @wall) == piece.item.cell()
     }
+  }
+}
+
+// Whether each cell that no piece takes up is air if it's inside, and otherwise wall.
+spec fn CoolBox.surrounds(self, contents: Contents, pieces: [Piece]) -> Bool {
+  every point: Point {
+    (x, y, z) = (point.x - @wall, point.y - @wall, point.z - @wall)
+    substance = if @inside.block().holds(x, y, z) { air } else { @material.substance() }
+    not contents.has(point.x, point.y, point.z)
+      or (any piece in pieces { piece.block.holds(x, y, z) })
+      or contents.cell_at(point.x, point.y, point.z)
+        == Cell { substance, temperature: @temperature }
   }
 }
 
