@@ -26,6 +26,16 @@ pub type Plan { pub readonly box: CoolBox, pub day: Day, pub readonly layouts: L
     every piece in layout.pieces { piece.block.size.is_turned(piece.item.size) }
   }
 
+  // No medicine is harmed before the trip starts, which the verdict takes for granted.
+  claim every layout in @layouts {
+    every piece in layout.pieces { starts_unharmed(piece.item) }
+  }
+
+spec fn starts_unharmed(item: Item) -> Bool {
+  :carton(limits) = item.kind else return true
+  limits.freezes <= item.temperature <= limits.warm
+}
+
 spec fn agree_on_items(one: Layout, other: Layout) -> Bool {
   every a in one.pieces {
     every b in other.pieces { a.item.name != b.item.name or a.item == b.item }
@@ -58,7 +68,7 @@ type Draft {
   openings: List<(Opening, Size)> = [],
   layouts: List<DraftLayout> = [],
 }
-  claim every name, item in @items { item.name == name }
+  claim every name, item in @items { item.name == name and starts_unharmed(item) }
   claim every draft in @layouts { @box is some(box) and draft.layout.room == box.inside }
   claim every draft in @layouts {
     every piece in draft.layout.pieces {
@@ -167,6 +177,8 @@ fn read_carton(words: [Str], box: CoolBox) -> Item {
 }
 
 fn Draft.add_item(edit self, item: Item) {
+  proved require starts_unharmed(item)
+
   if @items.has(item.name) { fail problem("something else is already called {item.name}") }
   @items[item.name] = item
 }

@@ -37,6 +37,14 @@ test "a plan with every kind of line" {
   expect pieces[2].item.kind == :carton(Limits { freezes: -50, warm: 800 })
 }
 
+test "each item is made of what its line says" {
+  material = each(heat.Material.all)
+  pieces = read(sample.replace("cardboard", material.name)).layouts[0].pieces
+  expect pieces[0].item.substance == material.substance()
+  expect pieces[1].item.substance == heat.ice_pack(40, 60 * 40 * 20)
+  expect pieces[2].item.substance == heat.carton(12, 40 * 30 * 20)
+}
+
 fn complaint(text: Str) -> Text {
   _ = read(text) catch Mistake(mistake) { return "{mistake.line else 0}: {mistake.message}" }
   "accepted"
@@ -53,6 +61,8 @@ test after_sample {
   "carton a 10x10x10 3 g at 5 freezes 0 warm 8"   => "13: a carton has to weigh from 50 to 2,500 g for each liter of its size"
   "carton a 10x10x10 1 g at 9 freezes 0 warm 8"   => "13: a is already frozen or too warm when it's packed"
   "carton a 10x10x10 1 g at 5 freezes 8 warm 0"   => "13: a is already frozen or too warm when it's packed"
+  "carton a 10x10x10 1 g at -1 freezes 0 warm 8"  => "13: a is already frozen or too warm when it's packed"
+  "carton a 10x10x10 1 g at 0 freezes 0 warm 0"   => "accepted"
   "box 10x10x10 wall 10 cardboard at 0 cell 10"   => "13: the plan already has a box"
   "air 07:00 21"                                  => "13: air lines have to be in order of time; write 06:00 the next day as 30:00"
   "open 05:59 for 2 min"                          => "13: the lid opens at 05:59, which the air lines don't cover"
@@ -78,6 +88,13 @@ test "a plan that lacks a part says which" {
   expect complaint(box + "air 06:00 5") == "0: the plan needs air lines for the start and the end"
   expect complaint(box + "air 06:00 5\nair 06:01 5") == "0: the plan has no layouts"
   expect complaint("box 2000x2000x2000 wall 2000 cardboard at 0 cell 1")
+    == "1: the box would have more than 16,000,000 cells; use larger ones"
+}
+
+test "the walls count toward the most cells" {
+  expect complaint("box 248x248x254 wall 1 cardboard at 0 cell 1")
+    == "0: the plan needs air lines for the start and the end"
+  expect complaint("box 248x248x255 wall 1 cardboard at 0 cell 1")
     == "1: the box would have more than 16,000,000 cells; use larger ones"
 }
 
