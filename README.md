@@ -20,9 +20,13 @@ Put a thermometer just inside measles, at its front face.
 That's 115 mm from the left wall, 5 mm from the front and 65 mm above the floor.
 ```
 
+A verdict names only the first medicine to freeze and the first to get too warm. Others may be
+harmed too.
+
 Two drawings and the thermometer's hourly readings follow. `--all` prints those for every layout.
 With no file, the plan is read from standard input. The exit code is 0 if a layout is safe
 throughout, 1 if none is, 2 for a mistake in the plan, and 3 if the report couldn't be written.
+A closed pipe ends it quietly with 141.
 
 ## Writing a plan
 Lengths are in mm, as width x depth x height, and temperatures are in °C, from -40 to 60.
@@ -59,8 +63,12 @@ It's for comparing layouts, and hasn't been checked against a real box, so use t
 leaves out sunshine, leaks around the lid, and cartons that are taken out during the day.
 
 A medicine's temperature is taken half a cell inside its carton. Smaller cells look nearer to the
-surface and usually give shorter times: with 5 mm cells, the second layout above lasts 6 h 47. So
-run a close case again with smaller cells. Halving them takes 32 times the work or more.
+surface and usually give shorter times: with 5 mm cells, the second layout above lasts 6 h 47.
+**Large cells can miss a frost:** a carton that touches ice colder than its freezing point may be
+called safe in 10 mm cells, and frozen in 5 mm ones. So run a close case again with smaller cells.
+Halving them takes 32 times the work or more.
+
+It doesn't check that a piece is balanced on what's under it.
 
 ## How long it takes
 These are for examples/outreach.plan, a large box over 36 hours, on four cores with AVX-512. With
@@ -98,30 +106,34 @@ doesn't crash is only tested.
 - The thermometer is on a carton's surface: at a spot that froze in the first minute that any did,
   or else at one that got too warm in the first minute that any did, or else at one with the least
   margin. Its lowest and highest are that spot's. A layout's coldest and warmest are those of its
-  cartons' surfaces.
+  cartons' surfaces. The faces that are named for a cell are those that it lies on, unless it's on
+  the opposite one too.
 - The ranking has every layout once, and never puts one that freezes a medicine above one that
   doesn't. Apart from that, one that's safe for longer comes first.
 - In any plan that's accepted, no two pieces of a layout overlap, none sticks out of the box, and
   each rests on the floor or on another. Every layout has a carton, and carries the same cartons as
-  the others. Each piece's cells are where it was put.
+  the others. Every carton starts within its limits.
+- Each piece's cells are where it was put, and the rest are air or wall, at the box's temperature.
+- The lid is open in just the minutes that an opening covers. The air is each reading's at its time,
+  and then stays between that and the next. That it changes evenly is only tested.
 
 All of that holds on any number of cores. It's proved of the source, and not of the machine code.
 
 **Checked on every run**
-- The heat that the report says the box gained is just what its cells gained.
+- The units of heat that were counted into the box are just what its cells gained.
 - No cell is outside the range of temperatures, before any step or after the last.
 - When a carton is harmed, so is a spot on its surface.
 
 **Only tested**
-- What the proofs start from: reading a plan and accepting a good one, the day's air and openings
-  minute by minute, the walls and air that surround the pieces, and the materials and conductances
-  of src/heat.stet. The units are tested against handbook figures for melting ice and for an
-  insulated box.
+- What the proofs start from: reading a plan and accepting a good one, listing a repeated opening's
+  times, and the materials and conductances of src/heat.stet. The units, and so the report's kJ, are
+  tested against handbook figures for melting ice and for an insulated box.
 - Adding up the ice that's left and the heat gained, the hourly readings, how a margin is measured,
-  which cells are a carton's surface, and which of several spots gets the thermometer. Whole
-  outcomes are compared with a plain model (src/model.tests), on trips of up to ten hours.
+  and which of several spots gets the thermometer. Whole outcomes are compared with a plain model
+  (src/model.tests), on trips of up to ten hours.
 - That the SIMD step doesn't crash where the plain one doesn't, which is the one `tested claim`.
-- Breaking ties between layouts, the report's words and drawings, and the exit code.
+- Breaking ties between layouts, the exit code, and all that's printed: that the report shows the
+  ranking and the thermometer's spot as they were found, and its words and drawings.
 - That the whole report is the same on 1, 3 and 4 cores (test/cores.sh), and in builds without
   AVX-512 and without vectors (test/processors.sh). Nothing runs it on a processor that isn't of the
   test machine's family.
