@@ -29,13 +29,10 @@ pub fn Day.new(readings: [Reading], openings: [Opening]) -> Day {
   var minutes = List<Minute>()
   for at in 1..readings.size {
     invariant readings[0].time + minutes.size == readings[at - 1].time
-    invariant follows_lid(minutes, readings[0].time, openings)
-      and follows_air(minutes, readings[0].time, readings)
 
     from = readings[at - 1]
     to = readings[at]
     for time in from.time..to.time {
-      invariant readings[0].time + minutes.size == time
       invariant follows_lid(minutes, readings[0].time, openings)
         and follows_air(minutes, readings[0].time, readings)
 
