@@ -114,8 +114,8 @@ doesn't crash is only tested.
   each rests on the floor or on another. Every layout has a carton, and carries the same cartons as
   the others. Every carton starts within its limits.
 - Each piece's cells are where it was put, and the rest are air or wall, at the box's temperature.
-- The lid is open in just the minutes that an opening covers. The air is each reading's at its time,
-  and then stays between that and the next. That it changes evenly is only tested.
+- The lid is open in just the minutes that an opening covers. From one reading to the next, the air
+  starts at the first and stays between the two. That it changes evenly is only tested.
 
 All of that holds on any number of cores. It's proved of the source, and not of the machine code.
 
