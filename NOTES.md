@@ -5,23 +5,9 @@
   the carton's outermost cells, so large cells can miss a frost. A carton on ice at -2 °C can rank
   first as safe in 10 mm cells, and last as frozen in 5 mm cells. Judging it at the carton's very
   face would be stricter, and would shorten most safe times.
-- **Does a piece have to balance?** Here one cell under any part of it is support enough for rule 6.
-  So a carton that would topple onto the ice is simulated where it was put. Requiring balance would
-  also refuse pieces that are wedged in place.
 - **Should a verdict name every medicine that's harmed?** It names one that freezes first and one
   that gets too warm first. In examples/limpopo.plan, hard ice freezes the insulin in the same
   minute as the measles, and the verdict only says that the insulin gets too warm four hours later.
-- **Should a carton's temperature when packed count toward its margin?** It does. So with a carton
-  packed at its warm limit, safe layouts go by ice left alone, however near they come to freezing,
-  and the thermometer can go on that carton though it only cools.
-- **The spec gives no physical constants.** Those in src/heat.stet are handbook values and
-  estimates. Nobody has yet compared them with a real box. They can decide a verdict: if cartons
-  conduct 0.17 W/(m K) and not 0.10, limpopo.plan's second layout is safe throughout.
-- **Is a medicine at exactly its freezing point frozen?** Here it isn't: it has to fall below it.
-  Otherwise melting ice, which is at 0 °C, could count as freezing what it touches.
-- **Many vaccines are labeled 2 to 8 °C, but the spec speaks only of warm and frozen.** So time
-  between the freezing point and 2 °C counts as safe. To be stricter, give a carton a higher
-  freezing point.
 
 ## Rules that must always hold
 1. A layout that freezes any medicine never outranks one that freezes none.
@@ -38,6 +24,11 @@
 - Layouts that are safe for equally long go by the wider margin to a limit, then by more ice left,
   then by their order in the plan. Nearness to freezing only counts if something on the trip is
   colder than that carton's freezing point.
+- A carton's temperature when packed counts toward its margin.
+- Exactly the freezing point isn't frozen, and anything from there to the warm limit is safe. To be
+  stricter, give a carton a higher freezing point.
+- A piece needn't balance, since staff wedge things in. One cell under any part of it is enough.
+- The constants in src/heat.stet are estimates, for the thermometer to check.
 - The whole day is always simulated, so freezing counts even after a medicine has got too warm.
 - Safe time is rounded down to the minute. The coldest and warmest temperatures are rounded outward.
 - The thermometer goes where a medicine first freezes. If none does, it goes where one first gets
