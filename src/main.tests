@@ -71,6 +71,14 @@ test "a thin carton on hard ice doesn't get its thermometer on top" with scenari
   })
 }
 
+test "if hard ice freezes two medicines, the verdict says so of both" with scenarios {
+  insulin = "carton insulin 20x40x20 8 g at 5 freezes 0 warm 8\n"
+  with_tool(() => {
+    report = run_command("", input: setup + insulin + frozen + "put insulin at 40,0,20\n").stdout
+    expect report.contains("measles FREEZES at") and report.contains("insulin FREEZES at")
+  })
+}
+
 test "warns, and exits with 1, if no layout is safe" with scenarios {
   with_tool(() => {
     result = run_command("bad")
