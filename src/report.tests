@@ -1,0 +1,81 @@
+import sim
+import ./flat { Model }
+import ./heat { step_milliseconds }
+import ./ranking
+
+// In the order of their `carton` lines, which isn't that of the alphabet or of the `put` lines.
+const names: List<Text> = ["polio", "hexa", "insulin"]
+
+// A row of cubes and gaps. A medicine may have several cartons or none, and two medicines may be
+// alike in all but their names, so that one is the other's mirror image.
+fn any_row(are_alike: Bool) -> Plan {
+  (count, side) = (2 + Sim.below(4), sim.one_of([20, 40, 60]))
+  (cube, milliliters) = ("{side}x{side}x{side}", side.pow(3) / 1000)
+  var text = """
+    box {count * side}x{side + 20 * Sim.below(2)}x{side} wall 20 polystyrene at 5 cell 20
+    ice pack {cube} {milliliters / 2} g at {sim.one_of([-40, -3, 0, 60])}
+    spacer pad {cube} bubblewrap at 5
+    air 23:55 {sim.one_of([-40, 5, 60])}
+    air 24:05 {sim.one_of([-40, 5, 60])}
+    open 24:0{Sim.below(4)} for 1 min
+
+    """
+  for name in names {
+    (grams, freezes, warm) = if are_alike {
+      (milliliters / 8, 2, 8)
+    } else {
+      (milliliters / sim.one_of([2, 8]), sim.one_of([-10, 0, 5]), sim.one_of([5, 8, 25]))
+    }
+
+    text.add("carton {name} {cube} {grams} g at 5 freezes {freezes} warm {warm}\n")
+  }
+
+  text.add("layout row\n")
+  for at in 0..count {
+    item = sim.one_of(if at == 0 { names } else { names + ["pack", "pad", "gap"] })
+    if item != "gap" { text.add("put {item} at {at * side},0,0\n") }
+  }
+
+  plan.read(text)
+}
+
+// The lines of the first layout's verdict, by looking at all of every carton after every step.
+fn plain_verdict(described: Plan) -> List<Text> {
+  (box, day, layout) = (described.box, described.day, described.layouts[0])
+  var model = Model(box.pack(layout)), milliseconds = 0
+  var frosts = Map<Text, Text>(), warmth = Map<Text, Text>()
+  for minute, weather in day.minutes {
+    var frozen = Set<Text>(), too_warm = Set<Text>()
+    while milliseconds < (minute + 1) * 60_000 {
+      model.step(weather.air, weather.is_open)
+      milliseconds += step_milliseconds(box.cell_size)
+      for piece in layout.pieces {
+        :carton(limits) = piece.item.kind else continue
+        piece.block.each_point(point => {
+          temperature = model.temperature_at(box.grid_point(point))
+          if temperature < limits.freezes { frozen.add(piece.item.name) }
+          if temperature > limits.warm { too_warm.add(piece.item.name) }
+        })
+      }
+    }
+
+    time = time_text(day.start + minute)
+    for name in names {
+      if frozen.has(name) { _ = frosts.get_or_insert(name, "{name} FREEZES at {time}") }
+      if too_warm.has(name) { _ = warmth.get_or_insert(name, "{name} too warm at {time}") }
+    }
+  }
+
+  harms = frosts.values() + warmth.values()
+  if harms.is_empty() { ["safe throughout"] } else { harms }
+}
+
+test "a verdict has each harm of each medicine, in order, and no other" (are_alike: Bool) {
+  described = any_row(are_alike)
+  printed = summary(described, ranking.compare(described, 1))
+  rows = printed.lines()[2..].split_where(line => line.is_empty())[0]
+  column = rows[0].find_bytes("Verdict") else panic("the table has headings")
+  expect rows[1..].map(row => row.char_list()[column..].map(char => "{char}").join(""))
+    == plain_verdict(described)
+  expect rows[2..].all(row => row[..column].is_blank())
+}
