@@ -18,6 +18,7 @@ import ./sheet { Scene, holds, shows, starts_are_exact, step_sheet }
 import ./sheet { steps_between_counts, temperatures_are_exact }
 import ./sweep { is_count_of }
 import ./vigil { Vigil, is_cool, is_unfrozen }
+import ./zone { Strip }
 
 // The temperatures of the rows just below and above a band, a sheet at a time. A list is empty if
 // that's outside the box.
@@ -430,6 +431,12 @@ pub fn Band.find_watched(self, point: Point) -> (Size, Lane) {
   }
 
   (at, lane)
+}
+
+// What a vector that has part of a carton has been through.
+pub inline fn Band.extremes(self, strip: Strip) -> Extremes {
+  index = strip.y * @shape.slots() + strip.column * @shape.rows + strip.z - @shape.bottom
+  @vigil.extremes[@vigil.find(index) else panic("the vector has part of a carton")]
 }
 
 // Heat in whole units, summed over cells.

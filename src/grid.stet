@@ -1,10 +1,11 @@
 // A box as a three-dimensional grid of cells, which pass heat to their neighbors.
+import masks
 import parallel
 import ./band { Band, Edges, Totals, harm_is_flagged }
 import ./contents { Contents }
 import ./day { Minute }
 import ./fold { Fold, folding_is_exact, folding_keeps_extremes }
-import ./geometry { Point }
+import ./geometry { Block, Point }
 import ./heat { Temperature }
 import ./lanes { lanes }
 import ./patterns { Patterns, Tables }
@@ -12,6 +13,7 @@ import ./physics { World, heat_is_conserved, melting_ice_stays_at_zero }
 import ./shape { Shape }
 import ./split { band_bounds }
 import ./vigil { History }
+import ./zone { Zone }
 
 pub type Grid {
   fold: Fold,
@@ -19,15 +21,18 @@ pub type Grid {
   bands: List<Band>,  // from the bottom
   edges: List<Edges>,
   most_watched: Size,  // the most vectors with part of a carton that any band has
+  zones: List<Zone>,   // one for each medicine
 
   pub readonly world: ProofOnly<World>,  // the whole box, and the steps that it has been through
   folded: ProofOnly<World>,              // the part that's simulated
+  pub readonly cartons: ProofOnly<List<List<Block>>>,
 }
   // Each band follows the physics of the folded box, and has its neighbors' latest temperatures.
   claim @fold.maps(@world.contents, @folded.contents) and @folded.steps == @world.steps
   claim are_stacked(@bands, @folded, @tables)
   claim @edges.size == @bands.size
   claim every k, band in @bands { @edges[k].border(@folded, band.shape, 1) }
+  claim @zones.size == @cartons.size and every k, zone in @zones { zone.is_of(@fold, @cartons[k]) }
 
 // Whether the bands lie one on another, from the bottom of the box to its top.
 spec fn are_stacked(bands: [Band], world: World, tables: Tables) -> Bool {
@@ -48,12 +53,13 @@ pub spec fn Grid.is_observed(self) -> Bool {
   every band in @bands { band.is_observed() }
 }
 
-// The number of bands only affects speed.
-pub fn Grid.new(contents: Contents, bands: Size = 1) -> Grid {
+// The number of bands only affects speed. `cartons` has the blocks of each medicine.
+pub fn Grid.new(contents: Contents, bands: Size = 1, cartons: [List<Block>] = []) -> Grid {
   require contents.is_whole(), contents.extent.volume() > 0
-  claim result.world == World { contents } and result.is_observed()
+  claim result.world == World { contents } and result.cartons == cartons and result.is_observed()
 
   fold = Fold(contents)
+  zones = cartons.map(blocks => Zone(fold, blocks))
   patterns = Patterns(fold.apply(contents))
   bounds = band_bounds(patterns, bands.clamp(1, patterns.height))
   parts = parallel.filled_by(bounds.size - 1, k => {
@@ -74,8 +80,10 @@ pub fn Grid.new(contents: Contents, bands: Size = 1) -> Grid {
     bands: parts,
     edges,
     most_watched,
+    zones,
     world: proof_only(World { contents }),
     folded,
+    cartons: proof_only(cartons),
   }
 
   grid.observe()
@@ -149,6 +157,25 @@ pub fn Grid.heat_at(self, point: Point) -> i32 {
   proof folding_is_exact(@fold, @world, @folded, point.x, point.y, point.z)
   kept = @fold.point(point)
   @bands[@band_at(kept.z)].heat_at(proof_only(@tables), kept)
+}
+
+// Whether any cell of a medicine's cartons has ever been below `limit`, as of the last `observe`.
+pub simd fn Grid.has_been_below(self, medicine: Size, limit: Temperature) -> Bool {
+  claim if @is_observed() { result == @world.has_been_below(@cartons[medicine], limit) }
+
+  @zones[medicine].any(strip => {
+    seen = @bands[@band_at(strip.z)].extremes(strip)
+    masks.bitmask_x32(k => seen.lowest[k] < limit)
+  })
+}
+
+pub simd fn Grid.has_been_above(self, medicine: Size, limit: Temperature) -> Bool {
+  claim if @is_observed() { result == @world.has_been_above(@cartons[medicine], limit) }
+
+  @zones[medicine].any(strip => {
+    seen = @bands[@band_at(strip.z)].extremes(strip)
+    masks.bitmask_x32(k => seen.highest[k] > limit)
+  })
 }
 
 // Whether any cell of a carton has ever been past its limit, as of the last `observe`.

@@ -194,6 +194,37 @@ test "it does so for large blocks too" (cell_size: CellSize) {
   expect_same_as_model(any_contents(cell_size), weather)
 }
 
+test "each medicine has been just as cold and as warm as its own blocks" (cell_size: CellSize) {
+  var contents = any_contents(cell_size)
+  one = any_block(contents.inside)
+  other = Block { ..one, corner: Point { ..one.corner, x: contents.extent.width - one.right() } }
+  limits = Limits { freezes: 0, warm: 800 }
+  for block in [one, other] {
+    contents.fill(block, Cell {
+      substance: Kind.light_carton.substance(),
+      temperature: 500,
+      limits,
+    })
+  }
+
+  var grid = Grid(contents, 1 + Sim.below(4), [[one], [other]]), model = Model(contents)
+  var seen: List<List<Temperature>> = [[500], [500]]
+  for _ in 0..3 {
+    grid.step(500, false)
+    model.step(500, false)
+    for at, block in [one, other] {
+      block.each_point(point => seen[at].push(model.temperature_at(point)))
+    }
+  }
+
+  grid.observe()
+  for at, temperatures in seen {
+    (some(low), some(high)) = (temperatures.min(), temperatures.max()) else panic("it was packed")
+    expect grid.has_been_below(at, low + 1) and not grid.has_been_below(at, low)
+    expect grid.has_been_above(at, high - 1) and not grid.has_been_above(at, high)
+  }
+}
+
 test "a gram of ice in warm air stays at 0 °C until it's gone, for as long as a textbook says" {
   one = Extent { width: 1, depth: 1, height: 1 }
   var grid = grid_of(one, 1, 10, _ => Cell { substance: water(), temperature: 0 })

@@ -5,6 +5,7 @@ part conservation, overshoot
 
 import ./contents { Contents }
 import ./day { Minute }
+import ./geometry { Block, Point }
 import ./heat { Substance }
 import ./heat { downward_conductance, side_conductance, surface_conductance, upward_conductance }
 
@@ -54,6 +55,18 @@ pub spec fn World.highest(self, x: Int, y: Int, z: Int) -> Int {
 
   now = @temperature(x, y, z)
   if @steps.size == 0 { now } else { max(now, @earlier().highest(x, y, z)) }
+}
+
+pub spec fn World.has_been_below(self, blocks: [Block], limit: Int) -> Bool {
+  any block in blocks {
+    any point: Point { block.has(point) and @lowest(point.x, point.y, point.z) < limit }
+  }
+}
+
+pub spec fn World.has_been_above(self, blocks: [Block], limit: Int) -> Bool {
+  any block in blocks {
+    any point: Point { block.has(point) and @highest(point.x, point.y, point.z) > limit }
+  }
 }
 
 // Whether its heat is anywhere from where its ice starts to melt to where it's gone.

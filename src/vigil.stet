@@ -16,7 +16,7 @@ data Watched { index: u32, at: u32, matter: u32, bounds: u32 }
 // The lists have an item for each such vector, in the order of the band's heat.
 pub type Vigil {
   watched: List<Watched>,
-  extremes: List<Extremes>,
+  pub readonly extremes: List<Extremes>,
   latest: List<Narrow>,
   pub readonly is_frozen: Bool = false,
   pub readonly is_too_warm: Bool = false,
