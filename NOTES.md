@@ -5,9 +5,6 @@
   the carton's outermost cells, so large cells can miss a frost. A carton on ice at -2 °C can rank
   first as safe in 10 mm cells, and last as frozen in 5 mm cells. Judging it at the carton's very
   face would be stricter, and would shorten most safe times.
-- **Should a verdict name every medicine that's harmed?** It names one that freezes first and one
-  that gets too warm first. In examples/limpopo.plan, hard ice freezes the insulin in the same
-  minute as the measles, and the verdict only says that the insulin gets too warm four hours later.
 
 ## Rules that must always hold
 1. A layout that freezes any medicine never outranks one that freezes none.
@@ -19,6 +16,7 @@
 6. Only layouts that can really be packed, and that carry the same medicines, are compared.
 7. The thermometer goes on a carton, at the spot that decides the verdict.
 8. A plan's report is the same on any processor, and on any number of cores.
+9. Every medicine that's harmed is named, with its own first minute, and no other is.
 
 ## Other rules
 - Layouts that are safe for equally long go by the wider margin to a limit, then by more ice left,

@@ -2,8 +2,8 @@
 import ./day { Day, Reading }
 import ./flat { Model }
 import ./heat { step_milliseconds }
-import ./packing { CoolBox, Layout, Piece }
-import ./trip { Harm, Outcome }
+import ./packing { CoolBox, Layout, Medicine, Piece }
+import ./trip { Fate, Harm, Outcome }
 import ./watch { Record, Spot }
 
 // Does what `trip.simulate` does, by looking at every spot after every step.
@@ -13,6 +13,7 @@ pub fn simulate(box: CoolBox, day: Day, layouts: [Layout], position: Size) -> Ou
   var readings = records.map(_ => List<Reading>())
   ice_packed = model.unmelted()
   var frozen: Harm? = none, too_warm: Harm? = none, milliseconds = 0
+  var fates = Map<Medicine, Fate>()
   for minute, weather in day.minutes {
     while milliseconds < (minute + 1) * 60_000 {
       model.step(weather.air, weather.is_open)
@@ -23,6 +24,14 @@ pub fn simulate(box: CoolBox, day: Day, layouts: [Layout], position: Size) -> Ou
       }
 
       milliseconds += step_milliseconds(box.cell_size)
+    }
+
+    for record in records {
+      name = layouts[position].pieces[record.spot.piece].item.name
+      medicine = Medicine { name, limits: record.spot.limits }
+      edit fate = fates.get_or_insert(medicine, Fate { medicine })
+      if record.cold_margin() < 0 { fate.frozen = fate.frozen else minute }
+      if record.warm_margin() < 0 { fate.too_warm = fate.too_warm else minute }
     }
 
     coldest = least(records, record => record.cold_margin())
@@ -50,6 +59,7 @@ pub fn simulate(box: CoolBox, day: Day, layouts: [Layout], position: Size) -> Ou
     layout: position,
     frozen,
     too_warm,
+    fates: fates.values(),
     safe_minutes: min(frozen?.minute else whole_day, too_warm?.minute else whole_day),
     coldest: least(records, record => record.lowest).lowest,
     warmest: least(records, record => -record.highest).highest,

@@ -22,6 +22,13 @@ pub data Item {
   temperature: Temperature,
 }
 
+// Cartons of one name are one medicine. In a plan, they all have the same limits.
+pub data Medicine { name: Text, limits: Limits }
+
+pub fn Item.holds(self, medicine: Medicine) -> Bool {
+  @kind == :carton(medicine.limits) and @name == medicine.name
+}
+
 // An item in a layout. Its block is measured from the inside's front left bottom corner.
 pub data Piece { item: Item, block: Block }
 
@@ -77,6 +84,24 @@ pub fn Layout.cartons(self) -> List<Text> {
   claim result.is_empty() == every piece in @pieces { piece.item.kind is not :carton(_) }
 
   @pieces.filter(piece => piece.item.kind is :carton(_)).map(piece => piece.item.name).sorted()
+}
+
+// Whether the list has each medicine that it carries just once, and no other.
+pub spec fn Layout.has_medicines(self, medicines: [Medicine]) -> Bool {
+  every medicine: Medicine {
+    medicines.count_of(medicine) == Int(any piece in @pieces { piece.item.holds(medicine) })
+  }
+}
+
+pub fn Layout.medicines(self) -> List<Medicine> {
+  claim @has_medicines(result)
+
+  var found = List<Medicine>()
+  for Piece { item, .. } in @pieces {
+    if item.kind is :carton(limits) { found.push_unique(Medicine { name: item.name, limits }) }
+  }
+
+  found
 }
 
 pub fn CoolBox.outside(self) -> Extent {
@@ -136,6 +161,16 @@ spec fn CoolBox.surrounds(self, contents: Contents, pieces: [Piece]) -> Bool {
       or contents.cell_at(point.x, point.y, point.z)
         == Cell { substance, temperature: @temperature }
   }
+}
+
+// Where a medicine's cartons are in the grid.
+pub fn CoolBox.blocks_of(self, layout: Layout, medicine: Medicine) -> List<Block> {
+  var blocks = List<Block>()
+  for piece in layout.pieces {
+    if piece.item.holds(medicine) { blocks.push(@grid_block(piece.block)) }
+  }
+
+  blocks
 }
 
 fn CoolBox.grid_block(self, block: Block) -> Block {

@@ -59,13 +59,17 @@ pub spec fn World.highest(self, x: Int, y: Int, z: Int) -> Int {
 
 pub spec fn World.has_been_below(self, blocks: [Block], limit: Int) -> Bool {
   any block in blocks {
-    any point: Point { block.has(point) and @lowest(point.x, point.y, point.z) < limit }
+    any point: Point {
+      block.has(point) and @lowest(point.x, point.y, point.z) < limit
+    }
   }
 }
 
 pub spec fn World.has_been_above(self, blocks: [Block], limit: Int) -> Bool {
   any block in blocks {
-    any point: Point { block.has(point) and @highest(point.x, point.y, point.z) > limit }
+    any point: Point {
+      block.has(point) and @highest(point.x, point.y, point.z) > limit
+    }
   }
 }
 

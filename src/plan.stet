@@ -6,7 +6,12 @@ import ./geometry { Block, Extent }
 import ./heat
 import ./packing { CoolBox, Item, Kind, Layout, Misfit, Piece }
 
-pub type Plan { pub readonly box: CoolBox, pub day: Day, pub readonly layouts: List<Layout> }
+pub type Plan {
+  pub readonly box: CoolBox,
+  pub readonly names: List<Text>,  // of its items, in the order of their lines
+  pub day: Day,
+  pub readonly layouts: List<Layout>,
+}
   // Every layout is for this box, and each of its pieces rests on something.
   claim every layout in @layouts { layout.room == @box.inside and layout.is_supported() }
 
@@ -86,7 +91,7 @@ pub fn read(text: Str) -> Plan {
   }
 
   box = draft.box else fail missing("the plan has no box line")
-  Plan { box, day: draft.day(), layouts: draft.checked_layouts() }
+  Plan { box, names: draft.items.keys(), day: draft.day(), layouts: draft.checked_layouts() }
 }
 
 fn missing(message: Str) -> Mistake { Mistake { line: none, message } }

@@ -15,6 +15,7 @@ fn order(results: [Result]) -> List<Int> {
       layout,
       frozen: if freezes { Harm { minute: safe_minutes, spot } } else { none },
       too_warm: none,
+      fates: [],
       safe_minutes,
       coldest: 0,
       warmest: 0,

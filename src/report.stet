@@ -5,7 +5,7 @@ import ./drawing
 import ./geometry { Point }
 import ./heat { CellSize, Temperature, joules }
 import ./plan { Plan }
-import ./trip { Harm, Outcome }
+import ./trip { Fate, Outcome }
 import ./watch { Record }
 
 // `ranked` has the best layout first. The first `guides` of them get a guide to their thermometer.
@@ -21,6 +21,7 @@ fn summary(plan: Plan, ranked: [Outcome]) -> Text {
   ]
 
   for at, outcome in ranked {
+    lines = verdict(plan, outcome)
     rows.push([
       "{at + 1}",
       plan.layouts[outcome.layout].name,
@@ -28,8 +29,10 @@ fn summary(plan: Plan, ranked: [Outcome]) -> Text {
       degrees(outcome.coldest, :down),
       degrees(outcome.warmest, :up),
       if outcome.ice_packed == 0 { "-" } else { "{100 * outcome.ice_left / outcome.ice_packed}%" },
-      verdict(plan, outcome),
+      lines[0],
     ])
+
+    for line in lines[1..] { rows.push(["", "", "", "", "", "", line]) }
   }
 
   columns = unicode.format_table(rows, [:right, :left, :right, :right, :right, :right, :left])
@@ -47,16 +50,23 @@ fn day_text(day: Day) -> Text {
   "From {time_text(day.start)} to {time_text(day.end())}, with the lid open for {open_minutes} min."
 }
 
-fn verdict(plan: Plan, outcome: Outcome) -> Text {
-  var harms = List<Text>()
-  if outcome.frozen is some(harm) { harms.push(harm_text(plan, outcome, harm, "FREEZES")) }
-  if outcome.too_warm is some(harm) { harms.push(harm_text(plan, outcome, harm, "too warm")) }
-  if harms.is_empty() { "safe throughout" } else { harms.join("; ") }
+// Has a line for each harm, or else one that says that there's none.
+fn verdict(plan: Plan, outcome: Outcome) -> List<Text> {
+  if outcome.is_safe() { return ["safe throughout"] }
+  harm_lines(plan, outcome.fates, "FREEZES", fate => fate.frozen)
+    + harm_lines(plan, outcome.fates, "too warm", fate => fate.too_warm)
 }
 
-fn harm_text(plan: Plan, outcome: Outcome, harm: Harm, what: Str) -> Text {
-  carton = plan.layouts[outcome.layout].pieces[harm.spot.piece].item.name
-  "{carton} {what} at {time_text(plan.day.start + harm.minute)}"
+// The harms of one kind go by time, and then by the order of the plan's `carton` lines.
+fn harm_lines(plan: Plan, fates: [Fate], what: Str, minute_of: fn(Fate) -> Size?) -> List<Text> {
+  var harms = List<(Size, Size)>()
+  for fate in fates {
+    minute = minute_of(fate) else continue
+    harms.push((minute, plan.names.find(fate.medicine.name) else panic("a carton has a line")))
+  }
+
+  harms.sort()
+  harms.map(((minute, at)) => "{plan.names[at]} {what} at {time_text(plan.day.start + minute)}")
 }
 
 // Says where to put a thermometer in one layout, and what it should show.

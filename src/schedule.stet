@@ -30,6 +30,7 @@ pub spec fn is_true(plan: Plan, outcome: Outcome) -> Bool {
 
   trip_in(plan, outcome) is some(its)
     and its.has_verdict(outcome)
+    and its.has_fates(outcome)
     and its.has_thermometer(outcome)
     and its.has_extremes(outcome)
 }

@@ -4,16 +4,20 @@ part verdict
 import ./day { Day, Reading }
 import ./grid { Grid }
 import ./heat { Temperature, step_milliseconds }
-import ./packing { CoolBox, Layout }
+import ./packing { CoolBox, Layout, Medicine }
 import ./watch { Record, Spot, Watch, coldest_source }
 
 // The minute of the day in which a harm first happened, and the spot that it was worst at.
 pub data Harm { minute: Size, spot: Spot }
 
+// The first minutes in which any carton of a medicine froze, and got too warm.
+pub data Fate { medicine: Medicine, frozen: Size? = none, too_warm: Size? = none }
+
 pub data Outcome {
   layout: Size,  // its position in the plan
   frozen: Harm?,
   too_warm: Harm?,
+  fates: List<Fate>,  // one for each medicine
   safe_minutes: Size,
   coldest: Temperature,  // of any medicine, at any time
   warmest: Temperature,
@@ -42,6 +46,9 @@ pub fn simulate(
   // No harm goes unnoticed, and none is made up.
   claim trip_of(box, day, layouts[position]) is some(trip) and trip.has_verdict(result)
 
+  // Every medicine that's harmed has its own first minute, and no other has one.
+  claim trip_of(box, day, layouts[position]) is some(trip) and trip.has_fates(result)
+
   // The thermometer goes on a carton, at the spot that decides the verdict.
   claim trip_of(box, day, layouts[position]) is some(trip)
     and trip.has_thermometer(result)
@@ -55,7 +62,9 @@ pub fn simulate(
   claim before Grid.step { Grid.is_in_range never called }
 
   layout = layouts[position]
-  var grid = Grid(packed_box(box, layout) else panic("the layout is for this box"), bands)
+  medicines = layout.medicines()
+  cartons = medicines.map(medicine => box.blocks_of(layout, medicine))
+  var grid = Grid(packed_box(box, layout) else panic("the layout is for this box"), bands, cartons)
   var watch = Watch(box, layout, day, grid)
   spec trip = Trip {
     box,
@@ -68,6 +77,7 @@ pub fn simulate(
   prove trip_of(box, day, layout) == trip
   packed = grid.totals()
   var frozen: Harm? = none, too_warm: Harm? = none, milliseconds = 0
+  var fates = medicines.map(medicine => Fate { medicine })
   for minute, weather in day.minutes {
     invariant trip.is_at(grid, minute) and watch.snapshot(grid) == trip.after(minute)
     invariant milliseconds == trip.steps_in(minute) * step_milliseconds(box.cell_size)
@@ -86,12 +96,12 @@ pub fn simulate(
     }
 
     grid.observe()
-    proof unflagged_is_unharmed(trip, grid, minute + 1)
-    if frozen is none and grid.is_frozen() {
+    note_harms(edit fates, grid, minute)
+    if frozen is none and fates.any(fate => fate.frozen is not none) {
       frozen = find_harm(watch, grid, minute, record => record.cold_margin())
     }
 
-    if too_warm is none and grid.is_too_warm() {
+    if too_warm is none and fates.any(fate => fate.too_warm is not none) {
       too_warm = find_harm(watch, grid, minute, record => record.warm_margin())
     }
 
@@ -113,6 +123,7 @@ pub fn simulate(
     layout: position,
     frozen,
     too_warm,
+    fates,
     safe_minutes: min(frozen?.minute else whole_day, too_warm?.minute else whole_day),
     coldest: watch.least(grid, record => record.lowest).lowest,
     warmest: watch.least(grid, record => -record.highest).highest,
@@ -122,6 +133,15 @@ pub fn simulate(
     gained: arrived.gained,
     thermometer: watch.record(grid, deciding),
     readings: watch.readings(grid, deciding),
+  }
+}
+
+// Gives this minute to each harm that has no earlier one.
+fn note_harms(edit fates: [Fate], grid: Grid, minute: Size) {
+  for at, edit fate in fates {
+    limits = fate.medicine.limits
+    if fate.frozen is none and grid.has_been_below(at, limits.freezes) { fate.frozen = minute }
+    if fate.too_warm is none and grid.has_been_above(at, limits.warm) { fate.too_warm = minute }
   }
 }
 

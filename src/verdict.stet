@@ -103,6 +103,44 @@ pub spec fn Trip.has_verdict(self, outcome: Outcome) -> Bool {
       == min(outcome.frozen?.minute else @length(), outcome.too_warm?.minute else @length())
 }
 
+// Whether any cell of a medicine's cartons has been below its freezing point in those minutes.
+pub spec fn Trip.has_frozen(self, medicine: Medicine, minutes: Int) -> Bool {
+  opaque
+
+  minutes != 0 and any piece in @layout.pieces {
+    piece.item.holds(medicine) and any point: Point {
+      piece.block.has(point) and @after(minutes).lowest(point) < medicine.limits.freezes
+    }
+  }
+}
+
+pub spec fn Trip.has_overheated(self, medicine: Medicine, minutes: Int) -> Bool {
+  opaque
+
+  minutes != 0 and any piece in @layout.pieces {
+    piece.item.holds(medicine) and any point: Point {
+      piece.block.has(point) and @after(minutes).highest(point) > medicine.limits.warm
+    }
+  }
+}
+
+// Whether `first` is the minute in which something came true, or else it hasn't after `minutes`.
+spec fn is_first(first: Size?, minutes: Int, is_true_after: fn(Int) -> Bool) -> Bool {
+  minute = first else return not is_true_after(minutes)
+  minute < minutes and not is_true_after(minute) and is_true_after(minute + 1)
+}
+
+pub spec fn Trip.has_fate(self, fate: Fate, minutes: Int) -> Bool {
+  is_first(fate.frozen, minutes, count => @has_frozen(fate.medicine, count))
+    and is_first(fate.too_warm, minutes, count => @has_overheated(fate.medicine, count))
+}
+
+// Whether each medicine that's carried has just one fate, with the first minute of each harm.
+pub spec fn Trip.has_fates(self, outcome: Outcome) -> Bool {
+  (every fate in outcome.fates { @has_fate(fate, @length()) })
+    and @layout.has_medicines(outcome.fates.map(fate => fate.medicine))
+}
+
 // Whether the thermometer is on a carton where one first froze, or else first got too warm, or
 // else has the least margin. Its lowest and highest are that spot's.
 pub spec fn Trip.has_thermometer(self, outcome: Outcome) -> Bool {
@@ -136,21 +174,6 @@ spec fn Trip.is_at(self, grid: Grid, minutes: Int) -> Bool {
     and @layout.room == @box.inside
     and @contents.extent == @box.outside()
     and @box.has_pieces(@contents, @layout.pieces)
-}
-
-proof fn unflagged_is_unharmed(trip: Trip, grid: Grid, minutes: Int) {
-  require trip.is_at(grid, minutes)
-  claim grid.is_frozen() or trip.stays_unfrozen(minutes)
-  claim grid.is_too_warm() or trip.stays_cool(minutes)
-
-  prove every piece in trip.layout.pieces {
-    every point: Point {
-      if piece.item.kind is :carton(limits) and piece.block.has(point) {
-        (grid.is_frozen() or trip.after(minutes).lowest(point) >= limits.freezes)
-          and (grid.is_too_warm() or trip.after(minutes).highest(point) <= limits.warm)
-      }
-    }
-  }
 }
 
 // What's been harmed stays harmed.
