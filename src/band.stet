@@ -17,7 +17,7 @@ import ./shape { Shape, index_of, slot_of }
 import ./sheet { Scene, holds, shows, starts_are_exact, step_sheet }
 import ./sheet { steps_between_counts, temperatures_are_exact }
 import ./sweep { is_count_of }
-import ./vigil { Vigil, is_cool, is_unfrozen }
+import ./vigil { Vigil }
 import ./zone { Strip }
 
 // The temperatures of the rows just below and above a band, a sheet at a time. A list is empty if

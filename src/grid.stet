@@ -1,7 +1,7 @@
 // A box as a three-dimensional grid of cells, which pass heat to their neighbors.
 import masks
 import parallel
-import ./band { Band, Edges, Totals, harm_is_flagged }
+import ./band { Band, Edges, Totals }
 import ./contents { Contents }
 import ./day { Minute }
 import ./fold { Fold, folding_is_exact, folding_keeps_extremes }
@@ -178,48 +178,7 @@ pub simd fn Grid.has_been_above(self, medicine: Size, limit: Temperature) -> Boo
   })
 }
 
-// Whether any cell of a carton has ever been past its limit, as of the last `observe`.
-pub fn Grid.is_frozen(self) -> Bool {
-  claim every point: Point {
-    if @is_observed() and @has(point) and @world.has_frozen(point.x, point.y, point.z) { result }
-  } by {
-    some_band_flags_harm(self, point)
-  }
-
-  @bands.any(band => band.vigil.is_frozen)
-}
-
-pub fn Grid.is_too_warm(self) -> Bool {
-  claim every point: Point {
-    if @is_observed() and @has(point) and @world.has_overheated(point.x, point.y, point.z) {
-      result
-    }
-  } by {
-    some_band_flags_harm(self, point)
-  }
-
-  @bands.any(band => band.vigil.is_too_warm)
-}
-
 pub spec fn Grid.has(self, point: Point) -> Bool { @world.contents.has(point.x, point.y, point.z) }
-
-proof fn some_band_flags_harm(grid: Grid, point: Point) {
-  spec (x, y, z) = (point.x, point.y, point.z)
-
-  require grid.is_observed(), grid.has(point)
-
-  claim if grid.world.has_frozen(x, y, z) {
-    any band in grid.bands { band.vigil.is_frozen }
-  }
-
-  claim if grid.world.has_overheated(x, y, z) {
-    any band in grid.bands { band.vigil.is_too_warm }
-  }
-
-  folding_keeps_extremes(grid.fold, grid.world, grid.folded, x, y, z)
-  at = grid.bands.find_where(band => z < band.shape.top()) else never
-  harm_is_flagged(grid.bands[at], grid.fold.x(x, y), grid.fold.y(x, y), z)
-}
 
 pub fn Grid.is_in_range(self) -> Bool { @bands.all(band => band.is_in_range(@tables)) }
 

@@ -9,13 +9,10 @@
 // set is kept just once, and so stays in the processor's cache.
 part place
 
-import ./contents { Cell, CellId, Contents, Limits }
+import ./contents { Cell, CellId, Contents }
 import ./heat { Conductance, Substance }
 import ./heat { downward_conductance, side_conductance, surface_conductance, upward_conductance }
 import ./lanes { Face, Faces, Lane, Matter, Narrow, Wide, lanes, minus, narrow, wide }
-
-// The limits of a vector's cells. A cell that isn't in a carton can't pass its own.
-pub data Bounds { freezes: Narrow, warm: Narrow }
 
 // A vector's constants, as positions in the lists of a Tables. It has a *seam* where its block lies
 // on another, or under one.
@@ -29,7 +26,7 @@ pub data Pattern {
   start: u32,
   shut_exposure: u32?,
   open_exposure: u32?,
-  bounds: u32?,
+  has_carton: Bool,
 }
 
 pub data Tables {
@@ -38,7 +35,6 @@ pub data Tables {
   matters: List<Matter>,
   starts: List<Wide>,     // the heat when packed
   exposures: List<Face>,  // conductances to the air outside, other than to the left and right
-  bounds: List<Bounds>,
 }
 
 // Sheets in a row that have the same patterns. Those are listed a column at a time from the bottom.
@@ -301,13 +297,8 @@ fn Vector.exposure(self, is_open: Bool) -> Face? {
   if exposure.any(conductance => conductance > 0) { Face(exposure, exposure) } else { none }
 }
 
-fn Vector.bounds(self) -> Bounds? {
-  claim @wherever(place => place.has_bounds(result))
-
-  (least, most) = (i16.min_value(), i16.max_value())
-  freezes = narrow(lane => @each(lane, least, (cell, _) => cell.limits?.freezes else least))
-  warm = narrow(lane => @each(lane, most, (cell, _) => cell.limits?.warm else most))
-  if warm.any(limit => limit < most) { Bounds { freezes, warm } } else { none }
+fn Vector.has_carton(self) -> Bool {
+  any lane in 0..lanes { @each(lane, false, (cell, _) => cell.limits is not none) }
 }
 
 // A list that has each item just once.
@@ -338,7 +329,6 @@ type Catalog {
   matters: Pool<Matter> = Pool {},
   starts: Pool<Wide> = Pool {},
   exposures: Pool<Face> = Pool {},
-  bounds: Pool<Bounds> = Pool {},
 }
 
 fn Catalog.add_sheet(edit self, contents: Contents, sheet: Sheet, columns: Size) -> List<Pattern> {
@@ -376,7 +366,7 @@ fn Catalog.add(edit self, vector: Vector) -> Pattern {
     start: @starts.position(vector.start()),
     shut_exposure: @exposures.position_if_any(vector.exposure(false)),
     open_exposure: @exposures.position_if_any(vector.exposure(true)),
-    bounds: @bounds.position_if_any(vector.bounds()),
+    has_carton: vector.has_carton(),
   }
 }
 
@@ -387,6 +377,5 @@ fn Catalog.tables(self) -> Tables {
     matters: @matters.items,
     starts: @starts.items,
     exposures: @exposures.items,
-    bounds: @bounds.items,
   }
 }

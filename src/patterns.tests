@@ -40,7 +40,7 @@ test "the lid uncovers the carton and the floor, the carton has limits, and bloc
   for z, pattern in patterns {
     expect (pattern.shut_exposure is not none) == (z == 0 or z == 13)
     expect (pattern.open_exposure != pattern.shut_exposure) == (z == 2 or z == 6)
-    expect (pattern.bounds is not none) == (3 <= z < 7)
+    expect pattern.has_carton == (3 <= z < 7)
     expect (pattern.seam_below is not none) == (z is 3 | 7 | 11)
     expect (pattern.seam_above is not none) == (z is 2 | 6 | 10)
   }

@@ -78,14 +78,6 @@ pub spec fn World.is_melting(self, x: Int, y: Int, z: Int) -> Bool {
   0 <= @heat(x, y, z) <= substance(@contents, x, y, z).latent
 }
 
-pub spec fn World.has_frozen(self, x: Int, y: Int, z: Int) -> Bool {
-  @contents.cell_at(x, y, z).limits is some(limits) and @lowest(x, y, z) < limits.freezes
-}
-
-pub spec fn World.has_overheated(self, x: Int, y: Int, z: Int) -> Bool {
-  @contents.cell_at(x, y, z).limits is some(limits) and @highest(x, y, z) > limits.warm
-}
-
 // What the next step gives a cell: all that crosses its six faces, and what comes from outside.
 pub spec fn World.gain(self, weather: Minute, x: Int, y: Int, z: Int) -> Int {
   opaque

@@ -109,20 +109,6 @@ pub spec fn Place.has_start(self, start: Wide) -> Bool {
   }
 }
 
-pub spec fn Place.limits(self, lane: Int) -> Limits? {
-  if @is_cell(lane) { @cell(lane).limits } else { none }
-}
-
-pub spec fn Place.has_bounds(self, bounds: Bounds?) -> Bool {
-  every k in 0..lanes {
-    match (@limits(k), bounds) {
-      (some(limits), some(it)) => it.freezes[k] == limits.freezes and it.warm[k] == limits.warm
-      (none, some(it)) => it.freezes[k] == -32768 and it.warm[k] == 32767
-      (limits, none) => limits is none
-    }
-  }
-}
-
 pub spec fn item_at<T: Exact>(items: [T], position: u32?) -> T? {
   if position is some(at) { items.get(at) } else { none }
 }
@@ -138,7 +124,6 @@ pub spec fn Tables.has(self, pattern: Pattern) -> Bool {
     and is_listed(pattern.seam_above, @seams.size)
     and is_listed(pattern.shut_exposure, @exposures.size)
     and is_listed(pattern.open_exposure, @exposures.size)
-    and is_listed(pattern.bounds, @bounds.size)
 }
 
 pub spec fn Place.has_pattern(self, tables: Tables, pattern: Pattern) -> Bool {
@@ -152,7 +137,6 @@ pub spec fn Place.has_pattern(self, tables: Tables, pattern: Pattern) -> Bool {
     and @has_start(tables.starts[pattern.start])
     and @has_exposure(item_at(tables.exposures, pattern.shut_exposure), false)
     and @has_exposure(item_at(tables.exposures, pattern.open_exposure), true)
-    and @has_bounds(item_at(tables.bounds, pattern.bounds))
 }
 
 // Whether these are the first patterns of the sheet at `y`.
@@ -183,7 +167,6 @@ spec fn Tables.grows_to(self, more: Tables) -> Bool {
     and @matters.is_prefix_of(more.matters)
     and @starts.is_prefix_of(more.starts)
     and @exposures.is_prefix_of(more.exposures)
-    and @bounds.is_prefix_of(more.bounds)
 }
 
 proof fn patterns_outlast_growth(place: Place, pattern: Pattern, tables: Tables, more: Tables) {

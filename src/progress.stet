@@ -32,23 +32,6 @@ pub spec fn Band.is_observed(self) -> Bool {
   @vigil.is_up_to_date(@shape, @world)
 }
 
-// A flag is up if any of the band's cells has ever been past its limit.
-pub proof fn harm_is_flagged(band: Band, x: Int, y: Int, z: Int) {
-  spec shape = band.shape
-
-  require band.is_observed(), shape.fits(band.world.contents)
-  require band.world.contents.has(x, y, z), shape.bottom <= z < shape.top()
-
-  claim band.vigil.is_frozen or not band.world.has_frozen(x, y, z)
-  claim band.vigil.is_too_warm or not band.world.has_overheated(x, y, z)
-
-  (column, row) = ((x + 1) / lanes, z - shape.bottom)
-  place = shape.place_of(band.world.contents, y * shape.slots() + column * shape.rows + row)
-  prove place.x((x + 1) % lanes) == x and place.y == y and place.z == z
-  prove band.vigil.is_frozen or is_unfrozen(place, band.world)
-  prove band.vigil.is_too_warm or is_cool(place, band.world)
-}
-
 // Whether it has a row for each side of the band that has another band there.
 spec fn Edges.suit(self, contents: Contents, shape: Shape) -> Bool {
   size = contents.extent.depth * shape.columns

@@ -11,15 +11,13 @@ import ./sheet { Scene, shows, temperatures_are_exact }
 
 // A vector that has part of a carton. `index` is where its heat is in the band's, and `at` is where
 // it is in a sheet of temperatures.
-data Watched { index: u32, at: u32, matter: u32, bounds: u32 }
+data Watched { index: u32, at: u32, matter: u32 }
 
 // The lists have an item for each such vector, in the order of the band's heat.
 pub type Vigil {
   watched: List<Watched>,
   pub readonly extremes: List<Extremes>,
   latest: List<Narrow>,
-  pub readonly is_frozen: Bool = false,
-  pub readonly is_too_warm: Bool = false,
 }
 
 // What a cell has been through.
@@ -38,14 +36,6 @@ spec fn Watched.fits(self, shape: Shape, tables: Tables, contents: Contents) -> 
   @at == shape.at(@index % shape.slots())
     and tables.matters.get(@matter) is some(matter)
     and place.has_matter(matter, true)
-    and @bounds < tables.bounds.size
-    and place.has_bounds(tables.bounds[@bounds])
-}
-
-spec fn has_no_carton(place: Place) -> Bool {
-  opaque
-
-  place.has_bounds(none)
 }
 
 // The index after the last of the first `count` vectors.
@@ -53,7 +43,7 @@ spec fn past(watched: [Watched], count: Int) -> Int {
   if 0 < count <= watched.size { watched[count - 1].index + 1 } else { 0 }
 }
 
-// Whether the list leaves out no vector before `end` that has part of a carton.
+// Whether the vectors are in order before `end`, and each has its own constants.
 spec fn are_watched(
   watched: [Watched],
   shape: Shape,
@@ -61,16 +51,9 @@ spec fn are_watched(
   contents: Contents,
   end: Int,
 ) -> Bool {
-  (every at, vector in watched {
-    past(watched, at) <= vector.index < end
-      and vector.fits(shape, tables, contents)
-      and every index in past(watched, at)..vector.index {
-        has_no_carton(shape.place_of(contents, index))
-      }
-  })
-    and every index in past(watched, watched.size)..end {
-      has_no_carton(shape.place_of(contents, index))
-    }
+  every at, vector in watched {
+    past(watched, at) <= vector.index < end and vector.fits(shape, tables, contents)
+  }
 }
 
 // Whether the extremes lack nothing but, perhaps, the present temperatures.
@@ -150,38 +133,6 @@ pub proof fn Vigil.starts_and_ends(
   }
 }
 
-pub spec fn is_unfrozen(place: Place, world: World) -> Bool {
-  opaque
-
-  every k in 0..lanes {
-    not place.is_cell(k) or not world.has_frozen(place.x(k), place.y, place.z)
-  }
-}
-
-pub spec fn is_cool(place: Place, world: World) -> Bool {
-  opaque
-
-  every k in 0..lanes {
-    not place.is_cell(k) or not world.has_overheated(place.x(k), place.y, place.z)
-  }
-}
-
-proof fn only_cartons_freeze(place: Place, world: World) {
-  about is_unfrozen(place, world)
-
-  require has_no_carton(place), place.contents == world.contents
-
-  claim is_unfrozen(place, world)
-}
-
-proof fn only_cartons_overheat(place: Place, world: World) {
-  about is_cool(place, world)
-
-  require has_no_carton(place), place.contents == world.contents
-
-  claim is_cool(place, world)
-}
-
 spec fn Vigil.has_seen(self, shape: Shape, world: World, count: Int) -> Bool {
   count <= @watched.size
     and count <= @extremes.size
@@ -192,13 +143,9 @@ spec fn Vigil.has_seen(self, shape: Shape, world: World, count: Int) -> Bool {
     }
 }
 
-// Whether it has the present temperatures too, and has raised a flag for any harm.
+// Whether it has the present temperatures too.
 pub spec fn Vigil.is_up_to_date(self, shape: Shape, world: World) -> Bool {
   @has_seen(shape, world, @watched.size)
-    and every index in 0..world.contents.extent.depth * shape.slots() {
-      place = shape.place_of(world.contents, index)
-      (@is_frozen or is_unfrozen(place, world)) and (@is_too_warm or is_cool(place, world))
-    }
 }
 
 pub fn Vigil.new(
@@ -230,15 +177,13 @@ pub fn Vigil.new(
         proof if is_routed {
           index_of(shape, y, at)
           prove shape.place(contents, y, at).has_pattern(tables, route.patterns[at])
-          prove slot.bounds is not none or has_no_carton(shape.place(contents, y, at))
         }
 
-        bounds = slot.bounds else continue
+        if not slot.has_carton { continue }
         vector = Watched {
           index: u32(y * shape.slots() + at),
           at: shape.offset(at),
           matter: slot.matter,
-          bounds,
         }
 
         prove if is_routed { vector.fits(shape, tables, contents) }
@@ -320,58 +265,29 @@ proof fn current_trails_next(place: Place, world: World, weather: Minute, seen: 
   claim trails(place, next, seen)
 }
 
-// Takes in the present temperatures, and sets `is_frozen` and `is_too_warm`.
+// Takes in the present temperatures.
 pub simd fn Vigil.observe(edit self, scene: ProofOnly<Scene>, tables: Tables, heat: [Wide]) {
   spec shape = scene.shape
   spec world = scene.world
   proved require @keeps_up(shape, tables, world), scene.fills(heat)
   claim @keeps_up(shape, tables, world) and @is_up_to_date(shape, world)
 
-  var frozen = [i16(0); lanes], too_warm = [i16(0); lanes]
   for at, vector in @watched {
     invariant @extremes.size == @watched.size and @latest.size == @watched.size
     invariant @trail(shape, world, 0, @watched.size) and @has_seen(shape, world, at)
-    invariant frozen != [0; lanes] or every index in 0..past(@watched, at) {
-      is_unfrozen(shape.place_of(world.contents, index), world)
-    }
-
-    invariant too_warm != [0; lanes] or every index in 0..past(@watched, at) {
-      is_cool(shape.place_of(world.contents, index), world)
-    }
 
     spec (place, before) = (shape.place_of(world.contents, vector.index), @extremes[at])
     matter = tables.matters[vector.matter]
     now = matter.temperatures(heat[vector.index], 0)
     @latest[at] = now
     @extremes[at].widen(now)
-    seen = @extremes[at]
-    bounds = tables.bounds[vector.bounds]
     proof {
       y = vector.index / shape.slots()
       prove vector.fits(shape, tables, world.contents)
       prove scene.at(y).is_in(heat)
       temperatures_are_exact(place, world, scene.steps, matter, heat[vector.index], 0, now)
-      widening_catches_up(place, world, 0, before, now, seen)
-      prove is_unfrozen(place, world) or any k in 0..lanes { seen.lowest[k] < bounds.freezes[k] }
-      prove is_cool(place, world) or any k in 0..lanes { seen.highest[k] > bounds.warm[k] }
+      widening_catches_up(place, world, 0, before, now, @extremes[at])
     }
-
-    flag(edit frozen, seen.lowest, bounds.freezes)
-    flag(edit too_warm, bounds.warm, seen.highest)
-  }
-
-  @is_frozen = frozen != [0; lanes]
-  @is_too_warm = too_warm != [0; lanes]
-}
-
-// Sets the lanes in which `value` is below `limit`.
-inline fn flag(edit flags: Narrow, value: Narrow, limit: Narrow) {
-  claim if flags == [0; lanes] {
-    old flags == [0; lanes] and every k in 0..lanes { value[k] >= limit[k] }
-  }
-
-  for k in 0..lanes {
-    flags[k] |= if value[k] < limit[k] { -1 } else { 0 }
   }
 }
 
