@@ -79,6 +79,27 @@ test "if hard ice freezes two medicines, the verdict says so of both" with scena
   })
 }
 
+fn case_text(file: Str) -> Text {
+  (_, bytes) = cases.first_where(((name, _)) => name == file) else panic("it's in test/cases")
+  bytes.utf8_lossy()
+}
+
+test "frost is judged at a carton's faces, whatever they touch" with scenarios {
+  (name, options, exit_code) = each(
+    ("cold-ice", "--all", 1),
+    ("padded-ice", "--all", 0),
+    ("at-freezing-point", "", 0),
+    ("cold-carton", "--all", 0),
+    ("winter-night", "", 1),
+    ("many-harms", "", 1),
+  )
+
+  with_tool(() => {
+    expect run_command(options, input: case_text("{name}.plan"))
+      == CommandResult { exit_code, stdout: case_text("{name}.out") }
+  })
+}
+
 test "warns, and exits with 1, if no layout is safe" with scenarios {
   with_tool(() => {
     result = run_command("bad")
@@ -113,3 +134,4 @@ test "a reader that goes away ends the tool with 141" with scenarios {
 }
 
 const good_report: Str = embed "../test/small.out"
+const cases = embed "../test/cases/"
