@@ -8,6 +8,17 @@ pub type Length = Int where 0 <= it <= 3 * max_length
 pub data Point { x: Length, y: Length, z: Length }
 pub data Extent { width: Length, depth: Length, height: Length }
 
+// A cell's middle or one of its faces, and the way to the cell that's beyond that face.
+pub table Site | x: Int | y: Int | z: Int {
+  middle       | 0      | 0      | 0
+  left         | -1     | 0      | 0
+  right        | 1      | 0      | 0
+  front        | 0      | -1     | 0
+  back         | 0      | 1      | 0
+  bottom       | 0      | 0      | -1
+  top          | 0      | 0      | 1
+}
+
 pub fn Extent.volume(self) -> Size { @width * @depth * @height }
 
 // Lists the cells a row at a time, and a layer at a time from the bottom.
@@ -105,6 +116,12 @@ pub spec fn Block.covers(self, x: Int, y: Int) -> Bool {
 
 pub spec fn Block.holds(self, x: Int, y: Int, z: Int) -> Bool {
   @covers(x, y) and @corner.z <= z < @top()
+}
+
+// Whether it's the middle of one of the block's cells, or a face between that and a cell outside.
+pub spec fn Block.has_site(self, point: Point, site: Site) -> Bool {
+  @has(point)
+    and (site is :middle or not @holds(point.x + site.x, point.y + site.y, point.z + site.z))
 }
 
 // Whether some part of its bottom is on the other's top.

@@ -78,6 +78,8 @@ pub data Substance {
       <= 1 << 32
     // Melting takes more heat than warming the coldest ice does.
     and (latent == 0 or 2 * latent >= -coldest * capacity)
+    // A face's temperature is weighted by the conductivities on its two sides.
+    and conductivity > 0
 
 // No face conducts better than this, whatever is on the other side, unless it has air on both.
 pub fn best_face(conductivity: Conductance) -> Int { min(2 * Int(conductivity), 2000) }

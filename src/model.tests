@@ -1,7 +1,8 @@
 // A whole trip written the obvious way, for tests to compare the fast one with.
 import ./day { Day, Reading }
 import ./flat { Model }
-import ./heat { step_milliseconds }
+import ./geometry { Block, Point }
+import ./heat { Temperature, step_milliseconds }
 import ./packing { CoolBox, Layout, Medicine, Piece }
 import ./trip { Fate, Harm, Outcome }
 import ./watch { Record, Spot }
@@ -70,6 +71,33 @@ pub fn simulate(box: CoolBox, day: Day, layouts: [Layout], position: Size) -> Ou
     thermometer: records[deciding],
     readings: readings[deciding],
   }
+}
+
+// A carton's cell and one that adjoins it from outside, in the grid, with their conductivities.
+pub data Face { inner: Point, outer: Point, inner_weight: Int, outer_weight: Int }
+
+pub fn Face.temperature(self, model: Model) -> Temperature {
+  sum = @inner_weight * model.temperature_at(@inner) + @outer_weight * model.temperature_at(@outer)
+  Temperature(sum.floor_div(@inner_weight + @outer_weight))
+}
+
+pub fn faces_of(box: CoolBox, layout: Layout, carton: Piece, point: Point) -> List<Face> {
+  inner = box.grid_point(point)
+  var faces = List<Face>()
+  for (x, y, z) in [(-1, 0, 0), (1, 0, 0), (0, -1, 0), (0, 1, 0), (0, 0, -1), (0, 0, 1)] {
+    outer = Point { x: inner.x + x, y: inner.y + y, z: inner.z + z }
+    if takes_up(box, carton.block, outer) { continue }
+    neighbor = layout.pieces.first_where(piece => takes_up(box, piece.block, outer))
+    empty = if takes_up(box, box.inside.block(), outer) { 100 } else { box.material.conductivity }
+    outer_weight = neighbor?.item.substance.conductivity else empty
+    faces.push(Face { inner, outer, inner_weight: 100, outer_weight })
+  }
+
+  faces
+}
+
+fn takes_up(box: CoolBox, block: Block, in_grid: Point) -> Bool {
+  Block { ..block, corner: box.grid_point(block.corner) }.has(in_grid)
 }
 
 // Has a record for each cell on the surface of each carton.

@@ -5,7 +5,7 @@ part conservation, overshoot
 
 import ./contents { Contents }
 import ./day { Minute }
-import ./geometry { Block, Point }
+import ./geometry { Block, Point, Site }
 import ./heat { Substance }
 import ./heat { downward_conductance, side_conductance, surface_conductance, upward_conductance }
 
@@ -55,6 +55,34 @@ pub spec fn World.highest(self, x: Int, y: Int, z: Int) -> Int {
 
   now = @temperature(x, y, z)
   if @steps.size == 0 { now } else { max(now, @earlier().highest(x, y, z)) }
+}
+
+// A face has the mean of the temperatures on its two sides, weighted by their conductivities and
+// rounded down. A cell's middle has that cell on both sides.
+pub spec fn World.temperature_at(self, site: Site, x: Int, y: Int, z: Int) -> Int {
+  opaque
+
+  claim if site is :middle { result == @temperature(x, y, z) }
+
+  (near, far) = weights(@contents, site, x, y, z)
+  beyond = @temperature(x + site.x, y + site.y, z + site.z)
+  (near * @temperature(x, y, z) + far * beyond).floor_div(near + far)
+}
+
+pub spec fn weights(contents: Contents, site: Site, x: Int, y: Int, z: Int) -> (Int, Int) {
+  beyond = substance(contents, x + site.x, y + site.y, z + site.z)
+  (substance(contents, x, y, z).conductivity, beyond.conductivity)
+}
+
+// The coldest that it has been there, when the box was packed or after any step.
+pub spec fn World.lowest_at(self, site: Site, x: Int, y: Int, z: Int) -> Int {
+  opaque
+
+  decreases @steps.size
+  claim if site is :middle { result == @lowest(x, y, z) }
+
+  now = @temperature_at(site, x, y, z)
+  if @steps.size == 0 { now } else { min(now, @earlier().lowest_at(site, x, y, z)) }
 }
 
 pub spec fn World.has_been_below(self, blocks: [Block], limit: Int) -> Bool {

@@ -3,7 +3,7 @@ import ./plan { Plan }
 import ./schedule { is_true, simulate_all, trip_in }
 import ./trip { Outcome, verdicts_are_true }
 
-// Whether a cell of one of the layout's cartons is below its freezing point after any step.
+// Whether a cell or a face of one of the layout's cartons is ever below its freezing point.
 spec fn freezes(plan: Plan, outcome: Outcome) -> Bool {
   trip_in(plan, outcome) is some(its) and not its.stays_unfrozen(its.length())
 }

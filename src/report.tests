@@ -1,6 +1,10 @@
 import sim
+import ./contents { Limits }
 import ./flat { Model }
+import ./geometry { Point }
 import ./heat { step_milliseconds }
+import ./model { Face, faces_of }
+import ./packing { CoolBox, Layout }
 import ./ranking
 
 // In the order of their `carton` lines, which isn't that of the alphabet or of the `put` lines.
@@ -39,23 +43,42 @@ fn any_row(are_alike: Bool) -> Plan {
   plan.read(text)
 }
 
-// The lines of the first layout's verdict, by looking at all of every carton after every step.
+// A cell of a carton, in the grid.
+data Part { name: Text, limits: Limits, point: Point, faces: List<Face> }
+
+fn parts_of(box: CoolBox, layout: Layout) -> List<Part> {
+  var parts = List<Part>()
+  for piece in layout.pieces {
+    :carton(limits) = piece.item.kind else continue
+    piece.block.each_point(point => {
+      faces = faces_of(box, layout, piece, point)
+      parts.push(Part { name: piece.item.name, limits, point: box.grid_point(point), faces })
+    })
+  }
+
+  parts
+}
+
+fn Part.is_frozen(self, box: Model) -> Bool {
+  box.temperature_at(@point) < @limits.freezes
+    or @faces.any(face => face.temperature(box) < @limits.freezes)
+}
+
+// The lines of the first layout's verdict, by looking at every cell and face of every carton when
+// it's packed and after every step.
 fn plain_verdict(described: Plan) -> List<Text> {
-  (box, day, layout) = (described.box, described.day, described.layouts[0])
-  var model = Model(box.pack(layout)), milliseconds = 0
-  var frosts = Map<Text, Text>(), warmth = Map<Text, Text>()
+  (day, layout) = (described.day, described.layouts[0])
+  parts = parts_of(described.box, layout)
+  var box = Model(described.box.pack(layout)), milliseconds = 0
+  var frozen = Set.of(parts.filter(part => part.is_frozen(box)).map(part => part.name))
+  var too_warm = Set<Text>(), frosts = Map<Text, Text>(), warmth = Map<Text, Text>()
   for minute, weather in day.minutes {
-    var frozen = Set<Text>(), too_warm = Set<Text>()
     while milliseconds < (minute + 1) * 60_000 {
-      model.step(weather.air, weather.is_open)
-      milliseconds += step_milliseconds(box.cell_size)
-      for piece in layout.pieces {
-        :carton(limits) = piece.item.kind else continue
-        piece.block.each_point(point => {
-          temperature = model.temperature_at(box.grid_point(point))
-          if temperature < limits.freezes { frozen.add(piece.item.name) }
-          if temperature > limits.warm { too_warm.add(piece.item.name) }
-        })
+      box.step(weather.air, weather.is_open)
+      milliseconds += step_milliseconds(described.box.cell_size)
+      for part in parts {
+        if part.is_frozen(box) { frozen.add(part.name) }
+        if box.temperature_at(part.point) > part.limits.warm { too_warm.add(part.name) }
       }
     }
 

@@ -3,7 +3,7 @@ part of trip
 
 import ./contents { Contents }
 import ./day { Minute }
-import ./geometry { Point }
+import ./geometry { Point, Site }
 import ./physics { World, extremes_widen }
 import ./watch { Snapshot }
 
@@ -51,14 +51,17 @@ pub spec fn Trip.after(self, minutes: Int) -> Snapshot {
   Snapshot { box: @box, layout: @layout, coldest: @coldest, world }
 }
 
-// Whether no cell of any carton has been below its freezing point, after any step of those minutes.
+// Whether no cell or face of any carton has been below its freezing point in those minutes. The
+// moment when it's packed counts as the first minute.
 pub spec fn Trip.stays_unfrozen(self, minutes: Int) -> Bool {
   opaque
 
   minutes == 0 or every piece in @layout.pieces {
     every point: Point {
-      if piece.item.kind is :carton(limits) and piece.block.has(point) {
-        @after(minutes).lowest(point) >= limits.freezes
+      every site: Site {
+        if piece.item.kind is :carton(limits) and piece.block.has_site(point, site) {
+          @after(minutes).lowest_at(point, site) >= limits.freezes
+        }
       }
     }
   }
@@ -103,13 +106,16 @@ pub spec fn Trip.has_verdict(self, outcome: Outcome) -> Bool {
       == min(outcome.frozen?.minute else @length(), outcome.too_warm?.minute else @length())
 }
 
-// Whether any cell of a medicine's cartons has been below its freezing point in those minutes.
+// Whether any cell or face of a medicine's cartons has been below its freezing point by then.
 pub spec fn Trip.has_frozen(self, medicine: Medicine, minutes: Int) -> Bool {
   opaque
 
   minutes != 0 and any piece in @layout.pieces {
     piece.item.holds(medicine) and any point: Point {
-      piece.block.has(point) and @after(minutes).lowest(point) < medicine.limits.freezes
+      any site: Site {
+        piece.block.has_site(point, site)
+          and @after(minutes).lowest_at(point, site) < medicine.limits.freezes
+      }
     }
   }
 }

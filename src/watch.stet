@@ -2,7 +2,7 @@
 import bitset { BitSet }
 import ./contents { Limits }
 import ./day { Day, Reading, Time }
-import ./geometry { Point }
+import ./geometry { Point, Site }
 import ./grid { Gauge, Grid }
 import ./heat { Temperature }
 import ./logbook { Logbook }
@@ -35,6 +35,10 @@ pub spec data Snapshot { box: CoolBox, layout: Layout, coldest: Int, world: Worl
 // These take a point of the box's inside.
 pub spec fn Snapshot.lowest(self, point: Point) -> Int {
   @world.lowest(point.x + @box.wall, point.y + @box.wall, point.z + @box.wall)
+}
+
+pub spec fn Snapshot.lowest_at(self, point: Point, site: Site) -> Int {
+  @world.lowest_at(site, point.x + @box.wall, point.y + @box.wall, point.z + @box.wall)
 }
 
 pub spec fn Snapshot.highest(self, point: Point) -> Int {
