@@ -1,16 +1,13 @@
 # Notes
 
 ## Open questions about the spec
-- **How deep in its carton does a medicine sit?** The spec doesn't say. It's judged in the middle of
-  the carton's outermost cells, so large cells can miss a frost. A carton on ice at -2 °C can rank
-  first as safe in 10 mm cells, and last as frozen in 5 mm cells. Judging it at the carton's very
-  face would be stricter, and would shorten most safe times.
+None.
 
 ## Rules that must always hold
 1. A layout that freezes any medicine never outranks one that freezes none.
 2. Otherwise, the layout that keeps every medicine safe for longer comes first.
-3. No harm goes unnoticed. If any part of any carton freezes or gets too warm, however briefly,
-   the layout isn't called safe past that minute.
+3. No harm goes unnoticed. If any cell or face of a carton falls below its freezing point, or any
+   cell gets too warm, however briefly, the layout isn't called safe past that minute.
 4. Heat is counted in whole units, and the box gains exactly what crosses its outside.
 5. Melting ice stays at its melting point until it is gone.
 6. Only layouts that can really be packed, and that carry the same medicines, are compared.
@@ -19,6 +16,12 @@
 9. Every medicine that's harmed is named, with its own first minute, and no other is.
 
 ## Other rules
+- A face lies between a carton's cell and each cell that adjoins it from outside that carton, even
+  one of the same medicine. An open lid adds none. Its temperature is the mean of those two cells',
+  weighted by their conductivities and rounded down to a hundredth. Air weighs 100 on every side.
+- Faces are judged when packed, which counts as the first minute, and after every step.
+- A spot's coldest is the lowest that its cell or any of its faces has been. That decides freezing,
+  the Coldest column and nearness to freezing.
 - Layouts that are safe for equally long go by the wider margin to a limit, then by more ice left,
   then by their order in the plan. Nearness to freezing only counts if something on the trip is
   colder than that carton's freezing point.
@@ -32,6 +35,10 @@
 - The thermometer goes where a medicine first freezes. If none does, it goes where one first gets
   too warm, or else where one has the least margin. Where a carton is one cell thick, it goes halfway
   between the two faces, so neither is named.
+- Of the spots that freeze in the first minute that any does, it goes on the one that has by then
+  been furthest below its freezing point, and then on the one whose own cell has been coldest. Of
+  safe spots with equal margins, it goes on the one whose own cell was least cooled. Other ties go to
+  the first piece that was put, and its lowest, frontmost and leftmost cell.
 - In a box of more than 36 cells along a side, a square of a drawing stands for several cells. A
   thinner piece or gap still gets a square, so a crowded drawing can be wider than 80 columns.
 - The air changes evenly between `air` lines.

@@ -2,7 +2,7 @@ From 06:00 to 18:00 on day 2, with the lid open for 76 min.
 
    Layout                              Safe for  Coldest  Warmest  Ice left  Verdict
 1  sweating ice all around              36 h 00   0.0 °C   5.1 °C       69%  safe throughout
-2  sweating ice, one hard pack on top    0 h 12  -1.7 °C   5.2 °C       69%  insulin FREEZES at 06:12
+2  sweating ice, one hard pack on top    0 h 08  -1.9 °C   5.2 °C       69%  insulin FREEZES at 06:08
 
 To check "sweating ice all around":
 Put a thermometer just inside insulin, at its bottom front edge.

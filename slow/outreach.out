@@ -5,14 +5,14 @@ From 06:00 to 18:00 on day 2, with the lid open for 76 min.
 2  sweating ice at the sides and on top   36 h 00   0.0 °C   7.6 °C       57%  safe throughout
 3  sweating ice above and below           31 h 22   0.0 °C   8.9 °C       45%  measles too warm at 13:22 on day 2
                                                                                insulin too warm at 13:28 on day 2
-4  hard ice over cool water                9 h 12   0.8 °C  11.6 °C       28%  measles too warm at 15:12
+4  hard ice over cool water                9 h 12   0.5 °C  11.6 °C       28%  measles too warm at 15:12
                                                                                insulin too warm at 17:27
-5  cool water all around                   5 h 36   4.1 °C  18.1 °C         -  insulin too warm at 11:36
+5  cool water all around                   5 h 36   4.0 °C  18.1 °C         -  insulin too warm at 11:36
                                                                                measles too warm at 11:39
 6  sweating ice in one corner              4 h 01   0.0 °C  12.0 °C       56%  insulin too warm at 10:01
-7  sweating ice, one hard pack on top      0 h 20  -1.4 °C   5.1 °C       70%  insulin FREEZES at 06:20
-8  hard ice behind pads                    0 h 08  -5.3 °C   9.8 °C       53%  insulin FREEZES at 06:08
-                                                                               measles FREEZES at 06:12
+7  sweating ice, one hard pack on top      0 h 10  -1.8 °C   5.1 °C       70%  insulin FREEZES at 06:10
+8  hard ice behind pads                    0 h 01  -6.4 °C   9.8 °C       53%  insulin FREEZES at 06:01
+                                                                               measles FREEZES at 06:02
                                                                                measles too warm at 13:48
                                                                                insulin too warm at 14:01
 

@@ -1,5 +1,5 @@
 #!/bin/sh
-# Times the outreach trip, and checks its reports, whose figures are the first, untuned program's.
+# Times the outreach trip, and checks its reports, whose heat is the first, untuned program's.
 # The gate doesn't run this. From the project's top:
 #
 #     stet build -o tmp/coolbox && PROGRAM=tmp/coolbox slow/outreach.sh

@@ -9,13 +9,14 @@ import ./contents { Contents }
 import ./day { Minute }
 import ./geometry { Point }
 import ./heat { Temperature, coldest, warmest }
-import ./lanes { Extremes, Lane, Narrow, Wide, lanes, load, store, wide }
+import ./lanes { Extremes, Lane, Means, Narrow, Wide, lanes, load, store, wide }
 import ./patterns { Patterns, Place, Tables, lane_of }
 import ./physics { World }
 import ./route { Offset, Route, are_routes, reached, routes_of }
 import ./shape { Shape, index_of, slot_of }
 import ./sheet { Scene, holds, shows, starts_are_exact, step_sheet }
 import ./sheet { steps_between_counts, temperatures_are_exact }
+import ./skin { Skin }
 import ./sweep { is_count_of }
 import ./vigil { Vigil }
 import ./zone { Strip }
@@ -39,6 +40,7 @@ pub type Band {
   other: List<i16>,
 
   pub readonly vigil: Vigil,
+  skin: Skin,
   counted: Int = 0,  // the heat that has come in, apart from what the outside's lanes still show
   uncounted_steps: Size = 0,
 
@@ -51,7 +53,8 @@ pub type Band {
 // Edges come from another core's cache, which takes about as long as sweeping this many sheets.
 const sheets_ahead = 4
 
-pub fn Band.new(patterns: Patterns, shape: Shape) -> Band {
+// It watches each cell of its cartons, and any of `faces` that it has.
+pub fn Band.new(patterns: Patterns, shape: Shape, faces: Set<Strip> = Set()) -> Band {
   claim result.shape == shape and result.world == World { contents: patterns.contents }
   claim if shape.fits(patterns.contents) { result.follows(patterns.tables) }
 
@@ -61,6 +64,7 @@ pub fn Band.new(patterns: Patterns, shape: Shape) -> Band {
     shape,
     heat: packed_heat(proof_only(patterns.contents), shape, routes, patterns.tables),
     vigil: Vigil(proof_only(patterns.contents), shape, routes, patterns.tables),
+    skin: Skin(shape, routes, faces),
     routes,
     here: sheet,
     other: sheet,
@@ -190,7 +194,7 @@ inline fn temperatures_at(
 }
 
 // Moves heat across every face once. It replaces `edges` with the temperatures of its own lowest
-// and highest rows after the step. `vigil` takes in the temperatures from before it.
+// and highest rows after the step. `vigil` and `skin` take in the temperatures from before it.
 pub simd fn Band.step(edit self, tables: Tables, weather: Minute, edit edges: Edges) {
   proved require @follows(tables), edges.border(@world, @shape, 1)
   claim @world == (old @world).after(weather) and @shape == old @shape
@@ -258,6 +262,7 @@ pub simd fn Band.step(edit self, tables: Tables, weather: Minute, edit edges: Ed
         next,
         edit watched,
       )
+      @skin.take_in(tables, y, pitch, here, other)
 
       spec taken = edges
       give_edges(
@@ -391,13 +396,48 @@ inline fn Band.temperatures(self, tables: Tables, route: Route, first: Size, slo
   tables.matters[route.slots[slot].matter].temperatures(@heat[first + slot], 0)
 }
 
-// Brings `vigil` up to date with the last step.
-pub fn Band.observe(edit self, tables: Tables) {
-  proved require @follows(tables)
+// Brings `vigil` and `skin` up to date with the last step.
+pub simd fn Band.observe(edit self, tables: Tables, edges: Edges) {
+  proved require @follows(tables), edges.border(@world, @shape, 1)
   claim @world == old @world and @shape == old @shape
   claim @follows(tables) and @is_observed()
 
   @vigil.observe(proof_only(@scene(0)), tables, @heat)
+
+  // It goes from the back, so that each sheet has the temperatures of the one behind it.
+  (shape, slots) = (@shape, @shape.slots())
+  for route in reverse @routes {
+    for y in reverse route.front..route.end {
+      scene: ProofOnly<Scene> = proof_only(@scene(y))
+      swap(edit @here, edit @other)
+      read_sheet(scene, tables, route, @heat[y * slots..(y + 1) * slots], edit @here)
+      take_edges(scene, proof_only(0), shape, edges, y * shape.columns, edit @here)
+      @skin.take_in(tables, y, shape.pitch(), @here, @other)
+    }
+  }
+}
+
+inline fn read_sheet(
+  scene: ProofOnly<Scene>,
+  tables: Tables,
+  route: Route,
+  sheet: [Wide],
+  edit here: [i16],
+) {
+  proved require scene.is_served(route, tables), scene.has_heat(sheet)
+  proved require here.size == scene.shape.sheet_size()
+  claim scene.has_temperatures(here, 0)
+
+  Shape { rows, columns, .. } = route.shape
+  for column in 0..columns {
+    for row in 0..rows {
+      invariant scene.shows_up_to(here, 0, column * rows + row)
+
+      proof slot_of(scene.shape, column, row)
+      temperatures = temperatures_at(scene, tables, route, sheet, column, row)
+      store(edit here, ((row + 1) * columns + column) * lanes, temperatures)
+    }
+  }
 }
 
 // Whether every cell is in the range of temperatures. A step only tests those that it starts with.
@@ -437,6 +477,11 @@ pub fn Band.find_watched(self, point: Point) -> (Size, Lane) {
 pub inline fn Band.extremes(self, strip: Strip) -> Extremes {
   index = strip.y * @shape.slots() + strip.column * @shape.rows + strip.z - @shape.bottom
   @vigil.extremes[@vigil.find(index) else panic("the vector has part of a carton")]
+}
+
+// The coldest that some watched faces have been.
+pub inline fn Band.lowest_faces(self, tables: Tables, strip: Strip) -> Means {
+  @skin.lowest(tables, strip.site, strip.y, strip.column * @shape.rows + strip.z - @shape.bottom)
 }
 
 // Heat in whole units, summed over cells.

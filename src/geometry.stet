@@ -19,6 +19,10 @@ pub table Site | x: Int | y: Int | z: Int {
   top          | 0      | 0      | 1
 }
 
+pub fn Point.beyond(self, site: Site) -> Point {
+  Point { x: @x + site.x, y: @y + site.y, z: @z + site.z }
+}
+
 pub fn Extent.volume(self) -> Size { @width * @depth * @height }
 
 // Lists the cells a row at a time, and a layer at a time from the bottom.
@@ -122,6 +126,21 @@ pub spec fn Block.holds(self, x: Int, y: Int, z: Int) -> Bool {
 pub spec fn Block.has_site(self, point: Point, site: Site) -> Bool {
   @has(point)
     and (site is :middle or not @holds(point.x + site.x, point.y + site.y, point.z + site.z))
+}
+
+// Whether a carton that fills the block is judged for frost at this site of one of its cells.
+pub fn Block.is_judged_at(self, point: Point, site: Site) -> Bool {
+  claim if @has(point) { result == @has_site(point, site) }
+
+  match site {
+    :middle => true
+    :left => point.x == @corner.x
+    :right => point.x == @right() - 1
+    :front => point.y == @corner.y
+    :back => point.y == @back() - 1
+    :bottom => point.z == @corner.z
+    :top => point.z == @top() - 1
+  }
 }
 
 // Whether some part of its bottom is on the other's top.

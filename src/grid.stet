@@ -5,7 +5,7 @@ import ./band { Band, Edges, Totals }
 import ./contents { Contents }
 import ./day { Minute }
 import ./fold { Fold, folding_is_exact, folding_keeps_extremes }
-import ./geometry { Block, Point }
+import ./geometry { Block, Point, Site }
 import ./heat { Temperature }
 import ./lanes { lanes }
 import ./patterns { Patterns, Tables }
@@ -13,7 +13,7 @@ import ./physics { World, heat_is_conserved, melting_ice_stays_at_zero }
 import ./shape { Shape }
 import ./split { band_bounds }
 import ./vigil { History }
-import ./zone { Zone }
+import ./zone { Zone, faces_in, locate }
 
 pub type Grid {
   fold: Fold,
@@ -60,14 +60,12 @@ pub fn Grid.new(contents: Contents, bands: Size = 1, cartons: [List<Block>] = []
 
   fold = Fold(contents)
   zones = cartons.map(blocks => Zone(fold, blocks))
+  faces = faces_in(zones)
   patterns = Patterns(fold.apply(contents))
   bounds = band_bounds(patterns, bands.clamp(1, patterns.height))
   parts = parallel.filled_by(bounds.size - 1, k => {
-    Band(patterns, Shape {
-      bottom: bounds[k],
-      rows: bounds[k + 1] - bounds[k],
-      columns: patterns.columns,
-    })
+    (bottom, rows) = (bounds[k], bounds[k + 1] - bounds[k])
+    Band(patterns, Shape { bottom, rows, columns: patterns.columns }, faces)
   })
 
   folded: ProofOnly<World> = proof_only(World { contents: patterns.contents })
@@ -143,9 +141,9 @@ pub fn Grid.step(edit self, outside: Temperature, is_open: Bool) {
 pub fn Grid.observe(edit self) {
   claim @world == old @world and @is_observed()
 
-  tables = @tables
+  (tables, edges) = (@tables, @edges[..])
   edit bands = @bands[..]
-  parallel.each_index(bands.size, k => { bands[k].observe(tables) })
+  parallel.each_index(bands.size, k => { bands[k].observe(tables, edges[k]) })
 }
 
 pub fn Grid.heat_at(self, point: Point) -> i32 {
@@ -159,20 +157,25 @@ pub fn Grid.heat_at(self, point: Point) -> i32 {
   @bands[@band_at(kept.z)].heat_at(proof_only(@tables), kept)
 }
 
-// Whether any cell of a medicine's cartons has ever been below `limit`, as of the last `observe`.
+// Whether any cell or face of a medicine's cartons has been below `limit`, as of the last
+// `observe`.
 pub simd fn Grid.has_been_below(self, medicine: Size, limit: Temperature) -> Bool {
   claim if @is_observed() { result == @world.has_been_below(@cartons[medicine], limit) }
 
   @zones[medicine].any(strip => {
-    seen = @bands[@band_at(strip.z)].extremes(strip)
+    band = @bands[@band_at(strip.z)]
+    if strip.site is not :middle { return band.lowest_faces(@tables, strip).below(limit) }
+    seen = band.extremes(strip)
     masks.bitmask_x32(k => seen.lowest[k] < limit)
   })
 }
 
+// Warmth is judged in the cells alone.
 pub simd fn Grid.has_been_above(self, medicine: Size, limit: Temperature) -> Bool {
   claim if @is_observed() { result == @world.has_been_above(@cartons[medicine], limit) }
 
   @zones[medicine].any(strip => {
+    if strip.site is not :middle { return 0 }
     seen = @bands[@band_at(strip.z)].extremes(strip)
     masks.bitmask_x32(k => seen.highest[k] > limit)
   })
@@ -201,6 +204,16 @@ pub fn Grid.history(self, point: Point) -> History {
   band = @bands[@band_at(kept.z)]
   (vector, lane) = band.find_watched(kept)
   band.vigil.history(vector, lane)
+}
+
+// The coldest that a site of a medicine's carton has been, as of the last `observe`.
+pub fn Grid.lowest_at(self, point: Point, site: Site) -> Temperature {
+  claim if @is_observed() { result == @world.lowest_at(site, point.x, point.y, point.z) }
+
+  (strip, lane) = locate(@fold, point, site)
+  band = @bands[@band_at(strip.z)]
+  if strip.site is :middle { return Temperature(band.extremes(strip).lowest[lane]) }
+  Temperature(band.lowest_faces(@tables, strip).at(lane))
 }
 
 pub fn Grid.gauge(self, point: Point) -> Gauge {

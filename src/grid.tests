@@ -4,6 +4,7 @@ import ./contents { Cell, Limits }
 import ./geometry { Block, Extent }
 import ./heat { CellSize, Material, Substance, air, carton, coldest, ice_pack, joules, warmest }
 import ./flat { Model }
+import ./model as plain_trip { Face }
 
 const liter = 1_000_000
 
@@ -132,12 +133,15 @@ fn expect_same_as_model(contents: Contents, weather: [(Temperature, Bool)]) {
       == Totals { held: model.total_heat(), unmelted: model.unmelted(), gained: model.gained }
     contents.extent.block().each_point(point => {
       expect grid.heat_at(point) == model.heat_at(point)
-      if contents.cells[contents.sheet(point.y)[point.x + contents.extent.width * point.z]].limits
-          is not none {
+      if cell_in(contents, point).limits is not none {
         expect grid.latest(grid.gauge(point)) == model.temperature_at(point)
       }
     })
   }
+}
+
+fn cell_in(contents: Contents, point: Point) -> Cell {
+  contents.cells[contents.sheet(point.y)[point.x + contents.extent.width * point.z]]
 }
 
 fn any_temperature() -> Temperature { Temperature(coldest + Sim.below(warmest - coldest + 1)) }
@@ -208,20 +212,30 @@ test "each medicine has been just as cold and as warm as its own blocks" (cell_s
   }
 
   var grid = Grid(contents, 1 + Sim.below(4), [[one], [other]]), model = Model(contents)
-  var seen: List<List<Temperature>> = [[500], [500]]
-  for _ in 0..3 {
-    grid.step(500, false)
-    model.step(500, false)
+  var low = [Temperature(500); 2], high = [Temperature(500); 2]
+  for steps in 0..=3 {
+    if steps > 0 {
+      grid.step(500, false)
+      model.step(500, false)
+    }
+
     for at, block in [one, other] {
-      block.each_point(point => seen[at].push(model.temperature_at(point)))
+      block.each_point(point => {
+        high[at] = max(high[at], model.temperature_at(point))
+        low[at] = min(low[at], model.temperature_at(point))
+        for outer in Site.all.map(site => point.beyond(site)).filter(cell => not block.has(cell)) {
+          outer_weight = cell_in(contents, outer).substance.conductivity
+          face = Face { inner: point, outer, inner_weight: 100, outer_weight }
+          low[at] = min(low[at], face.temperature(model))
+        }
+      })
     }
   }
 
   grid.observe()
-  for at, temperatures in seen {
-    (some(low), some(high)) = (temperatures.min(), temperatures.max()) else panic("it was packed")
-    expect grid.has_been_below(at, low + 1) and not grid.has_been_below(at, low)
-    expect grid.has_been_above(at, high - 1) and not grid.has_been_above(at, high)
+  for at in 0..2 {
+    expect grid.has_been_below(at, low[at] + 1) and not grid.has_been_below(at, low[at])
+    expect grid.has_been_above(at, high[at] - 1) and not grid.has_been_above(at, high[at])
   }
 }
 

@@ -3,8 +3,9 @@
 // A guard in one of these loops would make it ten times slower, so they use wrapping operators.
 // Each claim says when the answer is exact all the same, and src/exact.stet shows that it always
 // is.
-import ./heat { Latent, Slope, Substance, coldest, exact_temperature, sensible, warmest }
-import ./heat { heat_is_bounded, temperature_of }
+import masks
+import ./heat { Latent, Slope, Substance, Temperature, coldest, warmest }
+import ./heat { exact_temperature, heat_is_bounded, sensible, temperature_of }
 
 pub const lanes = 32
 pub type Lane = Int where 0 <= it < lanes
@@ -45,12 +46,12 @@ pub inline fn Wide.at(self, lane: Lane) -> i32 {
   if lane % 8 < 4 { @low[at] } else { @high[at] }
 }
 
-pub spec fn Pairs.first(self, lane: Lane) -> Int {
+pub inline fn Pairs.first(self, lane: Lane) -> Int {
   at = lane / 8 * 8 + lane % 4 * 2
   if lane % 8 < 4 { @low[at] } else { @high[at] }
 }
 
-pub spec fn Pairs.second(self, lane: Lane) -> Int {
+pub inline fn Pairs.second(self, lane: Lane) -> Int {
   at = lane / 8 * 8 + lane % 4 * 2 + 1
   if lane % 8 < 4 { @low[at] } else { @high[at] }
 }
@@ -418,4 +419,25 @@ pub inline fn Extremes.is_within(self, low: i16, high: i16) -> Bool {
   }
 
   strayed == 0
+}
+
+// Lowers each lane to the weighted sum of two temperatures, if that's less.
+pub inline fn Wide.lower(edit self, weights: Pairs, near: Narrow, far: Narrow) {
+  sums = wide(_ => 0).plus_products(weights, pairs(near, far))
+  for k in 0..16 { @low[k] = min(@low[k], sums.low[k]) }
+  for k in 0..16 { @high[k] = min(@high[k], sums.high[k]) }
+}
+
+// A weighted mean of two temperatures for each lane, which hasn't been divided yet.
+pub data Means { sums: Wide, weights: Pairs }
+
+pub inline fn Means.at(self, lane: Lane) -> Int {
+  Int(@sums.at(lane)).floor_div(@weights.first(lane) + @weights.second(lane))
+}
+
+// Has a bit for each lane whose mean is below `limit`.
+pub inline fn Means.below(self, limit: Temperature) -> u32 {
+  spare = @sums.plus_products(@weights, pairs([-limit; lanes], [-limit; lanes]))
+  signs = narrow(k => i16(spare.at(k).clamp(-32768, 32767)))
+  masks.bitmask_x32(k => signs[k] < 0)
 }

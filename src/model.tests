@@ -7,10 +7,15 @@ import ./packing { CoolBox, Layout, Medicine, Piece }
 import ./trip { Fate, Harm, Outcome }
 import ./watch { Record, Spot }
 
-// Does what `trip.simulate` does, by looking at every spot after every step.
+// Does what `trip.simulate` does, by looking at every spot when packed and after every step.
 pub fn simulate(box: CoolBox, day: Day, layouts: [Layout], position: Size) -> Outcome {
   var model = Model(box.pack(layouts[position]))
   var records = first_records(box, day, layouts[position])
+  faces = records.map(record => {
+    faces_of(box, layouts[position], layouts[position].pieces[record.spot.piece], record.spot.point)
+  })
+
+  look(edit records, faces, box, model)
   var readings = records.map(_ => List<Reading>())
   ice_packed = model.unmelted()
   var frozen: Harm? = none, too_warm: Harm? = none, milliseconds = 0
@@ -18,12 +23,7 @@ pub fn simulate(box: CoolBox, day: Day, layouts: [Layout], position: Size) -> Ou
   for minute, weather in day.minutes {
     while milliseconds < (minute + 1) * 60_000 {
       model.step(weather.air, weather.is_open)
-      for edit record in records {
-        temperature = model.temperature_at(box.grid_point(record.spot.point))
-        record.lowest = min(record.lowest, temperature)
-        record.highest = max(record.highest, temperature)
-      }
-
+      look(edit records, faces, box, model)
       milliseconds += step_milliseconds(box.cell_size)
     }
 
@@ -35,7 +35,7 @@ pub fn simulate(box: CoolBox, day: Day, layouts: [Layout], position: Size) -> Ou
       if record.warm_margin() < 0 { fate.too_warm = fate.too_warm else minute }
     }
 
-    coldest = least(records, record => record.cold_margin())
+    coldest = least(records, record => (record.cold_margin(), record.lowest))
     if frozen is none and coldest.cold_margin() < 0 { frozen = Harm { minute, spot: coldest.spot } }
 
     warmest = least(records, record => record.warm_margin())
@@ -62,7 +62,7 @@ pub fn simulate(box: CoolBox, day: Day, layouts: [Layout], position: Size) -> Ou
     too_warm,
     fates: fates.values(),
     safe_minutes: min(frozen?.minute else whole_day, too_warm?.minute else whole_day),
-    coldest: least(records, record => record.lowest).lowest,
+    coldest: least(records, record => record.coldest).coldest,
     warmest: least(records, record => -record.highest).highest,
     margin: nearest.margin(),
     ice_packed,
@@ -70,6 +70,18 @@ pub fn simulate(box: CoolBox, day: Day, layouts: [Layout], position: Size) -> Ou
     gained: model.gained,
     thermometer: records[deciding],
     readings: readings[deciding],
+  }
+}
+
+fn look(edit records: [Record], faces: [List<Face>], box: CoolBox, model: Model) {
+  for at, edit record in records {
+    temperature = model.temperature_at(box.grid_point(record.spot.point))
+    record.lowest = min(record.lowest, temperature)
+    record.highest = max(record.highest, temperature)
+    record.coldest = min(record.coldest, temperature)
+    for face in faces[at] {
+      record.coldest = min(record.coldest, face.temperature(model))
+    }
   }
 }
 
@@ -114,7 +126,8 @@ fn first_records(box: CoolBox, day: Day, layout: Layout) -> List<Record> {
           or [block.corner.y, block.back() - 1].has(point.y)
           or [block.corner.z, block.top() - 1].has(point.z) {
         spot = Spot { piece: at, point, limits, can_freeze }
-        records.push(Record { spot, lowest: item.temperature, highest: item.temperature })
+        packed = item.temperature
+        records.push(Record { spot, lowest: packed, highest: packed, coldest: packed })
       }
     })
   }

@@ -10,9 +10,21 @@
 part place
 
 import ./contents { Cell, CellId, Contents }
+import ./geometry { Site }
 import ./heat { Conductance, Substance }
 import ./heat { downward_conductance, side_conductance, surface_conductance, upward_conductance }
-import ./lanes { Face, Faces, Lane, Matter, Narrow, Wide, lanes, minus, narrow, wide }
+import ./lanes { Face, Faces, Lane, Matter, Narrow, Pairs, Wide, lanes, minus, narrow, pairs, wide }
+
+// The conductivity of each of a vector's cells, paired with that of the cell beyond a face.
+pub data Weights { right: Pairs, back: Pairs, top: Pairs }
+
+pub inline fn Weights.at(self, site: Site) -> read Pairs {
+  match site {
+    :right => @right
+    :back => @back
+    else => @top
+  }
+}
 
 // A vector's constants, as positions in the lists of a Tables. It has a *seam* where its block lies
 // on another, or under one.
@@ -26,6 +38,7 @@ pub data Pattern {
   start: u32,
   shut_exposure: u32?,
   open_exposure: u32?,
+  weights: u32,
   has_carton: Bool,
 }
 
@@ -35,6 +48,7 @@ pub data Tables {
   matters: List<Matter>,
   starts: List<Wide>,     // the heat when packed
   exposures: List<Face>,  // conductances to the air outside, other than to the left and right
+  weights: List<Weights>,
 }
 
 // Sheets in a row that have the same patterns. Those are listed a column at a time from the bottom.
@@ -297,6 +311,19 @@ fn Vector.exposure(self, is_open: Bool) -> Face? {
   if exposure.any(conductance => conductance > 0) { Face(exposure, exposure) } else { none }
 }
 
+fn Vector.weights(self) -> Weights {
+  own = @toward(@sheet.here, @z, (_, there) => there.conductivity)
+  right = narrow(lane => @each(lane, i16(0), (_, x) => {
+    @cell(@sheet.here, min(x + 1, @width() - 1), @z).substance.conductivity
+  }))
+
+  Weights {
+    right: pairs(own, right),
+    back: pairs(own, @toward(@sheet.back, @z, (_, there) => there.conductivity)),
+    top: pairs(own, @toward(@sheet.here, @z + 1, (_, there) => there.conductivity)),
+  }
+}
+
 fn Vector.has_carton(self) -> Bool {
   any lane in 0..lanes { @each(lane, false, (cell, _) => cell.limits is not none) }
 }
@@ -329,6 +356,7 @@ type Catalog {
   matters: Pool<Matter> = Pool {},
   starts: Pool<Wide> = Pool {},
   exposures: Pool<Face> = Pool {},
+  weights: Pool<Weights> = Pool {},
 }
 
 fn Catalog.add_sheet(edit self, contents: Contents, sheet: Sheet, columns: Size) -> List<Pattern> {
@@ -366,6 +394,7 @@ fn Catalog.add(edit self, vector: Vector) -> Pattern {
     start: @starts.position(vector.start()),
     shut_exposure: @exposures.position_if_any(vector.exposure(false)),
     open_exposure: @exposures.position_if_any(vector.exposure(true)),
+    weights: @weights.position(vector.weights()),
     has_carton: vector.has_carton(),
   }
 }
@@ -377,5 +406,6 @@ fn Catalog.tables(self) -> Tables {
     matters: @matters.items,
     starts: @starts.items,
     exposures: @exposures.items,
+    weights: @weights.items,
   }
 }

@@ -88,7 +88,9 @@ pub spec fn World.lowest_at(self, site: Site, x: Int, y: Int, z: Int) -> Int {
 pub spec fn World.has_been_below(self, blocks: [Block], limit: Int) -> Bool {
   any block in blocks {
     any point: Point {
-      block.has(point) and @lowest(point.x, point.y, point.z) < limit
+      any site: Site {
+        block.has_site(point, site) and @lowest_at(site, point.x, point.y, point.z) < limit
+      }
     }
   }
 }

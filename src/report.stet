@@ -72,7 +72,7 @@ fn harm_lines(plan: Plan, fates: [Fate], what: Str, minute_of: fn(Fate) -> Size?
 // Says where to put a thermometer in one layout, and what it should show.
 fn thermometer_guide(plan: Plan, outcome: Outcome) -> Text {
   layout = plan.layouts[outcome.layout]
-  Record { spot, lowest, highest } = outcome.thermometer
+  Record { spot, lowest, highest, .. } = outcome.thermometer
   carton = layout.pieces[spot.piece]
   place = place_text(carton.item.name, carton.block.faces_at(spot.point))
   cell_size = plan.box.cell_size
@@ -116,10 +116,15 @@ fn reading_row(reading: Reading) -> List<Text> {
 }
 
 fn reason(outcome: Outcome) -> Text {
-  if outcome.frozen is not none { return "No medicine freezes sooner than there." }
+  record = outcome.thermometer
+  surface = "The carton's surface there falls to {degrees(record.coldest, :down)}."
+  if outcome.frozen is not none { return "No medicine freezes sooner than there.\n{surface}" }
   if outcome.too_warm is not none { return "No medicine gets too warm sooner than there." }
-  is_warm = outcome.thermometer.margin() == outcome.thermometer.warm_margin()
-  "No medicine comes nearer to {if is_warm { "being too warm" } else { "freezing" }} than there."
+  if record.margin() == record.warm_margin() {
+    "No medicine comes nearer to being too warm than there."
+  } else {
+    "No medicine comes nearer to freezing than there.\n{surface}"
+  }
 }
 
 fn duration_text(minutes: Size) -> Text { "{minutes / 60} h {(minutes % 60).zero_pad(2)}" }

@@ -4,10 +4,11 @@ import ./patterns { Pattern, Patterns, Place, Tables, are_alike }
 import ./shape { Shape, slot_above }
 
 // A vector's constants, as positions in the Tables.
-pub data Slot { matter: u32, start: u32, has_carton: Bool }
+pub data Slot { matter: u32, start: u32, weights: u32, has_carton: Bool }
 
 fn slot_for(pattern: Pattern) -> Slot {
-  Slot { matter: pattern.matter, start: pattern.start, has_carton: pattern.has_carton }
+  Pattern { matter, start, weights, has_carton, .. } = pattern
+  Slot { matter, start, weights, has_carton }
 }
 
 // A position in a sheet of temperatures.

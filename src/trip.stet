@@ -98,11 +98,11 @@ pub fn simulate(
     grid.observe()
     note_harms(edit fates, grid, minute)
     if frozen is none and fates.any(fate => fate.frozen is not none) {
-      frozen = find_harm(watch, grid, minute, record => record.cold_margin())
+      frozen = find_harm(watch, grid, minute, record => (record.cold_margin(), record.lowest))
     }
 
     if too_warm is none and fates.any(fate => fate.too_warm is not none) {
-      too_warm = find_harm(watch, grid, minute, record => record.warm_margin())
+      too_warm = find_harm(watch, grid, minute, record => (record.warm_margin(), 0))
     }
 
     time = day.start + minute + 1
@@ -125,7 +125,7 @@ pub fn simulate(
     too_warm,
     fates,
     safe_minutes: min(frozen?.minute else whole_day, too_warm?.minute else whole_day),
-    coldest: watch.least(grid, record => record.lowest).lowest,
+    coldest: watch.least(grid, record => record.coldest).coldest,
     warmest: watch.least(grid, record => -record.highest).highest,
     margin: nearest.margin(),
     ice_packed: packed.unmelted,
@@ -146,13 +146,14 @@ fn note_harms(edit fates: [Fate], grid: Grid, minute: Size) {
 }
 
 // Only a carton's surface has spots, and what's inside it never fares worse than that.
-fn find_harm(watch: Watch, grid: Grid, minute: Size, margin: fn(Record) -> Int) -> Harm {
+// `score` gives a spot's margin, and then what breaks a tie.
+fn find_harm(watch: Watch, grid: Grid, minute: Size, score: fn(Record) -> (Int, Int)) -> Harm {
   proved require watch.can_read(grid)
   claim result.minute == minute and any record: Record {
-    watch.snapshot(grid).has_record(record) and record.spot == result.spot and margin(record) < 0
+    watch.snapshot(grid).has_record(record) and record.spot == result.spot and score(record).0 < 0
   }
 
-  worst = watch.least(grid, margin)
-  if margin(worst) >= 0 { panic("a carton was harmed inside before its surface was") }
+  worst = watch.least(grid, score)
+  if score(worst).0 >= 0 { panic("a carton was harmed inside before its surface was") }
   Harm { minute, spot: worst.spot }
 }

@@ -102,7 +102,7 @@ fn two_cartons(
     """)
 }
 
-test "agrees with looking at every cell of every carton after every step" (
+test "agrees with looking at every cell and face of every carton after every step" (
   is_fine: Bool,
   ice: Degrees,
   grams: Grams,
@@ -112,12 +112,30 @@ test "agrees with looking at every cell of every carton after every step" (
 ) {
   cell = if is_fine { 15 } else { 20 }  // A step for 15 mm cells doesn't divide a minute.
   described = two_cartons(cell, ice, grams, slack, from, to)
-  var grid = Model(described.box.pack(described.layouts[0]))
+  layout = described.layouts[0]
+  var grid = Model(described.box.pack(layout))
   var frozen = List<Int>(), too_warm = List<Int>(), seen: List<Int> = [400, 500]
+  var faces = List<(model.Face, Limits)>(), chilled = List<Int>()
+  for piece in layout.pieces {
+    :carton(limits) = piece.item.kind else continue
+    piece.block.each_point(point => {
+      for face in model.faces_of(described.box, layout, piece, point) {
+        faces.push((face, limits))
+        chilled.push(face.temperature(grid))
+        if face.temperature(grid) < limits.freezes { frozen.push(0) }
+      }
+    })
+  }
+
   for milliseconds in 0..12 * 60_000 by 30 * cell * cell {
     minute = milliseconds / 60_000
     grid.step(described.day.minutes[minute].air, minute == 5 or minute == 6)
-    for piece in described.layouts[0].pieces {
+    for (face, limits) in faces {
+      chilled.push(face.temperature(grid))
+      if face.temperature(grid) < limits.freezes { frozen.push(minute) }
+    }
+
+    for piece in layout.pieces {
       :carton(limits) = piece.item.kind else continue
       piece.block.each_point(point => {
         temperature = grid.temperature_at(described.box.grid_point(point))
@@ -132,14 +150,14 @@ test "agrees with looking at every cell of every carton after every step" (
   expect outcome.frozen?.minute == frozen.first() and outcome.too_warm?.minute == too_warm.first()
   expect outcome.safe_minutes == ((frozen + too_warm).min() else 12)
   expect (outcome.margin < 0) == (outcome.safe_minutes < 12)
-  expect Int(outcome.coldest) == seen.min() and Int(outcome.warmest) == seen.max()
+  expect Int(outcome.coldest) == (seen + chilled).min() and Int(outcome.warmest) == seen.max()
   expect outcome.gained == grid.gained
 
-  // A thermometer where it's shown would see the harm that decides the verdict.
-  Record { spot, lowest, highest } = outcome.thermometer
+  // The thermometer is shown at the harm that decides the verdict.
+  Record { spot, coldest, highest, .. } = outcome.thermometer
   carton = described.layouts[0].pieces[spot.piece]
   expect carton.block.has(spot.point) and carton.item.kind == :carton(spot.limits)
-  expect (lowest < spot.limits.freezes) == not frozen.is_empty()
+  expect (coldest < spot.limits.freezes) == not frozen.is_empty()
   expect not frozen.is_empty() or (highest > spot.limits.warm) == not too_warm.is_empty()
   expect not outcome.is_safe() or outcome.thermometer.margin() == outcome.margin
 
@@ -281,5 +299,5 @@ test "a frost in the last minute of the longest trip is found, at the thermomete
     and harm.spot == outcome.thermometer.spot
   expect outcome.safe_minutes == 5998 and outcome.too_warm is none
   expect outcome.readings.size == 100 and outcome.readings[..99].all(it => it.temperature == 500)
-  expect outcome.readings[99] == Reading { time: 5999, temperature: outcome.coldest }
+  expect outcome.readings[99] == Reading { time: 5999, temperature: outcome.thermometer.lowest }
 }

@@ -86,7 +86,7 @@ pub spec fn Trip.first_freezes(self, frozen: Harm?, minutes: Int) -> Bool {
   minute < minutes
     and @stays_unfrozen(minute)
     and then.has_spot(spot)
-    and then.lowest(spot.point) < spot.limits.freezes
+    and then.coldest_at(spot) < spot.limits.freezes
 }
 
 pub spec fn Trip.first_overheats(self, too_warm: Harm?, minutes: Int) -> Bool {
@@ -162,12 +162,12 @@ pub spec fn Trip.has_thermometer(self, outcome: Outcome) -> Bool {
 // Whether it has the coldest and the warmest that any spot has been, and the least margin.
 pub spec fn Trip.has_extremes(self, outcome: Outcome) -> Bool {
   end = @after(@length())
-  (any record: Record { end.has_record(record) and record.lowest == outcome.coldest })
+  (any record: Record { end.has_record(record) and record.coldest == outcome.coldest })
     and (any record: Record { end.has_record(record) and record.highest == outcome.warmest })
     and (any record: Record { end.has_record(record) and record.margin() == outcome.margin })
     and every other: Record {
       not end.has_record(other)
-        or (outcome.coldest <= other.lowest
+        or (outcome.coldest <= other.coldest
           and other.highest <= outcome.warmest
           and outcome.margin <= other.margin())
     }

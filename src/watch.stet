@@ -17,11 +17,12 @@ pub data Spot {
   can_freeze: Bool,  // whether anything on the trip is colder than the carton's freezing point
 }
 
-// What a spot has been through.
-pub data Record { spot: Spot, lowest: Temperature, highest: Temperature }
+// What a spot has been through. `lowest` and `highest` are its cell's, which a thermometer shows.
+// `coldest` is the lowest that its cell or any of its faces has been.
+pub data Record { spot: Spot, lowest: Temperature, highest: Temperature, coldest: Temperature }
 
 // These are below 0 once the medicine is harmed.
-pub fn Record.cold_margin(self) -> Int { Int(@lowest) - @spot.limits.freezes }
+pub fn Record.cold_margin(self) -> Int { Int(@coldest) - @spot.limits.freezes }
 pub fn Record.warm_margin(self) -> Int { Int(@spot.limits.warm) - @highest }
 
 // A carton that lies on melting ice gets very near to 0 °C, but that alone is no danger.
@@ -39,6 +40,28 @@ pub spec fn Snapshot.lowest(self, point: Point) -> Int {
 
 pub spec fn Snapshot.lowest_at(self, point: Point, site: Site) -> Int {
   @world.lowest_at(site, point.x + @box.wall, point.y + @box.wall, point.z + @box.wall)
+}
+
+// The lowest that a spot's cell or any of its faces has been.
+pub spec fn Snapshot.coldest_at(self, spot: Spot) -> Int {
+  opaque
+
+  claim if @layout.pieces.get(spot.piece) is some(piece) and piece.block.has(spot.point) {
+    (every site: Site {
+      not piece.block.has_site(spot.point, site) or result <= @lowest_at(spot.point, site)
+    })
+      and any site: Site {
+        piece.block.has_site(spot.point, site) and result == @lowest_at(spot.point, site)
+      }
+  }
+
+  var least = @lowest_at(spot.point, :middle)
+  piece = @layout.pieces.get(spot.piece) else return least
+  for site in Site.all {
+    if piece.block.has_site(spot.point, site) { least = min(least, @lowest_at(spot.point, site)) }
+  }
+
+  least
 }
 
 pub spec fn Snapshot.highest(self, point: Point) -> Int {
@@ -59,6 +82,7 @@ pub spec fn Snapshot.has_record(self, record: Record) -> Bool {
   @has_spot(record.spot)
     and record.lowest == @lowest(record.spot.point)
     and record.highest == @highest(record.spot.point)
+    and record.coldest == @coldest_at(record.spot)
 }
 
 pub spec fn Watch.snapshot(self, grid: Grid) -> Snapshot {
@@ -183,6 +207,14 @@ pub fn Watch.record(self, grid: Grid, spot: Spot) -> Record {
   claim result.spot == spot
   claim if @can_read(grid) and @snapshot(grid).has_spot(spot) { @snapshot(grid).has_record(result) }
 
-  history = grid.history(@box.grid_point(spot.point))
-  Record { spot, lowest: history.lowest, highest: history.highest }
+  (block, point) = (@layout.pieces[spot.piece].block, @box.grid_point(spot.point))
+  history = grid.history(point)
+  var coldest = history.lowest
+  for site in Site.all {
+    if site is not :middle and block.is_judged_at(spot.point, site) {
+      coldest = min(coldest, grid.lowest_at(point, site))
+    }
+  }
+
+  Record { spot, lowest: history.lowest, highest: history.highest, coldest }
 }

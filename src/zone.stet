@@ -2,18 +2,26 @@
 //
 // A lane can be in several zones, since one medicine may be the mirror image of another.
 import ./fold { Fold }
-import ./geometry { Block, Point }
+import ./geometry { Block, Point, Site }
 import ./lanes { Lane, lanes }
 import ./patterns { lane_of }
 
-// A vector of the folded box.
-pub data Strip { column: u16, y: u16, z: u16 }
+// The middles of a vector's cells in the folded box, or their right, back or top faces.
+pub data Strip { site: Site, column: u16, y: u16, z: u16 }
 
-// Returns the vector and the lane that stand for a cell of the whole box.
-pub fn locate(fold: Fold, point: Point) -> (Strip, Lane) {
-  kept = fold.point(point)
-  (column, lane) = lane_of(kept.x)
-  (Strip { column: u16(column), y: u16(kept.y), z: u16(kept.z) }, lane)
+// Returns the strip and the lane that stand for a site in the whole box. A face on a mirror has the
+// same cell on both sides, so it's just like that cell's middle.
+pub fn locate(fold: Fold, point: Point, site: Site) -> (Strip, Lane) {
+  (near, far) = (fold.point(point), fold.point(point.beyond(site)))
+  (column, lane) = lane_of(min(near.x, far.x))
+  (y, z) = (min(near.y, far.y), min(near.z, far.z))
+  (Strip { site: site_between(near, far), column: u16(column), y: u16(y), z: u16(z) }, lane)
+}
+
+fn site_between(one: Point, other: Point) -> Site {
+  if one.x != other.x { return :right }
+  if one.y != other.y { return :back }
+  if one.z != other.z { :top } else { :middle }
 }
 
 // Each mask has a bit for each of the vector's lanes.
@@ -23,14 +31,18 @@ spec fn Zone.has(self, strip: Strip, lane: Int) -> Bool {
   @masks.get(strip) is some(mask) and has_bit(mask, lane)
 }
 
-// Whether it has just the lanes that stand for these blocks.
+// Whether it has just the lanes that stand for these blocks' cells and faces.
 pub spec fn Zone.is_of(self, fold: Fold, blocks: [Block]) -> Bool {
   opaque
 
   every strip: Strip {
     every lane in 0..lanes {
       @has(strip, lane) == any block in blocks {
-        any point: Point { block.has(point) and locate(fold, point) == (strip, lane) }
+        any point: Point {
+          any site: Site {
+            block.has_site(point, site) and locate(fold, point, site) == (strip, lane)
+          }
+        }
       }
     }
   }
@@ -42,12 +54,26 @@ pub fn Zone.new(fold: Fold, blocks: [Block]) -> Zone {
   var masks = Map<Strip, u32>()
   for block in blocks {
     block.each_point(point => {
-      (strip, lane) = locate(fold, point)
-      masks.get_or_insert(strip, 0) |= u32(1) << lane
+      for site in Site.all {
+        if not block.is_judged_at(point, site) { continue }
+        (strip, lane) = locate(fold, point, site)
+        masks.get_or_insert(strip, 0) |= u32(1) << lane
+      }
     })
   }
 
   Zone { masks }
+}
+
+pub fn faces_in(zones: [Zone]) -> Set<Strip> {
+  var faces = Set<Strip>()
+  for zone in zones {
+    for strip, _ in zone.masks {
+      if strip.site is not :middle { faces.add(strip) }
+    }
+  }
+
+  faces
 }
 
 // Whether `flags` sets the bit of any of its lanes.

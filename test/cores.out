@@ -1,17 +1,20 @@
 From 09:00 to 09:10, with the lid open for 2 min.
 
    Layout                              Safe for  Coldest  Warmest  Ice left  Verdict
-1  sweating ice, one hard pack on top    0 h 10   0.0 °C   5.2 °C       99%  safe throughout
+1  sweating ice, one hard pack on top    0 h 08  -0.1 °C   5.2 °C       99%  insulin FREEZES at 09:08
+
+No layout keeps every medicine safe until 09:10.
 
 To check "sweating ice, one hard pack on top":
-Put a thermometer just inside measles, at its bottom front left corner.
-That's 32 mm from the left wall, 32 mm from the front and 32 mm above the floor.
-No medicine comes nearer to freezing than there.
+Put a thermometer just inside insulin, at its top left edge.
+That's 32 mm from the left wall, 77 mm from the front and 147 mm above the floor.
+No medicine freezes sooner than there.
+The carton's surface there falls to -0.1 °C.
 
 From above, with the back at the top:
   +------------------------------------------------------------+
-  |....####################################################....|
-  |....####################################################....|
+  |............................................................|
+  |............................................................|
   |####mmmmmmmmmmmmmmmmmmmmmmmmmmmmmmmmmmmmmmmmmmmmmmmmmmmm####|
   |####mmmmmmmmmmmmmmmmmmmmmmmmmmmmmmmmmmmmmmmmmmmmmmmmmmmm####|
   |####mmmmmmmmmmmmmmmmmmmmmmmmmmmmmmmmmmmmmmmmmmmmmmmmmmmm####|
@@ -20,16 +23,16 @@ From above, with the back at the top:
   |####mmmmmmmmmmmmmmmmmmmmmmmmmmmmmmmmmmmmmmmmmmmmmmmmmmmm####|
   |####mmmmmmmmmmmmmmmmmmmmmmmmmmmmmmmmmmmmmmmmmmmmmmmmmmmm####|
   |####mmmmmmmmmmmmmmmmmmmmmmmmmmmmmmmmmmmmmmmmmmmmmmmmmmmm####|
-  |####MMMMMMMMMMMMMMMMMMMMMMMMMMmmmmmmmmmmmmmmmmmmmmmmmmmm####|
-  |####MMMMMMMMMMMMMMMMMMMMMMMMMMmmmmmmmmmmmmmmmmmmmmmmmmmm####|
-  |####MMMMMMMMMMMMMMMMMMMMMMMMMMmmmmmmmmmmmmmmmmmmmmmmmmmm####|
   |####MMMMMMMMMMMMMMMMMMMMMMMMMMmmmmmmmmmmmmmmmmmmmmmmmmmm####|
   |####MMMMMMMMMMMMMMMMMMMMMMMMMMmmmmmmmmmmmmmmmmmmmmmmmmmm####|
   |####MMMMMMMMMMMMMMMMMMMMMMMMMMmmmmmmmmmmmmmmmmmmmmmmmmmm####|
   |####MMMMMMMMMMMMMMMMMMMMMMMMMMmmmmmmmmmmmmmmmmmmmmmmmmmm####|
   |####()MMMMMMMMMMMMMMMMMMMMMMMMmmmmmmmmmmmmmmmmmmmmmmmmmm####|
-  |....####################################################....|
-  |....####################################################....|
+  |####MMMMMMMMMMMMMMMMMMMMMMMMMMmmmmmmmmmmmmmmmmmmmmmmmmmm####|
+  |####MMMMMMMMMMMMMMMMMMMMMMMMMMmmmmmmmmmmmmmmmmmmmmmmmmmm####|
+  |####MMMMMMMMMMMMMMMMMMMMMMMMMMmmmmmmmmmmmmmmmmmmmmmmmmmm####|
+  |............................................................|
+  |............................................................|
   +------------------------------------------------------------+
 
 From the front:
@@ -42,14 +45,14 @@ From the front:
   |####////////////////////////////////////////////////////####|
   |############################################################|
   |############################################################|
-  |####mmmmmmmmmmmmmmmmmmmmmmmmmmmmmmmmmmmmmmmmmmmmmmmmmmmm####|
-  |####mmmmmmmmmmmmmmmmmmmmmmmmmmmmmmmmmmmmmmmmmmmmmmmmmmmm####|
-  |####mmmmmmmmmmmmmmmmmmmmmmmmmmmmmmmmmmmmmmmmmmmmmmmmmmmm####|
-  |####mmmmmmmmmmmmmmmmmmmmmmmmmmmmmmmmmmmmmmmmmmmmmmmmmmmm####|
-  |####MMMMMMMMMMMMMMMMMMMMMMMMMMmmmmmmmmmmmmmmmmmmmmmmmmmm####|
-  |####MMMMMMMMMMMMMMMMMMMMMMMMMMmmmmmmmmmmmmmmmmmmmmmmmmmm####|
-  |####MMMMMMMMMMMMMMMMMMMMMMMMMMmmmmmmmmmmmmmmmmmmmmmmmmmm####|
   |####()MMMMMMMMMMMMMMMMMMMMMMMMmmmmmmmmmmmmmmmmmmmmmmmmmm####|
+  |####MMMMMMMMMMMMMMMMMMMMMMMMMMmmmmmmmmmmmmmmmmmmmmmmmmmm####|
+  |####MMMMMMMMMMMMMMMMMMMMMMMMMMmmmmmmmmmmmmmmmmmmmmmmmmmm####|
+  |####MMMMMMMMMMMMMMMMMMMMMMMMMMmmmmmmmmmmmmmmmmmmmmmmmmmm####|
+  |####mmmmmmmmmmmmmmmmmmmmmmmmmmmmmmmmmmmmmmmmmmmmmmmmmmmm####|
+  |####mmmmmmmmmmmmmmmmmmmmmmmmmmmmmmmmmmmmmmmmmmmmmmmmmmmm####|
+  |####mmmmmmmmmmmmmmmmmmmmmmmmmmmmmmmmmmmmmmmmmmmmmmmmmmmm####|
+  |####mmmmmmmmmmmmmmmmmmmmmmmmmmmmmmmmmmmmmmmmmmmmmmmmmmmm####|
   |############################################################|
   |############################################################|
   +------------------------------------------------------------+
@@ -57,6 +60,6 @@ From the front:
   Each square is up to 15 mm.
 
 Its lowest should be 0.0 °C and its highest 5.0 °C. It should read:
-  09:10  0.0 °C
+  09:10  0.1 °C
 
 The box gains 28.9 kJ in all.

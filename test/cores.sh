@@ -1,6 +1,6 @@
 #!/bin/sh
 # Runs a layout that's large enough to be split into bands, on real threads. The other tests step
-# the bands one after another. The figures in cores.out are from the first, untuned program.
+# the bands one after another. The heat in cores.out is from the first, untuned program.
 set -eu
 here=$(dirname "$0")
 
