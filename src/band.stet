@@ -5,6 +5,7 @@
 // memory, which stays in the fastest cache.
 part progress
 
+import masks
 import ./contents { Contents }
 import ./day { Minute }
 import ./geometry { Point }
@@ -19,7 +20,7 @@ import ./sheet { steps_between_counts, temperatures_are_exact }
 import ./skin { Skin }
 import ./sweep { is_count_of }
 import ./vigil { Vigil }
-import ./zone { Strip }
+import ./zone { Strip, Zone }
 
 // The temperatures of the rows just below and above a band, a sheet at a time. A list is empty if
 // that's outside the box.
@@ -64,7 +65,7 @@ pub fn Band.new(patterns: Patterns, shape: Shape, faces: Set<Strip> = Set()) -> 
     shape,
     heat: packed_heat(proof_only(patterns.contents), shape, routes, patterns.tables),
     vigil: Vigil(proof_only(patterns.contents), shape, routes, patterns.tables),
-    skin: Skin(shape, routes, faces),
+    skin: Skin(routes, faces),
     routes,
     here: sheet,
     other: sheet,
@@ -408,6 +409,7 @@ pub simd fn Band.observe(edit self, tables: Tables, edges: Edges) {
   (shape, slots) = (@shape, @shape.slots())
   for route in reverse @routes {
     for y in reverse route.front..route.end {
+      if not @skin.needs(y) { continue }
       scene: ProofOnly<Scene> = proof_only(@scene(y))
       swap(edit @here, edit @other)
       read_sheet(scene, tables, route, @heat[y * slots..(y + 1) * slots], edit @here)
@@ -482,6 +484,29 @@ pub inline fn Band.extremes(self, strip: Strip) -> Extremes {
 // The coldest that some watched faces have been.
 pub inline fn Band.lowest_faces(self, tables: Tables, strip: Strip) -> Means {
   @skin.lowest(tables, strip.site, strip.y, strip.column * @shape.rows + strip.z - @shape.bottom)
+}
+
+pub data Harms { is_frozen: Bool, is_too_warm: Bool }
+
+// Says how the part of a zone that's in this band has been harmed.
+pub simd fn Band.harms(self, tables: Tables, zone: Zone) -> Harms {
+  Harms {
+    is_frozen: zone.any(strip => @colder_lanes(tables, strip, zone.limits.freezes)),
+    is_too_warm: zone.any(strip => @warmer_lanes(strip, zone.limits.warm)),
+  }
+}
+
+inline fn Band.colder_lanes(self, tables: Tables, strip: Strip, limit: Temperature) -> u32 {
+  if not @shape.has_row(strip.z) { return 0 }
+  if strip.site is not :middle { return @lowest_faces(tables, strip).below(limit) }
+  seen = @extremes(strip)
+  masks.bitmask_x32(k => seen.lowest[k] < limit)
+}
+
+inline fn Band.warmer_lanes(self, strip: Strip, limit: Temperature) -> u32 {
+  if strip.site is not :middle or not @shape.has_row(strip.z) { return 0 }
+  seen = @extremes(strip)
+  masks.bitmask_x32(k => seen.highest[k] > limit)
 }
 
 // Heat in whole units, summed over cells.

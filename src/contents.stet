@@ -7,6 +7,9 @@ pub const max_cells = 16_000_000
 // A medicine is harmed below `freezes` or above `warm`.
 pub data Limits { freezes: Temperature, warm: Temperature }
 
+// Where the cartons of one medicine are.
+pub data Cartons { limits: Limits, blocks: List<Block> }
+
 // A cell as it starts. It has limits if it's part of a carton.
 pub data Cell { substance: Substance, temperature: Temperature, limits: Limits? = none }
 

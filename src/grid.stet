@@ -1,11 +1,10 @@
 // A box as a three-dimensional grid of cells, which pass heat to their neighbors.
-import masks
 import parallel
-import ./band { Band, Edges, Totals }
-import ./contents { Contents }
+import ./band { Band, Edges, Harms, Totals }
+import ./contents { Cartons, Contents }
 import ./day { Minute }
 import ./fold { Fold, folding_is_exact, folding_keeps_extremes }
-import ./geometry { Block, Point, Site }
+import ./geometry { Point, Site }
 import ./heat { Temperature }
 import ./lanes { lanes }
 import ./patterns { Patterns, Tables }
@@ -25,7 +24,7 @@ pub type Grid {
 
   pub readonly world: ProofOnly<World>,  // the whole box, and the steps that it has been through
   folded: ProofOnly<World>,              // the part that's simulated
-  pub readonly cartons: ProofOnly<List<List<Block>>>,
+  pub readonly cartons: ProofOnly<List<Cartons>>,
 }
   // Each band follows the physics of the folded box, and has its neighbors' latest temperatures.
   claim @fold.maps(@world.contents, @folded.contents) and @folded.steps == @world.steps
@@ -53,13 +52,13 @@ pub spec fn Grid.is_observed(self) -> Bool {
   every band in @bands { band.is_observed() }
 }
 
-// The number of bands only affects speed. `cartons` has the blocks of each medicine.
-pub fn Grid.new(contents: Contents, bands: Size = 1, cartons: [List<Block>] = []) -> Grid {
+// The number of bands only affects speed. `cartons` has an item for each medicine.
+pub fn Grid.new(contents: Contents, bands: Size = 1, cartons: [Cartons] = []) -> Grid {
   require contents.is_whole(), contents.extent.volume() > 0
   claim result.world == World { contents } and result.cartons == cartons and result.is_observed()
 
   fold = Fold(contents)
-  zones = cartons.map(blocks => Zone(fold, blocks))
+  zones = cartons.map(medicine => Zone(fold, medicine))
   faces = faces_in(zones)
   patterns = Patterns(fold.apply(contents))
   bounds = band_bounds(patterns, bands.clamp(1, patterns.height))
@@ -141,7 +140,8 @@ pub fn Grid.step(edit self, outside: Temperature, is_open: Bool) {
 pub fn Grid.observe(edit self) {
   claim @world == old @world and @is_observed()
 
-  (tables, edges) = (@tables, @edges[..])
+  tables = @tables
+  edges = @edges
   edit bands = @bands[..]
   parallel.each_index(bands.size, k => { bands[k].observe(tables, edges[k]) })
 }
@@ -157,27 +157,21 @@ pub fn Grid.heat_at(self, point: Point) -> i32 {
   @bands[@band_at(kept.z)].heat_at(proof_only(@tables), kept)
 }
 
-// Whether any cell or face of a medicine's cartons has been below `limit`, as of the last
-// `observe`.
-pub simd fn Grid.has_been_below(self, medicine: Size, limit: Temperature) -> Bool {
-  claim if @is_observed() { result == @world.has_been_below(@cartons[medicine], limit) }
+// Says how each medicine has been harmed, as of the last `observe`.
+pub fn Grid.harms(self) -> List<Harms> {
+  proved require @is_observed()
+  claim result.size == @cartons.size and every at, harms in result {
+    harms.is_frozen == @world.has_frozen(@cartons[at])
+      and harms.is_too_warm == @world.has_overheated(@cartons[at])
+  }
 
-  @zones[medicine].any(strip => {
-    band = @bands[@band_at(strip.z)]
-    if strip.site is not :middle { return band.lowest_faces(@tables, strip).below(limit) }
-    seen = band.extremes(strip)
-    masks.bitmask_x32(k => seen.lowest[k] < limit)
-  })
-}
-
-// Warmth is judged in the cells alone.
-pub simd fn Grid.has_been_above(self, medicine: Size, limit: Temperature) -> Bool {
-  claim if @is_observed() { result == @world.has_been_above(@cartons[medicine], limit) }
-
-  @zones[medicine].any(strip => {
-    if strip.site is not :middle { return 0 }
-    seen = @bands[@band_at(strip.z)].extremes(strip)
-    masks.bitmask_x32(k => seen.highest[k] > limit)
+  // Each core reads the band that's in its own cache.
+  tables = @tables
+  zones = @zones
+  found = parallel.map(@bands, band => zones.map(zone => band.harms(tables, zone)))
+  List.filled_by(zones.size, at => Harms {
+    is_frozen: found.any(harms => harms[at].is_frozen),
+    is_too_warm: found.any(harms => harms[at].is_too_warm),
   })
 }
 

@@ -211,13 +211,10 @@ test "each medicine has been just as cold and as warm as its own blocks" (cell_s
     })
   }
 
-  var grid = Grid(contents, 1 + Sim.below(4), [[one], [other]]), model = Model(contents)
+  var model = Model(contents)
   var low = [Temperature(500); 2], high = [Temperature(500); 2]
   for steps in 0..=3 {
-    if steps > 0 {
-      grid.step(500, false)
-      model.step(500, false)
-    }
+    if steps > 0 { model.step(500, false) }
 
     for at, block in [one, other] {
       block.each_point(point => {
@@ -232,11 +229,20 @@ test "each medicine has been just as cold and as warm as its own blocks" (cell_s
     }
   }
 
-  grid.observe()
-  for at in 0..2 {
-    expect grid.has_been_below(at, low[at] + 1) and not grid.has_been_below(at, low[at])
-    expect grid.has_been_above(at, high[at] - 1) and not grid.has_been_above(at, high[at])
+  // Each block is tried with limits that it only reaches, and with each of them a hundredth nearer.
+  var cartons = List<Cartons>(), expected = List<Harms>()
+  for at, block in [one, other] {
+    for (is_frozen, is_too_warm) in [(false, false), (true, false), (false, true)] {
+      (freezes, warm) = (low[at] + i16(Int(is_frozen)), high[at] - i16(Int(is_too_warm)))
+      cartons.push(Cartons { limits: Limits { freezes, warm }, blocks: [block] })
+      expected.push(Harms { is_frozen, is_too_warm })
+    }
   }
+
+  var grid = Grid(contents, 1 + Sim.below(4), cartons)
+  for _ in 0..3 { grid.step(500, false) }
+  grid.observe()
+  expect grid.harms() == expected
 }
 
 test "a gram of ice in warm air stays at 0 °C until it's gone, for as long as a textbook says" {

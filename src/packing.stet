@@ -1,5 +1,5 @@
 // A cool box, the things that go in it, and the layouts that they can be packed in.
-import ./contents { Cell, Contents, Limits }
+import ./contents { Cartons, Cell, Contents, Limits }
 import ./geometry { Block, Extent, Length, Point }
 import ./heat { CellSize, Material, Substance, Temperature, air }
 
@@ -164,13 +164,13 @@ spec fn CoolBox.surrounds(self, contents: Contents, pieces: [Piece]) -> Bool {
 }
 
 // Where a medicine's cartons are in the grid.
-pub fn CoolBox.blocks_of(self, layout: Layout, medicine: Medicine) -> List<Block> {
+pub fn CoolBox.cartons_of(self, layout: Layout, medicine: Medicine) -> Cartons {
   var blocks = List<Block>()
   for piece in layout.pieces {
     if piece.item.holds(medicine) { blocks.push(@grid_block(piece.block)) }
   }
 
-  blocks
+  Cartons { limits: medicine.limits, blocks }
 }
 
 fn CoolBox.grid_block(self, block: Block) -> Block {

@@ -15,10 +15,12 @@ import ./heat { Conductance, Substance }
 import ./heat { downward_conductance, side_conductance, surface_conductance, upward_conductance }
 import ./lanes { Face, Faces, Lane, Matter, Narrow, Pairs, Wide, lanes, minus, narrow, pairs, wide }
 
-// The conductivity of each of a vector's cells, paired with that of the cell beyond a face.
-pub data Weights { right: Pairs, back: Pairs, top: Pairs }
+// Something for each of a cell's right, back and top faces. Its other three are its neighbors'.
+pub data Trio<T> { right: T, back: T, top: T }
 
-pub inline fn Weights.at(self, site: Site) -> read Pairs {
+pub inline fn Trio.at(self, site: Site) -> read T {
+  require site is :right | :back | :top
+
   match site {
     :right => @right
     :back => @back
@@ -38,7 +40,7 @@ pub data Pattern {
   start: u32,
   shut_exposure: u32?,
   open_exposure: u32?,
-  weights: u32,
+  weights: Trio<u32>,
   has_carton: Bool,
 }
 
@@ -48,7 +50,7 @@ pub data Tables {
   matters: List<Matter>,
   starts: List<Wide>,     // the heat when packed
   exposures: List<Face>,  // conductances to the air outside, other than to the left and right
-  weights: List<Weights>,
+  weights: List<Pairs>,   // the conductivities on the two sides of a face
 }
 
 // Sheets in a row that have the same patterns. Those are listed a column at a time from the bottom.
@@ -311,13 +313,13 @@ fn Vector.exposure(self, is_open: Bool) -> Face? {
   if exposure.any(conductance => conductance > 0) { Face(exposure, exposure) } else { none }
 }
 
-fn Vector.weights(self) -> Weights {
+fn Vector.weights(self) -> Trio<Pairs> {
   own = @toward(@sheet.here, @z, (_, there) => there.conductivity)
   right = narrow(lane => @each(lane, i16(0), (_, x) => {
     @cell(@sheet.here, min(x + 1, @width() - 1), @z).substance.conductivity
   }))
 
-  Weights {
+  Trio {
     right: pairs(own, right),
     back: pairs(own, @toward(@sheet.back, @z, (_, there) => there.conductivity)),
     top: pairs(own, @toward(@sheet.here, @z + 1, (_, there) => there.conductivity)),
@@ -356,7 +358,7 @@ type Catalog {
   matters: Pool<Matter> = Pool {},
   starts: Pool<Wide> = Pool {},
   exposures: Pool<Face> = Pool {},
-  weights: Pool<Weights> = Pool {},
+  weights: Pool<Pairs> = Pool {},
 }
 
 fn Catalog.add_sheet(edit self, contents: Contents, sheet: Sheet, columns: Size) -> List<Pattern> {
@@ -383,7 +385,7 @@ fn Catalog.add(edit self, vector: Vector) -> Pattern {
   claim vector.wherever(place => place.has_pattern(@tables(), result))
 
   (faces, is_even) = vector.faces()
-  matter = vector.matter()
+  (matter, weights) = (vector.matter(), vector.weights())
   Pattern {
     faces: @faces.position(faces),
     is_even,
@@ -394,7 +396,11 @@ fn Catalog.add(edit self, vector: Vector) -> Pattern {
     start: @starts.position(vector.start()),
     shut_exposure: @exposures.position_if_any(vector.exposure(false)),
     open_exposure: @exposures.position_if_any(vector.exposure(true)),
-    weights: @weights.position(vector.weights()),
+    weights: Trio {
+      right: @weights.position(weights.right),
+      back: @weights.position(weights.back),
+      top: @weights.position(weights.top),
+    },
     has_carton: vector.has_carton(),
   }
 }

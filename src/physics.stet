@@ -3,7 +3,7 @@
 // None of this is compiled. The plain step and the vector step are both proved to follow it.
 part conservation, overshoot
 
-import ./contents { Contents }
+import ./contents { Cartons, Contents }
 import ./day { Minute }
 import ./geometry { Block, Point, Site }
 import ./heat { Substance }
@@ -85,20 +85,26 @@ pub spec fn World.lowest_at(self, site: Site, x: Int, y: Int, z: Int) -> Int {
   if @steps.size == 0 { now } else { min(now, @earlier().lowest_at(site, x, y, z)) }
 }
 
-pub spec fn World.has_been_below(self, blocks: [Block], limit: Int) -> Bool {
-  any block in blocks {
+pub spec fn World.has_frozen(self, cartons: Cartons) -> Bool {
+  opaque
+
+  any block in cartons.blocks {
     any point: Point {
       any site: Site {
-        block.has_site(point, site) and @lowest_at(site, point.x, point.y, point.z) < limit
+        block.has_site(point, site)
+          and @lowest_at(site, point.x, point.y, point.z) < cartons.limits.freezes
       }
     }
   }
 }
 
-pub spec fn World.has_been_above(self, blocks: [Block], limit: Int) -> Bool {
-  any block in blocks {
+// Warmth is judged in the cells alone.
+pub spec fn World.has_overheated(self, cartons: Cartons) -> Bool {
+  opaque
+
+  any block in cartons.blocks {
     any point: Point {
-      block.has(point) and @highest(point.x, point.y, point.z) > limit
+      block.has(point) and @highest(point.x, point.y, point.z) > cartons.limits.warm
     }
   }
 }

@@ -1,10 +1,10 @@
 // Lists the work that a step has to do in each sheet of a band.
 import ./contents { Contents }
-import ./patterns { Pattern, Patterns, Place, Tables, are_alike }
+import ./patterns { Pattern, Patterns, Place, Tables, Trio, are_alike }
 import ./shape { Shape, slot_above }
 
 // A vector's constants, as positions in the Tables.
-pub data Slot { matter: u32, start: u32, weights: u32, has_carton: Bool }
+pub data Slot { matter: u32, start: u32, weights: Trio<u32>, has_carton: Bool }
 
 fn slot_for(pattern: Pattern) -> Slot {
   Pattern { matter, start, weights, has_carton, .. } = pattern

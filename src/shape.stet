@@ -12,6 +12,7 @@ type Count = Int where 1 <= it <= 6000
 
 pub fn Shape.slots(self) -> Size { @columns * @rows }
 pub fn Shape.top(self) -> Int { @bottom + @rows }
+pub fn Shape.has_row(self, z: Int) -> Bool { @bottom <= z < @top() }
 
 // From one row of temperatures to the next.
 pub fn Shape.pitch(self) -> Size { @columns * lanes }

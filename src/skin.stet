@@ -7,43 +7,52 @@ import ./day { Minute }
 import ./geometry { Site }
 import ./heat { Temperature }
 import ./lanes { Means, Narrow, Pairs, Wide, lanes, load, pairs, wide }
-import ./patterns { Place, Tables }
+import ./patterns { Place, Tables, Trio }
 import ./physics { World }
-import ./route { Route, are_routes, reached }
+import ./route { Mark, Route, are_routes, reached }
 import ./shape { Shape, slot_of }
 import ./sheet { Scene, shows }
 import ./zone { Strip }
 
-// One side of a vector. `at` is where it is in a sheet of temperatures.
-data Side { site: Site, slot: u32, at: u32, weights: u32 }
+// The vectors of one sheet that are watched at one site, in order. A mark's item is its weights.
+data Patch { marks: List<Mark>, sums: List<Wide> } where sums.size == marks.size
 
-// The sides that are watched in one sheet, in order of site and slot, and their least sums.
-data Patch { sides: List<Side>, sums: List<Wide> }
-
-pub type Skin { patches: List<Patch> }  // one for each sheet
+pub type Skin { sheets: List<Trio<Patch>> }
 
 // It only watches the `wanted` faces.
-pub fn Skin.new(shape: Shape, routes: [Route], wanted: Set<Strip>) -> Skin {
-  var patches = List<Patch>()
+pub fn Skin.new(routes: [Route], wanted: Set<Strip>) -> Skin {
+  var sheets = List<Trio<Patch>>()
   for route in routes {
-    for y in route.front..route.end { patches.push(Patch(shape, route, y, wanted)) }
-  }
-
-  Skin { patches }
-}
-
-fn Patch.new(shape: Shape, route: Route, y: Size, wanted: Set<Strip>) -> Patch {
-  var sides = List<Side>()
-  for site in [Site.right, :back, :top] {
-    for at, slot in route.slots {
-      (column, z) = (at / shape.rows, shape.bottom + at % shape.rows)
-      if wanted.has(Strip { site, column: u16(column), y: u16(y), z: u16(z) }) {
-        sides.push(Side { site, slot: u32(at), at: shape.offset(at), weights: slot.weights })
-      }
+    for y in route.front..route.end {
+      sheets.push(Trio {
+        right: Patch(route, y, :right, wanted),
+        back: Patch(route, y, :back, wanted),
+        top: Patch(route, y, :top, wanted),
+      })
     }
   }
 
-  Patch { sums: List.filled(sides.size, wide(_ => i32.max_value())), sides }
+  Skin { sheets }
+}
+
+fn Patch.new(route: Route, y: Size, site: Site, wanted: Set<Strip>) -> Patch {
+  shape = route.shape
+  var marks = List<Mark>()
+  for at, slot in route.slots {
+    (column, z) = (at / shape.rows, shape.bottom + at % shape.rows)
+    if wanted.has(Strip { site, column: u16(column), y: u16(y), z: u16(z) }) {
+      marks.push(Mark { slot: u32(at), at: shape.offset(at), item: slot.weights.at(site) })
+    }
+  }
+
+  Patch { sums: List.filled(marks.size, wide(_ => i32.max_value())), marks }
+}
+
+// Whether it needs the temperatures of the sheet at `y`.
+pub inline fn Skin.needs(self, y: Size) -> Bool {
+  Trio { right, back, top } = @sheets[y]
+  right.marks.size + back.marks.size + top.marks.size > 0
+    or (y > 0 and @sheets[y - 1].back.marks.size > 0)
 }
 
 // Takes in the temperatures of the sheet at `y`, with its spare rows, and of the one behind it.
@@ -55,24 +64,23 @@ pub inline fn Skin.take_in(
   here: [i16],
   behind: [i16],
 ) {
-  edit patch = @patches[y]
-  for at, side in patch.sides {
-    beyond = match side.site {
-      :right => load(here, Int(side.at) + 1)
-      :back => load(behind, side.at)
-      else => load(here, side.at + pitch)
-    }
+  edit sheet = @sheets[y]
+  sheet.right.take_in(tables.weights, here, here[1..])
+  sheet.back.take_in(tables.weights, here, behind)
+  sheet.top.take_in(tables.weights, here, here[pitch..])
+}
 
-    weights = tables.weights[side.weights].at(side.site)
-    patch.sums[at].lower(weights, load(here, side.at), beyond)
+inline fn Patch.take_in(edit self, weights: [Pairs], here: [i16], beyond: [i16]) {
+  edit sums = @sums[..]
+  for at, mark in @marks {
+    sums[at].lower(weights[mark.item], load(here, mark.at), load(beyond, mark.at))
   }
 }
 
-// The coldest that one side of a vector has been. That side has to be watched.
+// The coldest that a vector's faces have been at one site. They have to be watched.
 pub inline fn Skin.lowest(self, tables: Tables, site: Site, y: Size, slot: Size) -> Means {
-  patch = @patches[y]
-  at = patch.sides.partition_point(side => (Int(side.site), Int(side.slot)) < (Int(site), slot))
-  side = patch.sides[at]
-  if side.site != site or side.slot != slot { panic("a carton's faces are watched") }
-  Means { sums: patch.sums[at], weights: tables.weights[side.weights].at(site) }
+  patch = @sheets[y].at(site)
+  at = patch.marks.partition_point(mark => mark.slot < slot)
+  if patch.marks[at].slot != slot { panic("a carton's faces are watched") }
+  Means { sums: patch.sums[at], weights: tables.weights[patch.marks[at].item] }
 }

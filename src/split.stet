@@ -38,7 +38,7 @@ fn row_cost(patterns: Patterns, z: Size) -> Int {
       pattern = column[z]
       starts_run = z == 0 or column[z - 1].faces != pattern.faces
       cost += stretch.sheets * (
-        9 + 4 * Int(not pattern.is_even) + 3 * Int(pattern.has_ice) + 4 * Int(pattern.has_carton)
+        9 + 4 * Int(not pattern.is_even) + 3 * Int(pattern.has_ice) + 10 * Int(pattern.has_carton)
           + 6 * Int(pattern.seam_below is not none) + 6 * Int(pattern.seam_above is not none)
           + 10 * Int(pattern.shut_exposure is not none) + 15 * Int(starts_run)
       )

@@ -63,7 +63,7 @@ pub fn simulate(
 
   layout = layouts[position]
   medicines = layout.medicines()
-  cartons = medicines.map(medicine => box.blocks_of(layout, medicine))
+  cartons = medicines.map(medicine => box.cartons_of(layout, medicine))
   var grid = Grid(packed_box(box, layout) else panic("the layout is for this box"), bands, cartons)
   var watch = Watch(box, layout, day, grid)
   spec trip = Trip {
@@ -138,10 +138,10 @@ pub fn simulate(
 
 // Gives this minute to each harm that has no earlier one.
 fn note_harms(edit fates: [Fate], grid: Grid, minute: Size) {
-  for at, edit fate in fates {
-    limits = fate.medicine.limits
-    if fate.frozen is none and grid.has_been_below(at, limits.freezes) { fate.frozen = minute }
-    if fate.too_warm is none and grid.has_been_above(at, limits.warm) { fate.too_warm = minute }
+  for at, harms in grid.harms() {
+    edit fate = fates[at]
+    if harms.is_frozen and fate.frozen is none { fate.frozen = minute }
+    if harms.is_too_warm and fate.too_warm is none { fate.too_warm = minute }
   }
 }
 

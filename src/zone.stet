@@ -1,6 +1,7 @@
-// Finds some cartons among the grid's vectors, so that they can be checked a vector at a time.
+// Finds a medicine's cartons among the grid's vectors, to check them a vector at a time.
 //
 // A lane can be in several zones, since one medicine may be the mirror image of another.
+import ./contents { Cartons, Limits }
 import ./fold { Fold }
 import ./geometry { Block, Point, Site }
 import ./lanes { Lane, lanes }
@@ -25,19 +26,19 @@ fn site_between(one: Point, other: Point) -> Site {
 }
 
 // Each mask has a bit for each of the vector's lanes.
-pub type Zone { masks: Map<Strip, u32> }
+pub type Zone { pub readonly limits: Limits, masks: Map<Strip, u32> }
 
 spec fn Zone.has(self, strip: Strip, lane: Int) -> Bool {
   @masks.get(strip) is some(mask) and has_bit(mask, lane)
 }
 
 // Whether it has just the lanes that stand for these blocks' cells and faces.
-pub spec fn Zone.is_of(self, fold: Fold, blocks: [Block]) -> Bool {
+pub spec fn Zone.is_of(self, fold: Fold, cartons: Cartons) -> Bool {
   opaque
 
-  every strip: Strip {
+  @limits == cartons.limits and every strip: Strip {
     every lane in 0..lanes {
-      @has(strip, lane) == any block in blocks {
+      @has(strip, lane) == any block in cartons.blocks {
         any point: Point {
           any site: Site {
             block.has_site(point, site) and locate(fold, point, site) == (strip, lane)
@@ -48,11 +49,11 @@ pub spec fn Zone.is_of(self, fold: Fold, blocks: [Block]) -> Bool {
   }
 }
 
-pub fn Zone.new(fold: Fold, blocks: [Block]) -> Zone {
-  claim result.is_of(fold, blocks)
+pub fn Zone.new(fold: Fold, cartons: Cartons) -> Zone {
+  claim result.is_of(fold, cartons)
 
   var masks = Map<Strip, u32>()
-  for block in blocks {
+  for block in cartons.blocks {
     block.each_point(point => {
       for site in Site.all {
         if not block.is_judged_at(point, site) { continue }
@@ -62,7 +63,7 @@ pub fn Zone.new(fold: Fold, blocks: [Block]) -> Zone {
     })
   }
 
-  Zone { masks }
+  Zone { limits: cartons.limits, masks }
 }
 
 pub fn faces_in(zones: [Zone]) -> Set<Strip> {
