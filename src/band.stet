@@ -17,9 +17,9 @@ import ./route { Offset, Route, are_routes, reached, routes_of }
 import ./shape { Shape, index_of, slot_of }
 import ./sheet { Scene, holds, shows, starts_are_exact, step_sheet }
 import ./sheet { steps_between_counts, temperatures_are_exact }
-import ./skin { Skin }
+import ./skin { Skin, is_lowest }
 import ./sweep { is_count_of }
-import ./vigil { Vigil }
+import ./vigil { Vigil, is_current }
 import ./zone { Strip, Zone }
 
 // The temperatures of the rows just below and above a band, a sheet at a time. A list is empty if
@@ -60,12 +60,14 @@ pub fn Band.new(patterns: Patterns, shape: Shape, faces: Set<Strip> = Set()) -> 
   claim if shape.fits(patterns.contents) { result.follows(patterns.tables) }
 
   routes = routes_of(patterns, shape)
+  start: ProofOnly<Scene> =
+    proof_only(Scene { world: World { contents: patterns.contents }, shape, y: 0, steps: 0 })
   sheet = List.filled(shape.sheet_size(), i16(0))
   Band {
     shape,
     heat: packed_heat(proof_only(patterns.contents), shape, routes, patterns.tables),
     vigil: Vigil(proof_only(patterns.contents), shape, routes, patterns.tables),
-    skin: Skin(routes, faces),
+    skin: Skin(start, proof_only(patterns.tables), routes, faces),
     routes,
     here: sheet,
     other: sheet,
@@ -206,6 +208,7 @@ pub simd fn Band.step(edit self, tables: Tables, weather: Minute, edit edges: Ed
 
   spec start = @scene(0)
   proof borders_sheet_by_sheet(edges, start, 1)
+  proof @skin.starts_and_ends(start, tables, weather)
   (pitch, slots) = (Offset(shape.pitch()), shape.slots())
   var here = replace(edit @here, []), other = replace(edit @other, [])
   var seen = start_sweep(
@@ -225,11 +228,13 @@ pub simd fn Band.step(edit self, tables: Tables, weather: Minute, edit edges: Ed
     invariant is_reached(start.at(done), weather, @heat, edges, here, other)
     invariant is_count_of(gained, first)
     invariant @vigil.is_split(start.at(done), tables, weather, watched)
+    invariant @skin.is_split(start.at(done), tables, weather)
 
     for y in route.front..route.end {
       invariant first == y * slots and edge == y * shape.columns
       invariant is_reached(start.at(y), weather, @heat, edges, here, other)
       invariant @vigil.is_split(start.at(y), tables, weather, watched)
+      invariant @skin.is_split(start.at(y), tables, weather)
 
       spec scene = start.at(y)
       take_edges(proof_only(scene), proof_only(weather.air), shape, edges, edge, edit here)
@@ -263,7 +268,7 @@ pub simd fn Band.step(edit self, tables: Tables, weather: Minute, edit edges: Ed
         next,
         edit watched,
       )
-      @skin.take_in(tables, y, pitch, here, other)
+      @skin.take_in(proof_only(scene), proof_only(weather), tables, y, pitch, here, other)
 
       spec taken = edges
       give_edges(
@@ -283,6 +288,7 @@ pub simd fn Band.step(edit self, tables: Tables, weather: Minute, edit edges: Ed
 
   proof borders_sheet_by_sheet(edges, start.after(weather), 0)
   proof @vigil.starts_and_ends(start, tables, weather, watched)
+  proof @skin.starts_and_ends(start, tables, weather)
   (@here, @other) = (here, other)
   if not seen.is_within(coldest, warmest) { panic("a cell overshot its neighbors' temperatures") }
 
@@ -401,22 +407,38 @@ inline fn Band.temperatures(self, tables: Tables, route: Route, first: Size, slo
 pub simd fn Band.observe(edit self, tables: Tables, edges: Edges) {
   proved require @follows(tables), edges.border(@world, @shape, 1)
   claim @world == old @world and @shape == old @shape
-  claim @follows(tables) and @is_observed()
+  claim @follows(tables) and @is_observed(tables)
 
   @vigil.observe(proof_only(@scene(0)), tables, @heat)
 
   // It goes from the back, so that each sheet has the temperatures of the one behind it.
   (shape, slots) = (@shape, @shape.slots())
-  for route in reverse @routes {
+  calm: ProofOnly<Minute> = proof_only(Minute { air: 0, is_open: false })
+  for index, route in reverse @routes {
+    spec done = reached(@routes, index)
+
+    invariant @here.size == shape.sheet_size() and @other.size == @here.size
+    invariant @skin.has_seen(shape, tables, @world, done)
+    invariant not @skin.is_needed(done) or @scene(done).has_temperatures(@here, 0)
+
     for y in reverse route.front..route.end {
+      invariant @here.size == shape.sheet_size() and @other.size == @here.size
+      invariant @skin.has_seen(shape, tables, @world, y)
+      invariant not @skin.is_needed(y) or @scene(y).has_temperatures(@here, 0)
+
+      proof @skin.can_skip(shape, tables, @world, y)
       if not @skin.needs(y) { continue }
       scene: ProofOnly<Scene> = proof_only(@scene(y))
+      proof sheet_of(scene, @heat)
+      proof borders_sheet_by_sheet(edges, scene, 1)
       swap(edit @here, edit @other)
       read_sheet(scene, tables, route, @heat[y * slots..(y + 1) * slots], edit @here)
       take_edges(scene, proof_only(0), shape, edges, y * shape.columns, edit @here)
-      @skin.take_in(tables, y, shape.pitch(), @here, @other)
+      @skin.take_in(scene, calm, tables, y, shape.pitch(), @here, @other)
     }
   }
+
+  proof @skin.seen_keeps_up(shape, tables, @world)
 }
 
 inline fn read_sheet(
@@ -456,8 +478,8 @@ pub simd fn Band.is_in_range(self, tables: Tables) -> Bool {
 }
 
 // Returns the position in `vigil` of a carton's cell's vector, and its lane.
-pub fn Band.find_watched(self, point: Point) -> (Size, Lane) {
-  claim if @is_observed() and @shape.fits(@world.contents) and @has(point) {
+pub fn Band.find_watched(self, tables: ProofOnly<Tables>, point: Point) -> (Size, Lane) {
+  claim if @is_observed(tables) and @shape.fits(@world.contents) and @has(point) {
     @vigil.history(result.0, result.1).is_of(@world, point.x, point.y, point.z)
   }
 
@@ -465,7 +487,7 @@ pub fn Band.find_watched(self, point: Point) -> (Size, Lane) {
   row = point.z - @shape.bottom
   index = point.y * @shape.slots() + column * @shape.rows + row
   at = @vigil.find(index) else panic("the cell is in a carton")
-  proof if @is_observed() and @shape.fits(@world.contents) and @has(point) {
+  proof if @is_observed(tables) and @shape.fits(@world.contents) and @has(point) {
     slot_of(@shape, column, row)
     index_of(@shape, point.y, column * @shape.rows + row)
     place = @shape.place_of(@world.contents, index)
@@ -475,38 +497,109 @@ pub fn Band.find_watched(self, point: Point) -> (Size, Lane) {
   (at, lane)
 }
 
+inline fn Band.slot_for(self, strip: Strip) -> Size {
+  claim if @holds(strip) {
+    result < @shape.slots() and @scene(strip.y).place(result) == strip.place(@world)
+  }
+
+  proof if @holds(strip) { slot_of(@shape, strip.column, strip.z - @shape.bottom) }
+  strip.column * @shape.rows + strip.z - @shape.bottom
+}
+
 // What a vector that has part of a carton has been through.
-pub inline fn Band.extremes(self, strip: Strip) -> Extremes {
-  index = strip.y * @shape.slots() + strip.column * @shape.rows + strip.z - @shape.bottom
-  @vigil.extremes[@vigil.find(index) else panic("the vector has part of a carton")]
+inline fn Band.extremes(self, tables: ProofOnly<Tables>, strip: Strip) -> Extremes {
+  proved require @is_observed(tables)
+  claim if @holds(strip) { is_current(strip.place(@world), @world, result) }
+
+  slot = @slot_for(strip)
+  proof if @holds(strip) { index_of(@shape, strip.y, slot) }
+  at = @vigil.find(strip.y * @shape.slots() + slot) else panic("the vector has part of a carton")
+  @vigil.extremes[at]
 }
 
 // The coldest that some watched faces have been.
-pub inline fn Band.lowest_faces(self, tables: Tables, strip: Strip) -> Means {
-  @skin.lowest(tables, strip.site, strip.y, strip.column * @shape.rows + strip.z - @shape.bottom)
+inline fn Band.lowest_faces(self, tables: Tables, strip: Strip) -> Means {
+  proved require @is_observed(tables)
+  claim if @holds(strip) { is_lowest(strip.place(@world), @world, strip.site, result) }
+
+  @skin.lowest(proof_only(@scene(strip.y)), tables, strip.site, strip.y, @slot_for(strip))
+}
+
+pub fn Band.lowest_at(self, tables: Tables, strip: Strip, lane: Lane) -> Temperature {
+  proved require @is_observed(tables)
+  claim if @has_lane(strip, lane) { result == strip.lowest(@world, lane) }
+
+  if strip.site is not :middle { return Temperature(@lowest_faces(tables, strip).at(lane)) }
+  Temperature(@extremes(proof_only(tables), strip).lowest[lane])
 }
 
 pub data Harms { is_frozen: Bool, is_too_warm: Bool }
 
 // Says how the part of a zone that's in this band has been harmed.
 pub simd fn Band.harms(self, tables: Tables, zone: Zone) -> Harms {
-  Harms {
-    is_frozen: zone.any(strip => @colder_lanes(tables, strip, zone.limits.freezes)),
-    is_too_warm: zone.any(strip => @warmer_lanes(strip, zone.limits.warm)),
+  proved require @is_observed(tables), @shape.fits(@world.contents), zone.is_in(@world)
+  claim result.is_frozen == zone.has_frozen(@world, @shape.bottom, @shape.top())
+  claim result.is_too_warm == zone.has_overheated(@world, @shape.bottom, @shape.top())
+
+  Harms { is_frozen: @has_frozen(tables, zone), is_too_warm: @has_overheated(tables, zone) }
+}
+
+inline fn Band.has_frozen(self, tables: Tables, zone: Zone) -> Bool {
+  proved require @is_observed(tables), @shape.fits(@world.contents), zone.is_in(@world)
+  claim result == zone.has_frozen(@world, @shape.bottom, @shape.top())
+
+  zone.masks.any((strip, mask) => @is_colder(tables, strip, mask, zone.limits.freezes))
+}
+
+inline fn Band.has_overheated(self, tables: Tables, zone: Zone) -> Bool {
+  proved require @is_observed(tables), @shape.fits(@world.contents), zone.is_in(@world)
+  claim result == zone.has_overheated(@world, @shape.bottom, @shape.top())
+
+  zone.masks.any((strip, mask) => @is_warmer(tables, strip, mask, zone.limits.warm))
+}
+
+inline fn Band.is_colder(
+  self,
+  tables: Tables,
+  strip: Strip,
+  mask: u32,
+  limit: Temperature,
+) -> Bool {
+  proved require @is_observed(tables)
+  claim if @shape.fits(@world.contents) and strip.is_in(@world, mask) {
+    result == (@shape.has_row(strip.z) and strip.is_colder(@world, mask, limit))
   }
+
+  if not @shape.has_row(strip.z) { return false }
+  if strip.site is not :middle {
+    return overlap(mask, @lowest_faces(tables, strip).below(limit))
+  }
+
+  seen = @extremes(proof_only(tables), strip)
+  overlap(mask, masks.bitmask_x32(k => seen.lowest[k] < limit))
 }
 
-inline fn Band.colder_lanes(self, tables: Tables, strip: Strip, limit: Temperature) -> u32 {
-  if not @shape.has_row(strip.z) { return 0 }
-  if strip.site is not :middle { return @lowest_faces(tables, strip).below(limit) }
-  seen = @extremes(strip)
-  masks.bitmask_x32(k => seen.lowest[k] < limit)
+inline fn Band.is_warmer(
+  self,
+  tables: Tables,
+  strip: Strip,
+  mask: u32,
+  limit: Temperature,
+) -> Bool {
+  proved require @is_observed(tables)
+  claim if @shape.fits(@world.contents) and strip.is_in(@world, mask) {
+    result == (@shape.has_row(strip.z) and strip.is_warmer(@world, mask, limit))
+  }
+
+  if strip.site is not :middle or not @shape.has_row(strip.z) { return false }
+  seen = @extremes(proof_only(tables), strip)
+  overlap(mask, masks.bitmask_x32(k => seen.highest[k] > limit))
 }
 
-inline fn Band.warmer_lanes(self, strip: Strip, limit: Temperature) -> u32 {
-  if strip.site is not :middle or not @shape.has_row(strip.z) { return 0 }
-  seen = @extremes(strip)
-  masks.bitmask_x32(k => seen.highest[k] > limit)
+inline fn overlap(one: u32, other: u32) -> Bool {
+  claim result == any k in 0..lanes { has_bit(one, k) and has_bit(other, k) }
+
+  (one & other) != 0
 }
 
 // Heat in whole units, summed over cells.

@@ -13,6 +13,8 @@ pub type Fold {
   kept: Extent,     // at the front left
   is_turned: Bool,  // whether width and depth then change places, so that vectors are fuller
 }
+  claim @kept.width == @whole.width or 2 * @kept.width == @whole.width
+  claim @kept.depth == @whole.depth or 2 * @kept.depth == @whole.depth
 
 spec fn mirrors_sideways(contents: Contents) -> Bool {
   Extent { width, depth, height } = contents.extent
@@ -103,6 +105,7 @@ pub fn Fold.apply(self, contents: Contents) -> Contents {
 
 // Returns the cell that stands for one of the whole box's.
 pub fn Fold.point(self, point: Point) -> Point {
+  require @whole.block().has(point)
   claim result.x == @x(point.x, point.y) and result.y == @y(point.x, point.y)
   claim result.z == point.z
 

@@ -12,7 +12,7 @@ import ./physics { World, heat_is_conserved, melting_ice_stays_at_zero }
 import ./shape { Shape }
 import ./split { band_bounds }
 import ./vigil { History }
-import ./zone { Zone, faces_in, locate }
+import ./zone { Folding, Zone, faces_in, locate, sites_agree, zone_is_exact }
 
 pub type Grid {
   fold: Fold,
@@ -49,7 +49,7 @@ spec fn are_stacked(bands: [Band], world: World, tables: Tables) -> Bool {
 pub type Gauge = Size
 
 pub spec fn Grid.is_observed(self) -> Bool {
-  every band in @bands { band.is_observed() }
+  every band in @bands { band.is_observed(@tables) }
 }
 
 // The number of bands only affects speed. `cartons` has an item for each medicine.
@@ -99,6 +99,7 @@ fn edges_of(world: ProofOnly<World>, bands: [Band], k: Size, tables: Tables) -> 
 
 pub fn Grid.step(edit self, outside: Temperature, is_open: Bool) {
   claim @world == (old @world).after(Minute { air: outside, is_open })
+  claim @cartons == old @cartons
 
   // The box gains exactly what crosses its outside. `heat_at` ties each cell to `world`.
   claim @world.total_heat()
@@ -138,7 +139,7 @@ pub fn Grid.step(edit self, outside: Temperature, is_open: Bool) {
 
 // Each step records the cartons' temperatures from before it. This adds those after the last one.
 pub fn Grid.observe(edit self) {
-  claim @world == old @world and @is_observed()
+  claim @world == old @world and @cartons == old @cartons and @is_observed()
 
   tables = @tables
   edges = @edges
@@ -166,13 +167,68 @@ pub fn Grid.harms(self) -> List<Harms> {
   }
 
   // Each core reads the band that's in its own cache.
-  tables = @tables
-  zones = @zones
-  found = parallel.map(@bands, band => zones.map(zone => band.harms(tables, zone)))
-  List.filled_by(zones.size, at => Harms {
+  found = parallel.filled_by(@bands.size, k => @harms_in(k))
+  List.filled_by(@zones.size, at => @harms_of(at, found))
+}
+
+// How each medicine has been harmed in one band.
+fn Grid.harms_in(self, k: Size) -> List<Harms> {
+  proved require @is_observed()
+  claim @are_harms_in(k, result)
+
+  prove every at, zone in @zones { zone.is_in(@folded) } by {
+    zone_is_exact(@folding(), zone, @cartons[at])
+  }
+
+  band = @bands[k]
+  List.filled_by(@zones.size, at => band.harms(@tables, @zones[at]))
+}
+
+// Puts together what each band has found of one medicine.
+fn Grid.harms_of(self, at: Size, found: [List<Harms>]) -> Harms {
+  proved require at < @zones.size, found.size == @bands.size
+  proved require every k, harms in found { @are_harms_in(k, harms) }
+  claim result.is_frozen == @world.has_frozen(@cartons[at])
+  claim result.is_too_warm == @world.has_overheated(@cartons[at])
+
+  proof zone_is_exact(@folding(), @zones[at], @cartons[at])
+  proof bands_share_zone(@bands, @folded, @tables, @zones[at])
+  Harms {
     is_frozen: found.any(harms => harms[at].is_frozen),
     is_too_warm: found.any(harms => harms[at].is_too_warm),
-  })
+  }
+}
+
+spec fn Grid.are_harms_in(self, k: Int, found: [Harms]) -> Bool {
+  band = @bands.get(k) else return false
+  (bottom, top) = (band.shape.bottom, band.shape.top())
+  found.size == @zones.size and every at, zone in @zones {
+    found[at].is_frozen == zone.has_frozen(@folded, bottom, top)
+      and found[at].is_too_warm == zone.has_overheated(@folded, bottom, top)
+  }
+}
+
+spec fn Grid.folding(self) -> Folding { Folding { fold: @fold, whole: @world, folded: @folded } }
+
+proof fn bands_share_zone(bands: [Band], world: World, tables: Tables, zone: Zone) {
+  spec top = world.contents.extent.height
+
+  require are_stacked(bands, world, tables)
+
+  claim zone.has_frozen(world, 0, top)
+    == any band in bands { zone.has_frozen(world, band.shape.bottom, band.shape.top()) }
+  claim zone.has_overheated(world, 0, top) == any band in bands {
+    zone.has_overheated(world, band.shape.bottom, band.shape.top())
+  }
+
+  prove every strip, _ in zone.masks {
+    if strip.z < top {
+      any band in bands { band.shape.has_row(strip.z) }
+    }
+  } by {
+    at = bands.find_where(band => strip.z < band.shape.top()) else never
+    prove bands[at].shape.has_row(strip.z)
+  }
 }
 
 pub spec fn Grid.has(self, point: Point) -> Bool { @world.contents.has(point.x, point.y, point.z) }
@@ -196,24 +252,24 @@ pub fn Grid.history(self, point: Point) -> History {
 
   kept = @fold.point(point)
   band = @bands[@band_at(kept.z)]
-  (vector, lane) = band.find_watched(kept)
+  (vector, lane) = band.find_watched(proof_only(@tables), kept)
   band.vigil.history(vector, lane)
 }
 
 // The coldest that a site of a medicine's carton has been, as of the last `observe`.
 pub fn Grid.lowest_at(self, point: Point, site: Site) -> Temperature {
-  claim if @is_observed() { result == @world.lowest_at(site, point.x, point.y, point.z) }
+  proved require @is_observed()
+  claim result == @world.lowest_at(site, point.x, point.y, point.z)
 
   (strip, lane) = locate(@fold, point, site)
-  band = @bands[@band_at(strip.z)]
-  if strip.site is :middle { return Temperature(band.extremes(strip).lowest[lane]) }
-  Temperature(band.lowest_faces(@tables, strip).at(lane))
+  proof sites_agree(@folding(), strip, lane, point, site)
+  @bands[@band_at(strip.z)].lowest_at(@tables, strip, lane)
 }
 
 pub fn Grid.gauge(self, point: Point) -> Gauge {
   kept = @fold.point(point)
   band = @band_at(kept.z)
-  (vector, lane) = @bands[band].find_watched(kept)
+  (vector, lane) = @bands[band].find_watched(proof_only(@tables), kept)
   (band * @most_watched + vector) * lanes + lane
 }
 

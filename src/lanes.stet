@@ -421,8 +421,24 @@ pub inline fn Extremes.is_within(self, low: i16, high: i16) -> Bool {
   strayed == 0
 }
 
-// Lowers each lane to the weighted sum of two temperatures, if that's less.
+pub spec fn Pairs.are_weights(self, k: Lane) -> Bool {
+  0 < @first(k) <= 2000 and 0 < @second(k) <= 2000
+}
+
+// Whether each lane is the lesser of what it was and the weighted sum of two temperatures.
+pub spec fn Wide.is_lowered(self, was: Wide, weights: Pairs, near: Narrow, far: Narrow) -> Bool {
+  opaque
+
+  every k in 0..lanes {
+    if weights.are_weights(k) and is_temperature(near[k]) and is_temperature(far[k]) {
+      @at(k) == min(Int(was.at(k)), weights.first(k) * near[k] + weights.second(k) * far[k])
+    }
+  }
+}
+
 pub inline fn Wide.lower(edit self, weights: Pairs, near: Narrow, far: Narrow) {
+  claim @is_lowered(old self, weights, near, far)
+
   sums = wide(_ => 0).plus_products(weights, pairs(near, far))
   for k in 0..16 { @low[k] = min(@low[k], sums.low[k]) }
   for k in 0..16 { @high[k] = min(@high[k], sums.high[k]) }
@@ -437,6 +453,10 @@ pub inline fn Means.at(self, lane: Lane) -> Int {
 
 // Has a bit for each lane whose mean is below `limit`.
 pub inline fn Means.below(self, limit: Temperature) -> u32 {
+  claim every k in 0..lanes {
+    if @weights.are_weights(k) and is_temperature(@at(k)) { has_bit(result, k) == (@at(k) < limit) }
+  }
+
   spare = @sums.plus_products(@weights, pairs([-limit; lanes], [-limit; lanes]))
   signs = narrow(k => i16(spare.at(k).clamp(-32768, 32767)))
   masks.bitmask_x32(k => signs[k] < 0)

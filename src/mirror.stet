@@ -9,6 +9,8 @@ spec fn halved(at: Int, kept: Int, whole: Int) -> Int {
   if at < kept { at } else { whole - 1 - at }
 }
 
+pub spec fn Fold.has(self, x: Int, y: Int, z: Int) -> Bool { @whole.block().holds(x, y, z) }
+
 // Where a cell of the whole box is in the folded one.
 pub spec fn Fold.x(self, x: Int, y: Int) -> Int {
   if @is_turned {

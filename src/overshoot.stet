@@ -34,6 +34,17 @@ pub proof fn is_in_range(world: World, x: Int, y: Int, z: Int) {
   if world.contents.has(x, y, z) { nothing_overshoots(world, coldest, warmest, x, y, z) }
 }
 
+pub proof fn face_is_in_range(world: World, site: Site, x: Int, y: Int, z: Int) {
+  require world.contents.has(x, y, z), world.contents.has(x + site.x, y + site.y, z + site.z)
+  decreases world.steps.size
+  claim coldest <= world.lowest_at(site, x, y, z) <= warmest
+
+  is_in_range(world, x, y, z)
+  is_in_range(world, x + site.x, y + site.y, z + site.z)
+  prove coldest <= world.temperature_at(site, x, y, z) <= warmest
+  if world.steps.size > 0 { face_is_in_range(world.earlier(), site, x, y, z) }
+}
+
 pub spec fn World.is_between(self, low: Int, high: Int, x: Int, y: Int, z: Int) -> Bool {
   not @contents.has(x, y, z) or low <= @temperature(x, y, z) <= high
 }

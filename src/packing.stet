@@ -163,8 +163,34 @@ spec fn CoolBox.surrounds(self, contents: Contents, pieces: [Piece]) -> Bool {
   }
 }
 
+// Whether they're just those of the pieces that hold the medicine, as blocks of the grid.
+pub spec fn CoolBox.has_cartons(
+  self,
+  pieces: [Piece],
+  medicine: Medicine,
+  cartons: Cartons,
+) -> Bool {
+  cartons.limits == medicine.limits
+    and (every block in cartons.blocks {
+      any piece in pieces { piece.item.holds(medicine) and @puts(piece.block, block) }
+    })
+    and every piece in pieces {
+      not piece.item.holds(medicine) or any block in cartons.blocks { @puts(piece.block, block) }
+    }
+}
+
+pub spec fn CoolBox.puts(self, block: Block, in_grid: Block) -> Bool {
+  (from, to) = (block.corner, in_grid.corner)
+  in_grid.size == block.size
+    and to.x == from.x + @wall
+    and to.y == from.y + @wall
+    and to.z == from.z + @wall
+}
+
 // Where a medicine's cartons are in the grid.
 pub fn CoolBox.cartons_of(self, layout: Layout, medicine: Medicine) -> Cartons {
+  claim @has_cartons(layout.pieces, medicine, result)
+
   var blocks = List<Block>()
   for piece in layout.pieces {
     if piece.item.holds(medicine) { blocks.push(@grid_block(piece.block)) }

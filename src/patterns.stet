@@ -314,6 +314,10 @@ fn Vector.exposure(self, is_open: Bool) -> Face? {
 }
 
 fn Vector.weights(self) -> Trio<Pairs> {
+  claim @wherever(place => place.has_weights(:right, result.right))
+  claim @wherever(place => place.has_weights(:back, result.back))
+  claim @wherever(place => place.has_weights(:top, result.top))
+
   own = @toward(@sheet.here, @z, (_, there) => there.conductivity)
   right = narrow(lane => @each(lane, i16(0), (_, x) => {
     @cell(@sheet.here, min(x + 1, @width() - 1), @z).substance.conductivity

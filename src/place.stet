@@ -2,7 +2,7 @@
 part of patterns
 
 import ./lanes { Sides }
-import ./physics { is_under_lid, substance, surface }
+import ./physics { is_under_lid, substance, surface, weights }
 
 // Where a vector is in a box.
 pub spec data Place { contents: Contents, column: Int, y: Int, z: Int }
@@ -109,6 +109,20 @@ pub spec fn Place.has_start(self, start: Wide) -> Bool {
   }
 }
 
+// Whether a lane's site has a cell of the box on both sides.
+pub spec fn Place.has_site(self, lane: Int, site: Site) -> Bool {
+  @contents.has(@x(lane), @y, @z) and @contents.has(@x(lane) + site.x, @y + site.y, @z + site.z)
+}
+
+pub spec fn Place.has_weights(self, site: Site, found: Pairs) -> Bool {
+  opaque
+
+  every k in 0..lanes {
+    not @has_site(k, site)
+      or (found.first(k), found.second(k)) == weights(@contents, site, @x(k), @y, @z)
+  }
+}
+
 pub spec fn item_at<T: Exact>(items: [T], position: u32?) -> T? {
   if position is some(at) { items.get(at) } else { none }
 }
@@ -124,6 +138,9 @@ pub spec fn Tables.has(self, pattern: Pattern) -> Bool {
     and is_listed(pattern.seam_above, @seams.size)
     and is_listed(pattern.shut_exposure, @exposures.size)
     and is_listed(pattern.open_exposure, @exposures.size)
+    and pattern.weights.right < @weights.size
+    and pattern.weights.back < @weights.size
+    and pattern.weights.top < @weights.size
 }
 
 pub spec fn Place.has_pattern(self, tables: Tables, pattern: Pattern) -> Bool {
@@ -137,6 +154,9 @@ pub spec fn Place.has_pattern(self, tables: Tables, pattern: Pattern) -> Bool {
     and @has_start(tables.starts[pattern.start])
     and @has_exposure(item_at(tables.exposures, pattern.shut_exposure), false)
     and @has_exposure(item_at(tables.exposures, pattern.open_exposure), true)
+    and @has_weights(:right, tables.weights[pattern.weights.right])
+    and @has_weights(:back, tables.weights[pattern.weights.back])
+    and @has_weights(:top, tables.weights[pattern.weights.top])
 }
 
 // Whether these are the first patterns of the sheet at `y`.
@@ -167,6 +187,7 @@ spec fn Tables.grows_to(self, more: Tables) -> Bool {
     and @matters.is_prefix_of(more.matters)
     and @starts.is_prefix_of(more.starts)
     and @exposures.is_prefix_of(more.exposures)
+    and @weights.is_prefix_of(more.weights)
 }
 
 proof fn patterns_outlast_growth(place: Place, pattern: Pattern, tables: Tables, more: Tables) {

@@ -11,10 +11,21 @@ pub spec fn Band.has(self, point: Point) -> Bool {
   @world.contents.has(point.x, point.y, point.z) and @shape.bottom <= point.z < @shape.top()
 }
 
+spec fn Band.holds(self, strip: Strip) -> Bool {
+  strip.column < @shape.columns and @shape.has_row(strip.z)
+}
+
+pub spec fn Band.has_lane(self, strip: Strip, lane: Int) -> Bool {
+  @shape.fits(@world.contents)
+    and @shape.has_row(strip.z)
+    and strip.place(@world).has_site(lane, strip.site)
+}
+
 spec fn Band.is_laid_out(self, tables: Tables) -> Bool {
   @shape.fits(@world.contents)
     and are_routes(@routes, @shape, tables, @world.contents)
     and @vigil.keeps_up(@shape, tables, @world)
+    and @skin.keeps_up(@shape, tables, @world)
     and @here.size == @shape.sheet_size()
     and @other.size == @shape.sheet_size()
 }
@@ -26,10 +37,10 @@ pub spec fn Band.follows(self, tables: Tables) -> Bool {
   @is_laid_out(tables) and @uncounted_steps < steps_between_counts and @scene(0).fills(@heat)
 }
 
-pub spec fn Band.is_observed(self) -> Bool {
+pub spec fn Band.is_observed(self, tables: Tables) -> Bool {
   opaque
 
-  @vigil.is_up_to_date(@shape, @world)
+  @vigil.is_up_to_date(@shape, @world) and @skin.has_seen(@shape, tables, @world, 0)
 }
 
 // Whether it has a row for each side of the band that has another band there.

@@ -82,12 +82,14 @@ pub fn simulate(
     invariant trip.is_at(grid, minute) and watch.snapshot(grid) == trip.after(minute)
     invariant milliseconds == trip.steps_in(minute) * step_milliseconds(box.cell_size)
     invariant trip.first_freezes(frozen, minute) and trip.first_overheats(too_warm, minute)
+    invariant trip.follows_fates(fates, grid.cartons, minute)
 
     // A step belongs to the minute that it starts in.
     spec var steps = trip.steps_in(minute)
     while milliseconds < (minute + 1) * 60_000 {
       invariant milliseconds == steps * step_milliseconds(box.cell_size)
         and grid.world == trip.after_steps(steps)
+      invariant trip.follows_fates(fates, grid.cartons, minute)
       invariant trip.steps_in(minute) <= steps <= trip.steps_in(minute + 1)
 
       grid.step(weather.air, weather.is_open)
@@ -96,7 +98,8 @@ pub fn simulate(
     }
 
     grid.observe()
-    note_harms(edit fates, grid, minute)
+    note_harms(proof_only(trip), edit fates, grid, minute)
+    proof unharmed_fates_are_safe(trip, fates, grid.cartons, minute + 1)
     if frozen is none and fates.any(fate => fate.frozen is not none) {
       frozen = find_harm(watch, grid, minute, record => (record.cold_margin(), record.lowest))
     }
@@ -137,12 +140,24 @@ pub fn simulate(
 }
 
 // Gives this minute to each harm that has no earlier one.
-fn note_harms(edit fates: [Fate], grid: Grid, minute: Size) {
+fn note_harms(trip: ProofOnly<Trip>, edit fates: [Fate], grid: Grid, minute: Size) {
+  proved require trip.is_at(grid, minute + 1), trip.follows_fates(fates, grid.cartons, minute)
+  claim trip.follows_fates(fates, grid.cartons, minute + 1)
+
   for at, harms in grid.harms() {
+    invariant every each, its in fates {
+      its.medicine == (old fates)[each].medicine
+        and trip.has_fate(its, if each < at { minute + 1 } else { minute })
+    }
+
+    proof cartons_share_frost(trip, fates[at].medicine, grid.cartons[at], minute + 1)
+    proof cartons_share_warmth(trip, fates[at].medicine, grid.cartons[at], minute + 1)
     edit fate = fates[at]
     if harms.is_frozen and fate.frozen is none { fate.frozen = minute }
     if harms.is_too_warm and fate.too_warm is none { fate.too_warm = minute }
   }
+
+  prove fates.map(fate => fate.medicine) == (old fates).map(fate => fate.medicine)
 }
 
 // Only a carton's surface has spots, and what's inside it never fares worse than that.

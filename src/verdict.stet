@@ -1,10 +1,10 @@
 // Says what a trip's outcome has to be, by the physics.
 part of trip
 
-import ./contents { Contents }
+import ./contents { Cartons, Contents }
 import ./day { Minute }
 import ./geometry { Point, Site }
-import ./physics { World, extremes_widen }
+import ./physics { World, extremes_widen, lowest_falls }
 import ./watch { Snapshot }
 
 // A layout in its box, on a day. `coldest` is the coldest thing that it starts with or meets.
@@ -182,6 +182,113 @@ spec fn Trip.is_at(self, grid: Grid, minutes: Int) -> Bool {
     and @box.has_pieces(@contents, @layout.pieces)
 }
 
+// Whether each medicine has its fate so far, in the same order as its cartons.
+spec fn Trip.follows_fates(self, fates: [Fate], cartons: [Cartons], minutes: Int) -> Bool {
+  opaque
+
+  @layout.has_medicines(fates.map(fate => fate.medicine))
+    and cartons.size == fates.size
+    and every at, fate in fates {
+      @has_fate(fate, minutes) and @box.has_cartons(@layout.pieces, fate.medicine, cartons[at])
+    }
+}
+
+proof fn cartons_share_frost(trip: Trip, medicine: Medicine, cartons: Cartons, minutes: Int) {
+  spec then = trip.after(minutes)
+
+  require trip.box.has_cartons(trip.layout.pieces, medicine, cartons), minutes > 0
+  require trip.layout.room == trip.box.inside, trip.contents.extent == trip.box.outside()
+
+  claim trip.has_frozen(medicine, minutes) == then.world.has_frozen(cartons)
+
+  (wall, limits) = (trip.box.wall, medicine.limits)
+  prove every piece in trip.layout.pieces {
+    every point: Point {
+      every site: Site {
+        if piece.item.holds(medicine) and piece.block.has_site(point, site) {
+          then.lowest_at(point, site) >= limits.freezes or then.world.has_frozen(cartons)
+        }
+      }
+    }
+  } by {
+    block = cartons.blocks.first_where(it => trip.box.puts(piece.block, it)) else never
+    prove block.has_site(trip.box.grid_point(point), site)
+  }
+
+  prove every block in cartons.blocks {
+    every point: Point {
+      every site: Site {
+        if block.has_site(point, site) {
+          then.world.lowest_at(site, point.x, point.y, point.z) >= limits.freezes
+            or trip.has_frozen(medicine, minutes)
+        }
+      }
+    }
+  } by {
+    piece = trip.layout.pieces.first_where(
+      it => it.item.holds(medicine) and trip.box.puts(it.block, block)
+    ) else never
+    prove piece.block.has_site(
+      Point { x: point.x - wall, y: point.y - wall, z: point.z - wall },
+      site,
+    )
+  }
+}
+
+proof fn cartons_share_warmth(trip: Trip, medicine: Medicine, cartons: Cartons, minutes: Int) {
+  spec then = trip.after(minutes)
+
+  require trip.box.has_cartons(trip.layout.pieces, medicine, cartons), minutes > 0
+  require trip.layout.room == trip.box.inside, trip.contents.extent == trip.box.outside()
+
+  claim trip.has_overheated(medicine, minutes) == then.world.has_overheated(cartons)
+
+  (wall, limits) = (trip.box.wall, medicine.limits)
+  prove every piece in trip.layout.pieces {
+    every point: Point {
+      if piece.item.holds(medicine) and piece.block.has(point) {
+        then.highest(point) <= limits.warm or then.world.has_overheated(cartons)
+      }
+    }
+  } by {
+    block = cartons.blocks.first_where(it => trip.box.puts(piece.block, it)) else never
+    prove block.has(trip.box.grid_point(point))
+  }
+
+  prove every block in cartons.blocks {
+    every point: Point {
+      if block.has(point) {
+        then.world.highest(point.x, point.y, point.z) <= limits.warm
+          or trip.has_overheated(medicine, minutes)
+      }
+    }
+  } by {
+    piece = trip.layout.pieces.first_where(
+      it => it.item.holds(medicine) and trip.box.puts(it.block, block)
+    ) else never
+    inside = Point { x: point.x - wall, y: point.y - wall, z: point.z - wall }
+    prove piece.block.has(inside)
+    prove then.highest(inside) == then.world.highest(point.x, point.y, point.z)
+    unfold trip.has_overheated(medicine, minutes)
+  }
+}
+
+proof fn unharmed_fates_are_safe(trip: Trip, fates: [Fate], cartons: [Cartons], minutes: Int) {
+  require trip.follows_fates(fates, cartons, minutes)
+  claim trip.stays_unfrozen(minutes) or any fate in fates { fate.frozen is not none }
+  claim trip.stays_cool(minutes) or any fate in fates { fate.too_warm is not none }
+
+  prove every piece in trip.layout.pieces {
+    if piece.item.kind is :carton(_) {
+      any fate in fates { piece.item.holds(fate.medicine) }
+    }
+  } by {
+    :carton(limits) = piece.item.kind else never
+    medicine = Medicine { name: piece.item.name, limits }
+    prove fates.map(fate => fate.medicine).count_of(medicine) == 1
+  }
+}
+
 // What's been harmed stays harmed.
 proof fn extremes_only_widen(trip: Trip, early: Int, late: Int, x: Int, y: Int, z: Int) {
   require early <= late
@@ -192,6 +299,18 @@ proof fn extremes_only_widen(trip: Trip, early: Int, late: Int, x: Int, y: Int, 
   if early < late {
     extremes_only_widen(trip, early, late - 1, x, y, z)
     extremes_widen(trip.after_steps(late - 1), trip.weather(late - 1), x, y, z)
+  }
+}
+
+proof fn frost_only_deepens(trip: Trip, early: Int, late: Int, site: Site, x: Int, y: Int, z: Int) {
+  require early <= late
+  decreases late - early
+  claim trip.after_steps(late).lowest_at(site, x, y, z)
+    <= trip.after_steps(early).lowest_at(site, x, y, z)
+
+  if early < late {
+    frost_only_deepens(trip, early, late - 1, site, x, y, z)
+    lowest_falls(trip.after_steps(late - 1), trip.weather(late - 1), site, x, y, z)
   }
 }
 
@@ -216,16 +335,68 @@ pub proof fn verdicts_are_true(trip: Trip, outcome: Outcome, minutes: Int) {
   if outcome.too_warm is some(harm) { harm_lasts(trip, harm.minute + 1, minutes) }
 }
 
+// By any time in the trip, the medicines that are said to be harmed are just those that are.
+pub proof fn fates_are_true(trip: Trip, outcome: Outcome, medicine: Medicine, minutes: Int) {
+  require trip.has_fates(outcome), 0 <= minutes <= trip.length()
+  claim trip.has_frozen(medicine, minutes) == any fate in outcome.fates {
+    fate.medicine == medicine and fate.frozen is some(minute) and minute < minutes
+  }
+
+  claim trip.has_overheated(medicine, minutes) == any fate in outcome.fates {
+    fate.medicine == medicine and fate.too_warm is some(minute) and minute < minutes
+  }
+
+  prove outcome.fates.map(fate => fate.medicine).has(medicine)
+    == any piece in trip.layout.pieces { piece.item.holds(medicine) }
+  prove every fate in outcome.fates {
+    if fate.medicine == medicine {
+      trip.has_frozen(medicine, minutes) == ((fate.frozen else minutes) < minutes)
+        and trip.has_overheated(medicine, minutes) == ((fate.too_warm else minutes) < minutes)
+    }
+  } by {
+    (frozen, too_warm) = (fate.frozen else trip.length(), fate.too_warm else trip.length())
+    medicine_stays_harmed(trip, medicine, minutes, frozen)
+    medicine_stays_harmed(trip, medicine, frozen + 1, minutes)
+    medicine_stays_harmed(trip, medicine, minutes, too_warm)
+    medicine_stays_harmed(trip, medicine, too_warm + 1, minutes)
+  }
+}
+
+proof fn medicine_stays_harmed(trip: Trip, medicine: Medicine, early: Int, late: Int) {
+  claim if 0 <= early <= late and trip.has_frozen(medicine, early) {
+    trip.has_frozen(medicine, late)
+  }
+
+  claim if 0 <= early <= late and trip.has_overheated(medicine, early) {
+    trip.has_overheated(medicine, late)
+  }
+
+  if early <= late { records_only_widen(trip, early, late) }
+}
+
 proof fn harm_lasts(trip: Trip, early: Int, late: Int) {
   claim if 0 <= early <= late and trip.stays_unfrozen(late) { trip.stays_unfrozen(early) }
   claim if 0 <= early <= late and trip.stays_cool(late) { trip.stays_cool(early) }
 
-  if early > late { return }
-  prove every point: Point {
-    trip.after(late).lowest(point) <= trip.after(early).lowest(point)
-      and trip.after(late).highest(point) >= trip.after(early).highest(point)
+  if early <= late { records_only_widen(trip, early, late) }
+}
+
+proof fn records_only_widen(trip: Trip, early: Int, late: Int) {
+  spec (from, to, wall) = (trip.steps_in(early), trip.steps_in(late), trip.box.wall)
+
+  require early <= late
+
+  claim every point: Point {
+    every site: Site {
+      trip.after(late).lowest_at(point, site) <= trip.after(early).lowest_at(point, site)
+    }
   } by {
-    (x, y, z) = (point.x + trip.box.wall, point.y + trip.box.wall, point.z + trip.box.wall)
-    extremes_only_widen(trip, trip.steps_in(early), trip.steps_in(late), x, y, z)
+    frost_only_deepens(trip, from, to, site, point.x + wall, point.y + wall, point.z + wall)
+  }
+
+  claim every point: Point {
+    trip.after(late).highest(point) >= trip.after(early).highest(point)
+  } by {
+    extremes_only_widen(trip, from, to, point.x + wall, point.y + wall, point.z + wall)
   }
 }

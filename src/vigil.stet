@@ -68,7 +68,7 @@ spec fn trails(place: Place, world: World, seen: Extremes) -> Bool {
   }
 }
 
-spec fn is_current(place: Place, world: World, seen: Extremes) -> Bool {
+pub spec fn is_current(place: Place, world: World, seen: Extremes) -> Bool {
   opaque
 
   every k in 0..lanes {

@@ -204,8 +204,9 @@ spec fn Snapshot.is_least<K: Ordered>(
 }
 
 pub fn Watch.record(self, grid: Grid, spot: Spot) -> Record {
+  proved require @can_read(grid)
   claim result.spot == spot
-  claim if @can_read(grid) and @snapshot(grid).has_spot(spot) { @snapshot(grid).has_record(result) }
+  claim if @snapshot(grid).has_spot(spot) { @snapshot(grid).has_record(result) }
 
   (block, point) = (@layout.pieces[spot.piece].block, @box.grid_point(spot.point))
   history = grid.history(point)

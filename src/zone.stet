@@ -1,6 +1,8 @@
 // Finds a medicine's cartons among the grid's vectors, to check them a vector at a time.
 //
 // A lane can be in several zones, since one medicine may be the mirror image of another.
+part coverage
+
 import ./contents { Cartons, Limits }
 import ./fold { Fold }
 import ./geometry { Block, Point, Site }
@@ -13,6 +15,8 @@ pub data Strip { site: Site, column: u16, y: u16, z: u16 }
 // Returns the strip and the lane that stand for a site in the whole box. A face on a mirror has the
 // same cell on both sides, so it's just like that cell's middle.
 pub fn locate(fold: Fold, point: Point, site: Site) -> (Strip, Lane) {
+  claim stands_for(fold, result.0, result.1, point, site)
+
   (near, far) = (fold.point(point), fold.point(point.beyond(site)))
   (column, lane) = lane_of(min(near.x, far.x))
   (y, z) = (min(near.y, far.y), min(near.z, far.z))
@@ -26,44 +30,59 @@ fn site_between(one: Point, other: Point) -> Site {
 }
 
 // Each mask has a bit for each of the vector's lanes.
-pub type Zone { pub readonly limits: Limits, masks: Map<Strip, u32> }
-
-spec fn Zone.has(self, strip: Strip, lane: Int) -> Bool {
-  @masks.get(strip) is some(mask) and has_bit(mask, lane)
-}
-
-// Whether it has just the lanes that stand for these blocks' cells and faces.
-pub spec fn Zone.is_of(self, fold: Fold, cartons: Cartons) -> Bool {
-  opaque
-
-  @limits == cartons.limits and every strip: Strip {
-    every lane in 0..lanes {
-      @has(strip, lane) == any block in cartons.blocks {
-        any point: Point {
-          any site: Site {
-            block.has_site(point, site) and locate(fold, point, site) == (strip, lane)
-          }
-        }
-      }
-    }
-  }
-}
+pub type Zone { pub readonly limits: Limits, pub readonly masks: Map<Strip, u32> }
 
 pub fn Zone.new(fold: Fold, cartons: Cartons) -> Zone {
   claim result.is_of(fold, cartons)
 
   var masks = Map<Strip, u32>()
-  for block in cartons.blocks {
-    block.each_point(point => {
-      for site in Site.all {
-        if not block.is_judged_at(point, site) { continue }
-        (strip, lane) = locate(fold, point, site)
-        masks.get_or_insert(strip, 0) |= u32(1) << lane
+  for at, block in cartons.blocks {
+    for z in block.corner.z..block.top() {
+      for y in block.corner.y..block.back() {
+        for x in block.corner.x..block.right() {
+          invariant has_only(masks, fold, cartons.blocks)
+          invariant has_all_before(masks, fold, cartons.blocks, at, z, y, x)
+
+          add_cell(edit masks, fold, proof_only(cartons.blocks), block, Point { x, y, z })
+        }
       }
-    })
+    }
   }
 
   Zone { limits: cartons.limits, masks }
+}
+
+inline fn add_cell(
+  edit masks: Map<Strip, u32>,
+  fold: Fold,
+  blocks: ProofOnly<List<Block>>,
+  block: Block,
+  point: Point,
+) {
+  proved require has_only(masks, fold, blocks), blocks.has(block), block.has(point)
+  claim has_only(masks, fold, blocks) and grows_to(old masks, masks)
+  claim has_cell(masks, fold, block, point)
+
+  for at, site in Site.all {
+    invariant has_only(masks, fold, blocks) and grows_to(old masks, masks)
+    invariant every done: Site {
+      Int(done) >= at or not block.has_site(point, done) or has_site(masks, fold, point, done)
+    }
+
+    if not block.is_judged_at(point, site) { continue }
+    (strip, lane) = locate(fold, point, site)
+    add_lane(edit masks, strip, lane)
+  }
+}
+
+inline fn add_lane(edit masks: Map<Strip, u32>, strip: Strip, lane: Lane) {
+  claim every other: Strip {
+    every k in 0..lanes {
+      has_lane(masks, other, k) == (has_lane(old masks, other, k) or (other == strip and k == lane))
+    }
+  }
+
+  masks.get_or_insert(strip, 0) |= u32(1) << lane
 }
 
 pub fn faces_in(zones: [Zone]) -> Set<Strip> {
@@ -75,9 +94,4 @@ pub fn faces_in(zones: [Zone]) -> Set<Strip> {
   }
 
   faces
-}
-
-// Whether `flags` sets the bit of any of its lanes.
-pub inline fn Zone.any(self, flags: fn(Strip) -> u32) -> Bool {
-  @masks.any((strip, mask) => (flags(strip) & mask) != 0)
 }
