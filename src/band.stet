@@ -422,7 +422,6 @@ pub simd fn Band.observe(edit self, tables: Tables, edges: Edges) {
     invariant not @skin.is_needed(done) or @scene(done).has_temperatures(@here, 0)
 
     for y in reverse route.front..route.end {
-      invariant @here.size == shape.sheet_size() and @other.size == @here.size
       invariant @skin.has_seen(shape, tables, @world, y)
       invariant not @skin.is_needed(y) or @scene(y).has_temperatures(@here, 0)
 
@@ -502,7 +501,6 @@ inline fn Band.slot_for(self, strip: Strip) -> Size {
     result < @shape.slots() and @scene(strip.y).place(result) == strip.place(@world)
   }
 
-  proof if @holds(strip) { slot_of(@shape, strip.column, strip.z - @shape.bottom) }
   strip.column * @shape.rows + strip.z - @shape.bottom
 }
 
@@ -512,7 +510,6 @@ inline fn Band.extremes(self, tables: ProofOnly<Tables>, strip: Strip) -> Extrem
   claim if @holds(strip) { is_current(strip.place(@world), @world, result) }
 
   slot = @slot_for(strip)
-  proof if @holds(strip) { index_of(@shape, strip.y, slot) }
   at = @vigil.find(strip.y * @shape.slots() + slot) else panic("the vector has part of a carton")
   @vigil.extremes[at]
 }

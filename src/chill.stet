@@ -4,7 +4,7 @@ part of skin
 import ./day { Minute }
 import ./lanes { Lane, Narrow, is_temperature, lanes }
 import ./patterns { Place }
-import ./physics { World, face_is_in_range, is_in_range, lowest_falls }
+import ./physics { World, face_is_in_range, is_in_range }
 import ./shape { Shape, slot_of }
 import ./sheet { shows, shows_cells }
 
@@ -173,14 +173,10 @@ proof fn lowering_catches_up(
   } by {
     (x, y, z) = (place.x(k), place.y, place.z)
     is_in_range(world, x, y, z)
-    is_in_range(world, x + site.x, y + site.y, z + site.z)
     (own, other) = physics.weights(world.contents, site, x, y, z)
     prove weights.first(k) == own and weights.second(k) == other
     prove near[k] == world.temperature(x, y, z)
-    prove far[k] == world.temperature(x + site.x, y + site.y, z + site.z)
     sum = own * near[k] + other * far[k]
-    prove sums.at(k) == min(Int(before.at(k)), sum)
-    prove world.temperature_at(site, x, y, z) == sum.floor_div(own + other)
     least_sum_has_least_mean(before.at(k), sum, own + other)
   }
 }
@@ -250,13 +246,10 @@ proof fn finds_right(scene: Scene, air: Temperature, here: [i16], slot: Int) {
       found[k] == scene.world.temperature(place.x(k) + 1, place.y, place.z)
     }
   } by {
-    if k < lanes - 1 {
-      prove found[k] == load(here, shape.at(slot))[k + 1]
-    } else {
+    if k == lanes - 1 {
       slot_of(shape, column + 1, row)
       beside = load(here, shape.at(slot + shape.rows))
       prove shows(scene.place(slot + shape.rows), scene.world, air, beside)
-      prove found[lanes - 1] == beside[0]
     }
   }
 }
@@ -276,14 +269,9 @@ proof fn finds_top(scene: Scene, air: Temperature, here: [i16], slot: Int) {
 
   (column, row) = (slot / shape.rows, slot % shape.rows)
   (place, above) = (scene.place(slot), load(here, shape.at(slot) + shape.pitch()))
-  slot_of(shape, column, row)
-  prove load(here[shape.pitch()..], shape.at(slot)) == above
   top = scene.world.contents.extent.height - 1
   prove shows_cells(Place { ..place, z: min(place.z + 1, top) }, scene.world, air, above) by {
-    if row + 1 < shape.rows {
-      slot_of(shape, column, row + 1)
-      prove shows(scene.place(slot + 1), scene.world, air, load(here, shape.at(slot + 1)))
-    }
+    if row + 1 < shape.rows { slot_of(shape, column, row + 1) }
   }
 }
 

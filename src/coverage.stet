@@ -241,12 +241,6 @@ proof fn site_is_watched(folding: Folding, zone: Zone, point: Point, site: Site)
     }
   } by {
     sites_agree(folding, strip, lane, point, site)
-    mask = zone.masks[strip]
-    prove whole.lowest_at(site, x, y, z) >= zone.limits.freezes
-      or strip.is_colder(folded, mask, zone.limits.freezes)
-    prove site is not :middle
-      or whole.highest(x, y, z) <= zone.limits.warm
-      or strip.is_warmer(folded, mask, zone.limits.warm)
   }
 }
 
@@ -272,7 +266,6 @@ pub proof fn zone_is_exact(folding: Folding, zone: Zone, cartons: Cartons) {
       }
     }
   } by {
-    prove has_lane(zone.masks, strip, k)
     lane_is_real(folding, cartons, strip, k)
   }
 
@@ -286,7 +279,6 @@ pub proof fn zone_is_exact(folding: Folding, zone: Zone, cartons: Cartons) {
       }
     }
   } by {
-    prove has_cell(zone.masks, fold, block, point)
     site_is_watched(folding, zone, point, site)
   }
 
@@ -298,6 +290,8 @@ pub proof fn zone_is_exact(folding: Folding, zone: Zone, cartons: Cartons) {
     }
   } by {
     prove has_cell(zone.masks, fold, block, point)
+
+    // Warmth is judged at the cell's middle.
     site_is_watched(folding, zone, point, :middle)
   }
 }

@@ -225,9 +225,6 @@ proof fn bands_share_zone(bands: [Band], world: World, tables: Tables, zone: Zon
     if strip.z < top {
       any band in bands { band.shape.has_row(strip.z) }
     }
-  } by {
-    at = bands.find_where(band => strip.z < band.shape.top()) else never
-    prove bands[at].shape.has_row(strip.z)
   }
 }
 

@@ -39,7 +39,10 @@ pub proof fn face_is_in_range(world: World, site: Site, x: Int, y: Int, z: Int) 
   decreases world.steps.size
   claim coldest <= world.lowest_at(site, x, y, z) <= warmest
 
+  // A mean lies between the temperature of the cell,
   is_in_range(world, x, y, z)
+
+  // and that of the cell beyond the face.
   is_in_range(world, x + site.x, y + site.y, z + site.z)
   prove coldest <= world.temperature_at(site, x, y, z) <= warmest
   if world.steps.size > 0 { face_is_in_range(world.earlier(), site, x, y, z) }

@@ -219,14 +219,6 @@ pub proof fn extremes_widen(world: World, weather: Minute, x: Int, y: Int, z: In
   prove next.earlier() == world
 }
 
-pub proof fn lowest_falls(world: World, weather: Minute, site: Site, x: Int, y: Int, z: Int) {
-  spec next = world.after(weather)
-  claim next.lowest_at(site, x, y, z)
-    == min(world.lowest_at(site, x, y, z), next.temperature_at(site, x, y, z))
-
-  prove next.earlier() == world
-}
-
 pub proof fn starts_as_packed(world: World, x: Int, y: Int, z: Int) {
   spec cell = world.contents.cell_at(x, y, z)
 

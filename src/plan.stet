@@ -31,7 +31,7 @@ pub type Plan {
     every piece in layout.pieces { piece.block.size.is_turned(piece.item.size) }
   }
 
-  // No medicine is harmed before the trip starts, which the verdict takes for granted.
+  // Every carton is packed within its limits, though what it touches may freeze a face at once.
   claim every layout in @layouts {
     every piece in layout.pieces { starts_unharmed(piece.item) }
   }

@@ -37,11 +37,6 @@ pub fn Skin.new(
     }
 
     for y in route.front..route.end {
-      invariant if is_routed { sheets.size == y }
-      invariant every done, patches in sheets {
-        not is_routed or layer_of(start.at(done)).has_patches(tables, patches, false)
-      }
-
       scene: ProofOnly<Scene> = proof_only(start.at(y))
       sheets.push(Trio {
         right: Patch(scene, tables, route, y, :right, wanted),
@@ -129,6 +124,8 @@ pub inline fn Skin.take_in(
   patches.right.take_in(scene, proof_only(air), proof_only(:right), tables, here, here[1..])
   patches.back.take_in(scene, proof_only(air), proof_only(:back), tables, here, behind)
   patches.top.take_in(scene, proof_only(air), proof_only(:top), tables, here, here[pitch..])
+
+  // All three are now up to date, so they're ready for the next step too.
   proof {
     seen_trails_next(layer, tables, weather, :right, patches.right)
     seen_trails_next(layer, tables, weather, :back, patches.back)

@@ -4,7 +4,7 @@ part of trip
 import ./contents { Cartons, Contents }
 import ./day { Minute }
 import ./geometry { Point, Site }
-import ./physics { World, extremes_widen, lowest_falls }
+import ./physics { World, extremes_widen }
 import ./watch { Snapshot }
 
 // A layout in its box, on a day. `coldest` is the coldest thing that it starts with or meets.
@@ -244,17 +244,6 @@ proof fn cartons_share_warmth(trip: Trip, medicine: Medicine, cartons: Cartons, 
   claim trip.has_overheated(medicine, minutes) == then.world.has_overheated(cartons)
 
   (wall, limits) = (trip.box.wall, medicine.limits)
-  prove every piece in trip.layout.pieces {
-    every point: Point {
-      if piece.item.holds(medicine) and piece.block.has(point) {
-        then.highest(point) <= limits.warm or then.world.has_overheated(cartons)
-      }
-    }
-  } by {
-    block = cartons.blocks.first_where(it => trip.box.puts(piece.block, it)) else never
-    prove block.has(trip.box.grid_point(point))
-  }
-
   prove every block in cartons.blocks {
     every point: Point {
       if block.has(point) {
@@ -263,13 +252,8 @@ proof fn cartons_share_warmth(trip: Trip, medicine: Medicine, cartons: Cartons, 
       }
     }
   } by {
-    piece = trip.layout.pieces.first_where(
-      it => it.item.holds(medicine) and trip.box.puts(it.block, block)
-    ) else never
     inside = Point { x: point.x - wall, y: point.y - wall, z: point.z - wall }
-    prove piece.block.has(inside)
     prove then.highest(inside) == then.world.highest(point.x, point.y, point.z)
-    unfold trip.has_overheated(medicine, minutes)
   }
 }
 
@@ -308,10 +292,7 @@ proof fn frost_only_deepens(trip: Trip, early: Int, late: Int, site: Site, x: In
   claim trip.after_steps(late).lowest_at(site, x, y, z)
     <= trip.after_steps(early).lowest_at(site, x, y, z)
 
-  if early < late {
-    frost_only_deepens(trip, early, late - 1, site, x, y, z)
-    lowest_falls(trip.after_steps(late - 1), trip.weather(late - 1), site, x, y, z)
-  }
+  if early < late { frost_only_deepens(trip, early, late - 1, site, x, y, z) }
 }
 
 // Whether no medicine is harmed in those minutes.

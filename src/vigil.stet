@@ -273,9 +273,6 @@ pub simd fn Vigil.observe(edit self, scene: ProofOnly<Scene>, tables: Tables, he
   claim @keeps_up(shape, tables, world) and @is_up_to_date(shape, world)
 
   for at, vector in @watched {
-    invariant @extremes.size == @watched.size and @latest.size == @watched.size
-    invariant @trail(shape, world, 0, @watched.size) and @has_seen(shape, world, at)
-
     spec (place, before) = (shape.place_of(world.contents, vector.index), @extremes[at])
     matter = tables.matters[vector.matter]
     now = matter.temperatures(heat[vector.index], 0)
@@ -283,7 +280,6 @@ pub simd fn Vigil.observe(edit self, scene: ProofOnly<Scene>, tables: Tables, he
     @extremes[at].widen(now)
     proof {
       y = vector.index / shape.slots()
-      prove vector.fits(shape, tables, world.contents)
       prove scene.at(y).is_in(heat)
       temperatures_are_exact(place, world, scene.steps, matter, heat[vector.index], 0, now)
       widening_catches_up(place, world, 0, before, now, @extremes[at])

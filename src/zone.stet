@@ -64,7 +64,6 @@ inline fn add_cell(
   claim has_cell(masks, fold, block, point)
 
   for at, site in Site.all {
-    invariant has_only(masks, fold, blocks) and grows_to(old masks, masks)
     invariant every done: Site {
       Int(done) >= at or not block.has_site(point, done) or has_site(masks, fold, point, done)
     }
