@@ -51,6 +51,39 @@ test "nearness to freezing only counts if something is cold enough to freeze the
   expect outcome.margin == outcome.coldest and outcome.margin < 300
 }
 
+test "two cartons of one medicine have a face between them" {
+  described = plan.read("""
+    box 160x20x20 wall 20 polystyrene at 5 cell 20
+    ice pack 20x20x20 8 g at -20
+    carton polio 40x20x20 2 g at 5 freezes -30 warm 8
+    air 00:00 5
+    air 00:01 5
+    layout row
+    put pack at 0,0,0
+    put polio at 20,0,0
+    put polio at 60,0,0
+    put polio at 100,0,0
+    put pack at 140,0,0
+    """)
+  (box, layout) = (described.box, described.layouts[0])
+  cartons = layout.medicines().map(medicine => box.cartons_of(layout, medicine))
+  var grid = Grid(box.pack(layout), 1, cartons)
+  for _ in 0..20 { grid.step(500, false) }
+  grid.observe()
+
+  spot = Spot {
+    piece: 2,
+    point: Point { x: 4, y: 0, z: 0 },
+    limits: cartons[0].limits,
+    can_freeze: false,
+  }
+
+  record = Watch(box, layout, described.day, grid).record(grid, spot)
+  beyond = grid.history(box.grid_point(spot.point.beyond(:right))).lowest
+  expect beyond < record.coldest < record.lowest
+  expect record.coldest == (record.lowest + beyond).floor_div(2)
+}
+
 test "on a hot day the ice melts, and the side away from it gets too warm" {
   outcome = outcome_of(stack(0, 0, 40, "08:00"))  // About 1 W reaches 23 kJ of ice.
   expect outcome.too_warm is some(harm) and harm.spot.point.z == 2

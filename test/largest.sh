@@ -25,6 +25,19 @@ put pack at 0,0,0
 put vaccine at 0,0,1920
 PLAN
 
+# The same box, with no mirror, and nearly all of it a carton whose faces are watched.
+check 1 'vaccine FREEZES at 00:00' <<PLAN
+box 1920x1920x1968 wall 40 polystyrene at 5 cell 8
+ice cube 8x8x16 1 g at -2
+carton vaccine 1912x1912x1968 3000000 g at 5 freezes 0 warm 8
+air 00:00 60
+air 00:01 60
+layout huge
+put vaccine at 0,0,0
+put cube at 1912,1904,0
+PLAN
+grep -qF 'surface there falls to -1.6 °C' out
+
 # The longest day, with the widest swings in temperature, and the fullest pack at its warmest.
 check 1 'vaccine FREEZES at' <<PLAN
 box 100x100x100 wall 10 cardboard at -40 cell 10
