@@ -35,10 +35,10 @@ None.
 - The thermometer goes where a medicine first freezes. If none does, it goes where one first gets
   too warm, or else where one has the least margin. Where a carton is one cell thick, it goes halfway
   between the two faces, so neither is named.
-- Of the spots that freeze in the first minute that any does, it goes on the one that has by then
-  been furthest below its freezing point, and then on the one whose own cell has been coldest. Of
-  safe spots with equal margins, it goes on the one whose own cell was least cooled. Other ties go to
-  the first piece that was put, and its lowest, frontmost and leftmost cell.
+- Of the spots that freeze in the first minute that any does, the thermometer goes on the one that
+  has by then been furthest below its freezing point, and then on the one whose own cell has been
+  coldest. Of safe spots with equal margins, it goes on the one whose own cell was least cooled.
+  Other ties go to the first piece that was put, and its lowest, frontmost and leftmost cell.
 - In a box of more than 36 cells along a side, a square of a drawing stands for several cells. A
   thinner piece or gap still gets a square, so a crowded drawing can be wider than 80 columns.
 - The air changes evenly between `air` lines.
@@ -49,5 +49,5 @@ None.
 - A plan is refused if a carton starts outside its limits, a carton weighs under 50 or over 2,500 g
   a liter, or a pack's water overfills it or fills less than a quarter.
 - So that the numbers fit, a length is at most 2,000 mm, a box has at most 16 million cells (up to
-  about 200 MB for each layout that's running), and the last time is 99:59. A temperature has at
+  about 350 MB for each layout that's running), and the last time is 99:59. A temperature has at
   most one decimal, after a point.

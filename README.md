@@ -71,26 +71,27 @@ layout ice around it                               # as many layouts as you like
 - For a longer trip, count the hours on: 30:00 is 06:00 the next day.
 
 ## How far to trust it
-It's for comparing layouts, and hasn't been checked against a real box, so use the thermometer. It
-leaves out sunshine, leaks around the lid, and cartons that are taken out during the day.
+It's for comparing layouts, and hasn't been checked against a real box, so use the thermometer. Its
+constants are estimates. It leaves out sunshine, leaks around the lid, and cartons that are taken
+out during the day.
 
-A medicine's temperature is taken half a cell inside its carton. Smaller cells look nearer to the
-surface and usually give shorter times: with 5 mm cells, the second layout above lasts 6 h 47.
-**Large cells can miss a frost:** a carton that touches ice colder than its freezing point may be
-called safe in 10 mm cells, and frozen in 5 mm ones. So run a close case again with smaller cells.
-Halving them takes 32 times the work or more.
+Warmth is judged half a cell inside a carton. Smaller cells look nearer to the surface and usually
+give shorter times: with 5 mm cells, the second layout above lasts 6 h 47. A face's temperature is
+worked out from the cells on its two sides, so it too can change a little with their size. Run a
+close case again with smaller cells. Halving them takes 32 times the work or more.
 
 It doesn't check that a piece is balanced on what's under it.
 
 ## How long it takes
 These are for examples/outreach.plan, a large box over 36 hours, on four cores with AVX-512. With
-AVX2 it takes about three times as long.
+AVX2 it takes two or three times as long. Watching the cartons' faces, and each medicine by itself,
+adds 10 to 20%, which these times include.
 
 | Run                                        | Time  | Memory |
 |--------------------------------------------|-------|--------|
-| All eight layouts, in 10 mm cells          | 0.7 s | 6 MB   |
-| One with two mirrors, in 5 mm cells        | 1.5 s | 4 MB   |
-| One with no mirror, in 5 mm cells          | 7 s   | 8 MB   |
+| All eight layouts, in 10 mm cells          | 1.2 s | 7 MB   |
+| One with two mirrors, in 5 mm cells        | 3 s   | 5 MB   |
+| One with no mirror, in 5 mm cells          | 15 s  | 10 MB  |
 
 If a layout's left half is the mirror image of its right, or its front of its back, only one half is
 simulated, with exactly the same answers. That needs an even number of cells from side to side.
@@ -99,10 +100,10 @@ simulated, with exactly the same answers. That needs an even number of cells fro
 slow/outreach.sh times and checks this plan.
 
 ## What's proved and what's tested
-src/physics.stet says what the simulation means: each cell's heat and temperature after any number
-of steps, in exact arithmetic. Read it, and src/verdict.stet, to see what the proofs promise. They
-are about the simulated box, not a real one. They cover the runs that finish: that the program
-doesn't crash is only tested.
+src/physics.stet says what the simulation means: each cell's heat, and each cell's and face's
+temperature, after any number of steps, in exact arithmetic. Read it, and src/verdict.stet, to see
+what the proofs promise. They are about the simulated box, not a real one. They cover the runs that
+finish: that the program doesn't crash is only tested.
 
 **Proved**
 - The SIMD step that the program runs gives every cell exactly that heat, also when the box is
@@ -112,19 +113,22 @@ doesn't crash is only tested.
 - The vectors give each cell exactly 0 °C for any heat from where its ice starts to melt to where
   it's gone. More heat never gives a lower temperature.
 - No cell gets colder or warmer than everything that the box started with or met.
-- If any cell of any carton freezes or gets too warm, even for one step, that's found in the very
-  minute, and the layout is called safe for just the minutes before it. That the spot which is
-  named was harmed too is checked as it runs.
+- If any cell or face of any carton freezes, or any cell gets too warm, when it's packed or even for
+  one step, that's found in the very minute, and the layout is called safe for just the minutes
+  before it. That the thermometer's spot was harmed too is checked as it runs.
+- Each medicine's first minute of frost is found, and its first of warmth. None is found for a
+  medicine that doesn't have that harm. Printing them, and in what order, is only tested.
 - The thermometer is on a carton's surface: at a spot that froze in the first minute that any did,
   or else at one that got too warm in the first minute that any did, or else at one with the least
-  margin. Its lowest and highest are that spot's. A layout's coldest and warmest are those of its
-  cartons' surfaces. The faces that are named for a cell are those that it lies on, unless it's on
-  the opposite one too.
+  margin. Its lowest and highest are its cell's, and the surface's figure is the lowest that the
+  cell or any of its faces has been. A layout's coldest and warmest are those of its cartons'
+  surfaces, with faces counted for the coldest. The faces that are named for a cell are those that
+  it lies on, unless it's on the opposite one too.
 - The ranking has every layout once, and never puts one that freezes a medicine above one that
   doesn't. Apart from that, one that's safe for longer comes first.
 - In any plan that's accepted, no two pieces of a layout overlap, none sticks out of the box, and
   each rests on the floor or on another. Every layout has a carton, and carries the same cartons as
-  the others. Every carton starts within its limits.
+  the others. Every carton's own temperature starts within its limits.
 - Each piece's cells are where it was put, and the rest are air or wall, at the box's temperature.
 - The lid is open in just the minutes that an opening covers. From one reading to the next, the air
   starts at the first and stays between the two. That it changes evenly is only tested.
@@ -135,6 +139,7 @@ All of that holds on any number of cores. It's proved of the source, and not of 
 - The units of heat that were counted into the box are just what its cells gained.
 - No cell is outside the range of temperatures, before any step or after the last.
 - When a carton is harmed, so is a spot on its surface.
+- Each cell and face that's asked about has been watched.
 
 **Only tested**
 - What the proofs start from: reading a plan and accepting a good one, listing a repeated opening's
@@ -160,4 +165,6 @@ All of that holds on any number of cores. It's proved of the source, and not of 
 | A vector's step is exact                     | lanes.stet, sweep.stet, exact.stet     |
 | So is a sheet's, a band's and the grid's     | sheet.stet, progress.stet, grid.stet   |
 | So is the plain step                         | flat.stet, meshing.stet                |
-| Harm is found, and decides the ranking       | vigil.stet, verdict.stet, ranking.stet |
+| No cell's or face's extreme is missed        | vigil.stet, skin.stet, chill.stet      |
+| Each medicine has just its own lanes         | zone.stet, coverage.stet               |
+| Harm is found, and decides the ranking       | verdict.stet, ranking.stet             |
