@@ -8,23 +8,29 @@ None.
 2. Otherwise, the layout that keeps every medicine safe for longer comes first.
 3. No harm goes unnoticed. If any cell or face of a carton falls below its freezing point, or any
    cell gets too warm, however briefly, the layout isn't called safe past that minute.
-4. Heat is counted in whole units, and the box gains exactly what crosses its outside.
+4. Heat is counted in whole units, and the box gains exactly what crosses its outside, counting
+   what's carried in and out at stops.
 5. Melting ice stays at its melting point until it is gone.
-6. Only layouts that can really be packed, and that carry the same medicines, are compared.
+6. Only layouts that can really be packed, and that carry the same medicines, are compared. That's
+   so after every stop too.
 7. The thermometer goes on a carton, at the spot that decides the verdict.
 8. A plan's report is the same on any processor, and on any number of cores.
 9. Every medicine that's harmed is named, with its own first minute, and no other is.
+10. A medicine is judged for just as long as it's in the box, and a frost from fresh ice counts like
+    any other.
 
 ## Other rules
 - A face lies between a carton's cell and each cell that adjoins it from outside that carton, even
   one of the same medicine. An open lid adds none. Its temperature is the mean of those two cells',
   weighted by their conductivities and rounded down to a hundredth. Air weighs 100 on every side.
-- Faces are judged when packed, which counts as the first minute, and after every step.
+- Faces are judged when packed, which counts as the first minute, and after every step. They're also
+  judged straight after a minute's stops, which counts as that minute.
 - A spot's coldest is the lowest that its cell or any of its faces has been. That decides freezing,
   the Coldest column and nearness to freezing.
 - Layouts that are safe for equally long go by the wider margin to a limit, then by more ice left,
   then by their order in the plan. Nearness to freezing only counts if something on the trip is
-  colder than that carton's freezing point.
+  colder than that carton's freezing point. That may be one of the layout's fresh pieces, even one
+  that goes in after the carton has come out. More ice means more grams, and not a larger share.
 - A carton's temperature when packed counts toward its margin.
 - Exactly the freezing point isn't frozen, and anything from there to the warm limit is safe. To be
   stricter, give a carton a higher freezing point.
@@ -45,6 +51,16 @@ None.
 - While the lid is open, every surface that can be seen from above is also open to the day's air.
   A repeated opening happens at its `until` time too, if it falls due then.
 - An ice pack above 0 °C is a pack of water. If it freezes, the ice left can be over 100%.
+- A stop comes before its minute's first step. The stops of one minute happen together, and name what
+  was in the box just before. A fresh piece lies as the old one did, and other cells keep their heat.
+- A medicine that's taken out isn't judged in that minute or later, for harm, Coldest, Warmest or
+  margins. A thermometer on it ends then, with a last reading. The drawings show the first packing.
+- Ice left is the ice at the end, as a share of what the packs then in the box held when they went in.
+- The heat gained at stops is that in all that went in, less that in all that came out, counted from
+  0 °C with ice unmelted. The air that takes a carton's place is among what went in.
+- A stop has to be strictly inside the trip, with the lid open. It has to find what it removes, and
+  leave a carton in the box and nothing resting on air. If several lines of one minute share the
+  blame, the last is named. A piece that's left unsupported is named as it is after that minute's stops.
 - A medicine gives off no extra heat as it freezes.
 - A plan is refused if a carton starts outside its limits, a carton weighs under 50 or over 2,500 g
   a liter, or a pack's water overfills it or fills less than a quarter.
