@@ -8,8 +8,9 @@ part progress
 import masks
 import ./contents { Contents }
 import ./day { Minute }
-import ./geometry { Point }
+import ./geometry { Extent, Point }
 import ./heat { Temperature, coldest, warmest }
+import ./heats { Heats, starts_with, world_of }
 import ./lanes { Extremes, Lane, Means, Narrow, Wide, lanes, load, store, wide }
 import ./patterns { Patterns, Place, Tables, lane_of }
 import ./physics { World }
@@ -54,25 +55,54 @@ pub type Band {
 // Edges come from another core's cache, which takes about as long as sweeping this many sheets.
 const sheets_ahead = 4
 
-// It watches each cell of its cartons, and any of `faces` that it has.
-pub fn Band.new(patterns: Patterns, shape: Shape, faces: Set<Strip> = Set()) -> Band {
-  claim result.shape == shape and result.world == World { contents: patterns.contents }
-  claim if shape.fits(patterns.contents) { result.follows(patterns.tables) }
+// It watches each cell of its cartons, and any of `faces` that it has. After a stop, its cells
+// start with `heats`.
+pub fn Band.new(
+  patterns: Patterns,
+  shape: Shape,
+  faces: Set<Strip> = Set(),
+  heats: Heats? = none,
+) -> Band {
+  spec first = world_of(patterns.contents, heats)
+  claim result.shape == shape and result.world == first
+  claim if shape.fits(patterns.contents) and starts_with(first, heats) {
+    result.follows(patterns.tables)
+  }
 
   routes = routes_of(patterns, shape)
-  start: ProofOnly<Scene> =
-    proof_only(Scene { world: World { contents: patterns.contents }, shape, y: 0, steps: 0 })
+  start: ProofOnly<Scene> = proof_only(Scene { world: first, shape, y: 0, steps: 0 })
   sheet = List.filled(shape.sheet_size(), i16(0))
+  heat = if heats is some(given) {
+    carried_heat(proof_only(first), shape, given)
+  } else {
+    packed_heat(proof_only(patterns.contents), shape, routes, patterns.tables)
+  }
+
   Band {
     shape,
-    heat: packed_heat(proof_only(patterns.contents), shape, routes, patterns.tables),
-    vigil: Vigil(proof_only(patterns.contents), shape, routes, patterns.tables),
+    heat,
+    vigil: Vigil(proof_only(first), shape, routes, patterns.tables),
     skin: Skin(start, proof_only(patterns.tables), routes, faces),
     routes,
     here: sheet,
     other: sheet,
-    world: proof_only(World { contents: patterns.contents }),
+    world: proof_only(first),
   }
+}
+
+fn carried_heat(world: ProofOnly<World>, shape: Shape, heats: Heats) -> List<Wide> {
+  spec start = Scene { world, shape, y: 0, steps: 0 }
+  claim if shape.fits(world.contents) and heats.are_of(world) { start.fills(result) }
+
+  Extent { width, depth, .. } = heats.extent
+  List.filled_by((depth + 1) * shape.slots(), index => {
+    (y, slot) = (index / shape.slots(), index % shape.slots())
+    (column, z) = (slot / shape.rows, shape.bottom + slot % shape.rows)
+    wide(k => {
+      x = column * lanes + k - 1
+      if 0 <= x < width and y < depth { heats.at(Point { x, y, z }) } else { 0 }
+    })
+  })
 }
 
 fn packed_heat(

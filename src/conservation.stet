@@ -1,8 +1,6 @@
 // Proves that the box gains exactly what crosses its outside.
 part of physics
 
-import ./geometry { Extent }
-
 spec fn sum_to(end: Int, amount: fn(Int) -> Int) -> Int { range_list(0, end).sum(amount) }
 
 pub spec fn World.total_heat(self) -> Int {

@@ -13,6 +13,8 @@ pub data Cartons { limits: Limits, blocks: List<Block> }
 // A cell as it starts. It has limits if it's part of a carton.
 pub data Cell { substance: Substance, temperature: Temperature, limits: Limits? = none }
 
+pub fn Cell.heat(self) -> i32 { @substance.heat_at(@temperature) }
+
 // A position in a Contents' `cells`.
 pub type CellId = u32
 

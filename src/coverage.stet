@@ -167,7 +167,7 @@ pub spec data Folding { fold: Fold, whole: World, folded: World }
 pub spec fn Folding.is_sound(self) -> Bool {
   opaque
 
-  @fold.maps(@whole.contents, @folded.contents) and @folded.steps == @whole.steps
+  @fold.follows(@whole, @folded)
 }
 
 // A site has been through the same temperatures as the lane that stands for it.

@@ -6,6 +6,7 @@ part mirror
 
 import ./contents { Contents }
 import ./geometry { Block, Extent, Point }
+import ./heats { Heats }
 import ./patterns { columns_for }
 
 pub type Fold {
@@ -48,18 +49,36 @@ pub spec fn Fold.suits(self, contents: Contents) -> Bool {
       or (2 * @kept.depth == @whole.depth and mirrors_lengthways(contents)))
 }
 
-// A mirror has to lie between two cells, so a length that's odd isn't halved.
-pub fn Fold.new(contents: Contents) -> Fold {
+// Whether each cell has the heat of its mirror images, in any half that's left out.
+pub spec fn Fold.suits_heats(self, heats: Heats) -> Bool {
+  Extent { width, depth, .. } = @whole
+  (@kept.width == width or is_mirrored(heats, true))
+    and (@kept.depth == depth or is_mirrored(heats, false))
+}
+
+spec fn is_mirrored(heats: Heats, is_sideways: Bool) -> Bool {
+  Extent { width, depth, .. } = heats.extent
+  every point: Point {
+    (x, y, z) = (point.x, point.y, point.z)
+    (a, b) = if is_sideways { (width - 1 - x, y) } else { (x, depth - 1 - y) }
+    not heats.extent.block().has(point) or heats.held(x, y, z) == heats.held(a, b, z)
+  }
+}
+
+// A mirror has to lie between two cells, so a length that's odd isn't halved. After a stop, cells
+// of one kind needn't have the same heat, so the `heats` that they start with have to mirror too.
+pub fn Fold.new(contents: Contents, heats: Heats? = none) -> Fold {
   claim result.suits(contents)
+  claim if heats is some(given) { result.suits_heats(given) }
 
   whole = contents.extent
-  width = if whole.width % 2 == 0 and is_left_like_right(contents) {
+  width = if whole.width % 2 == 0 and is_left_like_right(contents) and mirrors(heats, true) {
     whole.width / 2
   } else {
     whole.width
   }
 
-  depth = if whole.depth % 2 == 0 and is_front_like_back(contents) {
+  depth = if whole.depth % 2 == 0 and is_front_like_back(contents) and mirrors(heats, false) {
     whole.depth / 2
   } else {
     whole.depth
@@ -96,11 +115,36 @@ fn is_front_like_back(contents: Contents) -> Bool {
   contents.inside.corner.y == depth - contents.inside.back()
 }
 
+fn mirrors(heats: Heats?, is_sideways: Bool) -> Bool {
+  claim if result and heats is some(given) { is_mirrored(given, is_sideways) }
+
+  given = heats else return true
+  Extent { width, depth, height } = given.extent
+  for z in 0..height {
+    for y in 0..depth {
+      for x in 0..width {
+        (a, b) = if is_sideways { (width - 1 - x, y) } else { (x, depth - 1 - y) }
+        if given.at(Point { x, y, z }) != given.at(Point { x: a, y: b, z }) { return false }
+      }
+    }
+  }
+
+  true
+}
+
 pub fn Fold.apply(self, contents: Contents) -> Contents {
   claim if @suits(contents) and contents.is_whole() { @maps(contents, result) }
 
   kept = contents.cut_to(@kept)
   if @is_turned { kept.turned() } else { kept }
+}
+
+// The heat of the cells that are kept, as they lie in the folded box.
+pub fn Fold.apply_to_heats(self, heats: Heats) -> Heats {
+  extent = if @is_turned { @kept.block().turned().size } else { @kept }
+  Heats(extent, point => {
+    heats.at(if @is_turned { Point { ..point, x: point.y, y: point.x } } else { point })
+  })
 }
 
 // Returns the cell that stands for one of the whole box's.

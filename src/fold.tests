@@ -33,6 +33,15 @@ test "cartons that differ only in their limits don't mirror each other" {
   expect Fold(box_of(4, 3, [(0, 1, left), (3, 1, right)])).copies() == 1
 }
 
+test "after a stop, a box is only halved where its heat mirrors itself too" {
+  contents = box_of(4, 4, [])
+  expect Fold(contents, Heats(contents.extent, _ => 7)).copies() == 4
+  expect Fold(contents, Heats(contents.extent, point => i32(point.x))).kept
+    == Extent { width: 4, depth: 2, height: 1 }
+  expect Fold(contents, Heats(contents.extent, point => i32(point.y))).kept
+    == Extent { width: 2, depth: 4, height: 1 }
+}
+
 test "a narrow box is turned, and its cells are found in the half that's kept" {
   contents = box_of(3, 40, [(2, 5, warm), (2, 34, warm)])
   fold = Fold(contents)

@@ -6,6 +6,7 @@ import ./day { Minute }
 import ./fold { Fold, folding_is_exact, folding_keeps_extremes }
 import ./geometry { Point, Site }
 import ./heat { Temperature }
+import ./heats { Heats, starts_with, world_of }
 import ./lanes { lanes }
 import ./patterns { Patterns, Tables }
 import ./physics { World, heat_is_conserved, melting_ice_stays_at_zero }
@@ -27,7 +28,7 @@ pub type Grid {
   pub readonly cartons: ProofOnly<List<Cartons>>,
 }
   // Each band follows the physics of the folded box, and has its neighbors' latest temperatures.
-  claim @fold.maps(@world.contents, @folded.contents) and @folded.steps == @world.steps
+  claim @fold.follows(@world, @folded)
   claim are_stacked(@bands, @folded, @tables)
   claim @edges.size == @bands.size
   claim every k, band in @bands { @edges[k].border(@folded, band.shape, 1) }
@@ -57,17 +58,32 @@ pub fn Grid.new(contents: Contents, bands: Size = 1, cartons: [Cartons] = []) ->
   require contents.is_whole(), contents.extent.volume() > 0
   claim result.world == World { contents } and result.cartons == cartons and result.is_observed()
 
-  fold = Fold(contents)
+  start(proof_only(World { contents }), contents, none, bands, cartons)
+}
+
+fn start(
+  world: ProofOnly<World>,
+  contents: Contents,
+  heats: Heats?,
+  bands: Size,
+  cartons: [Cartons],
+) -> Grid {
+  require contents.is_whole(), contents.extent.volume() > 0
+  proved require world.contents == contents, starts_with(world, heats)
+  claim result.world == world and result.cartons == cartons and result.is_observed()
+
+  fold = Fold(contents, heats)
   zones = cartons.map(medicine => Zone(fold, medicine))
   faces = faces_in(zones)
   patterns = Patterns(fold.apply(contents))
+  kept = heats.map(whole => fold.apply_to_heats(whole))
+  folded: ProofOnly<World> = proof_only(world_of(patterns.contents, kept))
   bounds = band_bounds(patterns, bands.clamp(1, patterns.height))
   parts = parallel.filled_by(bounds.size - 1, k => {
-    (bottom, rows) = (bounds[k], bounds[k + 1] - bounds[k])
-    Band(patterns, Shape { bottom, rows, columns: patterns.columns }, faces)
+    shape = Shape { bottom: bounds[k], rows: bounds[k + 1] - bounds[k], columns: patterns.columns }
+    Band(patterns, shape, faces, kept)
   })
 
-  folded: ProofOnly<World> = proof_only(World { contents: patterns.contents })
   prove are_stacked(parts, folded, patterns.tables)
   edges = List.filled_by(parts.size, k => edges_of(folded, parts, k, patterns.tables))
   most_watched = parts.map(band => band.vigil.size()).max() else panic("there's a band")
@@ -78,7 +94,7 @@ pub fn Grid.new(contents: Contents, bands: Size = 1, cartons: [Cartons] = []) ->
     edges,
     most_watched,
     zones,
-    world: proof_only(World { contents }),
+    world,
     folded,
     cartons: proof_only(cartons),
   }

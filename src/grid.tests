@@ -198,6 +198,20 @@ test "it does so for large blocks too" (cell_size: CellSize) {
   expect_same_as_model(any_contents(cell_size), weather)
 }
 
+test "a grid that's started from another's heat goes on as that one does" (cell_size: CellSize) {
+  contents = any_contents(cell_size)
+  var grid = Grid(contents)
+  for _ in 0..3 { grid.step(any_temperature(), true) }
+
+  heats = Heats(contents.extent, point => grid.heat_at(point))
+  var resumed = start(grid.world, contents, heats, 1 + Sim.below(4), [])
+  outside = any_temperature()
+  grid.step(outside, true)
+  resumed.step(outside, true)
+  contents.extent.block()
+    .each_point(point => { expect resumed.heat_at(point) == grid.heat_at(point) })
+}
+
 test "each medicine has been just as cold and as warm as its own blocks" (cell_size: CellSize) {
   var contents = any_contents(cell_size)
   one = any_block(contents.inside)

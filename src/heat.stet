@@ -103,6 +103,10 @@ pub spec fn Substance.temperature_at(self, heat: Int) -> Int {
   exact_temperature(heat, @latent, @slope())
 }
 
+pub spec fn Substance.can_hold(self, heat: Int) -> Bool {
+  coldest <= @temperature_at(heat) <= warmest
+}
+
 // An ice pack at exactly 0 °C is still solid. Anything else starts halfway through its hundredth
 // of a degree, so that it's as far from the one below as from the one above.
 pub fn Substance.heat_at(self, temperature: Temperature) -> i32 {

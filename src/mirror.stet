@@ -3,7 +3,7 @@ part of fold
 
 import ./day { Minute }
 import ./heat { sides_are_alike }
-import ./physics { World, is_under_lid, open_faces, substance }
+import ./physics { Carried, World, first_heat, is_under_lid, open_faces, substance }
 
 spec fn halved(at: Int, kept: Int, whole: Int) -> Int {
   if at < kept { at } else { whole - 1 - at }
@@ -56,6 +56,29 @@ pub spec fn Fold.maps(self, whole: Contents, folded: Contents) -> Bool {
   }
 }
 
+// Whether `folded` starts as the whole box does, and has been through the same steps.
+pub spec fn Fold.follows(self, whole: World, folded: World) -> Bool {
+  @maps(whole.contents, folded.contents)
+    and @starts_alike(whole.contents, whole.carried, folded.contents, folded.carried)
+    and folded.steps == whole.steps
+}
+
+pub spec fn Fold.starts_alike(
+  self,
+  whole: Contents,
+  carried: Carried,
+  folded: Contents,
+  kept: Carried,
+) -> Bool {
+  opaque
+
+  every point: Point {
+    (x, y, z) = (point.x, point.y, point.z)
+    not whole.has(x, y, z)
+      or first_heat(folded, kept, @x(x, y), @y(x, y), z) == first_heat(whole, carried, x, y, z)
+  }
+}
+
 // Whether a cell of the whole box, if there's one there, is like the one that stands for it.
 pub spec fn Fold.agrees(self, whole: World, folded: World, x: Int, y: Int, z: Int) -> Bool {
   (a, b) = (@x(x, y), @y(x, y))
@@ -68,7 +91,7 @@ pub spec fn Fold.agrees(self, whole: World, folded: World, x: Int, y: Int, z: In
 
 // After any steps, each cell has exactly the heat of the one that stands for it.
 pub proof fn folding_is_exact(fold: Fold, whole: World, folded: World, x: Int, y: Int, z: Int) {
-  require fold.maps(whole.contents, folded.contents), folded.steps == whole.steps
+  require fold.follows(whole, folded)
   decreases whole.steps.size
   claim fold.agrees(whole, folded, x, y, z)
 
@@ -105,7 +128,7 @@ pub proof fn folding_keeps_extremes(
 ) {
   spec (a, b) = (fold.x(x, y), fold.y(x, y))
 
-  require fold.maps(whole.contents, folded.contents), folded.steps == whole.steps
+  require fold.follows(whole, folded)
   require whole.contents.has(x, y, z)
   decreases whole.steps.size
 

@@ -3,10 +3,18 @@ part of physics
 
 import ./heat { best_face, coldest, warmest }
 
-// Whether every cell was packed, and every step's air has been, from `low` to `high`.
+// Whether every cell started, and every step's air has been, from `low` to `high`.
 pub spec fn World.has_only_met(self, low: Int, high: Int) -> Bool {
-  (every cell in @contents.cells { low <= cell.temperature <= high })
+  starts_between(@contents, @carried, low, high)
     and every weather in @steps { low <= weather.air <= high }
+}
+
+spec fn starts_between(contents: Contents, carried: Carried, low: Int, high: Int) -> Bool {
+  every point: Point {
+    (x, y, z) = (point.x, point.y, point.z)
+    first = substance(contents, x, y, z).temperature_at(first_heat(contents, carried, x, y, z))
+    not contents.has(x, y, z) or low <= first <= high
+  }
 }
 
 // No cell gets colder or warmer than everything that the box started with or met.

@@ -5,12 +5,49 @@ part conservation, overshoot
 
 import ./contents { Cartons, Contents }
 import ./day { Minute }
-import ./geometry { Block, Point, Site }
+import ./geometry { Block, Extent, Point, Site }
 import ./heat { Substance }
 import ./heat { downward_conductance, side_conductance, surface_conductance, upward_conductance }
 
-// A packed box, and the weather of each step that it has been through.
-pub spec data World { contents: Contents, steps: List<Minute> = [] }
+// A box since it was packed, or since its last stop, and the weather of each step in that time.
+pub spec data World { contents: Contents, carried: Carried = Carried {}, steps: List<Minute> = [] }
+
+// The heat that each cell had straight after a stop, by z, y and x. It's empty before the first.
+pub spec data Carried { layers: List<List<List<Int>>> = [] }
+
+spec fn Carried.at(self, x: Int, y: Int, z: Int) -> Int? {
+  (try (try @layers.get(z)).get(y)).get(x)
+}
+
+// The heat that a cell starts with. No cell's temperature is ever out of range, but a World has to
+// mean something whatever it's given.
+pub spec fn first_heat(contents: Contents, carried: Carried, x: Int, y: Int, z: Int) -> Int {
+  opaque
+
+  claim substance(contents, x, y, z).can_hold(result)
+
+  cell = contents.cell_at(x, y, z)
+  if carried.at(x, y, z) is some(heat) and cell.substance.can_hold(heat) { return heat }
+  cell.heat()
+}
+
+// A box whose cells start with the given heat.
+pub spec fn world_from(contents: Contents, heat: fn(Int, Int, Int) -> Int) -> World {
+  claim result.contents == contents and result.steps.size == 0
+  claim every point: Point {
+    (x, y, z) = (point.x, point.y, point.z)
+    if contents.has(x, y, z) and substance(contents, x, y, z).can_hold(heat(x, y, z)) {
+      first_heat(contents, result.carried, x, y, z) == heat(x, y, z)
+    }
+  }
+
+  Extent { width, depth, height } = contents.extent
+  layers = range_list(0, height).map(z => {
+    range_list(0, depth).map(y => range_list(0, width).map(x => heat(x, y, z)))
+  })
+
+  World { contents, carried: Carried { layers } }
+}
 
 pub spec fn World.after(self, weather: Minute) -> World {
   World { ..self, steps: @steps + [weather] }
@@ -25,8 +62,7 @@ pub spec fn World.heat(self, x: Int, y: Int, z: Int) -> Int {
 
   decreases (@steps.size, 0)
 
-  cell = @contents.cell_at(x, y, z)
-  weather = @steps.last() else return cell.substance.heat_at(cell.temperature)
+  weather = @steps.last() else return first_heat(@contents, @carried, x, y, z)
   @earlier().heat(x, y, z) + @earlier().gain(weather, x, y, z)
 }
 
@@ -38,7 +74,7 @@ pub spec fn World.temperature(self, x: Int, y: Int, z: Int) -> Int {
   substance(@contents, x, y, z).temperature_at(@heat(x, y, z))
 }
 
-// The coldest that a cell has been, when it was packed or after any step.
+// The coldest that a cell has been, at the start or after any step.
 pub spec fn World.lowest(self, x: Int, y: Int, z: Int) -> Int {
   opaque
 
@@ -74,7 +110,7 @@ pub spec fn weights(contents: Contents, site: Site, x: Int, y: Int, z: Int) -> (
   (substance(contents, x, y, z).conductivity, beyond.conductivity)
 }
 
-// The coldest that it has been there, when the box was packed or after any step.
+// The coldest that it has been there, at the start or after any step.
 pub spec fn World.lowest_at(self, site: Site, x: Int, y: Int, z: Int) -> Int {
   opaque
 
@@ -222,7 +258,7 @@ pub proof fn extremes_widen(world: World, weather: Minute, x: Int, y: Int, z: In
 pub proof fn starts_as_packed(world: World, x: Int, y: Int, z: Int) {
   spec cell = world.contents.cell_at(x, y, z)
 
-  require world.steps.size == 0
+  require world == World { contents: world.contents }
 
   claim world.heat(x, y, z) == cell.substance.heat_at(cell.temperature)
   claim world.temperature(x, y, z) == cell.temperature

@@ -148,15 +148,10 @@ pub spec fn Vigil.is_up_to_date(self, shape: Shape, world: World) -> Bool {
   @has_seen(shape, world, @watched.size)
 }
 
-pub fn Vigil.new(
-  contents: ProofOnly<Contents>,
-  shape: Shape,
-  routes: [Route],
-  tables: Tables,
-) -> Vigil {
+pub fn Vigil.new(world: ProofOnly<World>, shape: Shape, routes: [Route], tables: Tables) -> Vigil {
+  spec contents = world.contents
   spec is_routed = shape.fits(contents) and are_routes(routes, shape, tables, contents)
-  spec world = World { contents }
-  claim if is_routed { result.keeps_up(shape, tables, world) }
+  claim if is_routed and world.steps.size == 0 { result.keeps_up(shape, tables, world) }
 
   var watched = List<Watched>()
   for index, route in routes {
