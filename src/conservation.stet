@@ -24,6 +24,25 @@ pub proof fn heat_is_conserved(world: World, weather: Minute) {
   prove world.rising(height - 1) == 0
 }
 
+// The heat in the cells that a stop replaces.
+pub spec fn World.heat_in(self, refills: [Refill]) -> Int {
+  Extent { width, depth, height } = @contents.extent
+  sum_to(height, z => sum_to(depth, y => sum_to(width, x => @refilled_heat(refills, x, y, z))))
+}
+
+spec fn World.refilled_heat(self, refills: [Refill], x: Int, y: Int, z: Int) -> Int {
+  if is_refilled(refills, x, y, z) { @heat(x, y, z) } else { 0 }
+}
+
+// At a stop, the box gains exactly the heat in all that goes in, less that in all that comes out.
+pub proof fn stops_conserve_heat(world: World, contents: Contents, refills: [Refill]) {
+  spec next = world.repacked(contents, refills)
+
+  require contents.is_refill_of(world.contents, refills)
+
+  claim next.total_heat() == world.total_heat() + next.heat_in(refills) - world.heat_in(refills)
+}
+
 // What rises out of a layer.
 spec fn World.rising(self, z: Int) -> Int {
   extent = @contents.extent

@@ -1,5 +1,5 @@
 // What a grid starts with, as blocks of cells. That takes far less memory than a list of cells.
-import ./geometry { Block, Extent }
+import ./geometry { Block, Extent, Point }
 import ./heat { CellSize, Substance, Temperature }
 
 pub const max_cells = 16_000_000
@@ -14,6 +14,13 @@ pub data Cartons { limits: Limits, blocks: List<Block> }
 pub data Cell { substance: Substance, temperature: Temperature, limits: Limits? = none }
 
 pub fn Cell.heat(self) -> i32 { @substance.heat_at(@temperature) }
+
+// A block whose cells are replaced at a stop.
+pub data Refill { block: Block, cell: Cell }
+
+pub spec fn is_refilled(refills: [Refill], x: Int, y: Int, z: Int) -> Bool {
+  any refill in refills { refill.block.holds(x, y, z) }
+}
 
 // A position in a Contents' `cells`.
 pub type CellId = u32
@@ -53,6 +60,19 @@ pub spec fn Contents.id_at(self, x: Int, y: Int, z: Int) -> Int {
 }
 
 pub spec fn Contents.cell_at(self, x: Int, y: Int, z: Int) -> Cell { @cells[@id_at(x, y, z)] }
+
+// Whether it has the refills' cells, and is otherwise just as it was `before`.
+pub spec fn Contents.is_refill_of(self, before: Contents, refills: [Refill]) -> Bool {
+  @extent == before.extent and every point: Point {
+    (x, y, z) = (point.x, point.y, point.z)
+    if @has(x, y, z) {
+      (is_refilled(refills, x, y, z) or @cell_at(x, y, z) == before.cell_at(x, y, z))
+        and every refill in refills {
+          not refill.block.holds(x, y, z) or @cell_at(x, y, z) == refill.cell
+        }
+    }
+  }
+}
 
 // All of it is `wall` until it's filled with something else.
 pub fn Contents.new(extent: Extent, inside: Block, cell_size: CellSize, wall: Cell) -> Contents {

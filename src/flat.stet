@@ -2,10 +2,10 @@
 // The program doesn't use it. The tests compare the grid with it, and so does src/agreement.stet.
 part meshing
 
-import ./contents { Cell, Contents }
+import ./contents { Cell, Contents, Refill }
 import ./day { Minute }
 import ./geometry { Extent, Point, points_read_back }
-import ./heat { Conductance, Latent, Slope, Substance, Temperature }
+import ./heat { Conductance, Latent, Slope, Substance, Temperature, temperature_of }
 import ./heat { downward_conductance, side_conductance, surface_conductance, upward_conductance }
 import ./mesh { Mesh, Stride }
 import ./physics { World, is_under_lid, one_step, open_faces, starts_as_packed, substance, surface }
@@ -30,23 +30,41 @@ pub fn Model.new(contents: Contents) -> Model {
   require contents.is_whole()
   claim result.world == World { contents }
 
+  cells = list_cells(contents)
+  start(proof_only(World { contents }), contents, point => {
+    cells[contents.extent.index_of(point)].heat()
+  })
+}
+
+// The box straight after a stop.
+pub fn Model.repacked(self, contents: Contents, refills: [Refill]) -> Model {
+  require contents.is_whole()
+  proved require contents.is_refill_of(@world.contents, refills)
+  claim result.world == @world.repacked(contents, refills)
+
+  start(proof_only(@world.repacked(contents, refills)), contents, point => {
+    refills.first_where(refill => refill.block.has(point))?.cell.heat() else @heat_at(point)
+  })
+}
+
+fn start(world: ProofOnly<World>, contents: Contents, heat_at: fn(Point) -> i32) -> Model {
+  require contents.is_whole()
+  proved require world.contents == contents
+  proved require every point: Point {
+    not contents.extent.block().has(point)
+      or heat_at(point) == world.heat(point.x, point.y, point.z)
+  }
+
+  claim result.world == world
+
   extent = contents.extent
   cells = list_cells(contents)
   mesh = join_cells(proof_only(contents), extent, cells)
-  heat = with_margins(extent, i32(0), point => {
-    cell = cells[extent.index_of(point)]
-    cell.substance.heat_at(cell.temperature)
+  heat = with_margins(extent, i32(0), heat_at)
+  temperatures = with_margins(extent, Temperature(0), point => {
+    made_of = cells[extent.index_of(point)].substance
+    Temperature(temperature_of(heat_at(point), made_of.latent, made_of.slope()))
   })
-
-  temperatures =
-    with_margins(extent, Temperature(0), point => cells[extent.index_of(point)].temperature)
-  prove every point: Point {
-    if extent.block().has(point) {
-      cell_follows(heat, temperatures, mesh, World { contents }, point)
-    }
-  } by {
-    starts_as_packed(World { contents }, point.x, point.y, point.z)
-  }
 
   Model {
     extent,
@@ -55,7 +73,7 @@ pub fn Model.new(contents: Contents) -> Model {
     mesh,
     heat,
     temperatures,
-    world: proof_only(World { contents }),
+    world,
   }
 }
 

@@ -1,15 +1,16 @@
 // A box as a three-dimensional grid of cells, which pass heat to their neighbors.
 import parallel
 import ./band { Band, Edges, Harms, Totals }
-import ./contents { Cartons, Contents }
+import ./contents { Cartons, Contents, Refill }
 import ./day { Minute }
 import ./fold { Fold, folding_is_exact, folding_keeps_extremes }
-import ./geometry { Point, Site }
+import ./geometry { Extent, Point, Site }
 import ./heat { Temperature }
 import ./heats { Heats, starts_with, world_of }
 import ./lanes { lanes }
 import ./patterns { Patterns, Tables }
 import ./physics { World, heat_is_conserved, melting_ice_stays_at_zero }
+import ./physics { stops_conserve_heat, stops_keep_heat }
 import ./shape { Shape }
 import ./split { band_bounds }
 import ./vigil { History }
@@ -59,6 +60,35 @@ pub fn Grid.new(contents: Contents, bands: Size = 1, cartons: [Cartons] = []) ->
   claim result.world == World { contents } and result.cartons == cartons and result.is_observed()
 
   start(proof_only(World { contents }), contents, none, bands, cartons)
+}
+
+// The grid straight after a stop. What it knows of its cartons starts again from there.
+pub fn Grid.repacked(take self, contents: Contents, refills: [Refill], cartons: [Cartons]) -> Grid {
+  spec before = old @world
+  require contents.is_whole(), contents.extent.volume() > 0
+  proved require contents.is_refill_of(@world.contents, refills)
+  claim result.world == before.repacked(contents, refills)
+  claim result.cartons == cartons and result.is_observed()
+
+  // The box gains exactly what's carried in, less what's carried out.
+  claim result.world.total_heat()
+      == before.total_heat() + result.world.heat_in(refills) - before.heat_in(refills) by {
+    stops_conserve_heat(before, contents, refills)
+  }
+
+  world: ProofOnly<World> = proof_only(before.repacked(contents, refills))
+  bands = @bands.size
+  var heats = @into_heats(contents.extent)
+  for refill in refills { heats.fill(refill.block, refill.cell.heat()) }
+  start(world, contents, heats, bands, cartons)
+}
+
+// It takes the grid, so that its memory is freed before the next one's is needed.
+fn Grid.into_heats(take self, extent: Extent) -> Heats {
+  proved require extent == @world.contents.extent
+  claim result.are_of(old @world)
+
+  Heats(extent, point => @heat_at(point))
 }
 
 fn start(

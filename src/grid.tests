@@ -212,6 +212,29 @@ test "a grid that's started from another's heat goes on as that one does" (cell_
     .each_point(point => { expect resumed.heat_at(point) == grid.heat_at(point) })
 }
 
+test "at a stop, fresh cells start anew and the rest keep their heat" (cell_size: CellSize) {
+  var contents = any_contents(cell_size)
+  var grid = Grid(contents, 1 + Sim.below(4)), model = Model(contents)
+  for _ in 0..3 {
+    outside = any_temperature()
+    grid.step(outside, true)
+    model.step(outside, true)
+
+    // A cell may be replaced by one that's just like it, which leaves the box's mirrors in place.
+    block = any_block(contents.inside)
+    other = Cell { substance: sim.one_of(Kind.all).substance(), temperature: any_temperature() }
+    cell = sim.one_of([cell_in(contents, block.corner), other])
+    contents.fill(block, cell)
+    before = copy model
+    grid = grid.repacked(contents, [Refill { block, cell }], [])
+    model = model.repacked(contents, [Refill { block, cell }])
+    contents.extent.block().each_point(point => {
+      expected = if block.has(point) { cell.heat() } else { before.heat_at(point) }
+      expect grid.heat_at(point) == expected and model.heat_at(point) == expected
+    })
+  }
+}
+
 test "each medicine has been just as cold and as warm as its own blocks" (cell_size: CellSize) {
   var contents = any_contents(cell_size)
   one = any_block(contents.inside)

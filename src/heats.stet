@@ -1,6 +1,6 @@
 // Each cell's heat, as it's carried from before a stop to after it.
 import ./contents { Contents }
-import ./geometry { Extent, Point, points_read_back }
+import ./geometry { Block, Extent, Point, points_read_back }
 import ./physics { World, world_from }
 
 pub type Heats { pub readonly extent: Extent, units: List<i32> }
@@ -46,4 +46,16 @@ pub fn Heats.at(self, point: Point) -> i32 {
   claim result == @held(point.x, point.y, point.z)
 
   @units[@extent.index_of(point)]
+}
+
+pub fn Heats.fill(edit self, block: Block, heat: i32) {
+  require block.fits_in(@extent)
+  claim @extent == old @extent
+  claim every point: Point {
+    (x, y, z) = (point.x, point.y, point.z)
+    not @extent.block().has(point)
+      or @held(x, y, z) == if block.has(point) { heat } else { (old self).held(x, y, z) }
+  }
+
+  block.each_point(point => { @units[@extent.index_of(point)] = heat })
 }

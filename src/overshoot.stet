@@ -36,6 +36,19 @@ pub proof fn nothing_overshoots(world: World, low: Int, high: Int, x: Int, y: In
   }
 }
 
+// That goes on past a stop, with the fresh cells among what the box has met.
+pub proof fn stops_stay_between(
+  world: World,
+  contents: Contents,
+  refills: [Refill],
+  low: Int,
+  high: Int,
+) {
+  require world.has_only_met(low, high), contents.is_refill_of(world.contents, refills)
+  require every refill in refills { low <= refill.cell.temperature <= high }
+  claim world.repacked(contents, refills).has_only_met(low, high)
+}
+
 pub proof fn is_in_range(world: World, x: Int, y: Int, z: Int) {
   claim if world.contents.has(x, y, z) { coldest <= world.temperature(x, y, z) <= warmest }
 

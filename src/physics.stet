@@ -3,7 +3,7 @@
 // None of this is compiled. The plain step and the vector step are both proved to follow it.
 part conservation, overshoot
 
-import ./contents { Cartons, Contents }
+import ./contents { Cartons, Contents, Refill, is_refilled }
 import ./day { Minute }
 import ./geometry { Block, Extent, Point, Site }
 import ./heat { Substance }
@@ -51,6 +51,18 @@ pub spec fn world_from(contents: Contents, heat: fn(Int, Int, Int) -> Int) -> Wo
 
 pub spec fn World.after(self, weather: Minute) -> World {
   World { ..self, steps: @steps + [weather] }
+}
+
+// The box straight after a stop. The fresh cells are as they'd be when packed, and the rest keep
+// their heat.
+pub spec fn World.repacked(self, contents: Contents, refills: [Refill]) -> World {
+  opaque
+
+  claim result.contents == contents and result.steps.size == 0
+
+  world_from(contents, (x, y, z) => {
+    if is_refilled(refills, x, y, z) { contents.cell_at(x, y, z).heat() } else { @heat(x, y, z) }
+  })
 }
 
 pub spec fn World.earlier(self) -> World {
@@ -262,6 +274,22 @@ pub proof fn starts_as_packed(world: World, x: Int, y: Int, z: Int) {
 
   claim world.heat(x, y, z) == cell.substance.heat_at(cell.temperature)
   claim world.temperature(x, y, z) == cell.temperature
+}
+
+// A fresh cell is as its line describes it, and every other cell keeps its heat.
+pub proof fn stops_keep_heat(world: World, contents: Contents, refills: [Refill], point: Point) {
+  spec (x, y, z) = (point.x, point.y, point.z)
+
+  require contents.is_refill_of(world.contents, refills), contents.has(x, y, z)
+
+  claim world.repacked(contents, refills).heat(x, y, z)
+    == if is_refilled(refills, x, y, z) {
+      contents.cell_at(x, y, z).heat()
+    } else {
+      world.heat(x, y, z)
+    }
+
+  is_in_range(world, x, y, z)
 }
 
 // Melting ice stays at its melting point until it is gone.
