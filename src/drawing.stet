@@ -78,6 +78,7 @@ fn square(layout: Layout, mark: Point, point: Point) -> Text {
   match piece.item.kind {
     :ice => "##"
     :spacer => "//"
+    :air => ".."
     :carton(_) => if piece.block.has(mark) { "MM" } else { "mm" }
   }
 }

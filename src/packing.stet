@@ -1,5 +1,5 @@
 // A cool box, the things that go in it, and the layouts that they can be packed in.
-import ./contents { Cartons, Cell, Contents, Limits }
+import ./contents { Cartons, Cell, Contents, Limits, Refill }
 import ./geometry { Block, Extent, Length, Point }
 import ./heat { CellSize, Material, Substance, Temperature, air }
 
@@ -12,7 +12,8 @@ pub data CoolBox {
   temperature: Temperature,
 }
 
-pub type Kind = ice | spacer | carton(Limits)
+// A piece of `air` is the gap where a carton was taken out.
+pub type Kind = ice | spacer | carton(Limits) | air
 
 pub data Item {
   name: Text,
@@ -32,7 +33,19 @@ pub fn Item.holds(self, medicine: Medicine) -> Bool {
 // An item in a layout. Its block is measured from the inside's front left bottom corner.
 pub data Piece { item: Item, block: Block }
 
-pub type Layout { pub name: Text, pub readonly room: Extent, pub readonly pieces: List<Piece> = [] }
+// As a minute of the trip begins, every piece of one name gives way to a fresh one.
+pub data Stop { minute: Size, name: Text, fresh: Item }
+  where minute > 0 and fresh.kind is not :carton(_)
+
+pub fn Stop.removes(self, piece: Piece) -> Bool { @name == piece.item.name }
+
+// `pieces` are as it's first packed, and `stops` are in the order of their lines.
+pub type Layout {
+  pub name: Text,
+  pub readonly room: Extent,
+  pub readonly pieces: List<Piece> = [],
+  pub stops: List<Stop> = [],
+}
   // Every piece is inside the box, and no two share any space.
   claim every piece in @pieces { piece.block.fits_in(@room) }
   claim every later in 0..@pieces.size {
@@ -57,10 +70,56 @@ pub fn Layout.add(edit self, piece: Piece) {
   @pieces.push(piece)
 }
 
+pub spec fn Layout.due(self, minute: Int) -> [Stop] { @stops.filter(stop => stop.minute == minute) }
+
+pub fn Layout.stops_in(self, minute: Size) -> List<Stop> {
+  claim result == @due(minute)
+
+  @stops.filter(stop => stop.minute == minute)
+}
+
+// The stops of one minute happen together, so none of them sees what another puts in.
+pub spec fn Piece.changed(self, stops: [Stop]) -> Piece {
+  stop = stops.first_where(it => it.removes(self)) else return self
+  Piece { item: stop.fresh, block: @block }
+}
+
+pub spec fn Layout.changed(self, stops: [Stop]) -> Layout {
+  Layout { name: @name, room: @room, pieces: @pieces.map(piece => piece.changed(stops)) }
+}
+
+// What's in the box after one minute's stops. Each piece keeps its position and its block.
+pub fn Layout.after(self, stops: [Stop]) -> Layout {
+  claim result == @changed(stops)
+
+  pieces = @pieces.map(piece => {
+    Piece { ..piece, item: stops.first_where(stop => stop.removes(piece))?.fresh else piece.item }
+  })
+
+  Layout { name: @name, room: @room, pieces }
+}
+
+// What's in the box in a minute of the trip.
+pub spec fn Layout.during(self, minute: Int) -> Layout {
+  opaque
+
+  if minute <= 0 { return self }
+  before = @during(minute - 1)
+  if @due(minute).size == 0 { before } else { before.changed(@due(minute)) }
+}
+
+// Whether the cartons of this name are still in the box in a minute of the trip.
+pub spec fn Layout.carries(self, name: Text, minute: Int) -> Bool {
+  every stop in @stops { stop.name != name or stop.minute > minute }
+}
+
 // Whether every piece is on the floor, or has a cell that lies right on top of another piece's.
+// Air needs nothing under it, and holds nothing up.
 pub spec fn Layout.is_supported(self) -> Bool {
   every piece in @pieces {
-    piece.block.corner.z == 0 or any other in @pieces { piece.block.lies_on(other.block) }
+    piece.block.corner.z == 0 or piece.item.kind is :air or any other in @pieces {
+      other.item.kind is not :air and piece.block.lies_on(other.block)
+    }
   }
 }
 
@@ -74,7 +133,11 @@ pub fn Layout.find_floating(self) -> Size? {
   claim (result is none) == @is_supported()
 
   @pieces.find_where(piece => {
-    piece.block.corner.z > 0 and not @pieces.any(other => piece.block.rests_on(other.block))
+    piece.block.corner.z > 0
+      and piece.item.kind is not :air
+      and not @pieces.any(
+        other => other.item.kind is not :air and piece.block.rests_on(other.block)
+      )
   })
 }
 
@@ -140,6 +203,34 @@ pub fn CoolBox.pack(self, layout: Layout) -> Contents {
   }
 
   contents
+}
+
+// The blocks of the grid that one minute's stops replace, and their fresh cells.
+pub fn CoolBox.refills(self, layout: Layout, stops: [Stop]) -> List<Refill> {
+  claim @are_refills(layout.pieces, stops, result)
+
+  var refills = List<Refill>()
+  for piece in layout.pieces {
+    stop = stops.first_where(it => it.removes(piece)) else continue
+    refills.push(Refill { block: @grid_block(piece.block), cell: stop.fresh.cell() })
+  }
+
+  refills
+}
+
+// Whether they're just those of the pieces that the stops remove.
+pub spec fn CoolBox.are_refills(self, pieces: [Piece], stops: [Stop], refills: [Refill]) -> Bool {
+  (every refill in refills {
+    any piece in pieces {
+      stops.any(stop => stop.removes(piece))
+        and @puts(piece.block, refill.block)
+        and refill.cell == piece.changed(stops).item.cell()
+    }
+  })
+    and every piece in pieces {
+      not stops.any(stop => stop.removes(piece))
+        or any refill in refills { @puts(piece.block, refill.block) }
+    }
 }
 
 pub spec fn CoolBox.has_pieces(self, contents: Contents, pieces: [Piece]) -> Bool {

@@ -49,3 +49,28 @@ test "a piece's cells are where it was put, inside the walls" {
     expect model.temperature_at(point) == if is_piece { 500 } else { 2000 }
   })
 }
+
+fn stop(name: Str, fresh: Piece) -> Stop { Stop { minute: 1, name, fresh: fresh.item } }
+
+test "the stops of one minute happen together, and each fresh piece lies where the old one did" {
+  (a, b) = (slab("a", 0, 0, 0), slab("b", 2, 1, 0))
+  after =
+    layout_of([a, b, slab("c", 0, 0, 1), slab("a", 0, 0, 2)]).after([stop("a", b), stop("b", a)])
+  expect after.pieces
+    == [slab("b", 0, 0, 0), slab("a", 2, 1, 0), slab("c", 0, 0, 1), slab("b", 0, 0, 2)]
+}
+
+test "a gap needs nothing under it, and holds nothing up" {
+  layout = layout_of([slab("base", 0, 0, 0), slab("top", 0, 0, 1)])
+  gap = slab("", 0, 0, 0, :air)
+  expect layout.after([stop("base", gap)]).find_floating() == 1
+  expect layout.after([stop("base", gap), stop("top", gap)]).find_floating() is none
+}
+
+test "a stop refills just the blocks of the pieces that it removes" {
+  box = CoolBox { inside: room, wall: 2, cell_size: 10, material: :polystyrene, temperature: 2000 }
+  var fresh = slab("c", 4, 3, 2)
+  fresh.item.temperature = -100
+  expect box.refills(layout_of([slab("a", 0, 0, 0), slab("b", 2, 1, 0)]), [stop("b", fresh)])
+    == [Refill { block: fresh.block, cell: fresh.item.cell() }]
+}

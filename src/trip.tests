@@ -207,6 +207,7 @@ fn any_item(kind: Kind, size: Extent) -> Item {
   substance = match kind {
     :ice => ice_pack(sim.one_of([u32(250), 877, 1000]), liter)
     :spacer => sim.one_of(Material.all).substance()
+    :air => heat.air
     :carton(_) => carton(sim.one_of([u32(50), 440, 2500]), liter)
   }
 
