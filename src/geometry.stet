@@ -55,6 +55,16 @@ pub fn Block.has(self, point: Point) -> Bool {
     and @corner.z <= point.z < @top()
 }
 
+// These list a block's cells in the order that an Extent's are.
+pub fn Block.index_of(self, point: Point) -> Size {
+  @size.index_of(Point { x: point.x - @corner.x, y: point.y - @corner.y, z: point.z - @corner.z })
+}
+
+pub fn Block.point_at(self, index: Size) -> Point {
+  Point { x, y, z } = @size.point_at(index)
+  Point { x: @corner.x + x, y: @corner.y + y, z: @corner.z + z }
+}
+
 pub fn Block.each_point(self, visit: fn(Point)) {
   for z in @corner.z..@top() {
     for y in @corner.y..@back() {

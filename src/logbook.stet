@@ -23,6 +23,26 @@ pub fn Logbook.add(edit self, time: Time, temperature_at: fn(Gauge) -> Temperatu
   @pages.push((time, copy page[..]))
 }
 
+pub fn Logbook.is_empty(self) -> Bool { @pages.is_empty() }
+pub fn Logbook.has(self, gauge: Gauge) -> Bool { @gauges.has(gauge) }
+
+// The same pages for other gauges, each of which reads as one of these does.
+pub fn Logbook.renumbered(self, take gauges: BitSet, source: fn(Gauge) -> Gauge) -> Logbook {
+  var other = Logbook(gauges)
+  var temperatures = List.filled((@gauges.last() else 0) + 1, Temperature(0))
+  for (time, page) in @pages {
+    var at = 0, sum = 0
+    for gauge in @gauges.iter() {
+      sum += leb128.read_signed(page, edit at) else panic("each is on the page")
+      temperatures[gauge] = Temperature(sum)
+    }
+
+    other.add(time, gauge => temperatures[source(gauge)])
+  }
+
+  other
+}
+
 pub fn Logbook.readings(self, gauge: Gauge) -> List<Reading> {
   require @gauges.has(gauge)
 

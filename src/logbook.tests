@@ -11,4 +11,10 @@ test "each gauge's readings are the temperatures that were logged for it" (hours
     expect logbook.readings(gauge)
       == List.filled_by(hours.size, time => Reading { time, temperature: hours[time][at] })
   }
+
+  sources: List<Gauge> = [5000, 63, 63, 0]
+  renumbered = logbook.renumbered(BitSet.of([0, 1, 2, 3]), gauge => sources[gauge])
+  for gauge, source in sources {
+    expect renumbered.readings(gauge) == logbook.readings(source)
+  }
 }

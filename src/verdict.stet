@@ -60,7 +60,7 @@ pub spec fn Trip.stays_unfrozen(self, minutes: Int) -> Bool {
     every point: Point {
       every site: Site {
         if piece.item.kind is :carton(limits) and piece.block.has_site(point, site) {
-          @after(minutes).lowest_at(point, site) >= limits.freezes
+          @after(minutes).lowest_at(piece.item.name, point, site) >= limits.freezes
         }
       }
     }
@@ -73,7 +73,7 @@ pub spec fn Trip.stays_cool(self, minutes: Int) -> Bool {
   minutes == 0 or every piece in @layout.pieces {
     every point: Point {
       if piece.item.kind is :carton(limits) and piece.block.has(point) {
-        @after(minutes).highest(point) <= limits.warm
+        @after(minutes).highest(piece.item.name, point) <= limits.warm
       }
     }
   }
@@ -95,7 +95,7 @@ pub spec fn Trip.first_overheats(self, too_warm: Harm?, minutes: Int) -> Bool {
   minute < minutes
     and @stays_cool(minute)
     and then.has_spot(spot)
-    and then.highest(spot.point) > spot.limits.warm
+    and then.highest(then.name_at(spot), spot.point) > spot.limits.warm
 }
 
 // Whether each harm is found in its first minute, and the safe time ends at the first of them.
@@ -114,7 +114,7 @@ pub spec fn Trip.has_frozen(self, medicine: Medicine, minutes: Int) -> Bool {
     piece.item.holds(medicine) and any point: Point {
       any site: Site {
         piece.block.has_site(point, site)
-          and @after(minutes).lowest_at(point, site) < medicine.limits.freezes
+          and @after(minutes).lowest_at(medicine.name, point, site) < medicine.limits.freezes
       }
     }
   }
@@ -125,7 +125,8 @@ pub spec fn Trip.has_overheated(self, medicine: Medicine, minutes: Int) -> Bool 
 
   minutes != 0 and any piece in @layout.pieces {
     piece.item.holds(medicine) and any point: Point {
-      piece.block.has(point) and @after(minutes).highest(point) > medicine.limits.warm
+      piece.block.has(point)
+        and @after(minutes).highest(medicine.name, point) > medicine.limits.warm
     }
   }
 }
@@ -206,7 +207,8 @@ proof fn cartons_share_frost(trip: Trip, medicine: Medicine, cartons: Cartons, m
     every point: Point {
       every site: Site {
         if piece.item.holds(medicine) and piece.block.has_site(point, site) {
-          then.lowest_at(point, site) >= limits.freezes or then.world.has_frozen(cartons)
+          then.lowest_at(medicine.name, point, site) >= limits.freezes
+            or then.world.has_frozen(cartons)
         }
       }
     }
@@ -253,7 +255,7 @@ proof fn cartons_share_warmth(trip: Trip, medicine: Medicine, cartons: Cartons, 
     }
   } by {
     inside = Point { x: point.x - wall, y: point.y - wall, z: point.z - wall }
-    prove then.highest(inside) == then.world.highest(point.x, point.y, point.z)
+    prove then.highest(medicine.name, inside) == then.world.highest(point.x, point.y, point.z)
   }
 }
 
@@ -367,16 +369,21 @@ proof fn records_only_widen(trip: Trip, early: Int, late: Int) {
 
   require early <= late
 
-  claim every point: Point {
-    every site: Site {
-      trip.after(late).lowest_at(point, site) <= trip.after(early).lowest_at(point, site)
+  claim every name: Text {
+    every point: Point {
+      every site: Site {
+        trip.after(late).lowest_at(name, point, site)
+          <= trip.after(early).lowest_at(name, point, site)
+      }
     }
   } by {
     frost_only_deepens(trip, from, to, site, point.x + wall, point.y + wall, point.z + wall)
   }
 
-  claim every point: Point {
-    trip.after(late).highest(point) >= trip.after(early).highest(point)
+  claim every name: Text {
+    every point: Point {
+      trip.after(late).highest(name, point) >= trip.after(early).highest(name, point)
+    }
   } by {
     extremes_only_widen(trip, from, to, point.x + wall, point.y + wall, point.z + wall)
   }

@@ -6,7 +6,7 @@ import ./geometry { Point, Site }
 import ./grid { Gauge, Grid }
 import ./heat { Temperature }
 import ./logbook { Logbook }
-import ./packing { CoolBox, Layout }
+import ./packing { CoolBox, Layout, Stop }
 import ./physics { World }
 
 // A cell of a carton.
@@ -31,15 +31,43 @@ pub fn Record.margin(self) -> Int {
 }
 
 // A layout in its box, at one moment. `coldest` is the coldest thing on the whole trip.
-pub spec data Snapshot { box: CoolBox, layout: Layout, coldest: Int, world: World }
-
-// These take a point of the box's inside.
-pub spec fn Snapshot.lowest(self, point: Point) -> Int {
-  @world.lowest(point.x + @box.wall, point.y + @box.wall, point.z + @box.wall)
+//
+// Stops divide a trip into *legs*. `world` is the present one, which began in the minute `since`.
+pub spec data Snapshot {
+  box: CoolBox,
+  layout: Layout,
+  coldest: Int,
+  world: World,
+  since: Int = 0,
+  previous: Snapshot? = none,  // as the leg before it ended
 }
 
-pub spec fn Snapshot.lowest_at(self, point: Point, site: Site) -> Int {
-  @world.lowest_at(site, point.x + @box.wall, point.y + @box.wall, point.z + @box.wall)
+// The same trip, as a new leg begins.
+pub spec fn Snapshot.then(self, minute: Int, world: World) -> Snapshot {
+  Snapshot { ..self, world, since: minute, previous: self }
+}
+
+// What a point of the box's inside has been through, in the legs that carried a medicine.
+pub spec fn Snapshot.lowest_at(self, name: Text, point: Point, site: Site) -> Int {
+  opaque
+
+  now = @world.lowest_at(site, point.x + @box.wall, point.y + @box.wall, point.z + @box.wall)
+  ended = @previous else return now
+  before = ended.lowest_at(name, point, site)
+  if @layout.carries(name, @since) { min(before, now) } else { before }
+}
+
+pub spec fn Snapshot.highest(self, name: Text, point: Point) -> Int {
+  opaque
+
+  now = @world.highest(point.x + @box.wall, point.y + @box.wall, point.z + @box.wall)
+  ended = @previous else return now
+  before = ended.highest(name, point)
+  if @layout.carries(name, @since) { max(before, now) } else { before }
+}
+
+pub spec fn Snapshot.name_at(self, spot: Spot) -> Text {
+  @layout.pieces.get(spot.piece)?.item.name else ""
 }
 
 // The lowest that a spot's cell or any of its faces has been.
@@ -48,24 +76,24 @@ pub spec fn Snapshot.coldest_at(self, spot: Spot) -> Int {
 
   claim if @layout.pieces.get(spot.piece) is some(piece) and piece.block.has(spot.point) {
     (every site: Site {
-      not piece.block.has_site(spot.point, site) or result <= @lowest_at(spot.point, site)
+      not piece.block.has_site(spot.point, site)
+        or result <= @lowest_at(piece.item.name, spot.point, site)
     })
       and any site: Site {
-        piece.block.has_site(spot.point, site) and result == @lowest_at(spot.point, site)
+        piece.block.has_site(spot.point, site)
+          and result == @lowest_at(piece.item.name, spot.point, site)
       }
   }
 
-  var least = @lowest_at(spot.point, :middle)
+  var least = @lowest_at(@name_at(spot), spot.point, :middle)
   piece = @layout.pieces.get(spot.piece) else return least
   for site in Site.all {
-    if piece.block.has_site(spot.point, site) { least = min(least, @lowest_at(spot.point, site)) }
+    if piece.block.has_site(spot.point, site) {
+      least = min(least, @lowest_at(piece.item.name, spot.point, site))
+    }
   }
 
   least
-}
-
-pub spec fn Snapshot.highest(self, point: Point) -> Int {
-  @world.highest(point.x + @box.wall, point.y + @box.wall, point.z + @box.wall)
 }
 
 // Whether it's on the surface of a carton, and has that carton's limits.
@@ -80,13 +108,20 @@ pub spec fn Snapshot.has_spot(self, spot: Spot) -> Bool {
 // Whether it says what a spot has really been through.
 pub spec fn Snapshot.has_record(self, record: Record) -> Bool {
   @has_spot(record.spot)
-    and record.lowest == @lowest(record.spot.point)
-    and record.highest == @highest(record.spot.point)
+    and record.lowest == @lowest_at(@name_at(record.spot), record.spot.point, :middle)
+    and record.highest == @highest(@name_at(record.spot), record.spot.point)
     and record.coldest == @coldest_at(record.spot)
 }
 
 pub spec fn Watch.snapshot(self, grid: Grid) -> Snapshot {
-  Snapshot { box: @box, layout: @layout, coldest: @coldest_source, world: grid.world }
+  Snapshot {
+    box: @box,
+    layout: @layout,
+    coldest: @coldest_source,
+    world: grid.world,
+    since: @since,
+    previous: @previous,
+  }
 }
 
 // Whether the grid is this layout's box, and has been observed since its last step.
@@ -96,44 +131,141 @@ pub spec fn Watch.can_read(self, grid: Grid) -> Bool {
     and grid.world.contents.extent == @box.outside()
 }
 
+// What a spot had been through as a leg ended, and its cell's temperature then.
+data Seen { lowest: Temperature, highest: Temperature, coldest: Temperature, latest: Temperature }
+
+// What a piece had been through by the last stop, and when it was taken out, if it has been.
+// `cells` is in the order of its block, and has a Seen for each spot.
+data Past { cells: List<Seen?> = [], end: Time? = none }
+
 pub type Watch {
   pub readonly box: CoolBox,
   pub readonly layout: read Layout,
   pub readonly coldest_source: Temperature,
-  logbook: Logbook = Logbook(BitSet()),
+  logbook: Logbook = Logbook(BitSet()),  // of the present leg
+
+  // Each leg has a grid of its own, so these keep what the earlier ones knew.
+  pasts: List<Past> = [],        // one for each piece, once there has been a stop
+  logbooks: List<Logbook> = [],  // their gauges are positions in the box's inside
+  pub readonly since: Size = 0,
+  pub readonly previous: ProofOnly<Snapshot?> = proof_only(none),
+}
+  claim match @previous {
+    none => @pasts.is_empty()
+    some(ended) => ended.layout == @layout
+      and ended.coldest == @coldest_source
+      and @pasts.size == @layout.pieces.size
+      and every at, past in @pasts { ended.has_past(at, past, @since) }
+  }
+
+// Whether a carton's past has its spots' records, and says if it's still there in a later minute.
+spec fn Snapshot.has_past(self, at: Int, past: Past, minute: Int) -> Bool {
+  opaque
+
+  piece = @layout.pieces.get(at) else return false
+  piece.item.kind is not :carton(_)
+    or ((past.end is none) == @layout.carries(piece.item.name, minute) and every spot: Spot {
+      if spot.piece == at and @has_spot(spot) {
+        past.cells.get(piece.block.index_of(spot.point)) is some(some(seen))
+          and @has_record(seen.at(spot))
+      }
+    })
+}
+
+fn Seen.at(self, spot: Spot) -> Record {
+  Record { spot, lowest: @lowest, highest: @highest, coldest: @coldest }
 }
 
 pub fn Watch.new(box: CoolBox, layout: Layout, day: Day, grid: Grid) -> Watch {
   from layout
   claim result.box == box and result.layout == layout
   claim result.coldest_source == coldest_source(box, layout, day)
+  claim result.since == 0 and result.previous is none
 
   var watch = Watch { box, layout, coldest_source: coldest_source(box, layout, day) }
-  var gauges = BitSet()
-  watch.each_spot(spot => { gauges.add(watch.gauge(grid, spot)) })
-  watch.logbook = Logbook(gauges)
+  watch.begin_leg(grid)
   watch
+}
+
+// Opens a logbook for the cartons that are in the grid.
+pub fn Watch.begin_leg(edit self, grid: Grid) {
+  claim @snapshot(grid) == (old self).snapshot(grid)
+
+  var gauges = BitSet()
+  @each_spot(spot => { gauges.add(@gauge(grid, spot.point)) })
+  @logbook = Logbook(gauges)
+}
+
+// Keeps all that the grid knows of the cartons, just before the stops of `minute`, at `time`.
+pub fn Watch.end_leg(edit self, grid: Grid, minute: Size, time: Time) {
+  proved require @can_read(grid), @since < minute
+  proved require every stop in @layout.stops { not (@since < stop.minute < minute) }
+  claim @box == old @box and @layout == old @layout and @coldest_source == old @coldest_source
+  claim @since == minute and @previous == (old self).snapshot(grid)
+
+  if not @logbook.is_empty() {
+    var cells = BitSet()
+    @each_spot(spot => { cells.add(@box.inside.index_of(spot.point)) })
+    @logbooks.push(@logbook.renumbered(cells, cell => @gauge(grid, @box.inside.point_at(cell))))
+  }
+
+  stops = @layout.stops_in(minute)
+  ended: ProofOnly<Snapshot?> = proof_only(@snapshot(grid))
+  @pasts = List.filled_by(@layout.pieces.size, at => @past_of(grid, at, stops, time))
+  @since = minute
+  @previous = ended
+}
+
+fn Watch.past_of(self, grid: Grid, at: Size, stops: [Stop], time: Time) -> Past {
+  proved require @can_read(grid)
+
+  piece = @layout.pieces[at]
+  :carton(limits) = piece.item.kind else return Past {}
+  if not @is_carried(at) { return @pasts[at] }
+  cells: List<Seen?> = List.filled_by(piece.block.size.volume(), index => {
+    point = piece.block.point_at(index)
+    if not piece.block.is_on_surface(point) { return none }
+    spot = Spot { piece: at, point, limits, can_freeze: @coldest_source < limits.freezes }
+    Record { lowest, highest, coldest, .. } = @record(grid, spot)
+    Seen { lowest, highest, coldest, latest: grid.latest(@gauge(grid, point)) }
+  })
+
+  Past { cells, end: if stops.any(stop => stop.removes(piece)) { time } else { none } }
+}
+
+// Whether a carton is still in the box.
+fn Watch.is_carried(self, piece: Size) -> Bool { @pasts.get(piece)?.end is none }
+
+// It's none until there has been a stop.
+fn Watch.seen(self, spot: Spot) -> Seen? {
+  past = try @pasts.get(spot.piece)
+  past.cells[@layout.pieces[spot.piece].block.index_of(spot.point)]
 }
 
 pub fn coldest_source(box: CoolBox, layout: Layout, day: Day) -> Temperature {
   claim result <= box.temperature
   claim every piece in layout.pieces { result <= piece.item.temperature }
+  claim every stop in layout.stops { result <= stop.fresh.temperature }
   claim every minute in day.minutes { result <= minute.air }
   claim result == box.temperature
     or (any piece in layout.pieces { result == piece.item.temperature })
+    or (any stop in layout.stops { result == stop.fresh.temperature })
     or any minute in day.minutes { result == minute.air }
 
   var coldest = box.temperature
   for piece in layout.pieces { coldest = min(coldest, piece.item.temperature) }
+  for stop in layout.stops { coldest = min(coldest, stop.fresh.temperature) }
   for minute in day.minutes { coldest = min(coldest, minute.air) }
   coldest
 }
 
 // Only a carton's surface has spots. All of it starts at one temperature and heat gets in through
 // the surface, so the inside never gets colder or warmer than the surface has been.
+// This leaves out the cartons that have been taken out.
 fn Watch.each_spot(self, visit: fn(Spot)) {
   for at, piece in @layout.pieces {
     :carton(limits) = piece.item.kind else continue
+    if not @is_carried(at) { continue }
     can_freeze = @coldest_source < limits.freezes
     piece.block.each_point(point => {
       if piece.block.is_on_surface(point) { visit(Spot { piece: at, point, limits, can_freeze }) }
@@ -141,17 +273,28 @@ fn Watch.each_spot(self, visit: fn(Spot)) {
   }
 }
 
-fn Watch.gauge(self, grid: Grid, spot: Spot) -> Gauge { grid.gauge(@box.grid_point(spot.point)) }
+fn Watch.gauge(self, grid: Grid, point: Point) -> Gauge { grid.gauge(@box.grid_point(point)) }
 
 // Every spot is logged, because which one gets the thermometer isn't known until the day is over.
 pub fn Watch.log(edit self, time: Time, grid: Grid) {
-  claim @box == old @box and @layout == old @layout and @coldest_source == old @coldest_source
+  claim @snapshot(grid) == (old self).snapshot(grid)
 
   @logbook.add(time, gauge => grid.latest(gauge))
 }
 
+// If its carton was taken out, they end with one at that time.
 pub fn Watch.readings(self, grid: Grid, spot: Spot) -> List<Reading> {
-  @logbook.readings(@gauge(grid, spot))
+  cell = @box.inside.index_of(spot.point)
+  var readings = List<Reading>()
+  for logbook in @logbooks {
+    if logbook.has(cell) { readings.append(logbook.readings(cell)) }
+  }
+
+  time =
+    @pasts.get(spot.piece)?.end else return readings + @logbook.readings(@gauge(grid, spot.point))
+  seen = @seen(spot) else panic("a carton's past has each of its spots")
+  if readings.last()?.time != time { readings.push(Reading { time, temperature: seen.latest }) }
+  readings
 }
 
 // Returns the record with the least score, or the first of them if there's a tie.
@@ -207,6 +350,24 @@ pub fn Watch.record(self, grid: Grid, spot: Spot) -> Record {
   proved require @can_read(grid)
   claim result.spot == spot
   claim if @snapshot(grid).has_spot(spot) { @snapshot(grid).has_record(result) }
+
+  seen = @seen(spot) else return @record_of_leg(grid, spot)
+  if not @is_carried(spot.piece) { return seen.at(spot) }
+  now = @record_of_leg(grid, spot)
+  Record {
+    spot,
+    lowest: min(seen.lowest, now.lowest),
+    highest: max(seen.highest, now.highest),
+    coldest: min(seen.coldest, now.coldest),
+  }
+}
+
+// What a spot has been through since the last stop.
+fn Watch.record_of_leg(self, grid: Grid, spot: Spot) -> Record {
+  spec leg = Snapshot { ..@snapshot(grid), previous: none }
+  proved require @can_read(grid)
+  claim result.spot == spot
+  claim if leg.has_spot(spot) { leg.has_record(result) }
 
   (block, point) = (@layout.pieces[spot.piece].block, @box.grid_point(spot.point))
   history = grid.history(point)

@@ -1,0 +1,48 @@
+import ./heat { air }
+import ./packing { Item }
+import ./plan
+
+test "a spot's record and readings go on past a stop, unless its carton is taken out" {
+  described = plan.read("""
+    box 40x20x20 wall 20 polystyrene at 5 cell 20
+    carton hexa 20x20x20 2 g at 5 freezes 0 warm 8
+    carton polio 20x20x20 2 g at 5 freezes 0 warm 8
+    air 00:00 5
+    air 02:00 5
+    layout row
+    put hexa at 0,0,0
+    put polio at 20,0,0
+    """)
+  box = described.box
+  var layout = copy described.layouts[0]
+  gap = Item { ..layout.pieces[0].item, name: "", kind: :air, substance: air }
+  layout.stops.push(Stop { minute: 90, name: "hexa", fresh: gap })
+  medicines = layout.medicines()
+  limits = medicines[0].limits
+  hexa = Spot { piece: 0, point: Point { x: 0, y: 0, z: 0 }, limits, can_freeze: false }
+  polio = Spot { ..hexa, piece: 1, point: Point { x: 1, y: 0, z: 0 } }
+
+  // Both get warm before the stop, and the one that's left gets cold after it.
+  var grid = Grid(box.pack(layout), 1, medicines.map(it => box.cartons_of(layout, it)))
+  var watch = Watch(box, layout, described.day, grid)
+  for _ in 0..20 { grid.step(3000, false) }
+  grid.observe()
+  watch.log(60, grid)
+  warm = watch.record(grid, hexa)
+  watch.end_leg(grid, 90, 90)
+
+  rest = layout.after(layout.stops)
+  cartons = medicines.map(it => box.cartons_of(rest, it))
+  grid = grid.repacked(box.pack(rest), box.refills(layout, layout.stops), cartons)
+  watch.begin_leg(grid)
+  for _ in 0..200 { grid.step(-3000, false) }
+  grid.observe()
+  watch.log(120, grid)
+
+  cold = watch.record(grid, polio)
+  expect warm.highest > 500 and watch.record(grid, hexa) == warm
+  expect cold.highest >= warm.highest and cold.coldest <= cold.lowest < 0
+  first = Reading { time: 60, temperature: warm.highest }
+  expect watch.readings(grid, hexa) == [first, Reading { ..first, time: 90 }]
+  expect watch.readings(grid, polio) == [first, Reading { time: 120, temperature: cold.lowest }]
+}
