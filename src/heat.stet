@@ -103,6 +103,9 @@ pub spec fn Substance.temperature_at(self, heat: Int) -> Int {
   exact_temperature(heat, @latent, @slope())
 }
 
+// What it would take to melt the ice that's left in a cell with this heat.
+pub fn Substance.unmelted(self, heat: i32) -> Int { @latent - heat.clamp(0, @latent) }
+
 pub spec fn Substance.can_hold(self, heat: Int) -> Bool {
   coldest <= @temperature_at(heat) <= warmest
 }

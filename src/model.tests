@@ -1,26 +1,57 @@
 // A whole trip written the obvious way, for tests to compare the fast one with.
+import ./contents { Contents, Refill }
 import ./day { Day, Reading }
+import ./exchange { Exchange }
 import ./flat { Model }
 import ./geometry { Block, Point }
 import ./heat { Temperature, step_milliseconds }
-import ./packing { CoolBox, Layout, Medicine, Piece }
+import ./packing { CoolBox, Layout, Medicine, Piece, Stop }
 import ./trip { Fate, Harm, Outcome }
 import ./watch { Record, Spot }
 
-// Does what `trip.simulate` does, by looking at every spot when packed and after every step.
+// Does what `trip.simulate` does, by looking at every spot that's in the box when it's packed,
+// after every stop and after every step.
 pub fn simulate(box: CoolBox, day: Day, layouts: [Layout], position: Size) -> Outcome {
-  var model = Model(box.pack(layouts[position]))
-  var records = first_records(box, day, layouts[position])
-  faces = records.map(record => {
-    faces_of(box, layouts[position], layouts[position].pieces[record.spot.piece], record.spot.point)
-  })
-
+  layout = layouts[position]
+  var contents = box.pack(layout), pieces = copy layout.pieces
+  var model = Model(contents), records = first_records(box, day, layout)
+  var faces = faces_in_box(box, pieces, records)
   look(edit records, faces, box, model)
   var readings = records.map(_ => List<Reading>())
-  ice_packed = model.unmelted()
+  var ice_packed = pieces.map(piece => ice_in(box, piece, model))
   var frozen: Harm? = none, too_warm: Harm? = none, milliseconds = 0
-  var fates = Map<Medicine, Fate>()
+  var fates = Map<Medicine, Fate>(), exchanges = List<Exchange>(), gained = 0
   for minute, weather in day.minutes {
+    stops = layout.stops.filter(stop => stop.minute == minute)
+    if not stops.is_empty() {
+      (was, before) = (copy pieces, copy model)
+      gained += model.gained
+      make_stops(box, stops, edit pieces, edit contents, edit model)
+      for stop in stops {
+        var exchange = Exchange { stop }
+        for at, piece in was {
+          if piece.item.name != stop.name { continue }
+          exchange.gained += heat_in(box, piece, model) - heat_in(box, piece, before)
+          exchange.ice_left += ice_in(box, piece, before)
+          exchange.ice_packed += replace(edit ice_packed[at], ice_in(box, pieces[at], model))
+        }
+
+        exchanges.push(exchange)
+      }
+
+      // A thermometer that comes out is read one last time.
+      time = day.start + minute
+      for at, Record { spot, .. } in records {
+        if was[spot.piece] == pieces[spot.piece] or time % 60 == 0 { continue }
+        if was[spot.piece].item.kind is not :carton(_) { continue }
+        temperature = before.temperature_at(box.grid_point(spot.point))
+        readings[at].push(Reading { time, temperature })
+      }
+
+      faces = faces_in_box(box, pieces, records)
+      look(edit records, faces, box, model)
+    }
+
     while milliseconds < (minute + 1) * 60_000 {
       model.step(weather.air, weather.is_open)
       look(edit records, faces, box, model)
@@ -28,7 +59,7 @@ pub fn simulate(box: CoolBox, day: Day, layouts: [Layout], position: Size) -> Ou
     }
 
     for record in records {
-      name = layouts[position].pieces[record.spot.piece].item.name
+      name = layout.pieces[record.spot.piece].item.name
       medicine = Medicine { name, limits: record.spot.limits }
       edit fate = fates.get_or_insert(medicine, Fate { medicine })
       if record.cold_margin() < 0 { fate.frozen = fate.frozen else minute }
@@ -46,6 +77,7 @@ pub fn simulate(box: CoolBox, day: Day, layouts: [Layout], position: Size) -> Ou
     time = day.start + minute + 1
     if time % 60 == 0 or time == day.end() {
       for at, record in records {
+        if faces[at] is none { continue }
         temperature = model.temperature_at(box.grid_point(record.spot.point))
         readings[at].push(Reading { time, temperature })
       }
@@ -65,21 +97,68 @@ pub fn simulate(box: CoolBox, day: Day, layouts: [Layout], position: Size) -> Ou
     coldest: least(records, record => record.coldest).coldest,
     warmest: least(records, record => -record.highest).highest,
     margin: nearest.margin(),
-    ice_packed,
+    ice_packed: ice_packed.sum(),
     ice_left: model.unmelted(),
-    gained: model.gained,
+    gained: gained + model.gained,
+    exchanges,
     thermometer: records[deciding],
     readings: readings[deciding],
   }
 }
 
-fn look(edit records: [Record], faces: [List<Face>], box: CoolBox, model: Model) {
+// Puts a fresh piece in the place of each one that a stop names.
+fn make_stops(
+  box: CoolBox,
+  stops: [Stop],
+  edit pieces: [Piece],
+  edit contents: Contents,
+  edit model: Model,
+) {
+  var refills = List<Refill>()
+  for edit piece in pieces {
+    stop = stops.first_where(it => it.name == piece.item.name) else continue
+    piece.item = stop.fresh
+    block = Block { ..piece.block, corner: box.grid_point(piece.block.corner) }
+    contents.fill(block, stop.fresh.cell())
+    refills.push(Refill { block, cell: stop.fresh.cell() })
+  }
+
+  model = model.repacked(contents, refills)
+}
+
+fn heat_in(box: CoolBox, piece: Piece, model: Model) -> Int {
+  var heat = 0
+  piece.block.each_point(point => { heat += model.heat_at(box.grid_point(point)) })
+  heat
+}
+
+fn ice_in(box: CoolBox, piece: Piece, model: Model) -> Int {
+  var ice = 0
+  latent = Int(piece.item.substance.latent)
+  piece.block.each_point(point => {
+    ice += (latent - model.heat_at(box.grid_point(point))).clamp(0, latent)
+  })
+
+  ice
+}
+
+// Each spot's faces, or none if its carton has been taken out.
+fn faces_in_box(box: CoolBox, pieces: [Piece], records: [Record]) -> List<List<Face>?> {
+  records.map(record => {
+    piece = pieces[record.spot.piece]
+    if piece.item.kind is not :carton(_) { return none }
+    faces_of(box, pieces, piece, record.spot.point)
+  })
+}
+
+fn look(edit records: [Record], faces: [List<Face>?], box: CoolBox, model: Model) {
   for at, edit record in records {
+    its_faces = faces[at] else continue
     temperature = model.temperature_at(box.grid_point(record.spot.point))
     record.lowest = min(record.lowest, temperature)
     record.highest = max(record.highest, temperature)
     record.coldest = min(record.coldest, temperature)
-    for face in faces[at] {
+    for face in its_faces {
       record.coldest = min(record.coldest, face.temperature(model))
     }
   }
@@ -93,13 +172,13 @@ pub fn Face.temperature(self, model: Model) -> Temperature {
   Temperature(sum.floor_div(@inner_weight + @outer_weight))
 }
 
-pub fn faces_of(box: CoolBox, layout: Layout, carton: Piece, point: Point) -> List<Face> {
+pub fn faces_of(box: CoolBox, pieces: [Piece], carton: Piece, point: Point) -> List<Face> {
   inner = box.grid_point(point)
   var faces = List<Face>()
   for (x, y, z) in [(-1, 0, 0), (1, 0, 0), (0, -1, 0), (0, 1, 0), (0, 0, -1), (0, 0, 1)] {
     outer = Point { x: inner.x + x, y: inner.y + y, z: inner.z + z }
     if takes_up(box, carton.block, outer) { continue }
-    neighbor = layout.pieces.first_where(piece => takes_up(box, piece.block, outer))
+    neighbor = pieces.first_where(piece => takes_up(box, piece.block, outer))
     empty = if takes_up(box, box.inside.block(), outer) { 100 } else { box.material.conductivity }
     outer_weight = neighbor?.item.substance.conductivity else empty
     faces.push(Face { inner, outer, inner_weight: 100, outer_weight })
@@ -115,6 +194,7 @@ fn takes_up(box: CoolBox, block: Block, in_grid: Point) -> Bool {
 // Has a record for each cell on the surface of each carton.
 fn first_records(box: CoolBox, day: Day, layout: Layout) -> List<Record> {
   sources = layout.pieces.map(piece => piece.item.temperature)
+    + layout.stops.map(stop => stop.fresh.temperature)
     + day.minutes.map(minute => minute.air)
     + [box.temperature]
   var records = List<Record>()

@@ -233,6 +233,16 @@ pub spec fn CoolBox.are_refills(self, pieces: [Piece], stops: [Stop], refills: [
     }
 }
 
+// Whether it's what `pack` makes of the layout.
+pub spec fn CoolBox.is_packed(self, contents: Contents, layout: Layout) -> Bool {
+  opaque
+
+  layout.room == @inside
+    and contents.extent == @outside()
+    and @has_pieces(contents, layout.pieces)
+    and @surrounds(contents, layout.pieces)
+}
+
 pub spec fn CoolBox.has_pieces(self, contents: Contents, pieces: [Piece]) -> Bool {
   every piece in pieces {
     every point: Point {
@@ -268,6 +278,19 @@ pub spec fn CoolBox.has_cartons(
     and every piece in pieces {
       not piece.item.holds(medicine) or any block in cartons.blocks { @puts(piece.block, block) }
     }
+}
+
+// Whether each medicine has its cartons, in the same order.
+pub spec fn CoolBox.has_medicines(
+  self,
+  layout: Layout,
+  medicines: [Medicine],
+  cartons: [Cartons],
+) -> Bool {
+  opaque
+
+  cartons.size == medicines.size
+    and every at, medicine in medicines { @has_cartons(layout.pieces, medicine, cartons[at]) }
 }
 
 pub spec fn CoolBox.puts(self, block: Block, in_grid: Block) -> Bool {

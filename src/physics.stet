@@ -53,6 +53,12 @@ pub spec fn World.after(self, weather: Minute) -> World {
   World { ..self, steps: @steps + [weather] }
 }
 
+pub spec fn World.after_steps(self, count: Int, weather: Minute) -> World {
+  claim result.contents == @contents
+
+  if count <= 0 { self } else { @after_steps(count - 1, weather).after(weather) }
+}
+
 // The box straight after a stop. The fresh cells are as they'd be when packed, and the rest keep
 // their heat.
 pub spec fn World.repacked(self, contents: Contents, refills: [Refill]) -> World {

@@ -23,6 +23,7 @@ fn order(results: [Result]) -> List<Int> {
       ice_packed: 100,
       ice_left,
       gained: 0,
+      exchanges: [],
       thermometer: Record { spot, lowest: 0, highest: 0, coldest: 0 },
       readings: [],
     })

@@ -51,7 +51,7 @@ fn parts_of(box: CoolBox, layout: Layout) -> List<Part> {
   for piece in layout.pieces {
     :carton(limits) = piece.item.kind else continue
     piece.block.each_point(point => {
-      faces = faces_of(box, layout, piece, point)
+      faces = faces_of(box, layout.pieces, piece, point)
       parts.push(Part { name: piece.item.name, limits, point: box.grid_point(point), faces })
     })
   }

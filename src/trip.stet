@@ -2,9 +2,10 @@
 part verdict
 
 import ./day { Day, Reading }
+import ./exchange { Exchange, ice_when_fresh }
 import ./grid { Grid }
 import ./heat { Temperature, step_milliseconds }
-import ./packing { CoolBox, Layout, Medicine }
+import ./packing { CoolBox, Layout, Medicine, Stop }
 import ./watch { Record, Spot, Watch, coldest_source }
 
 // The minute of the day in which a harm first happened, and the spot that it was worst at.
@@ -22,9 +23,10 @@ pub data Outcome {
   coldest: Temperature,  // of any medicine, at any time
   warmest: Temperature,
   margin: Int,      // the nearest that any medicine came to a limit, or below 0 if one went past
-  ice_packed: Int,  // as the heat that would melt it
+  ice_packed: Int,  // what the last packs held when they went in, as the heat that would melt it
   ice_left: Int,
-  gained: Int,
+  gained: Int,                // through the walls and the lid
+  exchanges: List<Exchange>,  // one for each stop, by time and then by line
   thermometer: Record,
   readings: List<Reading>,  // what it should show, on each hour and at the end
 }
@@ -78,19 +80,33 @@ pub fn simulate(
   packed = grid.totals()
   var frozen: Harm? = none, too_warm: Harm? = none, milliseconds = 0
   var fates = medicines.map(medicine => Fate { medicine })
+  var now = copy layout, exchanges = List<Exchange>(), gained = 0
   for minute, weather in day.minutes {
-    invariant trip.is_at(grid, minute) and watch.snapshot(grid) == trip.after(minute)
+    invariant now == layout.during(minute - 1) and trip.can_repack(minute)
+    invariant trip.is_watched(watch, grid, trip.after(minute), now, medicines)
     invariant milliseconds == trip.steps_in(minute) * step_milliseconds(box.cell_size)
     invariant trip.first_freezes(frozen, minute) and trip.first_overheats(too_warm, minute)
-    invariant trip.follows_fates(fates, grid.cartons, minute)
+    invariant trip.follows_fates(fates, medicines, minute)
+
+    stops = layout.stops_in(minute)
+    if not stops.is_empty() {
+      for stop in stops { exchanges.push(Exchange(box, now, grid, stop)) }
+      gained += grid.totals().gained
+      watch.end_leg(grid, minute, day.start + minute)
+      (contents, refills) = repacked_box(box, now, stops) else panic("the layout is for this box")
+      now = now.after(stops)
+      grid = grid.repacked(contents, refills, medicines.map(it => box.cartons_of(now, it)))
+      watch.begin_leg(grid)
+    }
 
     // A step belongs to the minute that it starts in.
-    spec var steps = trip.steps_in(minute)
+    spec (begun, first) = (trip.begun(minute).world, trip.steps_in(minute))
+    spec var steps = first
     while milliseconds < (minute + 1) * 60_000 {
       invariant milliseconds == steps * step_milliseconds(box.cell_size)
-        and grid.world == trip.after_steps(steps)
-      invariant trip.follows_fates(fates, grid.cartons, minute)
-      invariant trip.steps_in(minute) <= steps <= trip.steps_in(minute + 1)
+        and grid.world == begun.after_steps(steps - first, weather)
+      invariant box.has_medicines(now, medicines, grid.cartons)
+      invariant first <= steps <= trip.steps_in(minute + 1)
 
       grid.step(weather.air, weather.is_open)
       milliseconds += step_milliseconds(box.cell_size)
@@ -98,8 +114,8 @@ pub fn simulate(
     }
 
     grid.observe()
-    note_harms(proof_only(trip), edit fates, grid, minute)
-    proof unharmed_fates_are_safe(trip, fates, grid.cartons, minute + 1)
+    note_harms(proof_only(trip), proof_only(medicines), edit fates, grid, minute)
+    proof unharmed_fates_are_safe(trip, fates, medicines, minute + 1)
     if frozen is none and fates.any(fate => fate.frozen is not none) {
       frozen = find_harm(watch, grid, minute, record => (record.cold_margin(), record.lowest))
     }
@@ -114,7 +130,8 @@ pub fn simulate(
 
   if not grid.is_in_range() { panic("a cell overshot its neighbors' temperatures") }
   arrived = grid.totals()
-  if arrived.held != packed.held + arrived.gained {
+  gained += arrived.gained
+  if arrived.held != packed.held + gained + exchanges.sum(exchange => exchange.gained) {
     panic("the box didn't gain exactly what crossed its outside")
   }
 
@@ -131,18 +148,27 @@ pub fn simulate(
     coldest: watch.least(grid, record => record.coldest).coldest,
     warmest: watch.least(grid, record => -record.highest).highest,
     margin: nearest.margin(),
-    ice_packed: packed.unmelted,
+    ice_packed: now.pieces.sum(piece => ice_when_fresh(piece)),
     ice_left: arrived.unmelted,
-    gained: arrived.gained,
+    gained,
+    exchanges,
     thermometer: watch.record(grid, deciding),
     readings: watch.readings(grid, deciding),
   }
 }
 
 // Gives this minute to each harm that has no earlier one.
-fn note_harms(trip: ProofOnly<Trip>, edit fates: [Fate], grid: Grid, minute: Size) {
-  proved require trip.is_at(grid, minute + 1), trip.follows_fates(fates, grid.cartons, minute)
-  claim trip.follows_fates(fates, grid.cartons, minute + 1)
+fn note_harms(
+  trip: ProofOnly<Trip>,
+  medicines: ProofOnly<List<Medicine>>,
+  edit fates: [Fate],
+  grid: Grid,
+  minute: Size,
+) {
+  proved require trip.is_sound(), grid.world == trip.after(minute + 1).world, grid.is_observed()
+  proved require trip.box.has_medicines(trip.layout.during(minute), medicines, grid.cartons)
+  proved require trip.follows_fates(fates, medicines, minute)
+  claim trip.follows_fates(fates, medicines, minute + 1)
 
   for at, harms in grid.harms() {
     invariant every each, its in fates {
@@ -150,8 +176,8 @@ fn note_harms(trip: ProofOnly<Trip>, edit fates: [Fate], grid: Grid, minute: Siz
         and trip.has_fate(its, if each < at { minute + 1 } else { minute })
     }
 
-    proof cartons_share_frost(trip, fates[at].medicine, grid.cartons[at], minute + 1)
-    proof cartons_share_warmth(trip, fates[at].medicine, grid.cartons[at], minute + 1)
+    proof cartons_share_frost(trip, fates[at].medicine, grid.cartons[at], minute)
+    proof cartons_share_warmth(trip, fates[at].medicine, grid.cartons[at], minute)
     edit fate = fates[at]
     if harms.is_frozen and fate.frozen is none { fate.frozen = minute }
     if harms.is_too_warm and fate.too_warm is none { fate.too_warm = minute }

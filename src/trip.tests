@@ -152,7 +152,7 @@ test "agrees with looking at every cell and face of every carton after every ste
   for piece in layout.pieces {
     :carton(limits) = piece.item.kind else continue
     piece.block.each_point(point => {
-      for face in model.faces_of(described.box, layout, piece, point) {
+      for face in model.faces_of(described.box, layout.pieces, piece, point) {
         faces.push((face, limits))
         chilled.push(face.temperature(grid))
         if face.temperature(grid) < limits.freezes { frozen.push(0) }
@@ -312,6 +312,70 @@ test "so does a trip of many hours, in which harm can come late" (is_fine: Bool)
 
   day = Day { start: Sim.below(1440), minutes }
   layouts = [any_layout(inside)]
+  expect simulate(box, day, layouts, 0, bands: 1 + Sim.below(3))
+    == model.simulate(box, day, layouts, 0)
+}
+
+// Like `any_layout`, but the pieces have names, which mirror images needn't share, and there are
+// stops. They may swap a pack for one just like it, or take out the last carton.
+fn any_layout_with_stops(room: Extent, minutes: [Size]) -> Layout {
+  var layout = Layout("any", room)
+  for Piece { item, block } in any_layout(room).pieces {
+    name = "{item.kind} {Sim.below(2)}"
+    layout.add(Piece { item: Item { ..item, name }, block })
+  }
+
+  for _ in 0..1 + Sim.below(5) {
+    (minute, old_item) = (sim.one_of(minutes), sim.one_of(layout.pieces).item)
+    if layout.stops.any(stop => stop.minute == minute and stop.name == old_item.name) { continue }
+    fresh = match old_item.kind {
+      :ice => Item {
+        ..sim.one_of([old_item, any_item(:ice, old_item.size)]),
+        name: "ice {Sim.below(2)}",
+      }
+      else => any_item(sim.one_of([Kind.air, :spacer]), old_item.size)
+    }
+
+    layout.stops.push(Stop { minute, name: old_item.name, fresh })
+  }
+
+  layout
+}
+
+test "so does a trip with stops" (is_long_box: Bool) {
+  set_time_limit(120s)
+  inside = Extent {
+    width: 1 + Sim.below(6) + 27 * Int(is_long_box),
+    depth: 1 + Sim.below(6),
+    height: 1 + Sim.below(6),
+  }
+
+  box = CoolBox {
+    inside,
+    wall: 1 + Sim.below(2),
+    cell_size: sim.one_of([15, 20]),
+    material: sim.one_of(Material.all),
+    temperature: sim.one_of([500, any_temperature()]),
+  }
+
+  minutes = List.filled_by(6, _ => {
+    Minute { air: sim.one_of([500, any_temperature()]), is_open: Sim.below(3) == 0 }
+  })
+
+  day = Day { start: 57, minutes }
+  layouts = [any_layout_with_stops(inside, [1, 2, 3, 4, 5])]
+  expect simulate(box, day, layouts, 0, bands: 1 + Sim.below(4))
+    == model.simulate(box, day, layouts, 0)
+}
+
+test "so does a trip with hours between its stops" (is_fine: Bool) {
+  set_time_limit(120s)
+  inside = Extent { width: 1 + Sim.below(4), depth: 1 + Sim.below(3), height: 2 + Sim.below(2) }
+  cell_size = if is_fine { 19 } else { 20 }
+  box = CoolBox { inside, wall: 1, cell_size, material: :polyurethane, temperature: 500 }
+  air = sim.one_of([500, any_temperature()])
+  day = Day { start: 0, minutes: List.filled_by(310, at => Minute { air, is_open: at % 30 == 0 }) }
+  layouts = [any_layout_with_stops(inside, [30, 60, 90, 210, 240, 300])]
   expect simulate(box, day, layouts, 0, bands: 1 + Sim.below(3))
     == model.simulate(box, day, layouts, 0)
 }

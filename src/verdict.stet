@@ -1,7 +1,7 @@
 // Says what a trip's outcome has to be, by the physics.
 part of trip
 
-import ./contents { Cartons, Contents }
+import ./contents { Cartons, Contents, Refill }
 import ./day { Minute }
 import ./geometry { Point, Site }
 import ./physics { World, extremes_widen }
@@ -10,32 +10,42 @@ import ./watch { Snapshot }
 // A layout in its box, on a day. `coldest` is the coldest thing that it starts with or meets.
 pub spec data Trip { box: CoolBox, layout: Layout, day: Day, contents: Contents, coldest: Int }
 
-// It's none if the layout can't be packed in the box.
+// It's none if the layout can't be packed in the box, at first or at a stop.
 pub spec fn trip_of(box: CoolBox, day: Day, layout: Layout) -> Trip? {
   contents = try packed_box(box, layout)
-  Trip { box, layout, day, contents, coldest: coldest_source(box, layout, day) }
+  trip = Trip { box, layout, day, contents, coldest: coldest_source(box, layout, day) }
+  if trip.can_repack(trip.length()) { trip } else { none }
 }
 
-// To a proof, this is also none if `pack` would panic.
+// To a proof, these are also none if what they call would panic.
 fn packed_box(box: CoolBox, layout: Layout) -> Contents? {
   if layout.room == box.inside { box.pack(layout) } else { none }
 }
 
+fn repacked_box(box: CoolBox, layout: Layout, stops: [Stop]) -> (Contents, List<Refill>)? {
+  if layout.room != box.inside { return none }
+  (box.pack(layout.after(stops)), box.refills(layout, stops))
+}
+
+spec fn Trip.repacking(self, minute: Int) -> (Contents, List<Refill>)? {
+  repacked_box(@box, @layout.during(minute - 1), @layout.due(minute))
+}
+
+spec fn Trip.can_repack(self, minutes: Int) -> Bool {
+  opaque
+
+  every minute in 0..minutes {
+    @layout.due(minute).size == 0 or @repacking(minute) is not none
+  }
+}
+
 pub spec fn Trip.length(self) -> Int { @day.minutes.size }
 
-// A step belongs to the minute that it starts in.
-spec fn Trip.weather(self, step: Int) -> Minute {
-  minute = step * step_milliseconds(@box.cell_size) / 60_000
+spec fn Trip.weather(self, minute: Int) -> Minute {
   @day.minutes.get(minute) else Minute { air: 0, is_open: false }
 }
 
-spec fn Trip.after_steps(self, count: Int) -> World {
-  claim result.contents == @contents
-
-  if count <= 0 { return World { contents: @contents } }
-  @after_steps(count - 1).after(@weather(count - 1))
-}
-
+// A step belongs to the minute that it starts in.
 spec fn Trip.steps_in(self, minutes: Int) -> Int {
   opaque
 
@@ -47,12 +57,40 @@ spec fn Trip.steps_in(self, minutes: Int) -> Int {
 
 // The box after every step of so many minutes.
 pub spec fn Trip.after(self, minutes: Int) -> Snapshot {
-  world = @after_steps(@steps_in(minutes))
-  Snapshot { box: @box, layout: @layout, coldest: @coldest, world }
+  opaque
+
+  decreases (minutes, 0)
+  claim result.box == @box and result.layout == @layout and result.coldest == @coldest
+
+  if minutes <= 0 {
+    return Snapshot {
+      box: @box,
+      layout: @layout,
+      coldest: @coldest,
+      world: World { contents: @contents },
+    }
+  }
+
+  (begun, steps) = (@begun(minutes - 1), @steps_in(minutes) - @steps_in(minutes - 1))
+  Snapshot { ..begun, world: begun.world.after_steps(steps, @weather(minutes - 1)) }
+}
+
+// The box after a minute's stops, and before its first step.
+spec fn Trip.begun(self, minute: Int) -> Snapshot {
+  opaque
+
+  decreases (minute, 1)
+  claim result.box == @box and result.layout == @layout and result.coldest == @coldest
+
+  ended = @after(minute)
+  if @layout.due(minute).size == 0 { return ended }
+  (contents, refills) = @repacking(minute) else return ended.then(minute, ended.world)
+  ended.then(minute, ended.world.repacked(contents, refills))
 }
 
 // Whether no cell or face of any carton has been below its freezing point in those minutes. The
-// moment when it's packed counts as the first minute.
+// moment when it's packed counts as the first minute. Like all that follows, it only counts the
+// time that a carton is in the box.
 pub spec fn Trip.stays_unfrozen(self, minutes: Int) -> Bool {
   opaque
 
@@ -174,24 +212,30 @@ pub spec fn Trip.has_extremes(self, outcome: Outcome) -> Bool {
     }
 }
 
-// Whether the grid has been through just these minutes of the trip.
-spec fn Trip.is_at(self, grid: Grid, minutes: Int) -> Bool {
-  grid.world == @after(minutes).world
-    and grid.is_observed()
-    and @layout.room == @box.inside
-    and @contents.extent == @box.outside()
-    and @box.has_pieces(@contents, @layout.pieces)
+spec fn Trip.is_sound(self) -> Bool {
+  @layout.room == @box.inside and @contents.extent == @box.outside()
 }
 
-// Whether each medicine has its fate so far, in the same order as its cartons.
-spec fn Trip.follows_fates(self, fates: [Fate], cartons: [Cartons], minutes: Int) -> Bool {
+// Whether the watch and the grid are at this moment of the trip, with `now` in the box.
+spec fn Trip.is_watched(
+  self,
+  watch: Watch,
+  grid: Grid,
+  moment: Snapshot,
+  now: Layout,
+  medicines: [Medicine],
+) -> Bool {
+  watch.snapshot(grid) == moment
+    and watch.can_read(grid)
+    and @box.is_packed(grid.world.contents, now)
+    and @box.has_medicines(now, medicines, grid.cartons)
+}
+
+// Whether each medicine has its fate so far, in order.
+spec fn Trip.follows_fates(self, fates: [Fate], medicines: [Medicine], minutes: Int) -> Bool {
   opaque
 
-  @layout.has_medicines(fates.map(fate => fate.medicine))
-    and cartons.size == fates.size
-    and every at, fate in fates {
-      @has_fate(fate, minutes) and @box.has_cartons(@layout.pieces, fate.medicine, cartons[at])
-    }
+  fates.map(fate => fate.medicine) == medicines and every fate in fates { @has_fate(fate, minutes) }
 }
 
 proof fn cartons_share_frost(trip: Trip, medicine: Medicine, cartons: Cartons, minutes: Int) {
@@ -259,8 +303,8 @@ proof fn cartons_share_warmth(trip: Trip, medicine: Medicine, cartons: Cartons, 
   }
 }
 
-proof fn unharmed_fates_are_safe(trip: Trip, fates: [Fate], cartons: [Cartons], minutes: Int) {
-  require trip.follows_fates(fates, cartons, minutes)
+proof fn unharmed_fates_are_safe(trip: Trip, fates: [Fate], medicines: [Medicine], minutes: Int) {
+  require trip.follows_fates(fates, medicines, minutes), trip.layout.has_medicines(medicines)
   claim trip.stays_unfrozen(minutes) or any fate in fates { fate.frozen is not none }
   claim trip.stays_cool(minutes) or any fate in fates { fate.too_warm is not none }
 
@@ -273,28 +317,6 @@ proof fn unharmed_fates_are_safe(trip: Trip, fates: [Fate], cartons: [Cartons], 
     medicine = Medicine { name: piece.item.name, limits }
     prove fates.map(fate => fate.medicine).count_of(medicine) == 1
   }
-}
-
-// What's been harmed stays harmed.
-proof fn extremes_only_widen(trip: Trip, early: Int, late: Int, x: Int, y: Int, z: Int) {
-  require early <= late
-  decreases late - early
-  claim trip.after_steps(late).lowest(x, y, z) <= trip.after_steps(early).lowest(x, y, z)
-  claim trip.after_steps(late).highest(x, y, z) >= trip.after_steps(early).highest(x, y, z)
-
-  if early < late {
-    extremes_only_widen(trip, early, late - 1, x, y, z)
-    extremes_widen(trip.after_steps(late - 1), trip.weather(late - 1), x, y, z)
-  }
-}
-
-proof fn frost_only_deepens(trip: Trip, early: Int, late: Int, site: Site, x: Int, y: Int, z: Int) {
-  require early <= late
-  decreases late - early
-  claim trip.after_steps(late).lowest_at(site, x, y, z)
-    <= trip.after_steps(early).lowest_at(site, x, y, z)
-
-  if early < late { frost_only_deepens(trip, early, late - 1, site, x, y, z) }
 }
 
 // Whether no medicine is harmed in those minutes.
@@ -364,9 +386,8 @@ proof fn harm_lasts(trip: Trip, early: Int, late: Int) {
   if early <= late { records_only_widen(trip, early, late) }
 }
 
+// What's been harmed stays harmed.
 proof fn records_only_widen(trip: Trip, early: Int, late: Int) {
-  spec (from, to, wall) = (trip.steps_in(early), trip.steps_in(late), trip.box.wall)
-
   require early <= late
 
   claim every name: Text {
@@ -376,15 +397,11 @@ proof fn records_only_widen(trip: Trip, early: Int, late: Int) {
           <= trip.after(early).lowest_at(name, point, site)
       }
     }
-  } by {
-    frost_only_deepens(trip, from, to, site, point.x + wall, point.y + wall, point.z + wall)
   }
 
   claim every name: Text {
     every point: Point {
       trip.after(late).highest(name, point) >= trip.after(early).highest(name, point)
     }
-  } by {
-    extremes_only_widen(trip, from, to, point.x + wall, point.y + wall, point.z + wall)
   }
 }
