@@ -1,4 +1,6 @@
 // Reads a plan, which describes a box, what goes in it, the day, and the layouts to compare.
+part stops
+
 import ./contents { Limits, max_cells }
 import ./day { Day, Opening, Reading, Time, time_text }
 import ./fields { Problem, problem }
@@ -31,6 +33,12 @@ pub type Plan {
     every piece in layout.pieces { piece.block.size.is_turned(piece.item.size) }
   }
 
+  // Every stop removes something, and leaves a carton in the box and each piece resting on
+  // something.
+  claim every layout in @layouts {
+    every stop in layout.stops { can_be_made(layout, stop) }
+  }
+
   // Every carton is packed within its limits, though what it touches may freeze a face at once.
   claim every layout in @layouts {
     every piece in layout.pieces { starts_unharmed(piece.item) }
@@ -59,12 +67,19 @@ table Keyword | form: Str {
   open        | "open 09:00 for 2 min [every 30 min until 14:00]"
   layout      | "layout NAME"
   put         | "put NAME at 0,0,0 [as 30x190x120]"
+  take        | "take 11:00 CARTON [fill SPACER]"
+  swap        | "swap 25:00 ICE for ICE"
 }
 
 fn Keyword.misused(self) -> Problem { problem("expected a line such as: {@form}") }
 
 // The line numbers are for mistakes that only show once everything has been read.
-type DraftLayout { layout: Layout, line: Size, piece_lines: List<Size> = [] }
+type DraftLayout {
+  layout: Layout,
+  line: Size,
+  piece_lines: List<Size> = [],
+  stop_lines: List<Size> = [],
+}
 
 type Draft {
   box: CoolBox? = none,
@@ -72,6 +87,7 @@ type Draft {
   readings: List<Reading> = [],
   openings: List<(Opening, Size)> = [],
   layouts: List<DraftLayout> = [],
+  stops: List<DraftStop> = [],
 }
   claim every name, item in @items { item.name == name and starts_unharmed(item) }
   claim every draft in @layouts { @box is some(box) and draft.layout.room == box.inside }
@@ -91,7 +107,9 @@ pub fn read(text: Str) -> Plan {
   }
 
   box = draft.box else fail missing("the plan has no box line")
-  Plan { box, names: draft.items.keys(), day: draft.day(), layouts: draft.checked_layouts() }
+  day = draft.day()
+  draft.share_stops(day)
+  Plan { box, names: draft.items.keys(), layouts: draft.checked_layouts(day.start), day }
 }
 
 fn missing(message: Str) -> Mistake { Mistake { line: none, message } }
@@ -117,6 +135,8 @@ fn Draft.add(edit self, words: [Str], line: Size) {
     :open => for opening in read_openings(rest) { @openings.push((opening, line)) }
     :layout => @add_layout(rest.join(" "), line)
     :put => @add_piece(rest, line)
+    :take => @add_take(rest, line)
+    :swap => @add_swap(rest, line)
   }
 }
 
@@ -270,18 +290,19 @@ fn Draft.day(self) -> Day {
   trip
 }
 
-fn Draft.checked_layouts(self) -> List<Layout> {
+fn Draft.checked_layouts(self, start: Time) -> List<Layout> {
   claim if succeeds { result == @layouts.map(draft => draft.layout) }
   claim if succeeds {
     every layout in result {
       layout.is_supported()
         and not layout.cartons().is_empty()
         and layout.cartons() == result[0].cartons()
+        and every stop in layout.stops { can_be_made(layout, stop) }
     }
   }
 
   first = @layouts.first() else fail missing("the plan has no layouts")
-  for DraftLayout { layout, line, piece_lines } in @layouts {
+  for DraftLayout { layout, line, piece_lines, .. } in @layouts {
     if layout.find_floating() is some(at) {
       message = "nothing is under {layout.pieces[at].item.name} to hold it up"
       fail Mistake { line: piece_lines[at], message }
@@ -294,5 +315,6 @@ fn Draft.checked_layouts(self) -> List<Layout> {
     }
   }
 
+  for draft in @layouts { check_stops(draft.layout, draft.stop_lines, start) }
   @layouts.map(draft => draft.layout)
 }

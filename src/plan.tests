@@ -70,7 +70,7 @@ test after_sample {
   "open 06:30 for 2 min every 5 min until 06:00"  => "13: the openings end before they begin"
   "layout ice at the side"                        => "13: another layout is already called ice at the side"
   "layout \u{1b}[2J"                              => "13: the line has a control character in it"
-  "lid 06:30"                                     => "13: a line can't begin with \"lid\", only with one of: box, ice, spacer, carton, air, open, layout, put"
+  "lid 06:30"                                     => "13: a line can't begin with \"lid\", only with one of: box, ice, spacer, carton, air, open, layout, put, take, swap"
   "put polio at 0,0,0"                            => "13: no ice, spacer or carton above is called polio"
   "put pad at 0,0,40 as 60x40x20"                 => "13: the size after \"as\" has to be pad's own three lengths, in any order"
   "put pad at 50,0,30"                            => "13: pad doesn't fit in the box there"
@@ -78,6 +78,83 @@ test after_sample {
   "put pad at 20,0,50"                            => "13: nothing is under pad to hold it up"
   "layout b\nput pack at 0,0,0"                   => "13: this layout has no cartons"
   "layout b\nput measles at 0,0,0\nput measles at 0,0,20" => "13: this layout doesn't have the same cartons as the first"
+}
+
+// Twenty lines. A pack lies across hexa and insulin, and polio stands by itself.
+const round = """
+  box 60x20x30 wall 10 polystyrene at 5 cell 10
+  ice soft 40x20x10 6 g at 0
+  ice hard 10x40x20 6 g at -18
+  ice small 20x20x10 3 g at 0
+  spacer pad 10x20x20 cardboard at 20
+  spacer slab 40x20x10 cardboard at 20
+  carton hexa 20x20x10 2 g at 5 freezes 0 warm 8
+  carton insulin 20x20x10 2 g at 5 freezes 0 warm 8
+  carton polio 20x20x10 2 g at 5 freezes 0 warm 8
+  carton spare 20x20x10 2 g at 5 freezes 0 warm 8
+  air 06:00 10
+  air 07:00 16
+  open 06:00 for 30 min
+  open 06:59 for 2 min
+
+  layout row
+  put hexa at 0,0,0
+  put insulin at 20,0,0
+  put polio at 40,0,0
+  put soft at 0,0,10
+  """
+
+const stacked = "layout stack\nput hexa at 0,0,0\nput polio at 0,0,10\nput insulin at 20,0,0"
+
+test "a take is for every layout, wherever it stands, and a swap is for the one above it" {
+  text = round.replace("layout row", "take 06:20 polio\nlayout row")
+  layouts = read("{text}\nswap 06:05 soft for hard\n{stacked}\ntake 06:10 hexa fill pad").layouts
+  stops = layouts.map(layout => layout.stops.map(it => "{it.minute} {it.name} {it.fresh.name}"))
+  expect stops == [["20 polio ", "5 soft hard", "10 hexa pad"], ["20 polio ", "10 hexa pad"]]
+
+  gap = layouts[1].stops[0].fresh
+  expect gap.kind == :air and gap.substance == heat.air and gap.temperature == 1200
+}
+
+fn after_round(lines: Str) -> Text { complaint("{round}\n{lines}") }
+
+test after_round {
+  "take 06:01 hexa\nswap 06:59 soft for soft"          => "accepted"
+  "take 06:10"                                         => "21: expected a line such as: take 11:00 CARTON [fill SPACER]"
+  "take 06:10 hexa with pad"                           => "21: expected a line such as: take 11:00 CARTON [fill SPACER]"
+  "swap 06:10 soft"                                    => "21: expected a line such as: swap 25:00 ICE for ICE"
+  "take 06:00 hexa"                                    => "21: a stop has to be after 06:00 and before 07:00"
+  "swap 07:00 soft for hard"                           => "21: a stop has to be after 06:00 and before 07:00"
+  "take 06:30 hexa"                                    => "21: the lid is shut at 06:30; a stop needs an open line that covers it"
+  "take 06:30 hexa\nopen 06:30 for 1 min"              => "accepted"
+  "take 06:10 soft"                                    => "21: no carton above is called soft"
+  "take 06:10 hexa fill small"                         => "21: no spacer above is called small"
+  "take 06:10 hexa fill late\nspacer late 20x20x10 cardboard at 5" => "21: no spacer above is called late"
+  "swap 06:10 hexa for small"                          => "21: no ice pack above is called hexa"
+  "swap 06:10 soft for slab"                           => "21: no ice pack above is called slab"
+  "swap 06:10 soft for small"                          => "21: small has to have soft's three lengths, in any order"
+  "take 06:10 hexa fill slab"                          => "21: slab has to have hexa's three lengths, in any order"
+  "take 06:10 spare"                                   => "21: \"row\" has no spare at 06:10"
+  "take 06:20 hexa\ntake 06:10 hexa"                   => "21: \"row\" has no hexa at 06:20"
+  "swap 06:20 hard for soft\nswap 06:10 soft for hard" => "accepted"
+  "swap 06:10 soft for hard\nswap 06:10 hard for soft" => "22: \"row\" has no hard at 06:10"
+  "take 06:10 hexa\ntake 06:10 hexa fill pad"          => "22: an earlier line removes hexa at 06:10"
+  "swap 06:10 soft for soft\nswap 06:10 soft for hard" => "22: an earlier line removes soft at 06:10"
+  "take 06:20 polio\ntake 06:10 hexa fill pad\ntake 06:10 insulin" => "21: this leaves no carton in the box"
+  "take 06:10 hexa\ntake 06:10 insulin fill pad"       => "accepted"
+  "take 06:20 hexa\ntake 06:10 insulin"                => "21: this leaves nothing under soft in \"row\"; use fill to put a spacer there"
+  "take 06:10 hexa\ntake 06:10 insulin\nswap 06:10 soft for hard" => "22: this leaves nothing under hard in \"row\"; use fill to put a spacer there"
+}
+
+test "a carton may go with the one that it rests on, but a spacer can't be left there" {
+  expect after_round("{stacked}\ntake 06:10 hexa\ntake 06:10 polio") == "accepted"
+  expect after_round("{stacked}\ntake 06:10 hexa\ntake 06:10 polio fill pad")
+    == "25: this leaves nothing under pad in \"stack\"; use fill to put a spacer there"
+}
+
+test "a swap needs a layout above it" {
+  expect complaint(round.replace("layout row", "swap 06:10 soft for hard\nlayout row"))
+    == "16: a layout line has to come before this one"
 }
 
 test "a plan that lacks a part says which" {
@@ -99,7 +176,8 @@ test "the walls count toward the most cells" {
 }
 
 test "a damaged plan is read or refused, without a panic" (position: u16, byte: u8?) {
-  var bytes = copy sample.bytes
+  stops = "\nswap 06:20 soft for hard\ntake 06:10 hexa fill pad\ntake 06:20 insulin"
+  var bytes = copy each(sample, round + stops).bytes
   at = Int(position) % bytes.size
   if byte is some(new_byte) { bytes[at] = new_byte } else { bytes.truncate(at) }
   expect not complaint(bytes.utf8_lossy()).is_empty()
