@@ -100,6 +100,67 @@ test "frost is judged at a carton's faces, whatever they touch" with scenarios {
   })
 }
 
+test "medicines are handed over, and ice is swapped, at stops" with scenarios {
+  (name, options, exit_code) = each(
+    ("night-swap", "--all", 0),
+    ("early-take", "", 0),
+    ("swap-and-take", "--all", 0),
+    ("mirrored-take", "", 1),
+    ("turn-about", "", 0),
+  )
+
+  with_tool(() => {
+    expect run_command(options, input: case_text("{name}.plan"))
+      == CommandResult { exit_code, stdout: case_text("{name}.out") }
+  })
+}
+
+test "a stop that can't be made is refused, with its line" with scenarios {
+  (name, from, to, message) = each(
+    (
+      "night-swap",
+      "25:00 sweating for sweating",
+      "25:02 sweating for sweating",
+      "line 21: the lid is shut at 01:02 on day 2; a stop needs an open line that covers it",
+    ),
+    (
+      "swap-and-take",
+      " fill wadding",
+      "",
+      `line 25: this leaves nothing under cold in "cold ice on hexa"; use fill to put a spacer there`,
+    ),
+    (
+      "early-take",
+      "layout",
+      "open 08:00 for 1 min\ntake 08:00 tablets\nlayout",
+      "line 10: this leaves no carton in the box",
+    ),
+  )
+
+  with_tool(() => {
+    expect run_command("", input: case_text("{name}.plan").replace(from, to))
+      == CommandResult { exit_code: 2, stderr: "coolbox: {message}\n" }
+  })
+}
+
+test "a thermometer that comes out on the hour is read once then" with scenarios {
+  on_the_hour = case_text("early-take.plan").replace("06:20", "07:00")
+  with_tool(() => {
+    lines = run_command("", input: on_the_hour).stdout.lines().map(line => copy line)
+    at = lines.find("It comes out with measles at 07:00.") else panic("measles gets too warm")
+    expect lines[at - 2].ends_with("It should read:") and lines[at - 1].starts_with("  07:00 ")
+  })
+}
+
+test "a box can gain heat at stops, and end with no ice to count" with scenarios {
+  water = "ice water 60x40x20 40 g at 4\n"
+  with_tool(() => {
+    report =
+      run_command("", input: setup + water + sandwich + "swap 06:30 sweating for water").stdout
+    expect report.contains("and gains ") and report.lines()[3].words().has("-")
+  })
+}
+
 test "warns, and exits with 1, if no layout is safe" with scenarios {
   with_tool(() => {
     result = run_command("bad")

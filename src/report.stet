@@ -2,8 +2,10 @@
 import unicode
 import ./day { Day, Reading, time_text }
 import ./drawing
+import ./exchange { Exchange }
 import ./geometry { Point }
 import ./heat { CellSize, Temperature, joules }
+import ./packing { Piece, Stop }
 import ./plan { Plan }
 import ./trip { Fate, Outcome }
 import ./watch { Record }
@@ -79,7 +81,6 @@ fn thermometer_guide(plan: Plan, outcome: Outcome) -> Text {
   (x, y, z) = middle_mm(spot.point, cell_size)
   scale = drawing.scale(plan.box)
   readings = outcome.readings.map(reading => reading_row(reading))
-  kilojoules = joules(outcome.gained, cell_size) / 1000.0
   """
     To check "{layout.name}":
     Put a thermometer {place}.
@@ -93,10 +94,43 @@ fn thermometer_guide(plan: Plan, outcome: Outcome) -> Text {
       Each square is {if scale > 1 { "up to " } else { "" }}{scale * cell_size} mm.
 
     Its lowest should be {degrees(lowest, :down)} and its highest {degrees(highest, :up)}. It should read:
-    {unicode.format_table(readings, [:left, :left, :right])}
-    The box {if kilojoules < 0.0 { "loses" } else { "gains" }} {kilojoules.abs().to_fixed(1)} kJ in all.
+    {unicode.format_table(readings, [:left, :left, :right])}{departure(plan.day, outcome, carton)}
+    {stops_and_heat(plan, outcome)}
 
     """
+}
+
+// Has a line if the thermometer's carton is taken out.
+fn departure(day: Day, outcome: Outcome, carton: Piece) -> Text {
+  exchange = outcome.exchanges.first_where(it => it.stop.removes(carton)) else return ""
+  "It comes out with {carton.item.name} at {time_text(day.start + exchange.stop.minute)}.\n"
+}
+
+fn stops_and_heat(plan: Plan, outcome: Outcome) -> Text {
+  (exchanges, cell_size) = (outcome.exchanges, plan.box.cell_size)
+  gained = gain_text(outcome.gained, cell_size)
+  if exchanges.is_empty() { return "The box {gained} in all." }
+  at_stops = gain_text(exchanges.sum(exchange => exchange.gained), cell_size)
+  """
+    {exchanges.map(exchange => stop_text(plan.day, exchange)).join("\n")}
+
+    The box {gained} through its walls and lid, and {at_stops} at stops.
+    """
+}
+
+fn stop_text(day: Day, exchange: Exchange) -> Text {
+  Stop { minute, name, fresh } = exchange.stop
+  time = time_text(day.start + minute)
+  if fresh.kind is :air { return "At {time}, take out {name}." }
+  if fresh.kind is :spacer { return "At {time}, take out {name} and put in {fresh.name}." }
+  if exchange.ice_packed == 0 { return "At {time}, swap {name} for {fresh.name}." }
+  share = 100 * exchange.ice_left / exchange.ice_packed
+  "At {time}, swap {name} ({share}% ice left) for {fresh.name}."
+}
+
+fn gain_text(heat: Int, cell_size: CellSize) -> Text {
+  kilojoules = joules(heat, cell_size) / 1000.0
+  "{if heat < 0 { "loses" } else { "gains" }} {kilojoules.abs().to_fixed(1)} kJ"
 }
 
 fn place_text(carton: Str, faces: [Text]) -> Text {
