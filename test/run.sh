@@ -1,10 +1,12 @@
 #!/bin/sh
-# Runs the built program, $PROGRAM, on the example. It runs in an empty folder.
+# Runs the built program, $PROGRAM, on two of the examples. It runs in an empty folder.
 set -eu
 here=$(dirname "$0")
 
-"$PROGRAM" "$here/../examples/limpopo.plan" > out
-diff "$here/limpopo.out" out
+for example in limpopo three-days; do
+  "$PROGRAM" "$here/../examples/$example.plan" > out
+  diff "$here/$example.out" out
+done
 
 "$PROGRAM" --help | grep -q usage
 
