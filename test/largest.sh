@@ -38,6 +38,37 @@ put cube at 1912,1904,0
 PLAN
 grep -qF 'surface there falls to -1.6 °C' out
 
+# The same again, with a swap that freezes that carton, which is then taken out.
+check 1 'vaccine FREEZES at 00:01' <<PLAN
+box 1920x1920x1968 wall 40 polystyrene at 5 cell 8
+ice cube 8x8x16 1 g at 0
+ice hard 8x8x16 1 g at -2
+carton vaccine 1912x1912x1968 3000000 g at 5 freezes 0 warm 60
+carton vial 8x8x16 1 g at 5 freezes 0 warm 60
+air 00:00 60
+air 00:03 60
+open 00:01 for 2 min
+layout huge
+put vaccine at 0,0,0
+put cube at 1912,1904,0
+put vial at 1912,0,0
+swap 00:01 cube for hard
+take 00:02 vaccine
+PLAN
+grep -qF 'It comes out with vaccine at 00:02.' out
+
+# A stop in every minute of the longest day, from the last to the first. The last ice is hard.
+awk 'BEGIN {
+  print "box 60x60x60 wall 20 polyurethane at 5 cell 20"
+  print "ice soft 60x60x20 70 g at 0\nice hard 60x60x20 70 g at -20"
+  print "carton vial 20x20x20 4 g at 5 freezes 0 warm 8"
+  print "air 00:00 6\nair 99:59 6\nopen 00:00 for 5999 min"
+  print "layout busy\nput soft at 0,0,0\nput vial at 0,0,20\nswap 99:58 soft for hard"
+  for (at = 5997; at > 0; at--) printf "swap %d:%02d soft for soft\n", at / 60, at % 60
+}' > busy
+check 1 'vial FREEZES at 03:58 on day 5' < busy
+[ "$(grep -c '^At .*, swap soft (99% ice left)' out)" -eq 5998 ]
+
 # The longest day, with the widest swings in temperature, and the fullest pack at its warmest.
 check 1 'vaccine FREEZES at' <<PLAN
 box 100x100x100 wall 10 cardboard at -40 cell 10
