@@ -31,6 +31,8 @@ pub spec fn World.heat_in(self, refills: [Refill]) -> Int {
 }
 
 spec fn World.refilled_heat(self, refills: [Refill], x: Int, y: Int, z: Int) -> Int {
+  opaque
+
   if is_refilled(refills, x, y, z) { @heat(x, y, z) } else { 0 }
 }
 
@@ -41,6 +43,108 @@ pub proof fn stops_conserve_heat(world: World, contents: Contents, refills: [Ref
   require contents.is_refill_of(world.contents, refills)
 
   claim next.total_heat() == world.total_heat() + next.heat_in(refills) - world.heat_in(refills)
+
+  Extent { width, depth, height } = contents.extent
+  prove every z in 0..height {
+    every y in 0..depth {
+      every x in 0..width { keeps_heat(world, next, refills, x, y, z) }
+    }
+  } by {
+    stops_keep_heat(world, contents, refills, Point { x, y, z })
+  }
+
+  box_keeps_heat(world, next, refills)
+}
+
+proof fn box_keeps_heat(world: World, next: World, refills: [Refill]) {
+  spec (width, depth, height) =
+    (world.contents.extent.width, world.contents.extent.depth, world.contents.extent.height)
+
+  require next.contents.extent == world.contents.extent
+  require every z in 0..height {
+    every y in 0..depth {
+      every x in 0..width { keeps_heat(world, next, refills, x, y, z) }
+    }
+  }
+
+  claim next.total_heat() - next.heat_in(refills) == world.total_heat() - world.heat_in(refills)
+
+  layers_keep_heat(world, next, refills, width, depth, height)
+  prove next.total_heat()
+    == sum_to(height, z => sum_to(depth, y => sum_to(width, x => next.heat(x, y, z))))
+  prove next.heat_in(refills) == sum_to(
+    height,
+    z => sum_to(depth, y => sum_to(width, x => next.refilled_heat(refills, x, y, z))),
+  )
+}
+
+spec fn keeps_heat(world: World, next: World, refills: [Refill], x: Int, y: Int, z: Int) -> Bool {
+  is_refilled(refills, x, y, z) or next.heat(x, y, z) == world.heat(x, y, z)
+}
+
+// In each of these, the cells that aren't replaced cancel out.
+proof fn cells_keep_heat(world: World, next: World, refills: [Refill], end: Int, y: Int, z: Int) {
+  require end >= 0, every x in 0..end { keeps_heat(world, next, refills, x, y, z) }
+  claim sum_to(end, x => next.heat(x, y, z))
+      - sum_to(end, x => next.refilled_heat(refills, x, y, z))
+    == sum_to(end, x => world.heat(x, y, z))
+      - sum_to(end, x => world.refilled_heat(refills, x, y, z))
+
+  if end > 0 { cells_keep_heat(world, next, refills, end - 1, y, z) }
+}
+
+proof fn rows_keep_heat(
+  world: World,
+  next: World,
+  refills: [Refill],
+  width: Int,
+  end: Int,
+  z: Int,
+) {
+  require width >= 0, end >= 0
+  require every y in 0..end {
+    every x in 0..width { keeps_heat(world, next, refills, x, y, z) }
+  }
+
+  claim sum_to(end, y => sum_to(width, x => next.heat(x, y, z)))
+      - sum_to(end, y => sum_to(width, x => next.refilled_heat(refills, x, y, z)))
+    == sum_to(end, y => sum_to(width, x => world.heat(x, y, z)))
+      - sum_to(end, y => sum_to(width, x => world.refilled_heat(refills, x, y, z)))
+
+  if end > 0 {
+    rows_keep_heat(world, next, refills, width, end - 1, z)
+    cells_keep_heat(world, next, refills, width, end - 1, z)
+  }
+}
+
+proof fn layers_keep_heat(
+  world: World,
+  next: World,
+  refills: [Refill],
+  width: Int,
+  depth: Int,
+  end: Int,
+) {
+  require width >= 0, depth >= 0, end >= 0
+  require every z in 0..end {
+    every y in 0..depth {
+      every x in 0..width { keeps_heat(world, next, refills, x, y, z) }
+    }
+  }
+
+  claim sum_to(end, z => sum_to(depth, y => sum_to(width, x => next.heat(x, y, z)))) - sum_to(
+    end,
+    z => sum_to(depth, y => sum_to(width, x => next.refilled_heat(refills, x, y, z))),
+  )
+    == sum_to(end, z => sum_to(depth, y => sum_to(width, x => world.heat(x, y, z)))) - sum_to(
+      end,
+      z => sum_to(depth, y => sum_to(width, x => world.refilled_heat(refills, x, y, z))),
+    )
+
+  if end > 0 {
+    layers_keep_heat(world, next, refills, width, depth, end - 1)
+    rows_keep_heat(world, next, refills, width, depth, end - 1)
+  }
 }
 
 // What rises out of a layer.

@@ -66,6 +66,13 @@ fn start(world: ProofOnly<World>, contents: Contents, heat_at: fn(Point) -> i32)
     Temperature(temperature_of(heat_at(point), made_of.latent, made_of.slope()))
   })
 
+  prove every point: Point {
+    if extent.block().has(point) { cell_follows(heat, temperatures, mesh, world, point) }
+  } by {
+    prove cells.get(extent.index_of(point)) == contents.cell_at(point.x, point.y, point.z)
+    unfold world.temperature(point.x, point.y, point.z)
+  }
+
   Model {
     extent,
     shut_exposure: expose(proof_only(mesh), contents, cells, false),

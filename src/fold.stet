@@ -57,12 +57,20 @@ pub spec fn Fold.suits_heats(self, heats: Heats) -> Bool {
 }
 
 spec fn is_mirrored(heats: Heats, is_sideways: Bool) -> Bool {
-  Extent { width, depth, .. } = heats.extent
   every point: Point {
-    (x, y, z) = (point.x, point.y, point.z)
-    (a, b) = if is_sideways { (width - 1 - x, y) } else { (x, depth - 1 - y) }
-    not heats.extent.block().has(point) or heats.held(x, y, z) == heats.held(a, b, z)
+    not heats.extent.block().has(point) or has_twin(heats, point, is_sideways)
   }
+}
+
+spec fn has_twin(heats: Heats, point: Point, is_sideways: Bool) -> Bool {
+  (x, y, z) = (point.x, point.y, point.z)
+  (a, b) = if is_sideways {
+    (heats.extent.width - 1 - x, y)
+  } else {
+    (x, heats.extent.depth - 1 - y)
+  }
+
+  heats.held(x, y, z) == heats.held(a, b, z)
 }
 
 // A mirror has to lie between two cells, so a length that's odd isn't halved. After a stop, cells
@@ -123,6 +131,13 @@ fn mirrors(heats: Heats?, is_sideways: Bool) -> Bool {
   for z in 0..height {
     for y in 0..depth {
       for x in 0..width {
+        invariant every point: Point {
+          is_earlier =
+            point.z < z or (point.z == z and (point.y < y or (point.y == y and point.x < x)))
+          not (given.extent.block().has(point) and is_earlier)
+            or has_twin(given, point, is_sideways)
+        }
+
         (a, b) = if is_sideways { (width - 1 - x, y) } else { (x, depth - 1 - y) }
         if given.at(Point { x, y, z }) != given.at(Point { x: a, y: b, z }) { return false }
       }
@@ -141,6 +156,8 @@ pub fn Fold.apply(self, contents: Contents) -> Contents {
 
 // The heat of the cells that are kept, as they lie in the folded box.
 pub fn Fold.apply_to_heats(self, heats: Heats) -> Heats {
+  claim @keeps(heats, result)
+
   extent = if @is_turned { @kept.block().turned().size } else { @kept }
   Heats(extent, point => {
     heats.at(if @is_turned { Point { ..point, x: point.y, y: point.x } } else { point })

@@ -56,13 +56,42 @@ pub fn Block.has(self, point: Point) -> Bool {
 }
 
 // These list a block's cells in the order that an Extent's are.
+pub spec fn Block.position(self, point: Point) -> Int {
+  opaque
+
+  point.x - @corner.x + @size.width * (point.y - @corner.y + @size.depth * (point.z - @corner.z))
+}
+
 pub fn Block.index_of(self, point: Point) -> Size {
+  claim result == @position(point)
+
   @size.index_of(Point { x: point.x - @corner.x, y: point.y - @corner.y, z: point.z - @corner.z })
 }
 
 pub fn Block.point_at(self, index: Size) -> Point {
+  claim @has(result) and @position(result) == index
+
   Point { x, y, z } = @size.point_at(index)
   Point { x: @corner.x + x, y: @corner.y + y, z: @corner.z + z }
+}
+
+// Each cell has a position of its own.
+pub proof fn cells_read_back(block: Block, point: Point) {
+  require block.has(point)
+  claim 0 <= block.position(point) < block.size.volume()
+  claim every other: Point {
+    if block.has(other) and block.position(other) == block.position(point) { other == point }
+  } by {
+    points_read_back(block.size, block.within(other))
+  }
+
+  points_read_back(block.size, block.within(point))
+}
+
+spec fn Block.within(self, point: Point) -> Point {
+  require @has(point)
+
+  Point { x: point.x - @corner.x, y: point.y - @corner.y, z: point.z - @corner.z }
 }
 
 pub fn Block.each_point(self, visit: fn(Point)) {

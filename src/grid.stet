@@ -1,9 +1,9 @@
 // A box as a three-dimensional grid of cells, which pass heat to their neighbors.
 import parallel
 import ./band { Band, Edges, Harms, Totals }
-import ./contents { Cartons, Contents, Refill }
+import ./contents { Cartons, Contents, Refill, is_refilled }
 import ./day { Minute }
-import ./fold { Fold, folding_is_exact, folding_keeps_extremes }
+import ./fold { Fold, folding_is_exact, folding_keeps_extremes, folding_starts_alike }
 import ./geometry { Extent, Point, Site }
 import ./heat { Temperature }
 import ./heats { Heats, starts_with, world_of }
@@ -79,7 +79,26 @@ pub fn Grid.repacked(take self, contents: Contents, refills: [Refill], cartons: 
   world: ProofOnly<World> = proof_only(before.repacked(contents, refills))
   bands = @bands.size
   var heats = @into_heats(contents.extent)
-  for refill in refills { heats.fill(refill.block, refill.cell.heat()) }
+  for at, refill in refills {
+    invariant heats.extent == contents.extent and every point: Point {
+      (x, y, z) = (point.x, point.y, point.z)
+      is_fresh = is_refilled(refills[..at], x, y, z)
+      not contents.has(x, y, z)
+        or heats.held(x, y, z)
+          == if is_fresh { contents.cell_at(x, y, z).heat() } else { before.heat(x, y, z) }
+    }
+
+    heats.fill(refill.block, refill.cell.heat())
+  }
+
+  prove every point: Point {
+    if contents.has(point.x, point.y, point.z) {
+      heats.held(point.x, point.y, point.z) == world.heat(point.x, point.y, point.z)
+    }
+  } by {
+    stops_keep_heat(before, contents, refills, point)
+  }
+
   start(world, contents, heats, bands, cartons)
 }
 
@@ -108,6 +127,7 @@ fn start(
   patterns = Patterns(fold.apply(contents))
   kept = heats.map(whole => fold.apply_to_heats(whole))
   folded: ProofOnly<World> = proof_only(world_of(patterns.contents, kept))
+  proof folding_starts_alike(fold, world, heats, patterns.contents, kept)
   bounds = band_bounds(patterns, bands.clamp(1, patterns.height))
   parts = parallel.filled_by(bounds.size - 1, k => {
     shape = Shape { bottom: bounds[k], rows: bounds[k + 1] - bounds[k], columns: patterns.columns }

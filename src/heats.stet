@@ -57,5 +57,36 @@ pub fn Heats.fill(edit self, block: Block, heat: i32) {
       or @held(x, y, z) == if block.has(point) { heat } else { (old self).held(x, y, z) }
   }
 
-  block.each_point(point => { @units[@extent.index_of(point)] = heat })
+  for z in block.corner.z..block.top() {
+    for y in block.corner.y..block.back() {
+      for x in block.corner.x..block.right() {
+        invariant @extent == old @extent and every point: Point {
+          is_earlier =
+            point.z < z or (point.z == z and (point.y < y or (point.y == y and point.x < x)))
+          was = (old self).held(point.x, point.y, point.z)
+          not @extent.block().has(point)
+            or @held(point.x, point.y, point.z)
+              == if block.has(point) and is_earlier { heat } else { was }
+        }
+
+        @set(Point { x, y, z }, heat)
+      }
+    }
+  }
+}
+
+fn Heats.set(edit self, cell: Point, heat: i32) {
+  require @extent.block().has(cell)
+  claim @extent == old @extent
+  claim every point: Point {
+    (x, y, z) = (point.x, point.y, point.z)
+    if @extent.block().has(point) {
+      @held(x, y, z) == if point == cell { heat } else { (old self).held(x, y, z) }
+    }
+  } by {
+    points_read_back(@extent, point)
+    points_read_back(@extent, cell)
+  }
+
+  @units[@extent.index_of(cell)] = heat
 }

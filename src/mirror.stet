@@ -3,7 +3,8 @@ part of fold
 
 import ./day { Minute }
 import ./heat { sides_are_alike }
-import ./physics { Carried, World, first_heat, is_under_lid, open_faces, substance }
+import ./heats { starts_with, world_of }
+import ./physics { Carried, World, first_heat, is_in_range, is_under_lid, open_faces, substance }
 
 spec fn halved(at: Int, kept: Int, whole: Int) -> Int {
   if at < kept { at } else { whole - 1 - at }
@@ -77,6 +78,95 @@ pub spec fn Fold.starts_alike(
     not whole.has(x, y, z)
       or first_heat(folded, kept, @x(x, y), @y(x, y), z) == first_heat(whole, carried, x, y, z)
   }
+}
+
+// Whether `kept` has the heat of each cell at the front left, turned if the box is.
+pub spec fn Fold.keeps(self, heats: Heats, kept: Heats) -> Bool {
+  kept.extent.height == @kept.height
+    and (kept.extent.width, kept.extent.depth)
+      == (if @is_turned { (@kept.depth, @kept.width) } else { (@kept.width, @kept.depth) })
+    and every point: Point {
+      (x, y) = if @is_turned { (point.y, point.x) } else { (point.x, point.y) }
+      not kept.extent.block().has(point)
+        or kept.held(point.x, point.y, point.z) == heats.held(x, y, point.z)
+    }
+}
+
+// A box that's halved where its cells and its heats both mirror starts just as the whole one does.
+pub proof fn folding_starts_alike(
+  fold: Fold,
+  whole: World,
+  heats: Heats?,
+  contents: Contents,
+  kept: Heats?,
+) {
+  spec folded = world_of(contents, kept)
+
+  require fold.suits(whole.contents), fold.maps(whole.contents, contents), starts_with(whole, heats)
+  require match (heats, kept) {
+    (some(all), some(part)) => fold.suits_heats(all) and fold.keeps(all, part)
+    (none, none) => true
+    else => false
+  }
+
+  claim fold.follows(whole, folded) and starts_with(folded, kept)
+
+  if (heats, kept) is (some(all), some(part)) {
+    prove every point: Point {
+      (x, y, z) = (point.x, point.y, point.z)
+      if whole.contents.has(x, y, z) {
+        first_heat(contents, folded.carried, fold.x(x, y), fold.y(x, y), z)
+          == first_heat(whole.contents, whole.carried, x, y, z)
+      }
+    } by {
+      cell_starts_alike(fold, whole, all, contents, part, point)
+    }
+
+    prove every point: Point {
+      if contents.has(point.x, point.y, point.z) {
+        part.held(point.x, point.y, point.z) == folded.heat(point.x, point.y, point.z)
+      }
+    } by {
+      source = if fold.is_turned { Point { ..point, x: point.y, y: point.x } } else { point }
+      cell_starts_alike(fold, whole, all, contents, part, source)
+    }
+  }
+}
+
+proof fn cell_starts_alike(
+  fold: Fold,
+  whole: World,
+  heats: Heats,
+  contents: Contents,
+  kept: Heats,
+  point: Point,
+) {
+  spec (x, y, z) = (point.x, point.y, point.z)
+  spec (a, b) = (fold.x(x, y), fold.y(x, y))
+  spec first = first_heat(whole.contents, whole.carried, x, y, z)
+
+  require fold.maps(whole.contents, contents),
+    starts_with(whole, heats),
+    whole.contents.has(x, y, z)
+  require fold.kept.height == fold.whole.height, fold.suits_heats(heats), fold.keeps(heats, kept)
+
+  claim kept.held(a, b, z) == first
+  claim first_heat(contents, world_of(contents, kept).carried, a, b, z) == first
+
+  across = Point { ..point, x: halved(x, fold.kept.width, fold.whole.width) }
+  corner = Point { ..across, y: halved(y, fold.kept.depth, fold.whole.depth) }
+  prove heats.held(x, y, z) == first
+  prove heats.held(across.x, y, z) == first by {
+    prove fold.kept.width == fold.whole.width or has_twin(heats, point, true)
+  }
+
+  prove heats.held(corner.x, corner.y, z) == first by {
+    prove fold.kept.depth == fold.whole.depth or has_twin(heats, across, false)
+  }
+
+  prove kept.extent.block().has(Point { x: a, y: b, z })
+  prove kept.held(a, b, z) == first
+  prove contents.cell_at(a, b, z) == whole.contents.cell_at(x, y, z)
 }
 
 // Whether a cell of the whole box, if there's one there, is like the one that stands for it.

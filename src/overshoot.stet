@@ -47,6 +47,21 @@ pub proof fn stops_stay_between(
   require world.has_only_met(low, high), contents.is_refill_of(world.contents, refills)
   require every refill in refills { low <= refill.cell.temperature <= high }
   claim world.repacked(contents, refills).has_only_met(low, high)
+
+  next = world.repacked(contents, refills)
+  prove every point: Point {
+    (x, y, z) = (point.x, point.y, point.z)
+    if contents.has(x, y, z) {
+      low
+        <= substance(contents, x, y, z).temperature_at(first_heat(contents, next.carried, x, y, z))
+        <= high
+    }
+  } by {
+    stops_keep_heat(world, contents, refills, point)
+    nothing_overshoots(world, low, high, point.x, point.y, point.z)
+    unfold next.heat(point.x, point.y, point.z)
+    unfold world.temperature(point.x, point.y, point.z)
+  }
 }
 
 pub proof fn is_in_range(world: World, x: Int, y: Int, z: Int) {

@@ -1,4 +1,6 @@
 // A cool box, the things that go in it, and the layouts that they can be packed in.
+part repacking
+
 import ./contents { Cartons, Cell, Contents, Limits, Refill }
 import ./geometry { Block, Extent, Length, Point }
 import ./heat { CellSize, Material, Substance, Temperature, air }

@@ -273,6 +273,28 @@ pub proof fn extremes_widen(world: World, weather: Minute, x: Int, y: Int, z: In
   prove next.earlier() == world
 }
 
+pub proof fn steps_widen_extremes(
+  world: World,
+  count: Int,
+  weather: Minute,
+  site: Site,
+  x: Int,
+  y: Int,
+  z: Int,
+) {
+  spec next = world.after_steps(count, weather)
+
+  decreases count
+
+  claim next.lowest_at(site, x, y, z) <= world.lowest_at(site, x, y, z)
+  claim next.highest(x, y, z) >= world.highest(x, y, z)
+
+  if count > 0 {
+    steps_widen_extremes(world, count - 1, weather, site, x, y, z)
+    prove next.earlier() == world.after_steps(count - 1, weather)
+  }
+}
+
 pub proof fn starts_as_packed(world: World, x: Int, y: Int, z: Int) {
   spec cell = world.contents.cell_at(x, y, z)
 

@@ -98,6 +98,13 @@ type Draft {
   }
 
 pub fn read(text: Str) -> Plan {
+  // Every stop is strictly inside the trip, while the lid is open.
+  claim if succeeds {
+    every layout in result.layouts {
+      every stop in layout.stops { is_made_on(stop, result.day) }
+    }
+  }
+
   var draft = Draft {}
   for index, line in text.trim_prefix("\u{feff}").lines() {
     (content, _) = line.cut('#')

@@ -5,6 +5,7 @@ import ./packing { Stop }
 
 // A stop as its line gives it. A `take` is for every layout, and only has a fresh item with `fill`.
 data DraftStop { line: Size, time: Time, name: Text, fresh: Item?, layout: Size? = none }
+  where fresh?.kind is not :air
 
 fn Draft.add_take(edit self, words: [Str], line: Size) {
   filling: Str? = match words {
@@ -44,13 +45,22 @@ fn in_place_of(item: Item, take fresh: Item) -> Item {
 
 // Gives each layout its stops, now that the day and all of the layouts are known.
 fn Draft.share_stops(edit self, day: Day) {
-  for given in @stops {
-    stop = given.on(day)
-    for at, edit draft in @layouts {
+  claim if succeeds {
+    every draft in @layouts {
+      every stop in draft.layout.stops { is_made_on(stop, day) }
+    }
+  }
+
+  stops = @stops.map(given => given.on(day))
+  for at, edit draft in @layouts {
+    var its = List<Stop>()
+    for index, given in @stops {
       if (given.layout else at) != at { continue }
-      draft.layout.stops.push(stop)
+      its.push(stops[index])
       draft.stop_lines.push(given.line)
     }
+
+    draft.layout.stops = its
   }
 }
 
@@ -90,6 +100,8 @@ fn gap(temperature: heat.Temperature) -> Item {
 
 // Whether it removes something, and its minute leaves a carton in the box and nothing on air.
 spec fn can_be_made(layout: Layout, stop: Stop) -> Bool {
+  opaque
+
   after = layout.during(stop.minute)
   (any piece in layout.during(stop.minute - 1).pieces { stop.removes(piece) })
     and after.is_supported()
@@ -105,9 +117,18 @@ fn check_stops(layout: Layout, lines: [Size], start: Time) {
   last = layout.stops.map(stop => stop.minute).max() else return
   var now = copy layout
   for minute in 1..last + 1 {
+    invariant now == layout.during(minute - 1)
+    invariant every stop in layout.stops { stop.minute >= minute or can_be_made(layout, stop) }
+
     stops = layout.stops_in(minute)
     if stops.is_empty() { continue }
     now = checked_after(now, stops, lines_in(layout, lines, minute), time_text(start + minute))
+    prove now == layout.during(minute)
+    prove every stop in layout.stops {
+      if stop.minute == minute { can_be_made(layout, stop) }
+    } by {
+      prove stops.has(stop)
+    }
   }
 }
 

@@ -1,11 +1,11 @@
 // Takes one layout through the day.
-part verdict
+part verdict, legs
 
 import ./day { Day, Reading }
 import ./exchange { Exchange, ice_when_fresh }
 import ./grid { Grid }
 import ./heat { Temperature, step_milliseconds }
-import ./packing { CoolBox, Layout, Medicine, Stop }
+import ./packing { CoolBox, Layout, Medicine, Piece, Stop, repacking_refills }
 import ./watch { Record, Spot, Watch, coldest_source }
 
 // The minute of the day in which a harm first happened, and the spot that it was worst at.
@@ -76,7 +76,6 @@ pub fn simulate(
     coldest: coldest_source(box, layout, day),
   }
 
-  prove trip_of(box, day, layout) == trip
   packed = grid.totals()
   var frozen: Harm? = none, too_warm: Harm? = none, milliseconds = 0
   var fates = medicines.map(medicine => Fate { medicine })
@@ -92,12 +91,15 @@ pub fn simulate(
     if not stops.is_empty() {
       for stop in stops { exchanges.push(Exchange(box, now, grid, stop)) }
       gained += grid.totals().gained
+      proof leg_is_unbroken(trip, minute)
       watch.end_leg(grid, minute, day.start + minute)
-      (contents, refills) = repacked_box(box, now, stops) else panic("the layout is for this box")
+      grid = repack(proof_only(trip), proof_only(minute), box, now, stops, medicines, grid)
       now = now.after(stops)
-      grid = grid.repacked(contents, refills, medicines.map(it => box.cartons_of(now, it)))
       watch.begin_leg(grid)
     }
+
+    prove now == layout.during(minute) and trip.can_repack(minute + 1)
+    prove trip.is_watched(watch, grid, trip.begun(minute), now, medicines)
 
     // A step belongs to the minute that it starts in.
     spec (begun, first) = (trip.begun(minute).world, trip.steps_in(minute))
@@ -114,6 +116,7 @@ pub fn simulate(
     }
 
     grid.observe()
+    prove watch.snapshot(grid) == trip.after(minute + 1)
     note_harms(proof_only(trip), proof_only(medicines), edit fates, grid, minute)
     proof unharmed_fates_are_safe(trip, fates, medicines, minute + 1)
     if frozen is none and fates.any(fate => fate.frozen is not none) {
@@ -128,6 +131,7 @@ pub fn simulate(
     if time % 60 == 0 or time == day.end() { watch.log(time, grid) }
   }
 
+  prove trip_of(box, day, layout) == trip
   if not grid.is_in_range() { panic("a cell overshot its neighbors' temperatures") }
   arrived = grid.totals()
   gained += arrived.gained
@@ -157,6 +161,32 @@ pub fn simulate(
   }
 }
 
+// Returns the grid straight after a minute's stops. `now` is what was in the box just before them.
+fn repack(
+  trip: ProofOnly<Trip>,
+  minute: ProofOnly<Size>,
+  box: CoolBox,
+  now: Layout,
+  stops: [Stop],
+  medicines: [Medicine],
+  take grid: Grid,
+) -> Grid {
+  spec ended = trip.after(minute)
+  proved require box == trip.box, now == trip.layout.during(minute - 1)
+  proved require stops == trip.layout.due(minute), stops.size > 0
+  proved require grid.world == ended.world, box.is_packed(grid.world.contents, now)
+  claim trip.repacking(minute) is not none
+    and trip.begun(minute) == ended.then(minute, result.world)
+  claim box.is_packed(result.world.contents, now.changed(stops)) and result.is_observed()
+  claim box.has_medicines(now.changed(stops), medicines, result.cartons)
+
+  (contents, refills) = repacked_box(box, now, stops) else panic("the layout is for this box")
+  next = now.after(stops)
+  prove trip.repacking(minute) == (contents, refills)
+  proof repacking_refills(box, now, stops, grid.world.contents, contents, refills)
+  grid.repacked(contents, refills, medicines.map(medicine => box.cartons_of(next, medicine)))
+}
+
 // Gives this minute to each harm that has no earlier one.
 fn note_harms(
   trip: ProofOnly<Trip>,
@@ -176,8 +206,7 @@ fn note_harms(
         and trip.has_fate(its, if each < at { minute + 1 } else { minute })
     }
 
-    proof cartons_share_frost(trip, fates[at].medicine, grid.cartons[at], minute)
-    proof cartons_share_warmth(trip, fates[at].medicine, grid.cartons[at], minute)
+    proof minute_adds_harm(trip, fates[at].medicine, grid.cartons[at], minute)
     edit fate = fates[at]
     if harms.is_frozen and fate.frozen is none { fate.frozen = minute }
     if harms.is_too_warm and fate.too_warm is none { fate.too_warm = minute }

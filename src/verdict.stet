@@ -4,7 +4,7 @@ part of trip
 import ./contents { Cartons, Contents, Refill }
 import ./day { Minute }
 import ./geometry { Point, Site }
-import ./physics { World, extremes_widen }
+import ./physics { World }
 import ./watch { Snapshot }
 
 // A layout in its box, on a day. `coldest` is the coldest thing that it starts with or meets.
@@ -55,12 +55,15 @@ spec fn Trip.steps_in(self, minutes: Int) -> Int {
   (minutes * 60_000).ceil_div(step_milliseconds(@box.cell_size))
 }
 
+spec fn Trip.steps_of(self, minute: Int) -> Int { @steps_in(minute + 1) - @steps_in(minute) }
+
 // The box after every step of so many minutes.
 pub spec fn Trip.after(self, minutes: Int) -> Snapshot {
   opaque
 
   decreases (minutes, 0)
   claim result.box == @box and result.layout == @layout and result.coldest == @coldest
+  claim result.previous is not none or result.since == 0
 
   if minutes <= 0 {
     return Snapshot {
@@ -71,16 +74,17 @@ pub spec fn Trip.after(self, minutes: Int) -> Snapshot {
     }
   }
 
-  (begun, steps) = (@begun(minutes - 1), @steps_in(minutes) - @steps_in(minutes - 1))
-  Snapshot { ..begun, world: begun.world.after_steps(steps, @weather(minutes - 1)) }
+  (begun, last) = (@begun(minutes - 1), minutes - 1)
+  Snapshot { ..begun, world: begun.world.after_steps(@steps_of(last), @weather(last)) }
 }
 
 // The box after a minute's stops, and before its first step.
-spec fn Trip.begun(self, minute: Int) -> Snapshot {
+pub spec fn Trip.begun(self, minute: Int) -> Snapshot {
   opaque
 
   decreases (minute, 1)
   claim result.box == @box and result.layout == @layout and result.coldest == @coldest
+  claim result.previous is not none or result.since == 0
 
   ended = @after(minute)
   if @layout.due(minute).size == 0 { return ended }
@@ -238,21 +242,17 @@ spec fn Trip.follows_fates(self, fates: [Fate], medicines: [Medicine], minutes: 
   fates.map(fate => fate.medicine) == medicines and every fate in fates { @has_fate(fate, minutes) }
 }
 
-proof fn cartons_share_frost(trip: Trip, medicine: Medicine, cartons: Cartons, minutes: Int) {
-  spec then = trip.after(minutes)
-
-  require trip.box.has_cartons(trip.layout.pieces, medicine, cartons), minutes > 0
-  require trip.layout.room == trip.box.inside, trip.contents.extent == trip.box.outside()
-
-  claim trip.has_frozen(medicine, minutes) == then.world.has_frozen(cartons)
+proof fn cartons_share_frost(trip: Trip, then: Snapshot, medicine: Medicine, cartons: Cartons) {
+  require trip.box.has_cartons(trip.layout.pieces, medicine, cartons)
+  require trip.is_sound(), then.box == trip.box, then.layout == trip.layout
+  claim leg_freezes(then, medicine) == then.world.has_frozen(cartons)
 
   (wall, limits) = (trip.box.wall, medicine.limits)
   prove every piece in trip.layout.pieces {
     every point: Point {
       every site: Site {
         if piece.item.holds(medicine) and piece.block.has_site(point, site) {
-          then.lowest_at(medicine.name, point, site) >= limits.freezes
-            or then.world.has_frozen(cartons)
+          then.leg_lowest(point, site) >= limits.freezes or then.world.has_frozen(cartons)
         }
       }
     }
@@ -266,7 +266,7 @@ proof fn cartons_share_frost(trip: Trip, medicine: Medicine, cartons: Cartons, m
       every site: Site {
         if block.has_site(point, site) {
           then.world.lowest_at(site, point.x, point.y, point.z) >= limits.freezes
-            or trip.has_frozen(medicine, minutes)
+            or leg_freezes(then, medicine)
         }
       }
     }
@@ -281,25 +281,22 @@ proof fn cartons_share_frost(trip: Trip, medicine: Medicine, cartons: Cartons, m
   }
 }
 
-proof fn cartons_share_warmth(trip: Trip, medicine: Medicine, cartons: Cartons, minutes: Int) {
-  spec then = trip.after(minutes)
-
-  require trip.box.has_cartons(trip.layout.pieces, medicine, cartons), minutes > 0
-  require trip.layout.room == trip.box.inside, trip.contents.extent == trip.box.outside()
-
-  claim trip.has_overheated(medicine, minutes) == then.world.has_overheated(cartons)
+proof fn cartons_share_warmth(trip: Trip, then: Snapshot, medicine: Medicine, cartons: Cartons) {
+  require trip.box.has_cartons(trip.layout.pieces, medicine, cartons)
+  require trip.is_sound(), then.box == trip.box, then.layout == trip.layout
+  claim leg_overheats(then, medicine) == then.world.has_overheated(cartons)
 
   (wall, limits) = (trip.box.wall, medicine.limits)
   prove every block in cartons.blocks {
     every point: Point {
       if block.has(point) {
         then.world.highest(point.x, point.y, point.z) <= limits.warm
-          or trip.has_overheated(medicine, minutes)
+          or leg_overheats(then, medicine)
       }
     }
   } by {
     inside = Point { x: point.x - wall, y: point.y - wall, z: point.z - wall }
-    prove then.highest(medicine.name, inside) == then.world.highest(point.x, point.y, point.z)
+    prove then.leg_highest(inside) == then.world.highest(point.x, point.y, point.z)
   }
 }
 
@@ -376,32 +373,41 @@ proof fn medicine_stays_harmed(trip: Trip, medicine: Medicine, early: Int, late:
     trip.has_overheated(medicine, late)
   }
 
-  if early <= late { records_only_widen(trip, early, late) }
+  records_only_widen(trip, early, late)
 }
 
 proof fn harm_lasts(trip: Trip, early: Int, late: Int) {
   claim if 0 <= early <= late and trip.stays_unfrozen(late) { trip.stays_unfrozen(early) }
   claim if 0 <= early <= late and trip.stays_cool(late) { trip.stays_cool(early) }
 
-  if early <= late { records_only_widen(trip, early, late) }
+  records_only_widen(trip, early, late)
 }
 
 // What's been harmed stays harmed.
 proof fn records_only_widen(trip: Trip, early: Int, late: Int) {
-  require early <= late
-
   claim every name: Text {
-    every point: Point {
+    if 0 <= early <= late { widens_to(trip.after(early), trip.after(late), name) }
+  } by {
+    record_only_widens(trip, name, early, late)
+  }
+}
+
+spec fn widens_to(moment: Snapshot, later: Snapshot, name: Text) -> Bool {
+  (every point: Point { later.highest(name, point) >= moment.highest(name, point) })
+    and every point: Point {
       every site: Site {
-        trip.after(late).lowest_at(name, point, site)
-          <= trip.after(early).lowest_at(name, point, site)
+        later.lowest_at(name, point, site) <= moment.lowest_at(name, point, site)
       }
     }
-  }
+}
 
-  claim every name: Text {
-    every point: Point {
-      trip.after(late).highest(name, point) >= trip.after(early).highest(name, point)
-    }
+proof fn record_only_widens(trip: Trip, name: Text, early: Int, late: Int) {
+  require 0 <= early <= late
+  decreases late - early
+  claim widens_to(trip.after(early), trip.after(late), name)
+
+  if early < late {
+    record_only_widens(trip, name, early, late - 1)
+    minute_is_recorded(trip, name, late - 1)
   }
 }

@@ -1,8 +1,10 @@
 // Finds the part of a carton that has fared worst, and what a thermometer there would have shown.
+part pasts
+
 import bitset { BitSet }
 import ./contents { Limits }
 import ./day { Day, Reading, Time }
-import ./geometry { Point, Site }
+import ./geometry { Point, Site, cells_read_back }
 import ./grid { Gauge, Grid }
 import ./heat { Temperature }
 import ./logbook { Logbook }
@@ -47,11 +49,20 @@ pub spec fn Snapshot.then(self, minute: Int, world: World) -> Snapshot {
   Snapshot { ..self, world, since: minute, previous: self }
 }
 
-// What a point of the box's inside has been through, in the legs that carried a medicine.
+// What a point of the box's inside has been through in the present leg.
+pub spec fn Snapshot.leg_lowest(self, point: Point, site: Site) -> Int {
+  @world.lowest_at(site, point.x + @box.wall, point.y + @box.wall, point.z + @box.wall)
+}
+
+pub spec fn Snapshot.leg_highest(self, point: Point) -> Int {
+  @world.highest(point.x + @box.wall, point.y + @box.wall, point.z + @box.wall)
+}
+
+// The same, in all of the legs that carried a medicine.
 pub spec fn Snapshot.lowest_at(self, name: Text, point: Point, site: Site) -> Int {
   opaque
 
-  now = @world.lowest_at(site, point.x + @box.wall, point.y + @box.wall, point.z + @box.wall)
+  now = @leg_lowest(point, site)
   ended = @previous else return now
   before = ended.lowest_at(name, point, site)
   if @layout.carries(name, @since) { min(before, now) } else { before }
@@ -60,7 +71,7 @@ pub spec fn Snapshot.lowest_at(self, name: Text, point: Point, site: Site) -> In
 pub spec fn Snapshot.highest(self, name: Text, point: Point) -> Int {
   opaque
 
-  now = @world.highest(point.x + @box.wall, point.y + @box.wall, point.z + @box.wall)
+  now = @leg_highest(point)
   ended = @previous else return now
   before = ended.highest(name, point)
   if @layout.carries(name, @since) { max(before, now) } else { before }
@@ -151,26 +162,12 @@ pub type Watch {
   pub readonly previous: ProofOnly<Snapshot?> = proof_only(none),
 }
   claim match @previous {
-    none => @pasts.is_empty()
+    none => @pasts.is_empty() and @since == 0
     some(ended) => ended.layout == @layout
       and ended.coldest == @coldest_source
       and @pasts.size == @layout.pieces.size
       and every at, past in @pasts { ended.has_past(at, past, @since) }
   }
-
-// Whether a carton's past has its spots' records, and says if it's still there in a later minute.
-spec fn Snapshot.has_past(self, at: Int, past: Past, minute: Int) -> Bool {
-  opaque
-
-  piece = @layout.pieces.get(at) else return false
-  piece.item.kind is not :carton(_)
-    or ((past.end is none) == @layout.carries(piece.item.name, minute) and every spot: Spot {
-      if spot.piece == at and @has_spot(spot) {
-        past.cells.get(piece.block.index_of(spot.point)) is some(some(seen))
-          and @has_record(seen.at(spot))
-      }
-    })
-}
 
 fn Seen.at(self, spot: Spot) -> Record {
   Record { spot, lowest: @lowest, highest: @highest, coldest: @coldest }
@@ -198,8 +195,7 @@ pub fn Watch.begin_leg(edit self, grid: Grid) {
 
 // Keeps all that the grid knows of the cartons, just before the stops of `minute`, at `time`.
 pub fn Watch.end_leg(edit self, grid: Grid, minute: Size, time: Time) {
-  proved require @can_read(grid), @since < minute
-  proved require every stop in @layout.stops { not (@since < stop.minute < minute) }
+  proved require @can_read(grid), @leg_ends(minute)
   claim @box == old @box and @layout == old @layout and @coldest_source == old @coldest_source
   claim @since == minute and @previous == (old self).snapshot(grid)
 
@@ -211,35 +207,72 @@ pub fn Watch.end_leg(edit self, grid: Grid, minute: Size, time: Time) {
 
   stops = @layout.stops_in(minute)
   ended: ProofOnly<Snapshot?> = proof_only(@snapshot(grid))
-  @pasts = List.filled_by(@layout.pieces.size, at => @past_of(grid, at, stops, time))
+  @pasts = List.filled_by(@layout.pieces.size, at => @past_of(grid, at, stops, minute, time))
   @since = minute
   @previous = ended
 }
 
-fn Watch.past_of(self, grid: Grid, at: Size, stops: [Stop], time: Time) -> Past {
-  proved require @can_read(grid)
+fn Watch.past_of(self, grid: Grid, at: Size, stops: [Stop], minute: Size, time: Time) -> Past {
+  spec moment = @snapshot(grid)
+  proved require @can_read(grid), @leg_ends(minute), stops == @layout.due(minute)
+  claim moment.has_past(at, result, minute)
 
   piece = @layout.pieces[at]
   :carton(limits) = piece.item.kind else return Past {}
-  if not @is_carried(at) { return @pasts[at] }
-  cells: List<Seen?> = List.filled_by(piece.block.size.volume(), index => {
-    point = piece.block.point_at(index)
-    if not piece.block.is_on_surface(point) { return none }
-    spot = Spot { piece: at, point, limits, can_freeze: @coldest_source < limits.freezes }
-    Record { lowest, highest, coldest, .. } = @record(grid, spot)
-    Seen { lowest, highest, coldest, latest: grid.latest(@gauge(grid, point)) }
+  prove @is_carried(at) == @layout.carries(piece.item.name, @since)
+  prove @layout.carries(piece.item.name, minute)
+    == (@is_carried(at) and not stops.any(stop => stop.removes(piece)))
+  if not @is_carried(at) {
+    proof taken_keeps_past(moment, at, @pasts[at], minute)
+    return @pasts[at]
+  }
+
+  can_freeze = @coldest_source < limits.freezes
+  cells = List.filled_by(piece.block.size.volume(), index => {
+    @see(grid, Spot { piece: at, point: piece.block.point_at(index), limits, can_freeze })
   })
 
+  prove every spot: Spot {
+    if spot.piece == at and moment.has_spot(spot) {
+      cells.get(piece.block.position(spot.point)) is some(some(seen))
+        and moment.has_record(seen.at(spot))
+    }
+  } by {
+    cells_read_back(piece.block, spot.point)
+  }
+
   Past { cells, end: if stops.any(stop => stop.removes(piece)) { time } else { none } }
+}
+
+// It's none for a cell that's inside its carton.
+fn Watch.see(self, grid: Grid, spot: Spot) -> Seen? {
+  proved require @can_read(grid)
+  claim if @snapshot(grid).has_spot(spot) {
+    result is some(seen) and @snapshot(grid).has_record(seen.at(spot))
+  }
+
+  if not @layout.pieces[spot.piece].block.is_on_surface(spot.point) { return none }
+  Record { lowest, highest, coldest, .. } = @record(grid, spot)
+  Seen { lowest, highest, coldest, latest: grid.latest(@gauge(grid, spot.point)) }
+}
+
+// Whether no stop comes between the present leg's start and this later minute.
+pub spec fn Watch.leg_ends(self, minute: Int) -> Bool {
+  @since < minute and every stop in @layout.stops { not (@since < stop.minute < minute) }
 }
 
 // Whether a carton is still in the box.
 fn Watch.is_carried(self, piece: Size) -> Bool { @pasts.get(piece)?.end is none }
 
-// It's none until there has been a stop.
-fn Watch.seen(self, spot: Spot) -> Seen? {
-  past = try @pasts.get(spot.piece)
-  past.cells[@layout.pieces[spot.piece].block.index_of(spot.point)]
+// What a spot had been through by the last stop.
+fn Watch.seen(self, spot: Spot) -> Seen {
+  claim if @previous is some(ended) and ended.has_spot(spot) {
+    ended.has_record(result.at(spot))
+      and @is_carried(spot.piece) == @layout.carries(ended.name_at(spot), @since)
+  }
+
+  @pasts[spot.piece].cells[@layout.pieces[spot.piece].block.index_of(spot.point)]
+    else panic("a carton's past has each of its spots")
 }
 
 pub fn coldest_source(box: CoolBox, layout: Layout, day: Day) -> Temperature {
@@ -292,8 +325,8 @@ pub fn Watch.readings(self, grid: Grid, spot: Spot) -> List<Reading> {
 
   time =
     @pasts.get(spot.piece)?.end else return readings + @logbook.readings(@gauge(grid, spot.point))
-  seen = @seen(spot) else panic("a carton's past has each of its spots")
-  if readings.last()?.time != time { readings.push(Reading { time, temperature: seen.latest }) }
+  last = Reading { time, temperature: @seen(spot).latest }
+  if readings.last()?.time != time { readings.push(last) }
   readings
 }
 
@@ -351,14 +384,25 @@ pub fn Watch.record(self, grid: Grid, spot: Spot) -> Record {
   claim result.spot == spot
   claim if @snapshot(grid).has_spot(spot) { @snapshot(grid).has_record(result) }
 
-  seen = @seen(spot) else return @record_of_leg(grid, spot)
-  if not @is_carried(spot.piece) { return seen.at(spot) }
+  spec moment = @snapshot(grid)
+  if @pasts.is_empty() { return @record_of_leg(grid, spot) }
+  before = @seen(spot).at(spot)
+  if not @is_carried(spot.piece) {
+    proof if moment.has_spot(spot) { taken_keeps_record(moment, before) }
+    return before
+  }
+
   now = @record_of_leg(grid, spot)
+  proof if moment.has_spot(spot) { legs_join(moment, before, now) }
+  before.joined(now)
+}
+
+fn Record.joined(self, later: Record) -> Record {
   Record {
-    spot,
-    lowest: min(seen.lowest, now.lowest),
-    highest: max(seen.highest, now.highest),
-    coldest: min(seen.coldest, now.coldest),
+    spot: @spot,
+    lowest: min(@lowest, later.lowest),
+    highest: max(@highest, later.highest),
+    coldest: min(@coldest, later.coldest),
   }
 }
 
