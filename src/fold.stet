@@ -131,13 +131,6 @@ fn mirrors(heats: Heats?, is_sideways: Bool) -> Bool {
   for z in 0..height {
     for y in 0..depth {
       for x in 0..width {
-        invariant every point: Point {
-          is_earlier =
-            point.z < z or (point.z == z and (point.y < y or (point.y == y and point.x < x)))
-          not (given.extent.block().has(point) and is_earlier)
-            or has_twin(given, point, is_sideways)
-        }
-
         (a, b) = if is_sideways { (width - 1 - x, y) } else { (x, depth - 1 - y) }
         if given.at(Point { x, y, z }) != given.at(Point { x: a, y: b, z }) { return false }
       }

@@ -81,17 +81,7 @@ pub proof fn cells_read_back(block: Block, point: Point) {
   claim 0 <= block.position(point) < block.size.volume()
   claim every other: Point {
     if block.has(other) and block.position(other) == block.position(point) { other == point }
-  } by {
-    points_read_back(block.size, block.within(other))
   }
-
-  points_read_back(block.size, block.within(point))
-}
-
-spec fn Block.within(self, point: Point) -> Point {
-  require @has(point)
-
-  Point { x: point.x - @corner.x, y: point.y - @corner.y, z: point.z - @corner.z }
 }
 
 pub fn Block.each_point(self, visit: fn(Point)) {

@@ -35,8 +35,6 @@ pub fn Heats.new(extent: Extent, heat_at: fn(Point) -> i32) -> Heats {
   claim result.extent == extent
   claim every point: Point {
     if extent.block().has(point) { result.held(point.x, point.y, point.z) == heat_at(point) }
-  } by {
-    points_read_back(extent, point)
   }
 
   Heats { extent, units: List.filled_by(extent.volume(), at => heat_at(extent.point_at(at))) }
@@ -83,9 +81,6 @@ fn Heats.set(edit self, cell: Point, heat: i32) {
     if @extent.block().has(point) {
       @held(x, y, z) == if point == cell { heat } else { (old self).held(x, y, z) }
     }
-  } by {
-    points_read_back(@extent, point)
-    points_read_back(@extent, cell)
   }
 
   @units[@extent.index_of(cell)] = heat

@@ -56,7 +56,6 @@ pub proof fn fresh_frost_counts(trip: Trip, piece: Piece, point: Point, site: Si
   }
 
   minute_is_recorded(trip, piece.item.name, minute)
-  unfold trip.begun(minute).world.lowest_at(site, x, y, z)
   steps_widen_extremes(
     trip.begun(minute).world,
     trip.steps_of(minute),
@@ -66,7 +65,6 @@ pub proof fn fresh_frost_counts(trip: Trip, piece: Piece, point: Point, site: Si
     y,
     z,
   )
-  unfold trip.after(minute + 1)
 }
 
 // Once a medicine is out of the box, nothing changes what it has been through, even in that minute.
@@ -98,10 +96,7 @@ proof fn leg_is_unbroken(trip: Trip, minutes: Int) {
   claim every stop in trip.layout.stops { not (since < stop.minute < minutes) }
 
   unfold trip.after(minutes)
-  if minutes > 0 {
-    leg_is_unbroken(trip, minutes - 1)
-    unfold trip.begun(minutes - 1)
-  }
+  if minutes > 0 { leg_is_unbroken(trip, minutes - 1) }
 }
 
 // What one more minute adds to the record of each point, for a medicine.
@@ -147,20 +142,9 @@ proof fn point_is_recorded(trip: Trip, name: Text, minute: Int, point: Point, si
   (x, y, z) = (point.x + wall, point.y + wall, point.z + wall)
   steps_widen_extremes(begun.world, trip.steps_of(minute), trip.weather(minute), site, x, y, z)
   leg_is_unbroken(trip, minute)
-  leg_is_unbroken(trip, minute + 1)
-  prove trip.layout.carries(name, next.since) == is_carried
-  unfold trip.after(minute + 1)
-  unfold trip.begun(minute)
-  unfold next.lowest_at(name, point, site)
-  unfold next.highest(name, point)
-  if trip.layout.due(minute).size == 0 {
-    prove next.previous == was.previous and next.since == was.since and begun == was
-    prove was.previous is not none or was.since == 0
-    unfold was.lowest_at(name, point, site)
-    unfold was.highest(name, point)
-  } else {
-    prove next.previous == was and minute > 0
-  }
+
+  // A stop starts a new leg, and the old one stays as it ended.
+  if trip.layout.due(minute).size > 0 { prove next.previous == was and minute > 0 }
 }
 
 // The grid watches just the cartons that are in the box.
@@ -173,13 +157,6 @@ proof fn cartons_are_carried(trip: Trip, medicine: Medicine, cartons: Cartons, m
   }
 
   cartons_stay_until_taken(trip.layout, minute)
-  now = trip.layout.during(minute)
-  prove every at, piece in trip.layout.pieces {
-    now.pieces[at].item.holds(medicine)
-      == (piece.item.holds(medicine) and trip.layout.carries(medicine.name, minute))
-  }
-
-  if cartons.blocks.size > 0 { prove cartons.blocks.has(cartons.blocks[0]) }
 }
 
 // What the grid says of a medicine's cartons is what a minute adds to its harm.

@@ -153,20 +153,7 @@ proof fn cell_starts_alike(
   claim kept.held(a, b, z) == first
   claim first_heat(contents, world_of(contents, kept).carried, a, b, z) == first
 
-  across = Point { ..point, x: halved(x, fold.kept.width, fold.whole.width) }
-  corner = Point { ..across, y: halved(y, fold.kept.depth, fold.whole.depth) }
   prove heats.held(x, y, z) == first
-  prove heats.held(across.x, y, z) == first by {
-    prove fold.kept.width == fold.whole.width or has_twin(heats, point, true)
-  }
-
-  prove heats.held(corner.x, corner.y, z) == first by {
-    prove fold.kept.depth == fold.whole.depth or has_twin(heats, across, false)
-  }
-
-  prove kept.extent.block().has(Point { x: a, y: b, z })
-  prove kept.held(a, b, z) == first
-  prove contents.cell_at(a, b, z) == whole.contents.cell_at(x, y, z)
 }
 
 // Whether a cell of the whole box, if there's one there, is like the one that stands for it.

@@ -59,8 +59,6 @@ pub proof fn stops_stay_between(
   } by {
     stops_keep_heat(world, contents, refills, point)
     nothing_overshoots(world, low, high, point.x, point.y, point.z)
-    unfold next.heat(point.x, point.y, point.z)
-    unfold world.temperature(point.x, point.y, point.z)
   }
 }
 

@@ -34,9 +34,6 @@ proof fn taken_keeps_record(moment: Snapshot, before: Record) {
   prove every site: Site {
     moment.lowest_at(name, point, site) == ended.lowest_at(name, point, site)
   }
-
-  prove moment.highest(name, point) == ended.highest(name, point)
-  prove moment.coldest_at(before.spot) == ended.coldest_at(before.spot)
 }
 
 proof fn legs_join(moment: Snapshot, before: Record, now: Record) {

@@ -18,7 +18,6 @@ pub proof fn cartons_stay_until_taken(layout: Layout, minute: Int) {
     }
   }
 
-  unfold layout.during(minute)
   if minute > 0 { cartons_stay_until_taken(layout, minute - 1) }
 }
 
@@ -58,7 +57,6 @@ pub proof fn repacking_refills(
       box.puts(piece.block, refill.block) and refill.cell == piece.changed(stops).item.cell()
     }) else never
 
-    prove next.pieces[at] == layout.pieces[at].changed(stops)
     piece_has_cell(box, next, after, at, point)
   }
 }
@@ -81,15 +79,10 @@ proof fn cell_is_kept(
 
   (a, b, c) = (x - box.wall, y - box.wall, z - box.wall)
   if layout.pieces.find_where(piece => piece.block.holds(a, b, c)) is some(at) {
-    prove not stops.any(stop => stop.removes(layout.pieces[at]))
-    prove next.pieces[at] == layout.pieces[at]
     piece_has_cell(box, layout, before, at, point)
     piece_has_cell(box, next, after, at, point)
   } else {
-    prove every at, piece in next.pieces { piece.block == layout.pieces[at].block }
     prove every piece in next.pieces { not piece.block.holds(a, b, c) }
-    gap_has_cell(box, layout, before, point)
-    gap_has_cell(box, next, after, point)
   }
 }
 
@@ -107,15 +100,4 @@ proof fn piece_has_cell(box: CoolBox, layout: Layout, contents: Contents, at: In
   prove piece.block.has(inner)
   prove contents.cell_at(inner.x + box.wall, inner.y + box.wall, inner.z + box.wall)
     == piece.item.cell()
-}
-
-proof fn gap_has_cell(box: CoolBox, layout: Layout, contents: Contents, point: Point) {
-  spec (x, y, z) = (point.x - box.wall, point.y - box.wall, point.z - box.wall)
-  spec substance = if box.inside.block().holds(x, y, z) { air } else { box.material.substance() }
-
-  require box.is_packed(contents, layout), box.outside().block().has(point)
-  require every piece in layout.pieces { not piece.block.holds(x, y, z) }
-
-  claim contents.cell_at(point.x, point.y, point.z)
-    == Cell { substance, temperature: box.temperature }
 }

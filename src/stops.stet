@@ -124,11 +124,6 @@ fn check_stops(layout: Layout, lines: [Size], start: Time) {
     if stops.is_empty() { continue }
     now = checked_after(now, stops, lines_in(layout, lines, minute), time_text(start + minute))
     prove now == layout.during(minute)
-    prove every stop in layout.stops {
-      if stop.minute == minute { can_be_made(layout, stop) }
-    } by {
-      prove stops.has(stop)
-    }
   }
 }
 

@@ -107,7 +107,6 @@ pub fn simulate(
     while milliseconds < (minute + 1) * 60_000 {
       invariant milliseconds == steps * step_milliseconds(box.cell_size)
         and grid.world == begun.after_steps(steps - first, weather)
-      invariant box.has_medicines(now, medicines, grid.cartons)
       invariant first <= steps <= trip.steps_in(minute + 1)
 
       grid.step(weather.air, weather.is_open)
@@ -182,7 +181,6 @@ fn repack(
 
   (contents, refills) = repacked_box(box, now, stops) else panic("the layout is for this box")
   next = now.after(stops)
-  prove trip.repacking(minute) == (contents, refills)
   proof repacking_refills(box, now, stops, grid.world.contents, contents, refills)
   grid.repacked(contents, refills, medicines.map(medicine => box.cartons_of(next, medicine)))
 }
@@ -201,6 +199,7 @@ fn note_harms(
   claim trip.follows_fates(fates, medicines, minute + 1)
 
   for at, harms in grid.harms() {
+    // The fates before this one are up to date.
     invariant every each, its in fates {
       its.medicine == (old fates)[each].medicine
         and trip.has_fate(its, if each < at { minute + 1 } else { minute })
@@ -211,8 +210,6 @@ fn note_harms(
     if harms.is_frozen and fate.frozen is none { fate.frozen = minute }
     if harms.is_too_warm and fate.too_warm is none { fate.too_warm = minute }
   }
-
-  prove fates.map(fate => fate.medicine) == (old fates).map(fate => fate.medicine)
 }
 
 // Only a carton's surface has spots, and what's inside it never fares worse than that.

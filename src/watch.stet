@@ -219,7 +219,6 @@ fn Watch.past_of(self, grid: Grid, at: Size, stops: [Stop], minute: Size, time: 
 
   piece = @layout.pieces[at]
   :carton(limits) = piece.item.kind else return Past {}
-  prove @is_carried(at) == @layout.carries(piece.item.name, @since)
   prove @layout.carries(piece.item.name, minute)
     == (@is_carried(at) and not stops.any(stop => stop.removes(piece)))
   if not @is_carried(at) {
