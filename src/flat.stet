@@ -8,7 +8,7 @@ import ./geometry { Extent, Point, points_read_back }
 import ./heat { Conductance, Latent, Slope, Substance, Temperature, temperature_of }
 import ./heat { downward_conductance, side_conductance, surface_conductance, upward_conductance }
 import ./mesh { Mesh, Stride }
-import ./physics { World, is_under_lid, one_step, open_faces, starts_as_packed, substance, surface }
+import ./physics { World, is_under_lid, one_step, open_faces, substance, surface }
 import ./plain
 
 pub type Model {

@@ -17,6 +17,11 @@ pub type Plan {
   // Every layout is for this box, and each of its pieces rests on something.
   claim every layout in @layouts { layout.room == @box.inside and layout.is_supported() }
 
+  // Air needs no support, but only a stop puts it in a piece's place.
+  claim every layout in @layouts {
+    every piece in layout.pieces { piece.item.kind is not :air }
+  }
+
   // Every layout has a carton, and has as many of each name as any other layout.
   claim every layout in @layouts {
     any piece in layout.pieces { piece.item.kind is :carton(_) }
@@ -90,6 +95,7 @@ type Draft {
   stops: List<DraftStop> = [],
 }
   claim every name, item in @items { item.name == name and starts_unharmed(item) }
+  claim every _, item in @items { item.kind is not :air }
   claim every draft in @layouts { @box is some(box) and draft.layout.room == box.inside }
   claim every draft in @layouts {
     every piece in draft.layout.pieces {
@@ -209,7 +215,7 @@ fn read_carton(words: [Str], box: CoolBox) -> Item {
 }
 
 fn Draft.add_item(edit self, item: Item) {
-  proved require starts_unharmed(item)
+  proved require starts_unharmed(item), item.kind is not :air
 
   if @items.has(item.name) { fail problem("something else is already called {item.name}") }
   @items[item.name] = item
