@@ -39,8 +39,8 @@ None.
 - The whole day is always simulated, so freezing counts even after a medicine has got too warm.
 - Safe time is rounded down to the minute. The coldest and warmest temperatures are rounded outward.
 - The thermometer goes where a medicine first freezes. If none does, it goes where one first gets
-  too warm, or else where one has the least margin. Where a carton is one cell thick, it goes halfway
-  between the two faces, so neither is named.
+  too warm, or else where one has the least margin. Where a carton is one cell thick, it goes
+  halfway between the two faces, so neither is named.
 - Of the spots that freeze in the first minute that any does, the thermometer goes on the one that
   has by then been furthest below its freezing point, and then on the one whose own cell has been
   coldest. Of safe spots with equal margins, it goes on the one whose own cell was least cooled.
@@ -51,19 +51,22 @@ None.
 - While the lid is open, every surface that can be seen from above is also open to the day's air.
   A repeated opening happens at its `until` time too, if it falls due then.
 - An ice pack above 0 °C is a pack of water. If it freezes, the ice left can be over 100%.
-- A stop comes before its minute's first step. The stops of one minute happen together, and name what
-  was in the box just before. A fresh piece lies as the old one did, and other cells keep their heat.
+- A stop comes before its minute's first step. The stops of one minute happen together, and name
+  what was in the box just before. A fresh piece lies as the old one did, and other cells keep their
+  heat.
 - A medicine that's taken out isn't judged in that minute or later, for harm, Coldest, Warmest or
   margins. A thermometer on it ends then, with a last reading. The drawings show the first packing.
-- Ice left is the ice at the end, as a share of what the packs then in the box held when they went in.
+- Ice left is the ice at the end, as a share of what the packs then in the box held when they went
+  in.
 - The heat gained at stops is that in all that went in, less that in all that came out, counted from
   0 °C with ice unmelted. The air that takes a carton's place is among what went in.
 - A stop has to be strictly inside the trip, with the lid open. It has to find what it removes, and
   leave a carton in the box and nothing resting on air. If several lines of one minute share the
-  blame, the last is named. A piece that's left unsupported is named as it is after that minute's stops.
+  blame, the last is named. A piece that's left unsupported is named as it is after that minute's
+  stops.
 - A medicine gives off no extra heat as it freezes.
 - A plan is refused if a carton starts outside its limits, a carton weighs under 50 or over 2,500 g
   a liter, or a pack's water overfills it or fills less than a quarter.
 - So that the numbers fit, a length is at most 2,000 mm, a box has at most 16 million cells (up to
-  about 350 MB for each layout that's running), and the last time is 99:59. A temperature has at
-  most one decimal, after a point.
+  about 350 MB for each layout that's running, and some 300 MB more with stops), and the last time
+  is 99:59. A temperature has at most one decimal, after a point.

@@ -70,10 +70,35 @@ layout ice around it                               # as many layouts as you like
   every layout has to carry the same cartons.
 - For a longer trip, count the hours on: 30:00 is 06:00 the next day.
 
+## Planning stops
+Two more lines hand over medicines and change the ice. examples/three-days.plan uses both.
+
+```text
+take 11:00 measles                # every carton of that name, in every layout
+take 11:00 measles fill wadding   # the same, with a fresh spacer in each one's place
+swap 25:00 sweating for hard      # every pack of that name, in the layout above this line
+```
+
+- A stop has to be after the trip's start and before its end, in a minute when the lid is open.
+- A fresh piece is as its own line describes it. It needs the old one's three lengths, in any order,
+  and lies as the old one did. Without `fill`, a carton's place is filled by that minute's outside
+  air.
+- Nothing else moves, so a stop that leaves a piece resting on nothing is refused. So is one that
+  leaves no carton, or that names something that isn't in the box then.
+- The lines may come in any order of time. Those of one minute happen together, before its first
+  step, and name what was in the box just before.
+
+A medicine is judged until it's taken out, and harm before then still counts. Fresh ice can freeze a
+face in the stop's own minute. Ice left is a share of what the last packs held when they went in.
+
+The drawings show the box as it's first packed. If the thermometer's carton is taken out, its
+readings end then. The guide goes on to list the stops, with the ice that was left in each swap's
+old packs, and to give the heat that the box gains or loses at them.
+
 ## How far to trust it
 It's for comparing layouts, and hasn't been checked against a real box, so use the thermometer. Its
-constants are estimates. It leaves out sunshine, leaks around the lid, and cartons that are taken
-out during the day.
+constants are estimates. It leaves out sunshine and leaks around the lid. A stop's changes take no
+time, and the pieces that stay aren't lifted out to make them.
 
 Warmth is judged half a cell inside a carton. Smaller cells look nearer to the surface and usually
 give shorter times: with 5 mm cells, the second layout above lasts 6 h 47. A face's temperature is
@@ -99,23 +124,34 @@ simulated, with exactly the same answers. That needs an even number of cells fro
 `STET_CORES=1`, since cores that share a layout wait for each other at every step.
 slow/outreach.sh times and checks this plan.
 
+Each minute with stops sets the grid up again. That takes about 3 ms for the Limpopo box in 10 mm
+cells. With 16 million cells it takes seconds, and up to 300 MB more memory. If a stop leaves
+the two halves unlike, both are simulated from then on.
+
 ## What's proved and what's tested
 src/physics.stet says what the simulation means: each cell's heat, and each cell's and face's
-temperature, after any number of steps, in exact arithmetic. Read it, and src/verdict.stet, to see
-what the proofs promise. They are about the simulated box, not a real one. They cover the runs that
-finish: that the program doesn't crash is only tested.
+temperature, after any number of steps and stops, in exact arithmetic. Read it, and
+src/verdict.stet, to see what the proofs promise. They are about the simulated box, not a real one.
+They cover the runs that finish: that the program doesn't crash is only tested.
 
 **Proved**
 - The SIMD step that the program runs gives every cell exactly that heat, also when the box is
   halved at a mirror, turned, or split into bands. So does the plain step (src/plain.stet), and so
   the two agree (src/agreement.stet). The vectors' wrapping arithmetic never changes an answer.
-- In each step, the cells together gain exactly what crosses the box's outside.
+- In each step, the cells together gain exactly what crosses the box's outside. At each stop, they
+  gain exactly the heat in what goes in, less that in what comes out.
+- A minute's stops replace just the pieces that they name, before its first step. Each fresh cell
+  has the heat that it would be packed with, and every other cell keeps its own.
 - The vectors give each cell exactly 0 °C for any heat from where its ice starts to melt to where
   it's gone. More heat never gives a lower temperature.
-- No cell gets colder or warmer than everything that the box started with or met.
-- If any cell or face of any carton freezes, or any cell gets too warm, when it's packed or even for
-  one step, that's found in the very minute, and the layout is called safe for just the minutes
-  before it. That the thermometer's spot was harmed too is checked as it runs.
+- No cell gets colder or warmer than everything that the box started with or met, fresh
+  pieces included.
+- If any cell or face of any carton in the box freezes, or any cell gets too warm, when it's packed,
+  straight after a stop or even for one step, that's found in the very minute, and the layout is
+  called safe for just the minutes before it. That the thermometer's spot was harmed too is checked
+  as it runs.
+- A medicine is judged in just the minutes before it's taken out. Harm from those still counts, and
+  nothing later changes its verdict, its extremes or its margin.
 - Each medicine's first minute of frost is found, and its first of warmth. None is found for a
   medicine that doesn't have that harm. Printing them, and in what order, is only tested.
 - The thermometer is on a carton's surface: at a spot that froze in the first minute that any did,
@@ -129,6 +165,9 @@ finish: that the program doesn't crash is only tested.
 - In any plan that's accepted, no two pieces of a layout overlap, none sticks out of the box, and
   each rests on the floor or on another. Every layout has a carton, and carries the same cartons as
   the others. Every carton's own temperature starts within its limits.
+- In such a plan, each stop is strictly inside the trip with the lid open, and finds something to
+  remove. Afterward there's still a carton, and each piece rests on the floor or on another. The air
+  that it lets in has that minute's temperature.
 - Each piece's cells are where it was put, and the rest are air or wall, at the box's temperature.
 - The lid is open in just the minutes that an opening covers. From one reading to the next, the air
   starts at the first and stays between the two. That it changes evenly is only tested.
@@ -136,7 +175,8 @@ finish: that the program doesn't crash is only tested.
 All of that holds on any number of cores. It's proved of the source, and not of the machine code.
 
 **Checked on every run**
-- The units of heat that were counted into the box are just what its cells gained.
+- The units of heat that were counted into the box, through its outside and at its stops, are just
+  what its cells gained.
 - No cell is outside the range of temperatures, before any step or after the last.
 - When a carton is harmed, so is a spot on its surface.
 - Each cell and face that's asked about has been watched.
@@ -145,9 +185,12 @@ All of that holds on any number of cores. It's proved of the source, and not of 
 - What the proofs start from: reading a plan and accepting a good one, listing a repeated opening's
   times, and the materials and conductances of src/heat.stet. The units, and so the report's kJ, are
   tested against handbook figures for melting ice and for an insulated box.
-- Adding up the ice that's left and the heat gained, the hourly readings, how a margin is measured,
-  and which of several spots gets the thermometer. Whole outcomes are compared with a plain model
-  (src/model.tests), on trips of up to ten hours.
+- Which layouts get a stop, the refusal of one for its names or its sizes or because another line
+  makes it too, and which line is blamed.
+- Adding up the ice that's left and the heat gained, at each stop and at the end, the thermometer's
+  readings, how a margin is measured, and which of several spots gets the thermometer. Whole
+  outcomes are compared with a plain model (src/model.tests), on trips of up to ten hours, or five
+  with stops.
 - That the SIMD step doesn't crash where the plain one doesn't, which is the one `tested claim`.
 - Breaking ties between layouts, the exit code, and all that's printed: that the report shows the
   ranking and the thermometer's spot as they were found, and its words and drawings.
@@ -167,4 +210,6 @@ All of that holds on any number of cores. It's proved of the source, and not of 
 | So is the plain step                         | flat.stet, meshing.stet                |
 | No cell's or face's extreme is missed        | vigil.stet, skin.stet, chill.stet      |
 | Each medicine has just its own lanes         | zone.stet, coverage.stet               |
+| A stop changes just what it names            | repacking.stet, grid.stet              |
+| A medicine is judged while it's in the box   | legs.stet, pasts.stet                  |
 | Harm is found, and decides the ranking       | verdict.stet, ranking.stet             |
