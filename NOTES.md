@@ -1,11 +1,16 @@
 # Notes
 
 ## Open questions about the spec
-None.
+- Should `--priority` put a layout that freezes another medicine first, if it keeps the named one
+  safe for longer? Its ticket orders the table by the new column alone, but SPEC.md says that a
+  layout that freezes any medicine never outranks one that freezes none. That rule is kept. So the
+  layouts that freeze nothing come first, the column orders each of the two groups, and a longer
+  time can stand below a shorter one.
 
 ## Rules that must always hold
-1. A layout that freezes any medicine never outranks one that freezes none.
-2. Otherwise, the layout that keeps every medicine safe for longer comes first.
+1. A layout that freezes any medicine never outranks one that freezes none, even with `--priority`.
+2. Otherwise, with `--priority`, the layout that keeps that medicine safe for longer comes first.
+   Without it, or in a tie, the one that keeps every medicine safe for longer does.
 3. No harm goes unnoticed. If any cell or face of a carton falls below its freezing point, or any
    cell gets too warm, however briefly, the layout isn't called safe past that minute.
 4. Heat is counted in whole units, and the box gains exactly what crosses its outside, counting
@@ -18,6 +23,9 @@ None.
 9. Every medicine that's harmed is named, with its own first minute, and no other is.
 10. A medicine is judged for just as long as it's in the box, and a frost from fresh ice counts like
     any other.
+11. The `--priority` column never calls its medicine safe past that medicine's own first harm, and
+    another medicine's harm never shortens it.
+12. `--priority` changes no layout's other figures, its verdict or its thermometer's spot.
 
 ## Other rules
 - A face lies between a carton's cell and each cell that adjoins it from outside that carton, even
@@ -27,10 +35,11 @@ None.
   judged straight after a minute's stops, which counts as that minute.
 - A spot's coldest is the lowest that its cell or any of its faces has been. That decides freezing,
   the Coldest column and nearness to freezing.
-- Layouts that are safe for equally long go by the wider margin to a limit, then by more ice left,
-  then by their order in the plan. Nearness to freezing only counts if something on the trip is
-  colder than that carton's freezing point. That may be one of the layout's fresh pieces, even one
-  that goes in after the carton has come out. More ice means more grams, and not a larger share.
+- Layouts that tie under rules 1 and 2 go by the wider margin to a limit, over all medicines, then
+  by more ice left, then by their order in the plan. Nearness to freezing only counts if something
+  on the trip is colder than that carton's freezing point. That may be one of the layout's fresh
+  pieces, even one that goes in after the carton has come out. More ice means more grams, and not a
+  larger share.
 - A carton's temperature when packed counts toward its margin.
 - Exactly the freezing point isn't frozen, and anything from there to the warm limit is safe. To be
   stricter, give a carton a higher freezing point.
