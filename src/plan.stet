@@ -6,7 +6,7 @@ import ./day { Day, Opening, Reading, Time, time_text }
 import ./fields { Problem, problem }
 import ./geometry { Block, Extent }
 import ./heat
-import ./packing { CoolBox, Item, Kind, Layout, Misfit, Piece }
+import ./packing { CoolBox, Item, Kind, Layout, Medicine, Misfit, Piece }
 
 pub type Plan {
   pub readonly box: CoolBox,
@@ -58,6 +58,11 @@ spec fn agree_on_items(one: Layout, other: Layout) -> Bool {
   every a in one.pieces {
     every b in other.pieces { a.item.name != b.item.name or a.item == b.item }
   }
+}
+
+// It's none unless the layouts carry a carton of that name, and they all carry the same ones.
+pub fn Plan.medicine(self, name: Str) -> Medicine? {
+  @layouts[0].medicines().first_where(medicine => medicine.name == name)
 }
 
 // `line` is none if the mistake is that something is missing.

@@ -37,6 +37,13 @@ test "a plan with every kind of line" {
   expect pieces[2].item.kind == :carton(Limits { freezes: -50, warm: 800 })
 }
 
+test "a medicine is found by its exact name, and only if it's carried" {
+  plan = read(sample + "\ncarton polio 40x30x20 12 g at 5 freezes -20 warm 8")
+  expect plan.medicine("measles")
+    == Medicine { name: "measles", limits: Limits { freezes: -50, warm: 800 } }
+  expect plan.medicine(each("polio", "pack", "pad", "Measles", "meas", "")) is none
+}
+
 test "each item is made of what its line says" {
   material = each(heat.Material.all)
   pieces = read(sample.replace("cardboard", material.name)).layouts[0].pieces

@@ -33,6 +33,13 @@ pub data Outcome {
 
 pub fn Outcome.is_safe(self) -> Bool { @frozen is none and @too_warm is none }
 
+// The minutes before one medicine's first harm. With none it's the whole day, even for a medicine
+// that's taken out.
+pub fn Outcome.safe_minutes_of(self, medicine: Medicine, day: Day) -> Size {
+  fate = @fates.first_where(it => it.medicine == medicine) else panic("every layout carries it")
+  min(fate.frozen else day.minutes.size, fate.too_warm else day.minutes.size)
+}
+
 // It runs to the end of the day whatever happens, since a medicine that gets too warm may still
 // be frozen later.
 pub fn simulate(

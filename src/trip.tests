@@ -101,6 +101,33 @@ test "a frost that comes after a carton has got too warm still counts as freezin
     and warm.minute < frozen.minute
 }
 
+test "a medicine is safe until its own first harm, whichever kind that is" {
+  var described = plan.read("""
+    box 100x20x20 wall 20 polystyrene at 5 cell 20
+    carton tender 20x20x20 1 g at 5 freezes 0 warm 8
+    carton hardy 20x20x20 1 g at 5 freezes -40 warm 60
+    carton early 20x20x20 1 g at 5 freezes 0 warm 8
+    air 00:00 5
+    air 01:00 5
+    open 00:05 for 1 min
+    take 00:05 early
+    layout row
+    put hardy at 0,0,0
+    put tender at 40,0,0
+    put early at 80,0,0
+    """)
+  (first, second) = each((Temperature(6000), Temperature(-4000)), (-4000, 6000))
+  for at in 10..60 {
+    described.day.minutes[at] = Minute { air: if at < 20 { first } else { second }, is_open: true }
+  }
+
+  outcome = outcome_of(described)
+  expect outcome.frozen is not none and outcome.too_warm is not none
+  (name, minutes) = each(("tender", 10), ("hardy", 60), ("early", 60))
+  medicine = described.medicine(name) else panic("it's in the row")
+  expect outcome.safe_minutes_of(medicine, described.day) == minutes
+}
+
 test "the thermometer's readings are for each hour of the clock, and the end" {
   var described = stack(0, 0, 20, "02:00")
   described.day.start = 390
