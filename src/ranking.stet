@@ -1,4 +1,6 @@
 // Puts the layouts in order, best first.
+import ./day { Day }
+import ./packing { Medicine }
 import ./plan { Plan }
 import ./schedule { is_true, simulate_all, trip_in }
 import ./trip { Outcome, verdicts_are_true }
@@ -14,7 +16,7 @@ spec fn is_safe_for(plan: Plan, outcome: Outcome, minutes: Int) -> Bool {
 
 // Simulates the layouts and ranks them. These claims are about the cells' temperatures, so they
 // hold whatever the outcomes say, and on any number of cores.
-pub fn compare(plan: Plan, cores: Size) -> List<Outcome> {
+pub fn compare(plan: Plan, cores: Size, priority: Medicine? = none) -> List<Outcome> {
   require cores >= 1
   claim is_permutation(result.map(outcome => Int(outcome.layout)), range_list(0, plan.layouts.size))
   claim every outcome in result { is_true(plan, outcome) }
@@ -26,8 +28,8 @@ pub fn compare(plan: Plan, cores: Size) -> List<Outcome> {
     }
   }
 
-  // Otherwise, the layout that keeps every medicine safe for longer comes first.
-  claim every worse in 0..result.size {
+  // Otherwise, with no priority, the layout that keeps every medicine safe for longer comes first.
+  claim priority is not none or every worse in 0..result.size {
     every better in 0..worse {
       every minutes in 0..=plan.day.minutes.size {
         if is_safe_for(plan, result[worse], minutes)
@@ -38,7 +40,7 @@ pub fn compare(plan: Plan, cores: Size) -> List<Outcome> {
     }
   }
 
-  ranked = rank(simulate_all(plan, cores))
+  ranked = rank(simulate_all(plan, cores), plan.day, priority)
   prove every outcome in ranked { freezes(plan, outcome) == (outcome.frozen is not none) } by {
     verdicts_are_true(trip_in(plan, outcome) else never, outcome, 0)
   }
@@ -54,7 +56,7 @@ pub fn compare(plan: Plan, cores: Size) -> List<Outcome> {
   ranked
 }
 
-fn rank(take outcomes: List<Outcome>) -> List<Outcome> {
+fn rank(take outcomes: List<Outcome>, day: Day, priority: Medicine?) -> List<Outcome> {
   claim is_permutation(result, old outcomes)
 
   // A layout that freezes any medicine never outranks one that freezes none.
@@ -65,7 +67,7 @@ fn rank(take outcomes: List<Outcome>) -> List<Outcome> {
   }
 
   // Freezing is the only reason that a layout can come after one that's safe for less time.
-  claim every worse in 0..result.size {
+  claim priority is not none or every worse in 0..result.size {
     every better in 0..worse {
       if result[better].safe_minutes < result[worse].safe_minutes {
         result[better].frozen is none and result[worse].frozen is not none
@@ -73,12 +75,18 @@ fn rank(take outcomes: List<Outcome>) -> List<Outcome> {
     }
   }
 
-  outcomes.sort_with(outranks)
+  outcomes.sort_with((a, b) => outranks(a, b, day, priority))
   outcomes
 }
 
-fn outranks(a: Outcome, b: Outcome) -> Bool {
+fn outranks(a: Outcome, b: Outcome, day: Day, priority: Medicine?) -> Bool {
+  // This comes before the priority, since no medicine may be frozen to save another.
   if (a.frozen is none) != (b.frozen is none) { return a.frozen is none }
+  if priority is some(medicine) {
+    (in_a, in_b) = (a.safe_minutes_of(medicine, day), b.safe_minutes_of(medicine, day))
+    if in_a != in_b { return in_a > in_b }
+  }
+
   if a.safe_minutes != b.safe_minutes { return a.safe_minutes > b.safe_minutes }
   if a.margin != b.margin { return a.margin > b.margin }
   a.ice_left > b.ice_left

@@ -1,21 +1,30 @@
 import ./contents { Limits }
+import ./day { Minute }
 import ./geometry { Point }
-import ./trip { Harm }
+import ./trip { Fate, Harm }
 import ./watch { Record, Spot }
 
-data Result { freezes: Bool = false, safe_minutes: Size, margin: Int = 0, ice_left: Int = 0 }
+data Result {
+  freezes: Bool = false,
+  safe_minutes: Size,
+  insulin_warms: Size? = none,
+  margin: Int = 0,
+  ice_left: Int = 0,
+}
 
-// Returns the results' positions, best first.
-fn order(results: [Result]) -> List<Int> {
-  limits = Limits { freezes: 0, warm: 800 }
+const limits = Limits { freezes: 0, warm: 800 }
+const insulin = Medicine { name: "insulin", limits }
+
+// Returns the results' positions, best first, on a day of 720 minutes.
+fn order(results: [Result], priority: Medicine? = none) -> List<Int> {
   spot = Spot { piece: 0, point: Point { x: 0, y: 0, z: 0 }, limits, can_freeze: true }
   var outcomes = List<Outcome>()
-  for layout, Result { freezes, safe_minutes, margin, ice_left } in results {
+  for layout, Result { freezes, safe_minutes, insulin_warms, margin, ice_left } in results {
     outcomes.push(Outcome {
       layout,
       frozen: if freezes { Harm { minute: safe_minutes, spot } } else { none },
       too_warm: none,
-      fates: [],
+      fates: [Fate { medicine: insulin, too_warm: insulin_warms }],
       safe_minutes,
       coldest: 0,
       warmest: 0,
@@ -29,7 +38,8 @@ fn order(results: [Result]) -> List<Int> {
     })
   }
 
-  rank(outcomes).map(outcome => Int(outcome.layout))
+  day = Day { start: 0, minutes: List.filled(720, Minute { air: 500, is_open: false }) }
+  rank(outcomes, day, priority).map(outcome => Int(outcome.layout))
 }
 
 test "freezing in the last minute is worse than being too warm from the first" {
@@ -46,4 +56,39 @@ test "ties go to the wider margin, then to more ice, then to the plan's order" {
     Result { safe_minutes: 720, margin: 50, ice_left: 10 },
   ]) == [2, 1, 3, 0]
   expect order([]).is_empty()
+}
+
+test "the priority's own safe time comes before that of every medicine" {
+  results = [
+    Result { safe_minutes: 50, insulin_warms: 55, margin: -600 },
+    Result { safe_minutes: 38, insulin_warms: 121, margin: -1000 },
+    Result { safe_minutes: 20, insulin_warms: 719, margin: -1100 },
+    Result { safe_minutes: 10, margin: -1200 },
+  ]
+
+  expect order(results) == [0, 1, 2, 3]
+  expect order(results, insulin) == [3, 2, 1, 0]
+}
+
+test "a layout that saves the priority by freezing another medicine still comes last" {
+  results = [
+    Result { freezes: true, safe_minutes: 300, insulin_warms: 300 },
+    Result { freezes: true, safe_minutes: 5 },
+    Result { safe_minutes: 0, insulin_warms: 0, margin: -3000 },
+  ]
+
+  expect order(results, insulin) == [2, 1, 0]
+}
+
+type Few = Int where 0 <= it <= 2
+
+test "layouts that tie for the priority keep their usual order" (
+  draws: List<(Bool, Few, Few, Few, Few)>,
+) {
+  results = draws.map(((freezes, safe_minutes, longer, margin, ice_left)) => {
+    Result { freezes, safe_minutes, insulin_warms: safe_minutes + longer, margin, ice_left }
+  })
+
+  expect order(results, insulin)
+    == order(results).sorted_by(at => (results[at].freezes, -(results[at].insulin_warms else 720)))
 }
