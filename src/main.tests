@@ -115,6 +115,49 @@ test "medicines are handed over, and ice is swapped, at stops" with scenarios {
   })
 }
 
+test "--priority adds a medicine's own safe time, and ranks by it" with scenarios {
+  (name, options, exit_code) = each(
+    ("priority-first", "--priority insulin", 1),
+    ("priority-guides", "--priority measles --all", 1),
+    ("priority-ties", "--priority insulin", 0),
+    ("priority-take", "--priority insulin", 1),
+    ("priority-frost", "--priority insulin", 1),
+  )
+
+  with_tool(() => {
+    expect run_command(options, input: case_text("{name}.plan"))
+      == CommandResult { exit_code, stdout: case_text("{name}.out") }
+  })
+}
+
+test "--priority doesn't recommend freezing one medicine to save another" with scenarios {
+  insulin = "carton insulin 20x40x20 8 g at 5 freezes -30 warm 8\n"
+  layouts = frozen + "put insulin at 40,0,20\n" + bare + "put insulin at 40,0,0\n"
+  with_tool(() => {
+    result = run_command("--priority insulin", input: setup + insulin + layouts)
+    expect result.exit_code == 1 and result.stdout.contains(`To check "no ice":`)
+    expect result.stdout.lines()[2..6] == [
+      "   Layout  insulin safe  Safe for   Coldest  Warmest  Ice left  Verdict",
+      "1  no ice        0 h 12    0 h 12    5.0 °C  24.4 °C         -  measles too warm at 06:12",
+      "                                                                insulin too warm at 06:12",
+      "2  hard          1 h 25    0 h 00  -18.4 °C   8.3 °C       93%  measles FREEZES at 06:00",
+    ]
+  })
+}
+
+test "--priority needs a carton that's carried, in a plan with no mistake" with scenarios {
+  name = each("polio", "pack")
+  given = case_text("priority-{name}.plan")
+  with_tool(() => {
+    expect run_command("--priority {name}", input: given)
+      == CommandResult { exit_code: 2, stderr: "coolbox: no layout has a carton called {name}\n" }
+    expect run_command("--priority {name}", input: given + "layout empty") == CommandResult {
+      exit_code: 2,
+      stderr: "coolbox: line {given.lines().size + 1}: this layout has no cartons\n",
+    }
+  })
+}
+
 test "a stop that can't be made is refused, with its line" with scenarios {
   (name, from, to, message) = each(
     (

@@ -5,39 +5,29 @@ import ./drawing
 import ./exchange { Exchange }
 import ./geometry { Point }
 import ./heat { CellSize, Temperature, joules }
-import ./packing { Piece, Stop }
+import ./packing { Medicine, Piece, Stop }
 import ./plan { Plan }
 import ./trip { Fate, Outcome }
 import ./watch { Record }
 
 // `ranked` has the best layout first. The first `guides` of them get a guide to their thermometer.
-pub fn text(plan: Plan, ranked: [Outcome], guides: Size) -> Text {
-  var report = summary(plan, ranked)
+pub fn text(plan: Plan, ranked: [Outcome], guides: Size, priority: Medicine?) -> Text {
+  var report = summary(plan, ranked, priority)
   for outcome in ranked[..guides] { report.add("\n{thermometer_guide(plan, outcome)}") }
   report
 }
 
-fn summary(plan: Plan, ranked: [Outcome]) -> Text {
-  var rows: List<List<Text>> = [
-    ["", "Layout", "Safe for", "Coldest", "Warmest", "Ice left", "Verdict"],
-  ]
-
+fn summary(plan: Plan, ranked: [Outcome], priority: Medicine? = none) -> Text {
+  var headings: List<Text> = ["Safe for", "Coldest", "Warmest", "Ice left"]
+  if priority is some(medicine) { headings.insert(0, "{medicine.name} safe") }
+  var rows: List<List<Text>> = [["", "Layout"] + headings + ["Verdict"]]
   for at, outcome in ranked {
-    lines = verdict(plan, outcome)
-    rows.push([
-      "{at + 1}",
-      plan.layouts[outcome.layout].name,
-      duration_text(outcome.safe_minutes),
-      degrees(outcome.coldest, :down),
-      degrees(outcome.warmest, :up),
-      if outcome.ice_packed == 0 { "-" } else { "{100 * outcome.ice_left / outcome.ice_packed}%" },
-      lines[0],
-    ])
-
-    for line in lines[1..] { rows.push(["", "", "", "", "", "", line]) }
+    (name, lines) = (plan.layouts[outcome.layout].name, verdict(plan, outcome))
+    rows.push(["{at + 1}", name] + figures(outcome, plan.day, priority) + [lines[0]])
+    for line in lines[1..] { rows.push(["", ""] + headings.map(_ => "") + [line]) }
   }
 
-  columns = unicode.format_table(rows, [:right, :left, :right, :right, :right, :right, :left])
+  columns = unicode.format_table(rows, [:right, :left] + headings.map(_ => :right) + [:left])
   warning = if ranked.any(outcome => outcome.is_safe()) {
     ""
   } else {
@@ -45,6 +35,19 @@ fn summary(plan: Plan, ranked: [Outcome]) -> Text {
   }
 
   "{day_text(plan.day)}\n\n{columns}{warning}"
+}
+
+// The columns between a layout's name and its verdict.
+fn figures(outcome: Outcome, day: Day, priority: Medicine?) -> List<Text> {
+  usual: List<Text> = [
+    duration_text(outcome.safe_minutes),
+    degrees(outcome.coldest, :down),
+    degrees(outcome.warmest, :up),
+    if outcome.ice_packed == 0 { "-" } else { "{100 * outcome.ice_left / outcome.ice_packed}%" },
+  ]
+
+  medicine = priority else return usual
+  [duration_text(outcome.safe_minutes_of(medicine, day))] + usual
 }
 
 fn day_text(day: Day) -> Text {

@@ -9,6 +9,7 @@ for example in limpopo three-days; do
 done
 
 "$PROGRAM" --help | grep -q usage
+"$PROGRAM" --help | grep -q -- '--priority MEDICINE  *rank by'
 
 code=0
 "$PROGRAM" --no-such-option 2> err || code=$?
