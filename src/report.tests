@@ -11,8 +11,9 @@ import ./ranking
 const names: List<Text> = ["polio", "hexa", "insulin"]
 
 // A row of cubes and gaps. A medicine may have several cartons or none, and two medicines may be
-// alike in all but their names, so that one is the other's mirror image.
-fn any_row(are_alike: Bool) -> Plan {
+// alike in all but their names, so that one is the other's mirror image. Each layout after the
+// first moves them all along by one place.
+fn any_row(are_alike: Bool, layouts: Size = 1) -> Plan {
   (count, side) = (2 + Sim.below(4), sim.one_of([20, 40, 60]))
   (cube, milliliters) = ("{side}x{side}x{side}", side.pow(3) / 1000)
   var text = """
@@ -34,10 +35,17 @@ fn any_row(are_alike: Bool) -> Plan {
     text.add("carton {name} {cube} {grams} g at 5 freezes {freezes} warm {warm}\n")
   }
 
-  text.add("layout row\n")
-  for at in 0..count {
-    item = sim.one_of(if at == 0 { names } else { names + ["pack", "pad", "gap"] })
-    if item != "gap" { text.add("put {item} at {at * side},0,0\n") }
+  items = List.filled_by(count, at => {
+    sim.one_of(if at == 0 { names } else { names + ["pack", "pad", "gap"] })
+  })
+
+  for shift in 0..layouts {
+    text.add("layout row-{shift}\n")
+    for at, item in items {
+      if item != "gap" {
+        text.add("put {item} at {(at + shift) % count * side},0,0\n")
+      }
+    }
   }
 
   plan.read(text)
@@ -64,10 +72,10 @@ fn Part.is_frozen(self, box: Model) -> Bool {
     or @faces.any(face => face.temperature(box) < @limits.freezes)
 }
 
-// The lines of the first layout's verdict, by looking at every cell and face of every carton when
+// The lines of a layout's verdict, by looking at every cell and face of every carton when
 // it's packed and after every step.
-fn plain_verdict(described: Plan) -> List<Text> {
-  (day, layout) = (described.day, described.layouts[0])
+fn plain_verdict(described: Plan, position: Size = 0) -> List<Text> {
+  (day, layout) = (described.day, described.layouts[position])
   parts = parts_of(described.box, layout)
   var box = Model(described.box.pack(layout)), milliseconds = 0
   var frozen = Set.of(parts.filter(part => part.is_frozen(box)).map(part => part.name))
@@ -101,4 +109,33 @@ test "a verdict has each harm of each medicine, in order, and no other" (are_ali
   expect rows[1..].map(row => row.char_list()[column..].map(char => "{char}").join(""))
     == plain_verdict(described)
   expect rows[2..].all(row => row[..column].is_blank())
+}
+
+// The words of each layout's first line in the table, after its rank.
+fn table_words(printed: Str) -> List<List<Text>> {
+  rows = printed.lines().filter(line => line.contains("row-"))
+  rows.map(row => row.words().list()[1..].map(word => copy word))
+}
+
+test "a priority's column ends at its own first harm, and only the order changes" (
+  are_alike: Bool,
+) {
+  described = any_row(are_alike, layouts: 3)
+  (day, medicine) = (described.day, sim.one_of(described.layouts[0].medicines()))
+  (usual, ranked) = (ranking.compare(described, 1), ranking.compare(described, 1, medicine))
+  expect ranked.sorted_by(it => it.layout) == usual.sorted_by(it => it.layout)
+  expect ranked[0].is_safe() == usual.any(outcome => outcome.is_safe())
+
+  times = List.filled_by(day.minutes.size, minute => time_text(day.start + minute))
+  var expected = List<(Bool, Int, List<Text>)>()
+  for at, words in table_words(summary(described, usual)) {
+    harms = plain_verdict(described, usual[at].layout)
+    own = harms.filter(harm => harm.starts_with(medicine.name))
+    minutes = times.find_where(time => own.any(harm => harm.ends_with(time))) else times.size
+    freezes = harms.any(harm => harm.contains("FREEZES"))
+    expected.push((freezes, -minutes, [words[0], "0", "h", minutes.zero_pad(2)] + words[1..]))
+  }
+
+  expected.sort_by(row => (row.0, row.1))
+  expect table_words(summary(described, ranked, medicine)) == expected.map(row => row.2)
 }

@@ -2,10 +2,11 @@
 # Runs the built program, $PROGRAM, at the limits of a plan. It runs in an empty folder.
 set -eu
 
-# Runs the plan on standard input, and checks the exit code and some of the report.
+# Runs the plan on standard input, and checks the exit code and some of the report. A third
+# argument is the priority.
 check() {
   code=0
-  "$PROGRAM" > out || code=$?
+  "$PROGRAM" ${3:+--priority "$3"} > out || code=$?
   if [ "$code" != "$1" ] || ! grep -qF -- "$2" out; then
     echo "expected exit code $1 and '$2', but got $code and:"
     cat out
@@ -68,6 +69,7 @@ awk 'BEGIN {
 }' > busy
 check 1 'vial FREEZES at 03:58 on day 5' < busy
 [ "$(grep -c '^At .*, swap soft (99% ice left)' out)" -eq 5998 ]
+check 1 'busy      99 h 58   99 h 58' vial < busy
 
 # The longest day, with the widest swings in temperature, and the fullest pack at its warmest.
 check 1 'vaccine FREEZES at' <<PLAN
@@ -102,3 +104,5 @@ awk 'BEGIN {
 }' > many
 check 0 'To check "1"' < many
 [ "$(awk '/safe throughout/ && $1 == $2' out | wc -l)" -eq 200 ]
+check 0 'vial safe' vial < many
+[ "$(awk '/0 h 10 +0 h 10 .* safe throughout/ && $1 == $2' out | wc -l)" -eq 200 ]
