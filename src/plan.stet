@@ -62,7 +62,24 @@ spec fn agree_on_items(one: Layout, other: Layout) -> Bool {
 
 // It's none unless the layouts carry a carton of that name, and they all carry the same ones.
 pub fn Plan.medicine(self, name: Str) -> Medicine? {
-  @layouts[0].medicines().first_where(medicine => medicine.name == name)
+  claim every layout in @layouts { (result is none) == (layout.carried(name) == 0) }
+
+  // It stands for every carton of that name, in every layout, and for no other.
+  claim if result is some(medicine) {
+    medicine.name == name and every layout in @layouts {
+      every piece in layout.pieces { piece.item.holds(medicine) == (piece.item.name == name) }
+    }
+  }
+
+  medicines = @layouts[0].medicines()
+  prove every piece in @layouts[0].pieces {
+    if piece.item.kind is :carton(_) { medicines.any(medicine => piece.item.holds(medicine)) }
+  } by {
+    :carton(limits) = piece.item.kind else never
+    prove medicines.count_of(Medicine { name: piece.item.name, limits }) == 1
+  }
+
+  medicines.first_where(medicine => medicine.name == name)
 }
 
 // `line` is none if the mistake is that something is missing.

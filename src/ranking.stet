@@ -3,7 +3,7 @@ import ./day { Day }
 import ./packing { Medicine }
 import ./plan { Plan }
 import ./schedule { is_true, simulate_all, trip_in }
-import ./trip { Outcome, verdicts_are_true }
+import ./trip { Outcome, own_time_is_true, verdicts_are_true }
 
 // Whether a cell or a face of one of the layout's cartons is ever below its freezing point.
 spec fn freezes(plan: Plan, outcome: Outcome) -> Bool {
@@ -14,12 +14,38 @@ spec fn is_safe_for(plan: Plan, outcome: Outcome, minutes: Int) -> Bool {
   trip_in(plan, outcome) is some(its) and its.stays_safe(minutes)
 }
 
+spec fn keeps_safe(plan: Plan, outcome: Outcome, medicine: Medicine, minutes: Int) -> Bool {
+  trip_in(plan, outcome) is some(its) and its.keeps_safe(medicine, minutes)
+}
+
+// Whether they keep the priority safe for equally long, or else there's no priority.
+spec fn are_tied(plan: Plan, a: Outcome, b: Outcome, priority: Medicine?) -> Bool {
+  medicine = priority else return true
+  every minutes in 0..=plan.day.minutes.size {
+    keeps_safe(plan, a, medicine, minutes) == keeps_safe(plan, b, medicine, minutes)
+  }
+}
+
 // Simulates the layouts and ranks them. These claims are about the cells' temperatures, so they
 // hold whatever the outcomes say, and on any number of cores.
 pub fn compare(plan: Plan, cores: Size, priority: Medicine? = none) -> List<Outcome> {
   require cores >= 1
   claim is_permutation(result.map(outcome => Int(outcome.layout)), range_list(0, plan.layouts.size))
   claim every outcome in result { is_true(plan, outcome) }
+
+  // The priority changes nothing but the order.
+  claim is_permutation(result, simulate_all(plan, cores))
+
+  // It's called safe up to its own first harm: no longer, and no shorter.
+  claim if priority is some(medicine) {
+    every outcome in result {
+      outcome.own_time(medicine, plan.day) <= plan.day.minutes.size
+        and every minutes in 0..=plan.day.minutes.size {
+          keeps_safe(plan, outcome, medicine, minutes)
+            == (minutes <= outcome.own_time(medicine, plan.day))
+        }
+    }
+  }
 
   // A layout that freezes any medicine never outranks one that freezes none.
   claim every worse in 0..result.size {
@@ -28,11 +54,26 @@ pub fn compare(plan: Plan, cores: Size, priority: Medicine? = none) -> List<Outc
     }
   }
 
-  // Otherwise, with no priority, the layout that keeps every medicine safe for longer comes first.
-  claim priority is not none or every worse in 0..result.size {
+  // Otherwise, the layout that keeps the priority safe for longer comes first.
+  claim if priority is some(medicine) {
+    every worse in 0..result.size {
+      every better in 0..worse {
+        every minutes in 0..=plan.day.minutes.size {
+          if keeps_safe(plan, result[worse], medicine, minutes)
+              and not keeps_safe(plan, result[better], medicine, minutes) {
+            freezes(plan, result[worse]) and not freezes(plan, result[better])
+          }
+        }
+      }
+    }
+  }
+
+  // If that leaves a tie, the layout that keeps every medicine safe for longer comes first.
+  claim every worse in 0..result.size {
     every better in 0..worse {
       every minutes in 0..=plan.day.minutes.size {
-        if is_safe_for(plan, result[worse], minutes)
+        if are_tied(plan, result[better], result[worse], priority)
+            and is_safe_for(plan, result[worse], minutes)
             and not is_safe_for(plan, result[better], minutes) {
           freezes(plan, result[worse]) and not freezes(plan, result[better])
         }
@@ -53,10 +94,42 @@ pub fn compare(plan: Plan, cores: Size, priority: Medicine? = none) -> List<Outc
     verdicts_are_true(trip_in(plan, outcome) else never, outcome, minutes)
   }
 
+  if priority is some(medicine) {
+    prove every outcome in ranked {
+      every minutes in 0..=plan.day.minutes.size {
+        0 <= outcome.own_time(medicine, plan.day) <= plan.day.minutes.size
+          and keeps_safe(plan, outcome, medicine, minutes)
+            == (minutes <= outcome.own_time(medicine, plan.day))
+      }
+    } by {
+      own_time_is_true(trip_in(plan, outcome) else never, outcome, medicine, minutes)
+    }
+
+    prove every a in ranked {
+      every b in ranked {
+        if are_tied(plan, a, b, priority) {
+          a.own_time(medicine, plan.day) == b.own_time(medicine, plan.day)
+        }
+      }
+    } by {
+      longer = max(a.own_time(medicine, plan.day), b.own_time(medicine, plan.day))
+      prove keeps_safe(plan, a, medicine, longer) == keeps_safe(plan, b, medicine, longer)
+    }
+  }
+
   ranked
 }
 
+spec fn safe_times(outcome: Outcome, day: Day, priority: Medicine?) -> (Int, Int) {
+  medicine = priority else return (0, outcome.safe_minutes)
+  (outcome.own_time(medicine, day), outcome.safe_minutes)
+}
+
 fn rank(take outcomes: List<Outcome>, day: Day, priority: Medicine?) -> List<Outcome> {
+  require priority is none or every outcome in outcomes {
+    any fate in outcome.fates { fate.medicine == priority }
+  }
+
   claim is_permutation(result, old outcomes)
 
   // A layout that freezes any medicine never outranks one that freezes none.
@@ -66,10 +139,11 @@ fn rank(take outcomes: List<Outcome>, day: Day, priority: Medicine?) -> List<Out
     }
   }
 
-  // Freezing is the only reason that a layout can come after one that's safe for less time.
-  claim priority is not none or every worse in 0..result.size {
+  // Freezing is the only reason that a layout can come after one that's safe for less time. The
+  // priority's time counts first.
+  claim every worse in 0..result.size {
     every better in 0..worse {
-      if result[better].safe_minutes < result[worse].safe_minutes {
+      if safe_times(result[better], day, priority) < safe_times(result[worse], day, priority) {
         result[better].frozen is none and result[worse].frozen is not none
       }
     }

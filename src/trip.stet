@@ -36,6 +36,8 @@ pub fn Outcome.is_safe(self) -> Bool { @frozen is none and @too_warm is none }
 // The minutes before one medicine's first harm. With none it's the whole day, even for a medicine
 // that's taken out.
 pub fn Outcome.safe_minutes_of(self, medicine: Medicine, day: Day) -> Size {
+  claim result == @own_time(medicine, day)
+
   fate = @fates.first_where(it => it.medicine == medicine) else panic("every layout carries it")
   min(fate.frozen else day.minutes.size, fate.too_warm else day.minutes.size)
 }

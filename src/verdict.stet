@@ -321,6 +321,11 @@ pub spec fn Trip.stays_safe(self, minutes: Int) -> Bool {
   @stays_unfrozen(minutes) and @stays_cool(minutes)
 }
 
+// Whether none of one medicine's cartons is harmed in those minutes, whatever happens to others.
+pub spec fn Trip.keeps_safe(self, medicine: Medicine, minutes: Int) -> Bool {
+  not @has_frozen(medicine, minutes) and not @has_overheated(medicine, minutes)
+}
+
 // A layout is called frozen just when it is, and is called safe for just as long as it is.
 pub proof fn verdicts_are_true(trip: Trip, outcome: Outcome, minutes: Int) {
   require trip.has_verdict(outcome), 0 <= minutes <= trip.length()
@@ -361,6 +366,25 @@ pub proof fn fates_are_true(trip: Trip, outcome: Outcome, medicine: Medicine, mi
     medicine_stays_harmed(trip, medicine, frozen + 1, minutes)
     medicine_stays_harmed(trip, medicine, minutes, too_warm)
     medicine_stays_harmed(trip, medicine, too_warm + 1, minutes)
+  }
+}
+
+// How long an outcome says that a medicine stays safe.
+pub spec fn Outcome.own_time(self, medicine: Medicine, day: Day) -> Int {
+  fate = @fates.first_where(it => it.medicine == medicine)
+  min(fate?.frozen else day.minutes.size, fate?.too_warm else day.minutes.size)
+}
+
+// A medicine is called safe for just as long as it is.
+pub proof fn own_time_is_true(trip: Trip, outcome: Outcome, medicine: Medicine, minutes: Int) {
+  require trip.has_fates(outcome), 0 <= minutes <= trip.length()
+  claim 0 <= outcome.own_time(medicine, trip.day) <= trip.length()
+  claim (minutes <= outcome.own_time(medicine, trip.day)) == trip.keeps_safe(medicine, minutes)
+
+  fates_are_true(trip, outcome, medicine, minutes)
+  if outcome.fates.first_where(it => it.medicine == medicine) is some(fate) {
+    medicine_stays_harmed(trip, medicine, minutes, fate.frozen else trip.length())
+    medicine_stays_harmed(trip, medicine, minutes, fate.too_warm else trip.length())
   }
 }
 
