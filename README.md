@@ -37,8 +37,36 @@ lines. Cartons of one name are one medicine.
 
 Two drawings and the thermometer's hourly readings follow. `--all` prints those for every layout.
 With no file, the plan is read from standard input. The exit code is 0 if a layout is safe
-throughout, 1 if none is, 2 for a mistake in the plan, and 3 if the report couldn't be written.
-A closed pipe ends it quietly with 141.
+throughout, 1 if none is, 2 for a mistake in the plan or the command line, and 3 if the report
+couldn't be written. A closed pipe ends it quietly with 141.
+
+## Putting one medicine first
+When no layout keeps everything safe, name the medicine that you can't replace.
+
+    tmp/coolbox --priority insulin examples/limpopo.plan
+
+```text
+   Layout                        insulin safe  Safe for   Coldest  Warmest  Ice left  Verdict
+1  sweating ice on four sides         12 h 00   12 h 00    0.0 °C   5.3 °C       75%  safe throughout
+2  sweating ice above and below        8 h 05    7 h 58    0.0 °C   8.2 °C       60%  measles too warm at 13:58
+                                                                                      insulin too warm at 14:05
+3  sweating ice underneath             2 h 01    0 h 38    0.0 °C  18.8 °C       65%  measles too warm at 06:38
+                                                                                      insulin too warm at 08:01
+4  sweating ice at the sides           0 h 55    0 h 50    0.0 °C  14.1 °C       57%  measles too warm at 06:50
+                                                                                      insulin too warm at 06:55
+5  hard ice at the sides               0 h 00    0 h 00  -18.4 °C  14.0 °C       67%  measles FREEZES at 06:00
+                                                                                      insulin FREEZES at 06:00
+                                                                                      insulin too warm at 10:01
+                                                                                      measles too warm at 10:07
+```
+
+- The new column runs from the trip's start to the first minute in which any of that medicine's
+  cartons is harmed. If none is, it's the whole trip, even if the medicine is taken out on the way.
+- The table goes by that column, longest first, and layouts that tie keep their usual order. But a
+  layout that freezes any medicine still comes after all that freeze none, whatever its time.
+- The guides follow the table. What each says is the same, so its thermometer may be on another
+  medicine. The other columns, the verdicts and the exit code are the same too.
+- If the layouts carry no carton of that name, there's no report, and the exit code is 2.
 
 ## Writing a plan
 Lengths are in mm, as width x depth x height, and temperatures are in °C, from -40 to 60.
@@ -161,7 +189,11 @@ They cover the runs that finish: that the program doesn't crash is only tested.
   surfaces, with faces counted for the coldest. The faces that are named for a cell are those that
   it lies on, unless it's on the opposite one too.
 - The ranking has every layout once, and never puts one that freezes a medicine above one that
-  doesn't. Apart from that, one that's safe for longer comes first.
+  doesn't. Apart from that, with `--priority`, one that keeps that medicine safe for longer comes
+  first. Without it, or in a tie, one that keeps every medicine safe for longer does.
+- The priority's safe time ends at the first harm to any carton of that name, and no sooner,
+  whatever happens to other medicines. A name is found just when the layouts carry such a carton.
+  The option changes the order of the layouts' results, and nothing in them.
 - In any plan that's accepted, no two pieces of a layout overlap, none sticks out of the box, and
   each rests on the floor or on another. Every layout has a carton, and carries the same cartons as
   the others. Every carton's own temperature starts within its limits.
@@ -192,8 +224,9 @@ All of that holds on any number of cores. It's proved of the source, and not of 
   outcomes are compared with a plain model (src/model.tests), on trips of up to ten hours, or five
   with stops.
 - That the SIMD step doesn't crash where the plain one doesn't, which is the one `tested claim`.
-- Breaking ties between layouts, the exit code, and all that's printed: that the report shows the
-  ranking and the thermometer's spot as they were found, and its words and drawings.
+- Breaking further ties between layouts, the exit code, that the name after `--priority` is the one
+  that's looked up, and all that's printed: that the report shows the ranking, the priority's time
+  and the thermometer's spot as they were found, and its words and drawings.
 - That the whole report is the same on 1, 3 and 4 cores (test/cores.sh), and in builds without
   AVX-512 and without vectors (test/processors.sh). Nothing runs it on a processor that isn't of the
   test machine's family.
