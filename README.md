@@ -129,9 +129,13 @@ constants are estimates. It leaves out sunshine and leaks around the lid. A stop
 time, and the pieces that stay aren't lifted out to make them.
 
 Warmth is judged half a cell inside a carton. Smaller cells look nearer to the surface and usually
-give shorter times: with 5 mm cells, the second layout above lasts 6 h 47. A face's temperature is
-worked out from the cells on its two sides, so it too can change a little with their size. Run a
-close case again with smaller cells. Halving them takes 32 times the work or more.
+give shorter times, which can change the order. With 5 mm cells, the second layout above lasts
+6 h 47, and one in examples/outreach.plan falls from 31 h 22 to 8 h 09.
+
+A face's temperature is worked out from the cells on its two sides, so it too changes with their
+size. Where hard ice touches only a carton's edge, it can change by several degrees, and large cells
+can miss a frost. Run such a layout, or any close case, again with smaller cells. Halving them takes
+32 times the work or more.
 
 It doesn't check that a piece is balanced on what's under it.
 
@@ -162,44 +166,48 @@ temperature, after any number of steps and stops, in exact arithmetic. Read it, 
 src/verdict.stet, to see what the proofs promise. They are about the simulated box, not a real one.
 They cover the runs that finish: that the program doesn't crash is only tested.
 
-**Proved**
-- The SIMD step that the program runs gives every cell exactly that heat, also when the box is
-  halved at a mirror, turned, or split into bands. So does the plain step (src/plain.stet), and so
-  the two agree (src/agreement.stet). The vectors' wrapping arithmetic never changes an answer.
+A *spot* is a cell on a carton's surface. Its *margin* is how near it came to freezing or to being
+too warm.
+
+**Proved of the heat**
+- Every cell gets exactly the heat that src/physics.stet gives it. That's so of the SIMD code that
+  the program runs, with all of its shortcuts, and of the plain code in src/plain.stet.
 - In each step, the cells together gain exactly what crosses the box's outside. At each stop, they
   gain exactly the heat in what goes in, less that in what comes out.
 - A minute's stops replace just the pieces that they name, before its first step. Each fresh cell
   has the heat that it would be packed with, and every other cell keeps its own.
-- The vectors give each cell exactly 0 °C for any heat from where its ice starts to melt to where
-  it's gone. More heat never gives a lower temperature.
+- A cell stays at exactly 0 °C from when its ice starts to melt until it's gone. More heat never
+  gives a lower temperature.
 - No cell gets colder or warmer than everything that the box started with or met, fresh
   pieces included.
-- If any cell or face of any carton in the box freezes, or any cell gets too warm, when it's packed,
-  straight after a stop or even for one step, that's found in the very minute, and the layout is
-  called safe for just the minutes before it. That the thermometer's spot was harmed too is checked
-  as it runs.
-- A medicine is judged in just the minutes before it's taken out. Harm from those still counts, and
-  nothing later changes its verdict, its extremes or its margin.
-- Each medicine's first minute of frost is found, and its first of warmth. None is found for a
-  medicine that doesn't have that harm. Printing them, and in what order, is only tested.
-- The thermometer is on a carton's surface: at a spot that froze in the first minute that any did,
-  or else at one that got too warm in the first minute that any did, or else at one with the least
-  margin. Its lowest and highest are its cell's, and the surface's figure is the lowest that the
-  cell or any of its faces has been. A layout's coldest and warmest are those of its cartons'
-  surfaces, with faces counted for the coldest. The faces that are named for a cell are those that
-  it lies on, unless it's on the opposite one too.
+
+**Proved of the results**
+- If any cell or face of a carton freezes, or any cell gets too warm, however briefly, that's found
+  in its own minute. The layout is called safe for just the minutes before its first harm.
+- Each medicine gets its own first minute of frost, and of warmth, and no harm that it didn't have.
+- A medicine is judged until it's taken out. Harm before then still counts, and nothing later
+  changes its verdict, its coldest or its warmest. Its margin can still change: nearness to freezing
+  counts if any air or piece on the whole trip is below its freezing point, even after it has left.
 - The ranking has every layout once, and never puts one that freezes a medicine above one that
-  doesn't. Apart from that, with `--priority`, one that keeps that medicine safe for longer comes
-  first. Without it, or in a tie, one that keeps every medicine safe for longer does.
-- The priority's safe time ends at the first harm to any carton of that name, and no sooner,
-  whatever happens to other medicines. A name is found just when the layouts carry such a carton.
-  The option changes the order of the layouts' results, and nothing in them.
-- In any plan that's accepted, no two pieces of a layout overlap, none sticks out of the box, and
-  each rests on the floor or on another. Every layout has a carton, and carries the same cartons as
-  the others. Every carton's own temperature starts within its limits.
-- In such a plan, each stop is strictly inside the trip with the lid open, and finds something to
-  remove. Afterward there's still a carton, and each piece rests on the floor or on another. The air
-  that it lets in has that minute's temperature.
+  doesn't. Next, with `--priority`, one that keeps that medicine safe for longer comes first.
+  Without it, or in a tie, one that keeps every medicine safe for longer does.
+- With `--priority`, the medicine's safe time ends exactly at the first harm to any of its cartons,
+  whatever happens to other medicines. The option changes the order of the layouts' results, and
+  nothing in them. Looking up a name succeeds if the layouts carry such a carton, and only then.
+- The thermometer goes on a spot that froze in the first minute that any did. If none froze, it goes
+  on one that got too warm in the first minute that any did, or else on one with the least margin.
+- The thermometer's lowest and highest are its cell's. The figure for the surface there is the
+  lowest that the cell or any of its faces has been. The sides of the carton that are named are
+  those that the cell lies on, but never two opposite ones.
+- A layout's coldest and warmest are those of all its spots, with faces counted for the coldest.
+
+**Proved of any plan that's accepted**
+- No two pieces of a layout overlap, none sticks out of the box, and each rests on the floor or on
+  another. Every layout has a carton, and carries the same cartons as the others. Every carton's own
+  temperature starts within its limits.
+- Each stop is strictly inside the trip with the lid open, and finds something to remove. Afterward
+  there's still a carton, and each piece rests on the floor or on another. The air that it lets in
+  has that minute's temperature.
 - Each piece's cells are where it was put, and the rest are air or wall, at the box's temperature.
 - The lid is open in just the minutes that an opening covers. From one reading to the next, the air
   starts at the first and stays between the two. That it changes evenly is only tested.
@@ -225,8 +233,9 @@ All of that holds on any number of cores. It's proved of the source, and not of 
   with stops.
 - That the SIMD step doesn't crash where the plain one doesn't, which is the one `tested claim`.
 - Breaking further ties between layouts, the exit code, that the name after `--priority` is the one
-  that's looked up, and all that's printed: that the report shows the ranking, the priority's time
-  and the thermometer's spot as they were found, and its words and drawings.
+  that's looked up, and all that's printed: that the report shows the ranking, each harm in its
+  order, the priority's time and the thermometer's spot as they were found, and its words and
+  drawings.
 - That the whole report is the same on 1, 3 and 4 cores (test/cores.sh), and in builds without
   AVX-512 and without vectors (test/processors.sh). Nothing runs it on a processor that isn't of the
   test machine's family.
