@@ -86,3 +86,93 @@ put tablets at 60,0,0
    Should the guide give a second spot, on a carton that stays?
 4. **`--priority` can recommend a layout that loses that medicine sooner,** if the other freezes
    anything. That's NOTES.md's open question. It follows SPEC.md, and the table shows both times.
+
+## 2027-01-08, a second look, at 0655131
+No new bug was seen. The code hasn't changed, so the two above still stand. There are four more
+questions for the owner, and the first two could cost a clinic its medicine.
+
+### What was tried
+- 56 random plans in cells of 1 to 20 mm, against a model in floating point and SI units, with the
+  same materials and its own length of step. Allowing for the report's rounding, Coldest and Warmest
+  agreed to 0.1 °C, and the ice and the kJ to 1%. The Limpopo safe times agreed to 2 minutes.
+- 288 random plans of up to 100 cells a side, with swaps, and with rows that just fill or overrun a
+  vector. Each had the same report without AVX-512 and with `STET_CORES` from 5 to 64, as did the
+  114 that were also run without vectors. A quarter turn changed no table, stop or kJ. No drawing
+  lost a piece or a gap, even at a reduced scale.
+- A box like a needle or a sheet along each axis, walls of 2 m, 12,000 medicines (9 s), 20,000
+  layouts (13 s), and an `air` line in each of 6,000 minutes. None crashed it. A sheet of 12 million
+  1 mm cells was stopped after 45 s on a busy machine, and passed in 2 mm cells.
+- Closed input and output, a slow pipe, UTF-16 and Windows text, decimal commas, a run that's paused
+  and resumed, and four runs at once. Each worked, or was refused with a message.
+
+### For the owner to decide
+1. **Frost through an open lid is missed in 10 mm cells.** "An open lid adds no face", so a carton's
+   top is judged against the air in the box, and never against the day's.
+
+   ```text
+   box 120x80x80 wall 40 polyurethane at 5 cell 10
+   ice pack 120x80x20 170 g at 0
+   carton insulin 120x80x40 220 g at 2 freezes 0 warm 8
+   air 06:00 -6
+   air 06:20 -6
+   open 06:10 for 5 min
+   layout on sweating ice
+   put pack at 0,0,0
+   put insulin at 0,0,20
+   ```
+
+   That's "safe throughout", with the thermometer at a bottom corner. In 5 mm cells, the top freezes
+   at 06:14. By the program's own 10 W/(m² K), the model puts that surface at -1.5 °C even in 10 mm
+   cells. README.md only warns of a missed frost beside hard ice. Should a surface under an open lid
+   be judged against the day's air?
+2. **A carton that's packed at its warm limit lets a layout that nearly freezes it come first.**
+
+   ```text
+   box 120x80x100 wall 40 polyurethane at 5 cell 10
+   ice hard 120x80x20 170 g at -12
+   ice sweating 120x80x20 170 g at 0
+   spacer pad 120x80x10 bubblewrap at 5
+   carton insulin 120x80x40 220 g at 8 freezes 0 warm 8
+   air 06:00 8
+   air 10:00 8
+   layout sweating ice
+   put sweating at 0,0,0
+   put pad at 0,0,20
+   put insulin at 0,0,30
+   layout hard ice
+   put hard at 0,0,0
+   put pad at 0,0,20
+   put insulin at 0,0,30
+   ```
+
+   "hard ice" is first, with a Coldest of 0.1 °C against 2.0 °C. If the insulin is packed at 7
+   instead, that layout freezes it at 06:28. This follows a settled rule: the temperature when
+   packed counts toward the margin, so both margins are 0, and more ice wins. Should such a tie go
+   to the layout that stays further from freezing?
+3. **The box's air holds about 30 times as much heat as real air, and that can change the order.**
+   With the box `at 21` in examples/limpopo.plan, "sweating ice above and below" lasts 0 h 02, and
+   falls below one that lasts 0 h 15. The model agrees, but with real air it gives 7 h 50 and
+   0 h 15. src/heat.stet says that the extra heat stands for the box's lining, which the run with
+   real air leaves out, so the truth may lie between. README.md doesn't mention it. Should it warn
+   that times are least sure for a box that's packed warm?
+4. **Taking one carton out on a frosty morning can freeze its neighbor at once.** Its place is
+   filled with outside air, and the neighbor's face is judged against that before any step.
+
+   ```text
+   box 160x120x80 wall 40 polyurethane at 5 cell 10
+   ice pack 160x120x20 350 g at 0
+   carton measles 80x120x40 200 g at 5 freezes 0 warm 8
+   carton insulin 80x120x40 220 g at 5 freezes 0 warm 8
+   air 06:00 -2
+   air 07:00 0
+   open 06:25 for 1 min
+   take 06:25 measles
+   layout on sweating ice
+   put pack at 0,0,0
+   put measles at 0,0,20
+   put insulin at 80,0,20
+   ```
+
+   That gives "insulin FREEZES at 06:25", from air at -1.2 °C. Without the `take`, it's safe. This
+   follows the tickets and errs toward caution, but it puts the layout below any that only gets too
+   warm. Should a moment's cold air count as fresh ice does?
