@@ -100,6 +100,14 @@ test "frost is judged at a carton's faces, whatever they touch" with scenarios {
   })
 }
 
+test "frost is judged where ice meets only a carton's edge or corner" with scenarios {
+  name = each("edge-frost", "corner-swap")
+  with_tool(() => {
+    expect run_command("--all", input: case_text("{name}.plan"))
+      == CommandResult { stdout: case_text("{name}.out") }
+  })
+}
+
 test "medicines are handed over, and ice is swapped, at stops" with scenarios {
   (name, options, exit_code) = each(
     ("night-swap", "--all", 0),
