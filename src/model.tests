@@ -15,8 +15,9 @@ pub fn simulate(box: CoolBox, day: Day, layouts: [Layout], position: Size) -> Ou
   layout = layouts[position]
   var contents = box.pack(layout), pieces = copy layout.pieces
   var model = Model(contents), records = first_records(box, day, layout)
-  var faces = faces_in_box(box, pieces, records)
+  var faces = faces_in_box(box, pieces, records, faces_of)
   look(edit records, faces, box, model)
+  look(edit records, faces_in_box(box, pieces, records, edges_of), box, model)
   var readings = records.map(_ => List<Reading>())
   var ice_packed = pieces.map(piece => ice_in(box, piece, model))
   var frozen: Harm? = none, too_warm: Harm? = none, milliseconds = 0
@@ -48,8 +49,9 @@ pub fn simulate(box: CoolBox, day: Day, layouts: [Layout], position: Size) -> Ou
         readings[at].push(Reading { time, temperature })
       }
 
-      faces = faces_in_box(box, pieces, records)
+      faces = faces_in_box(box, pieces, records, faces_of)
       look(edit records, faces, box, model)
+      look(edit records, faces_in_box(box, pieces, records, edges_of), box, model)
     }
 
     while milliseconds < (minute + 1) * 60_000 {
@@ -143,11 +145,16 @@ fn ice_in(box: CoolBox, piece: Piece, model: Model) -> Int {
 }
 
 // Each spot's faces, or none if its carton has been taken out.
-fn faces_in_box(box: CoolBox, pieces: [Piece], records: [Record]) -> List<List<Face>?> {
+fn faces_in_box(
+  box: CoolBox,
+  pieces: [Piece],
+  records: [Record],
+  find: fn(CoolBox, [Piece], Piece, Point) -> List<Face>,
+) -> List<List<Face>?> {
   records.map(record => {
     piece = pieces[record.spot.piece]
     if piece.item.kind is not :carton(_) { return none }
-    faces_of(box, pieces, piece, record.spot.point)
+    find(box, pieces, piece, record.spot.point)
   })
 }
 
@@ -181,6 +188,24 @@ pub fn faces_of(box: CoolBox, pieces: [Piece], carton: Piece, point: Point) -> L
     neighbor = pieces.first_where(piece => takes_up(box, piece.block, outer))
     empty = if takes_up(box, box.inside.block(), outer) { 100 } else { box.material.conductivity }
     outer_weight = neighbor?.item.substance.conductivity else empty
+    faces.push(Face { inner, outer, inner_weight: 100, outer_weight })
+  }
+
+  faces
+}
+
+// The pairs that a carton's cell makes with the cells of other pieces that it meets only along an
+// edge or at a corner.
+pub fn edges_of(box: CoolBox, pieces: [Piece], carton: Piece, point: Point) -> List<Face> {
+  inner = box.grid_point(point)
+  var faces = List<Face>()
+  for at in 0..27 {
+    (x, y, z) = (at % 3 - 1, at / 3 % 3 - 1, at / 9 - 1)
+    if [x, y, z].count(step => step != 0) < 2 { continue }
+    outer = Point { x: inner.x + x, y: inner.y + y, z: inner.z + z }
+    neighbor = pieces.first_where(piece => takes_up(box, piece.block, outer)) else continue
+    if neighbor == carton or neighbor.item.kind is :air { continue }
+    outer_weight = neighbor.item.substance.conductivity
     faces.push(Face { inner, outer, inner_weight: 100, outer_weight })
   }
 

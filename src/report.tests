@@ -3,7 +3,7 @@ import ./contents { Limits }
 import ./flat { Model }
 import ./geometry { Point }
 import ./heat { step_milliseconds }
-import ./model { Face, faces_of }
+import ./model { Face, edges_of, faces_of }
 import ./packing { CoolBox, Layout }
 import ./ranking
 
@@ -52,15 +52,20 @@ fn any_row(are_alike: Bool, layouts: Size = 1) -> Plan {
 }
 
 // A cell of a carton, in the grid.
-data Part { name: Text, limits: Limits, point: Point, faces: List<Face> }
+data Part { name: Text, limits: Limits, point: Point, faces: List<Face>, edges: List<Face> }
 
 fn parts_of(box: CoolBox, layout: Layout) -> List<Part> {
   var parts = List<Part>()
   for piece in layout.pieces {
     :carton(limits) = piece.item.kind else continue
     piece.block.each_point(point => {
-      faces = faces_of(box, layout.pieces, piece, point)
-      parts.push(Part { name: piece.item.name, limits, point: box.grid_point(point), faces })
+      parts.push(Part {
+        name: piece.item.name,
+        limits,
+        point: box.grid_point(point),
+        faces: faces_of(box, layout.pieces, piece, point),
+        edges: edges_of(box, layout.pieces, piece, point),
+      })
     })
   }
 
@@ -73,12 +78,16 @@ fn Part.is_frozen(self, box: Model) -> Bool {
 }
 
 // The lines of a layout's verdict, by looking at every cell and face of every carton when
-// it's packed and after every step.
+// it's packed and after every step, and at its edges and corners when it's packed.
 fn plain_verdict(described: Plan, position: Size = 0) -> List<Text> {
   (day, layout) = (described.day, described.layouts[position])
   parts = parts_of(described.box, layout)
   var box = Model(described.box.pack(layout)), milliseconds = 0
   var frozen = Set.of(parts.filter(part => part.is_frozen(box)).map(part => part.name))
+  for part in parts {
+    if part.edges.any(edge => edge.temperature(box) < part.limits.freezes) { frozen.add(part.name) }
+  }
+
   var too_warm = Set<Text>(), frosts = Map<Text, Text>(), warmth = Map<Text, Text>()
   for minute, weather in day.minutes {
     while milliseconds < (minute + 1) * 60_000 {

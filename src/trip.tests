@@ -84,6 +84,37 @@ test "two cartons of one medicine have a face between them" {
   expect record.coldest == (record.lowest + beyond).floor_div(2)
 }
 
+test "hard ice freezes a carton at once, from whichever side, edge or corner it touches" {
+  (x, y, z, minute) = (each(0..3), each(0..3), each(0..3), each(0, 1))
+  if (x, y, z) == (1, 1, 1) { return }
+  described = plan.read("""
+    box 60x60x60 wall 20 polystyrene at 5 cell 20
+    ice soft 20x20x20 8 g at 0
+    ice hard 20x20x20 8 g at -1
+    carton vial 20x20x20 8 g at 5 freezes 0 warm 8
+    air 00:00 5
+    air 00:02 5
+    layout items
+    put vial at 0,0,0
+    put soft at 20,0,0
+    put hard at 40,0,0
+    """)
+  [vial, soft, hard] = described.layouts[0].pieces else panic("three are put")
+  var layout = Layout("afloat", described.box.inside)
+  layout.add(Piece { ..vial, block: Block { ..vial.block, corner: Point { x: 1, y: 1, z: 1 } } })
+  layout.add(Piece {
+    item: if minute == 0 { hard.item } else { soft.item },
+    block: Block { ..soft.block, corner: Point { x, y, z } },
+  })
+
+  if minute > 0 {
+    layout.stops.push(Stop { minute, name: "soft", fresh: hard.item })
+  }
+
+  outcome = simulate(described.box, described.day, [layout], 0)
+  expect outcome.frozen?.minute == minute and outcome.safe_minutes == minute
+}
+
 test "on a hot day the ice melts, and the side away from it gets too warm" {
   outcome = outcome_of(stack(0, 0, 40, "08:00"))  // About 1 W reaches 23 kJ of ice.
   expect outcome.too_warm is some(harm) and harm.spot.point.z == 2
@@ -183,6 +214,11 @@ test "agrees with looking at every cell and face of every carton after every ste
         faces.push((face, limits))
         chilled.push(face.temperature(grid))
         if face.temperature(grid) < limits.freezes { frozen.push(0) }
+      }
+
+      for edge in model.edges_of(described.box, layout.pieces, piece, point) {
+        chilled.push(edge.temperature(grid))
+        if edge.temperature(grid) < limits.freezes { frozen.push(0) }
       }
     })
   }
