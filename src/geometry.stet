@@ -113,6 +113,18 @@ pub fn Block.cut_to(self, room: Extent) -> Block {
   Block { corner: Point { ..@corner, x, y }, size: Extent { ..@size, width, depth } }
 }
 
+// The block's cells that are in the other or touch it, if only at a corner. It's none if none do.
+pub fn Block.around(self, other: Block) -> Block? {
+  x = max(@corner.x, other.corner.x - 1)
+  y = max(@corner.y, other.corner.y - 1)
+  z = max(@corner.z, other.corner.z - 1)
+  width = min(@right(), other.right() + 1) - x
+  depth = min(@back(), other.back() + 1) - y
+  height = min(@top(), other.top() + 1) - z
+  if width <= 0 or depth <= 0 or height <= 0 { return none }
+  Block { corner: Point { x, y, z }, size: Extent { width, depth, height } }
+}
+
 // Exchanges x and y.
 pub fn Block.turned(self) -> Block {
   Block {

@@ -103,6 +103,12 @@ pub spec fn Substance.temperature_at(self, heat: Int) -> Int {
   exact_temperature(heat, @latent, @slope())
 }
 
+pub fn Substance.temperature(self, heat: i32) -> Temperature {
+  claim result == @temperature_at(heat)
+
+  Temperature(temperature_of(heat, @latent, @slope()))
+}
+
 // What it would take to melt the ice that's left in a cell with this heat.
 pub fn Substance.unmelted(self, heat: i32) -> Int { @latent - heat.clamp(0, @latent) }
 
@@ -215,6 +221,18 @@ pub fn carton(grams: u32, cubic_mm: Size) -> Substance? {
 
   // A mix of glass, card and liquid takes about 1.5 J/g to warm by a degree.
   Substance { conductivity: 100, capacity: micrograms * (1500 / joules_per_capacity) / cubic_mm }
+}
+
+// The mean of the temperatures on a face's two sides, weighted by their conductivities and rounded
+// down.
+pub fn face_temperature(
+  near_weight: Conductance,
+  near: Temperature,
+  far_weight: Conductance,
+  far: Temperature,
+) -> Temperature {
+  sum = Int(near_weight) * near + Int(far_weight) * far
+  Temperature(sum.floor_div(Int(near_weight) + far_weight))
 }
 
 // Heat that goes from the middle of one cell to the middle of the next crosses half of each.

@@ -3,6 +3,7 @@ part verdict, legs
 
 import ./day { Day, Reading }
 import ./exchange { Exchange, ice_when_fresh }
+import ./glimpse { Glimpses }
 import ./grid { Grid }
 import ./heat { Temperature, step_milliseconds }
 import ./packing { CoolBox, Layout, Medicine, Piece, Stop, repacking_refills }
@@ -104,7 +105,7 @@ pub fn simulate(
       watch.end_leg(grid, minute, day.start + minute)
       grid = repack(proof_only(trip), proof_only(minute), box, now, stops, medicines, grid)
       now = now.after(stops)
-      watch.begin_leg(grid)
+      watch.begin_leg(now, grid)
     }
 
     prove now == layout.during(minute) and trip.can_repack(minute + 1)
@@ -125,7 +126,7 @@ pub fn simulate(
 
     grid.observe()
     prove watch.snapshot(grid) == trip.after(minute + 1)
-    note_harms(proof_only(trip), proof_only(medicines), edit fates, grid, minute)
+    note_harms(proof_only(trip), proof_only(medicines), edit fates, grid, watch.glimpses, minute)
     proof unharmed_fates_are_safe(trip, fates, medicines, minute + 1)
     if frozen is none and fates.any(fate => fate.frozen is not none) {
       frozen = find_harm(watch, grid, minute, record => (record.cold_margin(), record.lowest))
@@ -200,6 +201,7 @@ fn note_harms(
   medicines: ProofOnly<List<Medicine>>,
   edit fates: [Fate],
   grid: Grid,
+  glimpses: Glimpses,
   minute: Size,
 ) {
   proved require trip.is_sound(), grid.world == trip.after(minute + 1).world, grid.is_observed()
@@ -207,6 +209,7 @@ fn note_harms(
   proved require trip.follows_fates(fates, medicines, minute)
   claim trip.follows_fates(fates, medicines, minute + 1)
 
+  glimpsed_frozen = glimpses.frozen()
   for at, harms in grid.harms() {
     // The fates before this one are up to date.
     invariant every each, its in fates {
@@ -216,7 +219,8 @@ fn note_harms(
 
     proof minute_adds_harm(trip, fates[at].medicine, grid.cartons[at], minute)
     edit fate = fates[at]
-    if harms.is_frozen and fate.frozen is none { fate.frozen = minute }
+    is_frozen = harms.is_frozen or glimpsed_frozen.has(fate.medicine)
+    if is_frozen and fate.frozen is none { fate.frozen = minute }
     if harms.is_too_warm and fate.too_warm is none { fate.too_warm = minute }
   }
 }

@@ -5,6 +5,7 @@ import bitset { BitSet }
 import ./contents { Limits }
 import ./day { Day, Reading, Time }
 import ./geometry { Point, Site, cells_read_back }
+import ./glimpse { Glimpses }
 import ./grid { Gauge, Grid }
 import ./heat { Temperature }
 import ./logbook { Logbook }
@@ -20,7 +21,7 @@ pub data Spot {
 }
 
 // What a spot has been through. `lowest` and `highest` are its cell's, which a thermometer shows.
-// `coldest` is the lowest that its cell or any of its faces has been.
+// `coldest` is the lowest that its cell or any of its faces has been, or that it has been glimpsed.
 pub data Record { spot: Spot, lowest: Temperature, highest: Temperature, coldest: Temperature }
 
 // These are below 0 once the medicine is harmed.
@@ -153,7 +154,10 @@ pub type Watch {
   pub readonly box: CoolBox,
   pub readonly layout: read Layout,
   pub readonly coldest_source: Temperature,
-  logbook: Logbook = Logbook(BitSet()),  // of the present leg
+
+  // These are of the present leg.
+  logbook: Logbook = Logbook(BitSet()),
+  pub readonly glimpses: Glimpses,
 
   // Each leg has a grid of its own, so these keep what the earlier ones knew.
   pasts: List<Past> = [],        // one for each piece, once there has been a stop
@@ -179,13 +183,26 @@ pub fn Watch.new(box: CoolBox, layout: Layout, day: Day, grid: Grid) -> Watch {
   claim result.coldest_source == coldest_source(box, layout, day)
   claim result.since == 0 and result.previous is none
 
-  var watch = Watch { box, layout, coldest_source: coldest_source(box, layout, day) }
-  watch.begin_leg(grid)
+  var watch = Watch {
+    box,
+    layout,
+    coldest_source: coldest_source(box, layout, day),
+    glimpses: Glimpses(box, layout, grid),
+  }
+
+  watch.open_logbook(grid)
   watch
 }
 
-// Opens a logbook for the cartons that are in the grid.
-pub fn Watch.begin_leg(edit self, grid: Grid) {
+// Takes up the cartons that are in the grid, straight after stops have left `now` in the box.
+pub fn Watch.begin_leg(edit self, now: Layout, grid: Grid) {
+  claim @snapshot(grid) == (old self).snapshot(grid)
+
+  @glimpses = Glimpses(@box, now, grid)
+  @open_logbook(grid)
+}
+
+fn Watch.open_logbook(edit self, grid: Grid) {
   claim @snapshot(grid) == (old self).snapshot(grid)
 
   var gauges = BitSet()
@@ -414,7 +431,7 @@ fn Watch.record_of_leg(self, grid: Grid, spot: Spot) -> Record {
 
   (block, point) = (@layout.pieces[spot.piece].block, @box.grid_point(spot.point))
   history = grid.history(point)
-  var coldest = history.lowest
+  var coldest = min(history.lowest, @glimpses.lowest(spot.piece, spot.point))
   for site in Site.all {
     if site is not :middle and block.is_judged_at(spot.point, site) {
       coldest = min(coldest, grid.lowest_at(point, site))
