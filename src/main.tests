@@ -108,6 +108,14 @@ test "frost is judged where ice meets only a carton's edge or corner" with scena
   })
 }
 
+test "frost is judged where an open lid exposes a carton" with scenarios {
+  name = each("lid-frost", "short-look")
+  with_tool(() => {
+    expect run_command("--all", input: case_text("{name}.plan"))
+      == CommandResult { stdout: case_text("{name}.out") }
+  })
+}
+
 test "medicines are handed over, and ice is swapped, at stops" with scenarios {
   (name, options, exit_code) = each(
     ("night-swap", "--all", 0),
