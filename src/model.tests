@@ -10,7 +10,7 @@ import ./trip { Fate, Harm, Outcome }
 import ./watch { Record, Spot }
 
 // Does what `trip.simulate` does, by looking at every spot that's in the box when it's packed,
-// after every stop and after every step.
+// after every stop and after every step, and at what an open lid exposes after each minute.
 pub fn simulate(box: CoolBox, day: Day, layouts: [Layout], position: Size) -> Outcome {
   layout = layouts[position]
   var contents = box.pack(layout), pieces = copy layout.pieces
@@ -58,6 +58,15 @@ pub fn simulate(box: CoolBox, day: Day, layouts: [Layout], position: Size) -> Ou
       model.step(weather.air, weather.is_open)
       look(edit records, faces, box, model)
       milliseconds += step_milliseconds(box.cell_size)
+    }
+
+    if weather.is_open {
+      for edit record in records {
+        (carton, point) = (pieces[record.spot.piece], record.spot.point)
+        if carton.item.kind is not :carton(_) or not is_exposed(pieces, point) { continue }
+        exposed = lid_face(box, model, box.grid_point(point), weather.air)
+        record.coldest = min(record.coldest, exposed)
+      }
     }
 
     for record in records {
@@ -210,6 +219,20 @@ pub fn edges_of(box: CoolBox, pieces: [Piece], carton: Piece, point: Point) -> L
   }
 
   faces
+}
+
+// Whether there's nothing but air above a point of the box's inside.
+pub fn is_exposed(pieces: [Piece], point: Point) -> Bool {
+  not pieces.any(piece => {
+    highest = Point { ..point, z: piece.block.top() - 1 }
+    piece.item.kind is not :air and highest.z > point.z and piece.block.has(highest)
+  })
+}
+
+// The face that a carton's cell, in the grid, has with the day's air.
+pub fn lid_face(box: CoolBox, model: Model, inner: Point, air: Temperature) -> Temperature {
+  sum = 100 * Int(model.temperature_at(inner)) + 5 * box.cell_size * air
+  Temperature(sum.floor_div(100 + 5 * box.cell_size))
 }
 
 fn takes_up(box: CoolBox, block: Block, in_grid: Point) -> Bool {

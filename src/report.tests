@@ -3,7 +3,7 @@ import ./contents { Limits }
 import ./flat { Model }
 import ./geometry { Point }
 import ./heat { step_milliseconds }
-import ./model { Face, edges_of, faces_of }
+import ./model { Face, edges_of, faces_of, is_exposed, lid_face }
 import ./packing { CoolBox, Layout }
 import ./ranking
 
@@ -52,7 +52,14 @@ fn any_row(are_alike: Bool, layouts: Size = 1) -> Plan {
 }
 
 // A cell of a carton, in the grid.
-data Part { name: Text, limits: Limits, point: Point, faces: List<Face>, edges: List<Face> }
+data Part {
+  name: Text,
+  limits: Limits,
+  point: Point,
+  faces: List<Face>,
+  edges: List<Face>,
+  is_exposed: Bool,
+}
 
 fn parts_of(box: CoolBox, layout: Layout) -> List<Part> {
   var parts = List<Part>()
@@ -65,6 +72,7 @@ fn parts_of(box: CoolBox, layout: Layout) -> List<Part> {
         point: box.grid_point(point),
         faces: faces_of(box, layout.pieces, piece, point),
         edges: edges_of(box, layout.pieces, piece, point),
+        is_exposed: is_exposed(layout.pieces, point),
       })
     })
   }
@@ -78,7 +86,8 @@ fn Part.is_frozen(self, box: Model) -> Bool {
 }
 
 // The lines of a layout's verdict, by looking at every cell and face of every carton when
-// it's packed and after every step, and at its edges and corners when it's packed.
+// it's packed and after every step, at its edges and corners when it's packed, and at what an open
+// lid exposes after each minute.
 fn plain_verdict(described: Plan, position: Size = 0) -> List<Text> {
   (day, layout) = (described.day, described.layouts[position])
   parts = parts_of(described.box, layout)
@@ -96,6 +105,13 @@ fn plain_verdict(described: Plan, position: Size = 0) -> List<Text> {
       for part in parts {
         if part.is_frozen(box) { frozen.add(part.name) }
         if box.temperature_at(part.point) > part.limits.warm { too_warm.add(part.name) }
+      }
+    }
+
+    for part in parts {
+      if not (weather.is_open and part.is_exposed) { continue }
+      if lid_face(described.box, box, part.point, weather.air) < part.limits.freezes {
+        frozen.add(part.name)
       }
     }
 

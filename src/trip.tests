@@ -115,6 +115,25 @@ test "hard ice freezes a carton at once, from whichever side, edge or corner it 
   expect outcome.frozen?.minute == minute and outcome.safe_minutes == minute
 }
 
+test "a bitter minute with the lid open freezes a carton once its cover has been taken out" {
+  (cell, line) = each((20, "take 00:02 cover"), (10, "take 00:02 cover"), (20, ""))
+  described = plan.read("""
+    box 20x20x60 wall 20 polystyrene at 5 cell {cell}
+    carton vial 20x20x20 20 g at 5 freezes 0 warm 8
+    carton cover 20x20x20 20 g at 5 freezes -40 warm 8
+    air 00:00 5
+    air 00:02 5
+    air 00:03 -20
+    air 00:04 5
+    open 00:00 for 4 min
+    {line}
+    layout stack
+    put vial at 0,0,0
+    put cover at 0,0,20
+    """)
+  expect outcome_of(described).safe_minutes == if line.is_empty() { 4 } else { 3 }
+}
+
 test "on a hot day the ice melts, and the side away from it gets too warm" {
   outcome = outcome_of(stack(0, 0, 40, "08:00"))  // About 1 W reaches 23 kJ of ice.
   expect outcome.too_warm is some(harm) and harm.spot.point.z == 2
@@ -225,7 +244,9 @@ test "agrees with looking at every cell and face of every carton after every ste
 
   for milliseconds in 0..12 * 60_000 by 30 * cell * cell {
     minute = milliseconds / 60_000
-    grid.step(described.day.minutes[minute].air, minute == 5 or minute == 6)
+    (air, is_open) = (described.day.minutes[minute].air, minute == 5 or minute == 6)
+    is_last_step = (milliseconds + 30 * cell * cell) / 60_000 > minute
+    grid.step(air, is_open)
     for (face, limits) in faces {
       chilled.push(face.temperature(grid))
       if face.temperature(grid) < limits.freezes { frozen.push(minute) }
@@ -238,6 +259,11 @@ test "agrees with looking at every cell and face of every carton after every ste
         seen.push(temperature)
         if temperature < limits.freezes { frozen.push(minute) }
         if temperature > limits.warm { too_warm.push(minute) }
+        if is_open and is_last_step and model.is_exposed(layout.pieces, point) {
+          exposed = model.lid_face(described.box, grid, described.box.grid_point(point), air)
+          chilled.push(exposed)
+          if exposed < limits.freezes { frozen.push(minute) }
+        }
       })
     }
   }
