@@ -13,7 +13,7 @@
    Without it, or in a tie, the one that keeps every medicine safe for longer does.
 3. No harm goes unnoticed. If any cell or face of a carton falls below its freezing point, or any
    cell gets too warm, however briefly, the layout isn't called safe past that minute. A frost at an
-   edge or at a corner counts like any other, here and in rule 1.
+   edge, at a corner or under an open lid counts like any other, here and in rule 1.
 4. Heat is counted in whole units, and the box gains exactly what crosses its outside, counting
    what's carried in and out at stops.
 5. Melting ice stays at its melting point until it is gone.
@@ -30,13 +30,16 @@
 
 ## Other rules
 - A face lies between a carton's cell and each cell that adjoins it from outside that carton, even
-  one of the same medicine. An open lid adds none. Its temperature is the mean of those two cells',
-  weighted by their conductivities and rounded down to a hundredth. Air weighs 100 on every side.
+  one of the same medicine. Its temperature is the mean of those two cells', weighted by their
+  conductivities and rounded down to a hundredth. The box's air weighs 100 on every side.
 - Faces are judged when packed, which counts as the first minute, and after every step. They're also
   judged straight after a minute's stops, which counts as that minute.
 - Where a carton's cell meets a cell of ice, a spacer or another carton only along an edge or at a
   corner, that pair is judged as a face is, even if the two pieces also share a face. That's done
   only when packed and straight after a minute's stops, and then for every such pair in the box.
+- A carton's cell that an open lid exposes has one more face, with that minute's outside air. The
+  cell weighs 100, and that air 5 times the cell's size in mm. It's judged only after each open
+  minute's last step, which counts as that minute.
 - A spot's coldest is the lowest that its cell or any of its faces, edges or corners has been when
   judged. That decides freezing, the Coldest column and nearness to freezing.
 - Layouts that tie under rules 1 and 2 go by the wider margin to a limit, over all medicines, then

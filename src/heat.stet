@@ -264,6 +264,8 @@ pub fn downward_conductance(a: Substance, b: Substance) -> Conductance {
 
 // A face that's open to the day's air passes 10 W/(m² K), as half a cell of this conductivity
 // would.
+pub fn outside_conductivity(cell_size: CellSize) -> Conductance { Conductance(5 * cell_size) }
+
 pub fn surface_conductance(substance: Substance, cell_size: CellSize) -> Conductance {
-  in_series(substance.conductivity, Conductance(5 * cell_size))
+  in_series(substance.conductivity, outside_conductivity(cell_size))
 }

@@ -164,6 +164,14 @@ fn Sheet.new(contents: Contents, y: Size) -> Sheet {
   }
 }
 
+// The height of the cell that an open lid uncovers, for each y and then each x.
+pub fn heights_under_lid(contents: Contents) -> List<List<Size?>> {
+  List.filled_by(contents.extent.depth, y => {
+    sheet = contents.sheet(y)
+    List.filled_by(contents.extent.width, x => find_under_lid(contents, sheet, x, y))
+  })
+}
+
 fn find_under_lid(contents: Contents, sheet: [CellId], x: Size, y: Size) -> Size? {
   claim if contents.is_sheet(sheet, y) {
     every z in 0..contents.extent.height { (result == z) == is_under_lid(contents, x, y, z) }

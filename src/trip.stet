@@ -125,6 +125,7 @@ pub fn simulate(
     }
 
     grid.observe()
+    if weather.is_open { watch.look_under_lid(grid, weather.air) }
     prove watch.snapshot(grid) == trip.after(minute + 1)
     note_harms(proof_only(trip), proof_only(medicines), edit fates, grid, watch.glimpses, minute)
     proof unharmed_fates_are_safe(trip, fates, medicines, minute + 1)

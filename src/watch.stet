@@ -210,6 +210,11 @@ fn Watch.open_logbook(edit self, grid: Grid) {
   @logbook = Logbook(gauges)
 }
 
+// Takes in the grid as a minute ends in which the lid was open to this air.
+pub fn Watch.look_under_lid(edit self, grid: Grid, air: Temperature) {
+  @glimpses.look_under_lid(@box, grid, air)
+}
+
 // Keeps all that the grid knows of the cartons, just before the stops of `minute`, at `time`.
 pub fn Watch.end_leg(edit self, grid: Grid, minute: Size, time: Time) {
   proved require @can_read(grid), @leg_ends(minute)
