@@ -116,6 +116,13 @@ test "frost is judged where an open lid exposes a carton" with scenarios {
   })
 }
 
+test "of two layouts whose margins tie, the one that nearly freezes comes last" with scenarios {
+  with_tool(() => {
+    expect run_command("--all", input: case_text("warm-tie.plan"))
+      == CommandResult { stdout: case_text("warm-tie.out") }
+  })
+}
+
 test "medicines are handed over, and ice is swapped, at stops" with scenarios {
   (name, options, exit_code) = each(
     ("night-swap", "--all", 0),
