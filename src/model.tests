@@ -108,6 +108,7 @@ pub fn simulate(box: CoolBox, day: Day, layouts: [Layout], position: Size) -> Ou
     coldest: least(records, record => record.coldest).coldest,
     warmest: least(records, record => -record.highest).highest,
     margin: nearest.margin(),
+    cold_margin: records.filter(it => it.spot.can_freeze).map(it => it.cold_margin()).min(),
     ice_packed: ice_packed.sum(),
     ice_left: model.unmelted(),
     gained: gained + model.gained,

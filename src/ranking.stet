@@ -26,6 +26,28 @@ spec fn are_tied(plan: Plan, a: Outcome, b: Outcome, priority: Medicine?) -> Boo
   }
 }
 
+// Whether one comes nearer to freezing than the other, at the spots for which that counts.
+spec fn is_nearer_to_freezing(one: Outcome, other: Outcome) -> Bool {
+  one.cold_margin is some(near) and (other.cold_margin else near + 1) > near
+}
+
+// Whether neither wins by freezing, by a safe time or by its margin.
+spec fn tie_on_margin(a: Outcome, b: Outcome, day: Day, priority: Medicine?) -> Bool {
+  (a.frozen is none) == (b.frozen is none)
+    and safe_times(a, day, priority) == safe_times(b, day, priority)
+    and a.margin == b.margin
+}
+
+// Whether, of any two that tie on margin, the first is no nearer to freezing, whatever their ice.
+spec fn ties_shun_frost(ranked: [Outcome], day: Day, priority: Medicine?) -> Bool {
+  every worse in 0..ranked.size {
+    every better in 0..worse {
+      not tie_on_margin(ranked[better], ranked[worse], day, priority)
+        or not is_nearer_to_freezing(ranked[better], ranked[worse])
+    }
+  }
+}
+
 // Simulates the layouts and ranks them. These claims are about the cells' temperatures, so they
 // hold whatever the outcomes say, and on any number of cores.
 pub fn compare(plan: Plan, cores: Size, priority: Medicine? = none) -> List<Outcome> {
@@ -80,6 +102,9 @@ pub fn compare(plan: Plan, cores: Size, priority: Medicine? = none) -> List<Outc
       }
     }
   }
+
+  // If they also tie on margin, the one that stays further from freezing comes first.
+  claim ties_shun_frost(result, plan.day, priority)
 
   ranked = rank(simulate_all(plan, cores), plan.day, priority)
   prove every outcome in ranked { freezes(plan, outcome) == (outcome.frozen is not none) } by {
@@ -148,6 +173,8 @@ fn rank(take outcomes: List<Outcome>, day: Day, priority: Medicine?) -> List<Out
       }
     }
   }
+
+  claim ties_shun_frost(result, day, priority)
 
   outcomes.sort_with((a, b) => outranks(a, b, day, priority))
   outcomes

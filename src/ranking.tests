@@ -9,6 +9,7 @@ data Result {
   safe_minutes: Size,
   insulin_warms: Size? = none,
   margin: Int = 0,
+  cold_margin: Int? = none,
   ice_left: Int = 0,
 }
 
@@ -19,7 +20,8 @@ const insulin = Medicine { name: "insulin", limits }
 fn order(results: [Result], priority: Medicine? = none) -> List<Int> {
   spot = Spot { piece: 0, point: Point { x: 0, y: 0, z: 0 }, limits, can_freeze: true }
   var outcomes = List<Outcome>()
-  for layout, Result { freezes, safe_minutes, insulin_warms, margin, ice_left } in results {
+  for layout, result in results {
+    Result { freezes, safe_minutes, insulin_warms, margin, cold_margin, ice_left } = result
     outcomes.push(Outcome {
       layout,
       frozen: if freezes { Harm { minute: safe_minutes, spot } } else { none },
@@ -29,6 +31,7 @@ fn order(results: [Result], priority: Medicine? = none) -> List<Int> {
       coldest: 0,
       warmest: 0,
       margin,
+      cold_margin,
       ice_packed: 100,
       ice_left,
       gained: 0,
@@ -81,6 +84,21 @@ test "a layout that saves the priority by freezing another medicine still comes 
 }
 
 type Few = Int where 0 <= it <= 2
+
+test "a tie on margin goes to the one further from freezing, and only then to more ice" (
+  draws: List<(Few, Few?, Few)>,
+) {
+  results = draws.map(((margin, above, ice_left)) => {
+    Result { safe_minutes: 720, margin, cold_margin: above.map(it => margin + it), ice_left }
+  })
+
+  expected = List.filled_by(results.size, at => Int(at)).sorted_by(at => {
+    Result { margin, cold_margin, ice_left, .. } = results[at]
+    (-margin, -(cold_margin else 10_000), -ice_left)
+  })
+
+  expect order(results) == expected and order(results, insulin) == expected
+}
 
 test "layouts that tie for the priority keep their usual order" (
   draws: List<(Bool, Few, Few, Few, Few)>,

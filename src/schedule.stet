@@ -33,6 +33,7 @@ pub spec fn is_true(plan: Plan, outcome: Outcome) -> Bool {
     and its.has_fates(outcome)
     and its.has_thermometer(outcome)
     and its.has_extremes(outcome)
+    and its.has_cold_margin(outcome)
 }
 
 // Returns the outcomes in the plan's order. The number of cores only affects speed.

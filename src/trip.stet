@@ -23,8 +23,9 @@ pub data Outcome {
   safe_minutes: Size,
   coldest: Temperature,  // of any medicine, at any time
   warmest: Temperature,
-  margin: Int,      // the nearest that any medicine came to a limit, or below 0 if one went past
-  ice_packed: Int,  // what the last packs held when they went in, as the heat that would melt it
+  margin: Int,        // the nearest that any medicine came to a limit, or below 0 if one went past
+  cold_margin: Int?,  // the nearest to freezing, of the spots for which that counts, if any does
+  ice_packed: Int,    // what the last packs held when they went in, as the heat that would melt it
   ice_left: Int,
   gained: Int,                // through the walls and the lid
   exchanges: List<Exchange>,  // one for each stop, by time and then by line
@@ -65,6 +66,7 @@ pub fn simulate(
   claim trip_of(box, day, layouts[position]) is some(trip)
     and trip.has_thermometer(result)
     and trip.has_extremes(result)
+    and trip.has_cold_margin(result)
 
   claim if result.frozen is some(harm) { result.safe_minutes <= harm.minute }
   claim if result.too_warm is some(harm) { result.safe_minutes <= harm.minute }
@@ -152,6 +154,7 @@ pub fn simulate(
   // Of the spots that came equally near to a limit, the least cooled would be the first to warm.
   nearest = watch.least(grid, record => (record.margin(), -record.lowest))
   deciding = frozen?.spot else too_warm?.spot else nearest.spot
+  frostiest = watch.least(grid, record => (not record.spot.can_freeze, record.cold_margin()))
   whole_day = day.minutes.size
   Outcome {
     layout: position,
@@ -162,6 +165,7 @@ pub fn simulate(
     coldest: watch.least(grid, record => record.coldest).coldest,
     warmest: watch.least(grid, record => -record.highest).highest,
     margin: nearest.margin(),
+    cold_margin: if frostiest.spot.can_freeze { frostiest.cold_margin() } else { none },
     ice_packed: now.pieces.sum(piece => ice_when_fresh(piece)),
     ice_left: arrived.unmelted,
     gained,

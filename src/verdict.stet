@@ -216,6 +216,20 @@ pub spec fn Trip.has_extremes(self, outcome: Outcome) -> Bool {
     }
 }
 
+// Whether it has the least distance above a freezing point, of the spots for which that counts.
+pub spec fn Trip.has_cold_margin(self, outcome: Outcome) -> Bool {
+  end = @after(@length())
+  (outcome.cold_margin is none or any record: Record {
+    end.has_record(record)
+      and record.spot.can_freeze
+      and record.cold_margin() == outcome.cold_margin
+  })
+    and every other: Record {
+      not (end.has_record(other) and other.spot.can_freeze)
+        or (outcome.cold_margin is some(least) and least <= other.cold_margin())
+    }
+}
+
 spec fn Trip.is_sound(self) -> Bool {
   @layout.room == @box.inside and @contents.extent == @box.outside()
 }
