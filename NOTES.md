@@ -43,10 +43,13 @@
 - A spot's coldest is the lowest that its cell or any of its faces, edges or corners has been when
   judged. That decides freezing, the Coldest column and nearness to freezing.
 - Layouts that tie under rules 1 and 2 go by the wider margin to a limit, over all medicines, then
-  by more ice left, then by their order in the plan. Nearness to freezing only counts if something
-  on the trip is colder than that carton's freezing point. That may be one of the layout's fresh
-  pieces, even one that goes in after the carton has come out. More ice means more grams, and not a
-  larger share.
+  by which stays further from freezing, then by more ice left, then by their order in the plan. More
+  ice means more grams, and not a larger share.
+- How far a layout stays from freezing is its least distance above a freezing point, over just the
+  spots whose nearness to freezing counts. One with no such spot is furthest, and two such tie.
+- Nearness to freezing only counts if something on the trip is colder than that carton's freezing
+  point. That may be one of the layout's fresh pieces, even one that goes in after the carton has
+  come out.
 - A carton's temperature when packed counts toward its margin.
 - Exactly the freezing point isn't frozen, and anything from there to the warm limit is safe. To be
   stricter, give a carton a higher freezing point.

@@ -190,5 +190,12 @@ fn outranks(a: Outcome, b: Outcome, day: Day, priority: Medicine?) -> Bool {
 
   if a.safe_minutes != b.safe_minutes { return a.safe_minutes > b.safe_minutes }
   if a.margin != b.margin { return a.margin > b.margin }
-  a.ice_left > b.ice_left
+
+  // A layout in which nothing could freeze is the furthest from it.
+  match (a.cold_margin, b.cold_margin) {
+    (none, some(_)) => true
+    (some(_), none) => false
+    (some(in_a), some(in_b)) if in_a != in_b => in_a > in_b
+    else => a.ice_left > b.ice_left
+  }
 }
