@@ -130,6 +130,8 @@ test "medicines are handed over, and ice is swapped, at stops" with scenarios {
     ("swap-and-take", "--all", 0),
     ("mirrored-take", "", 1),
     ("turn-about", "", 0),
+    ("later-air", "--all", 0),
+    ("earlier-air", "--all", 0),
   )
 
   with_tool(() => {

@@ -5,16 +5,15 @@ From 06:00 to 10:00, with the lid open for 1 min.
 2  cold ice on hexa           0 h 00  -3.4 °C   5.0 °C       87%  hexa FREEZES at 06:00
 
 To check "cold ice as hexa leaves":
-Put a thermometer just inside hexa, at its bottom right edge.
-That's 50 mm from the left wall, 30 mm from the front and 30 mm above the floor.
-No medicine comes nearer to freezing than there.
-The carton's surface there falls to 0.0 °C.
+Put a thermometer just inside hexa, at its bottom front left corner.
+That's 10 mm from the left wall, 10 mm from the front and 30 mm above the floor.
+No medicine comes nearer to being too warm than there.
 
 From above, with the back at the top:
   +------------+
   |MMMMMMmmmmmm|
-  |MMMM()mmmmmm|
   |MMMMMMmmmmmm|
+  |()MMMMmmmmmm|
   +------------+
 
 From the front:
@@ -22,15 +21,15 @@ From the front:
   |............|
   |############|
   |MMMMMMmmmmmm|
-  |MMMM()mmmmmm|
+  |()MMMMmmmmmm|
   |############|
   +------------+
   () thermometer  MM its carton  mm other cartons  ## ice  // spacer  .. air
   Each square is 20 mm.
 
-Its lowest should be 0.5 °C and its highest 5.0 °C. It should read:
-  07:00  0.8 °C
-  07:30  0.6 °C
+Its lowest should be 1.8 °C and its highest 5.0 °C. It should read:
+  07:00  1.9 °C
+  07:30  1.8 °C
 It comes out with hexa at 07:30.
 
 At 07:30, swap sweating (95% ice left) for cold.
