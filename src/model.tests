@@ -242,13 +242,15 @@ fn takes_up(box: CoolBox, block: Block, in_grid: Point) -> Bool {
 
 // Has a record for each cell on the surface of each carton.
 fn first_records(box: CoolBox, day: Day, layout: Layout) -> List<Record> {
-  sources = layout.pieces.map(piece => piece.item.temperature)
-    + layout.stops.map(stop => stop.fresh.temperature)
-    + day.minutes.map(minute => minute.air)
-    + [box.temperature]
   var records = List<Record>()
   for at, Piece { item, block } in layout.pieces {
     :carton(limits) = item.kind else continue
+    takes = layout.stops.filter(stop => stop.name == item.name)
+    leaves = takes.map(stop => stop.minute).min() else day.minutes.size
+    sources = layout.pieces.map(piece => piece.item.temperature)
+      + layout.stops.filter(stop => stop.minute < leaves).map(stop => stop.fresh.temperature)
+      + day.minutes[..leaves].map(minute => minute.air)
+      + [box.temperature]
     can_freeze = sources.any(source => source < limits.freezes)
     block.each_point(point => {
       if [block.corner.x, block.right() - 1].has(point.x)

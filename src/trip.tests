@@ -469,6 +469,31 @@ test "so does a trip with hours between its stops" (is_fine: Bool) {
     == model.simulate(box, day, layouts, 0)
 }
 
+// Every carton is taken out in minute 3. The two trips are alike until then.
+test "nothing in or after the minute that a medicine leaves changes its margin" (is_fine: Bool) {
+  inside = Extent { width: 1 + Sim.below(5), depth: 1 + Sim.below(4), height: 1 + Sim.below(4) }
+  cell_size = if is_fine { 15 } else { 20 }
+  box = CoolBox { inside, wall: 1, cell_size, material: :polyurethane, temperature: 500 }
+  first = any_layout_with_stops(inside, [1, 2])
+  earlier = List.filled_by(3, _ => Minute { air: sim.one_of([0, 500]), is_open: true })
+  outcomes = List.filled_by(2, _ => {
+    var layout = copy first
+    for Piece { item, .. } in first.pieces {
+      if item.kind is :spacer { continue }
+      (minute, kind) = if item.kind is :ice { (3 + Sim.below(3), Kind.ice) } else { (3, :spacer) }
+      if layout.stops.any(stop => stop.minute == minute and stop.name == item.name) { continue }
+      layout.stops.push(Stop { minute, name: item.name, fresh: any_item(kind, item.size) })
+    }
+
+    later = List.filled_by(3, _ => Minute { air: any_temperature(), is_open: Sim.below(2) == 0 })
+    simulate(box, Day { start: 0, minutes: earlier + later }, [layout], 0)
+  })
+
+  [one, other] = outcomes else panic("there are two")
+  expect (one.margin, one.cold_margin) == (other.margin, other.cold_margin)
+  expect one.thermometer == other.thermometer
+}
+
 test "a frost in the last minute of the longest trip is found, at the thermometer" {
   var described = plan.read("""
     box 20x20x20 wall 20 polystyrene at 5 cell 20
