@@ -23,7 +23,7 @@
 8. A plan's report is the same on any processor, and on any number of cores.
 9. Every medicine that's harmed is named, with its own first minute, and no other is.
 10. A medicine is judged for just as long as it's in the box, and a frost from fresh ice counts like
-    any other.
+    any other. Nothing in or after the minute that it's taken out changes its margin.
 11. The `--priority` column never calls its medicine safe past that medicine's own first harm, and
     another medicine's harm never shortens it.
 12. `--priority` changes no layout's other figures, its verdict or its thermometer's spot.
@@ -47,9 +47,9 @@
   ice means more grams, and not a larger share.
 - How far a layout stays from freezing is its least distance above a freezing point, over just the
   spots whose nearness to freezing counts. One with no such spot is furthest, and two such tie.
-- Nearness to freezing only counts if something on the trip is colder than that carton's freezing
-  point. That may be one of the layout's fresh pieces, even one that goes in after the carton has
-  come out.
+- Nearness to freezing only counts if something is colder than that carton's freezing point: the box
+  or a piece as packed, a minute's air, or one of the layout's fresh pieces. For a medicine that's
+  taken out, the air or the fresh piece has to come before the minute that it leaves.
 - A carton's temperature when packed counts toward its margin.
 - Exactly the freezing point isn't frozen, and anything from there to the warm limit is safe. To be
   stricter, give a carton a higher freezing point.
@@ -66,7 +66,8 @@
   Other ties go to the first piece that was put, and its lowest, frontmost and leftmost cell.
 - In a box of more than 36 cells along a side, a square of a drawing stands for several cells. A
   thinner piece or gap still gets a square, so a crowded drawing can be wider than 80 columns.
-- The air changes evenly between `air` lines.
+- The air changes evenly between `air` lines. So a line that's after a take still sets the air of
+  the minutes since the line before it, and those before the take count for that medicine.
 - While the lid is open, every surface that can be seen from above is also open to the day's air.
   A repeated opening happens at its `until` time too, if it falls due then.
 - An ice pack above 0 °C is a pack of water. If it freezes, the ice left can be over 100%.

@@ -19,7 +19,7 @@ spec fn Snapshot.has_past(self, at: Int, past: Past, minute: Int) -> Bool {
 spec fn Snapshot.had_record(self, record: Record) -> Bool {
   @previous is some(ended)
     and ended.layout == @layout
-    and ended.coldest == @coldest
+    and ended.can_freeze == @can_freeze
     and ended.has_record(record)
 }
 
@@ -58,7 +58,7 @@ proof fn legs_join(moment: Snapshot, before: Record, now: Record) {
 proof fn taken_keeps_past(moment: Snapshot, at: Int, past: Past, minute: Int) {
   require moment.previous is some(ended)
     and ended.layout == moment.layout
-    and ended.coldest == moment.coldest
+    and ended.can_freeze == moment.can_freeze
     and ended.has_past(at, past, moment.since)
   require past.end is not none, moment.since <= minute
   claim moment.has_past(at, past, minute)

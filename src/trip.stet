@@ -7,7 +7,7 @@ import ./glimpse { Glimpses }
 import ./grid { Grid }
 import ./heat { Temperature, step_milliseconds }
 import ./packing { CoolBox, Layout, Medicine, Piece, Stop, repacking_refills }
-import ./watch { Record, Spot, Watch, coldest_source }
+import ./watch { Record, Spot, Watch }
 
 // The minute of the day in which a harm first happened, and the spot that it was worst at.
 pub data Harm { minute: Size, spot: Spot }
@@ -80,13 +80,7 @@ pub fn simulate(
   cartons = medicines.map(medicine => box.cartons_of(layout, medicine))
   var grid = Grid(packed_box(box, layout) else panic("the layout is for this box"), bands, cartons)
   var watch = Watch(box, layout, day, grid)
-  spec trip = Trip {
-    box,
-    layout,
-    day,
-    contents: grid.world.contents,
-    coldest: coldest_source(box, layout, day),
-  }
+  spec trip = Trip { box, layout, day, contents: grid.world.contents }
 
   packed = grid.totals()
   var frozen: Harm? = none, too_warm: Harm? = none, milliseconds = 0

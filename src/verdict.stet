@@ -5,15 +5,15 @@ import ./contents { Cartons, Contents, Refill }
 import ./day { Minute }
 import ./geometry { Point, Site }
 import ./physics { World }
-import ./watch { Snapshot }
+import ./watch { Snapshot, could_freeze }
 
-// A layout in its box, on a day. `coldest` is the coldest thing that it starts with or meets.
-pub spec data Trip { box: CoolBox, layout: Layout, day: Day, contents: Contents, coldest: Int }
+// A layout in its box, on a day.
+pub spec data Trip { box: CoolBox, layout: Layout, day: Day, contents: Contents }
 
 // It's none if the layout can't be packed in the box, at first or at a stop.
 pub spec fn trip_of(box: CoolBox, day: Day, layout: Layout) -> Trip? {
   contents = try packed_box(box, layout)
-  trip = Trip { box, layout, day, contents, coldest: coldest_source(box, layout, day) }
+  trip = Trip { box, layout, day, contents }
   if trip.can_repack(trip.length()) { trip } else { none }
 }
 
@@ -39,6 +39,11 @@ spec fn Trip.can_repack(self, minutes: Int) -> Bool {
   }
 }
 
+// Whether nearness to freezing counts, for each piece.
+spec fn Trip.can_freeze(self) -> [Bool] {
+  @layout.pieces.map(piece => could_freeze(@box, @layout, @day, piece.item))
+}
+
 pub spec fn Trip.length(self) -> Int { @day.minutes.size }
 
 spec fn Trip.weather(self, minute: Int) -> Minute {
@@ -62,14 +67,14 @@ pub spec fn Trip.after(self, minutes: Int) -> Snapshot {
   opaque
 
   decreases (minutes, 0)
-  claim result.box == @box and result.layout == @layout and result.coldest == @coldest
+  claim result.box == @box and result.layout == @layout and result.can_freeze == @can_freeze()
   claim result.previous is not none or result.since == 0
 
   if minutes <= 0 {
     return Snapshot {
       box: @box,
       layout: @layout,
-      coldest: @coldest,
+      can_freeze: @can_freeze(),
       world: World { contents: @contents },
     }
   }
@@ -83,7 +88,7 @@ pub spec fn Trip.begun(self, minute: Int) -> Snapshot {
   opaque
 
   decreases (minute, 1)
-  claim result.box == @box and result.layout == @layout and result.coldest == @coldest
+  claim result.box == @box and result.layout == @layout and result.can_freeze == @can_freeze()
   claim result.previous is not none or result.since == 0
 
   ended = @after(minute)

@@ -9,7 +9,7 @@ import ./glimpse { Glimpses }
 import ./grid { Gauge, Grid }
 import ./heat { Temperature }
 import ./logbook { Logbook }
-import ./packing { CoolBox, Layout, Stop }
+import ./packing { CoolBox, Item, Layout, Stop }
 import ./physics { World }
 
 // A cell of a carton.
@@ -17,7 +17,7 @@ pub data Spot {
   piece: Size,  // the carton's position in its layout
   point: Point,
   limits: Limits,
-  can_freeze: Bool,  // whether anything on the trip is colder than the carton's freezing point
+  can_freeze: Bool,  // whether anything below the carton's freezing point comes before it leaves
 }
 
 // What a spot has been through. `lowest` and `highest` are its cell's, which a thermometer shows.
@@ -33,13 +33,13 @@ pub fn Record.margin(self) -> Int {
   if @spot.can_freeze { min(@cold_margin(), @warm_margin()) } else { @warm_margin() }
 }
 
-// A layout in its box, at one moment. `coldest` is the coldest thing on the whole trip.
+// A layout in its box, at one moment. `can_freeze` has that of each piece's spots.
 //
 // Stops divide a trip into *legs*. `world` is the present one, which began in the minute `since`.
 pub spec data Snapshot {
   box: CoolBox,
   layout: Layout,
-  coldest: Int,
+  can_freeze: List<Bool>,
   world: World,
   since: Int = 0,
   previous: Snapshot? = none,  // as the leg before it ended
@@ -114,7 +114,7 @@ pub spec fn Snapshot.has_spot(self, spot: Spot) -> Bool {
     and piece.item.kind == :carton(spot.limits)
     and piece.block.has(spot.point)
     and piece.block.is_on_surface(spot.point)
-    and spot.can_freeze == (@coldest < spot.limits.freezes)
+    and @can_freeze.get(spot.piece) == spot.can_freeze
 }
 
 // Whether it says what a spot has really been through.
@@ -129,7 +129,7 @@ pub spec fn Watch.snapshot(self, grid: Grid) -> Snapshot {
   Snapshot {
     box: @box,
     layout: @layout,
-    coldest: @coldest_source,
+    can_freeze: @can_freeze,
     world: grid.world,
     since: @since,
     previous: @previous,
@@ -153,7 +153,7 @@ data Past { cells: List<Seen?> = [], end: Time? = none }
 pub type Watch {
   pub readonly box: CoolBox,
   pub readonly layout: read Layout,
-  pub readonly coldest_source: Temperature,
+  pub readonly can_freeze: List<Bool>,  // for each piece
 
   // These are of the present leg.
   logbook: Logbook = Logbook(BitSet()),
@@ -168,7 +168,7 @@ pub type Watch {
   claim match @previous {
     none => @pasts.is_empty() and @since == 0
     some(ended) => ended.layout == @layout
-      and ended.coldest == @coldest_source
+      and ended.can_freeze == @can_freeze
       and @pasts.size == @layout.pieces.size
       and every at, past in @pasts { ended.has_past(at, past, @since) }
   }
@@ -180,13 +180,13 @@ fn Seen.at(self, spot: Spot) -> Record {
 pub fn Watch.new(box: CoolBox, layout: Layout, day: Day, grid: Grid) -> Watch {
   from layout
   claim result.box == box and result.layout == layout
-  claim result.coldest_source == coldest_source(box, layout, day)
+  claim result.can_freeze == layout.pieces.map(piece => could_freeze(box, layout, day, piece.item))
   claim result.since == 0 and result.previous is none
 
   var watch = Watch {
     box,
     layout,
-    coldest_source: coldest_source(box, layout, day),
+    can_freeze: layout.pieces.map(piece => meets_frost(box, layout, day, piece.item)),
     glimpses: Glimpses(box, layout, grid),
   }
 
@@ -218,7 +218,7 @@ pub fn Watch.look_under_lid(edit self, grid: Grid, air: Temperature) {
 // Keeps all that the grid knows of the cartons, just before the stops of `minute`, at `time`.
 pub fn Watch.end_leg(edit self, grid: Grid, minute: Size, time: Time) {
   proved require @can_read(grid), @leg_ends(minute)
-  claim @box == old @box and @layout == old @layout and @coldest_source == old @coldest_source
+  claim @box == old @box and @layout == old @layout and @can_freeze == old @can_freeze
   claim @since == minute and @previous == (old self).snapshot(grid)
 
   if not @logbook.is_empty() {
@@ -248,7 +248,7 @@ fn Watch.past_of(self, grid: Grid, at: Size, stops: [Stop], minute: Size, time: 
     return @pasts[at]
   }
 
-  can_freeze = @coldest_source < limits.freezes
+  can_freeze = @can_freeze[at]
   cells = List.filled_by(piece.block.size.volume(), index => {
     @see(grid, Spot { piece: at, point: piece.block.point_at(index), limits, can_freeze })
   })
@@ -296,21 +296,36 @@ fn Watch.seen(self, spot: Spot) -> Seen {
     else panic("a carton's past has each of its spots")
 }
 
-pub fn coldest_source(box: CoolBox, layout: Layout, day: Day) -> Temperature {
-  claim result <= box.temperature
-  claim every piece in layout.pieces { result <= piece.item.temperature }
-  claim every stop in layout.stops { result <= stop.fresh.temperature }
-  claim every minute in day.minutes { result <= minute.air }
-  claim result == box.temperature
-    or (any piece in layout.pieces { result == piece.item.temperature })
-    or (any stop in layout.stops { result == stop.fresh.temperature })
-    or any minute in day.minutes { result == minute.air }
+// Whether anything below a carton's freezing point comes before the minute that it leaves.
+pub spec fn could_freeze(box: CoolBox, layout: Layout, day: Day, item: Item) -> Bool {
+  opaque
 
-  var coldest = box.temperature
-  for piece in layout.pieces { coldest = min(coldest, piece.item.temperature) }
-  for stop in layout.stops { coldest = min(coldest, stop.fresh.temperature) }
-  for minute in day.minutes { coldest = min(coldest, minute.air) }
-  coldest
+  :carton(Limits { freezes, .. }) = item.kind else return false
+  box.temperature < freezes
+    or (any piece in layout.pieces { piece.item.temperature < freezes })
+    or (any minute, weather in day.minutes {
+      layout.carries(item.name, minute) and weather.air < freezes
+    })
+    or any stop in layout.stops {
+      stop.minute < day.minutes.size
+        and layout.carries(item.name, stop.minute)
+        and stop.fresh.temperature < freezes
+    }
+}
+
+fn meets_frost(box: CoolBox, layout: Layout, day: Day, item: Item) -> Bool {
+  claim result == could_freeze(box, layout, day, item)
+
+  :carton(Limits { freezes, .. }) = item.kind else return false
+  var leaves = day.minutes.size
+  for stop in layout.stops {
+    if stop.name == item.name { leaves = min(leaves, stop.minute) }
+  }
+
+  box.temperature < freezes
+    or layout.pieces.any(piece => piece.item.temperature < freezes)
+    or day.minutes[..leaves].any(minute => minute.air < freezes)
+    or layout.stops.any(stop => { stop.minute < leaves and stop.fresh.temperature < freezes })
 }
 
 // Only a carton's surface has spots. All of it starts at one temperature and heat gets in through
@@ -320,7 +335,7 @@ fn Watch.each_spot(self, visit: fn(Spot)) {
   for at, piece in @layout.pieces {
     :carton(limits) = piece.item.kind else continue
     if not @is_carried(at) { continue }
-    can_freeze = @coldest_source < limits.freezes
+    can_freeze = @can_freeze[at]
     piece.block.each_point(point => {
       if piece.block.is_on_surface(point) { visit(Spot { piece: at, point, limits, can_freeze }) }
     })
@@ -361,7 +376,7 @@ pub fn Watch.least<K: Ordered>(self, grid: Grid, score: fn(Record) -> K) -> Reco
   var least: Record? = none
   for at, piece in @layout.pieces {
     :carton(limits) = piece.item.kind else continue
-    (block, can_freeze) = (piece.block, @coldest_source < limits.freezes)
+    (block, can_freeze) = (piece.block, @can_freeze[at])
     for z in block.corner.z..block.top() {
       for y in block.corner.y..block.back() {
         for x in block.corner.x..block.right() {
