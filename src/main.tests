@@ -123,6 +123,13 @@ test "of two layouts whose margins tie, the one that nearly freezes comes last" 
   })
 }
 
+test "equal packs are drawn equal" with scenarios {
+  with_tool(() => {
+    expect run_command("--all", input: case_text("equal-packs.plan"))
+      == CommandResult { stdout: case_text("equal-packs.out") }
+  })
+}
+
 test "medicines are handed over, and ice is swapped, at stops" with scenarios {
   (name, options, exit_code) = each(
     ("night-swap", "--all", 0),
