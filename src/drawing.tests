@@ -89,12 +89,13 @@ fn squares_of(view: Str) -> List<List<Text>> {
 // What lies next to what, whatever its size: a row or a column that repeats is only listed once.
 fn arrangement(take rows: List<List<Text>>) -> List<List<Text>> {
   rows.dedup()
-  var columns = List.filled_by(rows[0].size, x => rows.map(row => copy row[x]))
+  var columns = columns_of(rows)
   columns.dedup()
   columns
 }
 
-test "at any scale, a drawing is arranged just as the cells of its slice are" (is_large: Bool) {
+// A box of a few blocks, and a cell of one of them.
+fn any_scene(is_large: Bool) -> (CoolBox, Layout, Point) {
   most = if is_large { 150 } else { 50 }
   inside = Extent {
     width: 1 + Sim.below(most),
@@ -103,24 +104,58 @@ test "at any scale, a drawing is arranged just as the cells of its slice are" (i
   }
 
   sample = packed(10)
-  box = CoolBox { ..sample.box, inside }
   var layout = Layout("any", inside)
   for _ in 0..20 {
     piece = Piece { ..sim.one_of(sample.layouts[0].pieces), block: any_block(inside) }
     layout.add(piece) catch :overlaps(_) {}
   }
 
-  mark = sim.one_of(layout.pieces).block.corner
-  level = List.filled_by(inside.depth, y => Point { ..mark, y })
-  upright = List.filled_by(inside.height, z => Point { ..mark, z })
-  for (view, rows) in [
-    (from_above(box, layout, mark), level),
-    (from_front(box, layout, mark), upright),
-  ] {
+  block = sim.one_of(layout.pieces).block
+  mark = block.point_at(sim.one_of([0, Sim.below(block.size.volume())]))
+  (CoolBox { ..sample.box, inside }, layout, mark)
+}
+
+// The squares of each view, and those that it would have with one for each cell.
+fn views(box: CoolBox, layout: Layout, mark: Point) -> List<(List<List<Text>>, List<List<Text>>)> {
+  level = List.filled_by(box.inside.depth, y => Point { ..mark, y })
+  upright = List.filled_by(box.inside.height, z => Point { ..mark, z })
+  both = [(from_above(box, layout, mark), level), (from_front(box, layout, mark), upright)]
+  both.map(((view, rows)) => {
     cells = rows.reversed().map(row => {
-      List.filled_by(inside.width, x => square(layout, mark, Point { ..row, x }))
+      List.filled_by(box.inside.width, x => square(layout, mark, Point { ..row, x }))
     })
 
-    expect arrangement(squares_of(view)) == arrangement(cells)
+    (squares_of(view), cells)
+  })
+}
+
+test "at any scale, a drawing is arranged just as the cells of its slice are" (is_large: Bool) {
+  (box, layout, mark) = any_scene(is_large)
+  for (squares, cells) in views(box, layout, mark) {
+    expect arrangement(squares) == arrangement(cells)
+  }
+}
+
+fn columns_of(rows: [List<Text>]) -> List<List<Text>> {
+  List.filled_by(rows[0].size, x => rows.map(row => copy row[x]))
+}
+
+// How many times each line repeats.
+fn runs(lines: [List<Text>]) -> List<Int> {
+  var counts = List<Int>()
+  for at, line in lines {
+    if at > 0 and line == lines[at - 1] { counts[counts.size - 1] += 1 } else { counts.push(1) }
+  }
+
+  counts
+}
+
+test "no square stands for more than its legend says" (is_large: Bool) {
+  (box, layout, mark) = any_scene(is_large)
+  for (squares, cells) in views(box, layout, mark) {
+    drawn = runs(squares) + runs(columns_of(squares))
+    real = runs(cells) + runs(columns_of(cells))
+    expect drawn.size == real.size
+    for at, count in drawn { expect count <= real[at] <= count * scale(box) }
   }
 }
