@@ -27,6 +27,7 @@
 11. The `--priority` column never calls its medicine safe past that medicine's own first harm, and
     another medicine's harm never shortens it.
 12. `--priority` changes no layout's other figures, its verdict or its thermometer's spot.
+13. No square of a drawing stands for more than its legend says.
 
 ## Other rules
 - A face lies between a carton's cell and each cell that adjoins it from outside that carton, even
@@ -64,8 +65,10 @@
   has by then been furthest below its freezing point, and then on the one whose own cell has been
   coldest. Of safe spots with equal margins, it goes on the one whose own cell was least cooled.
   Other ties go to the first piece that was put, and its lowest, frontmost and leftmost cell.
-- In a box of more than 36 cells along a side, a square of a drawing stands for several cells. A
-  thinner piece or gap still gets a square, so a crowded drawing can be wider than 80 columns.
+- In a box of more than 36 cells along a side, a square of a drawing stands for several cells. Each
+  side is cut at both ends of the thermometer's cell, and of every piece that either drawing shows.
+  Each stretch gets its length divided by the legend's, rounded up, in squares. So a crowded drawing
+  can be wider than 80 columns.
 - The air changes evenly between `air` lines. So a line that's after a take still sets the air of
   the minutes since the line before it, and those before the take count for that medicine.
 - While the lid is open, every surface that can be seen from above is also open to the day's air.

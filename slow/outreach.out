@@ -22,41 +22,45 @@ That's 35 mm from the left wall, 35 mm from the front and 35 mm above the floor.
 No medicine comes nearer to being too warm than there.
 
 From above, with the back at the top:
-  +----------------------------------------------+
-  |....####################################......|
-  |....####################################......|
-  |##mmmmmmmmmmmmmmmmmmmmmmmmmmmmmmmmmmmmmmmm####|
-  |##mmmmmmmmmmmmmmmmmmmmmmmmmmmmmmmmmmmmmmmm####|
-  |##mmmmmmmmmmmmmmmmmmmmmmmmmmmmmmmmmmmmmmmm####|
-  |##mmmmmmmmmmmmmmmmmmmmmmmmmmmmmmmmmmmmmmmm####|
-  |##mmmmmmmmmmmmmmmmmmmmmmmmmmmmmmmmmmmmmmmm####|
-  |##mmmmmmmmmmmmmmmmmmmmmmmmmmmmmmmmmmmmmmmm####|
-  |##MMMMMMMMMMMMMMMMMMMMmmmmmmmmmmmmmmmmmmmm####|
-  |##MMMMMMMMMMMMMMMMMMMMmmmmmmmmmmmmmmmmmmmm####|
-  |##MMMMMMMMMMMMMMMMMMMMmmmmmmmmmmmmmmmmmmmm####|
-  |##MMMMMMMMMMMMMMMMMMMMmmmmmmmmmmmmmmmmmmmm####|
-  |##MMMMMMMMMMMMMMMMMMMMmmmmmmmmmmmmmmmmmmmm####|
-  |##()MMMMMMMMMMMMMMMMMMmmmmmmmmmmmmmmmmmmmm####|
-  |....####################################......|
-  +----------------------------------------------+
+  +------------------------------------------------+
+  |......####################################......|
+  |......####################################......|
+  |####mmmmmmmmmmmmmmmmmmmmmmmmmmmmmmmmmmmmmmmm####|
+  |####mmmmmmmmmmmmmmmmmmmmmmmmmmmmmmmmmmmmmmmm####|
+  |####mmmmmmmmmmmmmmmmmmmmmmmmmmmmmmmmmmmmmmmm####|
+  |####mmmmmmmmmmmmmmmmmmmmmmmmmmmmmmmmmmmmmmmm####|
+  |####mmmmmmmmmmmmmmmmmmmmmmmmmmmmmmmmmmmmmmmm####|
+  |####mmmmmmmmmmmmmmmmmmmmmmmmmmmmmmmmmmmmmmmm####|
+  |####MMMMMMMMMMMMMMMMMMMMmmmmmmmmmmmmmmmmmmmm####|
+  |####MMMMMMMMMMMMMMMMMMMMmmmmmmmmmmmmmmmmmmmm####|
+  |####MMMMMMMMMMMMMMMMMMMMmmmmmmmmmmmmmmmmmmmm####|
+  |####MMMMMMMMMMMMMMMMMMMMmmmmmmmmmmmmmmmmmmmm####|
+  |####MMMMMMMMMMMMMMMMMMMMmmmmmmmmmmmmmmmmmmmm####|
+  |####MMMMMMMMMMMMMMMMMMMMmmmmmmmmmmmmmmmmmmmm####|
+  |####()MMMMMMMMMMMMMMMMMMmmmmmmmmmmmmmmmmmmmm####|
+  |......####################################......|
+  |......####################################......|
+  +------------------------------------------------+
 
 From the front:
-  +----------------------------------------------+
-  |..............................................|
-  |..............................................|
-  |..............................................|
-  |..............................................|
-  |##........................................####|
-  |##############################################|
-  |##############################################|
-  |##mmmmmmmmmmmmmmmmmmmmmmmmmmmmmmmmmmmmmmmm####|
-  |##mmmmmmmmmmmmmmmmmmmmmmmmmmmmmmmmmmmmmmmm####|
-  |##mmmmmmmmmmmmmmmmmmmmmmmmmmmmmmmmmmmmmmmm####|
-  |##MMMMMMMMMMMMMMMMMMMMmmmmmmmmmmmmmmmmmmmm####|
-  |##MMMMMMMMMMMMMMMMMMMMmmmmmmmmmmmmmmmmmmmm####|
-  |##()MMMMMMMMMMMMMMMMMMmmmmmmmmmmmmmmmmmmmm####|
-  |##############################################|
-  +----------------------------------------------+
+  +------------------------------------------------+
+  |................................................|
+  |................................................|
+  |................................................|
+  |................................................|
+  |####........................................####|
+  |################################################|
+  |################################################|
+  |####mmmmmmmmmmmmmmmmmmmmmmmmmmmmmmmmmmmmmmmm####|
+  |####mmmmmmmmmmmmmmmmmmmmmmmmmmmmmmmmmmmmmmmm####|
+  |####mmmmmmmmmmmmmmmmmmmmmmmmmmmmmmmmmmmmmmmm####|
+  |####MMMMMMMMMMMMMMMMMMMMmmmmmmmmmmmmmmmmmmmm####|
+  |####MMMMMMMMMMMMMMMMMMMMmmmmmmmmmmmmmmmmmmmm####|
+  |####MMMMMMMMMMMMMMMMMMMMmmmmmmmmmmmmmmmmmmmm####|
+  |####()MMMMMMMMMMMMMMMMMMmmmmmmmmmmmmmmmmmmmm####|
+  |################################################|
+  |################################################|
+  +------------------------------------------------+
   () thermometer  MM its carton  mm other cartons  ## ice  // spacer  .. air
   Each square is up to 20 mm.
 

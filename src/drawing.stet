@@ -24,8 +24,9 @@ pub fn scale(box: CoolBox) -> Int {
   max(box.inside.width, max(box.inside.depth, box.inside.height)).ceil_div(max_across)
 }
 
-// Returns evenly spaced places along a side, one of which is `through`, and one more for each piece
-// or gap that those would miss. `ends` says where a block starts and ends along that side.
+// Returns a place for each square along a side. The side is cut at both ends of the mark, which is
+// at `through`, and of each piece that's shown, and each stretch gets all the squares that it
+// needs. `ends` says where a block starts and ends along that side.
 fn samples(
   box: CoolBox,
   layout: Layout,
@@ -43,12 +44,7 @@ fn samples(
   edges.dedup()
   var places = List<Length>()
   for at in 1..edges.size {
-    earlier = places.size
-    for place in edges[at - 1]..edges[at] {
-      if (place - through) % scale(box) == 0 { places.push(place) }
-    }
-
-    if places.size == earlier { places.push(edges[at - 1]) }
+    for place in edges[at - 1]..edges[at] by scale(box) { places.push(place) }
   }
 
   places
