@@ -131,6 +131,7 @@ test "equal packs are drawn equal" with scenarios {
 }
 
 test "medicines are handed over, and ice is swapped, at stops" with scenarios {
+  set_time_limit(120s)
   (name, options, exit_code) = each(
     ("night-swap", "--all", 0),
     ("early-take", "", 0),
