@@ -115,6 +115,14 @@ pub fn Block.cut_to(self, room: Extent) -> Block {
 
 // The block's cells that are in the other or touch it, if only at a corner. It's none if none do.
 pub fn Block.around(self, other: Block) -> Block? {
+  claim every point: Point {
+    (result is some(near) and near.has(point))
+      == (@has(point)
+        and other.corner.x - 1 <= point.x <= other.right()
+        and other.corner.y - 1 <= point.y <= other.back()
+        and other.corner.z - 1 <= point.z <= other.top())
+  }
+
   x = max(@corner.x, other.corner.x - 1)
   y = max(@corner.y, other.corner.y - 1)
   z = max(@corner.z, other.corner.z - 1)

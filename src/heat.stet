@@ -223,6 +223,14 @@ pub fn carton(grams: u32, cubic_mm: Size) -> Substance? {
   Substance { conductivity: 100, capacity: micrograms * (1500 / joules_per_capacity) / cubic_mm }
 }
 
+pub spec fn weighted_mean(near_weight: Int, near: Int, far_weight: Int, far: Int) -> Int {
+  opaque
+
+  require near_weight > 0, far_weight > 0
+
+  (near_weight * near + far_weight * far).floor_div(near_weight + far_weight)
+}
+
 // The mean of the temperatures on a face's two sides, weighted by their conductivities and rounded
 // down.
 pub fn face_temperature(
@@ -231,6 +239,9 @@ pub fn face_temperature(
   far_weight: Conductance,
   far: Temperature,
 ) -> Temperature {
+  require near_weight > 0, far_weight > 0
+  claim result == weighted_mean(near_weight, near, far_weight, far)
+
   sum = Int(near_weight) * near + Int(far_weight) * far
   Temperature(sum.floor_div(Int(near_weight) + far_weight))
 }

@@ -1,6 +1,7 @@
 // Proves that a medicine is judged for just as long as it's in the box. None of this is compiled.
 part of trip
 
+import ./glimpse { airing_is_glimpsed }
 import ./packing { cartons_stay_until_taken }
 import ./physics { steps_widen_extremes }
 
@@ -29,6 +30,11 @@ pub spec fn leg_overheats(moment: Snapshot, medicine: Medicine) -> Bool {
   }
 }
 
+// Whether a medicine's cartons have been glimpsed below its freezing point since the last stop.
+pub spec fn leg_glimpses_frost(moment: Snapshot, medicine: Medicine) -> Bool {
+  any piece in moment.layout.pieces { moment.sights.freezes(piece, medicine) }
+}
+
 // A minute counts against a medicine just when it's in the box then. Earlier harm always does.
 pub proof fn judged_while_carried(trip: Trip, medicine: Medicine, minute: Int) {
   spec (next, is_carried) = (trip.after(minute + 1), trip.layout.carries(medicine.name, minute))
@@ -36,7 +42,8 @@ pub proof fn judged_while_carried(trip: Trip, medicine: Medicine, minute: Int) {
   require minute >= 0
 
   claim trip.has_frozen(medicine, minute + 1)
-    == (trip.has_frozen(medicine, minute) or (is_carried and leg_freezes(next, medicine)))
+    == (trip.has_frozen(medicine, minute)
+      or (is_carried and (leg_freezes(next, medicine) or leg_glimpses_frost(next, medicine))))
   claim trip.has_overheated(medicine, minute + 1)
     == (trip.has_overheated(medicine, minute) or (is_carried and leg_overheats(next, medicine)))
 
@@ -75,9 +82,11 @@ pub proof fn taken_is_left_alone(trip: Trip, name: Text, minute: Int, later: Int
   decreases later - minute
 
   claim every point: Point {
-    end.highest(name, point) == then.highest(name, point) and every site: Site {
-      end.lowest_at(name, point, site) == then.lowest_at(name, point, site)
-    }
+    end.highest(name, point) == then.highest(name, point)
+      and end.glimpsed(name, point) == then.glimpsed(name, point)
+      and every site: Site {
+        end.lowest_at(name, point, site) == then.lowest_at(name, point, site)
+      }
   }
 
   if minute < later {
@@ -123,6 +132,30 @@ proof fn minute_is_recorded(trip: Trip, name: Text, minute: Int) {
   } by {
     point_is_recorded(trip, name, minute, point, :middle)
   }
+
+  claim every point: Point {
+    (before, now) = (was.glimpsed(name, point), next.sights.lowest(point))
+    next.glimpsed(name, point) == (if is_carried { min(before, now) } else { before })
+      and (minute > 0 or now <= before)
+  } by {
+    glimpse_is_recorded(trip, name, minute, point)
+  }
+}
+
+proof fn glimpse_is_recorded(trip: Trip, name: Text, minute: Int, point: Point) {
+  spec (was, next) = (trip.after(minute), trip.after(minute + 1))
+  spec (before, now) = (was.glimpsed(name, point), next.sights.lowest(point))
+
+  require minute >= 0
+
+  claim next.glimpsed(name, point)
+    == if trip.layout.carries(name, minute) { min(before, now) } else { before }
+  claim minute > 0 or now <= before
+
+  airing_is_glimpsed(trip.begun(minute).sights, next.world, trip.weather(minute).air, point)
+  prove now <= trip.begun(minute).sights.lowest(point)
+  leg_is_unbroken(trip, minute)
+  if trip.layout.due(minute).size > 0 { prove next.previous == was and minute > 0 }
 }
 
 proof fn point_is_recorded(trip: Trip, name: Text, minute: Int, point: Point, site: Site) {
@@ -159,7 +192,16 @@ proof fn cartons_are_carried(trip: Trip, medicine: Medicine, cartons: Cartons, m
   cartons_stay_until_taken(trip.layout, minute)
 }
 
-// What the grid says of a medicine's cartons is what a minute adds to its harm.
+// So do the glimpses.
+proof fn glimpses_are_carried(trip: Trip, medicine: Medicine, minute: Int) {
+  spec next = trip.after(minute + 1)
+  claim next.sights.has_frozen(medicine)
+    == (trip.layout.carries(medicine.name, minute) and leg_glimpses_frost(next, medicine))
+
+  cartons_stay_until_taken(trip.layout, minute)
+}
+
+// What the grid and the glimpses say of a medicine's cartons is what a minute adds to its harm.
 proof fn minute_adds_harm(trip: Trip, medicine: Medicine, cartons: Cartons, minute: Int) {
   spec next = trip.after(minute + 1)
 
@@ -167,12 +209,15 @@ proof fn minute_adds_harm(trip: Trip, medicine: Medicine, cartons: Cartons, minu
   require trip.is_sound(), minute >= 0
 
   claim trip.has_frozen(medicine, minute + 1)
-    == (trip.has_frozen(medicine, minute) or next.world.has_frozen(cartons))
+    == (trip.has_frozen(medicine, minute)
+      or next.world.has_frozen(cartons)
+      or next.sights.has_frozen(medicine))
   claim trip.has_overheated(medicine, minute + 1)
     == (trip.has_overheated(medicine, minute) or next.world.has_overheated(cartons))
 
   judged_while_carried(trip, medicine, minute)
   cartons_are_carried(trip, medicine, cartons, minute)
+  glimpses_are_carried(trip, medicine, minute)
   if trip.layout.carries(medicine.name, minute) {
     cartons_share_frost(trip, next, medicine, cartons)
     cartons_share_warmth(trip, next, medicine, cartons)

@@ -166,10 +166,20 @@ fn Sheet.new(contents: Contents, y: Size) -> Sheet {
 
 // The height of the cell that an open lid uncovers, for each y and then each x.
 pub fn heights_under_lid(contents: Contents) -> List<List<Size?>> {
+  claim are_under_lid(result, contents)
+
   List.filled_by(contents.extent.depth, y => {
     sheet = contents.sheet(y)
     List.filled_by(contents.extent.width, x => find_under_lid(contents, sheet, x, y))
   })
+}
+
+pub spec fn are_under_lid(heights: [List<Size?>], contents: Contents) -> Bool {
+  heights.size == contents.extent.depth and every y, row in heights {
+    row.size == contents.extent.width and every x, height in row {
+      every z in 0..contents.extent.height { (height == z) == is_under_lid(contents, x, y, z) }
+    }
+  }
 }
 
 fn find_under_lid(contents: Contents, sheet: [CellId], x: Size, y: Size) -> Size? {

@@ -121,6 +121,8 @@ pub fn simulate(
     }
 
     grid.observe()
+    prove weather == trip.weather(minute) and grid.world == trip.after(minute + 1).world
+    prove watch.snapshot(grid) == Snapshot { ..trip.begun(minute), world: grid.world }
     if weather.is_open { watch.look_under_lid(grid, weather.air) }
     prove watch.snapshot(grid) == trip.after(minute + 1)
     note_harms(proof_only(trip), proof_only(medicines), edit fates, grid, watch.glimpses, minute)
@@ -186,6 +188,7 @@ fn repack(
   claim trip.repacking(minute) is not none
     and trip.begun(minute) == ended.then(minute, result.world)
   claim box.is_packed(result.world.contents, now.changed(stops)) and result.is_observed()
+  claim result.world.contents == box.pack(now.after(stops))
   claim box.has_medicines(now.changed(stops), medicines, result.cartons)
 
   (contents, refills) = repacked_box(box, now, stops) else panic("the layout is for this box")
@@ -205,6 +208,7 @@ fn note_harms(
 ) {
   proved require trip.is_sound(), grid.world == trip.after(minute + 1).world, grid.is_observed()
   proved require trip.box.has_medicines(trip.layout.during(minute), medicines, grid.cartons)
+  proved require glimpses.sights == trip.after(minute + 1).sights
   proved require trip.follows_fates(fates, medicines, minute)
   claim trip.follows_fates(fates, medicines, minute + 1)
 

@@ -4,6 +4,7 @@ part of trip
 import ./contents { Cartons, Contents, Refill }
 import ./day { Minute }
 import ./geometry { Point, Site }
+import ./glimpse { Sights }
 import ./physics { World }
 import ./watch { Snapshot, could_freeze }
 
@@ -69,6 +70,7 @@ pub spec fn Trip.after(self, minutes: Int) -> Snapshot {
   decreases (minutes, 0)
   claim result.box == @box and result.layout == @layout and result.can_freeze == @can_freeze()
   claim result.previous is not none or result.since == 0
+  claim result.sights.are_of(@box, @layout.during(minutes - 1), result.world)
 
   if minutes <= 0 {
     return Snapshot {
@@ -76,11 +78,14 @@ pub spec fn Trip.after(self, minutes: Int) -> Snapshot {
       layout: @layout,
       can_freeze: @can_freeze(),
       world: World { contents: @contents },
+      sights: Sights { box: @box, now: @layout, first: World { contents: @contents } },
     }
   }
 
-  (begun, last) = (@begun(minutes - 1), minutes - 1)
-  Snapshot { ..begun, world: begun.world.after_steps(@steps_of(last), @weather(last)) }
+  (begun, weather) = (@begun(minutes - 1), @weather(minutes - 1))
+  world = begun.world.after_steps(@steps_of(minutes - 1), weather)
+  ended = Snapshot { ..begun, world }
+  if weather.is_open { ended.aired(weather.air) } else { ended }
 }
 
 // The box after a minute's stops, and before its first step.
@@ -90,6 +95,7 @@ pub spec fn Trip.begun(self, minute: Int) -> Snapshot {
   decreases (minute, 1)
   claim result.box == @box and result.layout == @layout and result.can_freeze == @can_freeze()
   claim result.previous is not none or result.since == 0
+  claim result.sights.are_of(@box, @layout.during(minute), result.world)
 
   ended = @after(minute)
   if @layout.due(minute).size == 0 { return ended }
@@ -97,18 +103,16 @@ pub spec fn Trip.begun(self, minute: Int) -> Snapshot {
   ended.then(minute, ended.world.repacked(contents, refills))
 }
 
-// Whether no cell or face of any carton has been below its freezing point in those minutes. The
-// moment when it's packed counts as the first minute. Like all that follows, it only counts the
-// time that a carton is in the box.
+// Whether no carton has been below its freezing point in those minutes, in a cell, at a face or
+// where it's glimpsed. The moment when it's packed counts as the first minute. Like all that
+// follows, it only counts the time that a carton is in the box.
 pub spec fn Trip.stays_unfrozen(self, minutes: Int) -> Bool {
   opaque
 
   minutes == 0 or every piece in @layout.pieces {
     every point: Point {
-      every site: Site {
-        if piece.item.kind is :carton(limits) and piece.block.has_site(point, site) {
-          @after(minutes).lowest_at(piece.item.name, point, site) >= limits.freezes
-        }
+      if piece.item.kind is :carton(limits) {
+        not @after(minutes).has_been_below(piece, point, limits.freezes)
       }
     }
   }
@@ -153,16 +157,13 @@ pub spec fn Trip.has_verdict(self, outcome: Outcome) -> Bool {
       == min(outcome.frozen?.minute else @length(), outcome.too_warm?.minute else @length())
 }
 
-// Whether any cell or face of a medicine's cartons has been below its freezing point by then.
+// Whether any part of a medicine's cartons has been below its freezing point by then.
 pub spec fn Trip.has_frozen(self, medicine: Medicine, minutes: Int) -> Bool {
   opaque
 
   minutes != 0 and any piece in @layout.pieces {
     piece.item.holds(medicine) and any point: Point {
-      any site: Site {
-        piece.block.has_site(point, site)
-          and @after(minutes).lowest_at(medicine.name, point, site) < medicine.limits.freezes
-      }
+      @after(minutes).has_been_below(piece, point, medicine.limits.freezes)
     }
   }
 }
@@ -437,6 +438,7 @@ proof fn records_only_widen(trip: Trip, early: Int, late: Int) {
 
 spec fn widens_to(moment: Snapshot, later: Snapshot, name: Text) -> Bool {
   (every point: Point { later.highest(name, point) >= moment.highest(name, point) })
+    and (every point: Point { later.glimpsed(name, point) <= moment.glimpsed(name, point) })
     and every point: Point {
       every site: Site {
         later.lowest_at(name, point, site) <= moment.lowest_at(name, point, site)

@@ -5,11 +5,11 @@ import bitset { BitSet }
 import ./contents { Limits }
 import ./day { Day, Reading, Time }
 import ./geometry { Point, Site, cells_read_back }
-import ./glimpse { Glimpses }
+import ./glimpse { Glimpses, Sights }
 import ./grid { Gauge, Grid }
 import ./heat { Temperature }
 import ./logbook { Logbook }
-import ./packing { CoolBox, Item, Layout, Stop }
+import ./packing { CoolBox, Item, Layout, Piece, Stop }
 import ./physics { World }
 
 // A cell of a carton.
@@ -41,13 +41,20 @@ pub spec data Snapshot {
   layout: Layout,
   can_freeze: List<Bool>,
   world: World,
+  sights: Sights,
   since: Int = 0,
   previous: Snapshot? = none,  // as the leg before it ended
 }
 
 // The same trip, as a new leg begins.
 pub spec fn Snapshot.then(self, minute: Int, world: World) -> Snapshot {
-  Snapshot { ..self, world, since: minute, previous: self }
+  sights = Sights { box: @box, now: @layout.during(minute), first: world }
+  Snapshot { ..self, world, sights, since: minute, previous: self }
+}
+
+// The same moment, as the end of a minute in which the lid was open to this air.
+pub spec fn Snapshot.aired(self, air: Int) -> Snapshot {
+  Snapshot { ..self, sights: @sights.aired(@world, air) }
 }
 
 // What a point of the box's inside has been through in the present leg.
@@ -78,11 +85,28 @@ pub spec fn Snapshot.highest(self, name: Text, point: Point) -> Int {
   if @layout.carries(name, @since) { max(before, now) } else { before }
 }
 
+// The coldest that it has been at its edges, at its corners or under an open lid, in those legs.
+pub spec fn Snapshot.glimpsed(self, name: Text, point: Point) -> Int {
+  opaque
+
+  now = @sights.lowest(point)
+  ended = @previous else return now
+  before = ended.glimpsed(name, point)
+  if @layout.carries(name, @since) { min(before, now) } else { before }
+}
+
+// Whether a carton's cell has been below a temperature, anywhere that it's judged.
+pub spec fn Snapshot.has_been_below(self, piece: Piece, point: Point, limit: Int) -> Bool {
+  (piece.block.has(point) and @glimpsed(piece.item.name, point) < limit) or any site: Site {
+    piece.block.has_site(point, site) and @lowest_at(piece.item.name, point, site) < limit
+  }
+}
+
 pub spec fn Snapshot.name_at(self, spot: Spot) -> Text {
   @layout.pieces.get(spot.piece)?.item.name else ""
 }
 
-// The lowest that a spot's cell or any of its faces has been.
+// The lowest that a spot's cell or any of its faces has been, or that it has been glimpsed.
 pub spec fn Snapshot.coldest_at(self, spot: Spot) -> Int {
   opaque
 
@@ -91,13 +115,14 @@ pub spec fn Snapshot.coldest_at(self, spot: Spot) -> Int {
       not piece.block.has_site(spot.point, site)
         or result <= @lowest_at(piece.item.name, spot.point, site)
     })
-      and any site: Site {
+      and result <= @glimpsed(piece.item.name, spot.point)
+      and (result == @glimpsed(piece.item.name, spot.point) or any site: Site {
         piece.block.has_site(spot.point, site)
           and result == @lowest_at(piece.item.name, spot.point, site)
-      }
+      })
   }
 
-  var least = @lowest_at(@name_at(spot), spot.point, :middle)
+  var least = @glimpsed(@name_at(spot), spot.point)
   piece = @layout.pieces.get(spot.piece) else return least
   for site in Site.all {
     if piece.block.has_site(spot.point, site) {
@@ -131,6 +156,7 @@ pub spec fn Watch.snapshot(self, grid: Grid) -> Snapshot {
     layout: @layout,
     can_freeze: @can_freeze,
     world: grid.world,
+    sights: @glimpses.sights,
     since: @since,
     previous: @previous,
   }
@@ -165,6 +191,7 @@ pub type Watch {
   pub readonly since: Size = 0,
   pub readonly previous: ProofOnly<Snapshot?> = proof_only(none),
 }
+  claim @can_freeze.size == @layout.pieces.size
   claim match @previous {
     none => @pasts.is_empty() and @since == 0
     some(ended) => ended.layout == @layout
@@ -179,6 +206,8 @@ fn Seen.at(self, spot: Spot) -> Record {
 
 pub fn Watch.new(box: CoolBox, layout: Layout, day: Day, grid: Grid) -> Watch {
   from layout
+  proved require grid.world.contents == box.pack(layout)
+  claim result.glimpses.sights == Sights { box, now: layout, first: grid.world }
   claim result.box == box and result.layout == layout
   claim result.can_freeze == layout.pieces.map(piece => could_freeze(box, layout, day, piece.item))
   claim result.since == 0 and result.previous is none
@@ -196,7 +225,9 @@ pub fn Watch.new(box: CoolBox, layout: Layout, day: Day, grid: Grid) -> Watch {
 
 // Takes up the cartons that are in the grid, straight after stops have left `now` in the box.
 pub fn Watch.begin_leg(edit self, now: Layout, grid: Grid) {
-  claim @snapshot(grid) == (old self).snapshot(grid)
+  spec sights = Sights { box: old @box, now, first: grid.world }
+  proved require grid.world.contents == @box.pack(now)
+  claim @snapshot(grid) == Snapshot { ..(old self).snapshot(grid), sights }
 
   @glimpses = Glimpses(@box, now, grid)
   @open_logbook(grid)
@@ -212,6 +243,10 @@ fn Watch.open_logbook(edit self, grid: Grid) {
 
 // Takes in the grid as a minute ends in which the lid was open to this air.
 pub fn Watch.look_under_lid(edit self, grid: Grid, air: Temperature) {
+  proved require @box == @glimpses.sights.box,
+    grid.world.contents == @glimpses.sights.first.contents
+  claim @snapshot(grid) == (old self).snapshot(grid).aired(air)
+
   @glimpses.look_under_lid(@box, grid, air)
 }
 
@@ -318,7 +353,12 @@ fn meets_frost(box: CoolBox, layout: Layout, day: Day, item: Item) -> Bool {
 
   :carton(Limits { freezes, .. }) = item.kind else return false
   var leaves = day.minutes.size
-  for stop in layout.stops {
+  for at, stop in layout.stops {
+    invariant leaves <= day.minutes.size and every minute in 0..day.minutes.size {
+      (minute < leaves)
+        == every done in layout.stops[..at] { done.name != item.name or done.minute > minute }
+    }
+
     if stop.name == item.name { leaves = min(leaves, stop.minute) }
   }
 
