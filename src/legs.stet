@@ -1,7 +1,7 @@
 // Proves that a medicine is judged for just as long as it's in the box. None of this is compiled.
 part of trip
 
-import ./glimpse { airing_is_glimpsed }
+import ./glimpse { Airing, airing_is_glimpsed, edges_are_glimpsed }
 import ./packing { cartons_stay_until_taken }
 import ./physics { steps_widen_extremes }
 
@@ -72,6 +72,50 @@ pub proof fn fresh_frost_counts(trip: Trip, piece: Piece, point: Point, site: Si
     y,
     z,
   )
+}
+
+// So is an edge or a corner, when it's packed or straight after a stop. `other` is the cell beyond.
+pub proof fn edge_frost_counts(trip: Trip, piece: Piece, point: Point, other: Point, minute: Int) {
+  spec sights = Sights {
+    box: trip.box,
+    now: trip.layout.during(minute),
+    first: trip.begun(minute).world,
+  }
+
+  require trip.layout.pieces.has(piece), piece.block.has(point), sights.has_edge(point, other)
+  require minute == 0 or trip.layout.due(minute).size > 0
+  require trip.layout.carries(piece.item.name, minute)
+
+  claim if piece.item.kind is :carton(limits) and sights.edge(point, other) < limits.freezes {
+    not trip.stays_unfrozen(minute + 1)
+  }
+
+  prove trip.begun(minute).sights == sights
+  edges_are_glimpsed(sights, point, other)
+  airing_is_glimpsed(sights, trip.after(minute + 1).world, trip.weather(minute).air, point)
+  glimpse_is_recorded(trip, piece.item.name, minute, point)
+  prove trip.after(minute + 1).glimpsed(piece.item.name, point) <= sights.edge(point, other)
+  prove every limit: Int {
+    limit <= sights.edge(point, other) or trip.after(minute + 1).has_been_below(piece, point, limit)
+  }
+}
+
+// A face that an open lid's air has frozen as a minute ends is frozen in that minute.
+pub proof fn lid_frost_counts(trip: Trip, piece: Piece, point: Point, minute: Int) {
+  spec (sights, next) = (trip.begun(minute).sights, trip.after(minute + 1))
+  spec face = sights.lid_face(Airing { world: next.world, air: trip.weather(minute).air }, point)
+
+  require trip.layout.pieces.has(piece), piece.block.has(point), sights.is_exposed(point)
+  require trip.weather(minute).is_open, trip.layout.carries(piece.item.name, minute)
+
+  claim if piece.item.kind is :carton(limits) and face < limits.freezes {
+    not trip.stays_unfrozen(minute + 1)
+  }
+
+  airing_is_glimpsed(sights, next.world, trip.weather(minute).air, point)
+  glimpse_is_recorded(trip, piece.item.name, minute, point)
+  prove next.glimpsed(piece.item.name, point) <= face
+  prove every limit: Int { limit <= face or next.has_been_below(piece, point, limit) }
 }
 
 // Once a medicine is out of the box, nothing changes what it has been through, even in that minute.
