@@ -24,15 +24,15 @@ type Rim {
 
 // What has been glimpsed in one leg. It has a Rim for each piece that's a carton.
 pub type Glimpses { rims: List<Rim?>, pub readonly sights: ProofOnly<Sights> }
-  claim @rims.size == @sights.now.pieces.size
-  claim every at, rim in @rims { is_rim_of(rim, @sights, @sights.now.pieces[at]) }
+  claim @rims.size == @sights.pieces.size
+  claim every at, rim in @rims { is_rim_of(rim, @sights, @sights.pieces[at]) }
 
 // `now` is what's in the box, and the grid hasn't been stepped since that went in.
 pub fn Glimpses.new(box: CoolBox, now: Layout, grid: Grid) -> Glimpses {
   proved require grid.world.contents == box.pack(now)
-  claim result.sights == Sights { box, now, first: grid.world }
+  claim result.sights == Sights { box, pieces: now.pieces, first: grid.world }
 
-  sights: ProofOnly<Sights> = proof_only(Sights { box, now, first: grid.world })
+  sights: ProofOnly<Sights> = proof_only(Sights { box, pieces: now.pieces, first: grid.world })
   heights = heights_under_lid(box.pack(now))
   prove sights.is_packed()
   rims = now.pieces.map(piece => rim_of(sights, box, now, grid, heights, piece))
@@ -48,7 +48,7 @@ pub fn Glimpses.look_under_lid(edit self, box: CoolBox, grid: Grid, air: Tempera
   for at, edit each in @rims {
     invariant every done, rim in @rims {
       then = if done < at { sights.aired(grid.world, air) } else { sights }
-      is_rim_of(rim, then, sights.now.pieces[done])
+      is_rim_of(rim, then, sights.pieces[done])
     }
 
     if edit each is some(rim) { rim.look_under_lid(sights, box, grid, air) }
@@ -73,11 +73,10 @@ pub fn Glimpses.frozen(self) -> Set<Medicine> {
   var frozen = Set<Medicine>()
   for at, each in @rims {
     invariant every medicine: Medicine {
-      frozen.has(medicine)
-        == any done in 0..at { @sights.freezes(@sights.now.pieces[done], medicine) }
+      frozen.has(medicine) == any done in 0..at { @sights.freezes(@sights.pieces[done], medicine) }
     }
 
-    proof rim_knows_frost(each, @sights, @sights.now.pieces[at])
+    proof rim_knows_frost(each, @sights, @sights.pieces[at])
     if each is some(rim) and rim.is_frozen { frozen.add(rim.medicine) }
   }
 
@@ -92,7 +91,7 @@ fn rim_of(
   heights: [List<Size?>],
   carton: Piece,
 ) -> Rim? {
-  proved require sights == Sights { box, now, first: grid.world }, sights.is_packed()
+  proved require sights == Sights { box, pieces: now.pieces, first: grid.world }, sights.is_packed()
   proved require now.pieces.has(carton), are_under_lid(heights, grid.world.contents)
   claim is_rim_of(result, sights, carton)
 

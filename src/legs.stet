@@ -78,7 +78,7 @@ pub proof fn fresh_frost_counts(trip: Trip, piece: Piece, point: Point, site: Si
 pub proof fn edge_frost_counts(trip: Trip, piece: Piece, point: Point, other: Point, minute: Int) {
   spec sights = Sights {
     box: trip.box,
-    now: trip.layout.during(minute),
+    pieces: trip.layout.during(minute).pieces,
     first: trip.begun(minute).world,
   }
 

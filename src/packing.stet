@@ -208,11 +208,11 @@ pub fn CoolBox.pack(self, layout: Layout) -> Contents {
 }
 
 // The blocks of the grid that one minute's stops replace, and their fresh cells.
-pub fn CoolBox.refills(self, layout: Layout, stops: [Stop]) -> List<Refill> {
-  claim @are_refills(layout.pieces, stops, result)
+pub fn CoolBox.refills(self, pieces: [Piece], stops: [Stop]) -> List<Refill> {
+  claim @are_refills(pieces, stops, result)
 
   var refills = List<Refill>()
-  for piece in layout.pieces {
+  for piece in pieces {
     stop = stops.first_where(it => it.removes(piece)) else continue
     refills.push(Refill { block: @grid_block(piece.block), cell: stop.fresh.cell() })
   }

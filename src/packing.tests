@@ -71,6 +71,6 @@ test "a stop refills just the blocks of the pieces that it removes" {
   box = CoolBox { inside: room, wall: 2, cell_size: 10, material: :polystyrene, temperature: 2000 }
   var fresh = slab("c", 4, 3, 2)
   fresh.item.temperature = -100
-  expect box.refills(layout_of([slab("a", 0, 0, 0), slab("b", 2, 1, 0)]), [stop("b", fresh)])
+  expect box.refills(layout_of([slab("a", 0, 0, 0), slab("b", 2, 1, 0)]).pieces, [stop("b", fresh)])
     == [Refill { block: fresh.block, cell: fresh.item.cell() }]
 }

@@ -7,9 +7,9 @@ import ./physics { World, is_under_lid, substance }
 // The box as a minute ends in which the lid was open, and that minute's air.
 pub spec data Airing { world: World, air: Int }
 
-// The moments of one leg at which its cartons are glimpsed. `now` is what's in the box, and `first`
+// The moments of one leg at which its cartons are glimpsed. `pieces` are in the box, and `first`
 // is the box when it was packed, or straight after the stops. Points are of the box's inside.
-pub spec data Sights { box: CoolBox, now: Layout, first: World, airings: List<Airing> = [] }
+pub spec data Sights { box: CoolBox, pieces: List<Piece>, first: World, airings: List<Airing> = [] }
 
 pub spec fn Sights.aired(self, world: World, air: Int) -> Sights {
   Sights { ..self, airings: @airings + [Airing { world, air }] }
@@ -17,7 +17,7 @@ pub spec fn Sights.aired(self, world: World, air: Int) -> Sights {
 
 // Whether they're of the leg that the world is in.
 pub spec fn Sights.are_of(self, box: CoolBox, now: Layout, world: World) -> Bool {
-  @box == box and @now == now and @first.contents == world.contents
+  @box == box and @pieces == now.pieces and @first.contents == world.contents
 }
 
 // Whether two cells meet only along an edge or at a corner.
@@ -37,7 +37,7 @@ spec fn grazes(piece: Piece, point: Point, other: Point) -> Bool {
 pub spec fn Sights.has_edge(self, point: Point, other: Point) -> Bool {
   opaque
 
-  any piece in @now.pieces { grazes(piece, point, other) }
+  any piece in @pieces { grazes(piece, point, other) }
 }
 
 // Such a pair is judged as a face is.
@@ -124,7 +124,7 @@ pub spec fn Sights.freezes(self, piece: Piece, medicine: Medicine) -> Bool {
 }
 
 pub spec fn Sights.has_frozen(self, medicine: Medicine) -> Bool {
-  any piece in @now.pieces { @freezes(piece, medicine) }
+  any piece in @pieces { @freezes(piece, medicine) }
 }
 
 pub proof fn edges_are_glimpsed(sights: Sights, point: Point, other: Point) {
@@ -163,7 +163,7 @@ spec fn Sights.is_coldest_among(self, pieces: [Piece], point: Point, value: Int)
 }
 
 proof fn coldest_edge_is_lowest(sights: Sights, point: Point, value: Int) {
-  require sights.airings.size == 0, sights.is_coldest_among(sights.now.pieces, point, value)
+  require sights.airings.size == 0, sights.is_coldest_among(sights.pieces, point, value)
   claim value == sights.lowest(point)
 
   prove sights.is_coldest_edge(point, value)
@@ -181,7 +181,7 @@ spec fn Sights.is_made_of(self, block: Block, made_of: Substance) -> Bool {
 }
 
 spec fn Sights.is_packed(self) -> Bool {
-  every piece in @now.pieces { @is_made_of(piece.block, piece.item.substance) }
+  every piece in @pieces { @is_made_of(piece.block, piece.item.substance) }
 }
 
 spec fn Rim.at(self, point: Point) -> Int {

@@ -1,5 +1,5 @@
 // Takes one layout through the day.
-part verdict, legs
+part verdict, legs, hindsight
 
 import ./day { Day, Reading }
 import ./exchange { Exchange, ice_when_fresh }

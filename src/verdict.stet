@@ -25,7 +25,7 @@ fn packed_box(box: CoolBox, layout: Layout) -> Contents? {
 
 fn repacked_box(box: CoolBox, layout: Layout, stops: [Stop]) -> (Contents, List<Refill>)? {
   if layout.room != box.inside { return none }
-  (box.pack(layout.after(stops)), box.refills(layout, stops))
+  (box.pack(layout.after(stops)), box.refills(layout.pieces, stops))
 }
 
 spec fn Trip.repacking(self, minute: Int) -> (Contents, List<Refill>)? {
@@ -78,7 +78,7 @@ pub spec fn Trip.after(self, minutes: Int) -> Snapshot {
       layout: @layout,
       can_freeze: @can_freeze(),
       world: World { contents: @contents },
-      sights: Sights { box: @box, now: @layout, first: World { contents: @contents } },
+      sights: Sights { box: @box, pieces: @layout.pieces, first: World { contents: @contents } },
     }
   }
 

@@ -48,7 +48,7 @@ pub spec data Snapshot {
 
 // The same trip, as a new leg begins.
 pub spec fn Snapshot.then(self, minute: Int, world: World) -> Snapshot {
-  sights = Sights { box: @box, now: @layout.during(minute), first: world }
+  sights = Sights { box: @box, pieces: @layout.during(minute).pieces, first: world }
   Snapshot { ..self, world, sights, since: minute, previous: self }
 }
 
@@ -207,7 +207,7 @@ fn Seen.at(self, spot: Spot) -> Record {
 pub fn Watch.new(box: CoolBox, layout: Layout, day: Day, grid: Grid) -> Watch {
   from layout
   proved require grid.world.contents == box.pack(layout)
-  claim result.glimpses.sights == Sights { box, now: layout, first: grid.world }
+  claim result.glimpses.sights == Sights { box, pieces: layout.pieces, first: grid.world }
   claim result.box == box and result.layout == layout
   claim result.can_freeze == layout.pieces.map(piece => could_freeze(box, layout, day, piece.item))
   claim result.since == 0 and result.previous is none
@@ -225,7 +225,7 @@ pub fn Watch.new(box: CoolBox, layout: Layout, day: Day, grid: Grid) -> Watch {
 
 // Takes up the cartons that are in the grid, straight after stops have left `now` in the box.
 pub fn Watch.begin_leg(edit self, now: Layout, grid: Grid) {
-  spec sights = Sights { box: old @box, now, first: grid.world }
+  spec sights = Sights { box: old @box, pieces: now.pieces, first: grid.world }
   proved require grid.world.contents == @box.pack(now)
   claim @snapshot(grid) == Snapshot { ..(old self).snapshot(grid), sights }
 

@@ -33,7 +33,7 @@ test "a spot's record and readings go on past a stop, unless its carton is taken
 
   rest = layout.after(layout.stops)
   cartons = medicines.map(it => box.cartons_of(rest, it))
-  grid = grid.repacked(box.pack(rest), box.refills(layout, layout.stops), cartons)
+  grid = grid.repacked(box.pack(rest), box.refills(layout.pieces, layout.stops), cartons)
   watch.begin_leg(rest, grid)
   for _ in 0..200 { grid.step(-3000, false) }
   grid.observe()
