@@ -34,7 +34,6 @@ pub fn Glimpses.new(box: CoolBox, now: Layout, grid: Grid) -> Glimpses {
 
   sights: ProofOnly<Sights> = proof_only(Sights { box, pieces: now.pieces, first: grid.world })
   heights = heights_under_lid(box.pack(now))
-  prove sights.is_packed()
   rims = now.pieces.map(piece => rim_of(sights, box, now, grid, heights, piece))
   Glimpses { rims, sights }
 }
@@ -76,7 +75,6 @@ pub fn Glimpses.frozen(self) -> Set<Medicine> {
       frozen.has(medicine) == any done in 0..at { @sights.freezes(@sights.pieces[done], medicine) }
     }
 
-    proof rim_knows_frost(each, @sights, @sights.pieces[at])
     if each is some(rim) and rim.is_frozen { frozen.add(rim.medicine) }
   }
 
@@ -105,9 +103,6 @@ fn rim_of(
   }
 
   for at, other in now.pieces {
-    invariant rim.is_placed(sights)
-      and rim.block == carton.block
-      and carton.item.holds(rim.medicine)
     invariant every point: Point {
       not rim.block.has(point) or sights.is_coldest_among(now.pieces[..at], point, rim.at(point))
     }
@@ -187,8 +182,6 @@ fn Rim.meet(edit self, sights: ProofOnly<Sights>, box: CoolBox, grid: Grid, othe
 
   prove every point: Point {
     if near.has(point) { near.position(point) < near.size.volume() }
-  } by {
-    cells_read_back(near, point)
   }
 }
 
@@ -255,7 +248,6 @@ fn Rim.look_under_lid(
 
     point = @exposed[at]
     face = face_temperature(weight, temperature_at(box, grid, @substance, point), air_weight, air)
-    prove face == sights.lid_face(airing, point)
     @lower(point, face)
   }
 

@@ -41,7 +41,6 @@ pub proof fn taken_keeps_margin(one: Trip, other: Trip, minute: Int, record: Rec
   taken_is_left_alone(one, name, minute, one.length())
   taken_is_left_alone(other, name, minute, other.length())
   prove have_same_past(end, other_end, name)
-  prove end.coldest_at(record.spot) == other_end.coldest_at(record.spot)
   frost_is_shared(one, other, piece.item, minute)
   frost_is_shared(other, one, piece.item, minute)
 }
@@ -83,8 +82,6 @@ proof fn boxes_run_alike(one: Trip, other: Trip, minute: Int, minutes: Int) {
   if minutes > 0 {
     last = minutes - 1
     boxes_run_alike(one, other, minute, last)
-    prove are_packed_alike(one.layout.during(last), other.layout.during(last))
-    prove one.layout.due(last).size == 0 or one.repacking(last) == other.repacking(last)
     prove one.begun(last).world == other.begun(last).world
     prove one.begun(last).sights == other.begun(last).sights
     prove one.steps_of(last) == other.steps_of(last)
@@ -102,15 +99,5 @@ proof fn frost_is_shared(one: Trip, other: Trip, item: Item, minute: Int) {
     if one.layout.carries(item.name, at) {
       other.day.minutes.get(at) == weather and other.layout.carries(item.name, at)
     }
-  } by {
-    prove one.weather(at) == other.weather(at)
-  }
-
-  prove every stop in one.layout.stops {
-    if one.layout.carries(item.name, stop.minute) {
-      stop.minute < minute and other.layout.stops.has(stop)
-    }
-  } by {
-    prove one.layout.due(stop.minute).has(stop)
   }
 }

@@ -90,11 +90,8 @@ pub proof fn edge_frost_counts(trip: Trip, piece: Piece, point: Point, other: Po
     not trip.stays_unfrozen(minute + 1)
   }
 
-  prove trip.begun(minute).sights == sights
   edges_are_glimpsed(sights, point, other)
-  airing_is_glimpsed(sights, trip.after(minute + 1).world, trip.weather(minute).air, point)
   glimpse_is_recorded(trip, piece.item.name, minute, point)
-  prove trip.after(minute + 1).glimpsed(piece.item.name, point) <= sights.edge(point, other)
   prove every limit: Int {
     limit <= sights.edge(point, other) or trip.after(minute + 1).has_been_below(piece, point, limit)
   }
@@ -114,7 +111,6 @@ pub proof fn lid_frost_counts(trip: Trip, piece: Piece, point: Point, minute: In
 
   airing_is_glimpsed(sights, next.world, trip.weather(minute).air, point)
   glimpse_is_recorded(trip, piece.item.name, minute, point)
-  prove next.glimpsed(piece.item.name, point) <= face
   prove every limit: Int { limit <= face or next.has_been_below(piece, point, limit) }
 }
 
@@ -196,8 +192,6 @@ proof fn glimpse_is_recorded(trip: Trip, name: Text, minute: Int, point: Point) 
     == if trip.layout.carries(name, minute) { min(before, now) } else { before }
   claim minute > 0 or now <= before
 
-  airing_is_glimpsed(trip.begun(minute).sights, next.world, trip.weather(minute).air, point)
-  prove now <= trip.begun(minute).sights.lowest(point)
   leg_is_unbroken(trip, minute)
   if trip.layout.due(minute).size > 0 { prove next.previous == was and minute > 0 }
 }

@@ -34,8 +34,6 @@ proof fn taken_keeps_record(moment: Snapshot, before: Record) {
   prove every site: Site {
     moment.lowest_at(name, point, site) == ended.lowest_at(name, point, site)
   }
-
-  prove moment.glimpsed(name, point) == ended.glimpsed(name, point)
 }
 
 proof fn legs_join(moment: Snapshot, before: Record, now: Record) {
@@ -53,7 +51,6 @@ proof fn legs_join(moment: Snapshot, before: Record, now: Record) {
       == min(ended.lowest_at(name, point, site), leg.lowest_at(name, point, site))
   }
 
-  prove moment.glimpsed(name, point) == min(ended.glimpsed(name, point), leg.glimpsed(name, point))
   prove moment.highest(name, point) == max(ended.highest(name, point), leg.highest(name, point))
   prove moment.coldest_at(now.spot) == min(ended.coldest_at(now.spot), leg.coldest_at(now.spot))
 }

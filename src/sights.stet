@@ -136,9 +136,6 @@ pub proof fn airing_is_glimpsed(sights: Sights, world: World, air: Int, point: P
   spec (next, before) = (sights.aired(world, air), sights.lowest(point))
   spec face = sights.lid_face(Airing { world, air }, point)
   claim next.lowest(point) == if sights.is_exposed(point) { min(before, face) } else { before }
-
-  prove Sights { ..next, airings: next.airings[..next.airings.size - 1] } == sights
-  prove next.lid_face(Airing { world, air }, point) == face
 }
 
 // Whether `after` is the least of `before` and of a cell's edges and corners with one piece.
@@ -165,9 +162,6 @@ spec fn Sights.is_coldest_among(self, pieces: [Piece], point: Point, value: Int)
 proof fn coldest_edge_is_lowest(sights: Sights, point: Point, value: Int) {
   require sights.airings.size == 0, sights.is_coldest_among(sights.pieces, point, value)
   claim value == sights.lowest(point)
-
-  prove sights.is_coldest_edge(point, value)
-  prove value == sights.coldest_edge(point)
 }
 
 // Whether the cell is in the grid, and is made of this.
@@ -213,12 +207,4 @@ spec fn Rim.follows(self, sights: Sights) -> Bool {
 spec fn is_rim_of(found: Rim?, sights: Sights, piece: Piece) -> Bool {
   rim = found else return piece.item.kind is not :carton(_)
   piece.item.holds(rim.medicine) and rim.block == piece.block and rim.follows(sights)
-}
-
-proof fn rim_knows_frost(found: Rim?, sights: Sights, piece: Piece) {
-  require is_rim_of(found, sights, piece)
-  claim every medicine: Medicine {
-    sights.freezes(piece, medicine)
-      == (found is some(rim) and rim.is_frozen and rim.medicine == medicine)
-  }
 }
