@@ -39,7 +39,34 @@ put cube at 1912,1904,0
 PLAN
 grep -qF 'surface there falls to -1.6 °C' out
 
-# The same again, with a swap that freezes that carton, which is then taken out.
+# The largest box again, with ice that meets just one corner of that carton.
+check 1 'vaccine FREEZES at 00:00' <<PLAN
+box 1920x1920x1968 wall 40 polystyrene at 5 cell 8
+ice cube 8x8x16 1 g at -2
+spacer pad 1912x1912x16 bubblewrap at 5
+carton vaccine 1912x1912x1952 3000000 g at 5 freezes 0 warm 60
+air 00:00 5
+air 00:01 5
+layout huge
+put pad at 0,0,0
+put vaccine at 0,0,16
+put cube at 1912,1912,0
+PLAN
+grep -qF 'at its bottom back right corner' out
+
+# And with all of its top under a lid that's open to a frost, which its cells don't reach.
+check 1 'vaccine FREEZES at 00:00' <<PLAN
+box 1920x1920x1968 wall 40 polystyrene at 5 cell 8
+carton vaccine 1912x1912x1968 3000000 g at 5 freezes 0 warm 8
+air 00:00 -12
+air 00:01 -12
+open 00:00 for 1 min
+layout huge
+put vaccine at 0,0,0
+PLAN
+grep -q '^Its lowest should be [0-9]' out
+
+# The same box, with a swap that freezes that carton, which is then taken out.
 check 1 'vaccine FREEZES at 00:01' <<PLAN
 box 1920x1920x1968 wall 40 polystyrene at 5 cell 8
 ice cube 8x8x16 1 g at 0
