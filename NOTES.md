@@ -1,11 +1,7 @@
 # Notes
 
 ## Open questions about the spec
-- Should `--priority` put a layout that freezes another medicine first, if it keeps the named one
-  safe for longer? Its ticket orders the table by the new column alone, but SPEC.md says that a
-  layout that freezes any medicine never outranks one that freezes none. That rule is kept. So the
-  layouts that freeze nothing come first, the column orders each of the two groups, and a longer
-  time can stand below a shorter one.
+None.
 
 ## Rules that must always hold
 1. A layout that freezes any medicine never outranks one that freezes none, even with `--priority`.
@@ -91,5 +87,5 @@
 - A plan is refused if a carton starts outside its limits, a carton weighs under 50 or over 2,500 g
   a liter, or a pack's water overfills it or fills less than a quarter.
 - So that the numbers fit, a length is at most 2,000 mm, a box has at most 16 million cells (up to
-  about 350 MB for each layout that's running, and some 300 MB more with stops), and the last time
+  about 380 MB for each layout that's running, and some 300 MB more with stops), and the last time
   is 99:59. A temperature has at most one decimal, after a point.

@@ -29,7 +29,11 @@ That's 115 mm from the left wall, 5 mm from the front and 65 mm above the floor.
 A medicine freezes when a cell or a face of its carton falls below its freezing point, since a vial
 may lie against the carton's side. Warmth is judged in the cells alone. The thermometer goes just
 inside the carton, so it may never show a frost at the face. Where it watches for frost, the report
-also says how cold the carton's surface gets there.
+also says how cold the carton's surface gets there. A frost also counts where a carton meets another
+piece only along an edge or at a corner, and where an open lid exposes it to the day's air.
+
+Layouts that are safe for equally long go by the wider margin to a limit. If that ties, the one that
+stays further from freezing comes first, and then the one with more ice left.
 
 A verdict has a line for each medicine that freezes, and then for each that gets too warm, with the
 first minute in which it does. Each kind goes by time, and then by the order of the plan's `carton`
@@ -116,8 +120,9 @@ swap 25:00 sweating for hard      # every pack of that name, in the layout above
 - The lines may come in any order of time. Those of one minute happen together, before its first
   step, and name what was in the box just before.
 
-A medicine is judged until it's taken out, and harm before then still counts. Fresh ice can freeze a
-face in the stop's own minute. Ice left is a share of what the last packs held when they went in.
+A medicine is judged until it's taken out, and harm before then still counts. Nothing in or after
+that minute changes its margin. Fresh ice can freeze a face, an edge or a corner in the stop's own
+minute. Ice left is a share of what the last packs held when they went in.
 
 The drawings show the box as it's first packed. If the thermometer's carton is taken out, its
 readings end then. The guide goes on to list the stops, with the ice that was left in each swap's
@@ -133,16 +138,26 @@ give shorter times, which can change the order. With 5 mm cells, the second layo
 6 h 47, and one in examples/outreach.plan falls from 31 h 22 to 8 h 09.
 
 A face's temperature is worked out from the cells on its two sides, so it too changes with their
-size. Where hard ice touches only a carton's edge, it can change by several degrees, and large cells
-can miss a frost. Run such a layout, or any close case, again with smaller cells. Halving them takes
-32 times the work or more.
+size. Run any close case again with smaller cells. Halving them takes 32 times the work or more.
+
+Two kinds of frost are only judged at certain moments, and each may report a frost that a real box
+wouldn't have.
+- **At an edge or a corner.** Where a carton meets ice, a spacer or another carton only there, the
+  two cells are judged as if they shared a face, though a real edge passes far less heat. That's
+  done only when the box is packed, and straight after each minute's stops. So an edge that gets
+  colder in between is missed, unless a cell or a face freezes too.
+- **Under an open lid.** A carton with only air above it has a face with the day's air, though a
+  real box would shelter it, and a short look leaves its surface little time to cool. That's judged
+  only at the end of each minute in which the lid is open, and counts as that minute.
 
 It doesn't check that a piece is balanced on what's under it.
 
 ## How long it takes
 These are for examples/outreach.plan, a large box over 36 hours, on four cores with AVX-512. With
 AVX2 it takes two or three times as long. Watching the cartons' faces, and each medicine by itself,
-adds 10 to 20%, which these times include.
+adds 10 to 20%, which these times include. Judging edges and the open lid adds about 5% more.
+It can double a short trip of hundreds of cartons, and triple one in a wide, flat box whose lid
+never shuts.
 
 | Run                                        | Time  | Memory |
 |--------------------------------------------|-------|--------|
@@ -162,9 +177,10 @@ the two halves unlike, both are simulated from then on.
 
 ## What's proved and what's tested
 src/physics.stet says what the simulation means: each cell's heat, and each cell's and face's
-temperature, after any number of steps and stops, in exact arithmetic. Read it, and
-src/verdict.stet, to see what the proofs promise. They are about the simulated box, not a real one.
-They cover the runs that finish: that the program doesn't crash is only tested.
+temperature, after any number of steps and stops, in exact arithmetic. src/sights.stet adds edges,
+corners and the open lid. Read those, and src/verdict.stet, to see what the proofs promise. They are
+about the simulated box, not a real one. They cover the runs that finish: that the program doesn't
+crash is only tested.
 
 A *spot* is a cell on a carton's surface. Its *margin* is how near it came to freezing or to being
 too warm.
@@ -183,23 +199,28 @@ too warm.
 
 **Proved of the results**
 - If any cell or face of a carton freezes, or any cell gets too warm, however briefly, that's found
-  in its own minute. The layout is called safe for just the minutes before its first harm.
+  in its own minute. So is a frost at an edge, at a corner or under an open lid, at the moments when
+  those are judged. The layout is called safe for just the minutes before its first harm.
 - Each medicine gets its own first minute of frost, and of warmth, and no harm that it didn't have.
-- A medicine is judged until it's taken out. Harm before then still counts, and nothing later
-  changes its verdict, its coldest or its warmest. Its margin can still change: nearness to freezing
-  counts if any air or piece on the whole trip is below its freezing point, even after it has left.
+- A medicine is judged until it's taken out. Harm before then still counts, and nothing in or after
+  that minute changes its verdict, its coldest, its warmest or its margin. That's of each minute's
+  air, so an `air` line after the take still matters if it changes the air before it.
+- A medicine's nearness to freezing counts just when the box, a piece, or some air or fresh piece
+  before it leaves, is below its freezing point.
 - The ranking has every layout once, and never puts one that freezes a medicine above one that
   doesn't. Next, with `--priority`, one that keeps that medicine safe for longer comes first.
-  Without it, or in a tie, one that keeps every medicine safe for longer does.
+  Without it, or in a tie, one that keeps every medicine safe for longer does. If they tie on margin
+  too, one that stays further from freezing, at the spots where that counts, comes first.
 - With `--priority`, the medicine's safe time ends exactly at the first harm to any of its cartons,
   whatever happens to other medicines. The option changes the order of the layouts' results, and
   nothing in them. Looking up a name succeeds if the layouts carry such a carton, and only then.
 - The thermometer goes on a spot that froze in the first minute that any did. If none froze, it goes
   on one that got too warm in the first minute that any did, or else on one with the least margin.
 - The thermometer's lowest and highest are its cell's. The figure for the surface there is the
-  lowest that the cell or any of its faces has been. The sides of the carton that are named are
-  those that the cell lies on, but never two opposite ones.
-- A layout's coldest and warmest are those of all its spots, with faces counted for the coldest.
+  lowest that the cell or any of its faces, edges or corners has been when judged. The sides of the
+  carton that are named are those that the cell lies on, but never two opposite ones.
+- A layout's coldest and warmest are those of all its spots, with faces, edges, corners and the open
+  lid counted for the coldest.
 
 **Proved of any plan that's accepted**
 - No two pieces of a layout overlap, none sticks out of the box, and each rests on the floor or on
@@ -232,10 +253,10 @@ All of that holds on any number of cores. It's proved of the source, and not of 
   outcomes are compared with a plain model (src/model.tests), on trips of up to ten hours, or five
   with stops.
 - That the SIMD step doesn't crash where the plain one doesn't, which is the one `tested claim`.
-- Breaking further ties between layouts, the exit code, that the name after `--priority` is the one
-  that's looked up, and all that's printed: that the report shows the ranking, each harm in its
-  order, the priority's time and the thermometer's spot as they were found, and its words and
-  drawings.
+- Breaking ties between layouts by margin, by ice and by the plan's order, the exit code, that the
+  name after `--priority` is the one that's looked up, and all that's printed: that the report shows
+  the ranking, each harm in its order, the priority's time and the thermometer's spot as they were
+  found, and its words and drawings. That includes that no square stands for more than its legend.
 - That the whole report is the same on 1, 3 and 4 cores (test/cores.sh), and in builds without
   AVX-512 and without vectors (test/processors.sh). Nothing runs it on a processor that isn't of the
   test machine's family.
@@ -251,7 +272,9 @@ All of that holds on any number of cores. It's proved of the source, and not of 
 | So is a sheet's, a band's and the grid's     | sheet.stet, progress.stet, grid.stet   |
 | So is the plain step                         | flat.stet, meshing.stet                |
 | No cell's or face's extreme is missed        | vigil.stet, skin.stet, chill.stet      |
+| Nor is an edge, a corner or an open lid      | glimpse.stet, sights.stet, legs.stet   |
 | Each medicine has just its own lanes         | zone.stet, coverage.stet               |
 | A stop changes just what it names            | repacking.stet, grid.stet              |
 | A medicine is judged while it's in the box   | legs.stet, pasts.stet                  |
+| Nothing later changes its margin             | hindsight.stet                         |
 | Harm is found, and decides the ranking       | verdict.stet, ranking.stet             |
