@@ -84,6 +84,14 @@ fn case_text(file: Str) -> Text {
   bytes.utf8_lossy()
 }
 
+// Runs test/cases/NAME.plan, and compares the report with NAME.out.
+fn expect_saved_report(name: Str, options: Str, exit_code: Int = 0) {
+  with_tool(() => {
+    expect run_command(options, input: case_text("{name}.plan"))
+      == CommandResult { exit_code, stdout: case_text("{name}.out") }
+  })
+}
+
 test "frost is judged at a carton's faces, whatever they touch" with scenarios {
   (name, options, exit_code) = each(
     ("cold-ice", "--all", 1),
@@ -94,41 +102,22 @@ test "frost is judged at a carton's faces, whatever they touch" with scenarios {
     ("many-harms", "", 1),
   )
 
-  with_tool(() => {
-    expect run_command(options, input: case_text("{name}.plan"))
-      == CommandResult { exit_code, stdout: case_text("{name}.out") }
-  })
+  expect_saved_report(name, options, exit_code)
 }
 
 test "frost is judged where ice meets only a carton's edge or corner" with scenarios {
-  name = each("edge-frost", "corner-swap")
-  with_tool(() => {
-    expect run_command("--all", input: case_text("{name}.plan"))
-      == CommandResult { stdout: case_text("{name}.out") }
-  })
+  expect_saved_report(each("edge-frost", "corner-swap"), "--all")
 }
 
 test "frost is judged where an open lid exposes a carton" with scenarios {
-  name = each("lid-frost", "short-look")
-  with_tool(() => {
-    expect run_command("--all", input: case_text("{name}.plan"))
-      == CommandResult { stdout: case_text("{name}.out") }
-  })
+  expect_saved_report(each("lid-frost", "short-look"), "--all")
 }
 
 test "of two layouts whose margins tie, the one that nearly freezes comes last" with scenarios {
-  with_tool(() => {
-    expect run_command("--all", input: case_text("warm-tie.plan"))
-      == CommandResult { stdout: case_text("warm-tie.out") }
-  })
+  expect_saved_report("warm-tie", "--all")
 }
 
-test "equal packs are drawn equal" with scenarios {
-  with_tool(() => {
-    expect run_command("--all", input: case_text("equal-packs.plan"))
-      == CommandResult { stdout: case_text("equal-packs.out") }
-  })
-}
+test "equal packs are drawn equal" with scenarios { expect_saved_report("equal-packs", "--all") }
 
 test "medicines are handed over, and ice is swapped, at stops" with scenarios {
   set_time_limit(120s)
@@ -142,10 +131,7 @@ test "medicines are handed over, and ice is swapped, at stops" with scenarios {
     ("earlier-air", "--all", 0),
   )
 
-  with_tool(() => {
-    expect run_command(options, input: case_text("{name}.plan"))
-      == CommandResult { exit_code, stdout: case_text("{name}.out") }
-  })
+  expect_saved_report(name, options, exit_code)
 }
 
 test "--priority adds a medicine's own safe time, and ranks by it" with scenarios {
@@ -157,10 +143,7 @@ test "--priority adds a medicine's own safe time, and ranks by it" with scenario
     ("priority-frost", "--priority insulin", 1),
   )
 
-  with_tool(() => {
-    expect run_command(options, input: case_text("{name}.plan"))
-      == CommandResult { exit_code, stdout: case_text("{name}.out") }
-  })
+  expect_saved_report(name, options, exit_code)
 }
 
 test "--priority doesn't recommend freezing one medicine to save another" with scenarios {
