@@ -117,6 +117,29 @@ test "of two layouts whose margins tie, the one that nearly freezes comes last" 
   expect_saved_report("warm-tie", "--all")
 }
 
+test "a full tie goes to the one with more ice, and then to the plan's order" with scenarios {
+  expect_saved_report("ice-tie", "")
+}
+
+test "of two layouts that both freeze, the one that's safe for longer comes first" with scenarios {
+  expect_saved_report("both-freeze", "", exit_code: 1)
+}
+
+test "a pack of water that freezes takes the ice left over 100%" with scenarios {
+  expect_saved_report("water-freezes", "")
+}
+
+test "the frosty air that takes a carton's place can freeze its neighbor" with scenarios {
+  expect_saved_report("frosty-gap", "", exit_code: 1)
+}
+
+test "a plan's file may have comments and Windows line endings" with scenarios {
+  with_tool(() => {
+    scenarios.write_file("monday.plan", case_text("windows-file.plan"))
+    expect run_command("monday.plan") == CommandResult { stdout: case_text("windows-file.out") }
+  })
+}
+
 test "equal packs are drawn equal" with scenarios { expect_saved_report("equal-packs", "--all") }
 
 test "medicines are handed over, and ice is swapped, at stops" with scenarios {
@@ -198,6 +221,26 @@ test "a stop that can't be made is refused, with its line" with scenarios {
 
   with_tool(() => {
     expect run_command("", input: case_text("{name}.plan").replace(from, to))
+      == CommandResult { exit_code: 2, stderr: "coolbox: {message}\n" }
+  })
+}
+
+test "a layout that can't be packed or compared is refused, with its line" with scenarios {
+  given = case_text("side-by-side.plan")
+  (input, message) = each(
+    (
+      given + "layout leaves the insulin\nput pack at 0,0,0\nput measles at 0,0,20\n",
+      "line 11: this layout doesn't have the same cartons as the first",
+    ),
+    (given + "put pack at 50,0,30\n", "line 11: pack overlaps measles"),
+    (
+      given.replace("pack 60x60x20", "pack 60x60x23"),
+      "line 2: 23 mm isn't a whole number of 10 mm cells; round it, or use smaller cells",
+    ),
+  )
+
+  with_tool(() => {
+    expect run_command("", input: input)
       == CommandResult { exit_code: 2, stderr: "coolbox: {message}\n" }
   })
 }
