@@ -1,7 +1,7 @@
 // Ties the vector step, which the program runs, to the plain one. The program doesn't use this.
 import ./contents { Contents, max_cells }
 import ./day { Minute }
-import ./flat { Model }
+import ./flat { FlatGrid }
 import ./grid { Grid }
 import ./physics { World }
 
@@ -19,14 +19,14 @@ pub fn plain_heat(contents: Contents, steps: [Minute]) -> List<i32> {
   require contents.is_whole(), 0 < contents.extent.volume() <= max_cells
   claim is_heat_of(result, World { contents, steps })
 
-  var model = Model(contents)
+  var flat_grid = FlatGrid(contents)
   for at, weather in steps {
-    invariant model.world == World { contents, steps: steps[..at] }
+    invariant flat_grid.world == World { contents, steps: steps[..at] }
 
-    model.step(weather.air, weather.is_open)
+    flat_grid.step(weather.air, weather.is_open)
   }
 
-  List.filled_by(contents.extent.volume(), at => model.heat_at(contents.extent.point_at(at)))
+  List.filled_by(contents.extent.volume(), at => flat_grid.heat_at(contents.extent.point_at(at)))
 }
 
 pub fn vector_heat(contents: Contents, steps: [Minute], bands: Size) -> List<i32> {

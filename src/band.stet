@@ -25,9 +25,9 @@ import ./zone { Strip, Zone }
 
 // The temperatures of the rows just below and above a band, a sheet at a time. A list is empty if
 // that's outside the box.
-pub data Edges { below: List<Narrow>, above: List<Narrow> }
+pub data Borders { below: List<Narrow>, above: List<Narrow> }
 
-inline fn Edges.prefetch(self, at: Int) {
+inline fn Borders.prefetch(self, at: Int) {
   @below.prefetch(at)
   @above.prefetch(at)
 }
@@ -52,7 +52,7 @@ pub type Band {
   spacing: [u8; 128] = [0; 128],
 }
 
-// Edges come from another core's cache, which takes about as long as sweeping this many sheets.
+// Borders come from another core's cache, which takes about as long as sweeping this many sheets.
 const sheets_ahead = 4
 
 // It watches each cell of its cartons, and any of `faces` that it has. After a stop, its cells
@@ -226,18 +226,18 @@ inline fn temperatures_at(
   found
 }
 
-// Moves heat across every face once. It replaces `edges` with the temperatures of its own lowest
+// Moves heat across every face once. It replaces `borders` with the temperatures of its own lowest
 // and highest rows after the step. `vigil` and `skin` take in the temperatures from before it.
-pub simd fn Band.step(edit self, tables: Tables, weather: Minute, edit edges: Edges) {
-  proved require @follows(tables), edges.border(@world, @shape, 1)
+pub simd fn Band.step(edit self, tables: Tables, weather: Minute, edit borders: Borders) {
+  proved require @follows(tables), borders.are_of(@world, @shape, 1)
   claim @world == (old @world).after(weather) and @shape == old @shape
-  claim @follows(tables) and edges.border(@world, @shape, 0)
+  claim @follows(tables) and borders.are_of(@world, @shape, 0)
 
   shape = @shape
-  for at in 0..sheets_ahead * shape.columns { edges.prefetch(at) }
+  for at in 0..sheets_ahead * shape.columns { borders.prefetch(at) }
 
   spec start = @scene(0)
-  proof borders_sheet_by_sheet(edges, start, 1)
+  proof borders_sheet_by_sheet(borders, start, 1)
   proof @skin.starts_and_ends(start, tables, weather)
   (pitch, slots) = (Offset(shape.pitch()), shape.slots())
   var here = replace(edit @here, []), other = replace(edit @other, [])
@@ -250,24 +250,24 @@ pub simd fn Band.step(edit self, tables: Tables, weather: Minute, edit edges: Ed
     edit here,
     edit other,
   )
-  var gained = [0; 16], first: Size = 0, edge: Size = 0, watched: Size = 0
+  var gained = [0; 16], first: Size = 0, border: Size = 0, watched: Size = 0
   for index, route in @routes {
     spec done = reached(@routes, index)
 
-    invariant first == done * slots and edge == done * shape.columns
-    invariant is_reached(start.at(done), weather, @heat, edges, here, other)
+    invariant first == done * slots and border == done * shape.columns
+    invariant is_reached(start.at(done), weather, @heat, borders, here, other)
     invariant is_count_of(gained, first)
     invariant @vigil.is_split(start.at(done), tables, weather, watched)
     invariant @skin.is_split(start.at(done), tables, weather)
 
     for y in route.front..route.end {
-      invariant first == y * slots and edge == y * shape.columns
-      invariant is_reached(start.at(y), weather, @heat, edges, here, other)
+      invariant first == y * slots and border == y * shape.columns
+      invariant is_reached(start.at(y), weather, @heat, borders, here, other)
       invariant @vigil.is_split(start.at(y), tables, weather, watched)
       invariant @skin.is_split(start.at(y), tables, weather)
 
       spec scene = start.at(y)
-      take_edges(proof_only(scene), proof_only(weather.air), shape, edges, edge, edit here)
+      take_borders(proof_only(scene), proof_only(weather.air), shape, borders, border, edit here)
 
       // The last sheet is its own neighbor.
       next = first + slots
@@ -300,23 +300,23 @@ pub simd fn Band.step(edit self, tables: Tables, weather: Minute, edit edges: Ed
       )
       @skin.take_in(proof_only(scene), proof_only(weather), tables, y, pitch, here, other)
 
-      spec taken = edges
-      give_edges(
+      spec taken = borders
+      give_borders(
         proof_only(scene.after(weather)),
         tables,
         route,
         @heat[first..next],
-        edit edges,
-        edge,
+        edit borders,
+        border,
       )
-      proof sheet_is_done(scene, weather, unstepped, @heat, taken, edges)
+      proof sheet_is_done(scene, weather, unstepped, @heat, taken, borders)
       swap(edit here, edit other)
-      edge += shape.columns
+      border += shape.columns
       first = next
     }
   }
 
-  proof borders_sheet_by_sheet(edges, start.after(weather), 0)
+  proof borders_sheet_by_sheet(borders, start.after(weather), 0)
   proof @vigil.starts_and_ends(start, tables, weather, watched)
   proof @skin.starts_and_ends(start, tables, weather)
   (@here, @other) = (here, other)
@@ -363,25 +363,25 @@ inline fn start_sweep(
   seen
 }
 
-// Fills in a sheet's two spare rows from the edges at `edge`. A row at the top or the bottom of the
-// box is its own neighbor.
-inline fn take_edges(
+// Fills in a sheet's two spare rows from the borders at `border`. A row at the top or the bottom of
+// the box is its own neighbor.
+inline fn take_borders(
   scene: ProofOnly<Scene>,
   air: ProofOnly<Temperature>,
   shape: Shape,
-  edges: Edges,
-  edge: Size,
+  borders: Borders,
+  border: Size,
   edit here: [i16],
 ) {
-  proved require scene.is_real(), scene.shape == shape, edge == scene.y * shape.columns
-  proved require has_edges(scene, edges, 1), scene.has_temperatures(here, air)
+  proved require scene.is_real(), scene.shape == shape, border == scene.y * shape.columns
+  proved require has_borders(scene, borders, 1), scene.has_temperatures(here, air)
   claim scene.has_temperatures(here, air)
-  claim every column in 0..shape.columns { scene.has_rims(here, air, column) }
+  claim every column in 0..shape.columns { scene.has_spare_rows(here, air, column) }
 
   pitch = shape.pitch()
   for column in 0..shape.columns {
     invariant scene.has_temperatures(here, air)
-    invariant every done in 0..column { scene.has_rims(here, air, done) }
+    invariant every done in 0..column { scene.has_spare_rows(here, air, done) }
 
     proof {
       slot_of(shape, column, 0)
@@ -390,40 +390,47 @@ inline fn take_edges(
 
     bottom = column * lanes + pitch
     top = column * lanes + shape.rows * pitch
-    below = if edges.below.is_empty() { load(here, bottom) } else { edges.below[edge + column] }
-    above = if edges.above.is_empty() { load(here, top) } else { edges.above[edge + column] }
+    below = if borders.below.is_empty() {
+      load(here, bottom)
+    } else {
+      borders.below[border + column]
+    }
+
+    above = if borders.above.is_empty() { load(here, top) } else { borders.above[border + column] }
     store(edit here, bottom - pitch, below)
     store(edit here, top + pitch, above)
-    edges.prefetch(edge + column + sheets_ahead * shape.columns)
+    borders.prefetch(border + column + sheets_ahead * shape.columns)
   }
 }
 
-// It writes over what `take_edges` has just read, because this core now has those cache lines.
+// It writes over what `take_borders` has just read, because this core now has those cache lines.
 // Writing to a second list made a step take half as long again.
-inline fn give_edges(
+inline fn give_borders(
   scene: ProofOnly<Scene>,
   tables: Tables,
   route: Route,
   sheet: [Wide],
-  edit edges: Edges,
-  edge: Size,
+  edit borders: Borders,
+  border: Size,
 ) {
   spec shape = scene.shape
   proved require scene.is_served(route, tables), scene.has_heat(sheet)
-  proved require edge == scene.y * shape.columns, edges.suit(scene.world.contents, shape)
-  claim has_edges(scene, edges, 0) and edges.differ_only(old edges, edge, edge + shape.columns)
+  proved require border == scene.y * shape.columns, borders.suit(scene.world.contents, shape)
+  claim has_borders(scene, borders, 0)
+    and borders.differ_only(old borders, border, border + shape.columns)
 
   Shape { rows, columns, .. } = route.shape
   for column in 0..columns {
-    invariant edges.below.is_empty() or scene.starts_row(edges.below, shape.bottom, column)
-    invariant edges.above.is_empty() or scene.starts_row(edges.above, shape.top() - 1, column)
+    invariant borders.below.is_empty() or scene.starts_row(borders.below, shape.bottom, column)
+    invariant borders.above.is_empty() or scene.starts_row(borders.above, shape.top() - 1, column)
 
-    if not edges.below.is_empty() {
-      edges.below[edge + column] = temperatures_at(scene, tables, route, sheet, column, 0)
+    if not borders.below.is_empty() {
+      borders.below[border + column] = temperatures_at(scene, tables, route, sheet, column, 0)
     }
 
-    if not edges.above.is_empty() {
-      edges.above[edge + column] = temperatures_at(scene, tables, route, sheet, column, rows - 1)
+    if not borders.above.is_empty() {
+      borders.above[border + column] =
+        temperatures_at(scene, tables, route, sheet, column, rows - 1)
     }
   }
 }
@@ -434,8 +441,8 @@ inline fn Band.temperatures(self, tables: Tables, route: Route, first: Size, slo
 }
 
 // Brings `vigil` and `skin` up to date with the last step.
-pub simd fn Band.observe(edit self, tables: Tables, edges: Edges) {
-  proved require @follows(tables), edges.border(@world, @shape, 1)
+pub simd fn Band.observe(edit self, tables: Tables, borders: Borders) {
+  proved require @follows(tables), borders.are_of(@world, @shape, 1)
   claim @world == old @world and @shape == old @shape
   claim @follows(tables) and @is_observed(tables)
 
@@ -459,10 +466,10 @@ pub simd fn Band.observe(edit self, tables: Tables, edges: Edges) {
       if not @skin.needs(y) { continue }
       scene: ProofOnly<Scene> = proof_only(@scene(y))
       proof sheet_of(scene, @heat)
-      proof borders_sheet_by_sheet(edges, scene, 1)
+      proof borders_sheet_by_sheet(borders, scene, 1)
       swap(edit @here, edit @other)
       read_sheet(scene, tables, route, @heat[y * slots..(y + 1) * slots], edit @here)
-      take_edges(scene, proof_only(0), shape, edges, y * shape.columns, edit @here)
+      take_borders(scene, proof_only(0), shape, borders, y * shape.columns, edit @here)
       @skin.take_in(scene, calm, tables, y, shape.pitch(), @here, @other)
     }
   }

@@ -258,7 +258,7 @@ proof fn finds_top(scene: Scene, air: Temperature, here: [i16], slot: Int) {
   spec shape = scene.shape
 
   require scene.is_real(), scene.has_temperatures(here, air), 0 <= slot < shape.slots()
-  require scene.has_rims(here, air, slot / shape.rows)
+  require scene.has_spare_rows(here, air, slot / shape.rows)
 
   claim shows_beyond(
     scene.place(slot),
@@ -279,7 +279,7 @@ proof fn finds_beyond(scene: Scene, air: Temperature, here: [i16], behind: [i16]
   spec shape = scene.shape
 
   require scene.is_real(), scene.has_temperatures(here, air)
-  require every column in 0..shape.columns { scene.has_rims(here, air, column) }
+  require every column in 0..shape.columns { scene.has_spare_rows(here, air, column) }
 
   claim is_beyond(scene, :right, here[1..]) and is_beyond(scene, :top, here[shape.pitch()..])
   claim if scene.behind().has_temperatures(behind, air) { is_beyond(scene, :back, behind) }

@@ -11,7 +11,7 @@ import ./mesh { Mesh, Stride }
 import ./physics { World, is_under_lid, one_step, open_faces, substance, surface }
 import ./plain
 
-pub type Model {
+pub type FlatGrid {
   extent: Extent,
   mesh: Mesh,
   shut_exposure: List<Conductance>,
@@ -26,7 +26,7 @@ pub type Model {
   claim exposes(@open_exposure, @mesh, @world.contents, true)
   claim follows(@heat, @temperatures, @mesh, @world)
 
-pub fn Model.new(contents: Contents) -> Model {
+pub fn FlatGrid.new(contents: Contents) -> FlatGrid {
   require contents.is_whole()
   claim result.world == World { contents }
 
@@ -37,7 +37,7 @@ pub fn Model.new(contents: Contents) -> Model {
 }
 
 // The box straight after a stop.
-pub fn Model.repacked(self, contents: Contents, refills: [Refill]) -> Model {
+pub fn FlatGrid.repacked(self, contents: Contents, refills: [Refill]) -> FlatGrid {
   require contents.is_whole()
   proved require contents.is_refill_of(@world.contents, refills)
   claim result.world == @world.repacked(contents, refills)
@@ -47,7 +47,7 @@ pub fn Model.repacked(self, contents: Contents, refills: [Refill]) -> Model {
   })
 }
 
-fn start(world: ProofOnly<World>, contents: Contents, heat_at: fn(Point) -> i32) -> Model {
+fn start(world: ProofOnly<World>, contents: Contents, heat_at: fn(Point) -> i32) -> FlatGrid {
   require contents.is_whole()
   proved require world.contents == contents
   proved require every point: Point {
@@ -73,7 +73,7 @@ fn start(world: ProofOnly<World>, contents: Contents, heat_at: fn(Point) -> i32)
     unfold world.temperature(point.x, point.y, point.z)
   }
 
-  Model {
+  FlatGrid {
     extent,
     shut_exposure: expose(proof_only(mesh), contents, cells, false),
     open_exposure: expose(proof_only(mesh), contents, cells, true),
@@ -224,7 +224,7 @@ fn is_seen_from_above(contents: Contents, cells: [Cell], point: Point) -> Bool {
   false
 }
 
-pub fn Model.step(edit self, outside: Temperature, is_open: Bool) {
+pub fn FlatGrid.step(edit self, outside: Temperature, is_open: Bool) {
   spec weather = Minute { air: outside, is_open }
   claim @world == (old @world).after(weather)
 
@@ -246,9 +246,9 @@ pub fn Model.step(edit self, outside: Temperature, is_open: Bool) {
   @world = proof_only(@world.after(weather))
 }
 
-fn Model.index_of(self, point: Point) -> Size { @mesh.layer + @extent.index_of(point) }
+fn FlatGrid.index_of(self, point: Point) -> Size { @mesh.layer + @extent.index_of(point) }
 
-pub fn Model.heat_at(self, point: Point) -> i32 {
+pub fn FlatGrid.heat_at(self, point: Point) -> i32 {
   // Every cell has exactly the heat that the physics gives it.
   claim if @world.contents.has(point.x, point.y, point.z) {
     result == @world.heat(point.x, point.y, point.z)
@@ -257,11 +257,13 @@ pub fn Model.heat_at(self, point: Point) -> i32 {
   @heat[@index_of(point)]
 }
 
-pub fn Model.temperature_at(self, point: Point) -> Temperature { @temperatures[@index_of(point)] }
+pub fn FlatGrid.temperature_at(self, point: Point) -> Temperature {
+  @temperatures[@index_of(point)]
+}
 
-pub fn Model.total_heat(self) -> Int { @heat.sum(units => Int(units)) }
+pub fn FlatGrid.total_heat(self) -> Int { @heat.sum(units => Int(units)) }
 
-pub fn Model.unmelted(self) -> Int {
+pub fn FlatGrid.unmelted(self) -> Int {
   var total = 0
   for at, latent in @mesh.latent { total += latent - @heat[at].clamp(0, latent) }
   total

@@ -1,6 +1,6 @@
 // A box as a three-dimensional grid of cells, which pass heat to their neighbors.
 import parallel
-import ./band { Band, Edges, Harms, Totals }
+import ./band { Band, Borders, Harms, Totals }
 import ./contents { Cartons, Contents, Refill, is_refilled }
 import ./day { Minute }
 import ./fold { Fold, folding_is_exact, folding_keeps_extremes, folding_starts_alike }
@@ -20,7 +20,7 @@ pub type Grid {
   fold: Fold,
   tables: Tables,
   bands: List<Band>,  // from the bottom
-  edges: List<Edges>,
+  borders: List<Borders>,
   most_watched: Size,  // the most vectors with part of a carton that any band has
   zones: List<Zone>,   // one for each medicine
 
@@ -31,8 +31,8 @@ pub type Grid {
   // Each band follows the physics of the folded box, and has its neighbors' latest temperatures.
   claim @fold.follows(@world, @folded)
   claim are_stacked(@bands, @folded, @tables)
-  claim @edges.size == @bands.size
-  claim every k, band in @bands { @edges[k].border(@folded, band.shape, 1) }
+  claim @borders.size == @bands.size
+  claim every k, band in @bands { @borders[k].are_of(@folded, band.shape, 1) }
   claim @zones.size == @cartons.size and every k, zone in @zones { zone.is_of(@fold, @cartons[k]) }
 
 // Whether the bands lie one on another, from the bottom of the box to its top.
@@ -135,13 +135,13 @@ fn start(
   })
 
   prove are_stacked(parts, folded, patterns.tables)
-  edges = List.filled_by(parts.size, k => edges_of(folded, parts, k, patterns.tables))
+  borders = List.filled_by(parts.size, k => borders_of(folded, parts, k, patterns.tables))
   most_watched = parts.map(band => band.vigil.size()).max() else panic("there's a band")
   var grid = Grid {
     fold,
     tables: patterns.tables,
     bands: parts,
-    edges,
+    borders,
     most_watched,
     zones,
     world,
@@ -153,11 +153,11 @@ fn start(
   grid
 }
 
-fn edges_of(world: ProofOnly<World>, bands: [Band], k: Size, tables: Tables) -> Edges {
+fn borders_of(world: ProofOnly<World>, bands: [Band], k: Size, tables: Tables) -> Borders {
   proved require are_stacked(bands, world, tables), k < bands.size
-  claim result.border(world, bands[k].shape, 1)
+  claim result.are_of(world, bands[k].shape, 1)
 
-  Edges {
+  Borders {
     below: if k > 0 { bands[k - 1].row(tables, bands[k - 1].shape.rows - 1) } else { [] },
     above: if k + 1 < bands.size { bands[k + 1].row(tables, 0) } else { [] },
   }
@@ -177,26 +177,26 @@ pub fn Grid.step(edit self, outside: Temperature, is_open: Bool) {
   spec (before, after) = (@bands, @folded.after(weather))
   tables = @tables
   edit bands = @bands[..]
-  edit edges = @edges[..]
+  edit borders = @borders[..]
   parallel.each_index(bands.size, k => {
     invariant every done in 0..k {
       bands[done].world == after
         and bands[done].shape == before[done].shape
         and bands[done].follows(tables)
-        and edges[done].border(after, before[done].shape, 0)
+        and borders[done].are_of(after, before[done].shape, 0)
     }
 
-    bands[k].step(tables, weather, edit edges[k])
+    bands[k].step(tables, weather, edit borders[k])
   })
 
-  spec given = edges
-  for k in 1..edges.size {
-    invariant every at in 0..edges.size {
-      edges[at].below == (if 0 < at < k { given[at - 1].above } else { given[at].below })
-        and edges[at].above == if at + 1 < k { given[at + 1].below } else { given[at].above }
+  spec given = borders
+  for k in 1..borders.size {
+    invariant every at in 0..borders.size {
+      borders[at].below == (if 0 < at < k { given[at - 1].above } else { given[at].below })
+        and borders[at].above == if at + 1 < k { given[at + 1].below } else { given[at].above }
     }
 
-    swap(edit edges[k - 1].above, edit edges[k].below)
+    swap(edit borders[k - 1].above, edit borders[k].below)
   }
 
   @world = proof_only(@world.after(weather))
@@ -208,9 +208,9 @@ pub fn Grid.observe(edit self) {
   claim @world == old @world and @cartons == old @cartons and @is_observed()
 
   tables = @tables
-  edges = @edges
+  borders = @borders
   edit bands = @bands[..]
-  parallel.each_index(bands.size, k => { bands[k].observe(tables, edges[k]) })
+  parallel.each_index(bands.size, k => { bands[k].observe(tables, borders[k]) })
 }
 
 pub fn Grid.heat_at(self, point: Point) -> i32 {

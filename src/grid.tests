@@ -3,8 +3,8 @@ import ./agreement { plain_heat, vector_heat }
 import ./contents { Cell, Limits }
 import ./geometry { Block, Extent }
 import ./heat { CellSize, Material, Substance, air, carton, coldest, ice_pack, joules, warmest }
-import ./flat { Model }
-import ./model as plain_trip { Face }
+import ./flat { FlatGrid }
+import ./model { Face }
 
 const liter = 1_000_000
 
@@ -116,25 +116,29 @@ test "the vector step does just what the plain one does" (
   samples: Samples,
   weather: Weather,
 ) {
-  expect_same_as_model(jumble(width, depth, height, cell_size, samples), weather)
+  expect_same_as_flat_grid(jumble(width, depth, height, cell_size, samples), weather)
 }
 
-fn expect_same_as_model(contents: Contents, weather: [(Temperature, Bool)]) {
+fn expect_same_as_flat_grid(contents: Contents, weather: [(Temperature, Bool)]) {
   bands = 1 + Sim.below(4)
   steps = weather.map(((outside, is_open)) => Minute { air: outside, is_open })
   expect vector_heat(contents, steps, bands) == plain_heat(contents, steps)
 
-  var grid = Grid(contents, bands), model = Model(contents)
+  var grid = Grid(contents, bands), flat_grid = FlatGrid(contents)
   for (outside, is_open) in weather {
     grid.step(outside, is_open)
-    model.step(outside, is_open)
+    flat_grid.step(outside, is_open)
     grid.observe()
-    expect grid.totals()
-      == Totals { held: model.total_heat(), unmelted: model.unmelted(), gained: model.gained }
+    expect grid.totals() == Totals {
+      held: flat_grid.total_heat(),
+      unmelted: flat_grid.unmelted(),
+      gained: flat_grid.gained,
+    }
+
     contents.extent.block().each_point(point => {
-      expect grid.heat_at(point) == model.heat_at(point)
+      expect grid.heat_at(point) == flat_grid.heat_at(point)
       if cell_in(contents, point).limits is not none {
-        expect grid.latest(grid.gauge(point)) == model.temperature_at(point)
+        expect grid.latest(grid.gauge(point)) == flat_grid.temperature_at(point)
       }
     })
   }
@@ -195,7 +199,7 @@ fn any_contents(cell_size: CellSize) -> Contents {
 
 test "it does so for large blocks too" (cell_size: CellSize) {
   weather = List.filled_by(4, _ => (any_temperature(), Sim.below(2) == 0))
-  expect_same_as_model(any_contents(cell_size), weather)
+  expect_same_as_flat_grid(any_contents(cell_size), weather)
 }
 
 test "a grid that's started from another's heat goes on as that one does" (cell_size: CellSize) {
@@ -214,23 +218,23 @@ test "a grid that's started from another's heat goes on as that one does" (cell_
 
 test "at a stop, fresh cells start anew and the rest keep their heat" (cell_size: CellSize) {
   var contents = any_contents(cell_size)
-  var grid = Grid(contents, 1 + Sim.below(4)), model = Model(contents)
+  var grid = Grid(contents, 1 + Sim.below(4)), flat_grid = FlatGrid(contents)
   for _ in 0..3 {
     outside = any_temperature()
     grid.step(outside, true)
-    model.step(outside, true)
+    flat_grid.step(outside, true)
 
     // A cell may be replaced by one that's just like it, which leaves the box's mirrors in place.
     block = any_block(contents.inside)
     other = Cell { substance: sim.one_of(Kind.all).substance(), temperature: any_temperature() }
     cell = sim.one_of([cell_in(contents, block.corner), other])
     contents.fill(block, cell)
-    before = copy model
+    before = copy flat_grid
     grid = grid.repacked(contents, [Refill { block, cell }], [])
-    model = model.repacked(contents, [Refill { block, cell }])
+    flat_grid = flat_grid.repacked(contents, [Refill { block, cell }])
     contents.extent.block().each_point(point => {
       expected = if block.has(point) { cell.heat() } else { before.heat_at(point) }
-      expect grid.heat_at(point) == expected and model.heat_at(point) == expected
+      expect grid.heat_at(point) == expected and flat_grid.heat_at(point) == expected
     })
   }
 }
@@ -248,19 +252,19 @@ test "each medicine has been just as cold and as warm as its own blocks" (cell_s
     })
   }
 
-  var model = Model(contents)
+  var flat_grid = FlatGrid(contents)
   var low = [Temperature(500); 2], high = [Temperature(500); 2]
   for steps in 0..=3 {
-    if steps > 0 { model.step(500, false) }
+    if steps > 0 { flat_grid.step(500, false) }
 
     for at, block in [one, other] {
       block.each_point(point => {
-        high[at] = max(high[at], model.temperature_at(point))
-        low[at] = min(low[at], model.temperature_at(point))
+        high[at] = max(high[at], flat_grid.temperature_at(point))
+        low[at] = min(low[at], flat_grid.temperature_at(point))
         for outer in Site.all.map(site => point.beyond(site)).filter(cell => not block.has(cell)) {
           outer_weight = cell_in(contents, outer).substance.conductivity
           face = Face { inner: point, outer, inner_weight: 100, outer_weight }
-          low[at] = min(low[at], face.temperature(model))
+          low[at] = min(low[at], face.temperature(flat_grid))
         }
       })
     }

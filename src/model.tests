@@ -2,7 +2,7 @@
 import ./contents { Contents, Refill }
 import ./day { Day, Reading }
 import ./exchange { Exchange }
-import ./flat { Model }
+import ./flat { FlatGrid }
 import ./geometry { Block, Point }
 import ./heat { Temperature, step_milliseconds }
 import ./packing { CoolBox, Layout, Medicine, Piece, Stop }
@@ -14,27 +14,27 @@ import ./watch { Record, Spot }
 pub fn simulate(box: CoolBox, day: Day, layouts: [Layout], position: Size) -> Outcome {
   layout = layouts[position]
   var contents = box.pack(layout), pieces = copy layout.pieces
-  var model = Model(contents), records = first_records(box, day, layout)
+  var grid = FlatGrid(contents), records = first_records(box, day, layout)
   var faces = faces_in_box(box, pieces, records, faces_of)
-  look(edit records, faces, box, model)
-  look(edit records, faces_in_box(box, pieces, records, edges_of), box, model)
+  look(edit records, faces, box, grid)
+  look(edit records, faces_in_box(box, pieces, records, edges_of), box, grid)
   var readings = records.map(_ => List<Reading>())
-  var ice_packed = pieces.map(piece => ice_in(box, piece, model))
+  var ice_packed = pieces.map(piece => ice_in(box, piece, grid))
   var frozen: Harm? = none, too_warm: Harm? = none, milliseconds = 0
   var fates = Map<Medicine, Fate>(), exchanges = List<Exchange>(), gained = 0
   for minute, weather in day.minutes {
     stops = layout.stops.filter(stop => stop.minute == minute)
     if not stops.is_empty() {
-      (was, before) = (copy pieces, copy model)
-      gained += model.gained
-      make_stops(box, stops, edit pieces, edit contents, edit model)
+      (was, before) = (copy pieces, copy grid)
+      gained += grid.gained
+      make_stops(box, stops, edit pieces, edit contents, edit grid)
       for stop in stops {
         var exchange = Exchange { stop }
         for at, piece in was {
           if piece.item.name != stop.name { continue }
-          exchange.gained += heat_in(box, piece, model) - heat_in(box, piece, before)
+          exchange.gained += heat_in(box, piece, grid) - heat_in(box, piece, before)
           exchange.ice_left += ice_in(box, piece, before)
-          exchange.ice_packed += replace(edit ice_packed[at], ice_in(box, pieces[at], model))
+          exchange.ice_packed += replace(edit ice_packed[at], ice_in(box, pieces[at], grid))
         }
 
         exchanges.push(exchange)
@@ -50,13 +50,13 @@ pub fn simulate(box: CoolBox, day: Day, layouts: [Layout], position: Size) -> Ou
       }
 
       faces = faces_in_box(box, pieces, records, faces_of)
-      look(edit records, faces, box, model)
-      look(edit records, faces_in_box(box, pieces, records, edges_of), box, model)
+      look(edit records, faces, box, grid)
+      look(edit records, faces_in_box(box, pieces, records, edges_of), box, grid)
     }
 
     while milliseconds < (minute + 1) * 60_000 {
-      model.step(weather.air, weather.is_open)
-      look(edit records, faces, box, model)
+      grid.step(weather.air, weather.is_open)
+      look(edit records, faces, box, grid)
       milliseconds += step_milliseconds(box.cell_size)
     }
 
@@ -64,7 +64,7 @@ pub fn simulate(box: CoolBox, day: Day, layouts: [Layout], position: Size) -> Ou
       for edit record in records {
         (carton, point) = (pieces[record.spot.piece], record.spot.point)
         if carton.item.kind is not :carton(_) or not is_exposed(pieces, point) { continue }
-        exposed = lid_face(box, model, box.grid_point(point), weather.air)
+        exposed = lid_face(box, grid, box.grid_point(point), weather.air)
         record.coldest = min(record.coldest, exposed)
       }
     }
@@ -89,7 +89,7 @@ pub fn simulate(box: CoolBox, day: Day, layouts: [Layout], position: Size) -> Ou
     if time % 60 == 0 or time == day.end() {
       for at, record in records {
         if faces[at] is none { continue }
-        temperature = model.temperature_at(box.grid_point(record.spot.point))
+        temperature = grid.temperature_at(box.grid_point(record.spot.point))
         readings[at].push(Reading { time, temperature })
       }
     }
@@ -110,8 +110,8 @@ pub fn simulate(box: CoolBox, day: Day, layouts: [Layout], position: Size) -> Ou
     margin: nearest.margin(),
     cold_margin: records.filter(it => it.spot.can_freeze).map(it => it.cold_margin()).min(),
     ice_packed: ice_packed.sum(),
-    ice_left: model.unmelted(),
-    gained: gained + model.gained,
+    ice_left: grid.unmelted(),
+    gained: gained + grid.gained,
     exchanges,
     thermometer: records[deciding],
     readings: readings[deciding],
@@ -124,7 +124,7 @@ fn make_stops(
   stops: [Stop],
   edit pieces: [Piece],
   edit contents: Contents,
-  edit model: Model,
+  edit grid: FlatGrid,
 ) {
   var refills = List<Refill>()
   for edit piece in pieces {
@@ -135,20 +135,20 @@ fn make_stops(
     refills.push(Refill { block, cell: stop.fresh.cell() })
   }
 
-  model = model.repacked(contents, refills)
+  grid = grid.repacked(contents, refills)
 }
 
-fn heat_in(box: CoolBox, piece: Piece, model: Model) -> Int {
+fn heat_in(box: CoolBox, piece: Piece, grid: FlatGrid) -> Int {
   var heat = 0
-  piece.block.each_point(point => { heat += model.heat_at(box.grid_point(point)) })
+  piece.block.each_point(point => { heat += grid.heat_at(box.grid_point(point)) })
   heat
 }
 
-fn ice_in(box: CoolBox, piece: Piece, model: Model) -> Int {
+fn ice_in(box: CoolBox, piece: Piece, grid: FlatGrid) -> Int {
   var ice = 0
   latent = Int(piece.item.substance.latent)
   piece.block.each_point(point => {
-    ice += (latent - model.heat_at(box.grid_point(point))).clamp(0, latent)
+    ice += (latent - grid.heat_at(box.grid_point(point))).clamp(0, latent)
   })
 
   ice
@@ -168,24 +168,22 @@ fn faces_in_box(
   })
 }
 
-fn look(edit records: [Record], faces: [List<Face>?], box: CoolBox, model: Model) {
+fn look(edit records: [Record], faces: [List<Face>?], box: CoolBox, grid: FlatGrid) {
   for at, edit record in records {
     its_faces = faces[at] else continue
-    temperature = model.temperature_at(box.grid_point(record.spot.point))
+    temperature = grid.temperature_at(box.grid_point(record.spot.point))
     record.lowest = min(record.lowest, temperature)
     record.highest = max(record.highest, temperature)
     record.coldest = min(record.coldest, temperature)
-    for face in its_faces {
-      record.coldest = min(record.coldest, face.temperature(model))
-    }
+    for face in its_faces { record.coldest = min(record.coldest, face.temperature(grid)) }
   }
 }
 
 // A carton's cell and one that adjoins it from outside, in the grid, with their conductivities.
 pub data Face { inner: Point, outer: Point, inner_weight: Int, outer_weight: Int }
 
-pub fn Face.temperature(self, model: Model) -> Temperature {
-  sum = @inner_weight * model.temperature_at(@inner) + @outer_weight * model.temperature_at(@outer)
+pub fn Face.temperature(self, grid: FlatGrid) -> Temperature {
+  sum = @inner_weight * grid.temperature_at(@inner) + @outer_weight * grid.temperature_at(@outer)
   Temperature(sum.floor_div(@inner_weight + @outer_weight))
 }
 
@@ -231,8 +229,8 @@ pub fn is_exposed(pieces: [Piece], point: Point) -> Bool {
 }
 
 // The face that a carton's cell, in the grid, has with the day's air.
-pub fn lid_face(box: CoolBox, model: Model, inner: Point, air: Temperature) -> Temperature {
-  sum = 100 * Int(model.temperature_at(inner)) + 5 * box.cell_size * air
+pub fn lid_face(box: CoolBox, grid: FlatGrid, inner: Point, air: Temperature) -> Temperature {
+  sum = 100 * Int(grid.temperature_at(inner)) + 5 * box.cell_size * air
   Temperature(sum.floor_div(100 + 5 * box.cell_size))
 }
 

@@ -1,4 +1,4 @@
-import ./flat { Model }
+import ./flat { FlatGrid }
 
 const room = Extent { width: 4, depth: 3, height: 5 }
 
@@ -43,10 +43,10 @@ test "cartons are listed by name, once for each" {
 
 test "a piece's cells are where it was put, inside the walls" {
   box = CoolBox { inside: room, wall: 2, cell_size: 10, material: :polystyrene, temperature: 2000 }
-  model = Model(box.pack(layout_of([slab("a", 2, 1, 0)])))
+  flat_grid = FlatGrid(box.pack(layout_of([slab("a", 2, 1, 0)])))
   box.outside().block().each_point(point => {
     is_piece = 4 <= point.x <= 5 and 3 <= point.y <= 4 and point.z == 2
-    expect model.temperature_at(point) == if is_piece { 500 } else { 2000 }
+    expect flat_grid.temperature_at(point) == if is_piece { 500 } else { 2000 }
   })
 }
 

@@ -44,18 +44,18 @@ pub spec fn Band.is_observed(self, tables: Tables) -> Bool {
 }
 
 // Whether it has a row for each side of the band that has another band there.
-spec fn Edges.suit(self, contents: Contents, shape: Shape) -> Bool {
+spec fn Borders.suit(self, contents: Contents, shape: Shape) -> Bool {
   size = contents.extent.depth * shape.columns
   @below.size == (if shape.bottom == 0 { 0 } else { size })
     and @above.size == if shape.top() == contents.extent.height { 0 } else { size }
 }
 
 // `reach` is 1 for the rows just outside the band, and 0 for its own lowest and highest.
-spec fn has_edges(scene: Scene, edges: Edges, reach: Int) -> Bool {
+spec fn has_borders(scene: Scene, borders: Borders, reach: Int) -> Bool {
   shape = scene.shape
-  edges.suit(scene.world.contents, shape)
-    and (edges.below.is_empty() or scene.has_row(edges.below, shape.bottom - reach))
-    and (edges.above.is_empty() or scene.has_row(edges.above, shape.top() - 1 + reach))
+  borders.suit(scene.world.contents, shape)
+    and (borders.below.is_empty() or scene.has_row(borders.below, shape.bottom - reach))
+    and (borders.above.is_empty() or scene.has_row(borders.above, shape.top() - 1 + reach))
 }
 
 // Whether these are the temperatures of the whole row at the height `z`.
@@ -70,7 +70,7 @@ pub spec fn is_row(row: [Narrow], world: World, columns: Int, z: Int) -> Bool {
   }
 }
 
-pub spec fn Edges.border(self, world: World, shape: Shape, reach: Int) -> Bool {
+pub spec fn Borders.are_of(self, world: World, shape: Shape, reach: Int) -> Bool {
   (lowest, highest) = (shape.bottom - reach, shape.top() - 1 + reach)
   (if shape.bottom == 0 { @below.is_empty() } else { is_row(@below, world, shape.columns, lowest) })
     and if shape.top() == world.contents.extent.height {
@@ -80,17 +80,17 @@ pub spec fn Edges.border(self, world: World, shape: Shape, reach: Int) -> Bool {
     }
 }
 
-proof fn borders_sheet_by_sheet(edges: Edges, scene: Scene, reach: Int) {
+proof fn borders_sheet_by_sheet(borders: Borders, scene: Scene, reach: Int) {
   spec contents = scene.world.contents
 
   require scene.shape.fits(contents)
 
-  claim edges.border(scene.world, scene.shape, reach)
-    == (edges.suit(contents, scene.shape)
-      and every y in 0..contents.extent.depth { has_edges(scene.at(y), edges, reach) })
+  claim borders.are_of(scene.world, scene.shape, reach)
+    == (borders.suit(contents, scene.shape)
+      and every y in 0..contents.extent.depth { has_borders(scene.at(y), borders, reach) })
 }
 
-spec fn Edges.differ_only(self, other: Edges, from: Int, to: Int) -> Bool {
+spec fn Borders.differ_only(self, other: Borders, from: Int, to: Int) -> Bool {
   differ_only(@below, other.below, from, to) and differ_only(@above, other.above, from, to)
 }
 
@@ -99,14 +99,14 @@ spec fn differ_only<T: Exact + Equal>(one: [T], other: [T], from: Int, to: Int) 
 }
 
 // Whether the sheets in front of this one have been through the step, and the rest haven't.
-spec fn is_split(scene: Scene, weather: Minute, heat: [Wide], edges: Edges) -> Bool {
+spec fn is_split(scene: Scene, weather: Minute, heat: [Wide], borders: Borders) -> Bool {
   (depth, after) = (scene.world.contents.extent.depth, scene.after(weather))
   heat.size == (depth + 1) * scene.shape.slots()
     and after.are_in(heat, 0, scene.y)
     and scene.are_in(heat, scene.y, depth)
-    and edges.suit(scene.world.contents, scene.shape)
-    and (every y in 0..scene.y { has_edges(after.at(y), edges, 0) })
-    and every y in scene.y..depth { has_edges(scene.at(y), edges, 1) }
+    and borders.suit(scene.world.contents, scene.shape)
+    and (every y in 0..scene.y { has_borders(after.at(y), borders, 0) })
+    and every y in scene.y..depth { has_borders(scene.at(y), borders, 1) }
 }
 
 // Whether a step has everything ready for this sheet.
@@ -114,11 +114,11 @@ spec fn is_reached(
   scene: Scene,
   weather: Minute,
   heat: [Wide],
-  edges: Edges,
+  borders: Borders,
   here: [i16],
   other: [i16],
 ) -> Bool {
-  is_split(scene, weather, heat, edges)
+  is_split(scene, weather, heat, borders)
     and here.size == scene.shape.sheet_size()
     and other.size == here.size
     and (scene.y == scene.world.contents.extent.depth
@@ -153,19 +153,19 @@ proof fn sheet_is_done(
   weather: Minute,
   before: [Wide],
   heat: [Wide],
-  taken: Edges,
-  edges: Edges,
+  taken: Borders,
+  borders: Borders,
 ) {
   spec (depth, slots) = (scene.world.contents.extent.depth, scene.shape.slots())
-  spec (first, edge) = (scene.y * slots, scene.y * scene.shape.columns)
+  spec (first, border) = (scene.y * slots, scene.y * scene.shape.columns)
 
   require 0 <= scene.y < depth, is_split(scene, weather, before, taken), heat.size == before.size
   require every at in 0..depth * slots { first <= at < first + slots or heat[at] == before[at] }
   require scene.after(weather).has_heat(heat[first..first + slots])
-  require has_edges(scene.after(weather), edges, 0)
-  require edges.differ_only(taken, edge, edge + scene.shape.columns)
+  require has_borders(scene.after(weather), borders, 0)
+  require borders.differ_only(taken, border, border + scene.shape.columns)
 
-  claim is_split(scene.at(scene.y + 1), weather, heat, edges)
+  claim is_split(scene.at(scene.y + 1), weather, heat, borders)
 
   sheet_is_replaced(scene.after(weather), scene, before, heat)
 }

@@ -1,6 +1,6 @@
 import sim
 import ./contents { Limits }
-import ./flat { Model }
+import ./flat { FlatGrid }
 import ./geometry { Point }
 import ./heat { step_milliseconds }
 import ./model { Face, edges_of, faces_of, is_exposed, lid_face }
@@ -80,7 +80,7 @@ fn parts_of(box: CoolBox, layout: Layout) -> List<Part> {
   parts
 }
 
-fn Part.is_frozen(self, box: Model) -> Bool {
+fn Part.is_frozen(self, box: FlatGrid) -> Bool {
   box.temperature_at(@point) < @limits.freezes
     or @faces.any(face => face.temperature(box) < @limits.freezes)
 }
@@ -91,7 +91,7 @@ fn Part.is_frozen(self, box: Model) -> Bool {
 fn plain_verdict(described: Plan, position: Size = 0) -> List<Text> {
   (day, layout) = (described.day, described.layouts[position])
   parts = parts_of(described.box, layout)
-  var box = Model(described.box.pack(layout)), milliseconds = 0
+  var box = FlatGrid(described.box.pack(layout)), milliseconds = 0
   var frozen = Set.of(parts.filter(part => part.is_frozen(box)).map(part => part.name))
   for part in parts {
     if part.edges.any(edge => edge.temperature(box) < part.limits.freezes) { frozen.add(part.name) }

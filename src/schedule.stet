@@ -13,7 +13,7 @@ data Job { position: Size, vectors: Size, rows: Size }
 // What it costs the cores to meet after each step, in the time that a vector takes.
 const meeting = 800
 
-// A thinner band would spend too much of its time on its edges.
+// A thinner band would spend too much of its time on its borders.
 const least_rows = 8
 
 // By experiment, each part of a parallel loop stays on one core, with its cache, only if it takes

@@ -85,7 +85,7 @@ pub spec fn Scene.starts_row(self, row: [Narrow], z: Int, columns: Int) -> Bool 
 }
 
 // Whether a column has its neighbors' temperatures in the two spare rows.
-pub spec fn Scene.has_rims(self, sheet: [i16], air: Temperature, column: Int) -> Bool {
+pub spec fn Scene.has_spare_rows(self, sheet: [i16], air: Temperature, column: Int) -> Bool {
   (contents, at) = (@world.contents, column * lanes)
   below = Place { contents, column, y: @y, z: max(@shape.bottom - 1, 0) }
   above = Place { contents, column, y: @y, z: min(@shape.top(), contents.extent.height - 1) }
@@ -115,7 +115,10 @@ pub inline fn step_sheet(
   proved require 0 <= scene.steps < steps_between_counts
   proved require scene.has_heat(heat), scene.behind().has_heat(behind)
   proved require scene.has_temperatures(here, weather.air)
-  proved require every column in 0..shape.columns { scene.has_rims(here, weather.air, column) }
+  proved require every column in 0..shape.columns {
+    scene.has_spare_rows(here, weather.air, column)
+  }
+
   proved require scene.front().has_temperatures(other, weather.air)
   proved require is_count_of(gained, scene.y * shape.slots())
   claim is_count_of(gained, (scene.y + 1) * shape.slots())
@@ -226,7 +229,7 @@ proof fn finds_neighbors(
   spec shape = scene.shape
 
   require scene.is_real(), 0 <= slot < shape.slots(), scene.has_temperatures(here, air)
-  require scene.has_rims(here, air, slot / shape.rows)
+  require scene.has_spare_rows(here, air, slot / shape.rows)
   require shows(scene.front().place(slot), scene.world, air, front)
   require shows(scene.behind().place(slot), scene.world, air, back)
 

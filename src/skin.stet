@@ -105,7 +105,7 @@ pub inline fn Skin.take_in(
   spec world = scene.world
   proved require scene.is_real(), y == scene.y, pitch == shape.pitch()
   proved require scene.has_temperatures(here, air)
-  proved require every column in 0..shape.columns { scene.has_rims(here, air, column) }
+  proved require every column in 0..shape.columns { scene.has_spare_rows(here, air, column) }
   proved require behind.size == here.size
   proved require not @is_needed(y + 1) or scene.behind().has_temperatures(behind, air)
   proved require @is_split(scene, tables, weather) or @has_seen(shape, tables, world, y + 1)

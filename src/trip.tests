@@ -1,7 +1,7 @@
 import sim
 import ./contents { Limits }
 import ./day { Minute }
-import ./flat { Model }
+import ./flat { FlatGrid }
 import ./geometry { Block, Extent, Point }
 import ./heat { Material, carton, ice_pack }
 import ./model
@@ -223,7 +223,7 @@ test "agrees with looking at every cell and face of every carton after every ste
   cell = if is_fine { 15 } else { 20 }  // A step for 15 mm cells doesn't divide a minute.
   described = two_cartons(cell, ice, grams, slack, from, to)
   layout = described.layouts[0]
-  var grid = Model(described.box.pack(layout))
+  var grid = FlatGrid(described.box.pack(layout))
   var frozen = List<Int>(), too_warm = List<Int>(), seen: List<Int> = [400, 500]
   var faces = List<(model.Face, Limits)>(), chilled = List<Int>()
   for piece in layout.pieces {
