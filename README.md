@@ -177,7 +177,7 @@ the two halves unlike, both are simulated from then on.
 
 ## What's proved and what's tested
 src/physics.stet says what the simulation means: each cell's heat, and each cell's and face's
-temperature, after any number of steps and stops, in exact arithmetic. src/sights.stet adds edges,
+temperature, after any number of steps and stops, in exact arithmetic. src/edge_lid_spec.stet adds edges,
 corners and the open lid. Read those, and src/verdict.stet, to see what the proofs promise. They are
 about the simulated box, not a real one. They cover the runs that finish: that the program doesn't
 crash is only tested.
@@ -271,10 +271,10 @@ All of that holds on any number of cores. It's proved of the source, and not of 
 | A vector's step is exact                     | lanes.stet, sweep.stet, exact.stet     |
 | So is a sheet's, a band's and the grid's     | sheet.stet, progress.stet, grid.stet   |
 | So is the plain step                         | flat.stet, meshing.stet                |
-| No cell's or face's extreme is missed        | vigil.stet, skin.stet, chill.stet      |
-| Nor is an edge, a corner or an open lid      | glimpse.stet, sights.stet, legs.stet   |
+| No cell's or face's extreme is missed        | cell_watch.stet, face_watch.stet       |
+| Nor is an edge, a corner or an open lid      | edge_lid_watch.stet, legs_proof.stet   |
 | Each medicine has just its own lanes         | zone.stet, coverage.stet               |
 | A stop changes just what it names            | repacking.stet, grid.stet              |
-| A medicine is judged while it's in the box   | legs.stet, pasts.stet                  |
-| Nothing later changes its margin             | hindsight.stet                         |
+| A medicine is judged while it's in the box   | legs_proof.stet                        |
+| Nothing later changes its margin             | taken_margin_proof.stet                |
 | Harm is found, and decides the ranking       | verdict.stet, ranking.stet             |

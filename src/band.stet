@@ -6,8 +6,10 @@
 part progress
 
 import masks
+import ./cell_watch { CellWatch, is_current }
 import ./contents { Contents }
 import ./day { Minute }
+import ./face_watch { FaceWatch, is_lowest }
 import ./geometry { Extent, Point }
 import ./heat { Temperature, coldest, warmest }
 import ./heats { Heats, starts_with, world_of }
@@ -18,9 +20,7 @@ import ./route { Offset, Route, are_routes, reached, routes_of }
 import ./shape { Shape, index_of, slot_of }
 import ./sheet { Scene, holds, shows, starts_are_exact, step_sheet }
 import ./sheet { steps_between_counts, temperatures_are_exact }
-import ./skin { Skin, is_lowest }
 import ./sweep { is_count_of }
-import ./vigil { Vigil, is_current }
 import ./zone { Strip, Zone }
 
 // The temperatures of the rows just below and above a band, a sheet at a time. A list is empty if
@@ -41,8 +41,8 @@ pub type Band {
   here: List<i16>,
   other: List<i16>,
 
-  pub readonly vigil: Vigil,
-  skin: Skin,
+  pub readonly cell_watch: CellWatch,
+  face_watch: FaceWatch,
   counted: Int = 0,  // the heat that has come in, apart from what the outside's lanes still show
   uncounted_steps: Size = 0,
 
@@ -81,8 +81,8 @@ pub fn Band.new(
   Band {
     shape,
     heat,
-    vigil: Vigil(proof_only(first), shape, routes, patterns.tables),
-    skin: Skin(start, proof_only(patterns.tables), routes, faces),
+    cell_watch: CellWatch(proof_only(first), shape, routes, patterns.tables),
+    face_watch: FaceWatch(start, proof_only(patterns.tables), routes, faces),
     routes,
     here: sheet,
     other: sheet,
@@ -227,7 +227,8 @@ inline fn temperatures_at(
 }
 
 // Moves heat across every face once. It replaces `borders` with the temperatures of its own lowest
-// and highest rows after the step. `vigil` and `skin` take in the temperatures from before it.
+// and highest rows after the step. `cell_watch` and `face_watch` take in the temperatures from
+// before it.
 pub simd fn Band.step(edit self, tables: Tables, weather: Minute, edit borders: Borders) {
   proved require @follows(tables), borders.are_of(@world, @shape, 1)
   claim @world == (old @world).after(weather) and @shape == old @shape
@@ -238,7 +239,7 @@ pub simd fn Band.step(edit self, tables: Tables, weather: Minute, edit borders: 
 
   spec start = @scene(0)
   proof borders_sheet_by_sheet(borders, start, 1)
-  proof @skin.starts_and_ends(start, tables, weather)
+  proof @face_watch.starts_and_ends(start, tables, weather)
   (pitch, slots) = (Offset(shape.pitch()), shape.slots())
   var here = replace(edit @here, []), other = replace(edit @other, [])
   var seen = start_sweep(
@@ -257,14 +258,14 @@ pub simd fn Band.step(edit self, tables: Tables, weather: Minute, edit borders: 
     invariant first == done * slots and border == done * shape.columns
     invariant is_reached(start.at(done), weather, @heat, borders, here, other)
     invariant is_count_of(gained, first)
-    invariant @vigil.is_split(start.at(done), tables, weather, watched)
-    invariant @skin.is_split(start.at(done), tables, weather)
+    invariant @cell_watch.is_split(start.at(done), tables, weather, watched)
+    invariant @face_watch.is_split(start.at(done), tables, weather)
 
     for y in route.front..route.end {
       invariant first == y * slots and border == y * shape.columns
       invariant is_reached(start.at(y), weather, @heat, borders, here, other)
-      invariant @vigil.is_split(start.at(y), tables, weather, watched)
-      invariant @skin.is_split(start.at(y), tables, weather)
+      invariant @cell_watch.is_split(start.at(y), tables, weather, watched)
+      invariant @face_watch.is_split(start.at(y), tables, weather)
 
       spec scene = start.at(y)
       take_borders(proof_only(scene), proof_only(weather.air), shape, borders, border, edit here)
@@ -290,7 +291,7 @@ pub simd fn Band.step(edit self, tables: Tables, weather: Minute, edit borders: 
         edit seen,
         edit gained,
       )
-      @vigil.take_in(
+      @cell_watch.take_in(
         proof_only(scene),
         proof_only(tables),
         proof_only(weather),
@@ -298,7 +299,7 @@ pub simd fn Band.step(edit self, tables: Tables, weather: Minute, edit borders: 
         next,
         edit watched,
       )
-      @skin.take_in(proof_only(scene), proof_only(weather), tables, y, pitch, here, other)
+      @face_watch.take_in(proof_only(scene), proof_only(weather), tables, y, pitch, here, other)
 
       spec taken = borders
       give_borders(
@@ -317,8 +318,8 @@ pub simd fn Band.step(edit self, tables: Tables, weather: Minute, edit borders: 
   }
 
   proof borders_sheet_by_sheet(borders, start.after(weather), 0)
-  proof @vigil.starts_and_ends(start, tables, weather, watched)
-  proof @skin.starts_and_ends(start, tables, weather)
+  proof @cell_watch.starts_and_ends(start, tables, weather, watched)
+  proof @face_watch.starts_and_ends(start, tables, weather)
   (@here, @other) = (here, other)
   if not seen.is_within(coldest, warmest) { panic("a cell overshot its neighbors' temperatures") }
 
@@ -440,13 +441,13 @@ inline fn Band.temperatures(self, tables: Tables, route: Route, first: Size, slo
   tables.matters[route.slots[slot].matter].temperatures(@heat[first + slot], 0)
 }
 
-// Brings `vigil` and `skin` up to date with the last step.
+// Brings `cell_watch` and `face_watch` up to date with the last step.
 pub simd fn Band.observe(edit self, tables: Tables, borders: Borders) {
   proved require @follows(tables), borders.are_of(@world, @shape, 1)
   claim @world == old @world and @shape == old @shape
   claim @follows(tables) and @is_observed(tables)
 
-  @vigil.observe(proof_only(@scene(0)), tables, @heat)
+  @cell_watch.observe(proof_only(@scene(0)), tables, @heat)
 
   // It goes from the back, so that each sheet has the temperatures of the one behind it.
   (shape, slots) = (@shape, @shape.slots())
@@ -455,26 +456,26 @@ pub simd fn Band.observe(edit self, tables: Tables, borders: Borders) {
     spec done = reached(@routes, index)
 
     invariant @here.size == shape.sheet_size() and @other.size == @here.size
-    invariant @skin.has_seen(shape, tables, @world, done)
-    invariant not @skin.is_needed(done) or @scene(done).has_temperatures(@here, 0)
+    invariant @face_watch.has_seen(shape, tables, @world, done)
+    invariant not @face_watch.is_needed(done) or @scene(done).has_temperatures(@here, 0)
 
     for y in reverse route.front..route.end {
-      invariant @skin.has_seen(shape, tables, @world, y)
-      invariant not @skin.is_needed(y) or @scene(y).has_temperatures(@here, 0)
+      invariant @face_watch.has_seen(shape, tables, @world, y)
+      invariant not @face_watch.is_needed(y) or @scene(y).has_temperatures(@here, 0)
 
-      proof @skin.can_skip(shape, tables, @world, y)
-      if not @skin.needs(y) { continue }
+      proof @face_watch.can_skip(shape, tables, @world, y)
+      if not @face_watch.needs(y) { continue }
       scene: ProofOnly<Scene> = proof_only(@scene(y))
       proof sheet_of(scene, @heat)
       proof borders_sheet_by_sheet(borders, scene, 1)
       swap(edit @here, edit @other)
       read_sheet(scene, tables, route, @heat[y * slots..(y + 1) * slots], edit @here)
       take_borders(scene, proof_only(0), shape, borders, y * shape.columns, edit @here)
-      @skin.take_in(scene, calm, tables, y, shape.pitch(), @here, @other)
+      @face_watch.take_in(scene, calm, tables, y, shape.pitch(), @here, @other)
     }
   }
 
-  proof @skin.seen_keeps_up(shape, tables, @world)
+  proof @face_watch.seen_keeps_up(shape, tables, @world)
 }
 
 inline fn read_sheet(
@@ -513,16 +514,16 @@ pub simd fn Band.is_in_range(self, tables: Tables) -> Bool {
   seen.is_within(coldest, warmest)
 }
 
-// Returns the position in `vigil` of a carton's cell's vector, and its lane.
+// Returns the position in `cell_watch` of a carton's cell's vector, and its lane.
 pub fn Band.find_watched(self, tables: ProofOnly<Tables>, point: Point) -> (Size, Lane) {
   claim if @is_observed(tables) and @shape.fits(@world.contents) and @has(point) {
-    @vigil.history(result.0, result.1).is_of(@world, point.x, point.y, point.z)
+    @cell_watch.history(result.0, result.1).is_of(@world, point.x, point.y, point.z)
   }
 
   (column, lane) = lane_of(point.x)
   row = point.z - @shape.bottom
   index = point.y * @shape.slots() + column * @shape.rows + row
-  at = @vigil.find(index) else panic("the cell is in a carton")
+  at = @cell_watch.find(index) else panic("the cell is in a carton")
   proof if @is_observed(tables) and @shape.fits(@world.contents) and @has(point) {
     slot_of(@shape, column, row)
     index_of(@shape, point.y, column * @shape.rows + row)
@@ -547,8 +548,9 @@ inline fn Band.extremes(self, tables: ProofOnly<Tables>, strip: Strip) -> Extrem
   claim if @holds(strip) { is_current(strip.place(@world), @world, result) }
 
   slot = @slot_for(strip)
-  at = @vigil.find(strip.y * @shape.slots() + slot) else panic("the vector has part of a carton")
-  @vigil.extremes[at]
+  at = @cell_watch.find(strip.y * @shape.slots() + slot)
+    else panic("the vector has part of a carton")
+  @cell_watch.extremes[at]
 }
 
 // The coldest that some watched faces have been.
@@ -556,7 +558,7 @@ inline fn Band.lowest_faces(self, tables: Tables, strip: Strip) -> Means {
   proved require @is_observed(tables)
   claim if @holds(strip) { is_lowest(strip.place(@world), @world, strip.site, result) }
 
-  @skin.lowest(proof_only(@scene(strip.y)), tables, strip.site, strip.y, @slot_for(strip))
+  @face_watch.lowest(proof_only(@scene(strip.y)), tables, strip.site, strip.y, @slot_for(strip))
 }
 
 pub fn Band.lowest_at(self, tables: Tables, strip: Strip, lane: Lane) -> Temperature {

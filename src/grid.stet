@@ -1,6 +1,7 @@
 // A box as a three-dimensional grid of cells, which pass heat to their neighbors.
 import parallel
 import ./band { Band, Borders, Harms, Totals }
+import ./cell_watch { History }
 import ./contents { Cartons, Contents, Refill, is_refilled }
 import ./day { Minute }
 import ./fold { Fold, folding_is_exact, folding_keeps_extremes, folding_starts_alike }
@@ -13,7 +14,6 @@ import ./physics { World, heat_is_conserved, melting_ice_stays_at_zero }
 import ./physics { stops_conserve_heat, stops_keep_heat }
 import ./shape { Shape }
 import ./split { band_bounds }
-import ./vigil { History }
 import ./zone { Folding, Zone, faces_in, locate, sites_agree, zone_is_exact }
 
 pub type Grid {
@@ -136,7 +136,7 @@ fn start(
 
   prove are_stacked(parts, folded, patterns.tables)
   borders = List.filled_by(parts.size, k => borders_of(folded, parts, k, patterns.tables))
-  most_watched = parts.map(band => band.vigil.size()).max() else panic("there's a band")
+  most_watched = parts.map(band => band.cell_watch.size()).max() else panic("there's a band")
   var grid = Grid {
     fold,
     tables: patterns.tables,
@@ -316,7 +316,7 @@ pub fn Grid.history(self, point: Point) -> History {
   kept = @fold.point(point)
   band = @bands[@band_at(kept.z)]
   (vector, lane) = band.find_watched(proof_only(@tables), kept)
-  band.vigil.history(vector, lane)
+  band.cell_watch.history(vector, lane)
 }
 
 // The coldest that a site of a medicine's carton has been, as of the last `observe`.
@@ -345,7 +345,7 @@ fn Grid.band_at(self, z: Size) -> Size {
 // A gauge's temperature at the last `observe`.
 pub fn Grid.latest(self, gauge: Gauge) -> Temperature {
   band = @bands[gauge / lanes / @most_watched]
-  band.vigil.history(gauge / lanes % @most_watched, gauge % lanes).latest
+  band.cell_watch.history(gauge / lanes % @most_watched, gauge % lanes).latest
 }
 
 pub fn Grid.totals(self) -> Totals {

@@ -6,8 +6,8 @@ import ./flat { FlatGrid }
 import ./geometry { Block, Point }
 import ./heat { Temperature, step_milliseconds }
 import ./packing { CoolBox, Layout, Medicine, Piece, Stop }
+import ./spot_watch { Record, Spot }
 import ./trip { Fate, Harm, Outcome }
-import ./watch { Record, Spot }
 
 // Does what `trip.simulate` does, by looking at every spot that's in the box when it's packed,
 // after every stop and after every step, and at what an open lid exposes after each minute.

@@ -24,8 +24,8 @@ pub spec fn Band.has_lane(self, strip: Strip, lane: Int) -> Bool {
 spec fn Band.is_laid_out(self, tables: Tables) -> Bool {
   @shape.fits(@world.contents)
     and are_routes(@routes, @shape, tables, @world.contents)
-    and @vigil.keeps_up(@shape, tables, @world)
-    and @skin.keeps_up(@shape, tables, @world)
+    and @cell_watch.keeps_up(@shape, tables, @world)
+    and @face_watch.keeps_up(@shape, tables, @world)
     and @here.size == @shape.sheet_size()
     and @other.size == @shape.sheet_size()
 }
@@ -40,7 +40,7 @@ pub spec fn Band.follows(self, tables: Tables) -> Bool {
 pub spec fn Band.is_observed(self, tables: Tables) -> Bool {
   opaque
 
-  @vigil.is_up_to_date(@shape, @world) and @skin.has_seen(@shape, tables, @world, 0)
+  @cell_watch.is_up_to_date(@shape, @world) and @face_watch.has_seen(@shape, tables, @world, 0)
 }
 
 // Whether it has a row for each side of the band that has another band there.

@@ -1,8 +1,8 @@
 import ./contents { Limits }
 import ./day { Minute }
 import ./geometry { Point }
+import ./spot_watch { Record, Spot }
 import ./trip { Fate, Harm }
-import ./watch { Record, Spot }
 
 data Result {
   freezes: Bool = false,

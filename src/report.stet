@@ -7,8 +7,8 @@ import ./geometry { Point }
 import ./heat { CellSize, Temperature, joules }
 import ./packing { Medicine, Piece, Stop }
 import ./plan { Plan }
+import ./spot_watch { Record }
 import ./trip { Fate, Outcome }
-import ./watch { Record }
 
 // `ranked` has the best layout first. The first `guides` of them get a guide to their thermometer.
 pub fn text(plan: Plan, ranked: [Outcome], guides: Size, priority: Medicine?) -> Text {

@@ -1,13 +1,13 @@
 // Takes one layout through the day.
-part verdict, legs, hindsight
+part verdict, legs_proof, taken_margin_proof
 
 import ./day { Day, Reading }
+import ./edge_lid_watch { EdgeLidWatch }
 import ./exchange { Exchange, ice_when_fresh }
-import ./glimpse { Glimpses }
 import ./grid { Grid }
 import ./heat { Temperature, step_milliseconds }
 import ./packing { CoolBox, Layout, Medicine, Piece, Stop, repacking_refills }
-import ./watch { Record, Spot, Watch }
+import ./spot_watch { Record, Spot, SpotWatch }
 
 // The minute of the day in which a harm first happened, and the spot that it was worst at.
 pub data Harm { minute: Size, spot: Spot }
@@ -79,7 +79,7 @@ pub fn simulate(
   medicines = layout.medicines()
   cartons = medicines.map(medicine => box.cartons_of(layout, medicine))
   var grid = Grid(packed_box(box, layout) else panic("the layout is for this box"), bands, cartons)
-  var watch = Watch(box, layout, day, grid)
+  var watch = SpotWatch(box, layout, day, grid)
   spec trip = Trip { box, layout, day, contents: grid.world.contents }
 
   packed = grid.totals()
@@ -125,7 +125,14 @@ pub fn simulate(
     prove watch.snapshot(grid) == Snapshot { ..trip.begun(minute), world: grid.world }
     if weather.is_open { watch.look_under_lid(grid, weather.air) }
     prove watch.snapshot(grid) == trip.after(minute + 1)
-    note_harms(proof_only(trip), proof_only(medicines), edit fates, grid, watch.glimpses, minute)
+    note_harms(
+      proof_only(trip),
+      proof_only(medicines),
+      edit fates,
+      grid,
+      watch.edge_lid_watch,
+      minute,
+    )
     proof unharmed_fates_are_safe(trip, fates, medicines, minute + 1)
     if frozen is none and fates.any(fate => fate.frozen is not none) {
       frozen = find_harm(watch, grid, minute, record => (record.cold_margin(), record.lowest))
@@ -203,16 +210,16 @@ fn note_harms(
   medicines: ProofOnly<List<Medicine>>,
   edit fates: [Fate],
   grid: Grid,
-  glimpses: Glimpses,
+  edge_lid_watch: EdgeLidWatch,
   minute: Size,
 ) {
   proved require trip.is_sound(), grid.world == trip.after(minute + 1).world, grid.is_observed()
   proved require trip.box.has_medicines(trip.layout.during(minute), medicines, grid.cartons)
-  proved require glimpses.sights == trip.after(minute + 1).sights
+  proved require edge_lid_watch.checks == trip.after(minute + 1).checks
   proved require trip.follows_fates(fates, medicines, minute)
   claim trip.follows_fates(fates, medicines, minute + 1)
 
-  glimpsed_frozen = glimpses.frozen()
+  frozen_at_edge_or_lid = edge_lid_watch.frozen()
   for at, harms in grid.harms() {
     // The fates before this one are up to date.
     invariant every each, its in fates {
@@ -222,7 +229,7 @@ fn note_harms(
 
     proof minute_adds_harm(trip, fates[at].medicine, grid.cartons[at], minute)
     edit fate = fates[at]
-    is_frozen = harms.is_frozen or glimpsed_frozen.has(fate.medicine)
+    is_frozen = harms.is_frozen or frozen_at_edge_or_lid.has(fate.medicine)
     if is_frozen and fate.frozen is none { fate.frozen = minute }
     if harms.is_too_warm and fate.too_warm is none { fate.too_warm = minute }
   }
@@ -230,7 +237,7 @@ fn note_harms(
 
 // Only a carton's surface has spots, and what's inside it never fares worse than that.
 // `score` gives a spot's margin, and then what breaks a tie.
-fn find_harm(watch: Watch, grid: Grid, minute: Size, score: fn(Record) -> (Int, Int)) -> Harm {
+fn find_harm(watch: SpotWatch, grid: Grid, minute: Size, score: fn(Record) -> (Int, Int)) -> Harm {
   proved require watch.can_read(grid)
   claim result.minute == minute and any record: Record {
     watch.snapshot(grid).has_record(record) and record.spot == result.spot and score(record).0 < 0

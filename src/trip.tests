@@ -78,7 +78,7 @@ test "two cartons of one medicine have a face between them" {
     can_freeze: false,
   }
 
-  record = Watch(box, layout, described.day, grid).record(grid, spot)
+  record = SpotWatch(box, layout, described.day, grid).record(grid, spot)
   beyond = grid.history(box.grid_point(spot.point.beyond(:right))).lowest
   expect beyond < record.coldest < record.lowest
   expect record.coldest == (record.lowest + beyond).floor_div(2)

@@ -3,10 +3,10 @@ part of trip
 
 import ./contents { Cartons, Contents, Refill }
 import ./day { Minute }
+import ./edge_lid_watch { EdgeLidChecks }
 import ./geometry { Point, Site }
-import ./glimpse { Sights }
 import ./physics { World }
-import ./watch { Snapshot, could_freeze }
+import ./spot_watch { Snapshot, could_freeze }
 
 // A layout in its box, on a day.
 pub spec data Trip { box: CoolBox, layout: Layout, day: Day, contents: Contents }
@@ -70,7 +70,7 @@ pub spec fn Trip.after(self, minutes: Int) -> Snapshot {
   decreases (minutes, 0)
   claim result.box == @box and result.layout == @layout and result.can_freeze == @can_freeze()
   claim result.previous is not none or result.since == 0
-  claim result.sights.are_of(@box, @layout.during(minutes - 1), result.world)
+  claim result.checks.are_of(@box, @layout.during(minutes - 1), result.world)
 
   if minutes <= 0 {
     return Snapshot {
@@ -78,7 +78,11 @@ pub spec fn Trip.after(self, minutes: Int) -> Snapshot {
       layout: @layout,
       can_freeze: @can_freeze(),
       world: World { contents: @contents },
-      sights: Sights { box: @box, pieces: @layout.pieces, first: World { contents: @contents } },
+      checks: EdgeLidChecks {
+        box: @box,
+        pieces: @layout.pieces,
+        first: World { contents: @contents },
+      },
     }
   }
 
@@ -95,7 +99,7 @@ pub spec fn Trip.begun(self, minute: Int) -> Snapshot {
   decreases (minute, 1)
   claim result.box == @box and result.layout == @layout and result.can_freeze == @can_freeze()
   claim result.previous is not none or result.since == 0
-  claim result.sights.are_of(@box, @layout.during(minute), result.world)
+  claim result.checks.are_of(@box, @layout.during(minute), result.world)
 
   ended = @after(minute)
   if @layout.due(minute).size == 0 { return ended }
@@ -103,8 +107,8 @@ pub spec fn Trip.begun(self, minute: Int) -> Snapshot {
   ended.then(minute, ended.world.repacked(contents, refills))
 }
 
-// Whether no carton has been below its freezing point in those minutes, in a cell, at a face or
-// where it's glimpsed. The moment when it's packed counts as the first minute. Like all that
+// Whether no carton has been below its freezing point in those minutes, in a cell, at a face or an
+// edge, or under the lid. The moment when it's packed counts as the first minute. Like all that
 // follows, it only counts the time that a carton is in the box.
 pub spec fn Trip.stays_unfrozen(self, minutes: Int) -> Bool {
   opaque
@@ -243,7 +247,7 @@ spec fn Trip.is_sound(self) -> Bool {
 // Whether the watch and the grid are at this moment of the trip, with `now` in the box.
 spec fn Trip.is_watched(
   self,
-  watch: Watch,
+  watch: SpotWatch,
   grid: Grid,
   moment: Snapshot,
   now: Layout,
@@ -438,7 +442,9 @@ proof fn records_only_widen(trip: Trip, early: Int, late: Int) {
 
 spec fn widens_to(moment: Snapshot, later: Snapshot, name: Text) -> Bool {
   (every point: Point { later.highest(name, point) >= moment.highest(name, point) })
-    and (every point: Point { later.glimpsed(name, point) <= moment.glimpsed(name, point) })
+    and (every point: Point {
+      later.edge_lid_lowest(name, point) <= moment.edge_lid_lowest(name, point)
+    })
     and every point: Point {
       every site: Site {
         later.lowest_at(name, point, site) <= moment.lowest_at(name, point, site)

@@ -1,8 +1,9 @@
-// Judges the parts of a carton that aren't watched after every step, but only *glimpsed*.
+// Keeps the coldest that a carton has been at its edges and corners, and under an open lid.
 //
-// A cell that meets another piece's only along an edge or at a corner is glimpsed as a leg begins.
-// One that an open lid exposes is glimpsed as each open minute ends.
-part sights
+// Unlike cells and faces, these aren't watched after every step. A cell that meets another piece's
+// only along an edge or at a corner is *checked* as a leg begins, and one that an open lid exposes
+// is checked as each open minute ends.
+part edge_lid_spec, edge_lid_proof
 
 import ./geometry { Block, Point, cells_read_back, max_length }
 import ./grid { Grid }
@@ -10,69 +11,70 @@ import ./heat { Substance, Temperature, face_temperature, outside_conductivity, 
 import ./packing { CoolBox, Layout, Medicine, Piece }
 import ./patterns { are_under_lid, heights_under_lid }
 
-// A carton, and the coldest that each of its cells has been glimpsed.
+// A carton, and the coldest that the checks have found each of its cells.
 type Rim {
   medicine: Medicine,
   block: Block,
   substance: Substance,
   exposed: List<Point>,       // the cells that an open lid exposes
-  lowest: List<Temperature>,  // in the order of the block, with `warmest` for a cell never glimpsed
+  lowest: List<Temperature>,  // in the order of the block, with `warmest` for a cell never checked
   is_frozen: Bool = false,
 }
   claim @is_frozen
     == any point: Point { @block.has(point) and @at(point) < @medicine.limits.freezes }
 
-// What has been glimpsed in one leg. It has a Rim for each piece that's a carton.
-pub type Glimpses { rims: List<Rim?>, pub readonly sights: ProofOnly<Sights> }
-  claim @rims.size == @sights.pieces.size
-  claim every at, rim in @rims { is_rim_of(rim, @sights, @sights.pieces[at]) }
+// What the checks of one leg have found. It has a Rim for each piece that's a carton.
+pub type EdgeLidWatch { rims: List<Rim?>, pub readonly checks: ProofOnly<EdgeLidChecks> }
+  claim @rims.size == @checks.pieces.size
+  claim every at, rim in @rims { is_rim_of(rim, @checks, @checks.pieces[at]) }
 
 // `now` is what's in the box, and the grid hasn't been stepped since that went in.
-pub fn Glimpses.new(box: CoolBox, now: Layout, grid: Grid) -> Glimpses {
+pub fn EdgeLidWatch.new(box: CoolBox, now: Layout, grid: Grid) -> EdgeLidWatch {
   proved require grid.world.contents == box.pack(now)
-  claim result.sights == Sights { box, pieces: now.pieces, first: grid.world }
+  claim result.checks == EdgeLidChecks { box, pieces: now.pieces, first: grid.world }
 
-  sights: ProofOnly<Sights> = proof_only(Sights { box, pieces: now.pieces, first: grid.world })
+  checks: ProofOnly<EdgeLidChecks> =
+    proof_only(EdgeLidChecks { box, pieces: now.pieces, first: grid.world })
   heights = heights_under_lid(box.pack(now))
-  rims = now.pieces.map(piece => rim_of(sights, box, now, grid, heights, piece))
-  Glimpses { rims, sights }
+  rims = now.pieces.map(piece => rim_of(checks, box, now, grid, heights, piece))
+  EdgeLidWatch { rims, checks }
 }
 
 // Takes in the grid as a minute ends in which the lid was open to this air.
-pub fn Glimpses.look_under_lid(edit self, box: CoolBox, grid: Grid, air: Temperature) {
-  proved require box == @sights.box, grid.world.contents == @sights.first.contents
-  claim @sights == (old @sights).aired(grid.world, air)
+pub fn EdgeLidWatch.look_under_lid(edit self, box: CoolBox, grid: Grid, air: Temperature) {
+  proved require box == @checks.box, grid.world.contents == @checks.first.contents
+  claim @checks == (old @checks).aired(grid.world, air)
 
-  sights = @sights
+  checks = @checks
   for at, edit each in @rims {
     invariant every done, rim in @rims {
-      then = if done < at { sights.aired(grid.world, air) } else { sights }
-      is_rim_of(rim, then, sights.pieces[done])
+      then = if done < at { checks.aired(grid.world, air) } else { checks }
+      is_rim_of(rim, then, checks.pieces[done])
     }
 
-    if edit each is some(rim) { rim.look_under_lid(sights, box, grid, air) }
+    if edit each is some(rim) { rim.look_under_lid(checks, box, grid, air) }
   }
 
-  @sights = proof_only(sights.aired(grid.world, air))
+  @checks = proof_only(checks.aired(grid.world, air))
 }
 
-// The coldest that a cell of one of the leg's cartons has been glimpsed.
-pub fn Glimpses.lowest(self, piece: Size, point: Point) -> Temperature {
-  claim result == @sights.lowest(point)
+// The coldest that the checks have found a cell of one of the leg's cartons.
+pub fn EdgeLidWatch.lowest(self, piece: Size, point: Point) -> Temperature {
+  claim result == @checks.lowest(point)
 
   some(rim) = @rims[piece] else panic("the carton is in the box")
   if not rim.block.has(point) { panic("the cell is in the carton") }
   rim.lowest[rim.block.index_of(point)]
 }
 
-// The medicines that have been glimpsed below their freezing points.
-pub fn Glimpses.frozen(self) -> Set<Medicine> {
-  claim every medicine: Medicine { result.has(medicine) == @sights.has_frozen(medicine) }
+// The medicines that a check has found below their freezing points.
+pub fn EdgeLidWatch.frozen(self) -> Set<Medicine> {
+  claim every medicine: Medicine { result.has(medicine) == @checks.has_frozen(medicine) }
 
   var frozen = Set<Medicine>()
   for at, each in @rims {
     invariant every medicine: Medicine {
-      frozen.has(medicine) == any done in 0..at { @sights.freezes(@sights.pieces[done], medicine) }
+      frozen.has(medicine) == any done in 0..at { @checks.freezes(@checks.pieces[done], medicine) }
     }
 
     if each is some(rim) and rim.is_frozen { frozen.add(rim.medicine) }
@@ -82,38 +84,39 @@ pub fn Glimpses.frozen(self) -> Set<Medicine> {
 }
 
 fn rim_of(
-  sights: ProofOnly<Sights>,
+  checks: ProofOnly<EdgeLidChecks>,
   box: CoolBox,
   now: Layout,
   grid: Grid,
   heights: [List<Size?>],
   carton: Piece,
 ) -> Rim? {
-  proved require sights == Sights { box, pieces: now.pieces, first: grid.world }, sights.is_packed()
+  proved require checks == EdgeLidChecks { box, pieces: now.pieces, first: grid.world },
+    checks.is_packed()
   proved require now.pieces.has(carton), are_under_lid(heights, grid.world.contents)
-  claim is_rim_of(result, sights, carton)
+  claim is_rim_of(result, checks, carton)
 
   :carton(limits) = carton.item.kind else return none
   var rim = Rim {
     medicine: Medicine { name: carton.item.name, limits },
     block: carton.block,
     substance: carton.item.substance,
-    exposed: exposed_cells(sights, box, heights, carton.block),
+    exposed: exposed_cells(checks, box, heights, carton.block),
     lowest: List.filled(carton.block.size.volume(), Temperature(warmest)),
   }
 
   for at, other in now.pieces {
     invariant every point: Point {
-      not rim.block.has(point) or sights.is_coldest_among(now.pieces[..at], point, rim.at(point))
+      not rim.block.has(point) or checks.is_coldest_among(now.pieces[..at], point, rim.at(point))
     }
 
-    rim.meet(sights, box, grid, other)
+    rim.meet(checks, box, grid, other)
   }
 
   prove every point: Point {
-    if rim.block.has(point) { rim.at(point) == sights.lowest(point) }
+    if rim.block.has(point) { rim.at(point) == checks.lowest(point) }
   } by {
-    coldest_edge_is_lowest(sights, point, rim.at(point))
+    coldest_edge_is_lowest(checks, point, rim.at(point))
   }
 
   rim
@@ -121,19 +124,19 @@ fn rim_of(
 
 // `heights` are those of the grid's cells that an open lid exposes.
 fn exposed_cells(
-  sights: ProofOnly<Sights>,
+  checks: ProofOnly<EdgeLidChecks>,
   box: CoolBox,
   heights: [List<Size?>],
   block: Block,
 ) -> List<Point> {
-  proved require box == sights.box, are_under_lid(heights, sights.first.contents)
+  proved require box == checks.box, are_under_lid(heights, checks.first.contents)
   proved require every point: Point {
     not block.has(point)
-      or sights.first.contents.has(point.x + box.wall, point.y + box.wall, point.z + box.wall)
+      or checks.first.contents.has(point.x + box.wall, point.y + box.wall, point.z + box.wall)
   }
 
   claim every point: Point {
-    result.has(point) == (block.has(point) and sights.is_exposed(point))
+    result.has(point) == (block.has(point) and checks.is_exposed(point))
   }
 
   var exposed = List<Point>()
@@ -141,7 +144,7 @@ fn exposed_cells(
     for x in block.corner.x..block.right() {
       invariant every point: Point {
         is_earlier = point.y < y or (point.y == y and point.x < x)
-        exposed.has(point) == (is_earlier and block.has(point) and sights.is_exposed(point))
+        exposed.has(point) == (is_earlier and block.has(point) and checks.is_exposed(point))
       }
 
       z = (heights[y + box.wall][x + box.wall] else continue) - box.wall
@@ -153,13 +156,13 @@ fn exposed_cells(
 }
 
 // Takes in the edges and corners at which its cells meet a piece's.
-fn Rim.meet(edit self, sights: ProofOnly<Sights>, box: CoolBox, grid: Grid, other: Piece) {
-  proved require box == sights.box, grid.world == sights.first
-  proved require sights.is_made_of(@block, @substance)
-  proved require sights.is_made_of(other.block, other.item.substance)
+fn Rim.meet(edit self, checks: ProofOnly<EdgeLidChecks>, box: CoolBox, grid: Grid, other: Piece) {
+  proved require box == checks.box, grid.world == checks.first
+  proved require checks.is_made_of(@block, @substance)
+  proved require checks.is_made_of(other.block, other.item.substance)
   claim @is_like(old self)
   claim every point: Point {
-    not @block.has(point) or sights.is_lowered(other, point, (old self).at(point), @at(point))
+    not @block.has(point) or checks.is_lowered(other, point, (old self).at(point), @at(point))
   }
 
   if other.item.kind is :air or other.block == @block { return }
@@ -169,7 +172,7 @@ fn Rim.meet(edit self, sights: ProofOnly<Sights>, box: CoolBox, grid: Grid, othe
       was = (old self).at(point)
       not @block.has(point)
         or if near.has(point) and near.position(point) < index {
-          sights.is_lowered(other, point, was, @at(point))
+          checks.is_lowered(other, point, was, @at(point))
         } else {
           @at(point) == was
         }
@@ -177,7 +180,7 @@ fn Rim.meet(edit self, sights: ProofOnly<Sights>, box: CoolBox, grid: Grid, othe
 
     point = near.point_at(index)
     proof cells_read_back(near, point)
-    @lower(point, coldest_edge(sights, box, grid, @substance, point, other))
+    @lower(point, coldest_edge(checks, box, grid, @substance, point, other))
   }
 
   prove every point: Point {
@@ -187,16 +190,16 @@ fn Rim.meet(edit self, sights: ProofOnly<Sights>, box: CoolBox, grid: Grid, othe
 
 // The coldest of the edges and corners at which a cell that's made of `near` meets a piece's.
 fn coldest_edge(
-  sights: ProofOnly<Sights>,
+  checks: ProofOnly<EdgeLidChecks>,
   box: CoolBox,
   grid: Grid,
   near: Substance,
   point: Point,
   other: Piece,
 ) -> Temperature {
-  proved require box == sights.box, grid.world == sights.first, other.item.kind is not :air
-  proved require sights.has_cell(point, near), sights.is_made_of(other.block, other.item.substance)
-  claim sights.is_lowered(other, point, warmest, result)
+  proved require box == checks.box, grid.world == checks.first, other.item.kind is not :air
+  proved require checks.has_cell(point, near), checks.is_made_of(other.block, other.item.substance)
+  claim checks.is_lowered(other, point, warmest, result)
 
   (block, far) = (other.block, other.item.substance)
   var coldest = Temperature(warmest)
@@ -207,17 +210,17 @@ fn coldest_edge(
       for x in max(point.x - 1, block.corner.x)..min(point.x + 2, block.right()) {
         invariant every cell: Point {
           not (grazes(other, point, cell) and is_before(cell, x, y, z))
-            or coldest <= sights.edge(point, cell)
+            or coldest <= checks.edge(point, cell)
         }
 
         invariant coldest == warmest or any cell: Point {
-          grazes(other, point, cell) and coldest == sights.edge(point, cell)
+          grazes(other, point, cell) and coldest == checks.edge(point, cell)
         }
 
         if Int(x != point.x) + Int(y != point.y) + Int(z != point.z) < 2 { continue }
         beyond = temperature_at(box, grid, far, Point { x, y, z })
         edge = face_temperature(near.conductivity, own, far.conductivity, beyond)
-        prove edge == sights.edge(point, Point { x, y, z })
+        prove edge == checks.edge(point, Point { x, y, z })
         coldest = min(coldest, edge)
       }
     }
@@ -228,22 +231,22 @@ fn coldest_edge(
 
 fn Rim.look_under_lid(
   edit self,
-  sights: ProofOnly<Sights>,
+  checks: ProofOnly<EdgeLidChecks>,
   box: CoolBox,
   grid: Grid,
   air: Temperature,
 ) {
   spec airing = Airing { world: grid.world, air }
-  proved require box == sights.box, grid.world.contents == sights.first.contents, @follows(sights)
-  claim @is_like(old self) and @follows(sights.aired(grid.world, air))
+  proved require box == checks.box, grid.world.contents == checks.first.contents, @follows(checks)
+  claim @is_like(old self) and @follows(checks.aired(grid.world, air))
 
   (weight, air_weight) = (@substance.conductivity, outside_conductivity(box.cell_size))
   for at in 0..@exposed.size {
     invariant @is_like(old self) and every point: Point {
-      was = sights.lowest(point)
+      was = checks.lowest(point)
       not @block.has(point)
         or @at(point)
-          == if @exposed[..at].has(point) { min(was, sights.lid_face(airing, point)) } else { was }
+          == if @exposed[..at].has(point) { min(was, checks.lid_face(airing, point)) } else { was }
     }
 
     point = @exposed[at]
@@ -252,9 +255,9 @@ fn Rim.look_under_lid(
   }
 
   prove every point: Point {
-    if @block.has(point) { @at(point) == sights.aired(grid.world, air).lowest(point) }
+    if @block.has(point) { @at(point) == checks.aired(grid.world, air).lowest(point) }
   } by {
-    airing_is_glimpsed(sights, grid.world, air, point)
+    airing_is_checked(checks, grid.world, air, point)
   }
 }
 

@@ -1,7 +1,7 @@
 // Proves that a medicine is judged for just as long as it's in the box. None of this is compiled.
 part of trip
 
-import ./glimpse { Airing, airing_is_glimpsed, edges_are_glimpsed }
+import ./edge_lid_watch { Airing, airing_is_checked, edges_are_checked }
 import ./packing { cartons_stay_until_taken }
 import ./physics { steps_widen_extremes }
 
@@ -30,9 +30,9 @@ pub spec fn leg_overheats(moment: Snapshot, medicine: Medicine) -> Bool {
   }
 }
 
-// Whether a medicine's cartons have been glimpsed below its freezing point since the last stop.
-pub spec fn leg_glimpses_frost(moment: Snapshot, medicine: Medicine) -> Bool {
-  any piece in moment.layout.pieces { moment.sights.freezes(piece, medicine) }
+// Whether a medicine's cartons have frozen at an edge or under the lid since the last stop.
+pub spec fn leg_freezes_at_edge_or_lid(moment: Snapshot, medicine: Medicine) -> Bool {
+  any piece in moment.layout.pieces { moment.checks.freezes(piece, medicine) }
 }
 
 // A minute counts against a medicine just when it's in the box then. Earlier harm always does.
@@ -43,7 +43,8 @@ pub proof fn judged_while_carried(trip: Trip, medicine: Medicine, minute: Int) {
 
   claim trip.has_frozen(medicine, minute + 1)
     == (trip.has_frozen(medicine, minute)
-      or (is_carried and (leg_freezes(next, medicine) or leg_glimpses_frost(next, medicine))))
+      or (is_carried
+        and (leg_freezes(next, medicine) or leg_freezes_at_edge_or_lid(next, medicine))))
   claim trip.has_overheated(medicine, minute + 1)
     == (trip.has_overheated(medicine, minute) or (is_carried and leg_overheats(next, medicine)))
 
@@ -76,41 +77,41 @@ pub proof fn fresh_frost_counts(trip: Trip, piece: Piece, point: Point, site: Si
 
 // So is an edge or a corner, when it's packed or straight after a stop. `other` is the cell beyond.
 pub proof fn edge_frost_counts(trip: Trip, piece: Piece, point: Point, other: Point, minute: Int) {
-  spec sights = Sights {
+  spec checks = EdgeLidChecks {
     box: trip.box,
     pieces: trip.layout.during(minute).pieces,
     first: trip.begun(minute).world,
   }
 
-  require trip.layout.pieces.has(piece), piece.block.has(point), sights.has_edge(point, other)
+  require trip.layout.pieces.has(piece), piece.block.has(point), checks.has_edge(point, other)
   require minute == 0 or trip.layout.due(minute).size > 0
   require trip.layout.carries(piece.item.name, minute)
 
-  claim if piece.item.kind is :carton(limits) and sights.edge(point, other) < limits.freezes {
+  claim if piece.item.kind is :carton(limits) and checks.edge(point, other) < limits.freezes {
     not trip.stays_unfrozen(minute + 1)
   }
 
-  edges_are_glimpsed(sights, point, other)
-  glimpse_is_recorded(trip, piece.item.name, minute, point)
+  edges_are_checked(checks, point, other)
+  edge_lid_is_recorded(trip, piece.item.name, minute, point)
   prove every limit: Int {
-    limit <= sights.edge(point, other) or trip.after(minute + 1).has_been_below(piece, point, limit)
+    limit <= checks.edge(point, other) or trip.after(minute + 1).has_been_below(piece, point, limit)
   }
 }
 
 // A face that an open lid's air has frozen as a minute ends is frozen in that minute.
 pub proof fn lid_frost_counts(trip: Trip, piece: Piece, point: Point, minute: Int) {
-  spec (sights, next) = (trip.begun(minute).sights, trip.after(minute + 1))
-  spec face = sights.lid_face(Airing { world: next.world, air: trip.weather(minute).air }, point)
+  spec (checks, next) = (trip.begun(minute).checks, trip.after(minute + 1))
+  spec face = checks.lid_face(Airing { world: next.world, air: trip.weather(minute).air }, point)
 
-  require trip.layout.pieces.has(piece), piece.block.has(point), sights.is_exposed(point)
+  require trip.layout.pieces.has(piece), piece.block.has(point), checks.is_exposed(point)
   require trip.weather(minute).is_open, trip.layout.carries(piece.item.name, minute)
 
   claim if piece.item.kind is :carton(limits) and face < limits.freezes {
     not trip.stays_unfrozen(minute + 1)
   }
 
-  airing_is_glimpsed(sights, next.world, trip.weather(minute).air, point)
-  glimpse_is_recorded(trip, piece.item.name, minute, point)
+  airing_is_checked(checks, next.world, trip.weather(minute).air, point)
+  edge_lid_is_recorded(trip, piece.item.name, minute, point)
   prove every limit: Int { limit <= face or next.has_been_below(piece, point, limit) }
 }
 
@@ -123,7 +124,7 @@ pub proof fn taken_is_left_alone(trip: Trip, name: Text, minute: Int, later: Int
 
   claim every point: Point {
     end.highest(name, point) == then.highest(name, point)
-      and end.glimpsed(name, point) == then.glimpsed(name, point)
+      and end.edge_lid_lowest(name, point) == then.edge_lid_lowest(name, point)
       and every site: Site {
         end.lowest_at(name, point, site) == then.lowest_at(name, point, site)
       }
@@ -174,21 +175,21 @@ proof fn minute_is_recorded(trip: Trip, name: Text, minute: Int) {
   }
 
   claim every point: Point {
-    (before, now) = (was.glimpsed(name, point), next.sights.lowest(point))
-    next.glimpsed(name, point) == (if is_carried { min(before, now) } else { before })
+    (before, now) = (was.edge_lid_lowest(name, point), next.checks.lowest(point))
+    next.edge_lid_lowest(name, point) == (if is_carried { min(before, now) } else { before })
       and (minute > 0 or now <= before)
   } by {
-    glimpse_is_recorded(trip, name, minute, point)
+    edge_lid_is_recorded(trip, name, minute, point)
   }
 }
 
-proof fn glimpse_is_recorded(trip: Trip, name: Text, minute: Int, point: Point) {
+proof fn edge_lid_is_recorded(trip: Trip, name: Text, minute: Int, point: Point) {
   spec (was, next) = (trip.after(minute), trip.after(minute + 1))
-  spec (before, now) = (was.glimpsed(name, point), next.sights.lowest(point))
+  spec (before, now) = (was.edge_lid_lowest(name, point), next.checks.lowest(point))
 
   require minute >= 0
 
-  claim next.glimpsed(name, point)
+  claim next.edge_lid_lowest(name, point)
     == if trip.layout.carries(name, minute) { min(before, now) } else { before }
   claim minute > 0 or now <= before
 
@@ -230,16 +231,16 @@ proof fn cartons_are_carried(trip: Trip, medicine: Medicine, cartons: Cartons, m
   cartons_stay_until_taken(trip.layout, minute)
 }
 
-// So do the glimpses.
-proof fn glimpses_are_carried(trip: Trip, medicine: Medicine, minute: Int) {
+// So does the watch on edges and the lid.
+proof fn checks_are_of_carried(trip: Trip, medicine: Medicine, minute: Int) {
   spec next = trip.after(minute + 1)
-  claim next.sights.has_frozen(medicine)
-    == (trip.layout.carries(medicine.name, minute) and leg_glimpses_frost(next, medicine))
+  claim next.checks.has_frozen(medicine)
+    == (trip.layout.carries(medicine.name, minute) and leg_freezes_at_edge_or_lid(next, medicine))
 
   cartons_stay_until_taken(trip.layout, minute)
 }
 
-// What the grid and the glimpses say of a medicine's cartons is what a minute adds to its harm.
+// What the grid and that watch say of a medicine's cartons is what a minute adds to its harm.
 proof fn minute_adds_harm(trip: Trip, medicine: Medicine, cartons: Cartons, minute: Int) {
   spec next = trip.after(minute + 1)
 
@@ -249,13 +250,13 @@ proof fn minute_adds_harm(trip: Trip, medicine: Medicine, cartons: Cartons, minu
   claim trip.has_frozen(medicine, minute + 1)
     == (trip.has_frozen(medicine, minute)
       or next.world.has_frozen(cartons)
-      or next.sights.has_frozen(medicine))
+      or next.checks.has_frozen(medicine))
   claim trip.has_overheated(medicine, minute + 1)
     == (trip.has_overheated(medicine, minute) or next.world.has_overheated(cartons))
 
   judged_while_carried(trip, medicine, minute)
   cartons_are_carried(trip, medicine, cartons, minute)
-  glimpses_are_carried(trip, medicine, minute)
+  checks_are_of_carried(trip, medicine, minute)
   if trip.layout.carries(medicine.name, minute) {
     cartons_share_frost(trip, next, medicine, cartons)
     cartons_share_warmth(trip, next, medicine, cartons)

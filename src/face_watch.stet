@@ -2,7 +2,7 @@
 //
 // A face is kept once, as the right, the back or the top of the cell before it. Its temperature is
 // a weighted mean, but vectors can't divide, so this keeps the least of the weighted sums.
-part chill
+part face_watch_proof
 
 import ./geometry { Site }
 import ./heat { Temperature }
@@ -15,15 +15,15 @@ import ./zone { Strip }
 // The vectors of one sheet that are watched at one site, in order. A mark's item is its weights.
 data Patch { marks: List<Mark>, sums: List<Wide> } where sums.size == marks.size
 
-pub type Skin { sheets: List<Trio<Patch>> }
+pub type FaceWatch { sheets: List<Trio<Patch>> }
 
 // It only watches the `wanted` faces.
-pub fn Skin.new(
+pub fn FaceWatch.new(
   start: ProofOnly<Scene>,
   tables: ProofOnly<Tables>,
   routes: [Route],
   wanted: Set<Strip>,
-) -> Skin {
+) -> FaceWatch {
   spec is_routed = start.world.steps.size == 0
     and start.shape.fits(start.world.contents)
     and are_routes(routes, start.shape, tables, start.world.contents)
@@ -46,7 +46,7 @@ pub fn Skin.new(
     }
   }
 
-  Skin { sheets }
+  FaceWatch { sheets }
 }
 
 fn Patch.new(
@@ -83,14 +83,14 @@ fn Patch.new(
 }
 
 // Whether it needs the temperatures of the sheet at `y`.
-pub inline fn Skin.needs(self, y: Size) -> Bool {
+pub inline fn FaceWatch.needs(self, y: Size) -> Bool {
   Trio { right, back, top } = @sheets[y]
   right.marks.size + back.marks.size + top.marks.size > 0
     or (y > 0 and @sheets[y - 1].back.marks.size > 0)
 }
 
 // Takes in the temperatures of the sheet at `y`, with its spare rows, and of the one behind it.
-pub inline fn Skin.take_in(
+pub inline fn FaceWatch.take_in(
   edit self,
   scene: ProofOnly<Scene>,
   weather: ProofOnly<Minute>,
@@ -166,7 +166,7 @@ inline fn Patch.take_in(
 }
 
 // The coldest that a vector's faces have been at one site. They have to be watched.
-pub inline fn Skin.lowest(
+pub inline fn FaceWatch.lowest(
   self,
   scene: ProofOnly<Scene>,
   tables: Tables,

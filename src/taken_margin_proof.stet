@@ -47,7 +47,9 @@ pub proof fn taken_keeps_margin(one: Trip, other: Trip, minute: Int, record: Rec
 
 spec fn have_same_past(one: Snapshot, other: Snapshot, name: Text) -> Bool {
   (every point: Point { one.highest(name, point) == other.highest(name, point) })
-    and (every point: Point { one.glimpsed(name, point) == other.glimpsed(name, point) })
+    and (every point: Point {
+      one.edge_lid_lowest(name, point) == other.edge_lid_lowest(name, point)
+    })
     and every point: Point {
       every site: Site {
         one.lowest_at(name, point, site) == other.lowest_at(name, point, site)
@@ -77,13 +79,13 @@ proof fn boxes_run_alike(one: Trip, other: Trip, minute: Int, minutes: Int) {
   decreases minutes
 
   claim are_packed_alike(one.layout.during(minutes - 1), other.layout.during(minutes - 1))
-  claim now.world == other_now.world and now.sights == other_now.sights
+  claim now.world == other_now.world and now.checks == other_now.checks
 
   if minutes > 0 {
     last = minutes - 1
     boxes_run_alike(one, other, minute, last)
     prove one.begun(last).world == other.begun(last).world
-    prove one.begun(last).sights == other.begun(last).sights
+    prove one.begun(last).checks == other.begun(last).checks
     prove one.steps_of(last) == other.steps_of(last)
   }
 }

@@ -14,7 +14,7 @@ import ./sheet { Scene, shows, temperatures_are_exact }
 data Watched { index: u32, at: u32, matter: u32 }
 
 // The lists have an item for each such vector, in the order of the band's heat.
-pub type Vigil {
+pub type CellWatch {
   watched: List<Watched>,
   pub readonly extremes: List<Extremes>,
   latest: List<Narrow>,
@@ -78,7 +78,7 @@ pub spec fn is_current(place: Place, world: World, seen: Extremes) -> Bool {
   }
 }
 
-pub spec fn Vigil.covers(self, shape: Shape, tables: Tables, contents: Contents) -> Bool {
+pub spec fn CellWatch.covers(self, shape: Shape, tables: Tables, contents: Contents) -> Bool {
   shape.fits(contents)
     and are_watched(@watched, shape, tables, contents, contents.extent.depth * shape.slots())
     and @extremes.size == @watched.size
@@ -87,7 +87,7 @@ pub spec fn Vigil.covers(self, shape: Shape, tables: Tables, contents: Contents)
 
 // Whether the first `count` vectors, which are those in front of the scene's sheet, are ready for
 // the step after this one, and the rest are ready for this one.
-pub spec fn Vigil.is_split(
+pub spec fn CellWatch.is_split(
   self,
   scene: Scene,
   tables: Tables,
@@ -105,20 +105,20 @@ pub spec fn Vigil.is_split(
     and @trail(scene.shape, world, count, @watched.size)
 }
 
-spec fn Vigil.trail(self, shape: Shape, world: World, from: Int, to: Int) -> Bool {
+spec fn CellWatch.trail(self, shape: Shape, world: World, from: Int, to: Int) -> Bool {
   0 <= from and to <= @watched.size and to <= @extremes.size and every at in from..to {
     trails(shape.place_of(world.contents, @watched[at].index), world, @extremes[at])
   }
 }
 
 // Whether it has missed no step.
-pub spec fn Vigil.keeps_up(self, shape: Shape, tables: Tables, world: World) -> Bool {
+pub spec fn CellWatch.keeps_up(self, shape: Shape, tables: Tables, world: World) -> Bool {
   opaque
 
   @covers(shape, tables, world.contents) and @trail(shape, world, 0, @watched.size)
 }
 
-pub proof fn Vigil.starts_and_ends(
+pub proof fn CellWatch.starts_and_ends(
   self,
   scene: Scene,
   tables: Tables,
@@ -133,7 +133,7 @@ pub proof fn Vigil.starts_and_ends(
   }
 }
 
-spec fn Vigil.has_seen(self, shape: Shape, world: World, count: Int) -> Bool {
+spec fn CellWatch.has_seen(self, shape: Shape, world: World, count: Int) -> Bool {
   count <= @watched.size
     and count <= @extremes.size
     and count <= @latest.size
@@ -144,11 +144,16 @@ spec fn Vigil.has_seen(self, shape: Shape, world: World, count: Int) -> Bool {
 }
 
 // Whether it has the present temperatures too.
-pub spec fn Vigil.is_up_to_date(self, shape: Shape, world: World) -> Bool {
+pub spec fn CellWatch.is_up_to_date(self, shape: Shape, world: World) -> Bool {
   @has_seen(shape, world, @watched.size)
 }
 
-pub fn Vigil.new(world: ProofOnly<World>, shape: Shape, routes: [Route], tables: Tables) -> Vigil {
+pub fn CellWatch.new(
+  world: ProofOnly<World>,
+  shape: Shape,
+  routes: [Route],
+  tables: Tables,
+) -> CellWatch {
   spec contents = world.contents
   spec is_routed = shape.fits(contents) and are_routes(routes, shape, tables, contents)
   claim if is_routed and world.steps.size == 0 { result.keeps_up(shape, tables, world) }
@@ -189,18 +194,18 @@ pub fn Vigil.new(world: ProofOnly<World>, shape: Shape, routes: [Route], tables:
 
   unseen = Extremes { lowest: [warmest; lanes], highest: [coldest; lanes] }
 
-  Vigil {
+  CellWatch {
     extremes: List.filled(watched.size, unseen),
     latest: List.filled(watched.size, [i16(0); lanes]),
     watched,
   }
 }
 
-pub fn Vigil.size(self) -> Size { @watched.size }
+pub fn CellWatch.size(self) -> Size { @watched.size }
 
 // Takes in a sheet's temperatures from before its step. Its heat ends at `end`, and `count` is how
 // many vectors have been taken in so far.
-pub inline fn Vigil.take_in(
+pub inline fn CellWatch.take_in(
   edit self,
   scene: ProofOnly<Scene>,
   tables: ProofOnly<Tables>,
@@ -261,7 +266,7 @@ proof fn current_trails_next(place: Place, world: World, weather: Minute, seen: 
 }
 
 // Takes in the present temperatures.
-pub simd fn Vigil.observe(edit self, scene: ProofOnly<Scene>, tables: Tables, heat: [Wide]) {
+pub simd fn CellWatch.observe(edit self, scene: ProofOnly<Scene>, tables: Tables, heat: [Wide]) {
   spec shape = scene.shape
   spec world = scene.world
   proved require @keeps_up(shape, tables, world), scene.fills(heat)
@@ -283,18 +288,18 @@ pub simd fn Vigil.observe(edit self, scene: ProofOnly<Scene>, tables: Tables, he
 }
 
 // Returns the position of the vector whose heat is at `index`, if it has part of a carton.
-pub fn Vigil.find(self, index: Size) -> Size? {
+pub fn CellWatch.find(self, index: Size) -> Size? {
   claim if result is some(at) { @watches(at, index) }
 
   at = @watched.partition_point(vector => vector.index < index)
   if (try @watched.get(at)).index == index { at } else { none }
 }
 
-pub spec fn Vigil.watches(self, at: Int, index: Int) -> Bool {
+pub spec fn CellWatch.watches(self, at: Int, index: Int) -> Bool {
   0 <= at < @watched.size and @watched[at].index == index
 }
 
-pub fn Vigil.history(self, at: Size, lane: Lane) -> History {
+pub fn CellWatch.history(self, at: Size, lane: Lane) -> History {
   History {
     lowest: Temperature(@extremes[at].lowest[lane]),
     highest: Temperature(@extremes[at].highest[lane]),

@@ -1,11 +1,11 @@
 // Finds the part of a carton that has fared worst, and what a thermometer there would have shown.
-part pasts
+part earlier_legs_proof
 
 import bitset { BitSet }
 import ./contents { Limits }
 import ./day { Day, Reading, Time }
+import ./edge_lid_watch { EdgeLidWatch, EdgeLidChecks }
 import ./geometry { Point, Site, cells_read_back }
-import ./glimpse { Glimpses, Sights }
 import ./grid { Gauge, Grid }
 import ./heat { Temperature }
 import ./logbook { Logbook }
@@ -21,7 +21,7 @@ pub data Spot {
 }
 
 // What a spot has been through. `lowest` and `highest` are its cell's, which a thermometer shows.
-// `coldest` is the lowest that its cell or any of its faces has been, or that it has been glimpsed.
+// `coldest` is the lowest that it has been in its cell, at a face or an edge, or under the lid.
 pub data Record { spot: Spot, lowest: Temperature, highest: Temperature, coldest: Temperature }
 
 // These are below 0 once the medicine is harmed.
@@ -41,20 +41,20 @@ pub spec data Snapshot {
   layout: Layout,
   can_freeze: List<Bool>,
   world: World,
-  sights: Sights,
+  checks: EdgeLidChecks,
   since: Int = 0,
   previous: Snapshot? = none,  // as the leg before it ended
 }
 
 // The same trip, as a new leg begins.
 pub spec fn Snapshot.then(self, minute: Int, world: World) -> Snapshot {
-  sights = Sights { box: @box, pieces: @layout.during(minute).pieces, first: world }
-  Snapshot { ..self, world, sights, since: minute, previous: self }
+  checks = EdgeLidChecks { box: @box, pieces: @layout.during(minute).pieces, first: world }
+  Snapshot { ..self, world, checks, since: minute, previous: self }
 }
 
 // The same moment, as the end of a minute in which the lid was open to this air.
 pub spec fn Snapshot.aired(self, air: Int) -> Snapshot {
-  Snapshot { ..self, sights: @sights.aired(@world, air) }
+  Snapshot { ..self, checks: @checks.aired(@world, air) }
 }
 
 // What a point of the box's inside has been through in the present leg.
@@ -86,18 +86,18 @@ pub spec fn Snapshot.highest(self, name: Text, point: Point) -> Int {
 }
 
 // The coldest that it has been at its edges, at its corners or under an open lid, in those legs.
-pub spec fn Snapshot.glimpsed(self, name: Text, point: Point) -> Int {
+pub spec fn Snapshot.edge_lid_lowest(self, name: Text, point: Point) -> Int {
   opaque
 
-  now = @sights.lowest(point)
+  now = @checks.lowest(point)
   ended = @previous else return now
-  before = ended.glimpsed(name, point)
+  before = ended.edge_lid_lowest(name, point)
   if @layout.carries(name, @since) { min(before, now) } else { before }
 }
 
 // Whether a carton's cell has been below a temperature, anywhere that it's judged.
 pub spec fn Snapshot.has_been_below(self, piece: Piece, point: Point, limit: Int) -> Bool {
-  (piece.block.has(point) and @glimpsed(piece.item.name, point) < limit) or any site: Site {
+  (piece.block.has(point) and @edge_lid_lowest(piece.item.name, point) < limit) or any site: Site {
     piece.block.has_site(point, site) and @lowest_at(piece.item.name, point, site) < limit
   }
 }
@@ -106,7 +106,7 @@ pub spec fn Snapshot.name_at(self, spot: Spot) -> Text {
   @layout.pieces.get(spot.piece)?.item.name else ""
 }
 
-// The lowest that a spot's cell or any of its faces has been, or that it has been glimpsed.
+// The lowest that a spot has been in its cell, at a face or an edge, or under the lid.
 pub spec fn Snapshot.coldest_at(self, spot: Spot) -> Int {
   opaque
 
@@ -115,14 +115,14 @@ pub spec fn Snapshot.coldest_at(self, spot: Spot) -> Int {
       not piece.block.has_site(spot.point, site)
         or result <= @lowest_at(piece.item.name, spot.point, site)
     })
-      and result <= @glimpsed(piece.item.name, spot.point)
-      and (result == @glimpsed(piece.item.name, spot.point) or any site: Site {
+      and result <= @edge_lid_lowest(piece.item.name, spot.point)
+      and (result == @edge_lid_lowest(piece.item.name, spot.point) or any site: Site {
         piece.block.has_site(spot.point, site)
           and result == @lowest_at(piece.item.name, spot.point, site)
       })
   }
 
-  var least = @glimpsed(@name_at(spot), spot.point)
+  var least = @edge_lid_lowest(@name_at(spot), spot.point)
   piece = @layout.pieces.get(spot.piece) else return least
   for site in Site.all {
     if piece.block.has_site(spot.point, site) {
@@ -150,20 +150,20 @@ pub spec fn Snapshot.has_record(self, record: Record) -> Bool {
     and record.coldest == @coldest_at(record.spot)
 }
 
-pub spec fn Watch.snapshot(self, grid: Grid) -> Snapshot {
+pub spec fn SpotWatch.snapshot(self, grid: Grid) -> Snapshot {
   Snapshot {
     box: @box,
     layout: @layout,
     can_freeze: @can_freeze,
     world: grid.world,
-    sights: @glimpses.sights,
+    checks: @edge_lid_watch.checks,
     since: @since,
     previous: @previous,
   }
 }
 
 // Whether the grid is this layout's box, and has been observed since its last step.
-pub spec fn Watch.can_read(self, grid: Grid) -> Bool {
+pub spec fn SpotWatch.can_read(self, grid: Grid) -> Bool {
   grid.is_observed()
     and @layout.room == @box.inside
     and grid.world.contents.extent == @box.outside()
@@ -176,14 +176,14 @@ data Seen { lowest: Temperature, highest: Temperature, coldest: Temperature, lat
 // `cells` is in the order of its block, and has a Seen for each spot.
 data Past { cells: List<Seen?> = [], end: Time? = none }
 
-pub type Watch {
+pub type SpotWatch {
   pub readonly box: CoolBox,
   pub readonly layout: read Layout,
   pub readonly can_freeze: List<Bool>,  // for each piece
 
   // These are of the present leg.
   logbook: Logbook = Logbook(BitSet()),
-  pub readonly glimpses: Glimpses,
+  pub readonly edge_lid_watch: EdgeLidWatch,
 
   // Each leg has a grid of its own, so these keep what the earlier ones knew.
   pasts: List<Past> = [],        // one for each piece, once there has been a stop
@@ -204,19 +204,20 @@ fn Seen.at(self, spot: Spot) -> Record {
   Record { spot, lowest: @lowest, highest: @highest, coldest: @coldest }
 }
 
-pub fn Watch.new(box: CoolBox, layout: Layout, day: Day, grid: Grid) -> Watch {
+pub fn SpotWatch.new(box: CoolBox, layout: Layout, day: Day, grid: Grid) -> SpotWatch {
   from layout
   proved require grid.world.contents == box.pack(layout)
-  claim result.glimpses.sights == Sights { box, pieces: layout.pieces, first: grid.world }
+  claim result.edge_lid_watch.checks
+    == EdgeLidChecks { box, pieces: layout.pieces, first: grid.world }
   claim result.box == box and result.layout == layout
   claim result.can_freeze == layout.pieces.map(piece => could_freeze(box, layout, day, piece.item))
   claim result.since == 0 and result.previous is none
 
-  var watch = Watch {
+  var watch = SpotWatch {
     box,
     layout,
     can_freeze: layout.pieces.map(piece => meets_frost(box, layout, day, piece.item)),
-    glimpses: Glimpses(box, layout, grid),
+    edge_lid_watch: EdgeLidWatch(box, layout, grid),
   }
 
   watch.open_logbook(grid)
@@ -224,16 +225,16 @@ pub fn Watch.new(box: CoolBox, layout: Layout, day: Day, grid: Grid) -> Watch {
 }
 
 // Takes up the cartons that are in the grid, straight after stops have left `now` in the box.
-pub fn Watch.begin_leg(edit self, now: Layout, grid: Grid) {
-  spec sights = Sights { box: old @box, pieces: now.pieces, first: grid.world }
+pub fn SpotWatch.begin_leg(edit self, now: Layout, grid: Grid) {
+  spec checks = EdgeLidChecks { box: old @box, pieces: now.pieces, first: grid.world }
   proved require grid.world.contents == @box.pack(now)
-  claim @snapshot(grid) == Snapshot { ..(old self).snapshot(grid), sights }
+  claim @snapshot(grid) == Snapshot { ..(old self).snapshot(grid), checks }
 
-  @glimpses = Glimpses(@box, now, grid)
+  @edge_lid_watch = EdgeLidWatch(@box, now, grid)
   @open_logbook(grid)
 }
 
-fn Watch.open_logbook(edit self, grid: Grid) {
+fn SpotWatch.open_logbook(edit self, grid: Grid) {
   claim @snapshot(grid) == (old self).snapshot(grid)
 
   var gauges = BitSet()
@@ -242,16 +243,16 @@ fn Watch.open_logbook(edit self, grid: Grid) {
 }
 
 // Takes in the grid as a minute ends in which the lid was open to this air.
-pub fn Watch.look_under_lid(edit self, grid: Grid, air: Temperature) {
-  proved require @box == @glimpses.sights.box,
-    grid.world.contents == @glimpses.sights.first.contents
+pub fn SpotWatch.look_under_lid(edit self, grid: Grid, air: Temperature) {
+  proved require @box == @edge_lid_watch.checks.box,
+    grid.world.contents == @edge_lid_watch.checks.first.contents
   claim @snapshot(grid) == (old self).snapshot(grid).aired(air)
 
-  @glimpses.look_under_lid(@box, grid, air)
+  @edge_lid_watch.look_under_lid(@box, grid, air)
 }
 
 // Keeps all that the grid knows of the cartons, just before the stops of `minute`, at `time`.
-pub fn Watch.end_leg(edit self, grid: Grid, minute: Size, time: Time) {
+pub fn SpotWatch.end_leg(edit self, grid: Grid, minute: Size, time: Time) {
   proved require @can_read(grid), @leg_ends(minute)
   claim @box == old @box and @layout == old @layout and @can_freeze == old @can_freeze
   claim @since == minute and @previous == (old self).snapshot(grid)
@@ -269,7 +270,7 @@ pub fn Watch.end_leg(edit self, grid: Grid, minute: Size, time: Time) {
   @previous = ended
 }
 
-fn Watch.past_of(self, grid: Grid, at: Size, stops: [Stop], minute: Size, time: Time) -> Past {
+fn SpotWatch.past_of(self, grid: Grid, at: Size, stops: [Stop], minute: Size, time: Time) -> Past {
   spec moment = @snapshot(grid)
   proved require @can_read(grid), @leg_ends(minute), stops == @layout.due(minute)
   claim moment.has_past(at, result, minute)
@@ -301,7 +302,7 @@ fn Watch.past_of(self, grid: Grid, at: Size, stops: [Stop], minute: Size, time: 
 }
 
 // It's none for a cell that's inside its carton.
-fn Watch.see(self, grid: Grid, spot: Spot) -> Seen? {
+fn SpotWatch.see(self, grid: Grid, spot: Spot) -> Seen? {
   proved require @can_read(grid)
   claim if @snapshot(grid).has_spot(spot) {
     result is some(seen) and @snapshot(grid).has_record(seen.at(spot))
@@ -313,15 +314,15 @@ fn Watch.see(self, grid: Grid, spot: Spot) -> Seen? {
 }
 
 // Whether no stop comes between the present leg's start and this later minute.
-pub spec fn Watch.leg_ends(self, minute: Int) -> Bool {
+pub spec fn SpotWatch.leg_ends(self, minute: Int) -> Bool {
   @since < minute and every stop in @layout.stops { not (@since < stop.minute < minute) }
 }
 
 // Whether a carton is still in the box.
-fn Watch.is_carried(self, piece: Size) -> Bool { @pasts.get(piece)?.end is none }
+fn SpotWatch.is_carried(self, piece: Size) -> Bool { @pasts.get(piece)?.end is none }
 
 // What a spot had been through by the last stop.
-fn Watch.seen(self, spot: Spot) -> Seen {
+fn SpotWatch.seen(self, spot: Spot) -> Seen {
   claim if @previous is some(ended) and ended.has_spot(spot) {
     ended.has_record(result.at(spot))
       and @is_carried(spot.piece) == @layout.carries(ended.name_at(spot), @since)
@@ -371,7 +372,7 @@ fn meets_frost(box: CoolBox, layout: Layout, day: Day, item: Item) -> Bool {
 // Only a carton's surface has spots. All of it starts at one temperature and heat gets in through
 // the surface, so the inside never gets colder or warmer than the surface has been.
 // This leaves out the cartons that have been taken out.
-fn Watch.each_spot(self, visit: fn(Spot)) {
+fn SpotWatch.each_spot(self, visit: fn(Spot)) {
   for at, piece in @layout.pieces {
     :carton(limits) = piece.item.kind else continue
     if not @is_carried(at) { continue }
@@ -382,17 +383,17 @@ fn Watch.each_spot(self, visit: fn(Spot)) {
   }
 }
 
-fn Watch.gauge(self, grid: Grid, point: Point) -> Gauge { grid.gauge(@box.grid_point(point)) }
+fn SpotWatch.gauge(self, grid: Grid, point: Point) -> Gauge { grid.gauge(@box.grid_point(point)) }
 
 // Every spot is logged, because which one gets the thermometer isn't known until the day is over.
-pub fn Watch.log(edit self, time: Time, grid: Grid) {
+pub fn SpotWatch.log(edit self, time: Time, grid: Grid) {
   claim @snapshot(grid) == (old self).snapshot(grid)
 
   @logbook.add(time, gauge => grid.latest(gauge))
 }
 
 // If its carton was taken out, they end with one at that time.
-pub fn Watch.readings(self, grid: Grid, spot: Spot) -> List<Reading> {
+pub fn SpotWatch.readings(self, grid: Grid, spot: Spot) -> List<Reading> {
   cell = @box.inside.index_of(spot.point)
   var readings = List<Reading>()
   for logbook in @logbooks {
@@ -407,7 +408,7 @@ pub fn Watch.readings(self, grid: Grid, spot: Spot) -> List<Reading> {
 }
 
 // Returns the record with the least score, or the first of them if there's a tie.
-pub fn Watch.least<K: Ordered>(self, grid: Grid, score: fn(Record) -> K) -> Record {
+pub fn SpotWatch.least<K: Ordered>(self, grid: Grid, score: fn(Record) -> K) -> Record {
   spec now = @snapshot(grid)
   proved require @can_read(grid)
   claim now.has_record(result)
@@ -455,7 +456,7 @@ spec fn Snapshot.is_least<K: Ordered>(
   }
 }
 
-pub fn Watch.record(self, grid: Grid, spot: Spot) -> Record {
+pub fn SpotWatch.record(self, grid: Grid, spot: Spot) -> Record {
   proved require @can_read(grid)
   claim result.spot == spot
   claim if @snapshot(grid).has_spot(spot) { @snapshot(grid).has_record(result) }
@@ -483,7 +484,7 @@ fn Record.joined(self, later: Record) -> Record {
 }
 
 // What a spot has been through since the last stop.
-fn Watch.record_of_leg(self, grid: Grid, spot: Spot) -> Record {
+fn SpotWatch.record_of_leg(self, grid: Grid, spot: Spot) -> Record {
   spec leg = Snapshot { ..@snapshot(grid), previous: none }
   proved require @can_read(grid)
   claim result.spot == spot
@@ -491,7 +492,7 @@ fn Watch.record_of_leg(self, grid: Grid, spot: Spot) -> Record {
 
   (block, point) = (@layout.pieces[spot.piece].block, @box.grid_point(spot.point))
   history = grid.history(point)
-  var coldest = min(history.lowest, @glimpses.lowest(spot.piece, spot.point))
+  var coldest = min(history.lowest, @edge_lid_watch.lowest(spot.piece, spot.point))
   for site in Site.all {
     if site is not :middle and block.is_judged_at(spot.point, site) {
       coldest = min(coldest, grid.lowest_at(point, site))

@@ -1,5 +1,5 @@
-// Says what a skin holds between steps, and partway through one. None of this is compiled.
-part of skin
+// Says what a FaceWatch holds between steps, and partway through one. None of this is compiled.
+part of face_watch
 
 import ./day { Minute }
 import ./lanes { Lane, Narrow, is_temperature, lanes }
@@ -89,7 +89,13 @@ spec fn Layer.has_patches(self, tables: Tables, patches: Trio<Patch>, is_seen: B
 }
 
 // Whether it has missed no step, and the sheets from `first` on have the present temperatures too.
-pub spec fn Skin.has_seen(self, shape: Shape, tables: Tables, world: World, first: Int) -> Bool {
+pub spec fn FaceWatch.has_seen(
+  self,
+  shape: Shape,
+  tables: Tables,
+  world: World,
+  first: Int,
+) -> Bool {
   opaque
 
   @sheets.size == world.contents.extent.depth and every y, patches in @sheets {
@@ -97,13 +103,13 @@ pub spec fn Skin.has_seen(self, shape: Shape, tables: Tables, world: World, firs
   }
 }
 
-pub spec fn Skin.keeps_up(self, shape: Shape, tables: Tables, world: World) -> Bool {
+pub spec fn FaceWatch.keeps_up(self, shape: Shape, tables: Tables, world: World) -> Bool {
   @has_seen(shape, tables, world, world.contents.extent.depth)
 }
 
 // Whether the sheets in front of the scene's are ready for the step after this one, and the rest
 // are ready for this one.
-pub spec fn Skin.is_split(self, scene: Scene, tables: Tables, weather: Minute) -> Bool {
+pub spec fn FaceWatch.is_split(self, scene: Scene, tables: Tables, weather: Minute) -> Bool {
   opaque
 
   @sheets.size == scene.world.contents.extent.depth and every y, patches in @sheets {
@@ -112,7 +118,7 @@ pub spec fn Skin.is_split(self, scene: Scene, tables: Tables, weather: Minute) -
   }
 }
 
-pub proof fn Skin.starts_and_ends(self, scene: Scene, tables: Tables, weather: Minute) {
+pub proof fn FaceWatch.starts_and_ends(self, scene: Scene, tables: Tables, weather: Minute) {
   spec shape = scene.shape
   spec world = scene.world
   claim if @keeps_up(shape, tables, world) { @is_split(scene.at(0), tables, weather) }
@@ -121,17 +127,17 @@ pub proof fn Skin.starts_and_ends(self, scene: Scene, tables: Tables, weather: M
   }
 }
 
-pub proof fn Skin.seen_keeps_up(self, shape: Shape, tables: Tables, world: World) {
+pub proof fn FaceWatch.seen_keeps_up(self, shape: Shape, tables: Tables, world: World) {
   require @has_seen(shape, tables, world, 0)
   claim @keeps_up(shape, tables, world)
 }
 
-pub proof fn Skin.can_skip(self, shape: Shape, tables: Tables, world: World, y: Size) {
+pub proof fn FaceWatch.can_skip(self, shape: Shape, tables: Tables, world: World, y: Size) {
   require @has_seen(shape, tables, world, y + 1), y < world.contents.extent.depth
   claim @is_needed(y) or @has_seen(shape, tables, world, y)
 }
 
-pub spec fn Skin.is_needed(self, y: Int) -> Bool { 0 <= y < @sheets.size and @needs(y) }
+pub spec fn FaceWatch.is_needed(self, y: Int) -> Bool { 0 <= y < @sheets.size and @needs(y) }
 
 proof fn unseen_trails_start(place: Place, world: World, site: Site, sums: Wide) {
   require place.contents == world.contents, world.steps.size == 0

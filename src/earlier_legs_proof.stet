@@ -1,5 +1,5 @@
 // Proves that a spot's record is carried from leg to leg. None of this is compiled.
-part of watch
+part of spot_watch
 
 // Whether a carton's past has its spots' records, and says if it's still there in a later minute.
 spec fn Snapshot.has_past(self, at: Int, past: Past, minute: Int) -> Bool {

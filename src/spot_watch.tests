@@ -24,7 +24,7 @@ test "a spot's record and readings go on past a stop, unless its carton is taken
 
   // Both get warm before the stop, and the one that's left gets cold after it.
   var grid = Grid(box.pack(layout), 1, medicines.map(it => box.cartons_of(layout, it)))
-  var watch = Watch(box, layout, described.day, grid)
+  var watch = SpotWatch(box, layout, described.day, grid)
   for _ in 0..20 { grid.step(3000, false) }
   grid.observe()
   watch.log(60, grid)
