@@ -124,9 +124,7 @@ spec fn has_all_before(
 ) -> Bool {
   every at, block in blocks {
     every point: Point {
-      is_earlier = at < end
-        or (at == end
-          and (point.z < z or (point.z == z and (point.y < y or (point.y == y and point.x < x)))))
+      is_earlier = at < end or (at == end and point.is_before(x, y, z))
       not (block.has(point) and is_earlier) or has_cell(masks, fold, block, point)
     }
   }

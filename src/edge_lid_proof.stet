@@ -46,7 +46,7 @@ proof fn coldest_edge_is_lowest(checks: EdgeLidChecks, point: Point, value: Int)
 
 // Whether the cell is in the grid, and is made of this.
 spec fn EdgeLidChecks.has_cell(self, point: Point, made_of: Substance) -> Bool {
-  (x, y, z) = (point.x + @box.wall, point.y + @box.wall, point.z + @box.wall)
+  Coordinates { x, y, z } = @box.to_grid(point)
   @first.contents.has(x, y, z) and substance(@first.contents, x, y, z) == made_of
 }
 

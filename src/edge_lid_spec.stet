@@ -49,22 +49,23 @@ pub spec fn EdgeLidChecks.has_edge(self, point: Point, other: Point) -> Bool {
 pub spec fn EdgeLidChecks.edge(self, point: Point, other: Point) -> Int {
   opaque
 
-  (x, y, z) = (point.x + @box.wall, point.y + @box.wall, point.z + @box.wall)
-  (a, b, c) = (other.x + @box.wall, other.y + @box.wall, other.z + @box.wall)
+  Coordinates { x, y, z } = @box.to_grid(point)
+  Coordinates { x: a, y: b, z: c } = @box.to_grid(other)
   near = Int(substance(@first.contents, x, y, z).conductivity)
   far = Int(substance(@first.contents, a, b, c).conductivity)
   weighted_mean(near, @first.temperature(x, y, z), far, @first.temperature(a, b, c))
 }
 
 pub spec fn EdgeLidChecks.is_exposed(self, point: Point) -> Bool {
-  is_under_lid(@first.contents, point.x + @box.wall, point.y + @box.wall, point.z + @box.wall)
+  Coordinates { x, y, z } = @box.to_grid(point)
+  is_under_lid(@first.contents, x, y, z)
 }
 
 // The face that an exposed cell has with the day's air, which weighs 5 for each mm of a cell.
 pub spec fn EdgeLidChecks.lid_face(self, airing: Airing, point: Point) -> Int {
   opaque
 
-  (x, y, z) = (point.x + @box.wall, point.y + @box.wall, point.z + @box.wall)
+  Coordinates { x, y, z } = @box.to_grid(point)
   (near, far) = (Int(substance(@first.contents, x, y, z).conductivity), 5 * @box.cell_size)
   weighted_mean(near, airing.world.temperature(x, y, z), far, airing.air)
 }
@@ -88,8 +89,7 @@ spec fn EdgeLidChecks.coldest_edge(self, point: Point) -> Int {
       for x in 0..3 * max_length + 1 {
         invariant least <= warmest
         invariant every other: Point {
-          not (@has_edge(point, other) and is_before(other, x, y, z))
-            or least <= @edge(point, other)
+          not (@has_edge(point, other) and other.is_before(x, y, z)) or least <= @edge(point, other)
         }
 
         invariant least == warmest
@@ -102,10 +102,6 @@ spec fn EdgeLidChecks.coldest_edge(self, point: Point) -> Int {
   }
 
   least
-}
-
-spec fn is_before(point: Point, x: Int, y: Int, z: Int) -> Bool {
-  point.z < z or (point.z == z and (point.y < y or (point.y == y and point.x < x)))
 }
 
 // The coldest that this leg's checks have found a cell, or `warmest` if it hasn't had one.

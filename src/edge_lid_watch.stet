@@ -5,7 +5,7 @@
 // is checked as each open minute ends.
 part edge_lid_spec, edge_lid_proof
 
-import ./geometry { Block, Point, cells_read_back, max_length }
+import ./geometry { Block, Coordinates, Point, cells_read_back, max_length }
 import ./grid { Grid }
 import ./heat { Substance, Temperature, face_temperature, outside_conductivity, warmest }
 import ./packing { CoolBox, Layout, Medicine, Piece }
@@ -131,8 +131,8 @@ fn exposed_cells(
 ) -> List<Point> {
   proved require box == checks.box, are_under_lid(heights, checks.first.contents)
   proved require every point: Point {
-    not block.has(point)
-      or checks.first.contents.has(point.x + box.wall, point.y + box.wall, point.z + box.wall)
+    Coordinates { x, y, z } = box.to_grid(point)
+    not block.has(point) or checks.first.contents.has(x, y, z)
   }
 
   claim every point: Point {
@@ -143,7 +143,7 @@ fn exposed_cells(
   for y in block.corner.y..block.back() {
     for x in block.corner.x..block.right() {
       invariant every point: Point {
-        is_earlier = point.y < y or (point.y == y and point.x < x)
+        is_earlier = point.is_before(x, y, point.z)
         exposed.has(point) == (is_earlier and block.has(point) and checks.is_exposed(point))
       }
 
@@ -209,7 +209,7 @@ fn coldest_edge(
     for y in max(point.y - 1, block.corner.y)..min(point.y + 2, block.back()) {
       for x in max(point.x - 1, block.corner.x)..min(point.x + 2, block.right()) {
         invariant every cell: Point {
-          not (grazes(other, point, cell) and is_before(cell, x, y, z))
+          not (grazes(other, point, cell) and cell.is_before(x, y, z))
             or coldest <= checks.edge(point, cell)
         }
 
@@ -282,11 +282,10 @@ inline fn temperature_at(
   made_of: Substance,
   point: Point,
 ) -> Temperature {
-  spec x = point.x + box.wall
-  spec y = point.y + box.wall
-  spec z = point.z + box.wall
-  claim if grid.world.contents.has(x, y, z) and substance(grid.world.contents, x, y, z) == made_of {
-    result == grid.world.temperature(x, y, z)
+  spec cell = box.to_grid(point)
+  claim if grid.world.contents.has(cell.x, cell.y, cell.z)
+      and substance(grid.world.contents, cell.x, cell.y, cell.z) == made_of {
+    result == grid.world.temperature(cell.x, cell.y, cell.z)
   }
 
   made_of.temperature(grid.heat_at(box.grid_point(point)))

@@ -8,6 +8,9 @@ pub type Length = Int where 0 <= it <= 3 * max_length
 pub data Point { x: Length, y: Length, z: Length }
 pub data Extent { width: Length, depth: Length, height: Length }
 
+// A point in a proof, whose numbers have no limits.
+pub spec data Coordinates { x: Int, y: Int, z: Int }
+
 // A cell's middle or one of its faces, and the way to the cell that's beyond that face.
 pub table Site | x: Int | y: Int | z: Int {
   middle       | 0      | 0      | 0
@@ -21,6 +24,11 @@ pub table Site | x: Int | y: Int | z: Int {
 
 pub fn Point.beyond(self, site: Site) -> Point {
   Point { x: @x + site.x, y: @y + site.y, z: @z + site.z }
+}
+
+// Whether it comes before the cell at x, y and z, going a row at a time and a layer at a time.
+pub spec fn Point.is_before(self, x: Int, y: Int, z: Int) -> Bool {
+  @z < z or (@z == z and (@y < y or (@y == y and @x < x)))
 }
 
 pub fn Extent.volume(self) -> Size { @width * @depth * @height }

@@ -59,12 +59,10 @@ pub fn Heats.fill(edit self, block: Block, heat: i32) {
     for y in block.corner.y..block.back() {
       for x in block.corner.x..block.right() {
         invariant @extent == old @extent and every point: Point {
-          is_earlier =
-            point.z < z or (point.z == z and (point.y < y or (point.y == y and point.x < x)))
           was = (old self).held(point.x, point.y, point.z)
           not @extent.block().has(point)
             or @held(point.x, point.y, point.z)
-              == if block.has(point) and is_earlier { heat } else { was }
+              == if block.has(point) and point.is_before(x, y, z) { heat } else { was }
         }
 
         @set(Point { x, y, z }, heat)

@@ -53,26 +53,19 @@ pub proof fn judged_while_carried(trip: Trip, medicine: Medicine, minute: Int) {
 
 // A face that fresh ice freezes is frozen in the stop's own minute, however soon it thaws.
 pub proof fn fresh_frost_counts(trip: Trip, piece: Piece, point: Point, site: Site, minute: Int) {
-  spec (x, y, z) = (point.x + trip.box.wall, point.y + trip.box.wall, point.z + trip.box.wall)
+  spec (begun, cell) = (trip.begun(minute).world, trip.box.to_grid(point))
 
   require trip.layout.pieces.has(piece), piece.block.has_site(point, site)
   require minute >= 0, trip.layout.carries(piece.item.name, minute)
 
   claim if piece.item.kind is :carton(limits)
-      and trip.begun(minute).world.temperature_at(site, x, y, z) < limits.freezes {
+      and begun.temperature_at(site, cell.x, cell.y, cell.z) < limits.freezes {
     not trip.stays_unfrozen(minute + 1)
   }
 
   minute_is_recorded(trip, piece.item.name, minute)
-  steps_widen_extremes(
-    trip.begun(minute).world,
-    trip.steps_of(minute),
-    trip.weather(minute),
-    site,
-    x,
-    y,
-    z,
-  )
+  Coordinates { x, y, z } = cell
+  steps_widen_extremes(begun, trip.steps_of(minute), trip.weather(minute), site, x, y, z)
 }
 
 // So is an edge or a corner, when it's packed or straight after a stop. `other` is the cell beyond.
@@ -210,8 +203,8 @@ proof fn point_is_recorded(trip: Trip, name: Text, minute: Int, point: Point, si
     == if is_carried { max(high, next.leg_highest(point)) } else { high }
   claim minute > 0 or (next.leg_lowest(point, site) <= low and next.leg_highest(point) >= high)
 
-  (begun, wall) = (trip.begun(minute), trip.box.wall)
-  (x, y, z) = (point.x + wall, point.y + wall, point.z + wall)
+  begun = trip.begun(minute)
+  Coordinates { x, y, z } = trip.box.to_grid(point)
   steps_widen_extremes(begun.world, trip.steps_of(minute), trip.weather(minute), site, x, y, z)
   leg_is_unbroken(trip, minute)
 

@@ -2,7 +2,7 @@
 part repacking
 
 import ./contents { Cartons, Cell, Contents, Limits, Refill }
-import ./geometry { Block, Extent, Length, Point }
+import ./geometry { Block, Coordinates, Extent, Length, Point }
 import ./heat { CellSize, Material, Substance, Temperature, air }
 
 // `temperature` is that of the walls and the air in the box when it's packed.
@@ -182,6 +182,15 @@ pub fn CoolBox.grid_point(self, point: Point) -> Point {
   Point { x: point.x + @wall, y: point.y + @wall, z: point.z + @wall }
 }
 
+// The same for the specifications, and the way back.
+pub spec fn CoolBox.to_grid(self, point: Point) -> Coordinates {
+  Coordinates { x: point.x + @wall, y: point.y + @wall, z: point.z + @wall }
+}
+
+pub spec fn CoolBox.from_grid(self, point: Point) -> Coordinates {
+  Coordinates { x: point.x - @wall, y: point.y - @wall, z: point.z - @wall }
+}
+
 pub fn CoolBox.pack(self, layout: Layout) -> Contents {
   require layout.room == @inside
   claim result.extent == @outside() and result.cell_size == @cell_size and result.is_whole()
@@ -248,8 +257,8 @@ pub spec fn CoolBox.is_packed(self, contents: Contents, layout: Layout) -> Bool 
 pub spec fn CoolBox.has_pieces(self, contents: Contents, pieces: [Piece]) -> Bool {
   every piece in pieces {
     every point: Point {
-      not piece.block.has(point)
-        or contents.cell_at(point.x + @wall, point.y + @wall, point.z + @wall) == piece.item.cell()
+      Coordinates { x, y, z } = @to_grid(point)
+      not piece.block.has(point) or contents.cell_at(x, y, z) == piece.item.cell()
     }
   }
 }
@@ -257,7 +266,7 @@ pub spec fn CoolBox.has_pieces(self, contents: Contents, pieces: [Piece]) -> Boo
 // Whether each cell that no piece takes up is air if it's inside, and otherwise wall.
 spec fn CoolBox.surrounds(self, contents: Contents, pieces: [Piece]) -> Bool {
   every point: Point {
-    (x, y, z) = (point.x - @wall, point.y - @wall, point.z - @wall)
+    Coordinates { x, y, z } = @from_grid(point)
     substance = if @inside.block().holds(x, y, z) { air } else { @material.substance() }
     not contents.has(point.x, point.y, point.z)
       or (any piece in pieces { piece.block.holds(x, y, z) })
@@ -296,11 +305,8 @@ pub spec fn CoolBox.has_medicines(
 }
 
 pub spec fn CoolBox.puts(self, block: Block, in_grid: Block) -> Bool {
-  (from, to) = (block.corner, in_grid.corner)
-  in_grid.size == block.size
-    and to.x == from.x + @wall
-    and to.y == from.y + @wall
-    and to.z == from.z + @wall
+  Point { x, y, z } = in_grid.corner
+  in_grid.size == block.size and @to_grid(block.corner) == Coordinates { x, y, z }
 }
 
 // Where a medicine's cartons are in the grid.

@@ -77,7 +77,7 @@ proof fn cell_is_kept(
 
   claim after.cell_at(x, y, z) == before.cell_at(x, y, z)
 
-  (a, b, c) = (x - box.wall, y - box.wall, z - box.wall)
+  Coordinates { x: a, y: b, z: c } = box.from_grid(point)
   if layout.pieces.find_where(piece => piece.block.holds(a, b, c)) is some(at) {
     piece_has_cell(box, layout, before, at, point)
     piece_has_cell(box, next, after, at, point)
@@ -88,16 +88,16 @@ proof fn cell_is_kept(
 
 // These take a point of the grid.
 proof fn piece_has_cell(box: CoolBox, layout: Layout, contents: Contents, at: Int, point: Point) {
-  spec (x, y, z) = (point.x - box.wall, point.y - box.wall, point.z - box.wall)
+  spec inner = box.from_grid(point)
 
   require box.is_packed(contents, layout), 0 <= at < layout.pieces.size
-  require layout.pieces[at].block.holds(x, y, z)
+  require layout.pieces[at].block.holds(inner.x, inner.y, inner.z)
 
   claim contents.cell_at(point.x, point.y, point.z) == layout.pieces[at].item.cell()
 
   prove box.has_pieces(contents, layout.pieces)
-  (piece, inner) = (layout.pieces[at], Point { x, y, z })
-  prove piece.block.has(inner)
-  prove contents.cell_at(inner.x + box.wall, inner.y + box.wall, inner.z + box.wall)
-    == piece.item.cell()
+  (piece, cell) = (layout.pieces[at], Point { x: inner.x, y: inner.y, z: inner.z })
+  prove piece.block.has(cell)
+  Coordinates { x, y, z } = box.to_grid(cell)
+  prove contents.cell_at(x, y, z) == piece.item.cell()
 }

@@ -5,7 +5,7 @@ import bitset { BitSet }
 import ./contents { Limits }
 import ./day { Day, Reading, Time }
 import ./edge_lid_watch { EdgeLidWatch, EdgeLidChecks }
-import ./geometry { Point, Site, cells_read_back }
+import ./geometry { Coordinates, Point, Site, cells_read_back }
 import ./grid { Gauge, Grid }
 import ./heat { Temperature }
 import ./logbook { Logbook }
@@ -59,11 +59,13 @@ pub spec fn Snapshot.aired(self, air: Int) -> Snapshot {
 
 // What a point of the box's inside has been through in the present leg.
 pub spec fn Snapshot.leg_lowest(self, point: Point, site: Site) -> Int {
-  @world.lowest_at(site, point.x + @box.wall, point.y + @box.wall, point.z + @box.wall)
+  Coordinates { x, y, z } = @box.to_grid(point)
+  @world.lowest_at(site, x, y, z)
 }
 
 pub spec fn Snapshot.leg_highest(self, point: Point) -> Int {
-  @world.highest(point.x + @box.wall, point.y + @box.wall, point.z + @box.wall)
+  Coordinates { x, y, z } = @box.to_grid(point)
+  @world.highest(x, y, z)
 }
 
 // The same, in all of the legs that carried a medicine.
@@ -449,9 +451,7 @@ spec fn Snapshot.is_least<K: Ordered>(
 ) -> Bool {
   (if least is some(best) { @has_record(best) } else { true }) and every other: Record {
     (at, point) = (other.spot.piece, other.spot.point)
-    is_earlier = at < piece
-      or (at == piece
-        and (point.z < z or (point.z == z and (point.y < y or (point.y == y and point.x < x)))))
+    is_earlier = at < piece or (at == piece and point.is_before(x, y, z))
     not (@has_record(other) and is_earlier) or (least is some(best) and score(best) <= score(other))
   }
 }

@@ -4,7 +4,7 @@ part of trip
 import ./contents { Cartons, Contents, Refill }
 import ./day { Minute }
 import ./edge_lid_watch { EdgeLidChecks }
-import ./geometry { Point, Site }
+import ./geometry { Coordinates, Point, Site }
 import ./physics { World }
 import ./spot_watch { Snapshot, could_freeze }
 
@@ -271,7 +271,7 @@ proof fn cartons_share_frost(trip: Trip, then: Snapshot, medicine: Medicine, car
   require trip.is_sound(), then.box == trip.box, then.layout == trip.layout
   claim leg_freezes(then, medicine) == then.world.has_frozen(cartons)
 
-  (wall, limits) = (trip.box.wall, medicine.limits)
+  limits = medicine.limits
   prove every piece in trip.layout.pieces {
     every point: Point {
       every site: Site {
@@ -298,10 +298,8 @@ proof fn cartons_share_frost(trip: Trip, then: Snapshot, medicine: Medicine, car
     piece = trip.layout.pieces.first_where(
       it => it.item.holds(medicine) and trip.box.puts(it.block, block)
     ) else never
-    prove piece.block.has_site(
-      Point { x: point.x - wall, y: point.y - wall, z: point.z - wall },
-      site,
-    )
+    Coordinates { x, y, z } = trip.box.from_grid(point)
+    prove piece.block.has_site(Point { x, y, z }, site)
   }
 }
 
@@ -310,7 +308,7 @@ proof fn cartons_share_warmth(trip: Trip, then: Snapshot, medicine: Medicine, ca
   require trip.is_sound(), then.box == trip.box, then.layout == trip.layout
   claim leg_overheats(then, medicine) == then.world.has_overheated(cartons)
 
-  (wall, limits) = (trip.box.wall, medicine.limits)
+  limits = medicine.limits
   prove every block in cartons.blocks {
     every point: Point {
       if block.has(point) {
@@ -319,8 +317,8 @@ proof fn cartons_share_warmth(trip: Trip, then: Snapshot, medicine: Medicine, ca
       }
     }
   } by {
-    inside = Point { x: point.x - wall, y: point.y - wall, z: point.z - wall }
-    prove then.leg_highest(inside) == then.world.highest(point.x, point.y, point.z)
+    Coordinates { x, y, z } = trip.box.from_grid(point)
+    prove then.leg_highest(Point { x, y, z }) == then.world.highest(point.x, point.y, point.z)
   }
 }
 
