@@ -2,25 +2,17 @@
 part of spot_watch
 
 // Whether a carton's past has its spots' records, and says if it's still there in a later minute.
-spec fn Snapshot.has_past(self, at: Int, past: Past, minute: Int) -> Bool {
+spec fn has_past(moment: Snapshot, at: Int, past: Past, minute: Int) -> Bool {
   opaque
 
-  piece = @layout.pieces.get(at) else return false
+  piece = moment.layout.pieces.get(at) else return false
   piece.item.kind is not :carton(_)
-    or ((past.end is none) == @layout.carries(piece.item.name, minute) and every spot: Spot {
-      if spot.piece == at and @has_spot(spot) {
+    or ((past.end is none) == moment.layout.carries(piece.item.name, minute) and every spot: Spot {
+      if spot.piece == at and moment.has_spot(spot) {
         past.cells.get(piece.block.position(spot.point)) is some(some(seen))
-          and @has_record(seen.at(spot))
+          and moment.has_record(seen.at(spot))
       }
     })
-}
-
-// Whether it's what a spot of this trip had been through when the last leg ended.
-spec fn Snapshot.had_record(self, record: Record) -> Bool {
-  @previous is some(ended)
-    and ended.layout == @layout
-    and ended.can_freeze == @can_freeze
-    and ended.has_record(record)
 }
 
 proof fn taken_keeps_record(moment: Snapshot, before: Record) {
@@ -59,9 +51,9 @@ proof fn taken_keeps_past(moment: Snapshot, at: Int, past: Past, minute: Int) {
   require moment.previous is some(ended)
     and ended.layout == moment.layout
     and ended.can_freeze == moment.can_freeze
-    and ended.has_past(at, past, moment.since)
+    and has_past(ended, at, past, moment.since)
   require past.end is not none, moment.since <= minute
-  claim moment.has_past(at, past, minute)
+  claim has_past(moment, at, past, minute)
 
   piece = moment.layout.pieces.get(at) else never
   prove every spot: Spot {

@@ -6,7 +6,7 @@ import ./flat { FlatGrid }
 import ./geometry { Block, Point }
 import ./heat { Temperature, step_milliseconds }
 import ./packing { CoolBox, Layout, Medicine, Piece, Stop }
-import ./spot_watch { Record, Spot }
+import ./spot { Record, Spot }
 import ./trip { Fate, Harm, Outcome }
 
 // Does what `trip.simulate` does, by looking at every spot that's in the box when it's packed,

@@ -1,7 +1,7 @@
 import ./contents { Limits }
 import ./day { Minute }
 import ./geometry { Point }
-import ./spot_watch { Record, Spot }
+import ./spot { Record, Spot }
 import ./trip { Fate, Harm }
 
 data Result {

@@ -7,7 +7,7 @@ import ./geometry { Point }
 import ./heat { CellSize, Temperature, joules }
 import ./packing { Medicine, Piece, Stop }
 import ./plan { Plan }
-import ./spot_watch { Record }
+import ./spot { Record }
 import ./trip { Fate, Outcome }
 
 // `ranked` has the best layout first. The first `guides` of them get a guide to their thermometer.

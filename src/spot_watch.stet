@@ -2,155 +2,16 @@
 part earlier_legs_proof
 
 import bitset { BitSet }
-import ./contents { Limits }
 import ./day { Day, Reading, Time }
-import ./edge_lid_watch { EdgeLidWatch, EdgeLidChecks }
-import ./geometry { Coordinates, Point, Site, cells_read_back }
+import ./edge_lid_watch { EdgeLidChecks, EdgeLidWatch }
+import ./frost_risk { could_freeze, meets_frost }
+import ./geometry { Point, Site, cells_read_back }
 import ./grid { Gauge, Grid }
 import ./heat { Temperature }
 import ./logbook { Logbook }
-import ./packing { CoolBox, Item, Layout, Piece, Stop }
-import ./physics { World }
-
-// A cell of a carton.
-pub data Spot {
-  piece: Size,  // the carton's position in its layout
-  point: Point,
-  limits: Limits,
-  can_freeze: Bool,  // whether anything below the carton's freezing point comes before it leaves
-}
-
-// What a spot has been through. `lowest` and `highest` are its cell's, which a thermometer shows.
-// `coldest` is the lowest that it has been in its cell, at a face or an edge, or under the lid.
-pub data Record { spot: Spot, lowest: Temperature, highest: Temperature, coldest: Temperature }
-
-// These are below 0 once the medicine is harmed.
-pub fn Record.cold_margin(self) -> Int { Int(@coldest) - @spot.limits.freezes }
-pub fn Record.warm_margin(self) -> Int { Int(@spot.limits.warm) - @highest }
-
-// A carton that lies on melting ice gets very near to 0 °C, but that alone is no danger.
-pub fn Record.margin(self) -> Int {
-  if @spot.can_freeze { min(@cold_margin(), @warm_margin()) } else { @warm_margin() }
-}
-
-// A layout in its box, at one moment. `can_freeze` has that of each piece's spots.
-//
-// Stops divide a trip into *legs*. `world` is the present one, which began in the minute `since`.
-pub spec data Snapshot {
-  box: CoolBox,
-  layout: Layout,
-  can_freeze: List<Bool>,
-  world: World,
-  checks: EdgeLidChecks,
-  since: Int = 0,
-  previous: Snapshot? = none,  // as the leg before it ended
-}
-
-// The same trip, as a new leg begins.
-pub spec fn Snapshot.then(self, minute: Int, world: World) -> Snapshot {
-  checks = EdgeLidChecks { box: @box, pieces: @layout.during(minute).pieces, first: world }
-  Snapshot { ..self, world, checks, since: minute, previous: self }
-}
-
-// The same moment, as the end of a minute in which the lid was open to this air.
-pub spec fn Snapshot.aired(self, air: Int) -> Snapshot {
-  Snapshot { ..self, checks: @checks.aired(@world, air) }
-}
-
-// What a point of the box's inside has been through in the present leg.
-pub spec fn Snapshot.leg_lowest(self, point: Point, site: Site) -> Int {
-  Coordinates { x, y, z } = @box.to_grid(point)
-  @world.lowest_at(site, x, y, z)
-}
-
-pub spec fn Snapshot.leg_highest(self, point: Point) -> Int {
-  Coordinates { x, y, z } = @box.to_grid(point)
-  @world.highest(x, y, z)
-}
-
-// The same, in all of the legs that carried a medicine.
-pub spec fn Snapshot.lowest_at(self, name: Text, point: Point, site: Site) -> Int {
-  opaque
-
-  now = @leg_lowest(point, site)
-  ended = @previous else return now
-  before = ended.lowest_at(name, point, site)
-  if @layout.carries(name, @since) { min(before, now) } else { before }
-}
-
-pub spec fn Snapshot.highest(self, name: Text, point: Point) -> Int {
-  opaque
-
-  now = @leg_highest(point)
-  ended = @previous else return now
-  before = ended.highest(name, point)
-  if @layout.carries(name, @since) { max(before, now) } else { before }
-}
-
-// The coldest that it has been at its edges, at its corners or under an open lid, in those legs.
-pub spec fn Snapshot.edge_lid_lowest(self, name: Text, point: Point) -> Int {
-  opaque
-
-  now = @checks.lowest(point)
-  ended = @previous else return now
-  before = ended.edge_lid_lowest(name, point)
-  if @layout.carries(name, @since) { min(before, now) } else { before }
-}
-
-// Whether a carton's cell has been below a temperature, anywhere that it's judged.
-pub spec fn Snapshot.has_been_below(self, piece: Piece, point: Point, limit: Int) -> Bool {
-  (piece.block.has(point) and @edge_lid_lowest(piece.item.name, point) < limit) or any site: Site {
-    piece.block.has_site(point, site) and @lowest_at(piece.item.name, point, site) < limit
-  }
-}
-
-pub spec fn Snapshot.name_at(self, spot: Spot) -> Text {
-  @layout.pieces.get(spot.piece)?.item.name else ""
-}
-
-// The lowest that a spot has been in its cell, at a face or an edge, or under the lid.
-pub spec fn Snapshot.coldest_at(self, spot: Spot) -> Int {
-  opaque
-
-  claim if @layout.pieces.get(spot.piece) is some(piece) and piece.block.has(spot.point) {
-    (every site: Site {
-      not piece.block.has_site(spot.point, site)
-        or result <= @lowest_at(piece.item.name, spot.point, site)
-    })
-      and result <= @edge_lid_lowest(piece.item.name, spot.point)
-      and (result == @edge_lid_lowest(piece.item.name, spot.point) or any site: Site {
-        piece.block.has_site(spot.point, site)
-          and result == @lowest_at(piece.item.name, spot.point, site)
-      })
-  }
-
-  var least = @edge_lid_lowest(@name_at(spot), spot.point)
-  piece = @layout.pieces.get(spot.piece) else return least
-  for site in Site.all {
-    if piece.block.has_site(spot.point, site) {
-      least = min(least, @lowest_at(piece.item.name, spot.point, site))
-    }
-  }
-
-  least
-}
-
-// Whether it's on the surface of a carton, and has that carton's limits.
-pub spec fn Snapshot.has_spot(self, spot: Spot) -> Bool {
-  @layout.pieces.get(spot.piece) is some(piece)
-    and piece.item.kind == :carton(spot.limits)
-    and piece.block.has(spot.point)
-    and piece.block.is_on_surface(spot.point)
-    and @can_freeze.get(spot.piece) == spot.can_freeze
-}
-
-// Whether it says what a spot has really been through.
-pub spec fn Snapshot.has_record(self, record: Record) -> Bool {
-  @has_spot(record.spot)
-    and record.lowest == @lowest_at(@name_at(record.spot), record.spot.point, :middle)
-    and record.highest == @highest(@name_at(record.spot), record.spot.point)
-    and record.coldest == @coldest_at(record.spot)
-}
+import ./packing { CoolBox, Layout, Stop }
+import ./snapshot { Snapshot }
+import ./spot { Record, Spot }
 
 pub spec fn SpotWatch.snapshot(self, grid: Grid) -> Snapshot {
   Snapshot {
@@ -199,7 +60,7 @@ pub type SpotWatch {
     some(ended) => ended.layout == @layout
       and ended.can_freeze == @can_freeze
       and @pasts.size == @layout.pieces.size
-      and every at, past in @pasts { ended.has_past(at, past, @since) }
+      and every at, past in @pasts { has_past(ended, at, past, @since) }
   }
 
 fn Seen.at(self, spot: Spot) -> Record {
@@ -275,7 +136,7 @@ pub fn SpotWatch.end_leg(edit self, grid: Grid, minute: Size, time: Time) {
 fn SpotWatch.past_of(self, grid: Grid, at: Size, stops: [Stop], minute: Size, time: Time) -> Past {
   spec moment = @snapshot(grid)
   proved require @can_read(grid), @leg_ends(minute), stops == @layout.due(minute)
-  claim moment.has_past(at, result, minute)
+  claim has_past(moment, at, result, minute)
 
   piece = @layout.pieces[at]
   :carton(limits) = piece.item.kind else return Past {}
@@ -334,43 +195,6 @@ fn SpotWatch.seen(self, spot: Spot) -> Seen {
     else panic("a carton's past has each of its spots")
 }
 
-// Whether anything below a carton's freezing point comes before the minute that it leaves.
-pub spec fn could_freeze(box: CoolBox, layout: Layout, day: Day, item: Item) -> Bool {
-  opaque
-
-  :carton(Limits { freezes, .. }) = item.kind else return false
-  box.temperature < freezes
-    or (any piece in layout.pieces { piece.item.temperature < freezes })
-    or (any minute, weather in day.minutes {
-      layout.carries(item.name, minute) and weather.air < freezes
-    })
-    or any stop in layout.stops {
-      stop.minute < day.minutes.size
-        and layout.carries(item.name, stop.minute)
-        and stop.fresh.temperature < freezes
-    }
-}
-
-fn meets_frost(box: CoolBox, layout: Layout, day: Day, item: Item) -> Bool {
-  claim result == could_freeze(box, layout, day, item)
-
-  :carton(Limits { freezes, .. }) = item.kind else return false
-  var leaves = day.minutes.size
-  for at, stop in layout.stops {
-    invariant leaves <= day.minutes.size and every minute in 0..day.minutes.size {
-      (minute < leaves)
-        == every done in layout.stops[..at] { done.name != item.name or done.minute > minute }
-    }
-
-    if stop.name == item.name { leaves = min(leaves, stop.minute) }
-  }
-
-  box.temperature < freezes
-    or layout.pieces.any(piece => piece.item.temperature < freezes)
-    or day.minutes[..leaves].any(minute => minute.air < freezes)
-    or layout.stops.any(stop => { stop.minute < leaves and stop.fresh.temperature < freezes })
-}
-
 // Only a carton's surface has spots. All of it starts at one temperature and heat gets in through
 // the surface, so the inside never gets colder or warmer than the surface has been.
 // This leaves out the cartons that have been taken out.
@@ -423,7 +247,7 @@ pub fn SpotWatch.least<K: Ordered>(self, grid: Grid, score: fn(Record) -> K) -> 
     for z in block.corner.z..block.top() {
       for y in block.corner.y..block.back() {
         for x in block.corner.x..block.right() {
-          invariant now.is_least(least, score, at, z, y, x)
+          invariant is_least(now, least, score, at, z, y, x)
 
           point = Point { x, y, z }
           if not block.is_on_surface(point) { continue }
@@ -440,8 +264,8 @@ pub fn SpotWatch.least<K: Ordered>(self, grid: Grid, score: fn(Record) -> K) -> 
 }
 
 // Whether it's the least of the records that come before a cell of a piece.
-spec fn Snapshot.is_least<K: Ordered>(
-  self,
+spec fn is_least<K: Ordered>(
+  moment: Snapshot,
   least: Record?,
   score: fn(Record) -> K,
   piece: Int,
@@ -449,10 +273,11 @@ spec fn Snapshot.is_least<K: Ordered>(
   y: Int,
   x: Int,
 ) -> Bool {
-  (if least is some(best) { @has_record(best) } else { true }) and every other: Record {
+  (if least is some(best) { moment.has_record(best) } else { true }) and every other: Record {
     (at, point) = (other.spot.piece, other.spot.point)
     is_earlier = at < piece or (at == piece and point.is_before(x, y, z))
-    not (@has_record(other) and is_earlier) or (least is some(best) and score(best) <= score(other))
+    not (moment.has_record(other) and is_earlier)
+      or (least is some(best) and score(best) <= score(other))
   }
 }
 
@@ -472,15 +297,6 @@ pub fn SpotWatch.record(self, grid: Grid, spot: Spot) -> Record {
   now = @record_of_leg(grid, spot)
   proof if moment.has_spot(spot) { legs_join(moment, before, now) }
   before.joined(now)
-}
-
-fn Record.joined(self, later: Record) -> Record {
-  Record {
-    spot: @spot,
-    lowest: min(@lowest, later.lowest),
-    highest: max(@highest, later.highest),
-    coldest: min(@coldest, later.coldest),
-  }
 }
 
 // What a spot has been through since the last stop.

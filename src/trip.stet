@@ -7,7 +7,8 @@ import ./exchange { Exchange, ice_when_fresh }
 import ./grid { Grid }
 import ./heat { Temperature, step_milliseconds }
 import ./packing { CoolBox, Layout, Medicine, Piece, Stop, repacking_refills }
-import ./spot_watch { Record, Spot, SpotWatch }
+import ./spot { Record, Spot }
+import ./spot_watch { SpotWatch }
 
 // The minute of the day in which a harm first happened, and the spot that it was worst at.
 pub data Harm { minute: Size, spot: Spot }

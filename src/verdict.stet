@@ -4,9 +4,10 @@ part of trip
 import ./contents { Cartons, Contents, Refill }
 import ./day { Minute }
 import ./edge_lid_watch { EdgeLidChecks }
+import ./frost_risk { could_freeze }
 import ./geometry { Coordinates, Point, Site }
 import ./physics { World }
-import ./spot_watch { Snapshot, could_freeze }
+import ./snapshot { Snapshot }
 
 // A layout in its box, on a day.
 pub spec data Trip { box: CoolBox, layout: Layout, day: Day, contents: Contents }
