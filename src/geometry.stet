@@ -31,6 +31,10 @@ pub spec fn Point.is_before(self, x: Int, y: Int, z: Int) -> Bool {
   @z < z or (@z == z and (@y < y or (@y == y and @x < x)))
 }
 
+pub spec fn Point.is_after(self, last: Point?) -> Bool {
+  if last is some(other) { other.is_before(@x, @y, @z) } else { true }
+}
+
 pub fn Extent.volume(self) -> Size { @width * @depth * @height }
 
 // Lists the cells a row at a time, and a layer at a time from the bottom.
@@ -237,6 +241,26 @@ pub fn Block.is_on_surface(self, point: Point) -> Bool {
   not (@corner.x < point.x < @right() - 1
     and @corner.y < point.y < @back() - 1
     and @corner.z < point.z < @top() - 1)
+}
+
+// The first cell on its surface that comes after one of its cells, or the first of all.
+pub fn Block.next_on_surface(self, last: Point?) -> Point? {
+  proved require if last is some(cell) { @has(cell) }
+  claim if result is some(next) { @has(next) and @is_on_surface(next) and next.is_after(last) }
+  claim every point: Point {
+    if @has(point) and @is_on_surface(point) and point.is_after(last) {
+      result is some(next) and (point == next or point.is_after(next))
+    }
+  }
+
+  Point { x, y, z } = last else return if @has(@corner) { @corner } else { none }
+  if x + 1 < @right() {
+    beside = Point { x: x + 1, y, z }
+    return if @is_on_surface(beside) { beside } else { Point { x: @right() - 1, y, z } }
+  }
+
+  if y + 1 < @back() { return Point { x: @corner.x, y: y + 1, z } }
+  if z + 1 < @top() { Point { ..@corner, z: z + 1 } } else { none }
 }
 
 // Names the faces that a cell of the block lies on. Where the block is one cell thick, the cell is

@@ -107,13 +107,8 @@ pub spec fn Snapshot.coldest_at(self, spot: Spot) -> Int {
   least
 }
 
-// Whether it's on the surface of a carton, and has that carton's limits.
 pub spec fn Snapshot.has_spot(self, spot: Spot) -> Bool {
-  @layout.pieces.get(spot.piece) is some(piece)
-    and piece.item.kind == :carton(spot.limits)
-    and piece.block.has(spot.point)
-    and piece.block.is_on_surface(spot.point)
-    and @can_freeze.get(spot.piece) == spot.can_freeze
+  spot.is_among(@layout.pieces, @can_freeze)
 }
 
 // Whether it says what a spot has really been through.

@@ -11,7 +11,7 @@ import ./heat { Temperature }
 import ./logbook { Logbook }
 import ./packing { CoolBox, Layout, Stop }
 import ./snapshot { Snapshot }
-import ./spot { Record, Spot }
+import ./spot { Record, Spot, Spots }
 
 pub spec fn SpotWatch.snapshot(self, grid: Grid) -> Snapshot {
   Snapshot {
@@ -83,7 +83,7 @@ pub fn SpotWatch.new(box: CoolBox, layout: Layout, day: Day, grid: Grid) -> Spot
     edge_lid_watch: EdgeLidWatch(box, layout, grid),
   }
 
-  watch.open_logbook(grid)
+  watch.open_logbook(layout, grid)
   watch
 }
 
@@ -94,14 +94,14 @@ pub fn SpotWatch.begin_leg(edit self, now: Layout, grid: Grid) {
   claim @snapshot(grid) == Snapshot { ..(old self).snapshot(grid), checks }
 
   @edge_lid_watch = EdgeLidWatch(@box, now, grid)
-  @open_logbook(grid)
+  @open_logbook(now, grid)
 }
 
-fn SpotWatch.open_logbook(edit self, grid: Grid) {
+fn SpotWatch.open_logbook(edit self, now: Layout, grid: Grid) {
   claim @snapshot(grid) == (old self).snapshot(grid)
 
   var gauges = BitSet()
-  @each_spot(spot => { gauges.add(@gauge(grid, spot.point)) })
+  for spot in @spots_in(now) { gauges.add(@gauge(grid, spot.point)) }
   @logbook = Logbook(gauges)
 }
 
@@ -122,7 +122,10 @@ pub fn SpotWatch.end_leg(edit self, grid: Grid, minute: Size, time: Time) {
 
   if not @logbook.is_empty() {
     var cells = BitSet()
-    @each_spot(spot => { cells.add(@box.inside.index_of(spot.point)) })
+    for spot in @spots_in(@layout) {
+      if @is_carried(spot.piece) { cells.add(@box.inside.index_of(spot.point)) }
+    }
+
     @logbooks.push(@logbook.renumbered(cells, cell => @gauge(grid, @box.inside.point_at(cell))))
   }
 
@@ -195,18 +198,13 @@ fn SpotWatch.seen(self, spot: Spot) -> Seen {
     else panic("a carton's past has each of its spots")
 }
 
-// Only a carton's surface has spots. All of it starts at one temperature and heat gets in through
-// the surface, so the inside never gets colder or warmer than the surface has been.
-// This leaves out the cartons that have been taken out.
-fn SpotWatch.each_spot(self, visit: fn(Spot)) {
-  for at, piece in @layout.pieces {
-    :carton(limits) = piece.item.kind else continue
-    if not @is_carried(at) { continue }
-    can_freeze = @can_freeze[at]
-    piece.block.each_point(point => {
-      if piece.block.is_on_surface(point) { visit(Spot { piece: at, point, limits, can_freeze }) }
-    })
+// The spots of the cartons that are in the box when it holds `now`.
+pub fn SpotWatch.spots_in(self, now: Layout) -> Spots {
+  claim every spot: Spot {
+    result.has_left(spot) == spot.is_among(now.pieces, @can_freeze)
   }
+
+  Spots(now.pieces, @can_freeze)
 }
 
 fn SpotWatch.gauge(self, grid: Grid, point: Point) -> Gauge { grid.gauge(@box.grid_point(point)) }
@@ -241,44 +239,21 @@ pub fn SpotWatch.least<K: Ordered>(self, grid: Grid, score: fn(Record) -> K) -> 
   claim every other: Record { not now.has_record(other) or score(result) <= score(other) }
 
   var least: Record? = none
-  for at, piece in @layout.pieces {
-    :carton(limits) = piece.item.kind else continue
-    (block, can_freeze) = (piece.block, @can_freeze[at])
-    for z in block.corner.z..block.top() {
-      for y in block.corner.y..block.back() {
-        for x in block.corner.x..block.right() {
-          invariant is_least(now, least, score, at, z, y, x)
-
-          point = Point { x, y, z }
-          if not block.is_on_surface(point) { continue }
-          record = @record(grid, Spot { piece: at, point, limits, can_freeze })
-          if least is none or (least is some(best) and score(record) < score(best)) {
-            least = record
-          }
-        }
-      }
+  for spot in @spots_in(@layout) {
+    invariant if least is some(best) { now.has_record(best) }
+    invariant every other: Record {
+      not now.has_record(other)
+        or _rest.has_left(other.spot)
+        or (least is some(best) and score(best) <= score(other))
     }
+
+    invariant every other: Spot { not _rest.has_left(other) or now.has_spot(other) }
+
+    record = @record(grid, spot)
+    if least is none or (least is some(best) and score(record) < score(best)) { least = record }
   }
 
   least else panic("a layout has a carton")
-}
-
-// Whether it's the least of the records that come before a cell of a piece.
-spec fn is_least<K: Ordered>(
-  moment: Snapshot,
-  least: Record?,
-  score: fn(Record) -> K,
-  piece: Int,
-  z: Int,
-  y: Int,
-  x: Int,
-) -> Bool {
-  (if least is some(best) { moment.has_record(best) } else { true }) and every other: Record {
-    (at, point) = (other.spot.piece, other.spot.point)
-    is_earlier = at < piece or (at == piece and point.is_before(x, y, z))
-    not (moment.has_record(other) and is_earlier)
-      or (least is some(best) and score(best) <= score(other))
-  }
 }
 
 pub fn SpotWatch.record(self, grid: Grid, spot: Spot) -> Record {
