@@ -7,7 +7,7 @@ spec fn has_past(moment: Snapshot, at: Int, past: Past, minute: Int) -> Bool {
 
   piece = moment.layout.pieces.get(at) else return false
   piece.item.kind is not :carton(_)
-    or ((past.end is none) == moment.layout.carries(piece.item.name, minute) and every spot: Spot {
+    or (past.is_carried == moment.layout.carries(piece.item.name, minute) and every spot: Spot {
       if spot.piece == at and moment.has_spot(spot) {
         past.cells.get(piece.block.position(spot.point)) is some(some(seen))
           and moment.has_record(seen.at(spot))
@@ -52,7 +52,7 @@ proof fn taken_keeps_past(moment: Snapshot, at: Int, past: Past, minute: Int) {
     and ended.layout == moment.layout
     and ended.can_freeze == moment.can_freeze
     and has_past(ended, at, past, moment.since)
-  require past.end is not none, moment.since <= minute
+  require not past.is_carried, moment.since <= minute
   claim has_past(moment, at, past, minute)
 
   piece = moment.layout.pieces.get(at) else never

@@ -1,14 +1,12 @@
-// Finds the part of a carton that has fared worst, and what a thermometer there would have shown.
+// Finds the part of a carton that has fared worst.
 part earlier_legs_proof
 
-import bitset { BitSet }
-import ./day { Day, Reading, Time }
+import ./day { Day }
 import ./edge_lid_watch { EdgeLidChecks, EdgeLidWatch }
 import ./frost_risk { could_freeze, meets_frost }
 import ./geometry { Point, Site, cells_read_back }
-import ./grid { Gauge, Grid }
+import ./grid { Grid }
 import ./heat { Temperature }
-import ./logbook { Logbook }
 import ./packing { CoolBox, Layout, Stop }
 import ./snapshot { Snapshot }
 import ./spot { Record, Spot, Spots }
@@ -32,25 +30,22 @@ pub spec fn SpotWatch.can_read(self, grid: Grid) -> Bool {
     and grid.world.contents.extent == @box.outside()
 }
 
-// What a spot had been through as a leg ended, and its cell's temperature then.
-data Seen { lowest: Temperature, highest: Temperature, coldest: Temperature, latest: Temperature }
+// What a spot had been through as a leg ended.
+data Seen { lowest: Temperature, highest: Temperature, coldest: Temperature }
 
-// What a piece had been through by the last stop, and when it was taken out, if it has been.
+// What a piece had been through by the last stop, and whether it's still in the box.
 // `cells` is in the order of its block, and has a Seen for each spot.
-data Past { cells: List<Seen?> = [], end: Time? = none }
+data Past { cells: List<Seen?> = [], is_carried: Bool = true }
 
 pub type SpotWatch {
   pub readonly box: CoolBox,
   pub readonly layout: read Layout,
   pub readonly can_freeze: List<Bool>,  // for each piece
 
-  // These are of the present leg.
-  logbook: Logbook = Logbook(BitSet()),
-  pub readonly edge_lid_watch: EdgeLidWatch,
+  pub readonly edge_lid_watch: EdgeLidWatch,  // of the present leg
 
   // Each leg has a grid of its own, so these keep what the earlier ones knew.
-  pasts: List<Past> = [],        // one for each piece, once there has been a stop
-  logbooks: List<Logbook> = [],  // their gauges are positions in the box's inside
+  pasts: List<Past> = [],  // one for each piece, once there has been a stop
   pub readonly since: Size = 0,
   pub readonly previous: ProofOnly<Snapshot?> = proof_only(none),
 }
@@ -76,15 +71,12 @@ pub fn SpotWatch.new(box: CoolBox, layout: Layout, day: Day, grid: Grid) -> Spot
   claim result.can_freeze == layout.pieces.map(piece => could_freeze(box, layout, day, piece.item))
   claim result.since == 0 and result.previous is none
 
-  var watch = SpotWatch {
+  SpotWatch {
     box,
     layout,
     can_freeze: layout.pieces.map(piece => meets_frost(box, layout, day, piece.item)),
     edge_lid_watch: EdgeLidWatch(box, layout, grid),
   }
-
-  watch.open_logbook(layout, grid)
-  watch
 }
 
 // Takes up the cartons that are in the grid, straight after stops have left `now` in the box.
@@ -94,15 +86,6 @@ pub fn SpotWatch.begin_leg(edit self, now: Layout, grid: Grid) {
   claim @snapshot(grid) == Snapshot { ..(old self).snapshot(grid), checks }
 
   @edge_lid_watch = EdgeLidWatch(@box, now, grid)
-  @open_logbook(now, grid)
-}
-
-fn SpotWatch.open_logbook(edit self, now: Layout, grid: Grid) {
-  claim @snapshot(grid) == (old self).snapshot(grid)
-
-  var gauges = BitSet()
-  for spot in @spots_in(now) { gauges.add(@gauge(grid, spot.point)) }
-  @logbook = Logbook(gauges)
 }
 
 // Takes in the grid as a minute ends in which the lid was open to this air.
@@ -114,29 +97,20 @@ pub fn SpotWatch.look_under_lid(edit self, grid: Grid, air: Temperature) {
   @edge_lid_watch.look_under_lid(@box, grid, air)
 }
 
-// Keeps all that the grid knows of the cartons, just before the stops of `minute`, at `time`.
-pub fn SpotWatch.end_leg(edit self, grid: Grid, minute: Size, time: Time) {
+// Keeps all that the grid knows of the cartons, just before the stops of `minute`.
+pub fn SpotWatch.end_leg(edit self, grid: Grid, minute: Size) {
   proved require @can_read(grid), @leg_ends(minute)
   claim @box == old @box and @layout == old @layout and @can_freeze == old @can_freeze
   claim @since == minute and @previous == (old self).snapshot(grid)
 
-  if not @logbook.is_empty() {
-    var cells = BitSet()
-    for spot in @spots_in(@layout) {
-      if @is_carried(spot.piece) { cells.add(@box.inside.index_of(spot.point)) }
-    }
-
-    @logbooks.push(@logbook.renumbered(cells, cell => @gauge(grid, @box.inside.point_at(cell))))
-  }
-
   stops = @layout.stops_in(minute)
   ended: ProofOnly<Snapshot?> = proof_only(@snapshot(grid))
-  @pasts = List.filled_by(@layout.pieces.size, at => @past_of(grid, at, stops, minute, time))
+  @pasts = List.filled_by(@layout.pieces.size, at => @past_of(grid, at, stops, minute))
   @since = minute
   @previous = ended
 }
 
-fn SpotWatch.past_of(self, grid: Grid, at: Size, stops: [Stop], minute: Size, time: Time) -> Past {
+fn SpotWatch.past_of(self, grid: Grid, at: Size, stops: [Stop], minute: Size) -> Past {
   spec moment = @snapshot(grid)
   proved require @can_read(grid), @leg_ends(minute), stops == @layout.due(minute)
   claim has_past(moment, at, result, minute)
@@ -164,7 +138,7 @@ fn SpotWatch.past_of(self, grid: Grid, at: Size, stops: [Stop], minute: Size, ti
     cells_read_back(piece.block, spot.point)
   }
 
-  Past { cells, end: if stops.any(stop => stop.removes(piece)) { time } else { none } }
+  Past { cells, is_carried: not stops.any(stop => stop.removes(piece)) }
 }
 
 // It's none for a cell that's inside its carton.
@@ -176,7 +150,7 @@ fn SpotWatch.see(self, grid: Grid, spot: Spot) -> Seen? {
 
   if not @layout.pieces[spot.piece].block.is_on_surface(spot.point) { return none }
   Record { lowest, highest, coldest, .. } = @record(grid, spot)
-  Seen { lowest, highest, coldest, latest: grid.latest(@gauge(grid, spot.point)) }
+  Seen { lowest, highest, coldest }
 }
 
 // Whether no stop comes between the present leg's start and this later minute.
@@ -185,7 +159,7 @@ pub spec fn SpotWatch.leg_ends(self, minute: Int) -> Bool {
 }
 
 // Whether a carton is still in the box.
-fn SpotWatch.is_carried(self, piece: Size) -> Bool { @pasts.get(piece)?.end is none }
+fn SpotWatch.is_carried(self, piece: Size) -> Bool { @pasts.get(piece)?.is_carried else true }
 
 // What a spot had been through by the last stop.
 fn SpotWatch.seen(self, spot: Spot) -> Seen {
@@ -205,30 +179,6 @@ pub fn SpotWatch.spots_in(self, now: Layout) -> Spots {
   }
 
   Spots(now.pieces, @can_freeze)
-}
-
-fn SpotWatch.gauge(self, grid: Grid, point: Point) -> Gauge { grid.gauge(@box.grid_point(point)) }
-
-// Every spot is logged, because which one gets the thermometer isn't known until the day is over.
-pub fn SpotWatch.log(edit self, time: Time, grid: Grid) {
-  claim @snapshot(grid) == (old self).snapshot(grid)
-
-  @logbook.add(time, gauge => grid.latest(gauge))
-}
-
-// If its carton was taken out, they end with one at that time.
-pub fn SpotWatch.readings(self, grid: Grid, spot: Spot) -> List<Reading> {
-  cell = @box.inside.index_of(spot.point)
-  var readings = List<Reading>()
-  for logbook in @logbooks {
-    if logbook.has(cell) { readings.append(logbook.readings(cell)) }
-  }
-
-  time =
-    @pasts.get(spot.piece)?.end else return readings + @logbook.readings(@gauge(grid, spot.point))
-  last = Reading { time, temperature: @seen(spot).latest }
-  if readings.last()?.time != time { readings.push(last) }
-  readings
 }
 
 // Returns the record with the least score, or the first of them if there's a tie.

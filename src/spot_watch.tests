@@ -1,6 +1,8 @@
+import ./day { Reading }
 import ./heat { air }
 import ./packing { Item }
 import ./plan
+import ./thermometer_log { ThermometerLog }
 
 test "a spot's record and readings go on past a stop, unless its carton is taken out" {
   described = plan.read("""
@@ -25,24 +27,27 @@ test "a spot's record and readings go on past a stop, unless its carton is taken
   // Both get warm before the stop, and the one that's left gets cold after it.
   var grid = Grid(box.pack(layout), 1, medicines.map(it => box.cartons_of(layout, it)))
   var watch = SpotWatch(box, layout, described.day, grid)
+  var log = ThermometerLog(box, layout, watch.spots_in(layout), grid)
   for _ in 0..20 { grid.step(3000, false) }
   grid.observe()
-  watch.log(60, grid)
+  log.add(60, grid)
   warm = watch.record(grid, hexa)
-  watch.end_leg(grid, 90, 90)
-
   rest = layout.after(layout.stops)
+  log.end_leg(watch.spots_in(layout), grid, 90, rest)
+  watch.end_leg(grid, 90)
+
   cartons = medicines.map(it => box.cartons_of(rest, it))
   grid = grid.repacked(box.pack(rest), box.refills(layout.pieces, layout.stops), cartons)
   watch.begin_leg(rest, grid)
+  log.begin_leg(watch.spots_in(rest), grid)
   for _ in 0..200 { grid.step(-3000, false) }
   grid.observe()
-  watch.log(120, grid)
+  log.add(120, grid)
 
   cold = watch.record(grid, polio)
   expect warm.highest > 500 and watch.record(grid, hexa) == warm
   expect cold.highest >= warm.highest and cold.coldest <= cold.lowest < 0
   first = Reading { time: 60, temperature: warm.highest }
-  expect watch.readings(grid, hexa) == [first, Reading { ..first, time: 90 }]
-  expect watch.readings(grid, polio) == [first, Reading { time: 120, temperature: cold.lowest }]
+  expect log.readings(grid, hexa) == [first, Reading { ..first, time: 90 }]
+  expect log.readings(grid, polio) == [first, Reading { time: 120, temperature: cold.lowest }]
 }

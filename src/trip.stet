@@ -9,6 +9,7 @@ import ./heat { Temperature, step_milliseconds }
 import ./packing { CoolBox, Layout, Medicine, Piece, Stop, repacking_refills }
 import ./spot { Record, Spot }
 import ./spot_watch { SpotWatch }
+import ./thermometer_log { ThermometerLog }
 
 // The minute of the day in which a harm first happened, and the spot that it was worst at.
 pub data Harm { minute: Size, spot: Spot }
@@ -81,6 +82,7 @@ pub fn simulate(
   cartons = medicines.map(medicine => box.cartons_of(layout, medicine))
   var grid = Grid(packed_box(box, layout) else panic("the layout is for this box"), bands, cartons)
   var watch = SpotWatch(box, layout, day, grid)
+  var log = ThermometerLog(box, layout, watch.spots_in(layout), grid)
   spec trip = Trip { box, layout, day, contents: grid.world.contents }
 
   packed = grid.totals()
@@ -99,10 +101,13 @@ pub fn simulate(
       for stop in stops { exchanges.push(Exchange(box, now, grid, stop)) }
       gained += grid.totals().gained
       proof leg_is_unbroken(trip, minute)
-      watch.end_leg(grid, minute, day.start + minute)
+      next = now.after(stops)
+      log.end_leg(watch.spots_in(now), grid, day.start + minute, next)
+      watch.end_leg(grid, minute)
       grid = repack(proof_only(trip), proof_only(minute), box, now, stops, medicines, grid)
-      now = now.after(stops)
+      now = next
       watch.begin_leg(now, grid)
+      log.begin_leg(watch.spots_in(now), grid)
     }
 
     prove now == layout.during(minute) and trip.can_repack(minute + 1)
@@ -144,7 +149,7 @@ pub fn simulate(
     }
 
     time = day.start + minute + 1
-    if time % 60 == 0 or time == day.end() { watch.log(time, grid) }
+    if time % 60 == 0 or time == day.end() { log.add(time, grid) }
   }
 
   prove trip_of(box, day, layout) == trip
@@ -175,7 +180,7 @@ pub fn simulate(
     gained,
     exchanges,
     thermometer: watch.record(grid, deciding),
-    readings: watch.readings(grid, deciding),
+    readings: log.readings(grid, deciding),
   }
 }
 
