@@ -2,6 +2,7 @@
 import ./contents { Contents }
 import ./day { Minute }
 import ./heat { Temperature, coldest, warmest }
+import ./history { History }
 import ./lanes { Extremes, Lane, Narrow, Wide, lanes, load }
 import ./patterns { Place, Tables }
 import ./physics { World }
@@ -20,13 +21,11 @@ pub type CellWatch {
   latest: List<Narrow>,
 }
 
-// What a cell has been through.
-pub data History { lowest: Temperature, highest: Temperature, latest: Temperature }
-
-pub spec fn History.is_of(self, world: World, x: Int, y: Int, z: Int) -> Bool {
-  @lowest == world.lowest(x, y, z)
-    and @highest == world.highest(x, y, z)
-    and @latest == world.temperature(x, y, z)
+// Whether it's what the cell has been through, counting none of its faces.
+pub spec fn is_history_of(history: History, world: World, x: Int, y: Int, z: Int) -> Bool {
+  history.lowest == world.lowest(x, y, z)
+    and history.highest == world.highest(x, y, z)
+    and history.coldest == history.lowest
 }
 
 spec fn Watched.fits(self, shape: Shape, tables: Tables, contents: Contents) -> Bool {
@@ -300,9 +299,10 @@ pub spec fn CellWatch.watches(self, at: Int, index: Int) -> Bool {
 }
 
 pub fn CellWatch.history(self, at: Size, lane: Lane) -> History {
-  History {
-    lowest: Temperature(@extremes[at].lowest[lane]),
-    highest: Temperature(@extremes[at].highest[lane]),
-    latest: Temperature(@latest[at][lane]),
-  }
+  lowest = Temperature(@extremes[at].lowest[lane])
+  History { lowest, highest: Temperature(@extremes[at].highest[lane]), coldest: lowest }
+}
+
+pub fn CellWatch.temperature(self, at: Size, lane: Lane) -> Temperature {
+  Temperature(@latest[at][lane])
 }

@@ -10,7 +10,7 @@ spec fn has_past(moment: Snapshot, at: Int, past: Past, minute: Int) -> Bool {
     or (past.is_carried == moment.layout.carries(piece.item.name, minute) and every spot: Spot {
       if spot.piece == at and moment.has_spot(spot) {
         past.cells.get(piece.block.position(spot.point)) is some(some(seen))
-          and moment.has_record(seen.at(spot))
+          and moment.has_record(Record { spot, history: seen })
       }
     })
 }
@@ -35,7 +35,7 @@ proof fn legs_join(moment: Snapshot, before: Record, now: Record) {
   require moment.had_record(before), moment.layout.carries(name, moment.since)
   require leg.has_record(now), now.spot == before.spot
 
-  claim moment.has_record(before.joined(now))
+  claim moment.has_record(Record { ..now, history: before.history.joined(now.history) })
 
   ended = moment.previous else never
   prove every site: Site {
@@ -59,10 +59,10 @@ proof fn taken_keeps_past(moment: Snapshot, at: Int, past: Past, minute: Int) {
   prove every spot: Spot {
     if spot.piece == at and moment.has_spot(spot) {
       past.cells.get(piece.block.position(spot.point)) is some(some(seen))
-        and moment.has_record(seen.at(spot))
+        and moment.has_record(Record { spot, history: seen })
     }
   } by {
     some(some(seen)) = past.cells.get(piece.block.position(spot.point)) else never
-    taken_keeps_record(moment, seen.at(spot))
+    taken_keeps_record(moment, Record { spot, history: seen })
   }
 }

@@ -1,14 +1,15 @@
 // A box as a three-dimensional grid of cells, which pass heat to their neighbors.
 import parallel
 import ./band { Band, Borders, Harms, Totals }
-import ./cell_watch { History }
+import ./cell_watch { is_history_of }
 import ./contents { Cartons, Contents, Refill, is_refilled }
 import ./day { Minute }
 import ./fold { Fold, folding_is_exact, folding_keeps_extremes, folding_starts_alike }
 import ./geometry { Extent, Point, Site }
 import ./heat { Temperature }
 import ./heats { Heats, starts_with, world_of }
-import ./lanes { lanes }
+import ./history { History }
+import ./lanes { Lane, lanes }
 import ./patterns { Patterns, Tables }
 import ./physics { World, heat_is_conserved, melting_ice_stays_at_zero }
 import ./physics { stops_conserve_heat, stops_keep_heat }
@@ -300,23 +301,45 @@ pub fn Grid.is_in_range(self) -> Bool { @bands.all(band => band.is_in_range(@tab
 
 // What a cell of a carton has been through, as of the last `observe`.
 pub fn Grid.history(self, point: Point) -> History {
-  claim if @is_observed() and @has(point) { result.is_of(@world, point.x, point.y, point.z) }
-
-  // Melting ice stays at its melting point until it is gone.
-  claim if @is_observed() and @has(point) and @world.is_melting(point.x, point.y, point.z) {
-    result.latest == 0
-  } by {
-    melting_ice_stays_at_zero(@world, point.x, point.y, point.z)
+  claim if @is_observed() and @has(point) {
+    is_history_of(result, @world, point.x, point.y, point.z)
   }
 
   proof if @has(point) {
     folding_keeps_extremes(@fold, @world, @folded, point.x, point.y, point.z)
   }
 
+  (band, vector, lane) = @find_watched(point)
+  @bands[band].cell_watch.history(vector, lane)
+}
+
+// The temperature of a cell of a carton, as of the last `observe`.
+pub fn Grid.latest_at(self, point: Point) -> Temperature {
+  claim if @is_observed() and @has(point) {
+    result == @world.temperature(point.x, point.y, point.z)
+  }
+
+  // Melting ice stays at its melting point until it is gone.
+  claim if @is_observed() and @has(point) and @world.is_melting(point.x, point.y, point.z) {
+    result == 0
+  } by {
+    melting_ice_stays_at_zero(@world, point.x, point.y, point.z)
+  }
+
+  proof if @has(point) {
+    folding_is_exact(@fold, @world, @folded, point.x, point.y, point.z)
+  }
+
+  (band, vector, lane) = @find_watched(point)
+  @bands[band].cell_watch.temperature(vector, lane)
+}
+
+// Returns the band that has a carton's cell, its vector's position in the watch, and its lane.
+inline fn Grid.find_watched(self, point: Point) -> (Size, Size, Lane) {
   kept = @fold.point(point)
-  band = @bands[@band_at(kept.z)]
-  (vector, lane) = band.find_watched(proof_only(@tables), kept)
-  band.cell_watch.history(vector, lane)
+  band = @band_at(kept.z)
+  (vector, lane) = @bands[band].find_watched(proof_only(@tables), kept)
+  (band, vector, lane)
 }
 
 // The coldest that a site of a medicine's carton has been, as of the last `observe`.
@@ -330,9 +353,7 @@ pub fn Grid.lowest_at(self, point: Point, site: Site) -> Temperature {
 }
 
 pub fn Grid.gauge(self, point: Point) -> Gauge {
-  kept = @fold.point(point)
-  band = @band_at(kept.z)
-  (vector, lane) = @bands[band].find_watched(proof_only(@tables), kept)
+  (band, vector, lane) = @find_watched(point)
   (band * @most_watched + vector) * lanes + lane
 }
 
@@ -345,7 +366,7 @@ fn Grid.band_at(self, z: Size) -> Size {
 // A gauge's temperature at the last `observe`.
 pub fn Grid.latest(self, gauge: Gauge) -> Temperature {
   band = @bands[gauge / lanes / @most_watched]
-  band.cell_watch.history(gauge / lanes % @most_watched, gauge % lanes).latest
+  band.cell_watch.temperature(gauge / lanes % @most_watched, gauge % lanes)
 }
 
 pub fn Grid.totals(self) -> Totals {

@@ -5,6 +5,7 @@ import ./exchange { Exchange }
 import ./flat { FlatGrid }
 import ./geometry { Block, Point }
 import ./heat { Temperature, step_milliseconds }
+import ./history { History }
 import ./packing { CoolBox, Layout, Medicine, Piece, Stop }
 import ./spot { Record, Spot }
 import ./trip { Fate, Harm, Outcome }
@@ -65,7 +66,7 @@ pub fn simulate(box: CoolBox, day: Day, layouts: [Layout], position: Size) -> Ou
         (carton, point) = (pieces[record.spot.piece], record.spot.point)
         if carton.item.kind is not :carton(_) or not is_exposed(pieces, point) { continue }
         exposed = lid_face(box, grid, box.grid_point(point), weather.air)
-        record.coldest = min(record.coldest, exposed)
+        record.history.coldest = min(record.history.coldest, exposed)
       }
     }
 
@@ -77,7 +78,7 @@ pub fn simulate(box: CoolBox, day: Day, layouts: [Layout], position: Size) -> Ou
       if record.warm_margin() < 0 { fate.too_warm = fate.too_warm else minute }
     }
 
-    coldest = least(records, record => (record.cold_margin(), record.lowest))
+    coldest = least(records, record => (record.cold_margin(), record.history.lowest))
     if frozen is none and coldest.cold_margin() < 0 { frozen = Harm { minute, spot: coldest.spot } }
 
     warmest = least(records, record => record.warm_margin())
@@ -95,7 +96,7 @@ pub fn simulate(box: CoolBox, day: Day, layouts: [Layout], position: Size) -> Ou
     }
   }
 
-  nearest = least(records, record => (record.margin(), -record.lowest))
+  nearest = least(records, record => (record.margin(), -record.history.lowest))
   spot = frozen?.spot else too_warm?.spot else nearest.spot
   deciding = records.find_where(record => record.spot == spot) else panic("each spot has a record")
   whole_day = day.minutes.size
@@ -105,8 +106,8 @@ pub fn simulate(box: CoolBox, day: Day, layouts: [Layout], position: Size) -> Ou
     too_warm,
     fates: fates.values(),
     safe_minutes: min(frozen?.minute else whole_day, too_warm?.minute else whole_day),
-    coldest: least(records, record => record.coldest).coldest,
-    warmest: least(records, record => -record.highest).highest,
+    coldest: least(records, record => record.history.coldest).history.coldest,
+    warmest: least(records, record => -record.history.highest).history.highest,
     margin: nearest.margin(),
     cold_margin: records.filter(it => it.spot.can_freeze).map(it => it.cold_margin()).min(),
     ice_packed: ice_packed.sum(),
@@ -172,10 +173,13 @@ fn look(edit records: [Record], faces: [List<Face>?], box: CoolBox, grid: FlatGr
   for at, edit record in records {
     its_faces = faces[at] else continue
     temperature = grid.temperature_at(box.grid_point(record.spot.point))
-    record.lowest = min(record.lowest, temperature)
-    record.highest = max(record.highest, temperature)
-    record.coldest = min(record.coldest, temperature)
-    for face in its_faces { record.coldest = min(record.coldest, face.temperature(grid)) }
+    edit history = record.history
+    history.lowest = min(history.lowest, temperature)
+    history.highest = max(history.highest, temperature)
+    history.coldest = min(history.coldest, temperature)
+    for face in its_faces {
+      history.coldest = min(history.coldest, face.temperature(grid))
+    }
   }
 }
 
@@ -250,13 +254,14 @@ fn first_records(box: CoolBox, day: Day, layout: Layout) -> List<Record> {
       + day.minutes[..leaves].map(minute => minute.air)
       + [box.temperature]
     can_freeze = sources.any(source => source < limits.freezes)
+    packed = item.temperature
+    history = History { lowest: packed, highest: packed, coldest: packed }
     block.each_point(point => {
       if [block.corner.x, block.right() - 1].has(point.x)
           or [block.corner.y, block.back() - 1].has(point.y)
           or [block.corner.z, block.top() - 1].has(point.z) {
         spot = Spot { piece: at, point, limits, can_freeze }
-        packed = item.temperature
-        records.push(Record { spot, lowest: packed, highest: packed, coldest: packed })
+        records.push(Record { spot, history })
       }
     })
   }

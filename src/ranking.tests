@@ -1,6 +1,7 @@
 import ./contents { Limits }
 import ./day { Minute }
 import ./geometry { Point }
+import ./history { History }
 import ./spot { Record, Spot }
 import ./trip { Fate, Harm }
 
@@ -36,7 +37,7 @@ fn order(results: [Result], priority: Medicine? = none) -> List<Int> {
       ice_left,
       gained: 0,
       exchanges: [],
-      thermometer: Record { spot, lowest: 0, highest: 0, coldest: 0 },
+      thermometer: Record { spot, history: History { lowest: 0, highest: 0, coldest: 0 } },
       readings: [],
     })
   }

@@ -5,6 +5,7 @@ import ./drawing
 import ./exchange { Exchange }
 import ./geometry { Point }
 import ./heat { CellSize, Temperature, joules }
+import ./history { History }
 import ./packing { Medicine, Piece, Stop }
 import ./plan { Plan }
 import ./spot { Record }
@@ -77,7 +78,7 @@ fn harm_lines(plan: Plan, fates: [Fate], what: Str, minute_of: fn(Fate) -> Size?
 // Says where to put a thermometer in one layout, and what it should show.
 fn thermometer_guide(plan: Plan, outcome: Outcome) -> Text {
   layout = plan.layouts[outcome.layout]
-  Record { spot, lowest, highest, .. } = outcome.thermometer
+  Record { spot, history: History { lowest, highest, .. } } = outcome.thermometer
   carton = layout.pieces[spot.piece]
   place = place_text(carton.item.name, carton.block.faces_at(spot.point))
   cell_size = plan.box.cell_size
@@ -154,7 +155,7 @@ fn reading_row(reading: Reading) -> List<Text> {
 
 fn reason(outcome: Outcome) -> Text {
   record = outcome.thermometer
-  surface = "The carton's surface there falls to {degrees(record.coldest, :down)}."
+  surface = "The carton's surface there falls to {degrees(record.history.coldest, :down)}."
   if outcome.frozen is not none { return "No medicine freezes sooner than there.\n{surface}" }
   if outcome.too_warm is not none { return "No medicine gets too warm sooner than there." }
   if record.margin() == record.warm_margin() {

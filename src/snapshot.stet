@@ -114,9 +114,9 @@ pub spec fn Snapshot.has_spot(self, spot: Spot) -> Bool {
 // Whether it says what a spot has really been through.
 pub spec fn Snapshot.has_record(self, record: Record) -> Bool {
   @has_spot(record.spot)
-    and record.lowest == @lowest_at(@name_at(record.spot), record.spot.point, :middle)
-    and record.highest == @highest(@name_at(record.spot), record.spot.point)
-    and record.coldest == @coldest_at(record.spot)
+    and record.history.lowest == @lowest_at(@name_at(record.spot), record.spot.point, :middle)
+    and record.history.highest == @highest(@name_at(record.spot), record.spot.point)
+    and record.history.coldest == @coldest_at(record.spot)
 }
 
 // Whether it's what a spot of this trip had been through when the last leg ended.

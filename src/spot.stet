@@ -1,7 +1,7 @@
 // The places on a carton that are judged, and how near each has come to its limits.
 import ./contents { Limits }
 import ./geometry { Point }
-import ./heat { Temperature }
+import ./history { History }
 import ./packing { Piece }
 
 // A cell on a carton's surface. All of a carton starts at one temperature and heat gets in through
@@ -66,24 +66,14 @@ pub Spots is Iterator {
   }
 }
 
-// What a spot has been through. `lowest` and `highest` are its cell's, which a thermometer shows.
-// `coldest` is the lowest that it has been in its cell, at a face or an edge, or under the lid.
-pub data Record { spot: Spot, lowest: Temperature, highest: Temperature, coldest: Temperature }
+// What a spot has been through.
+pub data Record { spot: Spot, history: History }
 
 // These are below 0 once the medicine is harmed.
-pub fn Record.cold_margin(self) -> Int { Int(@coldest) - @spot.limits.freezes }
-pub fn Record.warm_margin(self) -> Int { Int(@spot.limits.warm) - @highest }
+pub fn Record.cold_margin(self) -> Int { Int(@history.coldest) - @spot.limits.freezes }
+pub fn Record.warm_margin(self) -> Int { Int(@spot.limits.warm) - @history.highest }
 
 // A carton that lies on melting ice gets very near to 0 °C, but that alone is no danger.
 pub fn Record.margin(self) -> Int {
   if @spot.can_freeze { min(@cold_margin(), @warm_margin()) } else { @warm_margin() }
-}
-
-pub fn Record.joined(self, later: Record) -> Record {
-  Record {
-    spot: @spot,
-    lowest: min(@lowest, later.lowest),
-    highest: max(@highest, later.highest),
-    coldest: min(@coldest, later.coldest),
-  }
 }

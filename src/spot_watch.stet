@@ -7,6 +7,7 @@ import ./frost_risk { could_freeze, meets_frost }
 import ./geometry { Point, Site, cells_read_back }
 import ./grid { Grid }
 import ./heat { Temperature }
+import ./history { History }
 import ./packing { CoolBox, Layout, Stop }
 import ./snapshot { Snapshot }
 import ./spot { Record, Spot, Spots }
@@ -30,12 +31,9 @@ pub spec fn SpotWatch.can_read(self, grid: Grid) -> Bool {
     and grid.world.contents.extent == @box.outside()
 }
 
-// What a spot had been through as a leg ended.
-data Seen { lowest: Temperature, highest: Temperature, coldest: Temperature }
-
 // What a piece had been through by the last stop, and whether it's still in the box.
-// `cells` is in the order of its block, and has a Seen for each spot.
-data Past { cells: List<Seen?> = [], is_carried: Bool = true }
+// `cells` is in the order of its block, and has a History for each spot.
+data Past { cells: List<History?> = [], is_carried: Bool = true }
 
 pub type SpotWatch {
   pub readonly box: CoolBox,
@@ -57,10 +55,6 @@ pub type SpotWatch {
       and @pasts.size == @layout.pieces.size
       and every at, past in @pasts { has_past(ended, at, past, @since) }
   }
-
-fn Seen.at(self, spot: Spot) -> Record {
-  Record { spot, lowest: @lowest, highest: @highest, coldest: @coldest }
-}
 
 pub fn SpotWatch.new(box: CoolBox, layout: Layout, day: Day, grid: Grid) -> SpotWatch {
   from layout
@@ -132,7 +126,7 @@ fn SpotWatch.past_of(self, grid: Grid, at: Size, stops: [Stop], minute: Size) ->
   prove every spot: Spot {
     if spot.piece == at and moment.has_spot(spot) {
       cells.get(piece.block.position(spot.point)) is some(some(seen))
-        and moment.has_record(seen.at(spot))
+        and moment.has_record(Record { spot, history: seen })
     }
   } by {
     cells_read_back(piece.block, spot.point)
@@ -142,15 +136,14 @@ fn SpotWatch.past_of(self, grid: Grid, at: Size, stops: [Stop], minute: Size) ->
 }
 
 // It's none for a cell that's inside its carton.
-fn SpotWatch.see(self, grid: Grid, spot: Spot) -> Seen? {
+fn SpotWatch.see(self, grid: Grid, spot: Spot) -> History? {
   proved require @can_read(grid)
   claim if @snapshot(grid).has_spot(spot) {
-    result is some(seen) and @snapshot(grid).has_record(seen.at(spot))
+    result is some(seen) and @snapshot(grid).has_record(Record { spot, history: seen })
   }
 
   if not @layout.pieces[spot.piece].block.is_on_surface(spot.point) { return none }
-  Record { lowest, highest, coldest, .. } = @record(grid, spot)
-  Seen { lowest, highest, coldest }
+  @record(grid, spot).history
 }
 
 // Whether no stop comes between the present leg's start and this later minute.
@@ -162,9 +155,9 @@ pub spec fn SpotWatch.leg_ends(self, minute: Int) -> Bool {
 fn SpotWatch.is_carried(self, piece: Size) -> Bool { @pasts.get(piece)?.is_carried else true }
 
 // What a spot had been through by the last stop.
-fn SpotWatch.seen(self, spot: Spot) -> Seen {
+fn SpotWatch.seen(self, spot: Spot) -> History {
   claim if @previous is some(ended) and ended.has_spot(spot) {
-    ended.has_record(result.at(spot))
+    ended.has_record(Record { spot, history: result })
       and @is_carried(spot.piece) == @layout.carries(ended.name_at(spot), @since)
   }
 
@@ -213,7 +206,7 @@ pub fn SpotWatch.record(self, grid: Grid, spot: Spot) -> Record {
 
   spec moment = @snapshot(grid)
   if @pasts.is_empty() { return @record_of_leg(grid, spot) }
-  before = @seen(spot).at(spot)
+  before = Record { spot, history: @seen(spot) }
   if not @is_carried(spot.piece) {
     proof if moment.has_spot(spot) { taken_keeps_record(moment, before) }
     return before
@@ -221,7 +214,7 @@ pub fn SpotWatch.record(self, grid: Grid, spot: Spot) -> Record {
 
   now = @record_of_leg(grid, spot)
   proof if moment.has_spot(spot) { legs_join(moment, before, now) }
-  before.joined(now)
+  Record { spot, history: before.history.joined(now.history) }
 }
 
 // What a spot has been through since the last stop.
@@ -233,12 +226,12 @@ fn SpotWatch.record_of_leg(self, grid: Grid, spot: Spot) -> Record {
 
   (block, point) = (@layout.pieces[spot.piece].block, @box.grid_point(spot.point))
   history = grid.history(point)
-  var coldest = min(history.lowest, @edge_lid_watch.lowest(spot.piece, spot.point))
+  var coldest = min(history.coldest, @edge_lid_watch.lowest(spot.piece, spot.point))
   for site in Site.all {
     if site is not :middle and block.is_judged_at(spot.point, site) {
       coldest = min(coldest, grid.lowest_at(point, site))
     }
   }
 
-  Record { spot, lowest: history.lowest, highest: history.highest, coldest }
+  Record { spot, history: History { ..history, coldest } }
 }

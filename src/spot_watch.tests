@@ -31,7 +31,7 @@ test "a spot's record and readings go on past a stop, unless its carton is taken
   for _ in 0..20 { grid.step(3000, false) }
   grid.observe()
   log.add(60, grid)
-  warm = watch.record(grid, hexa)
+  warm = watch.record(grid, hexa).history
   rest = layout.after(layout.stops)
   log.end_leg(watch.spots_in(layout), grid, 90, rest)
   watch.end_leg(grid, 90)
@@ -44,8 +44,8 @@ test "a spot's record and readings go on past a stop, unless its carton is taken
   grid.observe()
   log.add(120, grid)
 
-  cold = watch.record(grid, polio)
-  expect warm.highest > 500 and watch.record(grid, hexa) == warm
+  cold = watch.record(grid, polio).history
+  expect warm.highest > 500 and watch.record(grid, hexa).history == warm
   expect cold.highest >= warm.highest and cold.coldest <= cold.lowest < 0
   first = Reading { time: 60, temperature: warm.highest }
   expect log.readings(grid, hexa) == [first, Reading { ..first, time: 90 }]

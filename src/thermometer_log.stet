@@ -51,7 +51,7 @@ pub fn ThermometerLog.end_leg(edit self, spots: Spots, grid: Grid, time: Time, n
     cells.add(@box.inside.index_of(spot.point))
     if next.pieces[spot.piece].item.kind is not :carton(_) {
       @left_at[spot.piece] = time
-      @on_leaving.put(spot, grid.latest(@gauge(grid, spot.point)))
+      @on_leaving.put(spot, grid.latest_at(@box.grid_point(spot.point)))
     }
   }
 

@@ -141,7 +141,8 @@ pub fn simulate(
     )
     proof unharmed_fates_are_safe(trip, fates, medicines, minute + 1)
     if frozen is none and fates.any(fate => fate.frozen is not none) {
-      frozen = find_harm(watch, grid, minute, record => (record.cold_margin(), record.lowest))
+      frozen =
+        find_harm(watch, grid, minute, record => (record.cold_margin(), record.history.lowest))
     }
 
     if too_warm is none and fates.any(fate => fate.too_warm is not none) {
@@ -161,7 +162,7 @@ pub fn simulate(
   }
 
   // Of the spots that came equally near to a limit, the least cooled would be the first to warm.
-  nearest = watch.least(grid, record => (record.margin(), -record.lowest))
+  nearest = watch.least(grid, record => (record.margin(), -record.history.lowest))
   deciding = frozen?.spot else too_warm?.spot else nearest.spot
   frostiest = watch.least(grid, record => (not record.spot.can_freeze, record.cold_margin()))
   whole_day = day.minutes.size
@@ -171,8 +172,8 @@ pub fn simulate(
     too_warm,
     fates,
     safe_minutes: min(frozen?.minute else whole_day, too_warm?.minute else whole_day),
-    coldest: watch.least(grid, record => record.coldest).coldest,
-    warmest: watch.least(grid, record => -record.highest).highest,
+    coldest: watch.least(grid, record => record.history.coldest).history.coldest,
+    warmest: watch.least(grid, record => -record.history.highest).history.highest,
     margin: nearest.margin(),
     cold_margin: if frostiest.spot.can_freeze { frostiest.cold_margin() } else { none },
     ice_packed: now.pieces.sum(piece => ice_when_fresh(piece)),

@@ -4,6 +4,7 @@ import ./day { Minute }
 import ./flat { FlatGrid }
 import ./geometry { Block, Extent, Point }
 import ./heat { Material, carton, ice_pack }
+import ./history { History }
 import ./model
 import ./packing { Item, Kind, Piece }
 import ./plan { Plan }
@@ -80,8 +81,8 @@ test "two cartons of one medicine have a face between them" {
 
   record = SpotWatch(box, layout, described.day, grid).record(grid, spot)
   beyond = grid.history(box.grid_point(spot.point.beyond(:right))).lowest
-  expect beyond < record.coldest < record.lowest
-  expect record.coldest == (record.lowest + beyond).floor_div(2)
+  expect beyond < record.history.coldest < record.history.lowest
+  expect record.history.coldest == (record.history.lowest + beyond).floor_div(2)
 }
 
 test "hard ice freezes a carton at once, from whichever side, edge or corner it touches" {
@@ -276,7 +277,7 @@ test "agrees with looking at every cell and face of every carton after every ste
   expect outcome.gained == grid.gained
 
   // The thermometer is shown at the harm that decides the verdict.
-  Record { spot, coldest, highest, .. } = outcome.thermometer
+  Record { spot, history: History { coldest, highest, .. } } = outcome.thermometer
   carton = described.layouts[0].pieces[spot.piece]
   expect carton.block.has(spot.point) and carton.item.kind == :carton(spot.limits)
   expect (coldest < spot.limits.freezes) == not frozen.is_empty()
@@ -511,5 +512,6 @@ test "a frost in the last minute of the longest trip is found, at the thermomete
     and harm.spot == outcome.thermometer.spot
   expect outcome.safe_minutes == 5998 and outcome.too_warm is none
   expect outcome.readings.size == 100 and outcome.readings[..99].all(it => it.temperature == 500)
-  expect outcome.readings[99] == Reading { time: 5999, temperature: outcome.thermometer.lowest }
+  expect outcome.readings[99]
+    == Reading { time: 5999, temperature: outcome.thermometer.history.lowest }
 }

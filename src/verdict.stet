@@ -216,13 +216,17 @@ pub spec fn Trip.has_thermometer(self, outcome: Outcome) -> Bool {
 // Whether it has the coldest and the warmest that any spot has been, and the least margin.
 pub spec fn Trip.has_extremes(self, outcome: Outcome) -> Bool {
   end = @after(@length())
-  (any record: Record { end.has_record(record) and record.coldest == outcome.coldest })
-    and (any record: Record { end.has_record(record) and record.highest == outcome.warmest })
+  (any record: Record {
+    end.has_record(record) and record.history.coldest == outcome.coldest
+  })
+    and (any record: Record {
+      end.has_record(record) and record.history.highest == outcome.warmest
+    })
     and (any record: Record { end.has_record(record) and record.margin() == outcome.margin })
     and every other: Record {
       not end.has_record(other)
-        or (outcome.coldest <= other.coldest
-          and other.highest <= outcome.warmest
+        or (outcome.coldest <= other.history.coldest
+          and other.history.highest <= outcome.warmest
           and outcome.margin <= other.margin())
     }
 }
