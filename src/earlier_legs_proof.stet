@@ -1,21 +1,9 @@
 // Proves that a spot's record is carried from leg to leg. None of this is compiled.
-part of spot_watch
+part of earlier_legs
 
-// Whether a carton's past has its spots' records, and says if it's still there in a later minute.
-spec fn has_past(moment: Snapshot, at: Int, past: Past, minute: Int) -> Bool {
-  opaque
+import ./geometry { Site }
 
-  piece = moment.layout.pieces.get(at) else return false
-  piece.item.kind is not :carton(_)
-    or (past.is_carried == moment.layout.carries(piece.item.name, minute) and every spot: Spot {
-      if spot.piece == at and moment.has_spot(spot) {
-        past.cells.get(piece.block.position(spot.point)) is some(some(seen))
-          and moment.has_record(Record { spot, history: seen })
-      }
-    })
-}
-
-proof fn taken_keeps_record(moment: Snapshot, before: Record) {
+pub proof fn taken_keeps_record(moment: Snapshot, before: Record) {
   spec (name, point) = (moment.name_at(before.spot), before.spot.point)
 
   require moment.had_record(before), not moment.layout.carries(name, moment.since)
@@ -28,7 +16,7 @@ proof fn taken_keeps_record(moment: Snapshot, before: Record) {
   }
 }
 
-proof fn legs_join(moment: Snapshot, before: Record, now: Record) {
+pub proof fn legs_join(moment: Snapshot, before: Record, now: Record) {
   spec (name, point) = (moment.name_at(before.spot), before.spot.point)
   spec leg = Snapshot { ..moment, previous: none }
 
@@ -45,24 +33,4 @@ proof fn legs_join(moment: Snapshot, before: Record, now: Record) {
 
   prove moment.highest(name, point) == max(ended.highest(name, point), leg.highest(name, point))
   prove moment.coldest_at(now.spot) == min(ended.coldest_at(now.spot), leg.coldest_at(now.spot))
-}
-
-proof fn taken_keeps_past(moment: Snapshot, at: Int, past: Past, minute: Int) {
-  require moment.previous is some(ended)
-    and ended.layout == moment.layout
-    and ended.can_freeze == moment.can_freeze
-    and has_past(ended, at, past, moment.since)
-  require not past.is_carried, moment.since <= minute
-  claim has_past(moment, at, past, minute)
-
-  piece = moment.layout.pieces.get(at) else never
-  prove every spot: Spot {
-    if spot.piece == at and moment.has_spot(spot) {
-      past.cells.get(piece.block.position(spot.point)) is some(some(seen))
-        and moment.has_record(Record { spot, history: seen })
-    }
-  } by {
-    some(some(seen)) = past.cells.get(piece.block.position(spot.point)) else never
-    taken_keeps_record(moment, Record { spot, history: seen })
-  }
 }

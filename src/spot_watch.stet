@@ -1,16 +1,31 @@
-// Finds the part of a carton that has fared worst.
-part earlier_legs_proof
-
+// Puts together what each spot has been through, to find the one that has fared worst.
+//
+// The grid watches a leg's cells and faces, an EdgeLidWatch its edges and the lid, and EarlierLegs
+// has what came before the last stop. src/snapshot.stet says what they have to add up to.
 import ./day { Day }
+import ./earlier_legs { EarlierLegs, has_history, legs_join, taken_keeps_record }
 import ./edge_lid_watch { EdgeLidChecks, EdgeLidWatch }
 import ./frost_risk { could_freeze, meets_frost }
-import ./geometry { Point, Site, cells_read_back }
+import ./geometry { Point, Site }
 import ./grid { Grid }
 import ./heat { Temperature }
 import ./history { History }
-import ./packing { CoolBox, Layout, Stop }
+import ./packing { CoolBox, Layout }
 import ./snapshot { Snapshot }
 import ./spot { Record, Spot, Spots }
+import ./spot_table { SpotTable }
+
+pub type SpotWatch {
+  pub readonly box: CoolBox,
+  pub readonly layout: read Layout,
+  pub readonly can_freeze: List<Bool>,        // for each piece
+  pub readonly edge_lid_watch: EdgeLidWatch,  // of the present leg
+  pub readonly earlier: EarlierLegs? = none,  // none until there has been a stop
+}
+  claim @can_freeze.size == @layout.pieces.size
+  claim if @earlier is some(legs) {
+    legs.ended.layout == @layout and legs.ended.can_freeze == @can_freeze
+  }
 
 pub spec fn SpotWatch.snapshot(self, grid: Grid) -> Snapshot {
   Snapshot {
@@ -19,8 +34,8 @@ pub spec fn SpotWatch.snapshot(self, grid: Grid) -> Snapshot {
     can_freeze: @can_freeze,
     world: grid.world,
     checks: @edge_lid_watch.checks,
-    since: @since,
-    previous: @previous,
+    since: @earlier?.minute else 0,
+    previous: @earlier?.ended,
   }
 }
 
@@ -31,31 +46,6 @@ pub spec fn SpotWatch.can_read(self, grid: Grid) -> Bool {
     and grid.world.contents.extent == @box.outside()
 }
 
-// What a piece had been through by the last stop, and whether it's still in the box.
-// `cells` is in the order of its block, and has a History for each spot.
-data Past { cells: List<History?> = [], is_carried: Bool = true }
-
-pub type SpotWatch {
-  pub readonly box: CoolBox,
-  pub readonly layout: read Layout,
-  pub readonly can_freeze: List<Bool>,  // for each piece
-
-  pub readonly edge_lid_watch: EdgeLidWatch,  // of the present leg
-
-  // Each leg has a grid of its own, so these keep what the earlier ones knew.
-  pasts: List<Past> = [],  // one for each piece, once there has been a stop
-  pub readonly since: Size = 0,
-  pub readonly previous: ProofOnly<Snapshot?> = proof_only(none),
-}
-  claim @can_freeze.size == @layout.pieces.size
-  claim match @previous {
-    none => @pasts.is_empty() and @since == 0
-    some(ended) => ended.layout == @layout
-      and ended.can_freeze == @can_freeze
-      and @pasts.size == @layout.pieces.size
-      and every at, past in @pasts { has_past(ended, at, past, @since) }
-  }
-
 pub fn SpotWatch.new(box: CoolBox, layout: Layout, day: Day, grid: Grid) -> SpotWatch {
   from layout
   proved require grid.world.contents == box.pack(layout)
@@ -63,7 +53,7 @@ pub fn SpotWatch.new(box: CoolBox, layout: Layout, day: Day, grid: Grid) -> Spot
     == EdgeLidChecks { box, pieces: layout.pieces, first: grid.world }
   claim result.box == box and result.layout == layout
   claim result.can_freeze == layout.pieces.map(piece => could_freeze(box, layout, day, piece.item))
-  claim result.since == 0 and result.previous is none
+  claim result.earlier is none
 
   SpotWatch {
     box,
@@ -91,78 +81,25 @@ pub fn SpotWatch.look_under_lid(edit self, grid: Grid, air: Temperature) {
   @edge_lid_watch.look_under_lid(@box, grid, air)
 }
 
-// Keeps all that the grid knows of the cartons, just before the stops of `minute`.
-pub fn SpotWatch.end_leg(edit self, grid: Grid, minute: Size) {
-  proved require @can_read(grid), @leg_ends(minute)
+// Keeps all that the grid knows of the cartons, just before the stops of `minute` leave `next`.
+pub fn SpotWatch.end_leg(edit self, grid: Grid, minute: Size, next: Layout) {
+  spec moment = (old self).snapshot(grid)
+  proved require @can_read(grid), next == @layout.during(minute)
   claim @box == old @box and @layout == old @layout and @can_freeze == old @can_freeze
-  claim @since == minute and @previous == (old self).snapshot(grid)
+  claim @earlier is some(legs) and legs.minute == minute and legs.ended == moment
 
-  stops = @layout.stops_in(minute)
-  ended: ProofOnly<Snapshot?> = proof_only(@snapshot(grid))
-  @pasts = List.filled_by(@layout.pieces.size, at => @past_of(grid, at, stops, minute))
-  @since = minute
-  @previous = ended
-}
-
-fn SpotWatch.past_of(self, grid: Grid, at: Size, stops: [Stop], minute: Size) -> Past {
-  spec moment = @snapshot(grid)
-  proved require @can_read(grid), @leg_ends(minute), stops == @layout.due(minute)
-  claim has_past(moment, at, result, minute)
-
-  piece = @layout.pieces[at]
-  :carton(limits) = piece.item.kind else return Past {}
-  prove @layout.carries(piece.item.name, minute)
-    == (@is_carried(at) and not stops.any(stop => stop.removes(piece)))
-  if not @is_carried(at) {
-    proof taken_keeps_past(moment, at, @pasts[at], minute)
-    return @pasts[at]
-  }
-
-  can_freeze = @can_freeze[at]
-  cells = List.filled_by(piece.block.size.volume(), index => {
-    @see(grid, Spot { piece: at, point: piece.block.point_at(index), limits, can_freeze })
-  })
-
-  prove every spot: Spot {
-    if spot.piece == at and moment.has_spot(spot) {
-      cells.get(piece.block.position(spot.point)) is some(some(seen))
-        and moment.has_record(Record { spot, history: seen })
+  var histories = SpotTable<History>(@layout.pieces)
+  for spot in @spots_in(@layout) {
+    invariant histories.pieces == @layout.pieces
+    invariant every other: Spot { not _rest.has_left(other) or moment.has_spot(other) }
+    invariant every other: Spot {
+      not moment.has_spot(other) or _rest.has_left(other) or has_history(histories, moment, other)
     }
-  } by {
-    cells_read_back(piece.block, spot.point)
+
+    histories.put(spot, @record(grid, spot).history)
   }
 
-  Past { cells, is_carried: not stops.any(stop => stop.removes(piece)) }
-}
-
-// It's none for a cell that's inside its carton.
-fn SpotWatch.see(self, grid: Grid, spot: Spot) -> History? {
-  proved require @can_read(grid)
-  claim if @snapshot(grid).has_spot(spot) {
-    result is some(seen) and @snapshot(grid).has_record(Record { spot, history: seen })
-  }
-
-  if not @layout.pieces[spot.piece].block.is_on_surface(spot.point) { return none }
-  @record(grid, spot).history
-}
-
-// Whether no stop comes between the present leg's start and this later minute.
-pub spec fn SpotWatch.leg_ends(self, minute: Int) -> Bool {
-  @since < minute and every stop in @layout.stops { not (@since < stop.minute < minute) }
-}
-
-// Whether a carton is still in the box.
-fn SpotWatch.is_carried(self, piece: Size) -> Bool { @pasts.get(piece)?.is_carried else true }
-
-// What a spot had been through by the last stop.
-fn SpotWatch.seen(self, spot: Spot) -> History {
-  claim if @previous is some(ended) and ended.has_spot(spot) {
-    ended.has_record(Record { spot, history: result })
-      and @is_carried(spot.piece) == @layout.carries(ended.name_at(spot), @since)
-  }
-
-  @pasts[spot.piece].cells[@layout.pieces[spot.piece].block.index_of(spot.point)]
-    else panic("a carton's past has each of its spots")
+  @earlier = EarlierLegs(proof_only(moment), minute, histories, next)
 }
 
 // The spots of the cartons that are in the box when it holds `now`.
@@ -199,15 +136,16 @@ pub fn SpotWatch.least<K: Ordered>(self, grid: Grid, score: fn(Record) -> K) -> 
   least else panic("a layout has a carton")
 }
 
+// What a spot has been through, in all the legs that it was in the box for.
 pub fn SpotWatch.record(self, grid: Grid, spot: Spot) -> Record {
   proved require @can_read(grid)
   claim result.spot == spot
   claim if @snapshot(grid).has_spot(spot) { @snapshot(grid).has_record(result) }
 
   spec moment = @snapshot(grid)
-  if @pasts.is_empty() { return @record_of_leg(grid, spot) }
-  before = Record { spot, history: @seen(spot) }
-  if not @is_carried(spot.piece) {
+  earlier = @earlier else return @record_of_leg(grid, spot)
+  before = earlier.record(spot)
+  if not earlier.carries(spot) {
     proof if moment.has_spot(spot) { taken_keeps_record(moment, before) }
     return before
   }

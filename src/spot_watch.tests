@@ -1,6 +1,6 @@
 import ./day { Reading }
 import ./heat { air }
-import ./packing { Item }
+import ./packing { Item, Stop }
 import ./plan
 import ./thermometer_log { ThermometerLog }
 
@@ -34,7 +34,7 @@ test "a spot's record and readings go on past a stop, unless its carton is taken
   warm = watch.record(grid, hexa).history
   rest = layout.after(layout.stops)
   log.end_leg(watch.spots_in(layout), grid, 90, rest)
-  watch.end_leg(grid, 90)
+  watch.end_leg(grid, 90, rest)
 
   cartons = medicines.map(it => box.cartons_of(rest, it))
   grid = grid.repacked(box.pack(rest), box.refills(layout.pieces, layout.stops), cartons)

@@ -100,10 +100,9 @@ pub fn simulate(
     if not stops.is_empty() {
       for stop in stops { exchanges.push(Exchange(box, now, grid, stop)) }
       gained += grid.totals().gained
-      proof leg_is_unbroken(trip, minute)
       next = now.after(stops)
       log.end_leg(watch.spots_in(now), grid, day.start + minute, next)
-      watch.end_leg(grid, minute)
+      watch.end_leg(grid, minute, next)
       grid = repack(proof_only(trip), proof_only(minute), box, now, stops, medicines, grid)
       now = next
       watch.begin_leg(now, grid)
