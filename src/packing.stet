@@ -229,7 +229,20 @@ pub fn CoolBox.refills(self, pieces: [Piece], stops: [Stop]) -> List<Refill> {
   refills
 }
 
-// Whether they're just those of the pieces that the stops remove.
+// These two are none if the layout is for another box. A trip's specification uses them, since it
+// needs a value for every layout, and nothing says that `pack` or `refills` returns for all: a
+// proof takes an optional result to be none where the call would panic. The program calls them too,
+// because getting a value from them is what shows that the specification has one.
+pub fn CoolBox.try_pack(self, layout: Layout) -> Contents? {
+  if layout.room == @inside { @pack(layout) } else { none }
+}
+
+pub fn CoolBox.try_repack(self, layout: Layout, stops: [Stop]) -> (Contents, List<Refill>)? {
+  if layout.room != @inside { return none }
+  (@pack(layout.after(stops)), @refills(layout.pieces, stops))
+}
+
+// Whether the refills are just those of the pieces that the stops remove.
 pub spec fn CoolBox.are_refills(self, pieces: [Piece], stops: [Stop], refills: [Refill]) -> Bool {
   (every refill in refills {
     any piece in pieces {

@@ -7,6 +7,7 @@ import ./edge_lid_watch { EdgeLidChecks }
 import ./frost_risk { could_freeze }
 import ./geometry { Coordinates, Point, Site }
 import ./physics { World }
+import ./packing { Piece }
 import ./snapshot { Snapshot }
 
 // A layout in its box, on a day.
@@ -14,23 +15,13 @@ pub spec data Trip { box: CoolBox, layout: Layout, day: Day, contents: Contents 
 
 // It's none if the layout can't be packed in the box, at first or at a stop.
 pub spec fn trip_of(box: CoolBox, day: Day, layout: Layout) -> Trip? {
-  contents = try packed_box(box, layout)
+  contents = try box.try_pack(layout)
   trip = Trip { box, layout, day, contents }
   if trip.can_repack(trip.length()) { trip } else { none }
 }
 
-// To a proof, these are also none if what they call would panic.
-fn packed_box(box: CoolBox, layout: Layout) -> Contents? {
-  if layout.room == box.inside { box.pack(layout) } else { none }
-}
-
-fn repacked_box(box: CoolBox, layout: Layout, stops: [Stop]) -> (Contents, List<Refill>)? {
-  if layout.room != box.inside { return none }
-  (box.pack(layout.after(stops)), box.refills(layout.pieces, stops))
-}
-
 spec fn Trip.repacking(self, minute: Int) -> (Contents, List<Refill>)? {
-  repacked_box(@box, @layout.during(minute - 1), @layout.due(minute))
+  @box.try_repack(@layout.during(minute - 1), @layout.due(minute))
 }
 
 spec fn Trip.can_repack(self, minutes: Int) -> Bool {
@@ -247,21 +238,6 @@ pub spec fn Trip.has_cold_margin(self, outcome: Outcome) -> Bool {
 
 spec fn Trip.is_sound(self) -> Bool {
   @layout.room == @box.inside and @contents.extent == @box.outside()
-}
-
-// Whether the watch and the grid are at this moment of the trip, with `now` in the box.
-spec fn Trip.is_watched(
-  self,
-  watch: SpotWatch,
-  grid: Grid,
-  moment: Snapshot,
-  now: Layout,
-  medicines: [Medicine],
-) -> Bool {
-  watch.snapshot(grid) == moment
-    and watch.can_read(grid)
-    and @box.is_packed(grid.world.contents, now)
-    and @box.has_medicines(now, medicines, grid.cartons)
 }
 
 // Whether each medicine has its fate so far, in order.
