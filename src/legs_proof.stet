@@ -2,7 +2,7 @@
 part of trip
 
 import ./edge_lid_watch { Airing, airing_is_checked, edges_are_checked }
-import ./packing { cartons_stay_until_taken }
+import ./packing { Piece, cartons_stay_until_taken }
 import ./physics { steps_widen_extremes }
 
 // Whether a cell or a face of a medicine's cartons, where they were put, has been below its

@@ -1,5 +1,5 @@
 // Takes one layout through the day.
-part stages, verdict, legs_proof, taken_margin_proof
+part stages, verdict, verdict_proof, legs_proof, taken_margin_proof
 
 import ./day { Day, Reading }
 import ./exchange { Exchange }

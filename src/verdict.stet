@@ -1,13 +1,14 @@
-// Says what a trip's outcome has to be, by the physics.
+// Says what a trip's outcome has to be, by the physics. None of this is compiled.
+//
+// `simulate` claims these of its outcome. The lemmas that help are in src/verdict_proof.stet.
 part of trip
 
-import ./contents { Cartons, Contents, Refill }
+import ./contents { Contents, Refill }
 import ./day { Minute }
 import ./edge_lid_watch { EdgeLidChecks }
 import ./frost_risk { could_freeze }
-import ./geometry { Coordinates, Point, Site }
+import ./geometry { Point }
 import ./physics { World }
-import ./packing { Piece }
 import ./snapshot { Snapshot }
 
 // A layout in its box, on a day.
@@ -236,89 +237,6 @@ pub spec fn Trip.has_cold_margin(self, outcome: Outcome) -> Bool {
     }
 }
 
-spec fn Trip.is_sound(self) -> Bool {
-  @layout.room == @box.inside and @contents.extent == @box.outside()
-}
-
-// Whether each medicine has its fate so far, in order.
-spec fn Trip.follows_fates(self, fates: [Fate], medicines: [Medicine], minutes: Int) -> Bool {
-  opaque
-
-  fates.map(fate => fate.medicine) == medicines and every fate in fates { @has_fate(fate, minutes) }
-}
-
-proof fn cartons_share_frost(trip: Trip, then: Snapshot, medicine: Medicine, cartons: Cartons) {
-  require trip.box.has_cartons(trip.layout.pieces, medicine, cartons)
-  require trip.is_sound(), then.box == trip.box, then.layout == trip.layout
-  claim leg_freezes(then, medicine) == then.world.has_frozen(cartons)
-
-  limits = medicine.limits
-  prove every piece in trip.layout.pieces {
-    every point: Point {
-      every site: Site {
-        if piece.item.holds(medicine) and piece.block.has_site(point, site) {
-          then.leg_lowest(point, site) >= limits.freezes or then.world.has_frozen(cartons)
-        }
-      }
-    }
-  } by {
-    block = cartons.blocks.first_where(it => trip.box.puts(piece.block, it)) else never
-    prove block.has_site(trip.box.grid_point(point), site)
-  }
-
-  prove every block in cartons.blocks {
-    every point: Point {
-      every site: Site {
-        if block.has_site(point, site) {
-          then.world.lowest_at(site, point.x, point.y, point.z) >= limits.freezes
-            or leg_freezes(then, medicine)
-        }
-      }
-    }
-  } by {
-    piece = trip.layout.pieces.first_where(
-      it => it.item.holds(medicine) and trip.box.puts(it.block, block)
-    ) else never
-    Coordinates { x, y, z } = trip.box.from_grid(point)
-    prove piece.block.has_site(Point { x, y, z }, site)
-  }
-}
-
-proof fn cartons_share_warmth(trip: Trip, then: Snapshot, medicine: Medicine, cartons: Cartons) {
-  require trip.box.has_cartons(trip.layout.pieces, medicine, cartons)
-  require trip.is_sound(), then.box == trip.box, then.layout == trip.layout
-  claim leg_overheats(then, medicine) == then.world.has_overheated(cartons)
-
-  limits = medicine.limits
-  prove every block in cartons.blocks {
-    every point: Point {
-      if block.has(point) {
-        then.world.highest(point.x, point.y, point.z) <= limits.warm
-          or leg_overheats(then, medicine)
-      }
-    }
-  } by {
-    Coordinates { x, y, z } = trip.box.from_grid(point)
-    prove then.leg_highest(Point { x, y, z }) == then.world.highest(point.x, point.y, point.z)
-  }
-}
-
-proof fn unharmed_fates_are_safe(trip: Trip, fates: [Fate], medicines: [Medicine], minutes: Int) {
-  require trip.follows_fates(fates, medicines, minutes), trip.layout.has_medicines(medicines)
-  claim trip.stays_unfrozen(minutes) or any fate in fates { fate.frozen is not none }
-  claim trip.stays_cool(minutes) or any fate in fates { fate.too_warm is not none }
-
-  prove every piece in trip.layout.pieces {
-    if piece.item.kind is :carton(_) {
-      any fate in fates { piece.item.holds(fate.medicine) }
-    }
-  } by {
-    :carton(limits) = piece.item.kind else never
-    medicine = Medicine { name: piece.item.name, limits }
-    prove fates.map(fate => fate.medicine).count_of(medicine) == 1
-  }
-}
-
 // Whether no medicine is harmed in those minutes.
 pub spec fn Trip.stays_safe(self, minutes: Int) -> Bool {
   @stays_unfrozen(minutes) and @stays_cool(minutes)
@@ -328,6 +246,15 @@ pub spec fn Trip.stays_safe(self, minutes: Int) -> Bool {
 pub spec fn Trip.keeps_safe(self, medicine: Medicine, minutes: Int) -> Bool {
   not @has_frozen(medicine, minutes) and not @has_overheated(medicine, minutes)
 }
+
+// How long an outcome says that a medicine stays safe.
+pub spec fn Outcome.own_time(self, medicine: Medicine, day: Day) -> Int {
+  fate = @fates.first_where(it => it.medicine == medicine)
+  min(fate?.frozen else day.minutes.size, fate?.too_warm else day.minutes.size)
+}
+
+// The last three say what follows from all that, in a user's terms. Their claims are the promises,
+// and the lines below those are only the proofs.
 
 // A layout is called frozen just when it is, and is called safe for just as long as it is.
 pub proof fn verdicts_are_true(trip: Trip, outcome: Outcome, minutes: Int) {
@@ -372,12 +299,6 @@ pub proof fn fates_are_true(trip: Trip, outcome: Outcome, medicine: Medicine, mi
   }
 }
 
-// How long an outcome says that a medicine stays safe.
-pub spec fn Outcome.own_time(self, medicine: Medicine, day: Day) -> Int {
-  fate = @fates.first_where(it => it.medicine == medicine)
-  min(fate?.frozen else day.minutes.size, fate?.too_warm else day.minutes.size)
-}
-
 // A medicine is called safe for just as long as it is.
 pub proof fn own_time_is_true(trip: Trip, outcome: Outcome, medicine: Medicine, minutes: Int) {
   require trip.has_fates(outcome), 0 <= minutes <= trip.length()
@@ -388,56 +309,5 @@ pub proof fn own_time_is_true(trip: Trip, outcome: Outcome, medicine: Medicine, 
   if outcome.fates.first_where(it => it.medicine == medicine) is some(fate) {
     medicine_stays_harmed(trip, medicine, minutes, fate.frozen else trip.length())
     medicine_stays_harmed(trip, medicine, minutes, fate.too_warm else trip.length())
-  }
-}
-
-proof fn medicine_stays_harmed(trip: Trip, medicine: Medicine, early: Int, late: Int) {
-  claim if 0 <= early <= late and trip.has_frozen(medicine, early) {
-    trip.has_frozen(medicine, late)
-  }
-
-  claim if 0 <= early <= late and trip.has_overheated(medicine, early) {
-    trip.has_overheated(medicine, late)
-  }
-
-  records_only_widen(trip, early, late)
-}
-
-proof fn harm_lasts(trip: Trip, early: Int, late: Int) {
-  claim if 0 <= early <= late and trip.stays_unfrozen(late) { trip.stays_unfrozen(early) }
-  claim if 0 <= early <= late and trip.stays_cool(late) { trip.stays_cool(early) }
-
-  records_only_widen(trip, early, late)
-}
-
-// What's been harmed stays harmed.
-proof fn records_only_widen(trip: Trip, early: Int, late: Int) {
-  claim every name: Text {
-    if 0 <= early <= late { widens_to(trip.after(early), trip.after(late), name) }
-  } by {
-    record_only_widens(trip, name, early, late)
-  }
-}
-
-spec fn widens_to(moment: Snapshot, later: Snapshot, name: Text) -> Bool {
-  (every point: Point { later.highest(name, point) >= moment.highest(name, point) })
-    and (every point: Point {
-      later.edge_lid_lowest(name, point) <= moment.edge_lid_lowest(name, point)
-    })
-    and every point: Point {
-      every site: Site {
-        later.lowest_at(name, point, site) <= moment.lowest_at(name, point, site)
-      }
-    }
-}
-
-proof fn record_only_widens(trip: Trip, name: Text, early: Int, late: Int) {
-  require 0 <= early <= late
-  decreases late - early
-  claim widens_to(trip.after(early), trip.after(late), name)
-
-  if early < late {
-    record_only_widens(trip, name, early, late - 1)
-    minute_is_recorded(trip, name, late - 1)
   }
 }
