@@ -265,14 +265,6 @@ pub proof fn one_step(world: World, weather: Minute, x: Int, y: Int, z: Int) {
   prove world.after(weather).earlier() == world
 }
 
-pub proof fn extremes_widen(world: World, weather: Minute, x: Int, y: Int, z: Int) {
-  spec next = world.after(weather)
-  claim next.lowest(x, y, z) == min(world.lowest(x, y, z), next.temperature(x, y, z))
-  claim next.highest(x, y, z) == max(world.highest(x, y, z), next.temperature(x, y, z))
-
-  prove next.earlier() == world
-}
-
 pub proof fn steps_widen_extremes(
   world: World,
   count: Int,

@@ -5,7 +5,8 @@ import ./plan { Plan }
 import ./schedule { is_true, simulate_all, trip_in }
 import ./trip { Outcome, own_time_is_true, verdicts_are_true }
 
-// Whether a cell or a face of one of the layout's cartons is ever below its freezing point.
+// Whether one of the layout's cartons is ever below its freezing point: in a cell, at a face, at an
+// edge or a corner, or under an open lid.
 spec fn freezes(plan: Plan, outcome: Outcome) -> Bool {
   trip_in(plan, outcome) is some(its) and not its.stays_unfrozen(its.length())
 }

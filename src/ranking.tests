@@ -52,13 +52,15 @@ test "freezing in the last minute is worse than being too warm from the first" {
   expect order([early_frost, late_frost, Result { safe_minutes: 0, margin: -3000 }]) == [2, 1, 0]
 }
 
-test "ties go to the wider margin, then to more ice, then to the plan's order" {
+test "ties go by margin, then by distance from freezing, then by ice, then by the plan's order" {
   expect order([
     Result { safe_minutes: 720, margin: 10, ice_left: 90 },
     Result { safe_minutes: 720, margin: 50, ice_left: 10 },
     Result { safe_minutes: 720, margin: 50, ice_left: 20 },
     Result { safe_minutes: 720, margin: 50, ice_left: 10 },
-  ]) == [2, 1, 3, 0]
+    Result { safe_minutes: 720, margin: 50, cold_margin: 60, ice_left: 90 },
+    Result { safe_minutes: 720, margin: 50, cold_margin: 70, ice_left: 80 },
+  ]) == [2, 1, 3, 5, 4, 0]
   expect order([]).is_empty()
 }
 
