@@ -6,7 +6,7 @@
 part progress
 
 import masks
-import ./cell_watch { CellWatch, is_current, is_history_of }
+import ./cell_watch { CellWatch, is_current }
 import ./contents { Contents }
 import ./day { Minute }
 import ./face_watch { FaceWatch, is_lowest }
@@ -517,9 +517,7 @@ pub simd fn Band.is_in_range(self, tables: Tables) -> Bool {
 // Returns the position in `cell_watch` of a carton's cell's vector, and its lane.
 pub fn Band.find_watched(self, tables: ProofOnly<Tables>, point: Point) -> (Size, Lane) {
   claim if @is_observed(tables) and @shape.fits(@world.contents) and @has(point) {
-    is_history_of(@cell_watch.history(result.0, result.1), @world, point.x, point.y, point.z)
-      and @cell_watch.temperature(result.0, result.1)
-        == @world.temperature(point.x, point.y, point.z)
+    @cell_watch.knows(result.0, result.1, @world, point)
   }
 
   (column, lane) = lane_of(point.x)

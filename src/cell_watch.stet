@@ -1,6 +1,7 @@
 // Keeps the lowest and highest temperatures that each of a band's cartons' cells has had.
 import ./contents { Contents }
 import ./day { Minute }
+import ./geometry { Point }
 import ./heat { Temperature, coldest, warmest }
 import ./history { History }
 import ./lanes { Extremes, Lane, Narrow, Wide, lanes, load }
@@ -19,13 +20,6 @@ pub type CellWatch {
   watched: List<Watched>,
   pub readonly extremes: List<Extremes>,
   latest: List<Narrow>,
-}
-
-// Whether it's what the cell has been through, counting none of its faces.
-pub spec fn is_history_of(history: History, world: World, x: Int, y: Int, z: Int) -> Bool {
-  history.lowest == world.lowest(x, y, z)
-    and history.highest == world.highest(x, y, z)
-    and history.coldest == history.lowest
 }
 
 spec fn Watched.fits(self, shape: Shape, tables: Tables, contents: Contents) -> Bool {
@@ -298,6 +292,16 @@ pub spec fn CellWatch.watches(self, at: Int, index: Int) -> Bool {
   0 <= at < @watched.size and @watched[at].index == index
 }
 
+// Whether a lane of the vector at `at` has what the cell has been through, and its temperature now.
+pub spec fn CellWatch.knows(self, at: Size, lane: Lane, world: World, cell: Point) -> Bool {
+  at < @extremes.size
+    and at < @latest.size
+    and @extremes[at].lowest[lane] == world.lowest(cell.x, cell.y, cell.z)
+    and @extremes[at].highest[lane] == world.highest(cell.x, cell.y, cell.z)
+    and @latest[at][lane] == world.temperature(cell.x, cell.y, cell.z)
+}
+
+// It counts none of the cell's faces, so its coldest is its lowest.
 pub fn CellWatch.history(self, at: Size, lane: Lane) -> History {
   lowest = Temperature(@extremes[at].lowest[lane])
   History { lowest, highest: Temperature(@extremes[at].highest[lane]), coldest: lowest }

@@ -1,7 +1,6 @@
 // A box as a three-dimensional grid of cells, which pass heat to their neighbors.
 import parallel
 import ./band { Band, Borders, Harms, Totals }
-import ./cell_watch { is_history_of }
 import ./contents { Cartons, Contents, Refill, is_refilled }
 import ./day { Minute }
 import ./fold { Fold, folding_is_exact, folding_keeps_extremes, folding_starts_alike }
@@ -302,7 +301,9 @@ pub fn Grid.is_in_range(self) -> Bool { @bands.all(band => band.is_in_range(@tab
 // What a cell of a carton has been through, as of the last `observe`.
 pub fn Grid.history(self, point: Point) -> History {
   claim if @is_observed() and @has(point) {
-    is_history_of(result, @world, point.x, point.y, point.z)
+    result.lowest == @world.lowest(point.x, point.y, point.z)
+      and result.highest == @world.highest(point.x, point.y, point.z)
+      and result.coldest == result.lowest
   }
 
   proof if @has(point) {
