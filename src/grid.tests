@@ -1,10 +1,10 @@
 import sim
 import ./agreement { plain_heat, vector_heat }
 import ./contents { Cell, Limits }
+import ./flat { FlatGrid }
 import ./geometry { Block, Extent }
 import ./heat { CellSize, Material, Substance, air, carton, coldest, ice_pack, joules, warmest }
-import ./flat { FlatGrid }
-import ./model { Face }
+import ./walk { Face }
 
 const liter = 1_000_000
 

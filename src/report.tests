@@ -1,11 +1,6 @@
 import sim
-import ./contents { Limits }
-import ./flat { FlatGrid }
-import ./geometry { Point }
-import ./heat { step_milliseconds }
-import ./model { Face, edges_of, faces_of, is_exposed, lid_face }
-import ./packing { CoolBox, Layout }
 import ./ranking
+import ./walk { Walk }
 
 // In the order of their `carton` lines, which isn't that of the alphabet or of the `put` lines.
 const names: List<Text> = ["polio", "hexa", "insulin"]
@@ -51,70 +46,15 @@ fn any_row(are_alike: Bool, layouts: Size = 1) -> Plan {
   plan.read(text)
 }
 
-// A cell of a carton, in the grid.
-data Part {
-  name: Text,
-  limits: Limits,
-  point: Point,
-  faces: List<Face>,
-  edges: List<Face>,
-  is_exposed: Bool,
-}
-
-fn parts_of(box: CoolBox, layout: Layout) -> List<Part> {
-  var parts = List<Part>()
-  for piece in layout.pieces {
-    :carton(limits) = piece.item.kind else continue
-    piece.block.each_point(point => {
-      parts.push(Part {
-        name: piece.item.name,
-        limits,
-        point: box.grid_point(point),
-        faces: faces_of(box, layout.pieces, piece, point),
-        edges: edges_of(box, layout.pieces, piece, point),
-        is_exposed: is_exposed(layout.pieces, point),
-      })
-    })
-  }
-
-  parts
-}
-
-fn Part.is_frozen(self, box: FlatGrid) -> Bool {
-  box.temperature_at(@point) < @limits.freezes
-    or @faces.any(face => face.temperature(box) < @limits.freezes)
-}
-
-// The lines of a layout's verdict, by looking at every cell and face of every carton when
-// it's packed and after every step, at its edges and corners when it's packed, and at what an open
-// lid exposes after each minute.
+// The lines of a layout's verdict, from a slow walk that looks at every cell of every carton.
 fn plain_verdict(described: Plan, position: Size = 0) -> List<Text> {
   (day, layout) = (described.day, described.layouts[position])
-  parts = parts_of(described.box, layout)
-  var box = FlatGrid(described.box.pack(layout)), milliseconds = 0
-  var frozen = Set.of(parts.filter(part => part.is_frozen(box)).map(part => part.name))
-  for part in parts {
-    if part.edges.any(edge => edge.temperature(box) < part.limits.freezes) { frozen.add(part.name) }
-  }
-
-  var too_warm = Set<Text>(), frosts = Map<Text, Text>(), warmth = Map<Text, Text>()
+  var walk = Walk(described.box, day, layout, :all)
+  var frosts = Map<Text, Text>(), warmth = Map<Text, Text>()
   for minute, weather in day.minutes {
-    while milliseconds < (minute + 1) * 60_000 {
-      box.step(weather.air, weather.is_open)
-      milliseconds += step_milliseconds(described.box.cell_size)
-      for part in parts {
-        if part.is_frozen(box) { frozen.add(part.name) }
-        if box.temperature_at(part.point) > part.limits.warm { too_warm.add(part.name) }
-      }
-    }
-
-    for part in parts {
-      if not (weather.is_open and part.is_exposed) { continue }
-      if lid_face(described.box, box, part.point, weather.air) < part.limits.freezes {
-        frozen.add(part.name)
-      }
-    }
-
+    walk.step_through(minute, weather)
+    frozen = walk.frozen().map(piece => copy layout.pieces[piece].item.name)
+    too_warm = walk.too_warm().map(piece => copy layout.pieces[piece].item.name)
     time = time_text(day.start + minute)
     for name in names {
       if frozen.has(name) { _ = frosts.get_or_insert(name, "{name} FREEZES at {time}") }

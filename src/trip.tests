@@ -1,13 +1,13 @@
 import sim
 import ./contents { Limits }
 import ./day { Minute }
-import ./flat { FlatGrid }
 import ./geometry { Block, Extent, Point }
 import ./heat { Material, carton, ice_pack }
 import ./history { History }
 import ./model
 import ./packing { Item, Kind, Piece }
 import ./plan { Plan }
+import ./walk { Walk }
 
 fn outcome_of(described: Plan) -> Outcome {
   simulate(described.box, described.day, described.layouts, 0)
@@ -223,58 +223,24 @@ test "agrees with looking at every cell and face of every carton after every ste
 ) {
   cell = if is_fine { 15 } else { 20 }  // A step for 15 mm cells doesn't divide a minute.
   described = two_cartons(cell, ice, grams, slack, from, to)
-  layout = described.layouts[0]
-  var grid = FlatGrid(described.box.pack(layout))
-  var frozen = List<Int>(), too_warm = List<Int>(), seen: List<Int> = [400, 500]
-  var faces = List<(model.Face, Limits)>(), chilled = List<Int>()
-  for piece in layout.pieces {
-    :carton(limits) = piece.item.kind else continue
-    piece.block.each_point(point => {
-      for face in model.faces_of(described.box, layout.pieces, piece, point) {
-        faces.push((face, limits))
-        chilled.push(face.temperature(grid))
-        if face.temperature(grid) < limits.freezes { frozen.push(0) }
-      }
+  expect step_milliseconds(described.box.cell_size) == 30 * cell * cell
 
-      for edge in model.edges_of(described.box, layout.pieces, piece, point) {
-        chilled.push(edge.temperature(grid))
-        if edge.temperature(grid) < limits.freezes { frozen.push(0) }
-      }
-    })
-  }
-
-  for milliseconds in 0..12 * 60_000 by 30 * cell * cell {
-    minute = milliseconds / 60_000
-    (air, is_open) = (described.day.minutes[minute].air, minute == 5 or minute == 6)
-    is_last_step = (milliseconds + 30 * cell * cell) / 60_000 > minute
-    grid.step(air, is_open)
-    for (face, limits) in faces {
-      chilled.push(face.temperature(grid))
-      if face.temperature(grid) < limits.freezes { frozen.push(minute) }
-    }
-
-    for piece in layout.pieces {
-      :carton(limits) = piece.item.kind else continue
-      piece.block.each_point(point => {
-        temperature = grid.temperature_at(described.box.grid_point(point))
-        seen.push(temperature)
-        if temperature < limits.freezes { frozen.push(minute) }
-        if temperature > limits.warm { too_warm.push(minute) }
-        if is_open and is_last_step and model.is_exposed(layout.pieces, point) {
-          exposed = model.lid_face(described.box, grid, described.box.grid_point(point), air)
-          chilled.push(exposed)
-          if exposed < limits.freezes { frozen.push(minute) }
-        }
-      })
-    }
+  var walk = Walk(described.box, described.day, described.layouts[0], :all)
+  var frozen = List<Int>(), too_warm = List<Int>()
+  for minute in 0..12 {
+    air = described.day.minutes[minute].air
+    walk.step_through(minute, Minute { air, is_open: minute == 5 or minute == 6 })
+    if not walk.frozen().is_empty() { frozen.push(minute) }
+    if not walk.too_warm().is_empty() { too_warm.push(minute) }
   }
 
   outcome = outcome_of(described)
   expect outcome.frozen?.minute == frozen.first() and outcome.too_warm?.minute == too_warm.first()
   expect outcome.safe_minutes == ((frozen + too_warm).min() else 12)
   expect (outcome.margin < 0) == (outcome.safe_minutes < 12)
-  expect Int(outcome.coldest) == (seen + chilled).min() and Int(outcome.warmest) == seen.max()
-  expect outcome.gained == grid.gained
+  expect outcome.coldest == walk.records.map(record => record.history.coldest).min()
+  expect outcome.warmest == walk.records.map(record => record.history.highest).max()
+  expect outcome.gained == walk.grid.gained
 
   // The thermometer is shown at the harm that decides the verdict.
   Record { spot, history: History { coldest, highest, .. } } = outcome.thermometer
@@ -284,8 +250,7 @@ test "agrees with looking at every cell and face of every carton after every ste
   expect not frozen.is_empty() or (highest > spot.limits.warm) == not too_warm.is_empty()
   expect not outcome.is_safe() or outcome.thermometer.margin() == outcome.margin
 
-  temperature = grid.temperature_at(described.box.grid_point(spot.point))
-  expect outcome.readings == [Reading { time: 12, temperature }]
+  expect outcome.readings == [Reading { time: 12, temperature: walk.temperature_at(spot) }]
 }
 
 fn any_temperature() -> Temperature {
