@@ -1,4 +1,5 @@
 import sim
+import ./blocks { any_block_by }
 import ./geometry { Extent }
 import ./packing { Piece }
 import ./plan { Plan }
@@ -67,17 +68,6 @@ test "a pad that's thinner than a square still shows between a carton and the ic
     == ["  +----+", "  |####|", "  |####|", "  |////|", "  |()MM|", "  |MMMM|", "  +----+"]
 }
 
-fn any_block(room: Extent) -> Block {
-  corner = Point { x: Sim.below(room.width), y: Sim.below(room.depth), z: Sim.below(room.height) }
-  size = Extent {
-    width: any_length(room.width - corner.x),
-    depth: any_length(room.depth - corner.y),
-    height: any_length(room.height - corner.z),
-  }
-
-  Block { corner, size }
-}
-
 fn any_length(most: Length) -> Length { min(sim.one_of([1, 2, most, most]), most) }
 
 fn squares_of(view: Str) -> List<List<Text>> {
@@ -106,8 +96,11 @@ fn any_scene(is_large: Bool) -> (CoolBox, Layout, Point) {
   sample = packed(10)
   var layout = Layout("any", inside)
   for _ in 0..20 {
-    piece = Piece { ..sim.one_of(sample.layouts[0].pieces), block: any_block(inside) }
-    layout.add(piece) catch :overlaps(_) {}
+    piece = sim.one_of(sample.layouts[0].pieces)
+    layout.add(Piece {
+      ..piece,
+      block: any_block_by(inside.block(), any_length),
+    }) catch :overlaps(_) {}
   }
 
   block = sim.one_of(layout.pieces).block

@@ -1,5 +1,6 @@
 import sim
 import ./agreement { plain_heat, vector_heat }
+import ./blocks { any_block }
 import ./contents { Cell, Limits }
 import ./flat { FlatGrid }
 import ./geometry { Block, Extent }
@@ -149,19 +150,6 @@ fn cell_in(contents: Contents, point: Point) -> Cell {
 }
 
 fn any_temperature() -> Temperature { Temperature(coldest + Sim.below(warmest - coldest + 1)) }
-
-fn any_block(room: Block) -> Block {
-  Extent { width, depth, height } = room.size
-  (x, y, z) = (Sim.below(width), Sim.below(depth), Sim.below(height))
-  Block {
-    corner: Point { x: room.corner.x + x, y: room.corner.y + y, z: room.corner.z + z },
-    size: Extent {
-      width: 1 + Sim.below(width - x),
-      depth: 1 + Sim.below(depth - y),
-      height: 1 + Sim.below(height - z),
-    },
-  }
-}
 
 // A foam box that's filled with a few blocks, which may have mirror images. Its rows may end
 // anywhere near the end of a vector.

@@ -1,4 +1,5 @@
 import sim
+import ./blocks { any_block }
 import ./contents { Limits }
 import ./day { Minute }
 import ./geometry { Block, Extent, Point }
@@ -280,15 +281,23 @@ fn any_carton() -> Kind {
   :carton(Limits { freezes, warm: sim.one_of([Temperature(510), 800]) })
 }
 
-fn any_block(room: Extent) -> Block {
-  corner = Point { x: Sim.below(room.width), y: Sim.below(room.depth), z: Sim.below(room.height) }
-  size = Extent {
-    width: 1 + Sim.below(room.width - corner.x),
-    depth: 1 + Sim.below(room.depth - corner.y),
-    height: 1 + Sim.below(room.height - corner.z),
+fn any_between(bounds: (Int, Int)) -> Int { bounds.0 + Sim.below(bounds.1 - bounds.0 + 1) }
+
+// A polyurethane box at 5 °C, whose walls are one cell thick. Each pair is a side's least and most.
+fn any_box(width: (Int, Int), depth: (Int, Int), height: (Int, Int), cell_size: Int) -> CoolBox {
+  inside = Extent {
+    width: any_between(width),
+    depth: any_between(depth),
+    height: any_between(height),
   }
 
-  Block { corner, size }
+  CoolBox { inside, wall: 1, cell_size, material: :polyurethane, temperature: 500 }
+}
+
+// Its walls and its cells are drawn too. A long one has rows that about fill a vector.
+fn any_kind_of_box(is_long: Bool, temperature: Temperature) -> CoolBox {
+  box = any_box(if is_long { (28, 33) } else { (1, 6) }, (1, 6), (1, 6), sim.one_of([15, 20]))
+  CoolBox { ..box, wall: 1 + Sim.below(2), material: sim.one_of(Material.all), temperature }
 }
 
 // Its pieces may have mirror images, from left to right, from front to back, or both.
@@ -303,7 +312,7 @@ fn any_layout(room: Extent) -> Layout {
 
   var layout = Layout("any", room)
   for kind in [any_carton(), :ice, :spacer, any_carton(), :ice] {
-    block = any_block(part)
+    block = any_block(part.block())
     item = any_item(kind, block.size)
     for x in [block.corner.x, if is_left_like_right { room.width - block.right() } else { -1 }] {
       for y in [block.corner.y, if is_front_like_back { room.depth - block.back() } else { -1 }] {
@@ -319,26 +328,13 @@ fn any_layout(room: Extent) -> Layout {
 
 // With no parameter, it would run only once.
 test "any trip has the outcome that the plain model gives it" (is_long_box: Bool) {
-  inside = Extent {
-    width: 1 + Sim.below(6) + 27 * Int(is_long_box),
-    depth: 1 + Sim.below(6),
-    height: 1 + Sim.below(6),
-  }
-
-  box = CoolBox {
-    inside,
-    wall: 1 + Sim.below(2),
-    cell_size: sim.one_of([15, 20]),
-    material: sim.one_of(Material.all),
-    temperature: any_temperature(),
-  }
-
+  box = any_kind_of_box(is_long_box, any_temperature())
   minutes = List.filled_by(1 + Sim.below(6), _ => {
     Minute { air: any_temperature(), is_open: Sim.below(3) == 0 }
   })
 
   day = Day { start: 57, minutes }
-  layouts = [any_layout(inside)]
+  layouts = [any_layout(box.inside)]
   expect simulate(box, day, layouts, 0, bands: 1 + Sim.below(4))
     == model.simulate(box, day, layouts, 0)
 }
@@ -346,14 +342,8 @@ test "any trip has the outcome that the plain model gives it" (is_long_box: Bool
 // The grid empties its outside lanes every 1,000 steps, and the logbook gets a page every hour.
 test "so does a trip of many hours, in which harm can come late" (is_fine: Bool) {
   set_time_limit(120s)
-  inside = Extent { width: 1 + Sim.below(4), depth: 1 + Sim.below(4), height: 2 + Sim.below(3) }
-  box = CoolBox {
-    inside,
-    wall: 1,
-    cell_size: if is_fine { 19 } else { 20 },
-    material: sim.one_of(Material.all),
-    temperature: 500,
-  }
+  small = any_box((1, 4), (1, 4), (2, 4), if is_fine { 19 } else { 20 })
+  box = CoolBox { ..small, material: sim.one_of(Material.all) }
 
   // The air stays mild for hours, and then changes twice.
   spells = [
@@ -366,7 +356,7 @@ test "so does a trip of many hours, in which harm can come late" (is_fine: Bool)
   })
 
   day = Day { start: Sim.below(1440), minutes }
-  layouts = [any_layout(inside)]
+  layouts = [any_layout(box.inside)]
   expect simulate(box, day, layouts, 0, bands: 1 + Sim.below(3))
     == model.simulate(box, day, layouts, 0)
 }
@@ -399,48 +389,31 @@ fn any_layout_with_stops(room: Extent, minutes: [Size]) -> Layout {
 
 test "so does a trip with stops" (is_long_box: Bool) {
   set_time_limit(120s)
-  inside = Extent {
-    width: 1 + Sim.below(6) + 27 * Int(is_long_box),
-    depth: 1 + Sim.below(6),
-    height: 1 + Sim.below(6),
-  }
-
-  box = CoolBox {
-    inside,
-    wall: 1 + Sim.below(2),
-    cell_size: sim.one_of([15, 20]),
-    material: sim.one_of(Material.all),
-    temperature: sim.one_of([500, any_temperature()]),
-  }
-
+  box = any_kind_of_box(is_long_box, sim.one_of([500, any_temperature()]))
   minutes = List.filled_by(6, _ => {
     Minute { air: sim.one_of([500, any_temperature()]), is_open: Sim.below(3) == 0 }
   })
 
   day = Day { start: 57, minutes }
-  layouts = [any_layout_with_stops(inside, [1, 2, 3, 4, 5])]
+  layouts = [any_layout_with_stops(box.inside, [1, 2, 3, 4, 5])]
   expect simulate(box, day, layouts, 0, bands: 1 + Sim.below(4))
     == model.simulate(box, day, layouts, 0)
 }
 
 test "so does a trip with hours between its stops" (is_fine: Bool) {
   set_time_limit(120s)
-  inside = Extent { width: 1 + Sim.below(4), depth: 1 + Sim.below(3), height: 2 + Sim.below(2) }
-  cell_size = if is_fine { 19 } else { 20 }
-  box = CoolBox { inside, wall: 1, cell_size, material: :polyurethane, temperature: 500 }
+  box = any_box((1, 4), (1, 3), (2, 3), if is_fine { 19 } else { 20 })
   air = sim.one_of([500, any_temperature()])
   day = Day { start: 0, minutes: List.filled_by(310, at => Minute { air, is_open: at % 30 == 0 }) }
-  layouts = [any_layout_with_stops(inside, [30, 60, 90, 210, 240, 300])]
+  layouts = [any_layout_with_stops(box.inside, [30, 60, 90, 210, 240, 300])]
   expect simulate(box, day, layouts, 0, bands: 1 + Sim.below(3))
     == model.simulate(box, day, layouts, 0)
 }
 
 // Every carton is taken out in minute 3. The two trips are alike until then.
 test "nothing in or after the minute that a medicine leaves changes its margin" (is_fine: Bool) {
-  inside = Extent { width: 1 + Sim.below(5), depth: 1 + Sim.below(4), height: 1 + Sim.below(4) }
-  cell_size = if is_fine { 15 } else { 20 }
-  box = CoolBox { inside, wall: 1, cell_size, material: :polyurethane, temperature: 500 }
-  first = any_layout_with_stops(inside, [1, 2])
+  box = any_box((1, 5), (1, 4), (1, 4), if is_fine { 15 } else { 20 })
+  first = any_layout_with_stops(box.inside, [1, 2])
   earlier = List.filled_by(3, _ => Minute { air: sim.one_of([0, 500]), is_open: true })
   outcomes = List.filled_by(2, _ => {
     var layout = copy first
