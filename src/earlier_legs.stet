@@ -2,7 +2,7 @@
 part earlier_legs_proof
 
 import ./history { History }
-import ./packing { Layout, cartons_stay_until_taken }
+import ./packing { Layout, Piece, cartons_stay_until_taken }
 import ./snapshot { Snapshot }
 import ./spot { Record, Spot }
 import ./spot_table { SpotTable }
@@ -11,15 +11,13 @@ import ./spot_table { SpotTable }
 pub type EarlierLegs {
   pub readonly ended: ProofOnly<Snapshot>,  // as the last of them ended
   pub readonly minute: Size,
-  histories: SpotTable<History>,
-  is_carried: List<Bool>,  // for each piece, whether it's a carton that's still in the box
+  pub readonly histories: SpotTable<History>,
+  pub readonly pieces: List<Piece>,  // what those stops left in the box
 }
+  claim @histories.pieces == @ended.layout.pieces
+  claim @pieces == @ended.layout.during(@minute).pieces
   claim every spot: Spot {
     not @ended.has_spot(spot) or has_history(@histories, @ended, spot)
-  }
-  claim every at, piece in @ended.layout.pieces {
-    piece.item.kind is not :carton(_)
-      or @is_carried.get(at) == @ended.layout.carries(piece.item.name, @minute)
   }
 
 // Whether the table says what the spot had really been through.
@@ -39,12 +37,10 @@ pub fn EarlierLegs.new(
     not ended.has_spot(spot) or has_history(histories, ended, spot)
   }
 
-  proved require next == ended.layout.during(minute)
+  proved require histories.pieces == ended.layout.pieces, next == ended.layout.during(minute)
   claim result.ended == ended and result.minute == minute
 
-  proof cartons_stay_until_taken(ended.layout, minute)
-  is_carried = next.pieces.map(piece => piece.item.kind is :carton(_))
-  EarlierLegs { ended, minute, histories, is_carried }
+  EarlierLegs { ended, minute, histories, pieces: copy next.pieces }
 }
 
 pub fn EarlierLegs.record(self, spot: Spot) -> Record {
@@ -60,5 +56,6 @@ pub fn EarlierLegs.carries(self, spot: Spot) -> Bool {
     result == @ended.layout.carries(@ended.name_at(spot), @minute)
   }
 
-  @is_carried[spot.piece]
+  proof cartons_stay_until_taken(@ended.layout, @minute)
+  @pieces[spot.piece].item.kind is :carton(_)
 }

@@ -16,6 +16,29 @@ pub proof fn taken_keeps_record(moment: Snapshot, before: Record) {
   }
 }
 
+// The earlier legs' histories are still true of every spot that isn't in the box now.
+pub proof fn only_carried_change(moment: Snapshot, legs: EarlierLegs) {
+  require moment.previous == legs.ended, moment.since == legs.minute
+  require moment.layout == legs.ended.layout, moment.can_freeze == legs.ended.can_freeze
+
+  claim every spot: Spot {
+    if spot.is_among(legs.pieces, moment.can_freeze) {
+      moment.has_spot(spot)
+    } else {
+      not moment.has_spot(spot) or has_history(legs.histories, moment, spot)
+    }
+  }
+
+  cartons_stay_until_taken(moment.layout, moment.since)
+  prove every spot: Spot {
+    if moment.has_spot(spot) and not moment.layout.carries(moment.name_at(spot), moment.since) {
+      has_history(legs.histories, moment, spot)
+    }
+  } by {
+    taken_keeps_record(moment, Record { spot, history: legs.histories.at(spot) else never })
+  }
+}
+
 pub proof fn legs_join(moment: Snapshot, before: Record, now: Record) {
   spec (name, point) = (moment.name_at(before.spot), before.spot.point)
   spec leg = Snapshot { ..moment, previous: none }

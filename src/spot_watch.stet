@@ -3,7 +3,9 @@
 // The grid watches a leg's cells and faces, an EdgeLidWatch its edges and the lid, and EarlierLegs
 // has what came before the last stop. src/snapshot.stet says what they have to add up to.
 import ./day { Day }
-import ./earlier_legs { EarlierLegs, has_history, legs_join, taken_keeps_record }
+import ./earlier_legs {
+  EarlierLegs, has_history, legs_join, only_carried_change, taken_keeps_record,
+}
 import ./edge_lid_watch { EdgeLidChecks, EdgeLidWatch }
 import ./frost_risk { could_freeze, meets_frost }
 import ./geometry { Point, Site }
@@ -88,8 +90,10 @@ pub fn SpotWatch.end_leg(edit self, grid: Grid, minute: Size, next: Layout) {
   claim @box == old @box and @layout == old @layout and @can_freeze == old @can_freeze
   claim @earlier is some(legs) and legs.minute == minute and legs.ended == moment
 
-  var histories = SpotTable<History>(@layout.pieces)
-  for spot in @spots_in(@layout) {
+  // Only the cartons that are in the box have anything to add.
+  proof if @earlier is some(legs) { only_carried_change(moment, legs) }
+  var histories = copy @earlier?.histories else SpotTable<History>(@layout.pieces)
+  for spot in Spots(@earlier?.pieces else @layout.pieces, @can_freeze) {
     invariant histories.pieces == @layout.pieces
     invariant every other: Spot { not _rest.has_left(other) or moment.has_spot(other) }
     invariant every other: Spot {
