@@ -1,13 +1,28 @@
 # coolbox
 
-Compares ways of packing a clinic's cool box. It simulates heat and melting ice on a
-three-dimensional grid, ranks the layouts by how long every medicine stays neither warm nor frozen,
-and shows where to put a real thermometer to check the prediction.
+coolbox helps a mobile clinic to pack its cool box, since medicines are harmed by both heat and
+frost. You write a *plan*, which describes the box, the day, and some *layouts* of ice packs,
+spacers and cartons. The program simulates heat and melting ice in each layout, on a
+three-dimensional grid of small cubes called *cells*. It ranks the layouts by how long every
+medicine stays neither warm nor frozen, and shows where to put a real thermometer to check that.
+
+It's proved that each medicine's first harm, as it's judged below, is found in the right minute, and
+that a layout that freezes a medicine never outranks one that doesn't. So is the count of heat: the
+box gains exactly what goes in, less what comes out. Reading the plan's words and printing the
+report are only tested, and nothing has been checked against a real box.
+[The last section](#whats-proved-and-whats-tested) has the details.
+
+## Comparing layouts
+Build the program, and give it a plan.
 
     stet build -o tmp/coolbox
     tmp/coolbox examples/limpopo.plan
 
+The report begins like this.
+
 ```text
+From 06:00 to 18:00, with the lid open for 13 min.
+
    Layout                        Safe for   Coldest  Warmest  Ice left  Verdict
 1  sweating ice on four sides     12 h 00    0.0 °C   5.3 °C       75%  safe throughout
 2  sweating ice above and below    7 h 58    0.0 °C   8.2 °C       60%  measles too warm at 13:58
@@ -24,25 +39,32 @@ and shows where to put a real thermometer to check the prediction.
 To check "sweating ice on four sides":
 Put a thermometer just inside measles, at its front face.
 That's 115 mm from the left wall, 5 mm from the front and 65 mm above the floor.
+No medicine comes nearer to being too warm than there.
 ```
 
-A medicine freezes when a cell or a face of its carton falls below its freezing point, since a vial
-may lie against the carton's side. Warmth is judged in the cells alone. The thermometer goes just
-inside the carton, so it may never show a frost at the face. Where it watches for frost, the report
-also says how cold the carton's surface gets there. A frost also counts where a carton meets another
-piece only along an edge or at a corner, and where an open lid exposes it to the day's air.
+Two drawings and the thermometer's hourly readings follow. That *guide* is for the best layout, and
+`--all` prints one for every layout. With no file, the plan is read from standard input.
 
-Layouts that are safe for equally long go by the wider margin to a limit. If that ties, the one that
-stays further from freezing comes first, and then the one with more ice left.
+The exit code is 0 if a layout is safe throughout, 1 if none is, 2 for a mistake in the plan or the
+command line, and 3 if the report couldn't be written. A closed pipe ends it quietly with 141.
+
+## Reading the report
+A medicine freezes when a cell or a face of its carton falls below its freezing point, since a vial
+may lie against the carton's side. A frost also counts where a carton meets another piece only along
+an edge or at a corner, and where an open lid exposes it to the day's air. Warmth is judged in the
+cells alone.
+
+A layout that freezes any medicine comes after all that freeze none. Otherwise, the one that's safe
+for longer comes first. Layouts that are safe for equally long go by the wider margin to a limit. If
+that ties, the one that stays further from freezing comes first, and then the one that has more ice
+left.
 
 A verdict has a line for each medicine that freezes, and then for each that gets too warm, with the
 first minute in which it does. Each kind goes by time, and then by the order of the plan's `carton`
 lines. Cartons of one name are one medicine.
 
-Two drawings and the thermometer's hourly readings follow. `--all` prints those for every layout.
-With no file, the plan is read from standard input. The exit code is 0 if a layout is safe
-throughout, 1 if none is, 2 for a mistake in the plan or the command line, and 3 if the report
-couldn't be written. A closed pipe ends it quietly with 141.
+The thermometer goes just inside the carton, so it may never show a frost at the face. Where it
+watches for frost, the report also says how cold the carton's surface gets there.
 
 ## Putting one medicine first
 When no layout keeps everything safe, name the medicine that you can't replace.
@@ -50,6 +72,8 @@ When no layout keeps everything safe, name the medicine that you can't replace.
     tmp/coolbox --priority insulin examples/limpopo.plan
 
 ```text
+From 06:00 to 18:00, with the lid open for 13 min.
+
    Layout                        insulin safe  Safe for   Coldest  Warmest  Ice left  Verdict
 1  sweating ice on four sides         12 h 00   12 h 00    0.0 °C   5.3 °C       75%  safe throughout
 2  sweating ice above and below        8 h 05    7 h 58    0.0 °C   8.2 °C       60%  measles too warm at 13:58
@@ -129,12 +153,20 @@ readings end then. The guide goes on to list the stops, with the ice that was le
 old packs, and to give the heat that the box gains or loses at them.
 
 ## How far to trust it
-It's for comparing layouts, and hasn't been checked against a real box, so use the thermometer. Its
-constants are estimates. It leaves out sunshine and leaks around the lid. A stop's changes take no
-time, and the pieces that stay aren't lifted out to make them.
+The program is for comparing layouts, and hasn't been checked against a real box, so use the
+thermometer. Its constants are estimates. It leaves out sunshine and leaks around the lid, and
+doesn't check that a piece is balanced on what's under it.
+
+The box's air holds about 30 times as much heat as real air, to stand for a lining. So the times are
+least sure for a box that's packed warm. With the box of examples/limpopo.plan at 21 °C instead of
+8 °C, "sweating ice above and below" falls from 7 h 58 to 0 h 02.
+
+A stop's changes take no time, and the pieces that stay aren't lifted out to make them. The frosty
+air that takes a carton's place can freeze its neighbor's face in that very minute. In
+test/cases/frosty-gap.plan, taking out the measles at 06:25 freezes the insulin at 06:25.
 
 Warmth is judged half a cell inside a carton. Smaller cells look nearer to the surface and usually
-give shorter times, which can change the order. With 5 mm cells, the second layout above lasts
+give shorter times, which can change the order. With 5 mm cells, the second Limpopo layout lasts
 6 h 47, and one in examples/outreach.plan falls from 31 h 22 to 8 h 09.
 
 A face's temperature is worked out from the cells on its two sides, so it too changes with their
@@ -150,40 +182,50 @@ wouldn't have.
   real box would shelter it, and a short look leaves its surface little time to cool. That's judged
   only at the end of each minute in which the lid is open, and counts as that minute.
 
-It doesn't check that a piece is balanced on what's under it.
-
 ## How long it takes
-These are for examples/outreach.plan, a large box over 36 hours, on four cores with AVX-512. With
-AVX2 it takes two or three times as long. Watching the cartons' faces, and each medicine by itself,
-adds 10 to 20%, which these times include. Judging edges and the open lid adds about 5% more.
-It can double a short trip of hundreds of cartons, and triple one in a wide, flat box whose lid
-never shuts.
+These times are from four cores with AVX-512. With AVX2, it takes about twice as long.
 
-| Run                                        | Time  | Memory |
-|--------------------------------------------|-------|--------|
-| All eight layouts, in 10 mm cells          | 1.2 s | 7 MB   |
-| One with two mirrors, in 5 mm cells        | 3 s   | 5 MB   |
-| One with no mirror, in 5 mm cells          | 15 s  | 10 MB  |
+| Plan                                                     | Time  | Memory |
+|----------------------------------------------------------|-------|--------|
+| examples/limpopo.plan, with five layouts over 12 hours   | 0.2 s | 4 MB   |
+| examples/outreach.plan, with eight layouts over 36 hours | 2 s   | 7 MB   |
+| One of those eight with two mirrors, in 5 mm cells       | 6 s   | 5 MB   |
+| One of them with no mirror, in 5 mm cells                | 35 s  | 10 MB  |
 
 If a layout's left half is the mirror image of its right, or its front of its back, only one half is
 simulated, with exactly the same answers. That needs an even number of cells from side to side.
 `STET_CORES=2` limits the cores that it uses. On a machine that's busy with other work, use
 `STET_CORES=1`, since cores that share a layout wait for each other at every step.
-slow/outreach.sh times and checks this plan.
+slow/outreach.sh times and checks the outreach plan.
 
 Each minute with stops sets the grid up again. That takes about 3 ms for the Limpopo box in 10 mm
 cells. With 16 million cells it takes seconds, and up to 300 MB more memory. If a stop leaves
 the two halves unlike, both are simulated from then on.
 
 ## What's proved and what's tested
-src/physics.stet says what the simulation means: each cell's heat, and each cell's and face's
-temperature, after any number of steps and stops, in exact arithmetic. src/edge_lid_spec.stet adds edges,
-corners and the open lid. Read those, and src/verdict.stet, to see what the proofs promise. They are
-about the simulated box, not a real one. They cover the runs that finish: that the program doesn't
-crash is only tested.
+The proofs show that the fast simulation gives every cell just the heat that a short, plain set of
+rules gives it. From there, they show that each medicine's first frost and first warmth are found in
+the right minute, that the safe times and the ranking follow from those, and that the thermometer
+goes on a spot that decides the verdict. They also show that an accepted plan can really be packed.
 
-A *spot* is a cell on a carton's surface. Its *margin* is how near it came to freezing or to being
-too warm.
+The proofs are about the simulated box, and not a real one. They cover the runs that finish, so it's
+only tested that the program doesn't crash. What comes before and after them is only tested too:
+reading the plan's words, the materials' constants, adding up the ice, and printing the report.
+
+These two commands check it all.
+
+    stet prove --thorough
+    stet test --thorough --scripts
+
+To see just what's promised, read these in src/, in this order.
+1. physics.stet gives each cell's heat, and each cell's and face's temperature, after any number of
+   steps and stops, in exact arithmetic. edge_lid_spec.stet adds edges, corners and the open lid.
+2. snapshot.stet says what a place on a carton has been through, while it was in the box.
+3. verdict.stet says what a layout's results have to be.
+4. The claims of `compare`, in ranking.stet, say what order the layouts come in.
+
+The rest of this section gives the details. A *spot* is a cell on a carton's surface. Its *margin*
+is how near it came to freezing or to being too warm.
 
 **Proved of the heat**
 - Every cell gets exactly the heat that src/physics.stet gives it. That's so of the SIMD code that
@@ -243,38 +285,43 @@ All of that holds on any number of cores. It's proved of the source, and not of 
 - Each cell and face that's asked about has been watched.
 
 **Only tested**
-- What the proofs start from: reading a plan and accepting a good one, listing a repeated opening's
-  times, and the materials and conductances of src/heat.stet. The units, and so the report's kJ, are
+- The proofs start after a plan's words have been read. So that reading is only tested, as are
+  accepting a good plan and listing a repeated opening's times.
+- So are the materials and conductances of src/heat.stet. The units, and so the report's kJ, are
   tested against handbook figures for melting ice and for an insulated box.
-- Which layouts get a stop, the refusal of one for its names or its sizes or because another line
-  makes it too, and which line is blamed.
-- Adding up the ice that's left and the heat gained, at each stop and at the end, the thermometer's
-  readings, how a margin is measured, and which of several spots gets the thermometer. Whole
-  outcomes are compared with a plain model (src/model.tests), on trips of up to ten hours, or five
-  with stops.
-- That the SIMD step doesn't crash where the plain one doesn't, which is the one `tested claim`.
-- Breaking ties between layouts by margin, by ice and by the plan's order, the exit code, that the
-  name after `--priority` is the one that's looked up, and all that's printed: that the report shows
-  the ranking, each harm in its order, the priority's time and the thermometer's spot as they were
-  found, and its words and drawings. That includes that no square stands for more than its legend.
-- That the whole report is the same on 1, 3 and 4 cores (test/cores.sh), and in builds without
-  AVX-512 and without vectors (test/processors.sh). Nothing runs it on a processor that isn't of the
-  test machine's family.
+- Tests check which layouts get a stop, that one is refused for its names or its sizes or because
+  another line makes it too, and which line is blamed.
+- Whole outcomes are compared with a slow model (src/model.tests and src/walk.tests), on trips of up
+  to ten hours, or five with stops. That's the check on the ice that's left and the heat gained, at
+  each stop and at the end, on the thermometer's readings, and on which of several spots gets it.
+  How a margin is measured is only tested too.
+- The one `tested claim` is that the SIMD step doesn't crash where the plain one doesn't.
+- Tests check that ties between layouts are broken by margin, by ice and by the plan's order. They
+  check the exit code, and that the name after `--priority` is the one that's looked up.
+- All that's printed is only tested. That covers the report's words and drawings, that no square
+  stands for more than its legend says, and that it shows the ranking, each harm in its order, the
+  priority's time and the thermometer's spot as they were found.
+- The whole report is compared on 1, 3 and 4 cores (test/cores.sh), and in builds without AVX-512
+  and without vectors (test/processors.sh). Nothing runs it on a processor that isn't of the test
+  machine's family.
 
 **Where the proofs are**
 
-| To see that                                  | Read, in src/                          |
-|----------------------------------------------|----------------------------------------|
-| The physics keeps heat, and never overshoots | conservation.stet, overshoot.stet      |
-| Halving and turning change nothing           | mirror.stet                            |
-| Each vector has the right constants          | place.stet, patterns.stet, route.stet  |
-| A vector's step is exact                     | lanes.stet, sweep.stet, exact.stet     |
-| So is a sheet's, a band's and the grid's     | sheet.stet, progress.stet, grid.stet   |
-| So is the plain step                         | flat.stet, meshing.stet                |
-| No cell's or face's extreme is missed        | cell_watch.stet, face_watch.stet       |
-| Nor is an edge, a corner or an open lid      | edge_lid_watch.stet, legs_proof.stet   |
-| Each medicine has just its own lanes         | zone.stet, coverage.stet               |
-| A stop changes just what it names            | repacking.stet, grid.stet              |
-| A medicine is judged while it's in the box   | legs_proof.stet                        |
-| Nothing later changes its margin             | taken_margin_proof.stet                |
-| Harm is found, and decides the ranking       | verdict.stet, ranking.stet             |
+| To see that                                  | Read, in src/                              |
+|----------------------------------------------|--------------------------------------------|
+| The physics keeps heat, and never overshoots | conservation.stet, overshoot.stet          |
+| Halving and turning change nothing           | mirror.stet                                |
+| Each vector has the right constants          | place.stet, patterns.stet, route.stet      |
+| A vector's step is exact                     | lanes.stet, sweep.stet, exact.stet         |
+| So is a sheet's, a band's and the grid's     | sheet.stet, progress.stet, grid.stet       |
+| So is the plain step                         | flat.stet, meshing.stet                    |
+| No cell's extreme is missed                  | cell_watch.stet                            |
+| Nor is a face's                              | face_watch.stet, face_watch_proof.stet     |
+| Nor is an edge, a corner or an open lid      | edge_lid_watch.stet, edge_lid_proof.stet   |
+| Each medicine has just its own lanes         | zone.stet, coverage.stet                   |
+| A stop changes just what it names            | repacking.stet, grid.stet                  |
+| A spot's extremes are kept across stops      | spot_watch.stet, earlier_legs_proof.stet   |
+| A medicine is judged while it's in the box   | legs_proof.stet                            |
+| Nothing later changes its margin             | taken_margin_proof.stet                    |
+| Harm is found in its first minute            | trip.stet, stages.stet, verdict_proof.stet |
+| It decides the ranking                       | ranking.stet                               |
