@@ -525,8 +525,6 @@ pub fn Band.find_watched(self, tables: ProofOnly<Tables>, point: Point) -> (Size
   index = point.y * @shape.slots() + column * @shape.rows + row
   at = @cell_watch.find(index) else panic("the cell is in a carton")
   proof if @is_observed(tables) and @shape.fits(@world.contents) and @has(point) {
-    slot_of(@shape, column, row)
-    index_of(@shape, point.y, column * @shape.rows + row)
     place = @shape.place_of(@world.contents, index)
     prove place.x(lane) == point.x and place.y == point.y and place.z == point.z
   }

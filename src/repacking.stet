@@ -79,6 +79,7 @@ proof fn cell_is_kept(
 
   Coordinates { x: a, y: b, z: c } = box.from_grid(point)
   if layout.pieces.find_where(piece => piece.block.holds(a, b, c)) is some(at) {
+    // The same piece fills it, before and after.
     piece_has_cell(box, layout, before, at, point)
     piece_has_cell(box, next, after, at, point)
   } else {
@@ -95,9 +96,7 @@ proof fn piece_has_cell(box: CoolBox, layout: Layout, contents: Contents, at: In
 
   claim contents.cell_at(point.x, point.y, point.z) == layout.pieces[at].item.cell()
 
-  prove box.has_pieces(contents, layout.pieces)
   (piece, cell) = (layout.pieces[at], Point { x: inner.x, y: inner.y, z: inner.z })
-  prove piece.block.has(cell)
   Coordinates { x, y, z } = box.to_grid(cell)
   prove contents.cell_at(x, y, z) == piece.item.cell()
 }

@@ -48,10 +48,6 @@ pub Spots is Iterator {
     claim every spot: Spot { result is not none or not @has_left(spot) }
 
     while @pieces.get(@piece) is some(piece) {
-      invariant if @last is some(point) {
-        @pieces.get(@piece) is some(its) and its.block.has(point)
-      }
-
       invariant every spot: Spot { @has_left(spot) == (old self).has_left(spot) }
 
       if piece.item.kind is :carton(limits) and piece.block.next_on_surface(@last) is some(point) {

@@ -94,7 +94,6 @@ pub fn SpotWatch.end_leg(edit self, grid: Grid, minute: Size, next: Layout) {
   proof if @earlier is some(legs) { only_carried_change(moment, legs) }
   var histories = copy @earlier?.histories else SpotTable<History>(@layout.pieces)
   for spot in Spots(@earlier?.pieces else @layout.pieces, @can_freeze) {
-    invariant histories.pieces == @layout.pieces
     invariant every other: Spot { not _rest.has_left(other) or moment.has_spot(other) }
     invariant every other: Spot {
       not moment.has_spot(other) or _rest.has_left(other) or has_history(histories, moment, other)

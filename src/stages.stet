@@ -116,6 +116,8 @@ fn Run.step_through(edit self, minute: Size) {
   while @milliseconds < (minute + 1) * 60_000 {
     invariant @milliseconds == steps * step_milliseconds(@box.cell_size)
       and @grid.world == begun.after_steps(steps - first, weather)
+
+    // It takes no step that belongs to the next minute.
     invariant first <= steps <= @trip.steps_in(minute + 1)
 
     @grid.step(weather.air, weather.is_open)
@@ -125,10 +127,9 @@ fn Run.step_through(edit self, minute: Size) {
 
   @grid.observe()
   prove steps == @trip.steps_in(minute + 1) and weather == @trip.weather(minute)
-  prove @grid.world == @trip.after(minute + 1).world by { unfold @trip.after(minute + 1) }
+  prove @grid.world == @trip.after(minute + 1).world
   prove @watch.snapshot(@grid) == Snapshot { ..@trip.begun(minute), world: @grid.world }
   if weather.is_open { @watch.look_under_lid(@grid, weather.air) }
-  prove @watch.snapshot(@grid) == @trip.after(minute + 1)
 }
 
 // Notes the harms that first happened in the minute that has just ended.
